@@ -1,0 +1,28 @@
+# Notes
+
+## Open questions
+The brief leaves these open. Each has the answer that the app gives today.
+
+- **Is a season a year?** Yes. Crops of one family may share a bed within a year, and rest is counted in whole years. After tomatoes in 2026, a rest of 3 years opens the bed to nightshades in 2030.
+- **When is a year finished?** At midnight on 31 December, in the garden's time zone.
+- **What if something really grew in a bed that was resting?** Its gardener can't record it, or the limit would mean nothing. The coordinator can, so the history stays true, and the rest starts again from that crop.
+- **Does a plan count as a crop?** Yes, until it's removed or marked as never planted. That includes a plan that nobody recorded before its year finished, since wrongly resting a bed does less harm than wrongly planting it.
+- **Who wins when this year's choice spoils a later plan?** This year's gardener, once they've been warned. The later plan is kept and flagged, and can't be planted while they clash.
+
+## Rules that must always hold
+Who may see and do what:
+- A visitor, or a newcomer whom the coordinator hasn't let in, sees nothing of the garden.
+- A gardener sees every bed, plan and record, and other people's names, but not their email addresses.
+- Only the coordinator draws beds, assigns them, sets rest periods and lets people in.
+- A gardener plans and records only in a bed that's assigned to them for that year.
+- Only the coordinator can correct a finished year, and each correction is listed with the bed for good.
+- The coordinator may record or remove a crop in any bed, but makes plans only for their own.
+
+The soil:
+- Nobody plans a crop in a bed that's resting from its family, and no gardener plants one there.
+- A bed's rest counts from the last crop of that family, whoever grew it.
+- Nobody's choice of crop spoils a later plan without their being warned of that very plan.
+- A gardener can't erase a crop that someone else recorded as planted.
+- Nothing is recorded as grown in a year that hasn't begun.
+- A bed that has crops on record is never deleted.
+- No two beds share any ground.
