@@ -1,6 +1,7 @@
 // The page. Each screen is a view with an address. To add one, write it in a file of its own and
 // import that file here.
 import calls { CallError }
+import icons { Icon }
 import site
 import ./layout { Layout }
 import ./account_screen
@@ -17,9 +18,33 @@ const config = site.Config {}
 view ErrorPage(error: CallError) at else in Layout {
   // If a session has just ended, the layout is already offering a sign-in.
   if error.kind is :signed_out and not Server.session_ended {
-    <SignInForm/>
+    <Welcome/>
   } else {
-    <h1>{error.message}</h1>
-    <a href="/">"Go to the garden"</a>
+    <main class="flow narrow">
+      <div class="empty">
+        <Icon name={icons.sprout}/>
+        <h1>{error.message}</h1>
+        <div class="row">
+          // This loads the page afresh, since a newcomer may be waiting at that very address.
+          <a class="button primary" href="/" rel="external">"Go to the garden"</a>
+          if error.kind is :forbidden {
+            <button on.click={Server.sign_out("/")}>"Sign out"</button>
+          }
+        </div>
+      </div>
+    </main>
   }
+}
+
+view Welcome() {
+  <main class="welcome">
+    <div class="stack">
+      <Icon name={icons.sprout}/>
+      <h1>"Beds That Remember"</h1>
+      <p>
+        "Gardeners come and go, but the soil keeps its history. See what grew in your bed before you, and plan what can go there next."
+      </p>
+    </div>
+    <SignInForm/>
+  </main>
 }

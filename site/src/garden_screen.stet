@@ -1,11 +1,10 @@
 // The garden's beds.
 import ../../src/beds
-import ./layout { Layout }
+import ./layout { Shell }
 
-view GardenScreen() at "/" in Layout {
+view GardenScreen() at "/" in Shell {
   live names = await Server.beds.names()
 
   <h1>"The garden"</h1>
   <p>{@names.size.with_noun("bed", "beds")}</p>
-  <button on.click={Server.sign_out("/")}>"Sign out"</button>
 }
