@@ -9,3 +9,25 @@ pub data Area { left: Offset, top: Offset, width: Length, depth: Length }
 
 pub fn Area.right(self) -> Int { @left + @width }
 pub fn Area.bottom(self) -> Int { @top + @depth }
+
+spec fn Area.covers(self, column: Int, row: Int) -> Bool {
+  @left <= column < @left + @width and @top <= row < @top + @depth
+}
+
+// Areas that only touch along an edge don't overlap.
+pub fn Area.overlaps(self, other: Area) -> Bool {
+  claim if not result {
+    every column: Int {
+      every row: Int { not (@covers(column, row) and other.covers(column, row)) }
+    }
+  }
+
+  @left < other.right()
+    and other.left < @right()
+    and @top < other.bottom()
+    and other.top < @bottom()
+}
+
+pub data Extent { width: Length, depth: Length }
+
+pub fn Extent.holds(self, area: Area) -> Bool { area.right() <= @width and area.bottom() <= @depth }

@@ -40,7 +40,7 @@ fn set_up_users(name: Str) -> Customer {
   Customer {
     people: [gardener],
     staff: [copy admin],
-    staff_only: ["/_calls/people/*"],
+    staff_only: ["/_calls/people/*", "/_calls/beds/*", "/_calls/garden_settings/*"],
     refused: [
       (signed_out, "/_calls/account/me"),
       (newcomer, closed_to_newcomers),

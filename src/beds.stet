@@ -1,7 +1,67 @@
-// The garden's beds.
-import server/backend { User }
+// The coordinator draws the beds.
+import calls { Edit, Seen }
+import unicode
+import server/backend { Staff, Tx }
+import ../share/ground { Area, Extent }
+import ./records { Bed, Name, Note }
 import ./state { State }
 
-export query names(user: User, db: State) -> List<Text> {
-  db.all_beds(db.viewer(user)).map(bed => Text(bed.name))
+pub data Details { name: Name, note: Note = "", area: Area }
+pub data DrawnBed { key id: Text, details: Details }
+pub data Drawing { extent: Extent, beds: List<DrawnBed> }
+
+fn Details.new(bed: Bed) -> Details { Details { name: bed.name, note: bed.note, area: bed.area } }
+
+export query drawing(_: Staff, db: State) -> Drawing {
+  beds = db.beds.all().map(row => DrawnBed { id: row.key(), details: Details(row.value()) })
+  Drawing { extent: db.garden.extent, beds }
+}
+
+export mutation draw(_: Staff, edit db: State, edit tx: Tx, details: Details) -> Text {
+  id = tx.new_id()
+  check_name(db, id, details.name)
+  check_ground(db, id, details.area)
+  db.beds.insert(id, Bed { name: details.name, note: details.note, area: details.area })
+  id
+}
+
+export mutation change(_: Staff, edit db: State, id: Text, typed: Edit<Details>) -> Details {
+  bed = saved_bed(db, id)
+  details = typed.over(Details(bed))
+  check_name(db, id, details.name)
+  check_ground(db, id, details.area)
+  db.beds.put(id, Bed { ..bed, name: details.name, note: details.note, area: details.area })
+  details
+}
+
+// This is for a drag, which moves or resizes a bed and leaves the rest of it alone.
+export mutation place(_: Staff, edit db: State, id: Text, area: Area) {
+  bed = saved_bed(db, id)
+  check_ground(db, id, area)
+  db.beds.put(id, Bed { ..bed, area })
+}
+
+export mutation delete(_: Staff, edit db: State, seen: Seen<DrawnBed>) {
+  id = seen.value.id
+  seen.check_unchanged(DrawnBed { id, details: Details(saved_bed(db, id)) })
+  db.beds.remove(id)
+}
+
+pub fn saved_bed(db: State, id: Str) -> Bed {
+  db.beds.get(id) else fail calls.not_found("That bed isn't in the garden any more.")
+}
+
+fn check_name(db: State, id: Str, name: Str) {
+  for row in db.beds.all() {
+    if row.key() != id and unicode.name_key(row.value().name) == unicode.name_key(name) {
+      fail calls.invalid("Another bed is already called {row.value().name}.")
+    }
+  }
+}
+
+fn check_ground(db: State, id: Str, area: Area) {
+  if not db.garden.extent.holds(area) { fail calls.invalid("That goes past the garden's edge.") }
+  if db.bed_in_the_way(id, area) is some(other) {
+    fail calls.invalid("That would overlap {other.name}.")
+  }
 }

@@ -4,6 +4,8 @@ import server/http
 import ./account
 import ./account_mail
 import ./beds
+import ./garden
+import ./garden_settings
 import ./people
 import ./reset
 import ./state { database }
@@ -19,6 +21,8 @@ pub fn config() -> http.Config {
 pub fn add(edit router: backend.Router) {
   account.add_routes(edit router)
   beds.add_routes(edit router)
+  garden.add_routes(edit router)
+  garden_settings.add_routes(edit router)
   people.add_routes(edit router)
   reset.add_routes(edit router)
   backend.add_sign_out(edit router, database)

@@ -8,20 +8,15 @@ import server/members
 import server/saved_state
 import server/store
 import ../share/ground { Area }
+import ./records { Bed, Garden }
 import ./roles { Role }
 
 // A form shows the message that follows each `where`.
 pub type UserName = Text
   where not it.is_blank() and it.char_count() <= 100, "Enter a name of up to 100 characters."
 
-pub type BedName = Text
-  where not it.is_blank() and it.char_count() <= 30, "Enter a name of up to 30 characters."
-
-pub type Note = Text where it.char_count() <= 300, "Keep the note to 300 characters."
-
-pub data Bed { name: BedName, note: Note = "", area: Area }
-
 pub type State {
+  pub garden: Garden = Garden {},
   // By user id. Show these to others, and not email addresses.
   pub names: store.Table<Text, UserName> = store.Table(),
   pub beds: store.Table<Text, Bed> = store.Table(),  // by id
@@ -50,7 +45,7 @@ pub State is saved_state.Stored {
   // nothing is saved. To add a rule, copy one of these, and test it in state.tests.
   fn rules(before: State, after: State, edit tx: saved_state.Tx) {
     // A new table won't compile until it's listed here. Give it a rule, or write `name: _`.
-    State { names, beds } = after
+    State { garden, names, beds } = after
 
     only_own_name = names.all_changes(before.names, (member_id, _, _) => member_id == tx.user_id)
     tx.guard_rule(
@@ -58,10 +53,30 @@ pub State is saved_state.Stored {
       only_own_name or tx.role >= Role.coordinator.rank(),
     )
 
-    same_beds = beds.all_changes(before.beds, (_, _, _) => false)
-    tx.guard_rule(
-      "only the coordinator draws beds",
-      same_beds or tx.role >= Role.coordinator.rank(),
+    same_setup = garden == before.garden and beds.all_changes(before.beds, (_, _, _) => false)
+    kept_setup = tx.keeps_rule(
+      "only the coordinator sets the garden up",
+      same_setup or tx.role >= Role.coordinator.rank(),
     )
+    proved require kept_setup
   }
+
+  // These are true of the rows themselves, so a new release also tests them as it starts.
+  fn invariants(before: State, after: State, edit checks: saved_state.Checks) {
+    beds_apart = after.beds.all_changes(before.beds, (id, _, new_bed) => {
+      bed = new_bed else return true
+      after.bed_in_the_way(id, bed.area) is none
+    })
+
+    checks.guard_rule("no two beds share any ground", beds_apart)
+  }
+}
+
+// Returns a bed that has some of `area`, apart from the one that `id` names.
+pub fn State.bed_in_the_way(self, id: Str, area: Area) -> Bed? {
+  for row in @beds.all() {
+    if row.key() != id and row.value().area.overlaps(area) { return row.value() }
+  }
+
+  none
 }

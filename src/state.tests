@@ -21,3 +21,10 @@ test "only the coordinator draws beds" {
   expect is_allowed("ann", Role.coordinator.rank(), current => current.beds.put("oak", bed))
   expect not is_allowed("ann", current => current.beds.put("oak", bed))
 }
+
+test "no two beds share any ground" {
+  bed = Bed { name: "Oak", area: Area { left: 0, top: 0, width: 4, depth: 2 } }
+  expect not is_allowed("ann", Role.coordinator.rank(), current => {
+    for id in ["oak", "elm"] { current.beds.put(id, bed) }
+  })
+}

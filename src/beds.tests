@@ -1,0 +1,65 @@
+import server/scenarios { TestClient }
+import ./account { signed_in }
+import ./garden_settings { Settings }
+import ./main { play }
+import ./people { invited }
+
+with scenarios
+
+pub fn bed_at(name: Name, left: Int, top: Int = 0) -> Details {
+  Details { name, area: Area { left, top, width: 4, depth: 3 } }
+}
+
+pub fn drawn_beds(coordinator: TestClient) -> List<DrawnBed> {
+  coordinator.send(Server.beds.drawing()).beds
+}
+
+test "beds may touch, but can't overlap, leave the garden or share a name" {
+  play(() => {
+    admin = signed_in("admin")
+    oak = admin.send(Server.beds.draw(bed_at("Oak", 0)))
+    _ = admin.send(Server.beds.draw(bed_at("Elm", 4)))
+    expect admin.send(Server.beds.draw(bed_at("Ash", 7, top: 2))) fails e
+      and e.message == "That would overlap Elm."
+    expect admin.send(Server.beds.draw(bed_at("Ash", 25))) fails e
+      and e.message == "That goes past the garden's edge."
+    expect admin.send(Server.beds.draw(bed_at(" oak", 24))) fails e
+      and e.message == "Another bed is already called Oak."
+    expect admin.send(Server.beds.place(oak, bed_at("Oak", 1).area)) fails e
+      and e.message == "That would overlap Elm."
+    onto_elm = Edit.of(bed_at("Oak", 0), bed_at("Oak", 1))
+    expect admin.send(Server.beds.change(oak, onto_elm)) fails e
+      and e.message == "That would overlap Elm."
+
+    admin.send(Server.beds.place(oak, bed_at("Oak", 0, top: 1).area))
+    expect drawn_beds(admin).map(bed => bed.details) == [bed_at("Oak", 0, top: 1), bed_at("Elm", 4)]
+  })
+}
+
+test "a bed isn't deleted or edited from a screen that's out of date" {
+  play(() => {
+    (admin, (deputy, _)) = (signed_in("admin"), invited("deputy", :coordinator))
+    oak = admin.send(Server.beds.draw(bed_at("Oak", 0)))
+    seen = copy drawn_beds(admin)[0]
+    _ = deputy.send(Server.beds.change(oak, Edit.of(seen.details, bed_at("Herbs", 0))))
+    expect admin.send(Server.beds.delete(Seen.of(seen))) fails e and e.code == "changed_elsewhere"
+    expect admin.send(Server.beds.change(oak, Edit.of(seen.details, bed_at("Oak", 9)))) fails e
+      and e.code == "changed_elsewhere"
+    admin.send(Server.beds.delete(Seen.of(drawn_beds(admin)[0])))
+    expect drawn_beds(admin).is_empty()
+  })
+}
+
+test "the garden can't shrink past a bed, or take a time zone that doesn't exist" {
+  play(() => {
+    admin = signed_in("admin")
+    _ = admin.send(Server.beds.draw(bed_at("Oak", 6)))
+    saved = admin.send(Server.garden_settings.current())
+    narrow = Edit.of(saved, Settings { ..saved, extent: Extent { width: 9, depth: 9 } })
+    expect admin.send(Server.garden_settings.change(narrow)) fails e
+      and e.message == "Oak would be outside the garden. Move it first."
+    nowhere = Edit.of(saved, Settings { ..saved, time_zone: "Narnia" })
+    expect admin.send(Server.garden_settings.change(nowhere)) fails e
+      and e.message == "Choose a time zone from the list."
+  })
+}

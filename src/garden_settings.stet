@@ -1,0 +1,29 @@
+// The coordinator sets the garden's name, its size and its time zone.
+import calls { Edit }
+import tzdata
+import server/backend { Staff }
+import ../share/ground { Extent }
+import ./records { Garden, Name }
+import ./state { State }
+
+pub data Settings { name: Name, extent: Extent, time_zone: Text }
+
+fn Settings.new(garden: Garden) -> Settings {
+  Settings { name: garden.name, extent: garden.extent, time_zone: garden.time_zone }
+}
+
+export query current(_: Staff, db: State) -> Settings { Settings(db.garden) }
+
+export mutation change(_: Staff, edit db: State, typed: Edit<Settings>) -> Settings {
+  Settings { name, extent, time_zone } = typed.over(Settings(db.garden))
+  if tzdata.load(time_zone) is none { fail calls.invalid("Choose a time zone from the list.") }
+
+  for bed in db.beds.all().values() {
+    if not extent.holds(bed.area) {
+      fail calls.invalid("{bed.name} would be outside the garden. Move it first.")
+    }
+  }
+
+  db.garden = Garden { name, extent, time_zone }
+  Settings(db.garden)
+}
