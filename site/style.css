@@ -16,6 +16,32 @@ h1 { font-size: 1.9rem }
 .account-forms { max-width: 52rem; align-items: start }
 .person-actions { justify-content: end; flex-wrap: nowrap }
 
+.pair { display: grid; grid-template-columns: 1fr 1fr; gap: .75rem }
+.with-panel { display: grid; grid-template-columns: minmax(0, 1fr) 23rem; gap: 1.25rem; align-items: start }
+@media (width < 60rem) { .with-panel { grid-template-columns: minmax(0, 1fr) } }
+
+/* A bed is soil in a wooden frame. */
+.patch > .bed {
+  position: absolute;
+  inset: 1px;
+  display: flex;
+  flex-direction: column;
+  align-items: stretch;
+  justify-content: start;
+  gap: .1em;
+  min-height: 0;
+  padding: .3em .45em;
+  overflow: hidden;
+  border: .22em solid light-dark(#b9925f, #7a5f3c);
+  border-radius: .5em;
+  background: light-dark(#55402f, #35281e);
+  color: #fdf6e9;
+  font: inherit;
+  text-align: start;
+  white-space: normal;
+}
+.patch > [aria-pressed=true] { outline: .22em solid var(--foreground); outline-offset: .1em; z-index: 1 }
+
 .sections { display: flex; gap: 1.5rem; overflow-x: auto; border-bottom: 1px solid var(--border) }
 .sections a { padding-block: .5rem; color: var(--muted-foreground); font-weight: 500; text-decoration: none; white-space: nowrap }
 .sections a[aria-current] { color: var(--foreground); box-shadow: inset 0 -2px var(--primary) }

@@ -14,6 +14,8 @@ fn Settings.new(garden: Garden) -> Settings {
 
 export query current(_: Staff, db: State) -> Settings { Settings(db.garden) }
 
+export query time_zones(_: Staff) -> List<Text> { tzdata.names() }
+
 export mutation change(_: Staff, edit db: State, typed: Edit<Settings>) -> Settings {
   Settings { name, extent, time_zone } = typed.over(Settings(db.garden))
   if tzdata.load(time_zone) is none { fail calls.invalid("Choose a time zone from the list.") }

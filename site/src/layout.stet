@@ -40,7 +40,7 @@ pub view Shell(children: view()) in Layout {
           <Icon name={icons.map}/>"Garden"
         </a>
         if @me.is_coordinator {
-          <a href="/manage/people" aria-current={if is_at(0, "manage") { "page" }}>
+          <a href="/manage/layout" aria-current={if is_at(0, "manage") { "page" }}>
             <Icon name={icons.clipboard_list}/>"Manage"
           </a>
         }
@@ -66,6 +66,9 @@ pub view Shell(children: view()) in Layout {
 // Goes around the coordinator's screens.
 pub view Manage(children: view()) in Shell {
   <nav class="sections" aria-label="Manage the garden">
+    <a href="/manage/layout" aria-current={if is_at(1, "layout") { "page" }}>
+      "Layout"
+    </a>
     <a href="/manage/people" aria-current={if is_at(1, "people") { "page" }}>
       "People"
     </a>

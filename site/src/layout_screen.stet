@@ -1,0 +1,70 @@
+// The coordinator draws the garden.
+import calls
+import ../../share/ground { Area }
+import ../../src/beds { Details, DrawnBed }
+import ./dragging
+import ./drawing_board { DrawingBoard, Piece }
+import ./layout { Manage }
+import ./layout_forms { BedForm, GardenForm }
+import ../../src/garden_settings
+
+view LayoutScreen() at "/manage/layout" in Manage {
+  live drawing = await Server.beds.drawing()
+  live settings = await Server.garden_settings.current()
+  live pieces = @drawing.beds.map(bed => Piece {
+    id: bed.id,
+    name: bed.details.name,
+    area: Server.beds.place.pending_for(bed.id)?.area else bed.details.area,
+  })
+
+  var selected_id: Text? = none
+
+  action draw_bed(area: Area) {
+    queue if running
+
+    @selected_id = await Server.beds.draw(Details { name: unused_name(@drawing.beds), area })
+  }
+
+  fn free_area() -> Area {
+    dragging.free_area(@pieces.map(piece => piece.area), @drawing.extent)
+      else fail calls.invalid("There's no room left. Make the garden larger first.")
+  }
+
+  <title>"Layout"</title>
+  <header>
+    <hgroup>
+      <h1>"Layout"</h1>
+      <p>
+        "Drag across the grass to draw a bed. Drag a bed to move it, or its corner to resize it."
+      </p>
+    </hgroup>
+    <button class="primary" on.click={draw_bed(free_area())}>"Add a bed"</button>
+  </header>
+  <div class="with-panel">
+    <div class="stack">
+      <DrawingBoard
+        extent={@drawing.extent}
+        pieces={@pieces}
+        selected_id={edit @selected_id}
+        on.draw={draw_bed(value)}
+        on.place={Server.beds.place(value.id, value.area)}
+      />
+      <p class="muted wide-only">
+        "The arrow keys move a bed, and resize it while Shift is held. Its history goes with it."
+      </p>
+    </div>
+    <aside class="card stack">
+      if @drawing.beds.first_where(bed => bed.id == @selected_id) is some(selected) {
+        <BedForm bed={selected} key={selected.id}/>
+      } else {
+        <GardenForm settings={@settings}/>
+      }
+    </aside>
+  </div>
+}
+
+fn unused_name(drawn: [DrawnBed]) -> Text {
+  var number = drawn.size + 1
+  while drawn.any(bed => bed.details.name.trim().lower_ascii() == "bed {number}") { number += 1 }
+  "Bed {number}"
+}

@@ -1,0 +1,66 @@
+import test_tabs { BrowserTab, css }
+import server/scenarios
+import ../../share/ground { Area }
+import ../account { signed_in }
+import ../beds { Details, drawn_beds }
+import ../garden_settings
+import ../main { play }
+
+with scenarios, test_tabs
+
+// Drags between two points, which are given in squares of a garden that's 28 across.
+fn drag(tab: BrowserTab, from: (F64, F64), to: (F64, F64)) {
+  square = tab.bounding_box(css(".board")).width / 28.0
+  tab.point_at(css(".board"), from.0 * square, from.1 * square)
+  tab.pointer_down()
+  tab.point_at(css(".board"), to.0 * square, to.1 * square)
+  tab.pointer_up()
+}
+
+test "a bed is drawn, moved and resized by dragging, but not onto another" {
+  play(() => {
+    admin = signed_in("admin")
+    tab = admin.open_tab("/manage/layout")
+    drag(tab, (5.5, 3.5), (1.5, 1.5))
+    expect drawn_beds(admin)[0].details.area == Area { left: 1, top: 1, width: 5, depth: 3 }
+    drag(tab, (2.5, 2.5), (4.5, 3.5))
+    drag(tab, (7.7, 4.7), (8.5, 6.5))
+    expect drawn_beds(admin)[0].details.area == Area { left: 3, top: 2, width: 6, depth: 5 }
+
+    drag(tab, (12.5, 2.5), (14.5, 4.5))
+    drag(tab, (4.5, 3.5), (10.5, 3.5))
+    expect tab.has_text(css("body"), "That would overlap Bed 2.")
+    (board, bed) = (tab.bounding_box(css(".board")), tab.bounding_box("Bed 1"))
+    in_squares = [bed.x - board.x, bed.y - board.y, bed.width, bed.height].map(
+      pixels => (pixels * 28.0 / board.width).round()
+    )
+    expect in_squares == [3.0, 2.0, 6.0, 5.0]
+  })
+}
+
+test "a bed is added, placed, renamed and deleted without dragging" {
+  play(() => {
+    admin = signed_in("admin")
+    tab = admin.open_tab("/manage/layout")
+    tab.click("Add a bed")
+    for key in ["up", "up", "right", "shift+down"] { tab.press_in("Bed 1", key) }
+    tab.type("Bed name", "Oak")
+    tab.click("Save bed")
+    expect drawn_beds(admin)[0].details
+      == Details { name: "Oak", area: Area { left: 2, top: 0, width: 4, depth: 4 } }
+    tab.click("Delete bed")
+    tab.click("Delete")
+    expect drawn_beds(admin).is_empty()
+  })
+}
+
+test "the garden's time zone is picked by typing" {
+  play(() => {
+    admin = signed_in("admin")
+    tab = admin.open_tab("/manage/layout")
+    tab.type("Time zone", "new york")
+    tab.click("America/New_York")
+    tab.click("Save garden")
+    expect admin.send(Server.garden_settings.current()).time_zone == "America/New_York"
+  })
+}
