@@ -40,7 +40,9 @@ fn set_up_users(name: Str) -> Customer {
   Customer {
     people: [gardener],
     staff: [copy admin],
-    staff_only: ["/_calls/people/*", "/_calls/beds/*", "/_calls/garden_settings/*"],
+    staff_only: [
+      "/_calls/people/*", "/_calls/assignments/*", "/_calls/beds/*", "/_calls/garden_settings/*",
+    ],
     refused: [
       (signed_out, "/_calls/account/me"),
       (newcomer, closed_to_newcomers),

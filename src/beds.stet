@@ -44,6 +44,7 @@ export mutation place(_: Staff, edit db: State, id: Text, area: Area) {
 export mutation delete(_: Staff, edit db: State, seen: Seen<DrawnBed>) {
   id = seen.value.id
   seen.check_unchanged(DrawnBed { id, details: Details(saved_bed(db, id)) })
+  for key in db.assignments.all().under(id).keys() { db.assignments.remove(key) }
   db.beds.remove(id)
 }
 

@@ -20,6 +20,8 @@ pub type State {
   // By user id. Show these to others, and not email addresses.
   pub names: store.Table<Text, UserName> = store.Table(),
   pub beds: store.Table<Text, Bed> = store.Table(),  // by id
+  // The id of the gardener who has a bed, by the bed's id and the year.
+  pub assignments: store.Table<(Text, Int), Text> = store.Table(),
 }
 
 pub State is store.Tables
@@ -45,7 +47,7 @@ pub State is saved_state.Stored {
   // nothing is saved. To add a rule, copy one of these, and test it in state.tests.
   fn rules(before: State, after: State, edit tx: saved_state.Tx) {
     // A new table won't compile until it's listed here. Give it a rule, or write `name: _`.
-    State { garden, names, beds } = after
+    State { garden, names, beds, assignments } = after
 
     only_own_name = names.all_changes(before.names, (member_id, _, _) => member_id == tx.user_id)
     tx.guard_rule(
@@ -53,7 +55,9 @@ pub State is saved_state.Stored {
       only_own_name or tx.role >= Role.coordinator.rank(),
     )
 
-    same_setup = garden == before.garden and beds.all_changes(before.beds, (_, _, _) => false)
+    same_setup = garden == before.garden
+      and beds.all_changes(before.beds, (_, _, _) => false)
+      and assignments.all_changes(before.assignments, (_, _, _) => false)
     kept_setup = tx.keeps_rule(
       "only the coordinator sets the garden up",
       same_setup or tx.role >= Role.coordinator.rank(),
@@ -71,6 +75,9 @@ pub State is saved_state.Stored {
     checks.guard_rule("no two beds share any ground", beds_apart)
   }
 }
+
+// Returns the id of the gardener who has a bed in a year.
+pub fn State.holder(self, bed_id: Str, year: Int) -> Text? { @assignments.get((bed_id, year)) }
 
 // Returns a bed that has some of `area`, apart from the one that `id` names.
 pub fn State.bed_in_the_way(self, id: Str, area: Area) -> Bed? {

@@ -22,6 +22,15 @@ test "only the coordinator draws beds" {
   expect not is_allowed("ann", current => current.beds.put("oak", bed))
 }
 
+test "only the coordinator assigns beds" {
+  expect is_allowed(
+    "ann",
+    Role.coordinator.rank(),
+    current => current.assignments.put(("oak", 2030), "ann"),
+  )
+  expect not is_allowed("ann", current => current.assignments.put(("oak", 2030), "ann"))
+}
+
 test "no two beds share any ground" {
   bed = Bed { name: "Oak", area: Area { left: 0, top: 0, width: 4, depth: 2 } }
   expect not is_allowed("ann", Role.coordinator.rank(), current => {

@@ -5,6 +5,7 @@ import icons { Icon }
 import site
 import ./layout { Layout }
 import ./account_screen
+import ./assignments_screen
 import ./garden_screen
 import ./layout_screen
 import ./people_screen

@@ -69,6 +69,9 @@ pub view Manage(children: view()) in Shell {
     <a href="/manage/layout" aria-current={if is_at(1, "layout") { "page" }}>
       "Layout"
     </a>
+    <a href="/manage/assignments" aria-current={if is_at(1, "assignments") { "page" }}>
+      "Assignments"
+    </a>
     <a href="/manage/people" aria-current={if is_at(1, "people") { "page" }}>
       "People"
     </a>

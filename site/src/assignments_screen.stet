@@ -1,0 +1,87 @@
+// The coordinator's table of who has each bed in each year.
+import icons { Icon }
+import extra/data_table { DataTable }
+import widgets/menus { Menu, MenuItem }
+import widgets/toasts
+import ../../share/years { Slot, Year }
+import ../../src/assignments { Gardener, RosterRow }
+import ./layout { Manage }
+
+view AssignmentsScreen(first_year: Year? = none) at "/manage/assignments" in Manage {
+  live roster = await Server.assignments.roster(first_year)
+  live columns = [data_table.column("name", "Bed")]
+    + @roster.years.map(year => data_table.column("year{year}", "{year}", has_data: false))
+  live table = data_table.table(@roster.rows, row => row.id, @columns, default_sort: "name")
+
+  action carry_over(year: Year) {
+    queue if running
+
+    carried = await Server.assignments.carry_over(year)
+    toasts.show("{carried.with_noun("bed", "beds")} carried over to {year}.")
+  }
+
+  <title>"Assignments"</title>
+  <header>
+    <hgroup>
+      <h1>"Assignments"</h1>
+      <p>"Gardeners can plan a year as soon as you give them a bed for it."</p>
+    </hgroup>
+    <Menu class="primary">
+      view label() { "Fill free beds" <Icon name={icons.chevron_down}/> }
+      for year in @roster.years if year >= @roster.this_year {
+        <MenuItem on.click={carry_over(year)}>"{year}, with the gardeners of {year - 1}"</MenuItem>
+      }
+    </Menu>
+  </header>
+  <DataTable
+    table={@table}
+    label="Assignments"
+    empty="There are no beds yet. Draw them under Layout."
+  >
+    view buttons() {
+      first = @roster.years.first() else return
+      <a class="button ghost" href="/manage/assignments?first_year={first - 2}">
+        <Icon name={icons.chevron_left}/>"Earlier"
+      </a>
+      if not @roster.years.any(year => year == @roster.this_year + years.years_ahead) {
+        <a class="button ghost" href="/manage/assignments?first_year={first + 2}">
+          "Later"<Icon name={icons.chevron_right}/>
+        </a>
+      }
+    }
+    view cell(row, field) {
+      if @roster.years.find_where(year => field == "year{year}") is some(i) {
+        <HolderSelect
+          bed={row}
+          year={@roster.years[i]}
+          holder={row.holders[i]}
+          gardeners={@roster.gardeners}
+        />
+      } else {
+        <strong>{row.name}</strong>
+      }
+    }
+  </DataTable>
+}
+
+view HolderSelect(bed: RosterRow, year: Year, holder: Gardener?, gardeners: List<Gardener>) {
+  live slot = Slot { bed_id: bed.id, year }
+  live holder_id = if Server.assignments.assign.pending_for(@slot) is some(call) {
+    call.gardener_id
+  } else {
+    holder?.id
+  }
+
+  <select
+    aria-label="{bed.name} in {year}"
+    class.muted={@holder_id is none}
+    value={@holder_id else ""}
+    on.change={Server.assignments.assign(@slot, if value.is_empty() { none } else { value })}
+  >
+    <option value="">"Nobody"</option>
+    for gardener in gardeners { <option value={gardener.id}>{gardener.name}</option> }
+    if holder is some(leaver) and not gardeners.has(leaver) {
+      <option value={leaver.id} disabled>"{leaver.name} (has left)"</option>
+    }
+  </select>
+}

@@ -1,0 +1,97 @@
+// The coordinator gives each bed a gardener for each year.
+import calls
+import fields
+import extra/text_order
+import server/backend { Now, Staff, Tx }
+import server/members
+import ../share/years { Slot, Year, years_ahead }
+import ./account
+import ./beds { saved_bed }
+import ./roles { Role }
+import ./state { database, State }
+
+pub data Gardener { key id: Text, name: Text }
+
+// `holders` has an item for each of the Roster's years.
+pub data RosterRow { key id: Text, name: Text, holders: List<Gardener?> }
+
+pub data Roster {
+  years: List<Year>,
+  this_year: Int,
+  rows: List<RosterRow>,
+  gardeners: List<Gardener>,
+}
+
+pub Gardener is fields.Fields
+pub RosterRow is fields.Fields
+
+const years_shown = 4
+
+export query roster(_: Staff, now: Now, first_year: Year?) -> Roster {
+  db = database.state()
+  this_year = db.garden.year_at(now)
+  last_year = this_year + years_ahead
+  first = min(first_year else (this_year - 1), last_year - years_shown + 1)
+  shown = List.filled_by(years_shown, i => first + i).filter_map(year => Year.of(year))
+  rows = db.beds.all().map(row => RosterRow {
+    id: row.key(),
+    name: row.value().name,
+    holders: shown.map(year => db.holder(row.key(), year).map(id => gardener(db, id))),
+  })
+
+  var gardeners =
+    database.members().list().items.filter(can_garden).map(member => gardener(db, member.id))
+  text_order.sort_by(edit gardeners, person => person.name)
+  Roster { years: shown, this_year, rows, gardeners }
+}
+
+// The bed's crops and plans stay with it, whoever has it next.
+export mutation assign(_: Staff, edit db: State, edit tx: Tx, slot: Slot, gardener_id: Text?) {
+  _ = saved_bed(db, slot.bed_id)
+  check_year(db, tx.now, slot.year)
+  if gardener_id is some(id) {
+    if not is_gardener(tx, id) {
+      fail calls.invalid("That person isn't one of the gardeners.")
+    }
+
+    db.assignments.put((slot.bed_id, slot.year), id)
+  } else {
+    db.assignments.remove((slot.bed_id, slot.year))
+  }
+}
+
+// Gives each bed that's free in `year` to whoever had it the year before, and returns how many.
+export mutation carry_over(_: Staff, edit db: State, edit tx: Tx, year: Year) -> Int {
+  check_year(db, tx.now, year)
+  if year < db.garden.year_at(tx.now) {
+    fail calls.invalid("{year} is finished, so correct it one bed at a time.")
+  }
+
+  var carried = 0
+  for bed_id in db.beds.all().keys() {
+    previous = db.holder(bed_id, year - 1) else continue
+    if db.holder(bed_id, year) is none and is_gardener(tx, previous) {
+      db.assignments.put((bed_id, year), previous)
+      carried += 1
+    }
+  }
+
+  carried
+}
+
+fn gardener(db: State, id: Str) -> Gardener { Gardener { id, name: account.name_of(db, id) } }
+
+fn can_garden(member: members.Member) -> Bool {
+  member.role >= Role.gardener.rank() and not member.disabled
+}
+
+fn is_gardener(tx: Tx, id: Str) -> Bool {
+  tx.members.get(id) is some(member) and can_garden(member)
+}
+
+fn check_year(db: State, now: Moment, year: Year) {
+  last_year = db.garden.year_at(now) + years_ahead
+  if year > last_year {
+    fail calls.invalid("Beds can only be assigned as far as {last_year}.")
+  }
+}

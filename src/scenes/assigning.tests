@@ -1,0 +1,42 @@
+import test_tabs { css }
+import server/scenarios
+import ../assignments
+import ../main { play }
+import ../people { invited }
+import ./small_garden { SmallGarden }
+
+with scenarios
+
+test "the coordinator reassigns a bed, and carries only free beds over" with test_tabs {
+  play(() => {
+    garden = SmallGarden()
+    tab = garden.admin.open_tab("/manage/assignments")
+    tab.click("Fill free beds")
+    tab.click("2028, with the gardeners of 2027")
+    expect tab.is_visible("1 bed carried over to 2028.")
+    tab.type("Elm in 2027", "Ann")
+    tab.type("Oak in 2027", "Nobody")
+    tab.reload()
+    holders =
+      ["Oak in 2027", "Oak in 2028", "Elm in 2027", "Elm in 2028"].map(cell => tab.value(cell))
+    expect holders == ["", garden.bo_id, garden.ann_id, garden.bo_id]
+    tab.click("Later")
+    expect tab.texts(css("thead th")) == ["Bed", "2028", "2029", "2030", "2031"]
+  })
+}
+
+test "a bed isn't given to someone who has left or is waiting, or too far ahead" {
+  play(() => {
+    (garden, (_, waiting_id)) = (SmallGarden(), invited("Cy", :waiting))
+    garden.admin.send(Server.people.set_disabled(garden.bo_id, true))
+    for id in [copy garden.bo_id, waiting_id, "nobody"] {
+      expect garden.assign(garden.elm(2028), id) fails e
+        and e.message == "That person isn't one of the gardeners."
+    }
+
+    expect garden.admin.send(Server.assignments.carry_over(2028)) == 0
+    garden.assign(garden.elm(2031), garden.ann_id)
+    expect garden.assign(garden.elm(2032), garden.ann_id) fails e
+      and e.message == "Beds can only be assigned as far as 2031."
+  })
+}

@@ -1,0 +1,36 @@
+// The garden that most scenes start from. A scene begins on 1 March 2027.
+import server/scenarios { TestClient }
+import ../../share/years { Slot, Year }
+import ../account { signed_in }
+import ../assignments
+import ../beds { bed_at }
+import ../people { invited }
+
+// Ann has Oak in 2027, and Bo has it in 2028. Bo has Elm in 2027.
+pub data SmallGarden {
+  admin: TestClient,
+  ann: TestClient,
+  bo: TestClient,
+  ann_id: Text,
+  bo_id: Text,
+  oak_id: Text,
+  elm_id: Text,
+}
+
+pub fn SmallGarden.new() -> SmallGarden {
+  (admin, (ann, ann_id), (bo, bo_id)) = (signed_in("admin"), invited("Ann"), invited("Bo"))
+  oak_id = admin.send(Server.beds.draw(bed_at("Oak", 0)))
+  elm_id = admin.send(Server.beds.draw(bed_at("Elm", 5)))
+  garden = SmallGarden { admin, ann, bo, ann_id, bo_id, oak_id, elm_id }
+  garden.assign(garden.oak(2027), garden.ann_id)
+  garden.assign(garden.oak(2028), garden.bo_id)
+  garden.assign(garden.elm(2027), garden.bo_id)
+  garden
+}
+
+pub fn SmallGarden.oak(self, year: Year) -> Slot { Slot { bed_id: @oak_id, year } }
+pub fn SmallGarden.elm(self, year: Year) -> Slot { Slot { bed_id: @elm_id, year } }
+
+pub fn SmallGarden.assign(self, slot: Slot, gardener_id: Text?) {
+  @admin.send(Server.assignments.assign(slot, gardener_id))
+}
