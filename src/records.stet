@@ -1,7 +1,10 @@
 // The rows that the server saves. A form shows the message that follows each `where`.
 import time
 import tzdata
+import ../share/families { Family }
 import ../share/ground { Area, Extent }
+import ../share/status { Status }
+import ../share/years { Year }
 
 pub type Name = Text
   where not it.is_blank() and it.char_count() <= 40, "Enter a name of up to 40 characters."
@@ -20,3 +23,17 @@ pub fn Garden.year_at(self, now: Moment) -> Int {
 }
 
 pub data Bed { name: Name, note: Note = "", area: Area }
+
+// A crop in a bed in one year, whether it's a plan or a record. Its grower is whoever had the bed
+// when it was planned or planted, if anyone did. Its recorder is whoever entered that, which may
+// have been the coordinator.
+pub data Planting {
+  bed_id: Text,
+  year: Year,
+  crop: Name,
+  family: Family,
+  status: Status,
+  note: Note = "",
+  grower_id: Text?,
+  recorder_id: Text,
+}

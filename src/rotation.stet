@@ -1,0 +1,72 @@
+// The rule of rest. `history` is all that one bed has had or is to have, in any order.
+import ../share/families { Family, Rest }
+import ../share/years { Year }
+import ./records { Planting }
+
+// Returns the crop that keeps a family out of the bed in `year`, or none if the bed is open to it.
+pub fn blocker(history: [Planting], family: Family, year: Year, rest: Rest) -> Planting? {
+  // The bed is closed just when the family was there too recently, whoever grew it.
+  claim (result is not none) == history.any(
+    crop => crop.family == family
+      and crop.status != :skipped
+      and crop.year < year <= crop.year + rest
+  )
+
+  // The rest counts from the last crop of the family.
+  claim if result is some(last) {
+    history.has(last)
+      and last.family == family
+      and last.status != :skipped
+      and last.year < year
+      and every crop in history {
+        if crop.family == family and crop.status != :skipped and crop.year < year {
+          crop.year <= last.year
+        }
+      }
+  }
+
+  earlier =
+    history.filter(crop => crop.family == family and crop.status != :skipped and crop.year < year)
+  latest = try earlier.max_by(crop => crop.year)
+  if year - latest.year <= rest { copy latest } else { none }
+}
+
+// Returns the later plans that couldn't be planted if the bed had this family in `year`.
+pub fn spoiled_plans(
+  history: [Planting],
+  family: Family,
+  year: Year,
+  rest: Rest,
+) -> List<Planting> {
+  history.filter(
+    plan => plan.family == family and plan.status == :planned and 0 < plan.year - year <= rest
+  )
+}
+
+// If a plan could be planted before a crop was added, and can't be afterward, it's in the warning.
+pub proof fn no_plan_is_spoiled_silently(
+  before: [Planting],
+  after: [Planting],
+  added: Planting,
+  plan: Planting,
+  rest: Rest,
+) {
+  require every crop in after { crop == added or before.has(crop) }
+  require before.has(plan) and plan.status == :planned
+  require blocker(before, plan.family, plan.year, rest) is none
+  require blocker(after, plan.family, plan.year, rest) is not none
+  claim spoiled_plans(before, added.family, added.year, rest).has(plan)
+}
+
+// Each plan in the warning really can't be planted once the crop is there.
+pub proof fn no_warning_is_false(
+  before: [Planting],
+  after: [Planting],
+  added: Planting,
+  plan: Planting,
+  rest: Rest,
+) {
+  require after.has(added) and added.status != :skipped
+  require spoiled_plans(before, added.family, added.year, rest).has(plan)
+  claim blocker(after, plan.family, plan.year, rest) is not none
+}

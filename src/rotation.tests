@@ -1,0 +1,48 @@
+import ../share/status { Status }
+
+fn tomatoes(year: Year, status: Status = :thrived) -> Planting {
+  Planting {
+    bed_id: "oak",
+    year,
+    crop: "Tomatoes",
+    family: :nightshades,
+    status,
+    grower_id: none,
+    recorder_id: "ann",
+  }
+}
+
+fn closed_years(history: [Planting], rest: Rest, family: Family = :nightshades) -> List<Int> {
+  List.filled_by(20, i => 2020 + i).filter(year => blocker(history, family, year, rest) is not none)
+}
+
+test "a rest of three years skips three whole years, for that family alone" {
+  expect closed_years([tomatoes(2026)], 3) == [2027, 2028, 2029]
+  expect closed_years([tomatoes(2026)], 3, family: :legumes).is_empty()
+  expect closed_years([tomatoes(2026)], 0).is_empty()
+  expect closed_years([], 3).is_empty()
+}
+
+test "the rest counts from the last crop, in whatever order they were recorded" {
+  history = [
+    tomatoes(2025),
+    tomatoes(2026),
+    tomatoes(9999, status: :planned),
+    tomatoes(2024),
+    tomatoes(2026),
+  ]
+  expect blocker(history, :nightshades, 2027, 3)?.year == 2026
+  expect closed_years(history, 2) == [2025, 2026, 2027, 2028]
+}
+
+test "a plan counts and so does a failed crop, but one that was never planted doesn't" {
+  expect closed_years([tomatoes(2026, status: each(:planned, :failed))], 1) == [2027]
+  expect closed_years([tomatoes(2026, status: :skipped)], 1).is_empty()
+}
+
+test "a crop spoils only its family's plans, and only within the rest" {
+  var history = List.filled_by(6, i => tomatoes(2026 + i, status: :planned))
+  history.push(tomatoes(2028, status: :skipped))
+  expect spoiled_plans(history, :nightshades, 2027, 2).map(plan => Int(plan.year)) == [2028, 2029]
+  expect spoiled_plans(history, :legumes, 2027, 2).is_empty()
+}
