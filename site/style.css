@@ -16,6 +16,7 @@ h1 { font-size: 1.9rem }
 .account-forms { max-width: 52rem; align-items: start }
 .person-actions { justify-content: end; flex-wrap: nowrap }
 
+.family-dot { display: inline-block; flex: none; width: .7em; height: .7em; margin-inline-end: .4em; border-radius: 50% 0 }
 .pair { display: grid; grid-template-columns: 1fr 1fr; gap: .75rem }
 .with-panel { display: grid; grid-template-columns: minmax(0, 1fr) 23rem; gap: 1.25rem; align-items: start }
 @media (width < 60rem) { .with-panel { grid-template-columns: minmax(0, 1fr) } }

@@ -41,7 +41,11 @@ fn set_up_users(name: Str) -> Customer {
     people: [gardener],
     staff: [copy admin],
     staff_only: [
-      "/_calls/people/*", "/_calls/assignments/*", "/_calls/beds/*", "/_calls/garden_settings/*",
+      "/_calls/people/*",
+      "/_calls/assignments/*",
+      "/_calls/beds/*",
+      "/_calls/crops/* except /_calls/crops/guide",
+      "/_calls/garden_settings/*",
     ],
     refused: [
       (signed_out, "/_calls/account/me"),

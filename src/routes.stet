@@ -5,6 +5,7 @@ import ./account
 import ./account_mail
 import ./assignments
 import ./beds
+import ./crops
 import ./garden
 import ./garden_settings
 import ./people
@@ -23,6 +24,7 @@ pub fn add(edit router: backend.Router) {
   account.add_routes(edit router)
   assignments.add_routes(edit router)
   beds.add_routes(edit router)
+  crops.add_routes(edit router)
   garden.add_routes(edit router)
   garden_settings.add_routes(edit router)
   people.add_routes(edit router)

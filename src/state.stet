@@ -7,6 +7,7 @@ import server/backend { User }
 import server/members
 import server/saved_state
 import server/store
+import ../share/families { Family, Rest }
 import ../share/ground { Area }
 import ./records { Bed, Garden }
 import ./roles { Role }
@@ -22,6 +23,8 @@ pub type State {
   pub beds: store.Table<Text, Bed> = store.Table(),  // by id
   // The id of the gardener who has a bed, by the bed's id and the year.
   pub assignments: store.Table<(Text, Int), Text> = store.Table(),
+  pub rests: store.Table<Text, Rest> = store.Table(),          // by the family's name
+  pub added_crops: store.Table<Text, Family> = store.Table(),  // by the crop's name
 }
 
 pub State is store.Tables
@@ -47,7 +50,7 @@ pub State is saved_state.Stored {
   // nothing is saved. To add a rule, copy one of these, and test it in state.tests.
   fn rules(before: State, after: State, edit tx: saved_state.Tx) {
     // A new table won't compile until it's listed here. Give it a rule, or write `name: _`.
-    State { garden, names, beds, assignments } = after
+    State { garden, names, beds, assignments, rests, added_crops } = after
 
     only_own_name = names.all_changes(before.names, (member_id, _, _) => member_id == tx.user_id)
     tx.guard_rule(
@@ -58,6 +61,8 @@ pub State is saved_state.Stored {
     same_setup = garden == before.garden
       and beds.all_changes(before.beds, (_, _, _) => false)
       and assignments.all_changes(before.assignments, (_, _, _) => false)
+      and rests.all_changes(before.rests, (_, _, _) => false)
+      and added_crops.all_changes(before.added_crops, (_, _, _) => false)
     kept_setup = tx.keeps_rule(
       "only the coordinator sets the garden up",
       same_setup or tx.role >= Role.coordinator.rank(),
@@ -78,6 +83,10 @@ pub State is saved_state.Stored {
 
 // Returns the id of the gardener who has a bed in a year.
 pub fn State.holder(self, bed_id: Str, year: Int) -> Text? { @assignments.get((bed_id, year)) }
+
+pub fn State.rest_for(self, family: Family) -> Rest {
+  @rests.get(family.name) else family.usual_rest
+}
 
 // Returns a bed that has some of `area`, apart from the one that `id` names.
 pub fn State.bed_in_the_way(self, id: Str, area: Area) -> Bed? {

@@ -39,6 +39,9 @@ pub view Shell(children: view()) in Layout {
         <a href="/" aria-current={if is_at(0, "") { "page" }}>
           <Icon name={icons.map}/>"Garden"
         </a>
+        <a href="/families" aria-current={if is_at(0, "families") { "page" }}>
+          <Icon name={icons.leaf}/>"Families"
+        </a>
         if @me.is_coordinator {
           <a href="/manage/layout" aria-current={if is_at(0, "manage") { "page" }}>
             <Icon name={icons.clipboard_list}/>"Manage"

@@ -1,0 +1,58 @@
+// The crops of each family, and how long the soil rests from it.
+import calls
+import unicode
+import server/backend { Staff, User }
+import ../share/families { Family, Rest }
+import ./common_crops { common_crops }
+import ./records { Name }
+import ./state { State }
+
+pub data FamilyGuide {
+  key family: Family,
+  rest: Rest,
+  common_crops: List<Text>,
+  added_crops: List<Text>,
+}
+
+export query guide(user: User, db: State) -> List<FamilyGuide> {
+  _ = db.viewer(user)
+  Family.all.map(family => FamilyGuide {
+    family,
+    rest: db.rest_for(family),
+    common_crops: common_crops(family),
+    added_crops: added_crops(db, family),
+  })
+}
+
+// This applies at once, to the plans that have been made too.
+export mutation set_rest(_: Staff, edit db: State, family: Family, rest: Rest) {
+  db.rests.put(family.name, rest)
+}
+
+export mutation add(_: Staff, edit db: State, crop: Name, family: Family) {
+  if find(db, crop) is some((listed, its_family)) {
+    fail calls.invalid("{listed} is already listed under {its_family.noun()}.", field: "crop")
+  }
+
+  db.added_crops.put(unicode.trim(crop), family)
+}
+
+// Beds that have had the crop keep it, with its family.
+export mutation remove(_: Staff, edit db: State, crop: Name) { db.added_crops.remove(crop) }
+
+// Returns a crop's name as it's listed, and its family. A gardener never says which family a crop
+// is in, so they can't get round a rest by naming the wrong one.
+pub fn find(db: State, crop: Str) -> (Name, Family)? {
+  wanted = unicode.name_key(crop)
+  for family in Family.all {
+    for listed in common_crops(family) + added_crops(db, family) {
+      if unicode.name_key(listed) == wanted { return (try Name.of(listed), family) }
+    }
+  }
+
+  none
+}
+
+fn added_crops(db: State, family: Family) -> List<Text> {
+  db.added_crops.all().keys().filter(crop => db.added_crops.get(crop) == family)
+}
