@@ -1,6 +1,6 @@
 // What the server saves, and the rules that it follows. Rows are held in memory, and each change is
 // synced to a log on disk before the reply is sent.
-part access
+part access, planting_rules
 
 import calls
 import server/backend { User }
@@ -9,12 +9,18 @@ import server/saved_state
 import server/store
 import ../share/families { Family, Rest }
 import ../share/ground { Area }
-import ./records { Bed, Garden }
+import ./records { Bed, Garden, Planting }
 import ./roles { Role }
 
 // A form shows the message that follows each `where`.
 pub type UserName = Text
   where not it.is_blank() and it.char_count() <= 100, "Enter a name of up to 100 characters."
+
+pub data PlantingIndexes { bed: store.Index<Text> }
+
+pub PlantingIndexes is store.Indexes<Text, Planting> {
+  fn add_keys(edit self, _id: Text, planting: Planting) { @bed.add(planting.bed_id) }
+}
 
 pub type State {
   pub garden: Garden = Garden {},
@@ -25,6 +31,9 @@ pub type State {
   pub assignments: store.Table<(Text, Int), Text> = store.Table(),
   pub rests: store.Table<Text, Rest> = store.Table(),          // by the family's name
   pub added_crops: store.Table<Text, Family> = store.Table(),  // by the crop's name
+
+  // This says who grew what, with their notes, so other modules can only read it as a `Member`.
+  plantings: store.Table<Text, Planting, store.InMemory, PlantingIndexes> = store.Table(),
 }
 
 pub State is store.Tables
@@ -50,7 +59,7 @@ pub State is saved_state.Stored {
   // nothing is saved. To add a rule, copy one of these, and test it in state.tests.
   fn rules(before: State, after: State, edit tx: saved_state.Tx) {
     // A new table won't compile until it's listed here. Give it a rule, or write `name: _`.
-    State { garden, names, beds, assignments, rests, added_crops } = after
+    State { garden, names, beds, assignments, rests, added_crops, plantings: _ } = after
 
     only_own_name = names.all_changes(before.names, (member_id, _, _) => member_id == tx.user_id)
     tx.guard_rule(
@@ -68,6 +77,9 @@ pub State is saved_state.Stored {
       same_setup or tx.role >= Role.coordinator.rank(),
     )
     proved require kept_setup
+
+    keep_rules_of_tenure(before, after, edit tx)
+    keep_rules_of_soil(before, after, edit tx)
   }
 
   // These are true of the rows themselves, so a new release also tests them as it starts.
@@ -78,6 +90,20 @@ pub State is saved_state.Stored {
     })
 
     checks.guard_rule("no two beds share any ground", beds_apart)
+
+    in_real_beds = after.plantings.all_new_values(
+      before.plantings,
+      crop => crop.bed_id,
+      id => after.beds.has(id),
+    )
+    checks.guard_rule("a crop's bed exists", in_real_beds)
+
+    no_history_lost = after.beds.all_changes(
+      before.beds,
+      (id, _, _) => after.beds.has(id) or not after.has_crops(id),
+    )
+    kept_history = checks.keeps_rule("a bed that has crops isn't deleted", no_history_lost)
+    proved require kept_history
   }
 }
 
@@ -86,6 +112,12 @@ pub fn State.holder(self, bed_id: Str, year: Int) -> Text? { @assignments.get((b
 
 pub fn State.rest_for(self, family: Family) -> Rest {
   @rests.get(family.name) else family.usual_rest
+}
+
+pub fn State.has_crops(self, bed_id: Str) -> Bool { @plantings.count_by(it => it.bed, bed_id) > 0 }
+
+fn State.crops_in(self, bed_id: Str) -> List<Planting> {
+  @plantings.all_with_key(it => it.bed, bed_id).values()
 }
 
 // Returns a bed that has some of `area`, apart from the one that `id` names.

@@ -1,0 +1,100 @@
+// The rules for every change to a bed's crops. access.stet gives the refusals that people see, and
+// is written separately, so that a slip there fails the proofs here.
+part of state
+
+fn keep_rules_of_tenure(before: State, after: State, edit tx: saved_state.Tx) {
+  is_coordinator = tx.role >= Role.coordinator.rank()
+  this_year = before.garden.year_at(tx.now)
+
+  in_own_beds = touches_only(before, after, crop => is_holder(before, tx, crop))
+  kept_own_beds = tx.keeps_rule(
+    "a gardener changes only a bed that's theirs for that year",
+    is_coordinator or in_own_beds,
+  )
+  proved require kept_own_beds
+
+  in_open_years = touches_only(before, after, crop => crop.year >= this_year)
+  kept_finished_years =
+    tx.keeps_rule("only the coordinator corrects a finished year", is_coordinator or in_open_years)
+  proved require kept_finished_years
+
+  own_plans = commits_only(
+    before,
+    after,
+    crop => crop.status != :planned or (is_holder(before, tx, crop) and crop.year >= this_year),
+  )
+  kept_own_plans = tx.keeps_rule("even the coordinator plans only their own beds", own_plans)
+  proved require kept_own_plans
+
+  erases_own = after.plantings.all_changes(before.plantings, (_, old_crop, new_crop) => {
+    was = old_crop else return true
+    not was.status.was_planted
+      or was.recorder_id == tx.user_id
+      or (new_crop is some(now)
+        and now.status.was_planted
+        and is_same_crop(was, now)
+        and now.recorder_id == was.recorder_id)
+  })
+
+  kept_records = tx.keeps_rule(
+    "a gardener can't erase a crop that someone else recorded",
+    is_coordinator or erases_own,
+  )
+  proved require kept_records
+}
+
+fn keep_rules_of_soil(before: State, after: State, edit tx: saved_state.Tx) {
+  is_coordinator = tx.role >= Role.coordinator.rank()
+  this_year = before.garden.year_at(tx.now)
+
+  in_rested_beds = commits_only(
+    before,
+    after,
+    crop => (is_coordinator and crop.status.was_planted) or after.has_rested_for(crop),
+  )
+  kept_rest =
+    tx.keeps_rule("a resting bed takes only the coordinator's record of what grew", in_rested_beds)
+  proved require kept_rest
+
+  not_early =
+    commits_only(before, after, crop => not crop.status.was_planted or crop.year <= this_year)
+  kept_calendar = tx.keeps_rule("nothing has grown in a year that hasn't begun", not_early)
+  proved require kept_calendar
+}
+
+// Tests each crop that was added, edited or removed, both as it was and as it is.
+inline fn touches_only(before: State, after: State, is_fine: fn(Planting) -> Bool) -> Bool {
+  after.plantings.all_changes(before.plantings, (_, old_crop, new_crop) => {
+    if old_crop is some(was) and not is_fine(was) { return false }
+    is_fine(new_crop else return true)
+  })
+}
+
+// Tests each crop that has just been planned or put in the ground. That leaves out a new note, or
+// news of how a planted crop did.
+inline fn commits_only(before: State, after: State, is_fine: fn(Planting) -> Bool) -> Bool {
+  after.plantings.all_changes(before.plantings, (_, old_crop, new_crop) => {
+    now = new_crop else return true
+    is_as_before = old_crop is some(was)
+      and is_same_crop(was, now)
+      and (was.status == now.status or (was.status.was_planted and now.status.was_planted))
+    now.status == :skipped or is_as_before or is_fine(now)
+  })
+}
+
+fn is_same_crop(a: Planting, b: Planting) -> Bool {
+  a.bed_id == b.bed_id and a.year == b.year and a.crop == b.crop and a.family == b.family
+}
+
+fn is_holder(db: State, tx: saved_state.Tx, crop: Planting) -> Bool {
+  tx.role >= Role.gardener.rank() and db.assignments.get((crop.bed_id, crop.year)) == tx.user_id
+}
+
+fn State.has_rested_for(self, crop: Planting) -> Bool {
+  rest = @rest_for(crop.family)
+  @crops_in(crop.bed_id).all(
+    other => other.family != crop.family
+      or other.status == :skipped
+      or not (crop.year - rest <= other.year < crop.year)
+  )
+}
