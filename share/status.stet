@@ -7,3 +7,8 @@ pub table Status | label: Str      | was_planted: Bool {
   failed         | "Failed"        | true
   skipped        | "Never planted" | false
 }
+
+// The stages are planned, in the ground and never planted.
+pub fn Status.is_same_stage(self, other: Status) -> Bool {
+  self == other or (@was_planted and other.was_planted)
+}

@@ -1,18 +1,104 @@
-// Who may see and do what. Queries and mutations get their rows from these functions, and don't
-// test the user themselves.
+// Who may see and do what. Queries and mutations ask these functions, and don't test the user
+// themselves. The exports that are only for a coordinator take `Staff` instead.
 part of state
 
-// A caller who has been let in. Only this module can make one, so a query can't skip the test.
-pub check Member { pub readonly id: Text, pub readonly is_coordinator: Bool }
+// A caller who has been let in. Only this module can make one, so an export can't skip the test.
+pub check Member {
+  pub readonly id: Text,
+  pub readonly is_coordinator: Bool,
+  pub readonly this_year: Int,
+}
 
-pub fn State.viewer(self, user: User) -> Member {
-  claim succeeds == (user.role >= Role.gardener.rank())
+pub fn State.viewer(self, user: User, now: Now) -> Member { @admit(user.id, user.role, now) }
+pub fn State.author(self, tx: saved_state.Tx) -> Member { @admit(tx.user_id, tx.role, tx.now) }
 
-  if user.role < Role.gardener.rank() {
+fn State.admit(self, id: Str, rank: Int, now: Moment) -> Member {
+  claim succeeds == (rank >= Role.gardener.rank())
+
+  if rank < Role.gardener.rank() {
     fail calls.forbidden("You've joined. The garden opens once the coordinator lets you in.")
   }
 
-  Member { id: user.id, is_coordinator: user.role >= Role.coordinator.rank() }
+  Member { id, is_coordinator: rank >= Role.coordinator.rank(), this_year: @garden.year_at(now) }
 }
 
 pub fn State.all_beds(self, _member: Member) -> List<Bed> { @beds.all().values() }
+
+// ## Reading crops
+// Every member may read every bed's history, since it limits whoever has the bed next.
+
+pub fn State.history(self, _member: Member, bed_id: Str) -> List<Planting> { @crops_in(bed_id) }
+
+pub fn State.planting(self, _member: Member, id: Str) -> Planting {
+  @plantings.get(id) else fail calls.not_found("That crop has been removed.")
+}
+
+// ## Changing crops
+// The screens ask these too, so they offer just what the server would allow.
+
+pub type Refusal =
+  | not_your_bed(year: Int)
+  | finished(year: Int)
+  | too_late_to_plan(year: Int)
+  | not_begun(year: Int)
+  | recorded_by_another
+  | resting(after: Planting)
+
+// Whether the member is the gardener of this bed, in a year that's still open.
+pub fn State.tends(self, member: Member, bed_id: Str, year: Int) -> Bool {
+  @holder(bed_id, year) == member.id and year >= member.this_year
+}
+
+// Returns why the member may change nothing in this bed in this year.
+pub fn State.bed_refusal(self, member: Member, bed_id: Str, year: Int) -> Refusal? {
+  if member.is_coordinator or @tends(member, bed_id, year) { return none }
+  if year < member.this_year { :finished(year) } else { :not_your_bed(year) }
+}
+
+pub fn State.removal_refusal(self, member: Member, crop: Planting) -> Refusal? {
+  if @bed_refusal(member, crop.bed_id, crop.year) is some(refusal) { return refusal }
+  is_anothers = crop.status.was_planted and crop.recorder_id != member.id
+  if is_anothers and not member.is_coordinator { :recorded_by_another } else { none }
+}
+
+pub fn State.addition_refusal(self, member: Member, crop: Planting) -> Refusal? {
+  // The rules would all hold if everything were refused, so this claims that a gardener may use
+  // their own bed for any family that it has rested from.
+  claim if @assignments.row((crop.bed_id, crop.year)) == member.id
+      and (crop.year == member.this_year
+        or (crop.year > member.this_year and crop.status == :planned))
+      and @has_rested_for(crop) {
+    result is none
+  }
+
+  // Nothing but the coordinator's record gets into a bed that's resting.
+  claim if result is none and crop.status != :skipped {
+    @has_rested_for(crop) or (member.is_coordinator and crop.status.was_planted)
+  }
+
+  Planting { bed_id, year, family, status, .. } = crop
+  if @bed_refusal(member, bed_id, year) is some(refusal) { return refusal }
+  if status == :skipped { return none }
+  if status == :planned {
+    if year < member.this_year { return :too_late_to_plan(year) }
+    if not @tends(member, bed_id, year) { return :not_your_bed(year) }
+  } else {
+    if year > member.this_year { return :not_begun(year) }
+
+    // The history has to be true even when a rest was broken.
+    if member.is_coordinator { return none }
+  }
+
+  :resting(try rotation.blocker(@crops_in(bed_id), family, year, @rest_for(family)))
+}
+
+// A crop that moves to another stage is judged as if it were removed and then added afresh.
+pub fn State.status_refusal(self, member: Member, crop: Planting, status: Status) -> Refusal? {
+  if crop.status.is_same_stage(status) { return @bed_refusal(member, crop.bed_id, crop.year) }
+  if @removal_refusal(member, crop) is some(refusal) { return refusal }
+  @addition_refusal(member, Planting { ..crop, status })
+}
+
+pub fn State.add_planting(edit self, id: Str, take crop: Planting) { @plantings.insert(id, crop) }
+pub fn State.put_planting(edit self, id: Str, take crop: Planting) { @plantings.put(id, crop) }
+pub fn State.remove_planting(edit self, id: Str) { @plantings.remove(id) }

@@ -2,6 +2,10 @@ import server/access_test { Customer }
 import server/scenarios { anonymous }
 import server/two_worlds
 import ./account { joined, signed_in }
+import ../share/years { Slot }
+import ./assignments
+import ./beds { bed_at }
+import ./scenes/small_garden { adding }
 import ./main { play }
 import ./people { invited }
 
@@ -24,6 +28,11 @@ test "only a coordinator can tell what a member's email address is" with scenari
       () => admin.post_call(Server.people.invite("Ann", "ann@example.com", :gardener)),
       () => admin.post_call(Server.people.invite("Ann", "amy@example.com", :gardener)),
     )
+
+    // The test can't make up arguments for these by itself.
+    _ = bo.post_call(Server.assignments.carry_over(2028))
+    _ = bo.post_call(Server.beds.draw(bed_at("Oak", 0)))
+    _ = bo.post_call(adding(Slot { bed_id: "oak", year: 2027 }, "Peas"))
   })
 }
 

@@ -1,7 +1,7 @@
 // The crops of each family, and how long the soil rests from it.
 import calls
 import unicode
-import server/backend { Staff, User }
+import server/backend { Now, Staff, User }
 import ../share/families { Family, Rest }
 import ./common_crops { common_crops }
 import ./records { Name }
@@ -14,8 +14,8 @@ pub data FamilyGuide {
   added_crops: List<Text>,
 }
 
-export query guide(user: User, db: State) -> List<FamilyGuide> {
-  _ = db.viewer(user)
+export query guide(user: User, now: Now, db: State) -> List<FamilyGuide> {
+  _ = db.viewer(user, now)
   Family.all.map(family => FamilyGuide {
     family,
     rest: db.rest_for(family),

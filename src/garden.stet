@@ -1,7 +1,7 @@
 // The garden's beds.
-import server/backend { User }
+import server/backend { Now, User }
 import ./state { State }
 
-export query names(user: User, db: State) -> List<Text> {
-  db.all_beds(db.viewer(user)).map(bed => Text(bed.name))
+export query names(user: User, now: Now, db: State) -> List<Text> {
+  db.all_beds(db.viewer(user, now)).map(bed => Text(bed.name))
 }

@@ -91,6 +91,16 @@ fn is_holder(db: State, tx: saved_state.Tx, crop: Planting) -> Bool {
 }
 
 fn State.has_rested_for(self, crop: Planting) -> Bool {
+  // This is about the whole table, so it also shows that the index misses none of the bed's crops.
+  claim result == every id: Text {
+    if @plantings.row(id) is some(other)
+        and other.bed_id == crop.bed_id
+        and other.family == crop.family
+        and other.status != :skipped {
+      not (other.year < crop.year <= other.year + @rest_for(crop.family))
+    }
+  }
+
   rest = @rest_for(crop.family)
   @crops_in(crop.bed_id).all(
     other => other.family != crop.family

@@ -9,6 +9,7 @@ import ./crops
 import ./garden
 import ./garden_settings
 import ./people
+import ./plantings
 import ./reset
 import ./state { database }
 
@@ -28,6 +29,7 @@ pub fn add(edit router: backend.Router) {
   garden.add_routes(edit router)
   garden_settings.add_routes(edit router)
   people.add_routes(edit router)
+  plantings.add_routes(edit router)
   reset.add_routes(edit router)
   backend.add_sign_out(edit router, database)
   router.background(() => account_mail.send_codes(database))

@@ -3,14 +3,16 @@
 part access, planting_rules
 
 import calls
-import server/backend { User }
+import server/backend { Now, User }
 import server/members
 import server/saved_state
 import server/store
 import ../share/families { Family, Rest }
 import ../share/ground { Area }
+import ../share/status { Status }
 import ./records { Bed, Garden, Planting }
 import ./roles { Role }
+import ./rotation
 
 // A form shows the message that follows each `where`.
 pub type UserName = Text

@@ -1,7 +1,6 @@
 // These tests break each rule on purpose. The mutations never do, so nothing else would notice if a
 // rule were weakened or removed.
 import time
-import ../share/status { Status }
 import ../share/years { Year }
 
 const oak = Bed { name: "Oak", area: Area { left: 0, top: 0, width: 4, depth: 2 } }

@@ -1,10 +1,14 @@
 // The garden that most scenes start from. A scene begins on 1 March 2027.
+import calls { Edit, ExportCall, Seen }
 import server/scenarios { TestClient }
+import ../../share/status { Status }
 import ../../share/years { Slot, Year }
 import ../account { signed_in }
 import ../assignments
 import ../beds { bed_at }
 import ../people { invited }
+import ../plantings { Entry, SavedEntry }
+import ../records { Name }
 
 // Ann has Oak in 2027, and Bo has it in 2028. Bo has Elm in 2027.
 pub data SmallGarden {
@@ -33,4 +37,17 @@ pub fn SmallGarden.elm(self, year: Year) -> Slot { Slot { bed_id: @elm_id, year 
 
 pub fn SmallGarden.assign(self, slot: Slot, gardener_id: Text?) {
   @admin.send(Server.assignments.assign(slot, gardener_id))
+}
+
+// The call that adds a crop, with no warning accepted.
+pub fn adding(slot: Slot, crop: Name, status: Status = :planned) -> ExportCall<Text> {
+  Server.plantings.add(slot, crop, [], Entry { status })
+}
+
+pub fn marking(id: Str, was: Status, now: Status) -> ExportCall<Entry> {
+  Server.plantings.change(id, [], Edit.of(Entry { status: was }, Entry { status: now }))
+}
+
+pub fn removing(id: Str, status: Status) -> ExportCall<()> {
+  Server.plantings.remove(Seen.of(SavedEntry { id, entry: Entry { status } }))
 }

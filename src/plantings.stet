@@ -1,0 +1,108 @@
+// Planning crops, and recording what really grew.
+import calls { Edit, Seen }
+import server/backend { Tx }
+import ../share/status { Status }
+import ../share/years { Slot }
+import ./beds { saved_bed }
+import ./crops
+import ./records { Name, Note, Planting }
+import ./state { Member, Refusal, State }
+import ./wording
+
+pub data Entry { status: Status, note: Note = "" }
+pub data SavedEntry { id: Text, entry: Entry }
+
+pub fn Entry.new(crop: Planting) -> Entry { Entry { status: crop.status, note: crop.note } }
+
+// `accepted` has the warnings that the member has read and agreed to go ahead with.
+export mutation add(
+  edit db: State,
+  edit tx: Tx,
+  slot: Slot,
+  crop: Name,
+  accepted: List<Text>,
+  entry: Entry,
+) -> Text {
+  member = db.author(tx)
+  _ = saved_bed(db, slot.bed_id)
+  (listed, family) = crops.find(db, crop)
+    else fail calls.invalid("That crop isn't listed. Ask the coordinator to add it.")
+  added = Planting {
+    bed_id: slot.bed_id,
+    year: slot.year,
+    crop: listed,
+    family,
+    status: entry.status,
+    note: entry.note,
+    grower_id: db.holder(slot.bed_id, slot.year),
+    recorder_id: member.id,
+  }
+
+  refuse(db, member, db.addition_refusal(member, added))
+  check_is_new(db, member, added)
+  check_was_warned(db, member, added, accepted)
+  id = tx.new_id()
+  db.add_planting(id, added)
+  id
+}
+
+export mutation change(
+  edit db: State,
+  edit tx: Tx,
+  id: Text,
+  accepted: List<Text>,
+  typed: Edit<Entry>,
+) -> Entry {
+  member = db.author(tx)
+  saved = db.planting(member, id)
+  entry = typed.over(Entry(saved))
+  refuse(db, member, db.status_refusal(member, saved, entry.status))
+
+  var changed = Planting { ..saved, status: entry.status, note: entry.note }
+  if not saved.status.is_same_stage(entry.status) {
+    changed.grower_id = db.holder(saved.bed_id, saved.year)
+    changed.recorder_id = member.id
+  }
+
+  // Any other crop was already counted, so changing it spoils nothing more.
+  if saved.status == :skipped { check_was_warned(db, member, changed, accepted) }
+  db.put_planting(id, changed)
+  entry
+}
+
+export mutation remove(edit db: State, edit tx: Tx, seen: Seen<SavedEntry>) {
+  (member, id) = (db.author(tx), seen.value.id)
+  saved = db.planting(member, id)
+  refuse(db, member, db.removal_refusal(member, saved))
+  seen.check_unchanged(SavedEntry { id, entry: Entry(saved) })
+  db.remove_planting(id)
+}
+
+fn refuse(db: State, member: Member, refusal: Refusal?) {
+  if refusal is some(reason) { fail calls.forbidden(wording.refusal(db, member, reason)) }
+}
+
+fn check_is_new(db: State, member: Member, added: Planting) {
+  if db.history(member, added.bed_id)
+      .any(other => other.year == added.year and other.crop == added.crop) {
+    fail calls.invalid("This bed already has {added.crop} for {added.year}.")
+  }
+}
+
+// A plan may have been made since the member's screen was drawn, so each one is checked.
+fn check_was_warned(db: State, member: Member, crop: Planting, accepted: [Text]) {
+  if crop.status == :skipped { return }
+  for warning in wording.warnings(
+    db,
+    member,
+    db.history(member, crop.bed_id),
+    crop.family,
+    crop.year,
+  ) {
+    if not accepted.has(warning) {
+      fail calls.invalid(
+        "{warning} This would spoil that plan, so confirm that you want to go ahead."
+      )
+    }
+  }
+}

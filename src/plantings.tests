@@ -1,0 +1,121 @@
+// These call the server directly, as anyone could.
+import calls { ExportCall }
+import server/scenarios { TestClient, day, wait }
+import ./account { signed_in }
+import ./main { play }
+import ./scenes/small_garden { SmallGarden, adding, marking, removing }
+
+with scenarios
+
+// Returns what the person is told, or "" if the call works.
+fn refusal<T: Owned>(person: TestClient, call: ExportCall<T>) -> Text {
+  _ = person.send(call) catch error { return error.message }
+  ""
+}
+
+test "a gardener plants only in a bed that's theirs for that year" {
+  play(() => {
+    garden = SmallGarden()
+    SmallGarden { admin, ann, bo, .. } = garden
+    peas = ann.send(adding(garden.oak(2027), "Peas"))
+    expect refusal(ann, adding(garden.oak(2028), "Kale"))
+      == "This bed isn't assigned to you for 2028."
+    not_theirs = "This bed isn't assigned to you for 2027."
+    expect refusal(bo, adding(garden.oak(2027), "Kale", status: :planted)) == not_theirs
+    expect refusal(bo, marking(peas, :planned, :skipped)) == not_theirs
+    expect refusal(bo, removing(peas, :planned)) == not_theirs
+    expect refusal(admin, adding(garden.oak(2027), "Kale")) == not_theirs
+  })
+}
+
+test "the next gardener waits out the last one's crop, unless it was never planted" {
+  play(() => {
+    garden = SmallGarden()
+    tomatoes = garden.ann.send(adding(garden.oak(2027), "Tomatoes", status: :failed))
+    expect refusal(garden.bo, adding(garden.oak(2028), "Potatoes"))
+      == "Ann grew Tomatoes here in 2027, so this bed rests from nightshades through 2030."
+    expect refusal(garden.bo, adding(garden.elm(2027), "Potatoes")) == ""
+    _ = garden.ann.send(marking(tomatoes, :failed, :skipped))
+    expect refusal(garden.bo, adding(garden.oak(2028), "Potatoes")) == ""
+  })
+}
+
+test "a new rest period applies at once" {
+  play(() => {
+    garden = SmallGarden()
+    _ = garden.admin.send(adding(garden.oak(2024), "Kale", status: :thrived))
+    expect refusal(garden.ann, adding(garden.oak(2027), "Cabbage"))
+      == "Someone grew Kale here in 2024, so this bed rests from brassicas through 2027."
+    garden.admin.send(Server.crops.set_rest(:brassicas, 2))
+    cabbage = garden.ann.send(adding(garden.oak(2027), "Cabbage", status: :planted))
+
+    // What's already in the ground can still be reported on.
+    garden.admin.send(Server.crops.set_rest(:brassicas, 5))
+    expect refusal(garden.ann, marking(cabbage, :planted, :thrived)) == ""
+  })
+}
+
+test "a crop that spoils plans needs a warning of each, and they can't then be planted" {
+  play(() => {
+    garden = SmallGarden()
+    potatoes = garden.bo.send(adding(garden.oak(2028), "Potatoes"))
+    peppers = garden.bo.send(adding(garden.oak(2028), "Peppers"))
+    tomatoes = Server.plantings.add(
+      garden.oak(2027),
+      "Tomatoes",
+      ["Bo planned Potatoes here for 2028."],
+      Entry { status: :planted },
+    )
+    expect refusal(garden.ann, tomatoes)
+      == "Bo planned Peppers here for 2028. This would spoil that plan, so confirm that you want to go ahead."
+    garden.bo.send(removing(peppers, :planned))
+    expect refusal(garden.ann, tomatoes) == ""
+
+    wait(day * 365)
+    expect refusal(signed_in("bo"), marking(potatoes, :planned, :planted))
+      == "Ann grew Tomatoes here in 2027, so this bed rests from nightshades through 2030."
+  })
+}
+
+test "bringing back a crop that was never planted needs the warning too" {
+  play(() => {
+    garden = SmallGarden()
+    tomatoes = garden.ann.send(adding(garden.oak(2027), "Tomatoes", status: :skipped))
+    _ = garden.bo.send(adding(garden.oak(2028), "Potatoes"))
+    expect refusal(garden.ann, marking(tomatoes, :skipped, :planted)).contains("would spoil")
+  })
+}
+
+test "someone who takes a bed over can't erase what's already in the ground" {
+  play(() => {
+    garden = SmallGarden()
+    peas = garden.ann.send(adding(garden.oak(2027), "Peas", status: :planted))
+    kale = garden.ann.send(adding(garden.oak(2027), "Kale"))
+    garden.assign(garden.oak(2027), garden.bo_id)
+    expect refusal(garden.bo, removing(kale, :planned)) == ""
+    expect refusal(garden.bo, marking(peas, :planted, :thrived)) == ""
+    expect refusal(garden.bo, marking(peas, :thrived, :skipped))
+      .starts_with("Someone else recorded")
+    expect refusal(garden.bo, removing(peas, :thrived)).starts_with("Someone else recorded")
+    expect refusal(garden.ann, removing(peas, :thrived))
+      == "This bed isn't assigned to you for 2027."
+  })
+}
+
+test "each mistake is explained" {
+  play(() => {
+    garden = SmallGarden()
+    peas = garden.ann.send(adding(garden.oak(2027), "Peas", status: :planted))
+    expect refusal(garden.ann, adding(garden.oak(2027), "peas "))
+      == "This bed already has Peas for 2027."
+    expect refusal(garden.ann, adding(garden.oak(2027), "Triffids"))
+      == "That crop isn't listed. Ask the coordinator to add it."
+    expect refusal(garden.bo, adding(garden.oak(2028), "Kale", status: :thrived))
+      == "2028 hasn't begun, so nothing can have grown yet."
+    expect refusal(garden.admin, adding(garden.oak(2026), "Kale"))
+      == "2026 is finished, so record what really grew."
+    expect refusal(garden.ann, removing(peas, :planned)).contains("changed since you saw it")
+    expect refusal(garden.admin, Server.beds.delete(Seen.of(beds.drawn_beds(garden.admin)[0])))
+      .starts_with("This bed has crops on record")
+  })
+}
