@@ -24,5 +24,5 @@ The soil:
 - Nobody's choice of crop spoils a later plan without their being warned of that very plan.
 - A gardener can't erase a crop that someone else recorded as planted.
 - Nothing is recorded as grown in a year that hasn't begun.
-- A bed that has crops on record is never deleted.
+- A bed that has crops or corrections on record is never deleted.
 - No two beds share any ground.

@@ -102,3 +102,7 @@ pub fn State.status_refusal(self, member: Member, crop: Planting, status: Status
 pub fn State.add_planting(edit self, id: Str, take crop: Planting) { @plantings.insert(id, crop) }
 pub fn State.put_planting(edit self, id: Str, take crop: Planting) { @plantings.put(id, crop) }
 pub fn State.remove_planting(edit self, id: Str) { @plantings.remove(id) }
+
+pub fn State.add_correction(edit self, bed_id: Str, id: Str, take correction: Correction) {
+  @corrections.insert((bed_id, id), correction)
+}

@@ -7,6 +7,7 @@ import server/members
 import ../share/years { Slot, Year, years_ahead }
 import ./account
 import ./beds { saved_bed }
+import ./corrections
 import ./roles { Role }
 import ./state { database, State }
 
@@ -49,6 +50,7 @@ export query roster(_: Staff, now: Now, first_year: Year?) -> Roster {
 export mutation assign(_: Staff, edit db: State, edit tx: Tx, slot: Slot, gardener_id: Text?) {
   _ = saved_bed(db, slot.bed_id)
   check_year(db, tx.now, slot.year)
+  previous_id = db.holder(slot.bed_id, slot.year)
   if gardener_id is some(id) {
     if not is_gardener(tx, id) {
       fail calls.invalid("That person isn't one of the gardeners.")
@@ -57,6 +59,11 @@ export mutation assign(_: Staff, edit db: State, edit tx: Tx, slot: Slot, garden
     db.assignments.put((slot.bed_id, slot.year), id)
   } else {
     db.assignments.remove((slot.bed_id, slot.year))
+  }
+
+  if slot.year < db.garden.year_at(tx.now) and gardener_id != previous_id {
+    (was, now) = (name_or_nobody(db, previous_id), name_or_nobody(db, gardener_id))
+    corrections.add(edit db, edit tx, slot, "Changed the gardener from {was} to {now}.")
   }
 }
 
@@ -80,6 +87,10 @@ export mutation carry_over(_: Staff, edit db: State, edit tx: Tx, year: Year) ->
 }
 
 fn gardener(db: State, id: Str) -> Gardener { Gardener { id, name: account.name_of(db, id) } }
+
+fn name_or_nobody(db: State, holder: Text?) -> Text {
+  account.name_of(db, holder else return "nobody")
+}
 
 fn can_garden(member: members.Member) -> Bool {
   member.role >= Role.gardener.rank() and not member.disabled

@@ -44,8 +44,8 @@ export mutation place(_: Staff, edit db: State, id: Text, area: Area) {
 export mutation delete(_: Staff, edit db: State, seen: Seen<DrawnBed>) {
   id = seen.value.id
   seen.check_unchanged(DrawnBed { id, details: Details(saved_bed(db, id)) })
-  if db.has_crops(id) {
-    fail calls.invalid("This bed has crops on record, so it can't be deleted.")
+  if db.has_history(id) {
+    fail calls.invalid("This bed has a history, so it can't be deleted.")
   }
 
   for key in db.assignments.all().under(id).keys() { db.assignments.remove(key) }

@@ -62,6 +62,30 @@ fn keep_rules_of_soil(before: State, after: State, edit tx: saved_state.Tx) {
   proved require kept_calendar
 }
 
+fn keep_rules_of_corrections(before: State, after: State, edit tx: saved_state.Tx) {
+  this_year = before.garden.year_at(tx.now)
+
+  crops_listed = touches_only(
+    before,
+    after,
+    crop => crop.year >= this_year or has_new_correction(before, after, crop.bed_id),
+  )
+  holders_listed = after.assignments.all_changes(before.assignments, (slot, _, _) => {
+    (bed_id, year) = slot
+    year >= this_year or not after.beds.has(bed_id) or has_new_correction(before, after, bed_id)
+  })
+
+  tx.guard_rule("each change to a finished year is listed", crops_listed and holders_listed)
+
+  are_fixed = after.corrections.all_old_rows(before.corrections, _ => false)
+  kept_corrections = tx.keeps_rule("a correction stays listed for good", are_fixed)
+  proved require kept_corrections
+}
+
+fn has_new_correction(before: State, after: State, bed_id: Str) -> Bool {
+  after.corrections.count_under(bed_id) > before.corrections.count_under(bed_id)
+}
+
 // Tests each crop that was added, edited or removed, both as it was and as it is.
 inline fn touches_only(before: State, after: State, is_fine: fn(Planting) -> Bool) -> Bool {
   after.plantings.all_changes(before.plantings, (_, old_crop, new_crop) => {

@@ -4,6 +4,7 @@ import server/backend { Tx }
 import ../share/status { Status }
 import ../share/years { Slot }
 import ./beds { saved_bed }
+import ./corrections
 import ./crops
 import ./records { Name, Note, Planting }
 import ./state { Member, Refusal, State }
@@ -43,6 +44,13 @@ export mutation add(
   check_was_warned(db, member, added, accepted)
   id = tx.new_id()
   db.add_planting(id, added)
+  corrections.add_if_needed(
+    edit db,
+    edit tx,
+    member,
+    added,
+    "Added {listed} as “{entry.status.label}”.",
+  )
   id
 }
 
@@ -57,6 +65,7 @@ export mutation change(
   saved = db.planting(member, id)
   entry = typed.over(Entry(saved))
   refuse(db, member, db.status_refusal(member, saved, entry.status))
+  if entry == Entry(saved) { return entry }
 
   var changed = Planting { ..saved, status: entry.status, note: entry.note }
   if not saved.status.is_same_stage(entry.status) {
@@ -67,6 +76,7 @@ export mutation change(
   // Any other crop was already counted, so changing it spoils nothing more.
   if saved.status == :skipped { check_was_warned(db, member, changed, accepted) }
   db.put_planting(id, changed)
+  corrections.add_if_needed(edit db, edit tx, member, changed, describe_change(saved, entry))
   entry
 }
 
@@ -76,6 +86,12 @@ export mutation remove(edit db: State, edit tx: Tx, seen: Seen<SavedEntry>) {
   refuse(db, member, db.removal_refusal(member, saved))
   seen.check_unchanged(SavedEntry { id, entry: Entry(saved) })
   db.remove_planting(id)
+  corrections.add_if_needed(edit db, edit tx, member, saved, "Removed {saved.crop}.")
+}
+
+fn describe_change(saved: Planting, entry: Entry) -> Text {
+  if saved.status == entry.status { return "Changed the note on {saved.crop}." }
+  "Changed {saved.crop} from “{saved.status.label}” to “{entry.status.label}”."
 }
 
 fn refuse(db: State, member: Member, refusal: Refusal?) {

@@ -2,6 +2,7 @@
 import calls { ExportCall }
 import server/scenarios { TestClient, day, wait }
 import ./account { signed_in }
+import ./garden_settings { Settings }
 import ./main { play }
 import ./scenes/small_garden { SmallGarden, adding, marking, removing }
 
@@ -116,6 +117,34 @@ test "each mistake is explained" {
       == "2026 is finished, so record what really grew."
     expect refusal(garden.ann, removing(peas, :planned)).contains("changed since you saw it")
     expect refusal(garden.admin, Server.beds.delete(Seen.of(beds.drawn_beds(garden.admin)[0])))
-      .starts_with("This bed has crops on record")
+      .starts_with("This bed has a history")
+  })
+}
+
+test "a year finishes at midnight in the garden, and then only the coordinator can correct it" {
+  play(() => {
+    garden = SmallGarden()
+    saved = garden.admin.send(Server.garden_settings.current())
+    in_new_york = Edit.of(saved, Settings { ..saved, time_zone: "America/New_York" })
+    _ = garden.admin.send(Server.garden_settings.change(in_new_york))
+    peas = garden.ann.send(adding(garden.oak(2027), "Peas"))
+    kale = garden.ann.send(adding(garden.oak(2027), "Kale"))
+
+    // It's now 23:30 on 31 December in New York, though it's already 2028 in UTC.
+    wait(day * 305 + 19h + 30m)
+    (admin, ann, bo) = (signed_in("admin"), signed_in("ann"), signed_in("bo"))
+    expect refusal(ann, marking(peas, :planned, :thrived)) == ""
+
+    wait(1h)
+    finished = "2027 is finished, so only the coordinator can correct it."
+    expect refusal(ann, marking(kale, :planned, :skipped)) == finished
+    expect refusal(ann, marking(peas, :thrived, :failed)) == finished
+    expect refusal(ann, removing(peas, :thrived)) == finished
+    expect refusal(ann, adding(garden.oak(2027), "Leeks", status: :thrived)) == finished
+
+    // The plan that nobody recorded rests the bed until it's corrected.
+    expect refusal(bo, adding(garden.oak(2028), "Cabbage")).starts_with("Ann planned Kale")
+    expect refusal(admin, marking(kale, :planned, :skipped)) == ""
+    expect refusal(bo, adding(garden.oak(2028), "Cabbage")) == ""
   })
 }

@@ -37,3 +37,5 @@ pub data Planting {
   grower_id: Text?,
   recorder_id: Text,
 }
+
+pub data Correction { year: Year, summary: Text, author_id: Text, made_at: Moment }

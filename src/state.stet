@@ -10,7 +10,7 @@ import server/store
 import ../share/families { Family, Rest }
 import ../share/ground { Area }
 import ../share/status { Status }
-import ./records { Bed, Garden, Planting }
+import ./records { Bed, Correction, Garden, Planting }
 import ./roles { Role }
 import ./rotation
 
@@ -34,8 +34,10 @@ pub type State {
   pub rests: store.Table<Text, Rest> = store.Table(),          // by the family's name
   pub added_crops: store.Table<Text, Family> = store.Table(),  // by the crop's name
 
-  // This says who grew what, with their notes, so other modules can only read it as a `Member`.
+  // These say who grew what, with their notes, so other modules can only read them as a `Member`.
   plantings: store.Table<Text, Planting, store.InMemory, PlantingIndexes> = store.Table(),
+  // by the bed's id, then its own
+  corrections: store.Table<(Text, Text), Correction> = store.Table(),
 }
 
 pub State is store.Tables
@@ -61,7 +63,8 @@ pub State is saved_state.Stored {
   // nothing is saved. To add a rule, copy one of these, and test it in state.tests.
   fn rules(before: State, after: State, edit tx: saved_state.Tx) {
     // A new table won't compile until it's listed here. Give it a rule, or write `name: _`.
-    State { garden, names, beds, assignments, rests, added_crops, plantings: _ } = after
+    State { garden, names, beds, assignments, rests, added_crops, plantings: _, corrections: _ } =
+      after
 
     only_own_name = names.all_changes(before.names, (member_id, _, _) => member_id == tx.user_id)
     tx.guard_rule(
@@ -82,6 +85,7 @@ pub State is saved_state.Stored {
 
     keep_rules_of_tenure(before, after, edit tx)
     keep_rules_of_soil(before, after, edit tx)
+    keep_rules_of_corrections(before, after, edit tx)
   }
 
   // These are true of the rows themselves, so a new release also tests them as it starts.
@@ -102,9 +106,9 @@ pub State is saved_state.Stored {
 
     no_history_lost = after.beds.all_changes(
       before.beds,
-      (id, _, _) => after.beds.has(id) or not after.has_crops(id),
+      (id, _, _) => after.beds.has(id) or not after.has_history(id),
     )
-    kept_history = checks.keeps_rule("a bed that has crops isn't deleted", no_history_lost)
+    kept_history = checks.keeps_rule("a bed that has a history isn't deleted", no_history_lost)
     proved require kept_history
   }
 }
@@ -116,7 +120,9 @@ pub fn State.rest_for(self, family: Family) -> Rest {
   @rests.get(family.name) else family.usual_rest
 }
 
-pub fn State.has_crops(self, bed_id: Str) -> Bool { @plantings.count_by(it => it.bed, bed_id) > 0 }
+pub fn State.has_history(self, bed_id: Str) -> Bool {
+  @plantings.count_by(it => it.bed, bed_id) > 0 or @corrections.count_under(bed_id) > 0
+}
 
 fn State.crops_in(self, bed_id: Str) -> List<Planting> {
   @plantings.all_with_key(it => it.bed, bed_id).values()

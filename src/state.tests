@@ -5,6 +5,13 @@ import ../share/years { Year }
 
 const oak = Bed { name: "Oak", area: Area { left: 0, top: 0, width: 4, depth: 2 } }
 
+const correction = Correction {
+  year: 2026,
+  summary: "",
+  author_id: "cora",
+  made_at: Moment.epoch(),
+}
+
 // It's 2027. Ann had Oak in 2026 and grew nightshades there, and Bo has it for 2027 and 2030. Cora,
 // the coordinator, has recorded this year's legumes, and Bo has a plan for nightshades.
 fn sample_state() -> State {
@@ -15,6 +22,7 @@ fn sample_state() -> State {
   sample.plantings.put("old", crop_of("ann", 2026, :nightshades, :thrived))
   sample.plantings.put("current", crop_of("cora", 2027, :legumes, :planted))
   sample.plantings.put("spoiled", crop_of("bo", 2027, :nightshades, :planned))
+  sample.corrections.put(("oak", "1"), correction)
   sample
 }
 
@@ -67,9 +75,23 @@ test "a gardener changes only a bed that's theirs for that year" {
 }
 
 test "only the coordinator corrects a finished year" {
-  expect may_save("cora", 2026, :alliums, :thrived)
-  expect not may_save("ann", 2026, :alliums, :thrived)
-  expect not is_allowed("ann", db => db.plantings.remove("old"))
+  (user_id, is_adding) = (each("cora", "ann"), each(true, false))
+  is_saved = is_allowed(user_id, db => {
+    db.corrections.put(("oak", "2"), correction)
+    if is_adding {
+      db.plantings.put("new", crop_of(user_id, 2026, :alliums, :thrived))
+    } else {
+      db.plantings.remove("old")
+    }
+  })
+
+  expect is_saved == (user_id == "cora")
+}
+
+test "each change to a finished year is listed, for good" {
+  expect not may_save("cora", 2026, :alliums, :thrived)
+  expect not is_allowed("cora", db => db.assignments.remove(("oak", 2026)))
+  expect not is_allowed("cora", db => db.corrections.remove(("oak", "1")))
 }
 
 test "even the coordinator plans only their own beds" {
