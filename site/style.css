@@ -11,14 +11,19 @@
 
 h1 { font-size: 1.9rem }
 .shell > main.flow { max-width: 86rem }
+@media (width >= 60rem) { .shell > header { padding-inline: max(2.5rem, 50vw - 40.5rem) } }
 .brand { font-family: var(--font-heading); font-size: 1.15rem }
 .account-link { display: flex; align-items: center; gap: .5rem; color: inherit; text-decoration: none }
 .account-forms { max-width: 52rem; align-items: start }
 .person-actions { justify-content: end; flex-wrap: nowrap }
 
 .family-dot { display: inline-block; flex: none; width: .7em; height: .7em; margin-inline-end: .4em; border-radius: 50% 0 }
+.own-bed { display: flex; width: 100%; align-items: center; justify-content: space-between; padding: .6rem .8rem; border-radius: var(--radius); background: var(--muted) }
+.own-bed small { display: block }
 .pair { display: grid; grid-template-columns: 1fr 1fr; gap: .75rem }
 .with-panel { display: grid; grid-template-columns: minmax(0, 1fr) 23rem; gap: 1.25rem; align-items: start }
+.with-panel > aside { --gap: .7rem }
+.card > header { margin: 0 }
 @media (width < 60rem) { .with-panel { grid-template-columns: minmax(0, 1fr) } }
 
 /* A bed is soil in a wooden frame. */

@@ -22,12 +22,17 @@ fn State.admit(self, id: Str, rank: Int, now: Moment) -> Member {
   Member { id, is_coordinator: rank >= Role.coordinator.rank(), this_year: @garden.year_at(now) }
 }
 
-pub fn State.all_beds(self, _member: Member) -> List<Bed> { @beds.all().values() }
-
 // ## Reading crops
 // Every member may read every bed's history, since it limits whoever has the bed next.
 
 pub fn State.history(self, _member: Member, bed_id: Str) -> List<Planting> { @crops_in(bed_id) }
+
+pub fn State.planting_ids(self, _member: Member, bed_id: Str, year: Int) -> List<Text> {
+  @plantings
+    .all_with_key(it => it.bed, bed_id)
+    .keys()
+    .filter(id => @plantings.get(id)?.year == year)
+}
 
 pub fn State.planting(self, _member: Member, id: Str) -> Planting {
   @plantings.get(id) else fail calls.not_found("That crop has been removed.")

@@ -1,7 +1,23 @@
-// The garden's beds.
+// What members see of the garden.
+import extra/text_order
 import server/backend { Now, User }
+import ../share/ground { Extent }
+import ../share/years { Slot, Year }
+import ./plots { Plot }
 import ./state { State }
 
-export query names(user: User, now: Now, db: State) -> List<Text> {
-  db.all_beds(db.viewer(user, now)).map(bed => Text(bed.name))
+pub data GardenMap { name: Text, extent: Extent, year: Year, this_year: Int, plots: List<Plot> }
+
+export query map(user: User, now: Now, db: State, asked_year: Year?) -> GardenMap {
+  member = db.viewer(user, now)
+  year: Year = asked_year else member.this_year
+  var plots = db.beds.all().keys().map(bed_id => Plot(db, member, Slot { bed_id, year }))
+  text_order.sort_by(edit plots, plot => plot.name)
+  GardenMap {
+    name: db.garden.name,
+    extent: db.garden.extent,
+    year,
+    this_year: member.this_year,
+    plots,
+  }
 }

@@ -47,7 +47,7 @@ test "a newcomer sees the garden once they're let in" with scenarios, test_tabs 
     expect newcomer.is_visible("You've joined. The garden opens once the coordinator lets you in.")
     signed_in("admin").open_tab("/manage/people").click("Let ann@example.com in")
     newcomer.click("Go to the garden")
-    expect newcomer.has_text(css("h1"), "The garden")
+    expect newcomer.has_text(css("h1"), "Our garden")
   })
 }
 

@@ -31,6 +31,17 @@ pub fn blocker(history: [Planting], family: Family, year: Year, rest: Rest) -> P
   if year - latest.year <= rest { copy latest } else { none }
 }
 
+// Returns the first year, from `year` on, in which the bed is open to a family. A crop that's
+// planted or planned during a rest starts it again.
+pub fn next_open_year(history: [Planting], family: Family, year: Year, rest: Rest) -> Int {
+  var next: Int = year
+  while Year.of(next) is some(tried) and blocker(history, family, tried, rest) is not none {
+    next += 1
+  }
+
+  next
+}
+
 // Returns the later plans that couldn't be planted if the bed had this family in `year`.
 pub fn spoiled_plans(
   history: [Planting],

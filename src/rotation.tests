@@ -46,3 +46,10 @@ test "a crop spoils only its family's plans, and only within the rest" {
   expect spoiled_plans(history, :nightshades, 2027, 2).map(plan => Int(plan.year)) == [2028, 2029]
   expect spoiled_plans(history, :legumes, 2027, 2).is_empty()
 }
+
+test "a crop that breaks a rest puts off the year when the bed opens" {
+  expect next_open_year([tomatoes(2025)], :nightshades, 2027, 3) == 2029
+  expect next_open_year([tomatoes(2025), tomatoes(2027)], :nightshades, 2027, 3) == 2031
+  expect next_open_year([tomatoes(2025), tomatoes(2029)], :nightshades, 2027, 3) == 2029
+  expect next_open_year([tomatoes(9998)], :nightshades, 9999, 1) == 10_000
+}

@@ -38,7 +38,7 @@ pub fn warnings(
 }
 
 // Gives a clause such as "Ann grew Tomatoes here in 2026".
-fn story(db: State, reader: Member, crop: Planting) -> Text {
+pub fn story(db: State, reader: Member, crop: Planting) -> Text {
   who = match crop.grower_id {
     some(id) if id == reader.id => "You"
     some(id) => account.name_of(db, id)

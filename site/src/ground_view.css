@@ -15,7 +15,9 @@
 /* Words shrink with the squares, so that a small map is the same picture as a large one. */
 .patch {
   position: relative;
-  container: patch / size;
+  contain: size;
   font-size: min(14px, calc(42cqw / var(--columns)));
   line-height: 1.25;
 }
+
+@container ground (width < 30rem) { .patch { font-size: min(14px, calc(58cqw / var(--columns))) } }

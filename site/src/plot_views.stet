@@ -1,0 +1,54 @@
+// The parts of a plot that several screens show.
+import icons { Icon }
+import ../../src/plots { Crop, Plot }
+import ./family_dot { FamilyDot }
+
+pub view CropList(plot: Plot) {
+  if plot.crops.is_empty() { <p class="muted">"No crops for {plot.slot.year}."</p> }
+  <ul class="crop-list" tabindex="-1">
+    for crop in plot.crops { <CropRow crop={crop}/> }
+  </ul>
+}
+
+view CropRow(crop: Crop) {
+  <li>
+    <div class="row">
+      <strong><FamilyDot family={crop.family}/>{crop.name}</strong>
+      <StatusBadge crop={crop}/>
+    </div>
+    if not crop.entry.note.is_blank() { <p class="muted">{crop.entry.note}</p> }
+    if crop.grower is some(grower) { <p class="muted">"From when {grower} had the bed."</p> }
+    if crop.clash is some(clash) { <p class="warning">{clash}</p> }
+  </li>
+}
+
+view StatusBadge(crop: Crop) {
+  match crop.flag {
+    some(:blocked) => <span class="badge danger">"Blocked"</span>
+    some(:unrecorded) => <span class="badge warning">"Not recorded"</span>
+    else => <span class="badge" class.success={crop.entry.status is :planted | :thrived}>
+      {crop.entry.status.label}
+    </span>
+  }
+}
+
+// The families that the bed is resting from, with those that return soonest first.
+pub view SoilMemory(plot: Plot) {
+  live closed = plot.outlooks.filter_map(outlook => (outlook.family, try outlook.resting))
+
+  <h3><Icon name={icons.hourglass}/>" What the soil remembers"</h3>
+  if @closed.is_empty() {
+    <p class="muted">"This bed is open to every family in {plot.slot.year}."</p>
+  }
+  <ul class="crop-list memory">
+    for (family, resting) in @closed.sorted_by(it => it.1.open_from) key family {
+      <li>
+        <div class="row">
+          <strong><FamilyDot family={family}/>{family.label}</strong>
+          <span class="muted">"Opens in {resting.open_from}"</span>
+        </div>
+        <p class="muted">{resting.cause}</p>
+      </li>
+    }
+  </ul>
+}

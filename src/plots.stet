@@ -1,0 +1,119 @@
+// A plot is one bed in one year, as a member is shown it.
+import ../share/families { Family }
+import ../share/ground { Area }
+import ../share/status { Status }
+import ../share/years { Slot, Year }
+import ./account
+import ./beds { saved_bed }
+import ./plantings { Entry }
+import ./records { Planting }
+import ./rotation
+import ./state { Member, State }
+import ./wording
+
+// `refusal` says why the member can change nothing here. `is_tended` is false for a coordinator who
+// can change it only as a correction.
+pub data Plot {
+  key slot: Slot,
+  name: Text,
+  note: Text,
+  area: Area,
+  gardener: Text?,
+  is_mine: Bool,
+  is_tended: Bool,
+  refusal: Text?,
+  crops: List<Crop>,
+  outlooks: List<Outlook>,
+}
+
+// `grower` is only given if it isn't the plot's gardener. `clash` explains a rest that the crop is
+// in.
+pub data Crop {
+  key id: Text,
+  name: Text,
+  family: Family,
+  entry: Entry,
+  grower: Text?,
+  flag: Flag?,
+  clash: Text?,
+  allowed_statuses: List<Status>,
+  may_remove: Bool,
+}
+
+pub type Flag = blocked | unrecorded
+
+// Whether a plot is open to a family, and which later plans that family would spoil.
+pub data Outlook { key family: Family, resting: Resting?, warnings: List<Text> }
+pub data Resting { open_from: Int, cause: Text }
+
+pub fn Plot.new(db: State, member: Member, slot: Slot) -> Plot {
+  Slot { bed_id, year } = slot
+  (bed, holder_id, history) =
+    (saved_bed(db, bed_id), db.holder(bed_id, year), db.history(member, bed_id))
+  Plot {
+    slot,
+    name: bed.name,
+    note: bed.note,
+    area: bed.area,
+    gardener: holder_id.map(id => account.name_of(db, id)),
+    is_mine: holder_id == member.id,
+    is_tended: db.tends(member, bed_id, year),
+    refusal: db.bed_refusal(member, bed_id, year)
+      .map(reason => wording.refusal(db, member, reason)),
+    crops: db.planting_ids(member, bed_id, year).map(id => Crop(db, member, history, id)),
+    outlooks: Family.all.map(family => Outlook(db, member, history, family, year)),
+  }
+}
+
+fn Crop.new(db: State, member: Member, history: [Planting], id: Str) -> Crop {
+  saved = db.planting(member, id)
+  blocker = rotation.blocker(history, saved.family, saved.year, db.rest_for(saved.family))
+  clash = if saved.status == :skipped {
+    none
+  } else {
+    blocker.map(crop => wording.resting(db, member, crop))
+  }
+
+  is_holders = saved.grower_id == db.holder(saved.bed_id, saved.year)
+  Crop {
+    id,
+    name: saved.crop,
+    family: saved.family,
+    entry: Entry(saved),
+    grower: if is_holders {
+      none
+    } else {
+      saved.grower_id.map(grower_id => account.name_of(db, grower_id))
+    },
+    flag: flag_for(
+      saved.status,
+      has_clash: clash is not none,
+      is_finished: saved.year < member.this_year,
+    ),
+    clash,
+    allowed_statuses: Status.all.filter(status => db.status_refusal(member, saved, status) is none),
+    may_remove: db.removal_refusal(member, saved) is none,
+  }
+}
+
+table flag_for(status: Status, has_clash: Bool, is_finished: Bool) -> Flag? {
+  :planned | _    | true  => :unrecorded
+  :planned | true | false => :blocked
+  _        | _    | _     => none
+}
+
+pub fn Outlook.new(
+  db: State,
+  member: Member,
+  history: [Planting],
+  family: Family,
+  year: Year,
+) -> Outlook {
+  rest = db.rest_for(family)
+  resting = rotation.blocker(history, family, year, rest).map(crop => Resting {
+    open_from: rotation.next_open_year(history, family, year, rest),
+    cause: "{wording.story(db, member, crop)}.",
+  })
+
+  Outlook { family, resting, warnings: wording.warnings(db, member, history, family, year) }
+}
