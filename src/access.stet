@@ -60,6 +60,11 @@ pub fn State.bed_refusal(self, member: Member, bed_id: Str, year: Int) -> Refusa
   if year < member.this_year { :finished(year) } else { :not_your_bed(year) }
 }
 
+// A year that hasn't begun only takes plans, and those are for the bed's own gardener to make.
+pub fn State.may_add_to(self, member: Member, bed_id: Str, year: Int) -> Bool {
+  @tends(member, bed_id, year) or (member.is_coordinator and year <= member.this_year)
+}
+
 pub fn State.removal_refusal(self, member: Member, crop: Planting) -> Refusal? {
   if @bed_refusal(member, crop.bed_id, crop.year) is some(refusal) { return refusal }
   is_anothers = crop.status.was_planted and crop.recorder_id != member.id

@@ -45,12 +45,16 @@ export mutation remove(_: Staff, edit db: State, crop: Name) { db.added_crops.re
 pub fn find(db: State, crop: Str) -> (Name, Family)? {
   wanted = unicode.name_key(crop)
   for family in Family.all {
-    for listed in common_crops(family) + added_crops(db, family) {
+    for listed in in_family(db, family) {
       if unicode.name_key(listed) == wanted { return (try Name.of(listed), family) }
     }
   }
 
   none
+}
+
+pub fn in_family(db: State, family: Family) -> List<Text> {
+  common_crops(family) + added_crops(db, family)
 }
 
 fn added_crops(db: State, family: Family) -> List<Text> {

@@ -21,6 +21,7 @@ pub data Plot {
   gardener: Text?,
   is_mine: Bool,
   is_tended: Bool,
+  may_add: Bool,
   refusal: Text?,
   crops: List<Crop>,
   outlooks: List<Outlook>,
@@ -58,6 +59,7 @@ pub fn Plot.new(db: State, member: Member, slot: Slot) -> Plot {
     gardener: holder_id.map(id => account.name_of(db, id)),
     is_mine: holder_id == member.id,
     is_tended: db.tends(member, bed_id, year),
+    may_add: db.may_add_to(member, bed_id, year),
     refusal: db.bed_refusal(member, bed_id, year)
       .map(reason => wording.refusal(db, member, reason)),
     crops: db.planting_ids(member, bed_id, year).map(id => Crop(db, member, history, id)),

@@ -5,6 +5,7 @@ import ./account
 import ./account_mail
 import ./assignments
 import ./beds
+import ./choices
 import ./crops
 import ./garden
 import ./garden_settings
@@ -25,6 +26,7 @@ pub fn add(edit router: backend.Router) {
   account.add_routes(edit router)
   assignments.add_routes(edit router)
   beds.add_routes(edit router)
+  choices.add_routes(edit router)
   crops.add_routes(edit router)
   garden.add_routes(edit router)
   garden_settings.add_routes(edit router)

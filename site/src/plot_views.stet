@@ -1,20 +1,50 @@
 // The parts of a plot that several screens show.
 import icons { Icon }
 import ../../src/plots { Crop, Plot }
+import ./crop_dialogs { AddCropDialog, EditCropDialog }
 import ./family_dot { FamilyDot }
 
 pub view CropList(plot: Plot) {
+  var is_adding = false
+  var edited_id: Text? = none
+
   if plot.crops.is_empty() { <p class="muted">"No crops for {plot.slot.year}."</p> }
   <ul class="crop-list" tabindex="-1">
-    for crop in plot.crops { <CropRow crop={crop}/> }
+    for crop in plot.crops {
+      <CropRow plot={plot} crop={crop} on.update={@edited_id = crop.id}/>
+    }
   </ul>
+  if plot.may_add {
+    <button
+      class="small"
+      aria-label="Add a crop to {plot.name}, {plot.slot.year}"
+      on.click={@is_adding = true}
+    >
+      <Icon name={icons.plus}/>"Add a crop"
+    </button>
+  }
+  if @is_adding {
+    <AddCropDialog plot={plot} on.close={@is_adding = false}/>
+  }
+  if plot.crops.first_where(crop => crop.id == @edited_id) is some(edited) {
+    <EditCropDialog plot={plot} crop={edited} on.close={@edited_id = none}/>
+  }
 }
 
-view CropRow(crop: Crop) {
+view CropRow(plot: Plot, crop: Crop, on.update) {
   <li>
     <div class="row">
       <strong><FamilyDot family={crop.family}/>{crop.name}</strong>
       <StatusBadge crop={crop}/>
+      if plot.refusal is none {
+        <button
+          class="ghost icon small"
+          aria-label="Update {crop.name} in {plot.name}, {plot.slot.year}"
+          on.click={on.update()}
+        >
+          <Icon name={icons.pencil}/>
+        </button>
+      }
     </div>
     if not crop.entry.note.is_blank() { <p class="muted">{crop.entry.note}</p> }
     if crop.grower is some(grower) { <p class="muted">"From when {grower} had the bed."</p> }

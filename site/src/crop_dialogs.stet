@@ -1,0 +1,160 @@
+// The dialogs that add a crop to a plot, and that record what became of one.
+import calls
+import editing { Draft }
+import widgets/dialog
+import ../../share/status { Status }
+import ../../src/choices { Choice }
+import ../../src/plantings { Entry, SavedEntry }
+import ../../src/plots { Crop, Plot }
+import ./crop_picker { CropPicker }
+import ./family_dot { FamilyDot }
+import ./shading
+
+pub view AddCropDialog(plot: Plot, on.close) {
+  live offered = Server.choices.for_plot(plot.slot)
+  var picked: Text? = none
+
+  <dialog.Dialog class="stack crop-dialog" aria-label="New crop" on.close={on.close()}>
+    if @offered?.first_where(choice => choice.crop == @picked) is some(choice) {
+      <NewCropForm plot={plot} choice={choice} on.back={@picked = none} on.close={on.close()}/>
+    } else {
+      <h2>"A crop for {plot.name} in {plot.slot.year}"</h2>
+      if @offered is some(offered) {
+        <CropPicker plot={plot} offered={offered} on.pick={@picked = value}/>
+      }
+      <footer><button on.click={on.close()}>"Cancel"</button></footer>
+    }
+  </dialog.Dialog>
+}
+
+view NewCropForm(plot: Plot, choice: Choice, on.back, on.close) {
+  live outlook = shading.outlook_for(plot, choice.family)
+  var accepted: List<Text> = []
+
+  <form
+    on.submit={
+      _ = await Server.plantings.add(plot.slot, choice.crop, @accepted, form)
+      on.close()
+    }
+  >
+    <h2><FamilyDot family={choice.family}/>"{choice.crop} in {plot.name}, {plot.slot.year}"</h2>
+    if @outlook.resting is some(resting) {
+      <p class="alert warning">
+        "This bed is resting from {choice.family.noun()}. {resting.cause}"
+      </p>
+    }
+    <label>
+      "Status"
+      <select name="status" autofocus>
+        for status in choice.statuses { <option value={status.name}>{status.label}</option> }
+      </select>
+    </label>
+    <label>"Note" <textarea name="note" placeholder={note_hint}></textarea></label>
+    <SpoilWarning warnings={@outlook.warnings} accepted={edit @accepted}/>
+    <Standing plot={plot}/>
+    <footer>
+      <button type="button" on.click={on.back()}>"Back"</button>
+      <button class="primary">"Add {choice.crop}"</button>
+    </footer>
+  </form>
+}
+
+pub view EditCropDialog(plot: Plot, crop: Crop, on.close) {
+  var draft = Draft.of(crop.entry)
+  var accepted: List<Text> = []
+  live decision = calls.deciding_on(SavedEntry { id: crop.id, entry: crop.entry })
+
+  <dialog.Dialog class="crop-dialog" aria-label="Crop record" on.close={on.close()}>
+    <form
+      edits={edit @draft}
+      key={crop.id}
+      on.submit={
+        await Server.plantings.change(crop.id, @accepted, form)
+        on.close()
+      }
+    >
+      <h2><FamilyDot family={crop.family}/>"{crop.name} in {plot.name}, {plot.slot.year}"</h2>
+      if crop.clash is some(clash) {
+        <p class="alert warning">
+          {clash}
+          if not crop.allowed_statuses.has(:planted) {
+            " Only the coordinator can record it if it's grown anyway."
+          }
+        </p>
+      }
+      <label>
+        "Status"
+        <select value={edit @draft.status} autofocus>
+          for status in Status.all {
+            <option value={status.name} disabled={not crop.allowed_statuses.has(status)}>
+              {status.label}
+            </option>
+          }
+        </select>
+      </label>
+      <label>"Note" <textarea value={edit @draft.note} placeholder={note_hint}></textarea></label>
+      if crop.entry.status == :skipped and @draft.status.value() is not some(:skipped) {
+        <SpoilWarning
+          warnings={shading.outlook_for(plot, crop.family).warnings}
+          accepted={edit @accepted}
+        />
+      }
+      <Standing plot={plot}/>
+      <footer>
+        if crop.may_remove {
+          <button
+            type="button"
+            class="ghost danger remove"
+            on.click={
+              if await confirm_removal(crop) { await Server.plantings.remove(@decision.seen) }
+            }
+          >
+            "Remove"
+          </button>
+        }
+        <button type="button" on.click={on.close()}>"Cancel"</button>
+        <button class="primary">"Save"</button>
+      </footer>
+    </form>
+  </dialog.Dialog>
+}
+
+const note_hint = "The variety, or anything that the next gardener should know"
+
+// A plan is easily made again, so only a record is worth a question.
+fn confirm_removal(crop: Crop) -> Bool {
+  if not crop.entry.status.was_planted { return true }
+  await dialog.confirm(
+    "Remove {crop.name} from this bed's history?",
+    detail: "The bed will no longer rest after it.",
+    accept: "Remove it",
+    is_destructive: true,
+  )
+}
+
+// The box is ticked for these very plans, so it clears itself if someone makes another.
+view SpoilWarning(warnings: List<Text>, edit accepted: List<Text>) {
+  if not warnings.is_empty() {
+    <div class="alert warning spoil-warning" role="alert">
+      <strong>"This would spoil {warnings.size.with_noun("plan", "plans")}"</strong>
+      for i, warning in warnings key i { <p>{warning}</p> }
+      <label>
+        <input
+          type="checkbox"
+          checked={warnings.all(warning => @accepted.has(warning))}
+          on.change={@accepted = if checked { warnings } else { [] }}
+        />
+        "Go ahead anyway"
+      </label>
+    </div>
+  }
+}
+
+// The bed may be reassigned, or its year may finish, while a dialog is open.
+view Standing(plot: Plot) {
+  if plot.refusal is some(reason) {
+    <p class="alert danger">{reason}</p>
+  } else if not plot.is_tended {
+    <small class="muted">"This will be listed with the bed as a correction of yours."</small>
+  }
+}

@@ -1,0 +1,98 @@
+import test_tabs { BrowserTab, css }
+import server/scenarios { TestClient, becomes_true }
+import ../../share/years { Slot }
+import ../main { play }
+import ./small_garden { SmallGarden, adding }
+
+with scenarios, test_tabs
+
+pub fn open_plot(person: TestClient, slot: Slot) -> BrowserTab {
+  person.open_tab("/?year={slot.year}&bed={slot.bed_id}")
+}
+
+pub fn pick(tab: BrowserTab, crop: Str) {
+  tab.click(css("button", text: "Add a crop"))
+  tab.type("Find a crop", crop)
+  tab.press("enter")
+}
+
+pub fn listed_crops(tab: BrowserTab) -> List<Text> {
+  tab.texts(css(".crop-list:not(.memory) > li"))
+}
+
+test "a gardener plans a crop, records how it grew, and removes it" {
+  play(() => {
+    garden = SmallGarden()
+    tab = open_plot(garden.ann, garden.oak(2027))
+    pick(tab, "Peas")
+    tab.click("Add Peas")
+    expect listed_crops(tab) == ["Peas Planned"]
+
+    tab.click("Update Peas in Oak, 2027")
+    tab.type("Status", "Grew poorly")
+    tab.type("Note", "Mildew in July.")
+    tab.click("Save")
+    expect listed_crops(tab) == ["Peas Grew poorly Mildew in July."]
+
+    tab.click("Update Peas in Oak, 2027")
+    tab.click("Remove")
+    tab.click("Remove it")
+    expect tab.is_visible("No crops for 2027.")
+  })
+}
+
+test "a resting family can't be picked, and someone else's bed has no buttons" {
+  play(() => {
+    garden = SmallGarden()
+    _ = garden.ann.send(adding(garden.oak(2027), "Garlic", status: :planted))
+    tab = open_plot(garden.bo, garden.oak(2028))
+    pick(tab, "Leeks")
+    expect tab.texts(css(".family-heading")) == ["Alliums Opens in 2031"]
+    tab.click("Cancel")
+    tab.click("2027")
+    expect tab.has_text(css("aside"), "This bed isn't assigned to you for 2027.")
+    expect not tab.is_visible("Update Garlic in Oak, 2027")
+      and not tab.is_visible("Add a crop to Oak, 2027")
+  })
+}
+
+test "a gardener is warned of each plan that they'd spoil, even one made while they decide" {
+  play(() => {
+    garden = SmallGarden()
+    _ = garden.bo.send(adding(garden.oak(2028), "Potatoes"))
+    (ann, bo) = (open_plot(garden.ann, garden.oak(2027)), open_plot(garden.bo, garden.oak(2028)))
+    pick(ann, "Tomatoes")
+    expect ann.texts(css(".spoil-warning p")) == ["Bo planned Potatoes here for 2028."]
+    ann.click("Add Tomatoes")
+    expect ann.has_text(css("dialog"), "confirm that you want to go ahead")
+
+    ann.click("Go ahead anyway")
+    _ = garden.bo.send(adding(garden.oak(2028), "Peppers"))
+    expect becomes_true(15s, () => ann.is_visible("This would spoil 2 plans"))
+    expect not ann.is_checked("Go ahead anyway")
+    ann.click("Go ahead anyway")
+    ann.click("Add Tomatoes")
+    expect listed_crops(ann) == ["Tomatoes Planned"]
+
+    why = "Ann planned Tomatoes here for 2027, so this bed rests from nightshades through 2030."
+    expect becomes_true(
+      15s,
+      () => listed_crops(bo) == ["Potatoes Blocked {why}", "Peppers Blocked {why}"],
+    )
+  })
+}
+
+test "the coordinator records a crop that broke a rest, but can't plan in someone's bed" {
+  play(() => {
+    garden = SmallGarden()
+    _ = garden.admin.send(adding(garden.oak(2026), "Peas", status: :thrived))
+    tab = open_plot(garden.admin, garden.oak(2027))
+    pick(tab, "Clover")
+    expect tab.texts(css("dialog .alert"))
+      == ["This bed is resting from legumes. Someone grew Peas here in 2026."]
+    expect tab.value("Status") == "planted"
+    tab.click("Add Clover")
+    tab.click("2029")
+    expect tab.texts(css(".memory li")) == ["Legumes Opens in 2030 Ann grew Clover here in 2027."]
+  })
+}
