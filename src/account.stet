@@ -10,11 +10,15 @@ pub type UserName = state.UserName
 
 pub fn name_of(db: State, user_id: Str) -> Text { db.names.get(user_id) else "" }
 
-pub data Me { name: UserName, is_coordinator: Bool }
+pub data Me { name: UserName, is_let_in: Bool, is_coordinator: Bool }
 
 // This is all that a newcomer may read while they wait to be let in.
 export query me(user: User, db: State) -> Me {
-  Me { name: own_name(db, user), is_coordinator: user.role >= Role.coordinator.rank() }
+  Me {
+    name: own_name(db, user),
+    is_let_in: user.role >= Role.gardener.rank(),
+    is_coordinator: user.role >= Role.coordinator.rank(),
+  }
 }
 
 export mutation rename(user: User, edit db: State, name: Edit<UserName>) -> UserName {

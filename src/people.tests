@@ -45,7 +45,10 @@ test "a newcomer sees the garden once they're let in" with scenarios, test_tabs 
   play(() => {
     newcomer = joined("ann").open_tab("/")
     expect newcomer.is_visible("You've joined. The garden opens once the coordinator lets you in.")
-    signed_in("admin").open_tab("/manage/people").click("Let ann@example.com in")
+    office = signed_in("admin").open_tab("/manage/people")
+    expect office.texts(css(".sections .badge")) == ["1"]
+    office.click("Let ann@example.com in")
+    expect office.count(css("nav .badge")) == 0
     newcomer.click("Go to the garden")
     expect newcomer.has_text(css("h1"), "Our garden")
   })

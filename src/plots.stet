@@ -67,6 +67,10 @@ pub fn Plot.new(db: State, member: Member, slot: Slot) -> Plot {
   }
 }
 
+pub fn over_years(db: State, member: Member, bed_id: Str, first: Year, last: Year) -> List<Plot> {
+  List.filled_by(last - first + 1, i => Plot(db, member, Slot { bed_id, year: first + i }))
+}
+
 fn Crop.new(db: State, member: Member, history: [Planting], id: Str) -> Crop {
   saved = db.planting(member, id)
   blocker = rotation.blocker(history, saved.family, saved.year, db.rest_for(saved.family))

@@ -9,6 +9,7 @@ import ./choices
 import ./crops
 import ./garden
 import ./garden_settings
+import ./my_beds
 import ./people
 import ./plantings
 import ./reset
@@ -30,6 +31,7 @@ pub fn add(edit router: backend.Router) {
   crops.add_routes(edit router)
   garden.add_routes(edit router)
   garden_settings.add_routes(edit router)
+  my_beds.add_routes(edit router)
   people.add_routes(edit router)
   plantings.add_routes(edit router)
   reset.add_routes(edit router)

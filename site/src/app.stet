@@ -9,6 +9,7 @@ import ./assignments_screen
 import ./families_screen
 import ./garden_screen
 import ./layout_screen
+import ./my_beds_screen
 import ./people_screen
 import ./reset_screens
 import ./sign_in { SignInForm }

@@ -1,10 +1,10 @@
 // What the screens share.
 import avatar { Avatar }
 import icons { Icon }
-import router
 import widgets/dialog
 import widgets/toasts
 import ../../src/account
+import ./navigation { MainLinks, ManageLinks }
 import ./sign_in { SignInAgain }
 
 // Goes around every screen.
@@ -35,19 +35,7 @@ pub view Shell(children: view()) in Layout {
   <div class="shell">
     <header>
       <a class="brand" href="/"><Icon name={icons.sprout}/>"Beds That Remember"</a>
-      <nav>
-        <a href="/" aria-current={if is_at(0, "") { "page" }}>
-          <Icon name={icons.map}/>"Garden"
-        </a>
-        <a href="/families" aria-current={if is_at(0, "families") { "page" }}>
-          <Icon name={icons.leaf}/>"Families"
-        </a>
-        if @me.is_coordinator {
-          <a href="/manage/layout" aria-current={if is_at(0, "manage") { "page" }}>
-            <Icon name={icons.clipboard_list}/>"Manage"
-          </a>
-        }
-      </nav>
+      <MainLinks me={@me}/>
       <div class="row">
         <a class="account-link" href="/account" aria-label="Your account">
           <Avatar name={@me.name}/><span class="wide-only">{@me.name}</span>
@@ -68,22 +56,8 @@ pub view Shell(children: view()) in Layout {
 
 // Goes around the coordinator's screens.
 pub view Manage(children: view()) in Shell {
-  <nav class="sections" aria-label="Manage the garden">
-    <a href="/manage/layout" aria-current={if is_at(1, "layout") { "page" }}>
-      "Layout"
-    </a>
-    <a href="/manage/assignments" aria-current={if is_at(1, "assignments") { "page" }}>
-      "Assignments"
-    </a>
-    <a href="/manage/people" aria-current={if is_at(1, "people") { "page" }}>
-      "People"
-    </a>
-  </nav>
+  <ManageLinks/>
   children()
-}
-
-fn is_at(position: Int, segment: Str) -> Bool {
-  (router.segments().get(position) else "") == segment
 }
 
 // An input and its label. If what's typed is refused, Stet puts the reason after the label, inside

@@ -4,4 +4,9 @@ li { margin: 0 }
 li .row { --gap: .25rem }
 li strong { margin-inline-end: auto; font-weight: 550 }
 li p { margin: 0; padding-inline-start: 1.05rem; font-size: .85rem; line-height: 1.35; overflow-wrap: anywhere }
-h3 { padding-top: 1rem; border-top: 1px solid var(--border) }
+.memory-heading { padding-top: 1rem; border-top: 1px solid var(--border) }
+
+.plot-cards { display: grid; grid-template-columns: repeat(auto-fill, minmax(min(17rem, 100%), 1fr)); gap: .75rem }
+.plot-card { --gap: .6rem; align-content: start; padding: .9rem 1rem; border: 1px solid transparent; border-radius: var(--radius); background: var(--muted) }
+.plot-card.tended { border-color: var(--primary); background: var(--card) }
+.plot-card h3 { font: 600 1.25rem var(--font-heading) }

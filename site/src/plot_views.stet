@@ -4,6 +4,23 @@ import ../../src/plots { Crop, Plot }
 import ./crop_dialogs { AddCropDialog, EditCropDialog }
 import ./family_dot { FamilyDot }
 
+// One bed's years, side by side.
+pub view PlotCards(plots: List<Plot>) {
+  <div class="plot-cards">
+    for plot in plots {
+      <div class="plot-card stack" class.tended={plot.is_tended}>
+        <div class="row">
+          <h3>"{plot.slot.year}"</h3>
+          <span class="muted end">
+            if plot.is_mine { "You" } else { {plot.gardener else "Unassigned"} }
+          </span>
+        </div>
+        <CropList plot={plot}/>
+      </div>
+    }
+  </div>
+}
+
 pub view CropList(plot: Plot) {
   var is_adding = false
   var edited_id: Text? = none
@@ -66,7 +83,7 @@ view StatusBadge(crop: Crop) {
 pub view SoilMemory(plot: Plot) {
   live closed = plot.outlooks.filter_map(outlook => (outlook.family, try outlook.resting))
 
-  <h3><Icon name={icons.hourglass}/>" What the soil remembers"</h3>
+  <h3 class="memory-heading"><Icon name={icons.hourglass}/>" What the soil remembers"</h3>
   if @closed.is_empty() {
     <p class="muted">"This bed is open to every family in {plot.slot.year}."</p>
   }
