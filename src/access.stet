@@ -38,6 +38,11 @@ pub fn State.planting(self, _member: Member, id: Str) -> Planting {
   @plantings.get(id) else fail calls.not_found("That crop has been removed.")
 }
 
+// The newest comes first.
+pub fn State.corrections_to(self, _member: Member, bed_id: Str) -> List<Correction> {
+  @corrections.all().under(bed_id).reversed().values()
+}
+
 // ## Changing crops
 // The screens ask these too, so they offer just what the server would allow.
 

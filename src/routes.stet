@@ -9,6 +9,7 @@ import ./choices
 import ./crops
 import ./garden
 import ./garden_settings
+import ./history
 import ./my_beds
 import ./people
 import ./plantings
@@ -31,6 +32,7 @@ pub fn add(edit router: backend.Router) {
   crops.add_routes(edit router)
   garden.add_routes(edit router)
   garden_settings.add_routes(edit router)
+  history.add_routes(edit router)
   my_beds.add_routes(edit router)
   people.add_routes(edit router)
   plantings.add_routes(edit router)

@@ -6,6 +6,7 @@ import site
 import ./layout { Layout }
 import ./account_screen
 import ./assignments_screen
+import ./bed_screen
 import ./families_screen
 import ./garden_screen
 import ./layout_screen

@@ -120,4 +120,5 @@ view PlotPanel(plot: Plot, on.close) {
     <small class="muted"><Icon name={icons.lock}/>" {reason}"</small>
   }
   <SoilMemory plot={plot}/>
+  <a href="/beds/{plot.slot.bed_id}">"See its whole history"</a>
 }

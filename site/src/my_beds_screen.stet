@@ -37,7 +37,10 @@ view MyBedsScreen() at "/my-beds" in Shell {
   }
   for bed in @own.beds {
     <section>
-      <header><h2>{bed.name}</h2></header>
+      <header>
+        <h2>{bed.name}</h2>
+        <a href="/beds/{bed.id}" aria-label="Whole history of {bed.name}">"Whole history"</a>
+      </header>
       <PlotCards plots={bed.plots}/>
     </section>
   }

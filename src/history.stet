@@ -1,0 +1,45 @@
+// What the beds have held over the years.
+import server/backend { Now, User }
+import ../share/years { years_ahead }
+import ./account
+import ./beds { saved_bed }
+import ./plots { Plot }
+import ./state { State }
+
+pub data ListedCorrection { year: Int, summary: Text, author: Text, made_at: Moment }
+
+// The plots are oldest first, and the corrections newest first.
+pub data BedHistory {
+  name: Text,
+  note: Text,
+  this_year: Int,
+  plots: List<Plot>,
+  corrections: List<ListedCorrection>,
+}
+
+// Even an empty bed shows this many finished years, so that the coordinator can fill them in.
+const years_back = 4
+
+export query of_bed(user: User, now: Now, db: State, id: Text) -> BedHistory {
+  member = db.viewer(user, now)
+  (bed, this_year) = (saved_bed(db, id), member.this_year)
+  first_crop_year = db.history(member, id).map(crop => Int(crop.year)).min() else this_year
+  BedHistory {
+    name: bed.name,
+    note: bed.note,
+    this_year,
+    plots: plots.over_years(
+      db,
+      member,
+      id,
+      min(first_crop_year, this_year - years_back),
+      this_year + years_ahead,
+    ),
+    corrections: db.corrections_to(member, id).map(correction => ListedCorrection {
+      year: correction.year,
+      summary: correction.summary,
+      author: account.name_of(db, correction.author_id),
+      made_at: correction.made_at,
+    }),
+  }
+}
