@@ -41,7 +41,10 @@ pub data Crop {
   may_remove: Bool,
 }
 
-pub type Flag = blocked | unrecorded
+pub table Flag | label: Str {
+  blocked      | "Blocked"
+  unrecorded   | "Not recorded"
+}
 
 // Whether a plot is open to a family, and which later plans that family would spoil.
 pub data Outlook { key family: Family, resting: Resting?, warnings: List<Text> }
@@ -102,7 +105,7 @@ fn Crop.new(db: State, member: Member, history: [Planting], id: Str) -> Crop {
   }
 }
 
-table flag_for(status: Status, has_clash: Bool, is_finished: Bool) -> Flag? {
+pub table flag_for(status: Status, has_clash: Bool, is_finished: Bool) -> Flag? {
   :planned | _    | true  => :unrecorded
   :planned | true | false => :blocked
   _        | _    | _     => none

@@ -6,6 +6,7 @@ import ./account_mail
 import ./assignments
 import ./beds
 import ./choices
+import ./crop_log
 import ./crops
 import ./garden
 import ./garden_settings
@@ -29,6 +30,7 @@ pub fn add(edit router: backend.Router) {
   assignments.add_routes(edit router)
   beds.add_routes(edit router)
   choices.add_routes(edit router)
+  crop_log.add_routes(edit router)
   crops.add_routes(edit router)
   garden.add_routes(edit router)
   garden_settings.add_routes(edit router)

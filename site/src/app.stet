@@ -9,6 +9,7 @@ import ./assignments_screen
 import ./bed_screen
 import ./families_screen
 import ./garden_screen
+import ./history_screen
 import ./layout_screen
 import ./my_beds_screen
 import ./people_screen

@@ -12,6 +12,7 @@ pub view MainLinks(me: Me) {
       <Icon name={icons.shovel}/>"My beds"
       if me.is_let_in { <BlockedPlanCount/> }
     </Link>
+    <Link href="/history" section="history"><Icon name={icons.scroll_text}/>"History"</Link>
     <Link href="/families" section="families"><Icon name={icons.leaf}/>"Families"</Link>
     if me.is_coordinator {
       <Link href="/manage/layout" section="manage">

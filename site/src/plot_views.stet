@@ -70,13 +70,14 @@ view CropRow(plot: Plot, crop: Crop, on.update) {
 }
 
 view StatusBadge(crop: Crop) {
-  match crop.flag {
-    some(:blocked) => <span class="badge danger">"Blocked"</span>
-    some(:unrecorded) => <span class="badge warning">"Not recorded"</span>
-    else => <span class="badge" class.success={crop.entry.status is :planted | :thrived}>
-      {crop.entry.status.label}
-    </span>
-  }
+  <span
+    class="badge"
+    class.success={crop.entry.status is :planted | :thrived}
+    class.danger={crop.flag is some(:blocked)}
+    class.warning={crop.flag is some(:unrecorded)}
+  >
+    {crop.flag?.label else crop.entry.status.label}
+  </span>
 }
 
 // The families that the bed is resting from, with those that return soonest first.

@@ -1,0 +1,31 @@
+import test_tabs { css }
+import server/scenarios { day, wait }
+import ./account { signed_in }
+import ./crops
+import ./main { play }
+import ./scenes/small_garden { SmallGarden, adding }
+import ./people
+
+test "the history keeps who grew each crop, and finds plans that are blocked or unrecorded"
+    with scenarios, test_tabs {
+  play(() => {
+    garden = SmallGarden()
+    _ = garden.ann.send(adding(garden.oak(2027), "Basil", status: :thrived))
+    _ = garden.bo.send(adding(garden.oak(2028), "Sage"))
+    _ = garden.bo.send(adding(garden.elm(2027), "Peas"))
+    garden.admin.send(Server.crops.set_rest(:mints, 1))
+    garden.assign(garden.oak(2027), garden.bo_id)
+    garden.admin.send(Server.people.set_disabled(garden.ann_id, true))
+    wait(day * 365)
+
+    tab = signed_in("bo").open_tab("/history")
+    expect tab.texts(css("tbody tr")) == [
+      "Sage 2028 Oak Mint family Bo Blocked",
+      "Peas 2027 Elm Legumes Bo Not recorded",
+      "Basil 2027 Oak Mint family Ann Grew well",
+    ]
+    tab.type(css("input[type=search]"), "not recorded")
+    wait(1s)
+    expect tab.texts(css("tbody tr")) == ["Peas 2027 Elm Legumes Bo Not recorded"]
+  })
+}
