@@ -46,6 +46,28 @@ h1 { font-size: 1.9rem }
   text-align: start;
   white-space: normal;
 }
+
+.patch > .landmark {
+  position: absolute;
+  inset: 1px;
+  display: flex;
+  flex-flow: column wrap;
+  place-content: center;
+  align-items: center;
+  gap: .2em;
+  min-height: 0;
+  overflow: hidden;
+  border-radius: .6em;
+  background: light-dark(#d6cfb4, #3b392c);
+  color: light-dark(#4a4532, #d3cfba);
+  font: inherit;
+}
+.landmark svg { width: 1.8em; height: 1.8em }
+.patch > .sight-tree { border-radius: 50%; background: light-dark(#b7d39a, #2d4525) }
+.patch > .sight-water { border-radius: 3em; background: light-dark(#bddbe4, #244049) }
+
+/* In the editor, the corner that's dragged mustn't be rounded away. */
+.patch > button.landmark { border-end-end-radius: .3em }
 .patch > [aria-pressed=true] { outline: .22em solid var(--foreground); outline-offset: .1em; z-index: 1 }
 
 .sections { display: flex; gap: 1.5rem; overflow-x: auto; border-bottom: 1px solid var(--border) }

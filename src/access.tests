@@ -8,6 +8,7 @@ import ./beds { bed_at }
 import ./scenes/small_garden { adding }
 import ./main { play }
 import ./people { invited }
+import ./landmarks
 
 // The gardeners share one garden, so what's tested here is each role. The test finds each export by
 // itself, so one that's added later is tried too.
@@ -32,6 +33,7 @@ test "only a coordinator can tell what a member's email address is" with scenari
     // The test can't make up arguments for these by itself.
     _ = bo.post_call(Server.assignments.carry_over(2028))
     _ = bo.post_call(Server.beds.draw(bed_at("Oak", 0)))
+    _ = bo.post_call(Server.landmarks.add(:shed, bed_at("Oak", 0).area))
     _ = bo.post_call(adding(Slot { bed_id: "oak", year: 2027 }, "Peas"))
   })
 }
@@ -53,6 +55,7 @@ fn set_up_users(name: Str) -> Customer {
       "/_calls/people/*",
       "/_calls/assignments/*",
       "/_calls/beds/*",
+      "/_calls/landmarks/*",
       "/_calls/crops/* except /_calls/crops/guide",
       "/_calls/garden_settings/*",
     ],

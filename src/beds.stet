@@ -3,18 +3,19 @@ import calls { Edit, Seen }
 import unicode
 import server/backend { Staff, Tx }
 import ../share/ground { Area, Extent }
+import ./landmarks { DrawnLandmark }
 import ./records { Bed, Name, Note }
 import ./state { State }
 
 pub data Details { name: Name, note: Note = "", area: Area }
 pub data DrawnBed { key id: Text, details: Details }
-pub data Drawing { extent: Extent, beds: List<DrawnBed> }
+pub data Drawing { extent: Extent, beds: List<DrawnBed>, landmarks: List<DrawnLandmark> }
 
 fn Details.new(bed: Bed) -> Details { Details { name: bed.name, note: bed.note, area: bed.area } }
 
 export query drawing(_: Staff, db: State) -> Drawing {
   beds = db.beds.all().map(row => DrawnBed { id: row.key(), details: Details(row.value()) })
-  Drawing { extent: db.garden.extent, beds }
+  Drawing { extent: db.garden.extent, beds, landmarks: landmarks.drawn(db) }
 }
 
 export mutation draw(_: Staff, edit db: State, edit tx: Tx, details: Details) -> Text {
@@ -65,8 +66,12 @@ fn check_name(db: State, id: Str, name: Str) {
 }
 
 fn check_ground(db: State, id: Str, area: Area) {
-  if not db.garden.extent.holds(area) { fail calls.invalid("That goes past the garden's edge.") }
+  check_in_garden(db, area)
   if db.bed_in_the_way(id, area) is some(other) {
     fail calls.invalid("That would overlap {other.name}.")
   }
+}
+
+pub fn check_in_garden(db: State, area: Area) {
+  if not db.garden.extent.holds(area) { fail calls.invalid("That goes past the garden's edge.") }
 }

@@ -3,10 +3,18 @@ import extra/text_order
 import server/backend { Now, User }
 import ../share/ground { Extent }
 import ../share/years { Slot, Year }
+import ./landmarks { DrawnLandmark }
 import ./plots { Plot }
 import ./state { State }
 
-pub data GardenMap { name: Text, extent: Extent, year: Year, this_year: Int, plots: List<Plot> }
+pub data GardenMap {
+  name: Text,
+  extent: Extent,
+  year: Year,
+  this_year: Int,
+  plots: List<Plot>,
+  landmarks: List<DrawnLandmark>,
+}
 
 export query map(user: User, now: Now, db: State, asked_year: Year?) -> GardenMap {
   member = db.viewer(user, now)
@@ -19,5 +27,6 @@ export query map(user: User, now: Now, db: State, asked_year: Year?) -> GardenMa
     year,
     this_year: member.this_year,
     plots,
+    landmarks: landmarks.drawn(db),
   }
 }

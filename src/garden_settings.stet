@@ -2,7 +2,7 @@
 import calls { Edit }
 import tzdata
 import server/backend { Staff }
-import ../share/ground { Extent }
+import ../share/ground { Area, Extent }
 import ./records { Garden, Name }
 import ./state { State }
 
@@ -20,12 +20,17 @@ export mutation change(_: Staff, edit db: State, typed: Edit<Settings>) -> Setti
   Settings { name, extent, time_zone } = typed.over(Settings(db.garden))
   if tzdata.load(time_zone) is none { fail calls.invalid("Choose a time zone from the list.") }
 
-  for bed in db.beds.all().values() {
-    if not extent.holds(bed.area) {
-      fail calls.invalid("{bed.name} would be outside the garden. Move it first.")
-    }
+  for bed in db.beds.all().values() { check_fits(extent, bed.name, bed.area) }
+  for landmark in db.landmarks.all().values() {
+    check_fits(extent, landmark.sight.label, landmark.area)
   }
 
   db.garden = Garden { name, extent, time_zone }
   Settings(db.garden)
+}
+
+fn check_fits(extent: Extent, name: Str, area: Area) {
+  if not extent.holds(area) {
+    fail calls.invalid("{name} would be outside the garden. Move it first.")
+  }
 }

@@ -3,6 +3,7 @@ import time
 import tzdata
 import ../share/families { Family }
 import ../share/ground { Area, Extent }
+import ../share/sights { Sight }
 import ../share/status { Status }
 import ../share/years { Year }
 
@@ -23,6 +24,7 @@ pub fn Garden.year_at(self, now: Moment) -> Int {
 }
 
 pub data Bed { name: Name, note: Note = "", area: Area }
+pub data Landmark { sight: Sight, area: Area }
 
 // A crop in a bed in one year, whether it's a plan or a record. Its grower is whoever had the bed
 // when it was planned or planted, if anyone did. Its recorder is whoever entered that, which may

@@ -11,6 +11,7 @@ import ./crops
 import ./garden
 import ./garden_settings
 import ./history
+import ./landmarks
 import ./my_beds
 import ./people
 import ./plantings
@@ -35,6 +36,7 @@ pub fn add(edit router: backend.Router) {
   garden.add_routes(edit router)
   garden_settings.add_routes(edit router)
   history.add_routes(edit router)
+  landmarks.add_routes(edit router)
   my_beds.add_routes(edit router)
   people.add_routes(edit router)
   plantings.add_routes(edit router)

@@ -10,7 +10,7 @@ import server/store
 import ../share/families { Family, Rest }
 import ../share/ground { Area }
 import ../share/status { Status }
-import ./records { Bed, Correction, Garden, Planting }
+import ./records { Bed, Correction, Garden, Landmark, Planting }
 import ./roles { Role }
 import ./rotation
 
@@ -28,7 +28,8 @@ pub type State {
   pub garden: Garden = Garden {},
   // By user id. Show these to others, and not email addresses.
   pub names: store.Table<Text, UserName> = store.Table(),
-  pub beds: store.Table<Text, Bed> = store.Table(),  // by id
+  pub beds: store.Table<Text, Bed> = store.Table(),            // by id
+  pub landmarks: store.Table<Text, Landmark> = store.Table(),  // by id
   // The id of the gardener who has a bed, by the bed's id and the year.
   pub assignments: store.Table<(Text, Int), Text> = store.Table(),
   pub rests: store.Table<Text, Rest> = store.Table(),          // by the family's name
@@ -63,8 +64,17 @@ pub State is saved_state.Stored {
   // nothing is saved. To add a rule, copy one of these, and test it in state.tests.
   fn rules(before: State, after: State, edit tx: saved_state.Tx) {
     // A new table won't compile until it's listed here. Give it a rule, or write `name: _`.
-    State { garden, names, beds, assignments, rests, added_crops, plantings: _, corrections: _ } =
-      after
+    State {
+      garden,
+      names,
+      beds,
+      landmarks,
+      assignments,
+      rests,
+      added_crops,
+      plantings: _,
+      corrections: _,
+    } = after
 
     only_own_name = names.all_changes(before.names, (member_id, _, _) => member_id == tx.user_id)
     tx.guard_rule(
@@ -74,6 +84,7 @@ pub State is saved_state.Stored {
 
     same_setup = garden == before.garden
       and beds.all_changes(before.beds, (_, _, _) => false)
+      and landmarks.all_changes(before.landmarks, (_, _, _) => false)
       and assignments.all_changes(before.assignments, (_, _, _) => false)
       and rests.all_changes(before.rests, (_, _, _) => false)
       and added_crops.all_changes(before.added_crops, (_, _, _) => false)

@@ -54,6 +54,8 @@ test "only the coordinator sets the garden up" {
   may = user_id == "cora"
   expect is_allowed(user_id, db => db.beds.put("oak", Bed { ..oak, name: "Elm" })) == may
   expect is_allowed(user_id, db => db.assignments.put(("oak", 2028), "bo")) == may
+  expect is_allowed(user_id, db => db.landmarks.put("1", Landmark { sight: :tree, area: oak.area }))
+    == may
   expect is_allowed(user_id, db => db.rests.put("legumes", 0)) == may
   expect is_allowed(user_id, db => db.added_crops.put("Lentils", :legumes)) == may
   expect is_allowed(user_id, db => { db.garden.time_zone = "Asia/Tokyo" }) == may

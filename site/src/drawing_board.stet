@@ -1,9 +1,12 @@
 // The grid on which the coordinator draws, moves and resizes things, by pointer or by keys.
 import ../../share/ground { Area, Extent }
+import ../../share/sights { Sight }
 import ./dragging { Drag, Grip }
 import ./ground_view { Ground, Patch }
+import ./sight_label { SightLabel }
 
-pub data Piece { key id: Text, name: Text, area: Area }
+// A piece that has no `sight` is a bed.
+pub data Piece { key id: Text, name: Text, area: Area, sight: Sight? = none }
 
 pub view DrawingBoard(
   extent: Extent,
@@ -63,15 +66,25 @@ pub view DrawingBoard(
       }
       <Patch area={area}>
         <button
-          class="plain bed"
+          class={
+            if piece.sight is some(sight) {
+              "plain landmark sight-{sight.name}"
+            } else {
+              "plain bed"
+            }
+          }
           aria-label={piece.name}
           aria-pressed={@selected_id == piece.id}
           on.click={@selected_id = piece.id}
           on.keydown={nudge(piece, event)}
           on.pointerdown={if @grip is :draw { @grip = :move(piece.id, piece.area) }}
         >
-          <strong>{piece.name}</strong>
-          <span>"{area.width} × {area.depth}"</span>
+          if piece.sight is some(sight) {
+            <SightLabel sight={sight}/>
+          } else {
+            <strong>{piece.name}</strong>
+            <span>"{area.width} × {area.depth}"</span>
+          }
           <span class="corner" on.pointerdown={@grip = :resize(piece.id, piece.area)}></span>
         </button>
       </Patch>

@@ -7,10 +7,18 @@ import ../../src/plots { Plot }
 import ./family_dot { FamilyDot }
 import ./ground_view { Ground, Patch }
 import ./shading { Shade }
+import ./sight_label { SightLabel }
 
 pub view MapView(garden: GardenMap, family: Family?, edit selected_id: Text?) {
   <Zoomable class="map" label="Map of the garden" most={4.0}>
     <Ground class="drawing" extent={garden.extent}>
+      for landmark in garden.landmarks {
+        <Patch area={landmark.area}>
+          <div class="landmark sight-{landmark.sight.name}">
+            <SightLabel sight={landmark.sight}/>
+          </div>
+        </Patch>
+      }
       for plot in garden.plots {
         <Patch area={plot.area}>
           <BedTile

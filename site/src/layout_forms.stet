@@ -7,6 +7,7 @@ import widgets/dialog
 import widgets/toasts
 import ../../src/beds { DrawnBed }
 import ../../src/garden_settings { Settings }
+import ../../src/landmarks { DrawnLandmark }
 import ./layout { Field }
 
 pub view GardenForm(settings: Settings) {
@@ -86,5 +87,13 @@ pub view BedForm(bed: DrawnBed) {
     }
   >
     "Delete bed"
+  </button>
+}
+
+pub view LandmarkPanel(landmark: DrawnLandmark) {
+  <h2>{landmark.sight.label}</h2>
+  <p class="muted">"A landmark only helps people to find their way, so it can go anywhere."</p>
+  <button class="ghost danger" on.click={await Server.landmarks.remove(landmark.id)}>
+    "Remove landmark"
   </button>
 }

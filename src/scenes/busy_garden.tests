@@ -2,12 +2,14 @@
 import calls { Edit }
 import server/scenarios { TestClient }
 import ../../share/ground { Area }
+import ../../share/sights { Sight }
 import ../../share/status { Status }
 import ../../share/years { Slot }
 import ../account { signed_in }
 import ../assignments
 import ../beds { Details }
 import ../garden_settings { Settings }
+import ../landmarks
 import ../people { invited }
 import ../plantings { Entry }
 import ./small_garden { adding }
@@ -19,6 +21,11 @@ const layout: [(Str, Int, Int, Int, Int)] = [
   ("Robin", 1, 5, 5, 3), ("Wren", 7, 5, 3, 7), ("Finch", 11, 5, 4, 3), ("Thrush", 16, 5, 5, 3),
   ("Linnet", 1, 9, 5, 3), ("Swift", 16, 9, 5, 3), ("East Wall", 23, 6, 4, 6),
   ("School Bed", 1, 13, 7, 4), ("By the Gate", 9, 13, 6, 3),
+]
+
+const scenery: [(Sight, Int, Int, Int, Int)] = [
+  (:tree, 23, 1, 4, 4), (:water, 11, 9, 4, 3), (:shed, 23, 13, 4, 4), (:compost, 19, 14, 3, 3),
+  (:gate, 16, 16, 2, 2),
 ]
 
 const rotation: [List<Text>] = [
@@ -38,6 +45,10 @@ pub fn BusyGarden.new() -> BusyGarden {
     ..saved,
     name: "Alder Lane Garden",
   })))
+
+  for (sight, left, top, width, depth) in scenery {
+    _ = admin.send(Server.landmarks.add(sight, Area { left, top, width, depth }))
+  }
 
   gardeners = ["Marisol", "Kwame", "Priya", "Tom"].map(name => invited(name))
   var bed_ids = List<Text>()

@@ -5,6 +5,7 @@ import ../account { signed_in }
 import ../beds { Details, drawn_beds }
 import ../garden_settings
 import ../main { play }
+import ./small_garden { SmallGarden }
 
 with scenarios, test_tabs
 
@@ -62,5 +63,23 @@ test "the garden's time zone is picked by typing" {
     tab.click("America/New_York")
     tab.click("Save garden")
     expect admin.send(Server.garden_settings.current()).time_zone == "America/New_York"
+  })
+}
+
+test "a landmark is placed, shown to gardeners, and removed" {
+  play(() => {
+    garden = SmallGarden()
+    office = garden.admin.open_tab("/manage/layout")
+    office.click("Add a landmark")
+    office.click("Shed")
+    office.press_in("Shed", "down")
+    drawn = garden.admin.send(Server.beds.drawing()).landmarks
+    expect drawn.map(landmark => landmark.area) == [Area { left: 9, top: 2, width: 4, depth: 3 }]
+
+    tab = garden.ann.open_tab("/")
+    expect tab.texts(css(".landmark")) == ["Shed"]
+    office.click("Remove landmark")
+    tab.reload()
+    expect tab.count(css(".landmark")) == 0
   })
 }
