@@ -14,7 +14,7 @@ import ./state { database, State }
 pub data Gardener { key id: Text, name: Text }
 
 // `holders` has an item for each of the Roster's years.
-pub data RosterRow { key id: Text, name: Text, holders: List<Gardener?> }
+pub data RosterRow { key id: Text, name: Text, retired_from: Int?, holders: List<Gardener?> }
 
 pub data Roster {
   years: List<Year>,
@@ -37,6 +37,7 @@ export query roster(_: Staff, now: Now, first_year: Year?) -> Roster {
   rows = db.beds.all().map(row => RosterRow {
     id: row.key(),
     name: row.value().name,
+    retired_from: row.value().retired_from,
     holders: shown.map(year => db.holder(row.key(), year).map(id => gardener(db, id))),
   })
 
@@ -48,7 +49,8 @@ export query roster(_: Staff, now: Now, first_year: Year?) -> Roster {
 
 // The bed's crops and plans stay with it, whoever has it next.
 export mutation assign(_: Staff, edit db: State, edit tx: Tx, slot: Slot, gardener_id: Text?) {
-  _ = saved_bed(db, slot.bed_id)
+  bed = saved_bed(db, slot.bed_id)
+  if not bed.is_in_use(slot.year) { fail calls.invalid("{bed.name} is retired in {slot.year}.") }
   check_year(db, tx.now, slot.year)
   previous_id = db.holder(slot.bed_id, slot.year)
   if gardener_id is some(id) {
@@ -77,6 +79,7 @@ export mutation carry_over(_: Staff, edit db: State, edit tx: Tx, year: Year) ->
   var carried = 0
   for bed_id in db.beds.all().keys() {
     previous = db.holder(bed_id, year - 1) else continue
+    if not saved_bed(db, bed_id).is_in_use(year) { continue }
     if db.holder(bed_id, year) is none and is_gardener(tx, previous) {
       db.assignments.put((bed_id, year), previous)
       carried += 1

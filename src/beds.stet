@@ -8,13 +8,17 @@ import ./records { Bed, Name, Note }
 import ./state { State }
 
 pub data Details { name: Name, note: Note = "", area: Area }
-pub data DrawnBed { key id: Text, details: Details }
+pub data DrawnBed { key id: Text, details: Details, retired_from: Int? }
 pub data Drawing { extent: Extent, beds: List<DrawnBed>, landmarks: List<DrawnLandmark> }
 
 fn Details.new(bed: Bed) -> Details { Details { name: bed.name, note: bed.note, area: bed.area } }
 
+fn DrawnBed.new(id: Str, bed: Bed) -> DrawnBed {
+  DrawnBed { id, details: Details(bed), retired_from: bed.retired_from }
+}
+
 export query drawing(_: Staff, db: State) -> Drawing {
-  beds = db.beds.all().map(row => DrawnBed { id: row.key(), details: Details(row.value()) })
+  beds = db.beds.all().map(row => DrawnBed(row.key(), row.value()))
   Drawing { extent: db.garden.extent, beds, landmarks: landmarks.drawn(db) }
 }
 
@@ -44,13 +48,30 @@ export mutation place(_: Staff, edit db: State, id: Text, area: Area) {
 
 export mutation delete(_: Staff, edit db: State, seen: Seen<DrawnBed>) {
   id = seen.value.id
-  seen.check_unchanged(DrawnBed { id, details: Details(saved_bed(db, id)) })
+  seen.check_unchanged(DrawnBed(id, saved_bed(db, id)))
   if db.has_history(id) {
-    fail calls.invalid("This bed has a history, so it can't be deleted.")
+    fail calls.invalid("This bed has a history, so it can't be deleted. Retire it instead.")
   }
 
   for key in db.assignments.all().under(id).keys() { db.assignments.remove(key) }
   db.beds.remove(id)
+}
+
+// Takes a bed out of use after the last year that it has a gardener or a crop, so nobody loses a
+// plan.
+export mutation retire(_: Staff, edit db: State, edit tx: Tx, id: Text) {
+  (bed, member) = (saved_bed(db, id), db.author(tx))
+  var first_free_year = member.this_year
+  for (_, year) in db.assignments.all().under(id).keys() {
+    first_free_year = max(first_free_year, year + 1)
+  }
+
+  for crop in db.history(member, id) { first_free_year = max(first_free_year, crop.year + 1) }
+  db.beds.put(id, Bed { ..bed, retired_from: bed.retired_from else first_free_year })
+}
+
+export mutation bring_back(_: Staff, edit db: State, id: Text) {
+  db.beds.put(id, Bed { ..saved_bed(db, id), retired_from: none })
 }
 
 pub fn saved_bed(db: State, id: Str) -> Bed {

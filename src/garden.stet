@@ -3,6 +3,7 @@ import extra/text_order
 import server/backend { Now, User }
 import ../share/ground { Extent }
 import ../share/years { Slot, Year }
+import ./beds { saved_bed }
 import ./landmarks { DrawnLandmark }
 import ./plots { Plot }
 import ./state { State }
@@ -20,6 +21,7 @@ export query map(user: User, now: Now, db: State, asked_year: Year?) -> GardenMa
   member = db.viewer(user, now)
   year: Year = asked_year else member.this_year
   var plots = db.beds.all().keys().map(bed_id => Plot(db, member, Slot { bed_id, year }))
+  plots.retain(plot => saved_bed(db, plot.slot.bed_id).is_in_use(year) or not plot.crops.is_empty())
   text_order.sort_by(edit plots, plot => plot.name)
   GardenMap {
     name: db.garden.name,

@@ -23,7 +23,11 @@ pub fn Garden.year_at(self, now: Moment) -> Int {
   (tzdata.load(@time_zone)?.to_local(now).date else time.date(now)).year
 }
 
-pub data Bed { name: Name, note: Note = "", area: Area }
+// A retired bed keeps its ground, since the soil there still has its history.
+pub data Bed { name: Name, note: Note = "", area: Area, retired_from: Int? = none }
+
+pub fn Bed.is_in_use(self, year: Int) -> Bool { year < (@retired_from else return true) }
+
 pub data Landmark { sight: Sight, area: Area }
 
 // A crop in a bed in one year, whether it's a plan or a record. Its grower is whoever had the bed

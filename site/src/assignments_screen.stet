@@ -72,13 +72,18 @@ view HolderSelect(bed: RosterRow, year: Year, holder: Gardener?, gardeners: List
     holder?.id
   }
 
+  live is_retired = bed.retired_from is some(first) and year >= first
+
   <select
     aria-label="{bed.name} in {year}"
+    disabled={@is_retired}
     class.muted={@holder_id is none}
     value={@holder_id else ""}
     on.change={Server.assignments.assign(@slot, if value.is_empty() { none } else { value })}
   >
-    <option value="">"Nobody"</option>
+    <option value="">
+      if @is_retired { "Retired" } else { "Nobody" }
+    </option>
     for gardener in gardeners { <option value={gardener.id}>{gardener.name}</option> }
     if holder is some(leaver) and not gardeners.has(leaver) {
       <option value={leaver.id} disabled>"{leaver.name} (has left)"</option>

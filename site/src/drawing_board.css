@@ -7,6 +7,7 @@ div.board {
 }
 
 button { cursor: move }
+.retired { opacity: .55 }
 
 .corner {
   position: absolute;

@@ -6,7 +6,13 @@ import ./ground_view { Ground, Patch }
 import ./sight_label { SightLabel }
 
 // A piece that has no `sight` is a bed.
-pub data Piece { key id: Text, name: Text, area: Area, sight: Sight? = none }
+pub data Piece {
+  key id: Text,
+  name: Text,
+  area: Area,
+  sight: Sight? = none,
+  is_retired: Bool = false,
+}
 
 pub view DrawingBoard(
   extent: Extent,
@@ -73,6 +79,7 @@ pub view DrawingBoard(
               "plain bed"
             }
           }
+          class.retired={piece.is_retired}
           aria-label={piece.name}
           aria-pressed={@selected_id == piece.id}
           on.click={@selected_id = piece.id}

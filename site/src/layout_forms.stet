@@ -50,7 +50,6 @@ pub view GardenForm(settings: Settings) {
 
 pub view BedForm(bed: DrawnBed) {
   var draft = Draft.of(bed.details)
-  live decision = calls.deciding_on(bed)
 
   <form
     edits={edit @draft}
@@ -74,20 +73,36 @@ pub view BedForm(bed: DrawnBed) {
     </div>
     <button>"Save bed"</button>
   </form>
-  <button
-    class="ghost danger"
-    on.click={
-      if await dialog.confirm(
-        "Delete {bed.details.name}?",
-        accept: "Delete",
-        is_destructive: true,
-      ) {
-        await Server.beds.delete(@decision.seen)
-      }
+  <BedActions bed={bed}/>
+}
+
+view BedActions(bed: DrawnBed) {
+  live decision = calls.deciding_on(bed)
+
+  if bed.retired_from is some(year) { <p class="alert">"This bed is retired from {year} on."</p> }
+  <div class="row">
+    if bed.retired_from is none {
+      <button class="ghost" on.click={await Server.beds.retire(bed.id)}>"Retire bed"</button>
+    } else {
+      <button class="ghost" on.click={await Server.beds.bring_back(bed.id)}>
+        "Bring bed back"
+      </button>
     }
-  >
-    "Delete bed"
-  </button>
+    <button
+      class="ghost danger"
+      on.click={
+        if await dialog.confirm(
+          "Delete {bed.details.name}?",
+          accept: "Delete",
+          is_destructive: true,
+        ) {
+          await Server.beds.delete(@decision.seen)
+        }
+      }
+    >
+      "Delete bed"
+    </button>
+  </div>
 }
 
 pub view LandmarkPanel(landmark: DrawnLandmark) {

@@ -19,6 +19,7 @@ view LayoutScreen() at "/manage/layout" in Manage {
     id: bed.id,
     name: bed.details.name,
     area: Server.beds.place.pending_for(bed.id)?.area else bed.details.area,
+    is_retired: bed.retired_from is not none,
   })
 
   live landmark_pieces = @drawing.landmarks.map(landmark => Piece {

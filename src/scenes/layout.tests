@@ -2,6 +2,7 @@ import test_tabs { BrowserTab, css }
 import server/scenarios
 import ../../share/ground { Area }
 import ../account { signed_in }
+import ../assignments
 import ../beds { Details, drawn_beds }
 import ../garden_settings
 import ../main { play }
@@ -81,5 +82,26 @@ test "a landmark is placed, shown to gardeners, and removed" {
     office.click("Remove landmark")
     tab.reload()
     expect tab.count(css(".landmark")) == 0
+  })
+}
+
+test "a retired bed leaves the map after its last gardener, and can be brought back" {
+  play(() => {
+    garden = SmallGarden()
+    office = garden.admin.open_tab("/manage/layout")
+    office.click("Elm")
+    office.click("Retire bed")
+    expect office.is_visible("This bed is retired from 2028 on.")
+    expect garden.assign(garden.elm(2028), garden.bo_id) fails e
+      and e.message == "Elm is retired in 2028."
+    expect garden.admin.send(Server.assignments.carry_over(2028)) == 0
+
+    tab = garden.bo.open_tab("/")
+    expect tab.texts(css(".bed strong")) == ["Elm", "Oak"]
+    tab.click("2028")
+    expect tab.texts(css(".bed strong")) == ["Oak"]
+    office.click("Bring bed back")
+    tab.reload()
+    expect tab.texts(css(".bed strong")) == ["Elm", "Oak"]
   })
 }
