@@ -1,9 +1,10 @@
 import test_tabs { css }
 import server/scenarios
 import ../assignments
+import ../crop_log
 import ../main { play }
 import ../people { invited }
-import ./small_garden { SmallGarden }
+import ./small_garden { SmallGarden, adding }
 
 with scenarios
 
@@ -38,5 +39,16 @@ test "a bed isn't given to someone who has left or is waiting, or too far ahead"
     garden.assign(garden.elm(2031), garden.ann_id)
     expect garden.assign(garden.elm(2032), garden.ann_id) fails e
       and e.message == "Beds can only be assigned as far as 2031."
+  })
+}
+
+test "correcting a finished year's gardener credits them with its crops, and a handover doesn't" {
+  play(() => {
+    garden = SmallGarden()
+    _ = garden.admin.send(adding(garden.oak(2025), "Leeks", status: :thrived))
+    _ = garden.admin.send(adding(garden.oak(2026), "Kale", status: :thrived))
+    _ = garden.ann.send(adding(garden.oak(2027), "Peas", status: :planted))
+    for year in [2026, 2027] { garden.assign(garden.oak(year), garden.bo_id) }
+    expect garden.ann.send(Server.crop_log.list()).map(row => row.gardener) == ["", "Bo", "Ann"]
   })
 }
