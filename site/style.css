@@ -13,6 +13,10 @@ h1 { font-size: 1.9rem }
 .shell > main.flow { max-width: 86rem }
 @media (width >= 60rem) { .shell > header { padding-inline: max(2.5rem, 50vw - 40.5rem) } }
 .brand { font-family: var(--font-heading); font-size: 1.15rem }
+main.flow > section { border-top: 1px solid var(--border) }
+nav .badge { background: #ffd477; color: #402a00; font-weight: 600 }
+.blocked-plan { max-width: none }
+.refusal h1 { max-width: 30rem; margin-block: .5rem 1rem; font-size: 1.5rem }
 .account-link { display: flex; align-items: center; gap: .5rem; color: inherit; text-decoration: none }
 .account-forms { max-width: 52rem; align-items: start }
 .person-actions { justify-content: end; flex-wrap: nowrap }
@@ -51,7 +55,7 @@ h1 { font-size: 1.9rem }
   position: absolute;
   inset: 1px;
   display: flex;
-  flex-flow: column wrap;
+  flex-direction: column;
   place-content: center;
   align-items: center;
   gap: .2em;
@@ -63,6 +67,7 @@ h1 { font-size: 1.9rem }
   font: inherit;
 }
 .landmark svg { width: 1.8em; height: 1.8em }
+@container ground (width < 30rem) { .landmark svg + span { display: none } }
 .patch > .sight-tree { border-radius: 50%; background: light-dark(#b7d39a, #2d4525) }
 .patch > .sight-water { border-radius: 3em; background: light-dark(#bddbe4, #244049) }
 
@@ -70,7 +75,7 @@ h1 { font-size: 1.9rem }
 .patch > button.landmark { border-end-end-radius: .3em }
 .patch > [aria-pressed=true] { outline: .22em solid var(--foreground); outline-offset: .1em; z-index: 1 }
 
-.sections { display: flex; gap: 1.5rem; overflow-x: auto; border-bottom: 1px solid var(--border) }
+.sections { display: flex; gap: min(1.5rem, 4vw); overflow-x: auto; border-bottom: 1px solid var(--border) }
 .sections a { padding-block: .5rem; color: var(--muted-foreground); font-weight: 500; text-decoration: none; white-space: nowrap }
 .sections a[aria-current] { color: var(--foreground); box-shadow: inset 0 -2px var(--primary) }
 

@@ -22,6 +22,9 @@ export query list(user: User, now: Now, db: State) -> OwnBeds {
   }
 
   text_order.sort_by(edit beds, bed => bed.name)
+
+  // The beds that are theirs soonest come first.
+  beds.sort_by(bed => bed.plots.find_where(plot => plot.is_tended) else 0)
   OwnBeds { this_year: member.this_year, beds }
 }
 

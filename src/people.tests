@@ -1,5 +1,5 @@
 import test_tabs { css }
-import server/scenarios { TestClient, anonymous, checkpoint }
+import server/scenarios { TestClient, anonymous, becomes_true, checkpoint }
 import ./account { joined, mailed_code, signed_in }
 import ./main { play }
 import ./people
@@ -49,8 +49,7 @@ test "a newcomer sees the garden once they're let in" with scenarios, test_tabs 
     expect office.texts(css(".sections .badge")) == ["1"]
     office.click("Let ann@example.com in")
     expect office.count(css("nav .badge")) == 0
-    newcomer.click("Go to the garden")
-    expect newcomer.has_text(css("h1"), "Our garden")
+    expect becomes_true(15s, () => newcomer.has_text(css("h1"), "Our garden"))
   })
 }
 

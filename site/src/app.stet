@@ -26,19 +26,12 @@ view ErrorPage(error: CallError) at else in Layout {
   if error.kind is :signed_out and not Server.session_ended {
     <Welcome/>
   } else {
-    <main class="flow narrow">
-      <div class="empty">
-        <Icon name={icons.sprout}/>
-        <h1>{error.message}</h1>
-        <div class="row">
-          // This loads the page afresh, since a newcomer may be waiting at that very address.
-          <a class="button primary" href="/" rel="external">"Go to the garden"</a>
-          if error.kind is :forbidden {
-            <button on.click={Server.sign_out("/")}>"Sign out"</button>
-          }
-        </div>
-      </div>
-    </main>
+    <div class="empty refusal">
+      <Icon name={icons.sprout}/>
+      <h1>{error.message}</h1>
+      // This loads the page afresh, since a newcomer may be waiting at that very address.
+      <a class="button" href="/" rel="external">"Go to the garden"</a>
+    </div>
   }
 }
 

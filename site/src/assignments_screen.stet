@@ -9,8 +9,9 @@ import ./layout { Manage }
 
 view AssignmentsScreen(first_year: Year? = none) at "/manage/assignments" in Manage {
   live roster = await Server.assignments.roster(first_year)
-  live columns = [data_table.column("name", "Bed")]
-    + @roster.years.map(year => data_table.column("year{year}", "{year}", has_data: false))
+  live columns = [data_table.column("name", "Bed")] + @roster.years.map(
+    year => data_table.column("year{year}", heading(year, @roster.this_year), has_data: false)
+  )
   live table = data_table.table(@roster.rows, row => row.id, @columns, default_sort: "name")
 
   action carry_over(year: Year) {
@@ -62,6 +63,10 @@ view AssignmentsScreen(first_year: Year? = none) at "/manage/assignments" in Man
       }
     }
   </DataTable>
+}
+
+fn heading(year: Int, this_year: Int) -> Text {
+  if year < this_year { "{year} (finished)" } else { "{year}" }
 }
 
 view HolderSelect(bed: RosterRow, year: Year, holder: Gardener?, gardeners: List<Gardener>) {

@@ -9,9 +9,8 @@ import ./shading
 
 pub view CropPicker(plot: Plot, offered: List<Choice>, on.pick: Text) {
   var search = ""
-  live matches = offered
+  live matches = find(offered, @search.trim())
     .filter(choice => not plot.crops.any(crop => crop.name == choice.crop))
-    .filter(choice => text_search.contains("{choice.crop} {choice.family.label}", @search))
     .sorted_by(choice => Int(shading.shade_of(shading.outlook_for(plot, choice.family))))
 
   <div class="crop-picker">
@@ -35,6 +34,14 @@ pub view CropPicker(plot: Plot, offered: List<Choice>, on.pick: Text) {
       view row(choice) { {choice.crop} }
     </Combobox>
   </div>
+}
+
+// The crops' own names come first, or typing "mint" and Enter would pick basil, from the mint
+// family.
+fn find(offered: [Choice], search: Str) -> List<Choice> {
+  by_crop = offered.filter(choice => text_search.contains(choice.crop, search))
+  if not by_crop.is_empty() { return by_crop }
+  offered.filter(choice => text_search.contains(choice.family.label, search))
 }
 
 view FamilyHeading(plot: Plot, family: Family) {

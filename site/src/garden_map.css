@@ -26,6 +26,8 @@ div.drawing { width: 100cqw; margin-bottom: 2.75rem }
   line-height: 1.1;
   text-align: center;
 }
+.crops.crowded > span { flex-basis: auto; padding-inline: .2em; font-size: .78em }
+@container ground (width < 30rem) { .crops > span { flex-basis: auto; padding-inline: .2em; font-size: .78em } }
 .crops > .planned { border: .12em dashed var(--family); background: none; color: inherit }
 .crops :global(svg) { flex: none; width: 1em; height: 1em; color: #ffcf5c }
 

@@ -65,7 +65,7 @@ view BedTile(plot: Plot, family: Family?, ...button) {
     if @outlook is some(outlook) {
       <span class="verdict">{shading.caption(outlook)}</span>
     } else {
-      <span class="crops">
+      <span class="crops" class.crowded={plot.crops.size > 3}>
         for crop in plot.crops if crop.entry.status != :skipped {
           <span class.planned={crop.entry.status == :planned} style.--family={crop.family.color}>
             if crop.flag is some(:blocked) { <Icon name={icons.triangle_alert}/> }

@@ -56,7 +56,9 @@ pub view Shell(children: view()) in Layout {
 
 // Goes around the coordinator's screens.
 pub view Manage(children: view()) in Shell {
-  <ManageLinks/>
+  live me = await Server.account.me()
+
+  if @me.is_coordinator { <ManageLinks/> }
   children()
 }
 

@@ -26,6 +26,7 @@ pub view ManageLinks() {
   <nav class="sections" aria-label="Manage the garden">
     <Link href="/manage/layout" section="layout" depth={1}>"Layout"</Link>
     <Link href="/manage/assignments" section="assignments" depth={1}>"Assignments"</Link>
+    <a href="/families">"Rest periods"</a>
     <Link href="/manage/people" section="people" depth={1}>"People "<WaitingCount/></Link>
   </nav>
 }

@@ -48,6 +48,10 @@ test "a resting family can't be picked, and someone else's bed has no buttons" {
     tab = open_plot(garden.bo, garden.oak(2028))
     pick(tab, "Leeks")
     expect tab.texts(css(".family-heading")) == ["Alliums Opens in 2031"]
+    tab.type("Find a crop", "mint")
+    expect tab.texts(css("[role=option]")) == ["Mint"]
+    tab.type("Find a crop", "grasses")
+    expect tab.texts(css("[role=option]")) == ["Oats", "Rye", "Sweet corn"]
     tab.click("Cancel")
     tab.click("2027")
     expect tab.has_text(css("aside"), "This bed isn't assigned to you for 2027.")
