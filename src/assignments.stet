@@ -17,11 +17,13 @@ pub data Gardener { key id: Text, name: Text }
 // `holders` has an item for each of the Roster's years.
 pub data RosterRow { key id: Text, name: Text, retired_from: Int?, holders: List<Gardener?> }
 
+// `leavers` can only be named in a finished year.
 pub data Roster {
   years: List<Year>,
   this_year: Int,
   rows: List<RosterRow>,
   gardeners: List<Gardener>,
+  leavers: List<Gardener>,
 }
 
 pub Gardener is fields.Fields
@@ -42,10 +44,21 @@ export query roster(_: Staff, now: Now, first_year: Year?) -> Roster {
     holders: shown.map(year => db.holder(row.key(), year).map(id => gardener(db, id))),
   })
 
-  var gardeners =
-    database.members().list().items.filter(can_garden).map(member => gardener(db, member.id))
-  text_order.sort_by(edit gardeners, person => person.name)
-  Roster { years: shown, this_year, rows, gardeners }
+  accounts = database.members().list().items
+  gardeners = by_name(db, accounts.filter(can_garden))
+  Roster {
+    years: shown,
+    this_year,
+    rows,
+    gardeners,
+    leavers: by_name(db, accounts.filter(has_left)),
+  }
+}
+
+fn by_name(db: State, accounts: [members.Member]) -> List<Gardener> {
+  var people = accounts.map(member => gardener(db, member.id))
+  text_order.sort_by(edit people, person => person.name)
+  people
 }
 
 // The bed's crops and plans stay with it, whoever has it next.
@@ -53,9 +66,10 @@ export mutation assign(_: Staff, edit db: State, edit tx: Tx, slot: Slot, garden
   bed = saved_bed(db, slot.bed_id)
   if not bed.is_in_use(slot.year) { fail calls.invalid("{bed.name} is retired in {slot.year}.") }
   check_year(db, tx.now, slot.year)
+  is_finished = slot.year < db.garden.year_at(tx.now)
   previous_id = db.holder(slot.bed_id, slot.year)
   if gardener_id is some(id) {
-    if not is_gardener(tx, id) {
+    if not is_gardener(tx, id, or_was: is_finished) {
       fail calls.invalid("That person isn't one of the gardeners.")
     }
 
@@ -64,7 +78,7 @@ export mutation assign(_: Staff, edit db: State, edit tx: Tx, slot: Slot, garden
     db.assignments.remove((slot.bed_id, slot.year))
   }
 
-  if slot.year < db.garden.year_at(tx.now) and gardener_id != previous_id {
+  if is_finished and gardener_id != previous_id {
     (was, now) = (name_or_nobody(db, previous_id), name_or_nobody(db, gardener_id))
     corrections.add(edit db, edit tx, slot, "Changed the gardener from {was} to {now}.")
     member = db.author(tx)
@@ -111,8 +125,12 @@ fn can_garden(member: members.Member) -> Bool {
   member.role >= Role.gardener.rank() and not member.disabled
 }
 
-fn is_gardener(tx: Tx, id: Str) -> Bool {
-  tx.members.get(id) is some(member) and can_garden(member)
+fn has_left(member: members.Member) -> Bool {
+  member.role >= Role.gardener.rank() and member.disabled
+}
+
+fn is_gardener(tx: Tx, id: Str, or_was: Bool = false) -> Bool {
+  tx.members.get(id) is some(member) and (can_garden(member) or (or_was and has_left(member)))
 }
 
 fn check_year(db: State, now: Moment, year: Year) {

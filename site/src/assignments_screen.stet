@@ -4,7 +4,7 @@ import extra/data_table { DataTable }
 import widgets/menus { Menu, MenuItem }
 import widgets/toasts
 import ../../share/years { Slot, Year }
-import ../../src/assignments { Gardener, RosterRow }
+import ../../src/assignments { Gardener, Roster, RosterRow }
 import ./layout { Manage }
 
 view AssignmentsScreen(first_year: Year? = none) at "/manage/assignments" in Manage {
@@ -52,12 +52,7 @@ view AssignmentsScreen(first_year: Year? = none) at "/manage/assignments" in Man
     }
     view cell(row, field) {
       if @roster.years.find_where(year => field == "year{year}") is some(i) {
-        <HolderSelect
-          bed={row}
-          year={@roster.years[i]}
-          holder={row.holders[i]}
-          gardeners={@roster.gardeners}
-        />
+        <HolderSelect bed={row} year={@roster.years[i]} holder={row.holders[i]} roster={@roster}/>
       } else {
         <strong>{row.name}</strong>
       }
@@ -69,7 +64,8 @@ fn heading(year: Int, this_year: Int) -> Text {
   if year < this_year { "{year} (finished)" } else { "{year}" }
 }
 
-view HolderSelect(bed: RosterRow, year: Year, holder: Gardener?, gardeners: List<Gardener>) {
+view HolderSelect(bed: RosterRow, year: Year, holder: Gardener?, roster: Roster) {
+  live leavers = if year < roster.this_year { roster.leavers } else { [] }
   live slot = Slot { bed_id: bed.id, year }
   live holder_id = if Server.assignments.assign.pending_for(@slot) is some(call) {
     call.gardener_id
@@ -89,8 +85,11 @@ view HolderSelect(bed: RosterRow, year: Year, holder: Gardener?, gardeners: List
     <option value="">
       if @is_retired { "Retired" } else { "Nobody" }
     </option>
-    for gardener in gardeners { <option value={gardener.id}>{gardener.name}</option> }
-    if holder is some(leaver) and not gardeners.has(leaver) {
+    for gardener in roster.gardeners { <option value={gardener.id}>{gardener.name}</option> }
+    for leaver in @leavers {
+      <option value={leaver.id}>"{leaver.name} (has left)"</option>
+    }
+    if holder is some(leaver) and not (roster.gardeners + @leavers).has(leaver) {
       <option value={leaver.id} disabled>"{leaver.name} (has left)"</option>
     }
   </select>

@@ -52,3 +52,15 @@ test "correcting a finished year's gardener credits them with its crops, and a h
     expect garden.ann.send(Server.crop_log.list()).map(row => row.gardener) == ["", "Bo", "Ann"]
   })
 }
+
+test "a finished year can be given back to someone who has since left" with test_tabs {
+  play(() => {
+    garden = SmallGarden()
+    garden.assign(garden.oak(2026), garden.bo_id)
+    garden.admin.send(Server.people.set_disabled(garden.bo_id, true))
+    tab = garden.admin.open_tab("/manage/assignments")
+    for name in ["Ann", "Bo (has left)"] { tab.type("Oak in 2026", name) }
+    tab.reload()
+    expect tab.value("Oak in 2026") == garden.bo_id
+  })
+}
