@@ -1,0 +1,93 @@
+// The garden has 200 beds, each with three crops a year for ten finished years.
+import assert from "node:assert/strict";
+import { spawn } from "node:child_process";
+import { once } from "node:events";
+import { mkdtempSync, rmSync } from "node:fs";
+import { createServer } from "node:net";
+import { tmpdir } from "node:os";
+import { join } from "node:path";
+import { setTimeout as sleep } from "node:timers/promises";
+
+const bedCount = 200;
+const yearCount = 10;
+const rotation = [
+  ["Tomatoes", "Peppers", "Basil"],
+  ["Peas", "Clover", "Lettuce"],
+  ["Kale", "Cabbage", "Dill"],
+  ["Garlic", "Leeks", "Chard"],
+  ["Squash", "Melons", "Sweet corn"],
+];
+const login = { email: "cora@example.com", password: "a-long-password-for-a-test" };
+
+async function freePort() {
+  const listener = createServer().listen(0, "127.0.0.1");
+  await once(listener, "listening");
+  const { port } = listener.address();
+  await once(listener.close(), "close");
+  return port;
+}
+
+// Returns a function that calls an export as the coordinator.
+async function signIn(origin) {
+  const isUp = () => fetch(`${origin}/healthz`).then((reply) => reply.ok, () => false);
+  for (let tries = 0; tries < 300 && !(await isUp()); tries++) await sleep(100);
+
+  const headers = { origin, "content-type": "application/json" };
+  async function post(name, args) {
+    const body = JSON.stringify(args);
+    const reply = await fetch(`${origin}/_calls/${name}`, { method: "POST", headers, body });
+    if (!reply.ok) assert.fail(`${name}: ${await reply.text()}`);
+    return reply;
+  }
+
+  const cookies = (await post("account/sign_in", login)).headers.getSetCookie();
+  headers.cookie = cookies.map((cookie) => cookie.split(";")[0]).join("; ");
+  return async (name, args = {}) => (await post(name, args)).json();
+}
+
+async function addBed(call, number, thisYear) {
+  const area = { left: (number % 20) * 4, top: Math.floor(number / 20) * 4, width: 3, depth: 3 };
+  const bed_id = await call("beds/draw", { details: { name: `Bed ${number}`, note: "", area } });
+  for (let yearsAgo = 1; yearsAgo <= yearCount; yearsAgo++) {
+    const slot = { bed_id, year: thisYear - yearsAgo };
+    const entry = { status: "thrived", note: "" };
+    const crops = rotation[(number + yearsAgo) % rotation.length];
+    await Promise.all(crops.map((crop) => call("plantings/add", { slot, crop, accepted: [], entry })));
+  }
+}
+
+async function fillAndRead(call) {
+  const was = await call("garden_settings/current");
+  const now = { ...was, extent: { width: 80, depth: 40 } };
+  await call("garden_settings/change", { typed: { was, now } });
+  const thisYear = (await call("garden/map", { asked_year: null })).this_year;
+  for (let number = 0; number < bedCount; number++) await addBed(call, number, thisYear);
+
+  console.time("the map");
+  const { plots } = await call("garden/map", { asked_year: thisYear });
+  console.timeEnd("the map");
+
+  // Nightshades come round once in five years and rest for three.
+  const isResting = (outlook) => outlook.family === "nightshades" && outlook.resting;
+  assert.equal(plots.filter((plot) => plot.outlooks.some(isResting)).length, (bedCount * 3) / 5);
+
+  console.time("the history");
+  assert.equal((await call("crop_log/list")).length, bedCount * yearCount * 3);
+  console.timeEnd("the history");
+}
+
+const folder = mkdtempSync(join(tmpdir(), "large-garden-"));
+const port = await freePort();
+const server = spawn(process.argv[2], {
+  env: { PORT: port, DATA: folder, ADMIN_EMAIL: login.email, ADMIN_PASSWORD: login.password },
+  stdio: "ignore",
+  timeout: 300_000,
+});
+const stopped = once(server, "exit");
+try {
+  await fillAndRead(await signIn(`http://127.0.0.1:${port}`));
+} finally {
+  server.kill();
+  await stopped;
+  rmSync(folder, { recursive: true });
+}
