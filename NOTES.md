@@ -26,3 +26,17 @@ The soil:
 - Nothing is recorded as grown in a year that hasn't begun.
 - A bed that has crops or corrections on record is never deleted.
 - No two beds share any ground.
+
+## Other rules
+- A crop that failed still rests the bed. So does a blocked plan, until its gardener drops it.
+- A new rest period applies at once. It can block plans, which are then flagged, but a crop that's already planted can still be reported on.
+- A blocked plan is flagged in the app. No mail is sent about it.
+- Beds are assigned, and so planned, up to four years ahead. A bed has one gardener in a year.
+- A bed's crops and plans stay with it when it's reassigned, and its new gardener may change the plans.
+- Correcting who had a bed in a finished year also credits them with its crops. Only a finished year can name someone whose account is disabled.
+- Gardeners pick crops from a list, which fixes each one's family. Only the coordinator adds to it. A crop that's taken off the list stays in the beds that had it.
+- A bed lists each crop once a year.
+- The mint family, the rose family and other plants begin with no rest, so that perennials can stay.
+- The coordinator's changes to someone else's bed, and their records of crops that broke a rest, are listed as corrections too.
+- A bed keeps its history when it's moved, resized or renamed.
+- A retired bed leaves the map after its last year with a gardener or a crop, and can't be assigned. It keeps its ground and its history, and can be brought back.

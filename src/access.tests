@@ -1,14 +1,14 @@
 import server/access_test { Customer }
 import server/scenarios { anonymous }
 import server/two_worlds
-import ./account { joined, signed_in }
 import ../share/years { Slot }
+import ./account { joined, signed_in }
 import ./assignments
 import ./beds { bed_at }
-import ./scenes/small_garden { adding }
+import ./landmarks
 import ./main { play }
 import ./people { invited }
-import ./landmarks
+import ./scenes/small_garden { adding }
 
 // The gardeners share one garden, so what's tested here is each role. The test finds each export by
 // itself, so one that's added later is tried too.
