@@ -37,7 +37,7 @@ Those proofs take three things from code that's only tested: which year it is in
 Proved of the functions that decide:
 - A bed is closed to a family just when that family was there too recently, and the crop that's blamed is the last one.
 - The list of plans that a crop would spoil misses none that it newly blocks, and has none that could still be planted. Showing that list, and refusing the crop until it's accepted, is only tested.
-- The rules of tenure and rest never refuse a gardener this year's crop, or a later plan, in their own rested bed. That it's then saved is only tested.
+- The rules of tenure and rest never stop a gardener adding this year's crop, or a later plan, to their own rested bed. That it's then saved is only tested.
 
 Checked on every change, but not proved: beds don't overlap, and each change to a finished year is listed.
 
