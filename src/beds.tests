@@ -3,6 +3,7 @@ import ./account { signed_in }
 import ./garden_settings { Settings }
 import ./main { play }
 import ./people { invited }
+import ./scenes/small_garden { SmallGarden, adding }
 
 with scenarios
 
@@ -61,5 +62,15 @@ test "the garden can't shrink past a bed, or take a time zone that doesn't exist
     nowhere = Edit.of(saved, Settings { ..saved, time_zone: "Narnia" })
     expect admin.send(Server.garden_settings.change(nowhere)) fails e
       and e.message == "Choose a time zone from the list."
+  })
+}
+
+test "a bed isn't retired until after its last crop, even if it has no gardener then" {
+  play(() => {
+    garden = SmallGarden()
+    _ = garden.bo.send(adding(garden.oak(2028), "Peas"))
+    garden.assign(garden.oak(2028), none)
+    garden.admin.send(Server.beds.retire(garden.oak_id))
+    expect drawn_beds(garden.admin)[0].retired_from == 2029
   })
 }

@@ -148,3 +148,23 @@ test "a year finishes at midnight in the garden, and then only the coordinator c
     expect refusal(bo, adding(garden.oak(2028), "Cabbage")) == ""
   })
 }
+
+test "the coordinator is warned when a correction would spoil one of this year's plans" {
+  play(() => {
+    garden = SmallGarden()
+    _ = garden.ann.send(adding(garden.oak(2027), "Peas"))
+    correction = adding(garden.oak(2026), "Clover", status: :thrived)
+    expect refusal(garden.admin, correction).starts_with("Ann planned Peas here for 2027.")
+  })
+}
+
+test "whoever plants an inherited plan is its grower" {
+  play(() => {
+    garden = SmallGarden()
+    peas = garden.ann.send(adding(garden.oak(2027), "Peas"))
+    garden.assign(garden.oak(2027), garden.bo_id)
+    _ = garden.bo.send(marking(peas, :planned, :planted))
+    expect refusal(garden.bo, adding(garden.oak(2028), "Clover")).starts_with("You grew Peas")
+    expect refusal(garden.bo, removing(peas, :planted)) == ""
+  })
+}
