@@ -1,5 +1,5 @@
 // These tests break each rule on purpose. The mutations never do, so nothing else would notice if a
-// rule were weakened or removed.
+// rule were weakened or removed. Each names the rule that it expects, so another can't stand in.
 import time
 import ../share/years { Year }
 
@@ -30,55 +30,67 @@ fn crop_of(recorder_id: Str, year: Year, family: Family, status: Status) -> Plan
   Planting { bed_id: "oak", year, crop: "A crop", family, status, grower_id: none, recorder_id }
 }
 
-fn is_allowed(user_id: Str, make_edit: fn(edit State)) -> Bool {
+// Returns the name of the first rule that the edit breaks, or "" if it would be saved.
+fn broken_rule(user_id: Str, make_edit: fn(edit State)) -> Text {
   role: Role = if user_id == "cora" { :coordinator } else { :gardener }
   now = time.parse("2027-06-01T12:00:00Z") else panic("that's a valid time")
   before = sample_state()
   var after = copy before, tx = saved_state.fake_tx(user_id, now, role.rank())
   make_edit(edit after)
   saved_state.run_rules(before, after, edit tx)
-  tx.broken_rule is none
+  "{(tx.broken_rule else return "").text()}"
 }
 
-fn may_save(user_id: Str, year: Year, family: Family, status: Status, id: Str = "new") -> Bool {
-  is_allowed(user_id, db => db.plantings.put(id, crop_of(user_id, year, family, status)))
+fn broken_by_crop(
+  user_id: Str,
+  year: Year,
+  family: Family,
+  status: Status,
+  id: Str = "new",
+) -> Text {
+  broken_rule(user_id, db => db.plantings.put(id, crop_of(user_id, year, family, status)))
 }
 
 test "only the coordinator can set someone else's name" {
-  expect is_allowed(each("ann", "cora"), db => db.names.put("ann", "Ann"))
-  expect not is_allowed("bo", db => db.names.put("ann", "Ann"))
+  expect broken_rule(each("ann", "cora"), db => db.names.put("ann", "Ann")) == ""
+  expect broken_rule("bo", db => db.names.put("ann", "Ann"))
+    == "only the coordinator can set someone else's name"
 }
 
 test "only the coordinator sets the garden up" {
-  user_id = each("cora", "bo")
-  may = user_id == "cora"
-  expect is_allowed(user_id, db => db.beds.put("oak", Bed { ..oak, name: "Elm" })) == may
-  expect is_allowed(user_id, db => db.assignments.put(("oak", 2028), "bo")) == may
-  expect is_allowed(user_id, db => db.landmarks.put("1", Landmark { sight: :tree, area: oak.area }))
-    == may
-  expect is_allowed(user_id, db => db.rests.put("legumes", 0)) == may
-  expect is_allowed(user_id, db => db.added_crops.put("Lentils", :legumes)) == may
-  expect is_allowed(user_id, db => { db.garden.time_zone = "Asia/Tokyo" }) == may
+  (user_id, rule) = each(("cora", ""), ("bo", "only the coordinator sets the garden up"))
+  tree = Landmark { sight: :tree, area: oak.area }
+  expect broken_rule(user_id, db => db.beds.put("oak", Bed { ..oak, name: "Elm" })) == rule
+  expect broken_rule(user_id, db => db.assignments.put(("oak", 2028), "bo")) == rule
+  expect broken_rule(user_id, db => db.landmarks.put("1", tree)) == rule
+  expect broken_rule(user_id, db => db.rests.put("legumes", 0)) == rule
+  expect broken_rule(user_id, db => db.added_crops.put("Lentils", :legumes)) == rule
+  expect broken_rule(user_id, db => { db.garden.time_zone = "Asia/Tokyo" }) == rule
 }
 
-test "no two beds share any ground" { expect not is_allowed("cora", db => db.beds.put("elm", oak)) }
+test "no two beds share any ground" {
+  expect broken_rule("cora", db => db.beds.put("elm", oak)) == "no two beds share any ground"
+}
 
 test "a crop's bed exists" {
-  expect not is_allowed("cora", db => db.beds.remove("oak"))
+  expect broken_rule("cora", db => db.beds.remove("oak"))
+    == "a bed that has a history isn't deleted"
   stray = Planting { ..crop_of("cora", 2027, :alliums, :planted), bed_id: "elm" }
-  expect not is_allowed("cora", db => db.plantings.put("new", stray))
+  expect broken_rule("cora", db => db.plantings.put("new", stray)) == "a crop's bed exists"
 }
 
 test "a gardener changes only a bed that's theirs for that year" {
-  expect may_save(each("bo", "cora"), 2027, :alliums, :planted)
-  expect not may_save("ann", 2027, :alliums, :planted)
-  expect not may_save("bo", 2028, :alliums, :skipped)
-  expect not is_allowed("ann", db => db.plantings.remove("spoiled"))
+  rule = "a gardener changes only a bed that's theirs for that year"
+  expect broken_by_crop(each("bo", "cora"), 2027, :alliums, :planted) == ""
+  expect broken_by_crop("ann", 2027, :alliums, :planted) == rule
+  expect broken_by_crop("bo", 2028, :alliums, :skipped) == rule
+  expect broken_rule("ann", db => db.plantings.remove("spoiled")) == rule
 }
 
 test "only the coordinator corrects a finished year" {
-  (user_id, is_adding) = (each("cora", "ann"), each(true, false))
-  is_saved = is_allowed(user_id, db => {
+  (user_id, rule) = each(("cora", ""), ("ann", "only the coordinator corrects a finished year"))
+  is_adding = each(true, false)
+  broken = broken_rule(user_id, db => {
     db.corrections.put(("oak", "2"), correction)
     if is_adding {
       db.plantings.put("new", crop_of(user_id, 2026, :alliums, :thrived))
@@ -87,41 +99,45 @@ test "only the coordinator corrects a finished year" {
     }
   })
 
-  expect is_saved == (user_id == "cora")
+  expect broken == rule
 }
 
 test "each change to a finished year is listed, for good" {
-  expect not may_save("cora", 2026, :alliums, :thrived)
-  expect not is_allowed("cora", db => db.assignments.remove(("oak", 2026)))
-  expect not is_allowed("cora", db => db.corrections.remove(("oak", "1")))
+  rule = "each change to a finished year is listed"
+  expect broken_by_crop("cora", 2026, :alliums, :thrived) == rule
+  expect broken_rule("cora", db => db.assignments.remove(("oak", 2026))) == rule
+  expect broken_rule("cora", db => db.corrections.remove(("oak", "1")))
+    == "a correction stays listed for good"
 }
 
 test "even the coordinator plans only their own beds" {
-  expect may_save("bo", 2027, :alliums, :planned)
-  expect not may_save("cora", 2027, :alliums, :planned)
+  expect broken_by_crop("bo", 2027, :alliums, :planned) == ""
+  expect broken_by_crop("cora", 2027, :alliums, :planned)
+    == "even the coordinator plans only their own beds"
 }
 
 test "a gardener can't erase a crop that someone else recorded" {
-  expect is_allowed(
-    "bo",
-    db => db.plantings.put("current", crop_of("cora", 2027, :legumes, :failed)),
-  )
-  expect not is_allowed("bo", db => db.plantings.remove("current"))
+  rule = "a gardener can't erase a crop that someone else recorded"
+  reported = crop_of("cora", 2027, :legumes, :failed)
+  expect broken_rule("bo", db => db.plantings.put("current", reported)) == ""
+  expect broken_rule("bo", db => db.plantings.remove("current")) == rule
   erased = each(
     crop_of("cora", 2027, :legumes, :skipped),
     crop_of("cora", 2027, :mints, :planted),
     crop_of("bo", 2027, :legumes, :planted),
   )
-  expect not is_allowed("bo", db => db.plantings.put("current", erased))
+  expect broken_rule("bo", db => db.plantings.put("current", erased)) == rule
 }
 
 test "a resting bed takes only the coordinator's record of what grew" {
-  expect not may_save("bo", 2027, :nightshades, each(:planned, :planted))
-  expect not may_save("bo", 2027, :nightshades, :planted, id: "spoiled")
-  expect may_save("bo", 2030, :nightshades, :planned, id: "spoiled")
-  expect may_save("cora", 2027, :nightshades, :planted)
+  rule = "a resting bed takes only the coordinator's record of what grew"
+  expect broken_by_crop("bo", 2027, :nightshades, each(:planned, :planted)) == rule
+  expect broken_by_crop("bo", 2027, :nightshades, :planted, id: "spoiled") == rule
+  expect broken_by_crop("bo", 2030, :nightshades, :planned, id: "spoiled") == ""
+  expect broken_by_crop("cora", 2027, :nightshades, :planted) == ""
 }
 
 test "nothing has grown in a year that hasn't begun" {
-  expect not may_save(each("bo", "cora"), 2030, :alliums, :planted)
+  expect broken_by_crop(each("bo", "cora"), 2030, :alliums, :planted)
+    == "nothing has grown in a year that hasn't begun"
 }
