@@ -62,6 +62,40 @@ fn keep_rules_of_soil(before: State, after: State, edit tx: saved_state.Tx) {
   proved require kept_calendar
 }
 
+// The rules of tenure trust a crop's recorder, and every bed's history names its grower.
+fn keep_rules_of_credit(before: State, after: State, edit tx: saved_state.Tx) {
+  this_year = before.garden.year_at(tx.now)
+
+  true_recorders = after.plantings.all_changes(before.plantings, (_, old_crop, new_crop) => {
+    now = new_crop else return true
+    if old_crop is some(was) and is_at_same_stage(was, now) {
+      now.recorder_id == was.recorder_id
+    } else {
+      now.recorder_id == tx.user_id
+    }
+  })
+
+  kept_recorders =
+    tx.keeps_rule("a crop's recorder is whoever brought it to its stage", true_recorders)
+  proved require kept_recorders
+
+  true_growers = after.plantings.all_changes(before.plantings, (_, old_crop, new_crop) => {
+    now = new_crop else return true
+    holder_id = after.assignments.get((now.bed_id, now.year))
+    if old_crop is some(was) and is_at_same_stage(was, now) {
+      follows_correction = now.year < this_year
+        and was.grower_id == before.assignments.get((now.bed_id, now.year))
+        and now.grower_id == holder_id
+      now.grower_id == was.grower_id or follows_correction
+    } else {
+      now.grower_id == holder_id
+    }
+  })
+
+  kept_growers = tx.keeps_rule("a crop's grower is whoever had the bed", true_growers)
+  proved require kept_growers
+}
+
 fn keep_rules_of_corrections(before: State, after: State, edit tx: saved_state.Tx) {
   this_year = before.garden.year_at(tx.now)
 
@@ -99,15 +133,18 @@ inline fn touches_only(before: State, after: State, is_fine: fn(Planting) -> Boo
 inline fn commits_only(before: State, after: State, is_fine: fn(Planting) -> Bool) -> Bool {
   after.plantings.all_changes(before.plantings, (_, old_crop, new_crop) => {
     now = new_crop else return true
-    is_as_before = old_crop is some(was)
-      and is_same_crop(was, now)
-      and (was.status == now.status or (was.status.was_planted and now.status.was_planted))
+    is_as_before = old_crop is some(was) and is_at_same_stage(was, now)
     now.status == :skipped or is_as_before or is_fine(now)
   })
 }
 
 fn is_same_crop(a: Planting, b: Planting) -> Bool {
   a.bed_id == b.bed_id and a.year == b.year and a.crop == b.crop and a.family == b.family
+}
+
+fn is_at_same_stage(was: Planting, now: Planting) -> Bool {
+  is_same_crop(was, now)
+    and (was.status == now.status or (was.status.was_planted and now.status.was_planted))
 }
 
 fn is_holder(db: State, tx: saved_state.Tx, crop: Planting) -> Bool {

@@ -96,6 +96,7 @@ pub State is saved_state.Stored {
 
     keep_rules_of_tenure(before, after, edit tx)
     keep_rules_of_soil(before, after, edit tx)
+    keep_rules_of_credit(before, after, edit tx)
     keep_rules_of_corrections(before, after, edit tx)
   }
 

@@ -27,7 +27,14 @@ fn sample_state() -> State {
 }
 
 fn crop_of(recorder_id: Str, year: Year, family: Family, status: Status) -> Planting {
-  Planting { bed_id: "oak", year, crop: "A crop", family, status, grower_id: none, recorder_id }
+  grower_id = gardener_in(year)
+  Planting { bed_id: "oak", year, crop: "A crop", family, status, grower_id, recorder_id }
+}
+
+table gardener_in(year: Int) -> Text? {
+  2026         => "ann"
+  2027 or 2030 => "bo"
+  else         => none
 }
 
 // Returns the name of the first rule that the edit breaks, or "" if it would be saved.
@@ -75,7 +82,7 @@ test "no two beds share any ground" {
 test "a crop's bed exists" {
   expect broken_rule("cora", db => db.beds.remove("oak"))
     == "a bed that has a history isn't deleted"
-  stray = Planting { ..crop_of("cora", 2027, :alliums, :planted), bed_id: "elm" }
+  stray = Planting { ..crop_of("cora", 2027, :alliums, :planted), bed_id: "elm", grower_id: none }
   expect broken_rule("cora", db => db.plantings.put("new", stray)) == "a crop's bed exists"
 }
 
@@ -140,4 +147,48 @@ test "a resting bed takes only the coordinator's record of what grew" {
 test "nothing has grown in a year that hasn't begun" {
   expect broken_by_crop(each("bo", "cora"), 2030, :alliums, :planted)
     == "nothing has grown in a year that hasn't begun"
+}
+
+test "a crop's recorder is whoever brought it to its stage" {
+  rule = "a crop's recorder is whoever brought it to its stage"
+  (user_id, id, crop) = each(
+    ("bo", "new", crop_of("cora", 2027, :alliums, :planted)),
+    ("cora", "new", crop_of("bo", 2027, :alliums, :planted)),
+    ("cora", "spoiled", crop_of("bo", 2027, :nightshades, :planted)),
+    ("cora", "current", crop_of("bo", 2027, :legumes, :thrived)),
+    ("cora", "old", crop_of("cora", 2026, :nightshades, :failed)),
+  )
+  expect broken_rule(user_id, db => db.plantings.put(id, crop)) == rule
+}
+
+const rule_of_growers = "a crop's grower is whoever had the bed"
+
+fn credit(edit db: State, id: Str, grower_id: Text?) {
+  _ = db.plantings.update(id, crop => { crop.grower_id = grower_id })
+}
+
+test "a new crop's grower is whoever has the bed" {
+  grower_id: Text? = each(none, some("ann"))
+  miscredited = Planting { ..crop_of("bo", 2027, :alliums, :planted), grower_id }
+  expect broken_rule("bo", db => db.plantings.put("new", miscredited)) == rule_of_growers
+}
+
+test "a crop's grower changes only with a finished year's gardener" {
+  expect broken_rule("cora", db => credit(edit db, "old", "bo")) == rule_of_growers
+
+  by_handover = broken_rule("cora", db => {
+    db.assignments.put(("oak", 2027), "ann")
+    credit(edit db, "current", "ann")
+  })
+
+  expect by_handover == rule_of_growers
+
+  (grower_id, rule) = each(("bo", ""), ("cora", rule_of_growers))
+  by_correction = broken_rule("cora", db => {
+    db.corrections.put(("oak", "2"), correction)
+    db.assignments.put(("oak", 2026), "bo")
+    credit(edit db, "old", grower_id)
+  })
+
+  expect by_correction == rule
 }
