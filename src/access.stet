@@ -118,6 +118,26 @@ pub fn State.add_planting(edit self, id: Str, take crop: Planting) { @plantings.
 pub fn State.put_planting(edit self, id: Str, take crop: Planting) { @plantings.put(id, crop) }
 pub fn State.remove_planting(edit self, id: Str) { @plantings.remove(id) }
 
+// In a finished year, a new gardener means that the record was wrong, and not that the bed changed
+// hands. So the crops that were put down to the old one were really theirs.
+pub fn State.credit_crops(edit self, bed_id: Str, year: Int, from_id: Text?, to_id: Text?) {
+  claim every id: Text {
+    identical(@plantings.row(id), (old @plantings).row(id))
+      or ((old @plantings).row(id) is some(was)
+        and was.bed_id == bed_id
+        and was.year == year
+        and was.grower_id == from_id
+        and @plantings.row(id) == Planting { ..was, grower_id: to_id })
+  }
+
+  for id in @plantings.all_with_key(it => it.bed, bed_id).keys() {
+    crop = @plantings.get(id) else continue
+    if crop.bed_id == bed_id and crop.year == year and crop.grower_id == from_id {
+      @plantings.put(id, Planting { ..crop, grower_id: to_id })
+    }
+  }
+}
+
 pub fn State.add_correction(edit self, bed_id: Str, id: Str, take correction: Correction) {
   @corrections.insert((bed_id, id), correction)
 }

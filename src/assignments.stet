@@ -8,9 +8,8 @@ import ../share/years { Slot, Year, years_ahead }
 import ./account
 import ./beds { saved_bed }
 import ./corrections
-import ./records { Planting }
 import ./roles { Role }
-import ./state { database, Member, State }
+import ./state { database, State }
 
 pub data Gardener { key id: Text, name: Text }
 
@@ -81,17 +80,7 @@ export mutation assign(_: Staff, edit db: State, edit tx: Tx, slot: Slot, garden
   if is_finished and gardener_id != previous_id {
     (was, now) = (name_or_nobody(db, previous_id), name_or_nobody(db, gardener_id))
     corrections.add(edit db, edit tx, slot, "Changed the gardener from {was} to {now}.")
-    member = db.author(tx)
-    credit_crops(edit db, member, slot, previous_id, gardener_id)
-  }
-}
-
-// In a finished year, a new gardener means that the record was wrong, and not that the bed changed
-// hands. So the crops that were put down to the old one were really theirs.
-fn credit_crops(edit db: State, member: Member, slot: Slot, from_id: Text?, to_id: Text?) {
-  for id in db.planting_ids(member, slot.bed_id, slot.year) {
-    crop = db.planting(member, id)
-    if crop.grower_id == from_id { db.put_planting(id, Planting { ..crop, grower_id: to_id }) }
+    db.credit_crops(slot.bed_id, slot.year, previous_id, gardener_id)
   }
 }
 

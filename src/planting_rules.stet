@@ -102,22 +102,56 @@ fn keep_rules_of_corrections(before: State, after: State, edit tx: saved_state.T
   crops_listed = touches_only(
     before,
     after,
-    crop => crop.year >= this_year or has_new_correction(before, after, crop.bed_id),
+    crop => crop.year >= this_year or has_new_correction(before, after, crop.bed_id, crop.year),
   )
   holders_listed = after.assignments.all_changes(before.assignments, (slot, _, _) => {
     (bed_id, year) = slot
-    year >= this_year or not after.beds.has(bed_id) or has_new_correction(before, after, bed_id)
+    year >= this_year
+      or not after.beds.has(bed_id)
+      or has_new_correction(before, after, bed_id, year)
   })
 
-  tx.guard_rule("each change to a finished year is listed", crops_listed and holders_listed)
+  kept_years_listed =
+    tx.keeps_rule("each change to a finished year is listed", crops_listed and holders_listed)
+  proved require kept_years_listed
+
+  others_listed = touches_only(
+    before,
+    after,
+    crop => is_holder(before, tx, crop)
+      or has_new_correction(before, after, crop.bed_id, crop.year),
+  )
+  kept_others_listed = tx.keeps_rule("each change to someone else's bed is listed", others_listed)
+  proved require kept_others_listed
+
+  breaks_listed = commits_only(
+    before,
+    after,
+    crop => has_new_correction(before, after, crop.bed_id, crop.year) or after.has_rested_for(crop),
+  )
+  kept_breaks_listed = tx.keeps_rule("each record that breaks a rest is listed", breaks_listed)
+  proved require kept_breaks_listed
+
+  are_signed = after.corrections.all_changes(before.corrections, (_, _, new_correction) => {
+    correction = new_correction else return true
+    tx.role >= Role.coordinator.rank()
+      and correction.author_id == tx.user_id
+      and correction.made_at == tx.now
+  })
+
+  kept_signed = tx.keeps_rule("a correction says which coordinator made it, and when", are_signed)
+  proved require kept_signed
 
   are_fixed = after.corrections.all_old_rows(before.corrections, _ => false)
   kept_corrections = tx.keeps_rule("a correction stays listed for good", are_fixed)
   proved require kept_corrections
 }
 
-fn has_new_correction(before: State, after: State, bed_id: Str) -> Bool {
-  after.corrections.count_under(bed_id) > before.corrections.count_under(bed_id)
+inline fn has_new_correction(before: State, after: State, bed_id: Str, year: Int) -> Bool {
+  not after.corrections.all_changes(
+    before.corrections,
+    (key, _, correction) => key.0 != bed_id or correction?.year != year,
+  )
 }
 
 // Tests each crop that was added, edited or removed, both as it was and as it is.

@@ -5,12 +5,8 @@ import ../share/years { Year }
 
 const oak = Bed { name: "Oak", area: Area { left: 0, top: 0, width: 4, depth: 2 } }
 
-const correction = Correction {
-  year: 2026,
-  summary: "",
-  author_id: "cora",
-  made_at: Moment.epoch(),
-}
+const midyear = time.parse("2027-06-01T12:00:00Z") else panic("that's a valid time")
+const correction = Correction { year: 2026, summary: "", author_id: "cora", made_at: midyear }
 
 // It's 2027. Ann had Oak in 2026 and grew nightshades there, and Bo has it for 2027 and 2030. Cora,
 // the coordinator, has recorded this year's legumes, and Bo has a plan for nightshades.
@@ -39,15 +35,18 @@ table gardener_in(year: Int) -> Text? {
 
 // Returns the name of the first rule that the edit breaks, or "" if it would be saved.
 fn broken_rule(user_id: Str, make_edit: fn(edit State)) -> Text {
+  broken_from(sample_state(), user_id, make_edit)
+}
+
+fn broken_from(before: State, user_id: Str, make_edit: fn(edit State)) -> Text {
   role: Role = if user_id == "cora" { :coordinator } else { :gardener }
-  now = time.parse("2027-06-01T12:00:00Z") else panic("that's a valid time")
-  before = sample_state()
-  var after = copy before, tx = saved_state.fake_tx(user_id, now, role.rank())
+  var after = copy before, tx = saved_state.fake_tx(user_id, midyear, role.rank())
   make_edit(edit after)
   saved_state.run_rules(before, after, edit tx)
   "{(tx.broken_rule else return "").text()}"
 }
 
+// Cora lists her crop as a correction.
 fn broken_by_crop(
   user_id: Str,
   year: Year,
@@ -55,7 +54,12 @@ fn broken_by_crop(
   status: Status,
   id: Str = "new",
 ) -> Text {
-  broken_rule(user_id, db => db.plantings.put(id, crop_of(user_id, year, family, status)))
+  broken_rule(user_id, db => {
+    db.plantings.put(id, crop_of(user_id, year, family, status))
+    if user_id == "cora" {
+      db.corrections.put(("oak", "2"), Correction { ..correction, year })
+    }
+  })
 }
 
 test "only the coordinator can set someone else's name" {
@@ -83,7 +87,12 @@ test "a crop's bed exists" {
   expect broken_rule("cora", db => db.beds.remove("oak"))
     == "a bed that has a history isn't deleted"
   stray = Planting { ..crop_of("cora", 2027, :alliums, :planted), bed_id: "elm", grower_id: none }
-  expect broken_rule("cora", db => db.plantings.put("new", stray)) == "a crop's bed exists"
+  broken = broken_rule("cora", db => {
+    db.plantings.put("new", stray)
+    db.corrections.put(("elm", "2"), Correction { ..correction, year: 2027 })
+  })
+
+  expect broken == "a crop's bed exists"
 }
 
 test "a gardener changes only a bed that's theirs for that year" {
@@ -111,10 +120,51 @@ test "only the coordinator corrects a finished year" {
 
 test "each change to a finished year is listed, for good" {
   rule = "each change to a finished year is listed"
-  expect broken_by_crop("cora", 2026, :alliums, :thrived) == rule
+  leeks = crop_of("cora", 2026, :alliums, :thrived)
+  expect broken_rule("cora", db => db.plantings.put("new", leeks)) == rule
   expect broken_rule("cora", db => db.assignments.remove(("oak", 2026))) == rule
   expect broken_rule("cora", db => db.corrections.remove(("oak", "1")))
     == "a correction stays listed for good"
+}
+
+test "a correction counts only for the bed and the year that it names" {
+  rule = "each change to a finished year is listed"
+  ((bed_id, year), is_of_crop) = (each(("oak", 2025), ("elm", 2026)), each(true, false))
+  broken = broken_rule("cora", db => {
+    db.corrections.put((bed_id, "2"), Correction { ..correction, year })
+    if is_of_crop { db.plantings.remove("old") } else { db.assignments.remove(("oak", 2026)) }
+  })
+
+  expect broken == rule
+}
+
+test "a correction says which coordinator made it, and when" {
+  expect broken_rule("cora", db => db.corrections.put(("oak", "2"), correction)) == ""
+  (user_id, forged) = each(
+    ("cora", Correction { ..correction, author_id: "dev" }),
+    ("cora", Correction { ..correction, made_at: midyear - 1h }),
+    ("bo", Correction { ..correction, author_id: "bo" }),
+  )
+  expect broken_rule(user_id, db => db.corrections.put(("oak", "2"), forged))
+    == "a correction says which coordinator made it, and when"
+}
+
+test "each change to someone else's bed is listed" {
+  rule = "each change to someone else's bed is listed"
+  leeks = crop_of("cora", 2027, :alliums, :planted)
+  expect broken_rule("cora", db => db.plantings.put("new", leeks)) == rule
+  expect broken_rule("cora", db => db.plantings.remove("spoiled")) == rule
+  noted = Planting { ..crop_of("cora", 2027, :legumes, :planted), note: "Sugar snaps." }
+  expect broken_rule("cora", db => db.plantings.put("current", noted)) == rule
+}
+
+test "each record that breaks a rest is listed, even in the coordinator's own bed" {
+  (family, rule) =
+    each((Family.alliums, ""), (Family.nightshades, "each record that breaks a rest is listed"))
+  var own_bed = sample_state()
+  own_bed.assignments.put(("oak", 2027), "cora")
+  crop = Planting { ..crop_of("cora", 2027, family, :planted), grower_id: "cora" }
+  expect broken_from(own_bed, "cora", db => db.plantings.put("new", crop)) == rule
 }
 
 test "even the coordinator plans only their own beds" {
