@@ -82,13 +82,14 @@ pub fn State.addition_refusal(self, member: Member, crop: Planting) -> Refusal? 
   claim if @assignments.row((crop.bed_id, crop.year)) == member.id
       and (crop.year == member.this_year
         or (crop.year > member.this_year and crop.status == :planned))
-      and @has_rested_for(crop) {
+      and @is_rested_for(crop.bed_id, crop.family, crop.year) {
     result is none
   }
 
   // Nothing but the coordinator's record gets into a bed that's resting.
   claim if result is none and crop.status != :skipped {
-    @has_rested_for(crop) or (member.is_coordinator and crop.status.was_planted)
+    @is_rested_for(crop.bed_id, crop.family, crop.year)
+      or (member.is_coordinator and crop.status.was_planted)
   }
 
   Planting { bed_id, year, family, status, .. } = crop
@@ -112,32 +113,4 @@ pub fn State.status_refusal(self, member: Member, crop: Planting, status: Status
   if crop.status.is_same_stage(status) { return @bed_refusal(member, crop.bed_id, crop.year) }
   if @removal_refusal(member, crop) is some(refusal) { return refusal }
   @addition_refusal(member, Planting { ..crop, status })
-}
-
-pub fn State.add_planting(edit self, id: Str, take crop: Planting) { @plantings.insert(id, crop) }
-pub fn State.put_planting(edit self, id: Str, take crop: Planting) { @plantings.put(id, crop) }
-pub fn State.remove_planting(edit self, id: Str) { @plantings.remove(id) }
-
-// In a finished year, a new gardener means that the record was wrong, and not that the bed changed
-// hands. So the crops that were put down to the old one were really theirs.
-pub fn State.credit_crops(edit self, bed_id: Str, year: Int, from_id: Text?, to_id: Text?) {
-  claim every id: Text {
-    identical(@plantings.row(id), (old @plantings).row(id))
-      or ((old @plantings).row(id) is some(was)
-        and was.bed_id == bed_id
-        and was.year == year
-        and was.grower_id == from_id
-        and @plantings.row(id) == Planting { ..was, grower_id: to_id })
-  }
-
-  for id in @plantings.all_with_key(it => it.bed, bed_id).keys() {
-    crop = @plantings.get(id) else continue
-    if crop.bed_id == bed_id and crop.year == year and crop.grower_id == from_id {
-      @plantings.put(id, Planting { ..crop, grower_id: to_id })
-    }
-  }
-}
-
-pub fn State.add_correction(edit self, bed_id: Str, id: Str, take correction: Correction) {
-  @corrections.insert((bed_id, id), correction)
 }

@@ -185,16 +185,21 @@ fn is_holder(db: State, tx: saved_state.Tx, crop: Planting) -> Bool {
   tx.role >= Role.gardener.rank() and db.assignments.get((crop.bed_id, crop.year)) == tx.user_id
 }
 
-fn State.has_rested_for(self, crop: Planting) -> Bool {
-  // This is about the whole table, so it also shows that the index misses none of the bed's crops.
-  claim result == every id: Text {
+// The rule of rest, as the claims state it. It's about the whole table, so they also show that the
+// index misses none of a bed's crops.
+pub spec fn State.is_rested_for(self, bed_id: Str, family: Family, year: Int) -> Bool {
+  every id: Text {
     if @plantings.row(id) is some(other)
-        and other.bed_id == crop.bed_id
-        and other.family == crop.family
+        and other.bed_id == bed_id
+        and other.family == family
         and other.status != :skipped {
-      not (other.year < crop.year <= other.year + @rest_for(crop.family))
+      not (other.year < year <= other.year + @rest_for(family))
     }
   }
+}
+
+fn State.has_rested_for(self, crop: Planting) -> Bool {
+  claim result == @is_rested_for(crop.bed_id, crop.family, crop.year)
 
   rest = @rest_for(crop.family)
   @crops_in(crop.bed_id).all(

@@ -41,9 +41,8 @@ export mutation add(
 
   refuse(db, member, db.addition_refusal(member, added))
   check_is_new(db, member, added)
-  check_was_warned(db, member, added, accepted)
   id = tx.new_id()
-  db.add_planting(id, added)
+  db.add_planting(member, id, added, accepted)
   corrections.add_if_needed(
     edit db,
     edit tx,
@@ -73,9 +72,7 @@ export mutation change(
     changed.recorder_id = member.id
   }
 
-  // Any other crop was already counted, so changing it spoils nothing more.
-  if saved.status == :skipped { check_was_warned(db, member, changed, accepted) }
-  db.put_planting(id, changed)
+  db.put_planting(member, id, changed, accepted)
   corrections.add_if_needed(edit db, edit tx, member, changed, describe_change(saved, entry))
   entry
 }
@@ -102,23 +99,5 @@ fn check_is_new(db: State, member: Member, added: Planting) {
   if db.history(member, added.bed_id)
       .any(other => other.year == added.year and other.crop == added.crop) {
     fail calls.invalid("This bed already has {added.crop} for {added.year}.")
-  }
-}
-
-// A plan may have been made since the member's screen was drawn, so each one is checked.
-fn check_was_warned(db: State, member: Member, crop: Planting, accepted: [Text]) {
-  if crop.status == :skipped { return }
-  for warning in wording.warnings(
-    db,
-    member,
-    db.history(member, crop.bed_id),
-    crop.family,
-    crop.year,
-  ) {
-    if not accepted.has(warning) {
-      fail calls.invalid(
-        "{warning} This would spoil that plan, so confirm that you want to go ahead."
-      )
-    }
   }
 }

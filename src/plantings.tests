@@ -87,6 +87,26 @@ test "bringing back a crop that was never planted needs the warning too" {
   })
 }
 
+test "a crop's warning is given once, and not again when it's planted" {
+  play(() => {
+    garden = SmallGarden()
+    _ = garden.bo.send(adding(garden.oak(2028), "Potatoes"))
+    accepted: List<Text> = ["Bo planned Potatoes here for 2028."]
+    planning =
+      Server.plantings.add(garden.oak(2027), "Tomatoes", accepted, Entry { status: :planned })
+    expect refusal(garden.ann, marking(garden.ann.send(planning), :planned, :planted)) == ""
+  })
+}
+
+test "a plan whose year is finished needs no warning" {
+  play(() => {
+    garden = SmallGarden()
+    _ = garden.ann.send(adding(garden.oak(2027), "Peas"))
+    wait(day * 365)
+    expect refusal(signed_in("admin"), adding(garden.oak(2026), "Clover", status: :thrived)) == ""
+  })
+}
+
 test "someone who takes a bed over can't erase what's already in the ground" {
   play(() => {
     garden = SmallGarden()

@@ -1,6 +1,6 @@
 // What the server saves, and the rules that it follows. Rows are held in memory, and each change is
 // synced to a log on disk before the reply is sent.
-part access, planting_rules
+part access, planting_rules, saving
 
 import calls
 import server/backend { Now, User }
@@ -13,6 +13,7 @@ import ../share/status { Status }
 import ./records { Bed, Correction, Garden, Landmark, Planting }
 import ./roles { Role }
 import ./rotation
+import ./wording
 
 // A form shows the message that follows each `where`.
 pub type UserName = Text

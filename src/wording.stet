@@ -33,21 +33,52 @@ pub fn warnings(
   family: Family,
   year: Year,
 ) -> List<Text> {
+  claim every plan in history {
+    if is_at_risk(db, reader, family, year, plan) { result.has(warning_of(db, reader, plan)) }
+  }
+
+  claim every warning in result {
+    any plan in history {
+      is_at_risk(db, reader, family, year, plan) and warning == warning_of(db, reader, plan)
+    }
+  }
+
   spoiled = rotation.spoiled_plans(history, family, year, db.rest_for(family))
   spoiled.filter(plan => plan.year >= reader.this_year).map(plan => "{story(db, reader, plan)}.")
 }
 
+pub spec fn is_at_risk(
+  db: State,
+  reader: Member,
+  family: Family,
+  year: Int,
+  plan: Planting,
+) -> Bool {
+  plan.status == :planned
+    and plan.year >= reader.this_year
+    and plan.family == family
+    and year < plan.year <= year + db.rest_for(family)
+}
+
+// A warning is of one plan, so it has to name its gardener, its crop and its year.
+pub spec fn warning_of(db: State, reader: Member, plan: Planting) -> Text {
+  "{grower_name(db, reader, plan)} planned {plan.crop} here for {plan.year}."
+}
+
 // Gives a clause such as "Ann grew Tomatoes here in 2026".
 pub fn story(db: State, reader: Member, crop: Planting) -> Text {
-  who = match crop.grower_id {
-    some(id) if id == reader.id => "You"
-    some(id) => account.name_of(db, id)
-    none => "Someone"
-  }
-
+  who = grower_name(db, reader, crop)
   if crop.status.was_planted {
     "{who} grew {crop.crop} here in {crop.year}"
   } else {
     "{who} planned {crop.crop} here for {crop.year}"
+  }
+}
+
+fn grower_name(db: State, reader: Member, crop: Planting) -> Text {
+  match crop.grower_id {
+    some(id) if id == reader.id => "You"
+    some(id) => account.name_of(db, id)
+    none => "Someone"
   }
 }

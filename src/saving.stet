@@ -1,0 +1,92 @@
+// The only ways for a mutation to write a crop or a correction, since those tables are private.
+// Saving a crop checks its warnings, so no mutation can leave that out.
+part of state
+
+// `accepted` has the warnings that the member has read and agreed to go ahead with.
+pub fn State.add_planting(edit self, member: Member, id: Str, crop: Planting, accepted: [Text]) {
+  claim blocks_no_plan_unwarned(old self, self, member, accepted)
+
+  @check_was_warned(member, crop, accepted)
+  @plantings.insert(id, crop)
+}
+
+pub fn State.put_planting(edit self, member: Member, id: Str, crop: Planting, accepted: [Text]) {
+  claim blocks_no_plan_unwarned(old self, self, member, accepted)
+
+  // A crop that already rests the bed spoils nothing more.
+  was_counted = @plantings.get(id) is some(saved)
+    and saved.status != :skipped
+    and saved.bed_id == crop.bed_id
+    and saved.year == crop.year
+    and saved.family == crop.family
+  if not was_counted { @check_was_warned(member, crop, accepted) }
+  @plantings.put(id, crop)
+}
+
+// A plan may have been made since the member's screen was drawn, so each one is checked.
+fn State.check_was_warned(self, member: Member, crop: Planting, accepted: [Text]) {
+  claim succeeds == every id: Text {
+    if @plantings.row(id) is some(plan) and @would_spoil(member, crop, plan) {
+      accepted.has(wording.warning_of(self, member, plan))
+    }
+  }
+
+  if crop.status == :skipped { return }
+  for warning in wording.warnings(self, member, @crops_in(crop.bed_id), crop.family, crop.year) {
+    if not accepted.has(warning) {
+      fail calls.invalid(
+        "{warning} This would spoil that plan, so confirm that you want to go ahead."
+      )
+    }
+  }
+}
+
+spec fn State.would_spoil(self, member: Member, crop: Planting, plan: Planting) -> Bool {
+  crop.status != :skipped
+    and plan.bed_id == crop.bed_id
+    and wording.is_at_risk(self, member, crop.family, crop.year, plan)
+}
+
+// This is the harm as a plan's gardener sees it: they could have planted it, and now they can't.
+spec fn blocks_no_plan_unwarned(
+  before: State,
+  after: State,
+  member: Member,
+  accepted: [Text],
+) -> Bool {
+  every id: Text {
+    if before.plantings.row(id) is some(plan)
+        and plan.status == :planned
+        and plan.year >= member.this_year
+        and before.is_rested_for(plan.bed_id, plan.family, plan.year)
+        and not after.is_rested_for(plan.bed_id, plan.family, plan.year) {
+      accepted.has(wording.warning_of(before, member, plan))
+    }
+  }
+}
+
+pub fn State.remove_planting(edit self, id: Str) { @plantings.remove(id) }
+
+// In a finished year, a new gardener means that the record was wrong, and not that the bed changed
+// hands. So the crops that were put down to the old one were really theirs.
+pub fn State.credit_crops(edit self, bed_id: Str, year: Int, from_id: Text?, to_id: Text?) {
+  claim every id: Text {
+    identical(@plantings.row(id), (old @plantings).row(id))
+      or ((old @plantings).row(id) is some(was)
+        and was.bed_id == bed_id
+        and was.year == year
+        and was.grower_id == from_id
+        and @plantings.row(id) == Planting { ..was, grower_id: to_id })
+  }
+
+  for id in @plantings.all_with_key(it => it.bed, bed_id).keys() {
+    crop = @plantings.get(id) else continue
+    if crop.bed_id == bed_id and crop.year == year and crop.grower_id == from_id {
+      @plantings.put(id, Planting { ..crop, grower_id: to_id })
+    }
+  }
+}
+
+pub fn State.add_correction(edit self, bed_id: Str, id: Str, take correction: Correction) {
+  @corrections.insert((bed_id, id), correction)
+}
