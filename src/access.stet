@@ -25,7 +25,20 @@ fn State.admit(self, id: Str, rank: Int, now: Moment) -> Member {
 // ## Reading crops
 // Every member may read every bed's history, since it limits whoever has the bed next.
 
-pub fn State.history(self, _member: Member, bed_id: Str) -> List<Planting> { @crops_in(bed_id) }
+pub fn State.history(self, _member: Member, bed_id: Str) -> List<Planting> {
+  claim @is_history_of(bed_id, result)
+
+  @crops_in(bed_id)
+}
+
+pub spec fn State.is_history_of(self, bed_id: Str, history: [Planting]) -> Bool {
+  every id: Text {
+    if @plantings.row(id) is some(crop) and crop.bed_id == bed_id { history.has(crop) }
+  }
+    and every crop in history {
+      crop.bed_id == bed_id and any id: Text { @plantings.row(id) == crop }
+    }
+}
 
 pub fn State.planting_ids(self, _member: Member, bed_id: Str, year: Int) -> List<Text> {
   @plantings

@@ -18,6 +18,12 @@ pub data GardenMap {
 }
 
 export query map(user: User, now: Now, db: State, asked_year: Year?) -> GardenMap {
+  claim if succeeds {
+    every plot in result.plots {
+      plot.slot.year == result.year and plot.is_shaded_truly(db, db.viewer(user, now))
+    }
+  }
+
   member = db.viewer(user, now)
   year: Year = asked_year else member.this_year
   var plots = db.beds.all().keys().map(bed_id => Plot(db, member, Slot { bed_id, year }))

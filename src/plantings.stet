@@ -24,6 +24,10 @@ export mutation add(
   accepted: List<Text>,
   entry: Entry,
 ) -> Text {
+  claim if (old db).author(old tx) returns caller {
+    succeeds == should_add(old db, caller, slot, crop, entry.status, accepted)
+  }
+
   member = db.author(tx)
   _ = saved_bed(db, slot.bed_id)
   (listed, family) = crops.find(db, crop)
@@ -40,7 +44,10 @@ export mutation add(
   }
 
   refuse(db, member, db.addition_refusal(member, added))
-  check_is_new(db, member, added)
+  if has_crop(db, member, slot, listed) {
+    fail calls.invalid("This bed already has {listed} for {slot.year}.")
+  }
+
   id = tx.new_id()
   db.add_planting(member, id, added, accepted)
   corrections.add_if_needed(
@@ -51,6 +58,28 @@ export mutation add(
     "Added {listed} as “{entry.status.label}”.",
   )
   id
+}
+
+// The rules would all hold if everything were refused, so this says just which crops are accepted.
+pub spec fn should_add(
+  db: State,
+  member: Member,
+  slot: Slot,
+  crop: Str,
+  status: Status,
+  accepted: [Text],
+) -> Bool {
+  Slot { bed_id, year } = slot
+  if db.beds.row(bed_id) is none { return false }
+  (listed, family) = crops.find(db, crop) else return false
+  is_theirs = db.assignments.row((bed_id, year)) == member.id and year >= member.this_year
+  is_open = is_theirs and db.is_rested_for(bed_id, family, year)
+  is_warned = db.is_warned(member, bed_id, family, year, accepted)
+  not has_crop(db, member, slot, listed) and match status {
+    :skipped => is_theirs or member.is_coordinator
+    :planned => is_open and is_warned
+    else => (is_open or member.is_coordinator) and year <= member.this_year and is_warned
+  }
 }
 
 export mutation change(
@@ -95,9 +124,6 @@ fn refuse(db: State, member: Member, refusal: Refusal?) {
   if refusal is some(reason) { fail calls.forbidden(wording.refusal(db, member, reason)) }
 }
 
-fn check_is_new(db: State, member: Member, added: Planting) {
-  if db.history(member, added.bed_id)
-      .any(other => other.year == added.year and other.crop == added.crop) {
-    fail calls.invalid("This bed already has {added.crop} for {added.year}.")
-  }
+pub fn has_crop(db: State, member: Member, slot: Slot, crop: Str) -> Bool {
+  db.history(member, slot.bed_id).any(other => other.year == slot.year and other.crop == crop)
 }

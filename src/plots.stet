@@ -50,7 +50,38 @@ pub table Flag | label: Str {
 pub data Outlook { key family: Family, resting: Resting?, warnings: List<Text> }
 pub data Resting { open_from: Int, cause: Text }
 
+pub spec fn Plot.is_shaded_truly(self, db: State, member: Member) -> Bool {
+  every family: Family {
+    any outlook in @outlooks { outlook.family == family }
+  }
+    and every outlook in @outlooks {
+      outlook.has_true_rest(db, @slot) and outlook.has_true_warnings(db, member, @slot)
+    }
+}
+
+// A bed is shown as resting just when it is, and "Opens in 2030" names the first year that it
+// isn't.
+pub spec fn Outlook.has_true_rest(self, db: State, slot: Slot) -> Bool {
+  resting = @resting else return db.is_rested_for(slot.bed_id, @family, slot.year)
+  resting.open_from > slot.year
+    and every year in Int(slot.year)..resting.open_from {
+      not db.is_rested_for(slot.bed_id, @family, year)
+    }
+    and (Year.of(resting.open_from) is none
+      or db.is_rested_for(slot.bed_id, @family, resting.open_from))
+}
+
+// The warnings that are shown are the very ones that the server asks for.
+pub spec fn Outlook.has_true_warnings(self, db: State, member: Member, slot: Slot) -> Bool {
+  every accepted: List<Text> {
+    db.is_warned(member, slot.bed_id, @family, slot.year, accepted)
+      == @warnings.all(warning => accepted.has(warning))
+  }
+}
+
 pub fn Plot.new(db: State, member: Member, slot: Slot) -> Plot {
+  claim if succeeds { result.slot == slot and result.is_shaded_truly(db, member) }
+
   Slot { bed_id, year } = slot
   (bed, holder_id, history) =
     (saved_bed(db, bed_id), db.holder(bed_id, year), db.history(member, bed_id))
@@ -66,7 +97,7 @@ pub fn Plot.new(db: State, member: Member, slot: Slot) -> Plot {
     refusal: db.bed_refusal(member, bed_id, year)
       .map(reason => wording.refusal(db, member, reason)),
     crops: db.planting_ids(member, bed_id, year).map(id => Crop(db, member, history, id)),
-    outlooks: Family.all.map(family => Outlook(db, member, history, family, year)),
+    outlooks: Family.all.map(family => Outlook(db, member, slot, history, family)),
   }
 }
 
@@ -111,14 +142,19 @@ pub table flag_for(status: Status, has_clash: Bool, is_finished: Bool) -> Flag? 
   _        | _    | _     => none
 }
 
-pub fn Outlook.new(
+fn Outlook.new(
   db: State,
   member: Member,
+  slot: Slot,
   history: [Planting],
   family: Family,
-  year: Year,
 ) -> Outlook {
-  rest = db.rest_for(family)
+  proved require db.is_history_of(slot.bed_id, history)
+  claim result.family == family
+  claim result.has_true_rest(db, slot)
+  claim result.has_true_warnings(db, member, slot)
+
+  (year, rest) = (slot.year, db.rest_for(family))
   resting = rotation.blocker(history, family, year, rest).map(crop => Resting {
     open_from: rotation.next_open_year(history, family, year, rest),
     cause: "{wording.story(db, member, crop)}.",

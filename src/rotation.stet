@@ -34,12 +34,22 @@ pub fn blocker(history: [Planting], family: Family, year: Year, rest: Rest) -> P
 // Returns the first year, from `year` on, in which the bed is open to a family. A crop that's
 // planted or planned during a rest starts it again.
 pub fn next_open_year(history: [Planting], family: Family, year: Year, rest: Rest) -> Int {
+  claim result >= year
+  claim every earlier in Int(year)..result { is_closed(history, family, earlier, rest) }
+  claim if Year.of(result) is not none { not is_closed(history, family, result, rest) }
+
   var next: Int = year
   while Year.of(next) is some(tried) and blocker(history, family, tried, rest) is not none {
     next += 1
   }
 
   next
+}
+
+pub spec fn is_closed(history: [Planting], family: Family, year: Int, rest: Rest) -> Bool {
+  any crop in history {
+    crop.family == family and crop.status != :skipped and crop.year < year <= crop.year + rest
+  }
 }
 
 // Returns the later plans that couldn't be planted if the bed had this family in `year`.

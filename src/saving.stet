@@ -25,11 +25,9 @@ pub fn State.put_planting(edit self, member: Member, id: Str, crop: Planting, ac
 
 // A plan may have been made since the member's screen was drawn, so each one is checked.
 fn State.check_was_warned(self, member: Member, crop: Planting, accepted: [Text]) {
-  claim succeeds == every id: Text {
-    if @plantings.row(id) is some(plan) and @would_spoil(member, crop, plan) {
-      accepted.has(wording.warning_of(self, member, plan))
-    }
-  }
+  claim succeeds
+    == (crop.status == :skipped
+      or @is_warned(member, crop.bed_id, crop.family, crop.year, accepted))
 
   if crop.status == :skipped { return }
   for warning in wording.warnings(self, member, @crops_in(crop.bed_id), crop.family, crop.year) {
@@ -41,10 +39,22 @@ fn State.check_was_warned(self, member: Member, crop: Planting, accepted: [Text]
   }
 }
 
-spec fn State.would_spoil(self, member: Member, crop: Planting, plan: Planting) -> Bool {
-  crop.status != :skipped
-    and plan.bed_id == crop.bed_id
-    and wording.is_at_risk(self, member, crop.family, crop.year, plan)
+// Whether `accepted` names each plan that the family would spoil, if the bed had it in `year`.
+pub spec fn State.is_warned(
+  self,
+  member: Member,
+  bed_id: Str,
+  family: Family,
+  year: Int,
+  accepted: [Text],
+) -> Bool {
+  every id: Text {
+    if @plantings.row(id) is some(plan)
+        and plan.bed_id == bed_id
+        and wording.is_at_risk(self, member, family, year, plan) {
+      accepted.has(wording.warning_of(self, member, plan))
+    }
+  }
 }
 
 // This is the harm as a plan's gardener sees it: they could have planted it, and now they can't.

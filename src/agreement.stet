@@ -1,0 +1,47 @@
+// Proves that the map promises just what the server allows. Nothing calls this code.
+import server/backend { Tx }
+import ../share/years { Slot }
+import ./crops
+import ./plantings { Entry }
+import ./plots { Plot }
+import ./records { Name }
+import ./state { State }
+
+// A member looks at a plot of their own, and then plans a listed crop that it doesn't have yet, or
+// a gardener plants one this year. That works just when the plot isn't shown as resting, and they
+// accept each warning that it shows.
+pub fn map_agrees_with_server(
+  edit db: State,
+  edit tx: Tx,
+  slot: Slot,
+  crop: Name,
+  accepted: List<Text>,
+  entry: Entry,
+) -> Bool fails nothing {
+  claim result
+
+  member = db.author(tx) catch _ { return true }
+  plot = Plot(db, member, slot) catch _ { return true }
+  (listed, family) = crops.find(db, crop) else return true
+  is_new = not plantings.has_crop(db, member, slot, listed)
+  is_gardeners_record =
+    entry.status.was_planted and slot.year == member.this_year and not member.is_coordinator
+  if not (plot.is_tended and is_new and (entry.status == :planned or is_gardeners_record)) {
+    return true
+  }
+
+  outlook = plot.outlooks.first_where(shown => shown.family == family) else return false
+  is_promised = outlook.resting is none and outlook.warnings.all(warning => accepted.has(warning))
+  prove db.beds.row(slot.bed_id) is not none
+  prove db.assignments.row((slot.bed_id, slot.year)) == member.id and slot.year >= member.this_year
+  prove outlook.has_true_rest(db, slot) and outlook.has_true_warnings(db, member, slot)
+  prove (outlook.resting is none) == db.is_rested_for(slot.bed_id, family, slot.year)
+  prove outlook.warnings.all(warning => accepted.has(warning))
+    == db.is_warned(member, slot.bed_id, family, slot.year, accepted)
+  prove is_promised == plantings.should_add(db, member, slot, crop, entry.status, accepted)
+  _ = plantings.add(edit db, edit tx, slot, crop, accepted, entry) catch _ {
+    return not is_promised
+  }
+
+  is_promised
+}
