@@ -14,6 +14,11 @@ pub fn State.author(self, tx: saved_state.Tx) -> Member { @admit(tx.user_id, tx.
 
 fn State.admit(self, id: Str, rank: Int, now: Moment) -> Member {
   claim succeeds == (rank >= Role.gardener.rank())
+  claim if succeeds {
+    result.id == id
+      and result.is_coordinator == (rank >= Role.coordinator.rank())
+      and result.this_year == @garden.year_at(now)
+  }
 
   if rank < Role.gardener.rank() {
     fail calls.forbidden("You've joined. The garden opens once the coordinator lets you in.")

@@ -142,16 +142,18 @@ test "each mistake is explained" {
 }
 
 test "a year finishes at midnight in the garden, and then only the coordinator can correct it" {
+  (time_zone, until_late) = each(("America/New_York", 19h + 30m), ("Pacific/Auckland", 1h + 30m))
   play(() => {
     garden = SmallGarden()
     saved = garden.admin.send(Server.garden_settings.current())
-    in_new_york = Edit.of(saved, Settings { ..saved, time_zone: "America/New_York" })
-    _ = garden.admin.send(Server.garden_settings.change(in_new_york))
+    moved = Edit.of(saved, Settings { ..saved, time_zone })
+    _ = garden.admin.send(Server.garden_settings.change(moved))
     peas = garden.ann.send(adding(garden.oak(2027), "Peas"))
     kale = garden.ann.send(adding(garden.oak(2027), "Kale"))
 
-    // It's now 23:30 on 31 December in New York, though it's already 2028 in UTC.
-    wait(day * 305 + 19h + 30m)
+    // It's now 23:30 on 31 December in the garden. UTC's year has ended by New York's midnight,
+    // and hasn't by Auckland's.
+    wait(day * 305 + until_late)
     (admin, ann, bo) = (signed_in("admin"), signed_in("ann"), signed_in("bo"))
     expect refusal(ann, marking(peas, :planned, :thrived)) == ""
 

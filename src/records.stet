@@ -20,6 +20,12 @@ pub data Garden {
 
 // The year that it is in the garden. Each one before it is finished.
 pub fn Garden.year_at(self, now: Moment) -> Int {
+  // The rules and the refusals both ask this, so a slip here would pass their proofs.
+  claim if tzdata.load(@time_zone) is some(zone)
+      and time.min_millis <= now.ms() <= time.max_millis {
+    result == time.date(now + 1s * zone.offset_at(now).seconds).year
+  }
+
   (tzdata.load(@time_zone)?.to_local(now).date else time.date(now)).year
 }
 

@@ -3,6 +3,7 @@
 part access, planting_rules, saving
 
 import calls
+import tzdata
 import server/backend { Now, User }
 import server/members
 import server/saved_state
@@ -116,6 +117,12 @@ pub State is saved_state.Stored {
       id => after.beds.has(id),
     )
     checks.guard_rule("a crop's bed exists", in_real_beds)
+
+    // Otherwise the garden's years would quietly follow UTC.
+    time_zone = after.garden.time_zone
+    in_real_zone = time_zone == before.garden.time_zone or tzdata.load(time_zone) is not none
+    kept_zone = checks.keeps_rule("the garden's time zone exists", in_real_zone)
+    proved require kept_zone
 
     no_history_lost = after.beds.all_changes(
       before.beds,

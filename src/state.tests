@@ -79,6 +79,11 @@ test "only the coordinator sets the garden up" {
   expect broken_rule(user_id, db => { db.garden.time_zone = "Asia/Tokyo" }) == rule
 }
 
+test "the garden's time zone exists" {
+  expect broken_rule("cora", db => { db.garden.time_zone = "Narnia" })
+    == "the garden's time zone exists"
+}
+
 test "no two beds share any ground" {
   expect broken_rule("cora", db => db.beds.put("elm", oak)) == "no two beds share any ground"
 }
