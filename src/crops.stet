@@ -26,6 +26,11 @@ export query guide(user: User, now: Now, db: State) -> List<FamilyGuide> {
 
 // This applies at once, to the plans that have been made too.
 export mutation set_rest(_: Staff, edit db: State, family: Family, rest: Rest) {
+  claim db.rest_for(family) == rest
+  claim every other: Family {
+    other == family or db.rest_for(other) == (old db).rest_for(other)
+  }
+
   db.rests.put(family.name, rest)
 }
 
@@ -43,6 +48,10 @@ export mutation remove(_: Staff, edit db: State, crop: Name) { db.added_crops.re
 // Returns a crop's name as it's listed, and its family. A gardener never says which family a crop
 // is in, so they can't get round a rest by naming the wrong one.
 pub fn find(db: State, crop: Str) -> (Name, Family)? {
+  claim if result is some((name, its_family)) {
+    db.is_listed(name, its_family) and unicode.name_key(name) == unicode.name_key(crop)
+  }
+
   wanted = unicode.name_key(crop)
   for family in Family.all {
     for listed in in_family(db, family) {

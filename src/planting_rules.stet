@@ -56,6 +56,16 @@ fn keep_rules_of_soil(before: State, after: State, edit tx: saved_state.Tx) {
     tx.keeps_rule("a resting bed takes only the coordinator's record of what grew", in_rested_beds)
   proved require kept_rest
 
+  in_true_families = after.plantings.all_changes(before.plantings, (_, old_crop, new_crop) => {
+    now = new_crop else return true
+    is_as_before = old_crop is some(was) and was.crop == now.crop and was.family == now.family
+    is_as_before or before.is_listed(now.crop, now.family)
+  })
+
+  kept_families =
+    tx.keeps_rule("a crop's family is the one that it's listed under", in_true_families)
+  proved require kept_families
+
   not_early =
     commits_only(before, after, crop => not crop.status.was_planted or crop.year <= this_year)
   kept_calendar = tx.keeps_rule("nothing has grown in a year that hasn't begun", not_early)
@@ -183,6 +193,10 @@ fn is_at_same_stage(was: Planting, now: Planting) -> Bool {
 
 fn is_holder(db: State, tx: saved_state.Tx, crop: Planting) -> Bool {
   tx.role >= Role.gardener.rank() and db.assignments.get((crop.bed_id, crop.year)) == tx.user_id
+}
+
+pub fn State.is_listed(self, crop: Str, family: Family) -> Bool {
+  common_crops(family).has(crop) or @added_crops.get(crop) == family
 }
 
 // The rule of rest, as the claims state it. It's about the whole table, so they also show that the

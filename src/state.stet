@@ -4,6 +4,7 @@ part access, planting_rules, saving
 
 import calls
 import tzdata
+import unicode
 import server/backend { Now, User }
 import server/members
 import server/saved_state
@@ -11,6 +12,7 @@ import server/store
 import ../share/families { Family, Rest }
 import ../share/ground { Area }
 import ../share/status { Status }
+import ./common_crops { common_crops }
 import ./records { Bed, Correction, Garden, Landmark, Planting }
 import ./roles { Role }
 import ./rotation
@@ -118,6 +120,13 @@ pub State is saved_state.Stored {
     )
     checks.guard_rule("a crop's bed exists", in_real_beds)
 
+    // Otherwise a gardener could get round a rest by a crop's other family.
+    listed_once = after.added_crops.all_changes(
+      before.added_crops,
+      (crop, _, family) => family is none or after.times_listed(crop) == 1,
+    )
+    checks.guard_rule("the list has each crop once", listed_once)
+
     // Otherwise the garden's years would quietly follow UTC.
     time_zone = after.garden.time_zone
     in_real_zone = time_zone == before.garden.time_zone or tzdata.load(time_zone) is not none
@@ -137,7 +146,15 @@ pub State is saved_state.Stored {
 pub fn State.holder(self, bed_id: Str, year: Int) -> Text? { @assignments.get((bed_id, year)) }
 
 pub fn State.rest_for(self, family: Family) -> Rest {
+  // The rules and the refusals both ask this. crops.set_rest claims the other case.
+  claim if @rests.row(family.name) is none { result == family.usual_rest }
+
   @rests.get(family.name) else family.usual_rest
+}
+
+fn State.times_listed(self, crop: Str) -> Int {
+  listed = Family.all.flat_map(common_crops) + @added_crops.all().keys()
+  listed.count(other => unicode.name_key(other) == unicode.name_key(crop))
 }
 
 pub fn State.has_history(self, bed_id: Str) -> Bool {

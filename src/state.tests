@@ -8,6 +8,8 @@ const oak = Bed { name: "Oak", area: Area { left: 0, top: 0, width: 4, depth: 2 
 const midyear = time.parse("2027-06-01T12:00:00Z") else panic("that's a valid time")
 const correction = Correction { year: 2026, summary: "", author_id: "cora", made_at: midyear }
 
+pub fn empty_state() -> State { State {} }
+
 // It's 2027. Ann had Oak in 2026 and grew nightshades there, and Bo has it for 2027 and 2030. Cora,
 // the coordinator, has recorded this year's legumes, and Bo has a plan for nightshades.
 fn sample_state() -> State {
@@ -23,8 +25,8 @@ fn sample_state() -> State {
 }
 
 fn crop_of(recorder_id: Str, year: Year, family: Family, status: Status) -> Planting {
-  grower_id = gardener_in(year)
-  Planting { bed_id: "oak", year, crop: "A crop", family, status, grower_id, recorder_id }
+  (crop, grower_id) = (copy common_crops(family)[0], gardener_in(year))
+  Planting { bed_id: "oak", year, crop, family, status, grower_id, recorder_id }
 }
 
 table gardener_in(year: Int) -> Text? {
@@ -246,4 +248,28 @@ test "a crop's grower changes only with a finished year's gardener" {
   })
 
   expect by_correction == rule
+}
+
+test "a crop's family is the one that it's listed under" {
+  rule = "a crop's family is the one that it's listed under"
+  var with_ramps = sample_state()
+  with_ramps.added_crops.put("Ramps", :alliums)
+  (name, family, broken) = each(
+    ("Ramps", Family.alliums, ""),
+    ("Ramps", Family.mints, rule),
+    ("Tomatoes", Family.mints, rule),
+    ("Triffids", Family.others, rule),
+  )
+  crop = Planting { ..crop_of("bo", 2027, family, :planned), crop: name }
+  id = each("new", "spoiled")
+  expect broken_from(with_ramps, "bo", db => db.plantings.put(id, crop)) == broken
+}
+
+test "the list has each crop once" {
+  rule = "the list has each crop once"
+  expect broken_rule("cora", db => db.added_crops.put("TOMATOES", :others)) == rule
+  expect broken_rule(
+    "cora",
+    db => for name in ["Ramps", "ramps"] { db.added_crops.put(name, :alliums) },
+  ) == rule
 }

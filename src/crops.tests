@@ -1,0 +1,43 @@
+import ./state { empty_state }
+
+test "each common crop is found under its own family, however it's typed" {
+  for family in Family.all {
+    for crop in common_crops(family) {
+      expect find(empty_state(), " {crop.upper_ascii()} ") is some((listed, its_family))
+        and listed == crop
+        and its_family == family
+    }
+  }
+}
+
+test "crops that are easily misplaced are in their botanical families" {
+  (crop, family) = each(
+    ("Potatoes", Family.nightshades),
+    ("Sweet potatoes", Family.others),
+    ("Radishes", Family.brassicas),
+    ("Radicchio", Family.daisies),
+    ("Clover", Family.legumes),
+    ("Leeks", Family.alliums),
+    ("Melons", Family.cucurbits),
+    ("Parsley", Family.umbellifers),
+    ("Quinoa", Family.beets),
+    ("Sweet corn", Family.grasses),
+    ("Buckwheat", Family.others),
+    ("Rosemary", Family.mints),
+    ("Strawberries", Family.roses),
+  )
+  expect find(empty_state(), crop).map(found => found.1) == family
+}
+
+test "an added crop is found under the family that it was given, and only by its whole name" {
+  var db = empty_state()
+  db.added_crops.put("Barley", :grasses)
+  db.added_crops.put("Lentils", :legumes)
+  expect find(db, "barley").map(found => found.1) == Family.grasses
+  expect find(db, each("Bar", "Barleycorn", "")) is none
+}
+
+test "only the families of perennials begin with no rest" {
+  expect Family.all.filter(family => empty_state().rest_for(family) == 0)
+    == [:mints, :roses, :others]
+}
