@@ -66,6 +66,15 @@ fn keep_rules_of_soil(before: State, after: State, edit tx: saved_state.Tx) {
     tx.keeps_rule("a crop's family is the one that it's listed under", in_true_families)
   proved require kept_families
 
+  // A warning names a plan by its crop and its year, so those have to tell it from the bed's
+  // others.
+  once_a_year = after.plantings.all_changes(before.plantings, (_, old_crop, new_crop) => {
+    now = new_crop else return true
+    (old_crop is some(was) and is_same_crop(was, now)) or after.times_in_plot(now) == 1
+  })
+
+  tx.guard_rule("a bed lists each crop once a year", once_a_year)
+
   not_early =
     commits_only(before, after, crop => not crop.status.was_planted or crop.year <= this_year)
   kept_calendar = tx.keeps_rule("nothing has grown in a year that hasn't begun", not_early)
@@ -197,6 +206,12 @@ fn is_holder(db: State, tx: saved_state.Tx, crop: Planting) -> Bool {
 
 pub fn State.is_listed(self, crop: Str, family: Family) -> Bool {
   common_crops(family).has(crop) or @added_crops.get(crop) == family
+}
+
+fn State.times_in_plot(self, crop: Planting) -> Int {
+  name = unicode.name_key(crop.crop)
+  @crops_in(crop.bed_id)
+    .count(other => other.year == crop.year and unicode.name_key(other.crop) == name)
 }
 
 // The rule of rest, as the claims state it. It's about the whole table, so they also show that the

@@ -1,5 +1,6 @@
 // Planning crops, and recording what really grew.
 import calls { Edit, Seen }
+import unicode
 import server/backend { Tx }
 import ../share/status { Status }
 import ../share/years { Slot }
@@ -125,5 +126,7 @@ fn refuse(db: State, member: Member, refusal: Refusal?) {
 }
 
 pub fn has_crop(db: State, member: Member, slot: Slot, crop: Str) -> Bool {
-  db.history(member, slot.bed_id).any(other => other.year == slot.year and other.crop == crop)
+  db.history(member, slot.bed_id).any(
+    other => other.year == slot.year and unicode.name_key(other.crop) == unicode.name_key(crop)
+  )
 }

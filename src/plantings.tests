@@ -141,6 +141,18 @@ test "each mistake is explained" {
   })
 }
 
+test "a bed has a crop once a year, even if it's been listed again with another spelling" {
+  play(() => {
+    garden = SmallGarden()
+    garden.admin.send(Server.crops.add("barley", :grasses))
+    _ = garden.ann.send(adding(garden.oak(2027), "barley"))
+    garden.admin.send(Server.crops.remove("barley"))
+    garden.admin.send(Server.crops.add("Barley", :grasses))
+    expect refusal(garden.ann, adding(garden.oak(2027), "Barley"))
+      == "This bed already has Barley for 2027."
+  })
+}
+
 test "a year finishes at midnight in the garden, and then only the coordinator can correct it" {
   (time_zone, until_late) = each(("America/New_York", 19h + 30m), ("Pacific/Auckland", 1h + 30m))
   play(() => {

@@ -169,6 +169,7 @@ test "each record that breaks a rest is listed, even in the coordinator's own be
   (family, rule) =
     each((Family.alliums, ""), (Family.nightshades, "each record that breaks a rest is listed"))
   var own_bed = sample_state()
+  own_bed.plantings.remove("spoiled")
   own_bed.assignments.put(("oak", 2027), "cora")
   crop = Planting { ..crop_of("cora", 2027, family, :planted), grower_id: "cora" }
   expect broken_from(own_bed, "cora", db => db.plantings.put("new", crop)) == rule
@@ -198,7 +199,7 @@ test "a resting bed takes only the coordinator's record of what grew" {
   expect broken_by_crop("bo", 2027, :nightshades, each(:planned, :planted)) == rule
   expect broken_by_crop("bo", 2027, :nightshades, :planted, id: "spoiled") == rule
   expect broken_by_crop("bo", 2030, :nightshades, :planned, id: "spoiled") == ""
-  expect broken_by_crop("cora", 2027, :nightshades, :planted) == ""
+  expect broken_by_crop("cora", 2027, :nightshades, :planted, id: "spoiled") == ""
 }
 
 test "nothing has grown in a year that hasn't begun" {
@@ -272,4 +273,10 @@ test "the list has each crop once" {
     "cora",
     db => for name in ["Ramps", "ramps"] { db.added_crops.put(name, :alliums) },
   ) == rule
+}
+
+test "a bed lists each crop once a year" {
+  expect broken_by_crop("bo", 2027, :legumes, each(:planned, :skipped))
+    == "a bed lists each crop once a year"
+  expect broken_by_crop("bo", 2030, :legumes, :planned) == ""
 }
