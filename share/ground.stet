@@ -22,6 +22,12 @@ pub fn Area.overlaps(self, other: Area) -> Bool {
     }
   }
 
+  spec first_column = max(@left, other.left)
+  spec first_row = max(@top, other.top)
+  claim if result {
+    @covers(first_column, first_row) and other.covers(first_column, first_row)
+  }
+
   @left < other.right()
     and other.left < @right()
     and @top < other.bottom()

@@ -81,10 +81,11 @@ pub State is saved_state.Stored {
     } = after
 
     only_own_name = names.all_changes(before.names, (member_id, _, _) => member_id == tx.user_id)
-    tx.guard_rule(
+    kept_names = tx.keeps_rule(
       "only the coordinator can set someone else's name",
       only_own_name or tx.role >= Role.coordinator.rank(),
     )
+    proved require kept_names
 
     same_setup = garden == before.garden
       and beds.all_changes(before.beds, (_, _, _) => false)
@@ -106,19 +107,21 @@ pub State is saved_state.Stored {
 
   // These are true of the rows themselves, so a new release also tests them as it starts.
   fn invariants(before: State, after: State, edit checks: saved_state.Checks) {
-    beds_apart = after.beds.all_changes(before.beds, (id, _, new_bed) => {
+    beds_apart = after.beds.all_changes(before.beds, (id, old_bed, new_bed) => {
       bed = new_bed else return true
-      after.bed_in_the_way(id, bed.area) is none
+      old_bed?.area == bed.area or after.bed_in_the_way(id, bed.area) is none
     })
 
-    checks.guard_rule("no two beds share any ground", beds_apart)
+    kept_apart = checks.keeps_rule("no two beds share any ground", beds_apart)
+    proved require kept_apart
 
     in_real_beds = after.plantings.all_new_values(
       before.plantings,
       crop => crop.bed_id,
       id => after.beds.has(id),
     )
-    checks.guard_rule("a crop's bed exists", in_real_beds)
+    kept_beds = checks.keeps_rule("a crop's bed exists", in_real_beds)
+    proved require kept_beds
 
     // Otherwise a gardener could get round a rest by a crop's other family.
     listed_once = after.added_crops.all_changes(
@@ -158,6 +161,11 @@ fn State.times_listed(self, crop: Str) -> Int {
 }
 
 pub fn State.has_history(self, bed_id: Str) -> Bool {
+  // The rule and the refusal both ask this.
+  claim every id: Text {
+    if @plantings.row(id)?.bed_id == bed_id or @corrections.row((bed_id, id)) is not none { result }
+  }
+
   @plantings.count_by(it => it.bed, bed_id) > 0 or @corrections.count_under(bed_id) > 0
 }
 
@@ -167,7 +175,13 @@ fn State.crops_in(self, bed_id: Str) -> List<Planting> {
 
 // Returns a bed that has some of `area`, apart from the one that `id` names.
 pub fn State.bed_in_the_way(self, id: Str, area: Area) -> Bed? {
+  // The rule and the refusal both ask this.
+  claim (result is none) == every other_id: Text {
+    if other_id != id and @beds.row(other_id) is some(other) { not other.area.overlaps(area) }
+  }
+
   for row in @beds.all() {
+    prove @beds.row(row.key()) == row.value()
     if row.key() != id and row.value().area.overlaps(area) { return row.value() }
   }
 

@@ -88,6 +88,20 @@ test "the garden's time zone exists" {
 
 test "no two beds share any ground" {
   expect broken_rule("cora", db => db.beds.put("elm", oak)) == "no two beds share any ground"
+  var two_beds = sample_state()
+  two_beds.beds.put("elm", Bed { name: "Elm", area: Area { ..oak.area, left: 4 } })
+  moved = Bed { ..oak, area: Area { ..oak.area, left: 1 } }
+  expect broken_from(two_beds, "cora", db => db.beds.put("oak", moved))
+    == "no two beds share any ground"
+}
+
+test "a bed that has only a correction isn't deleted either" {
+  var corrected = State {}
+  corrected.beds.put("oak", oak)
+  expect broken_from(corrected, "cora", db => db.beds.remove("oak")) == ""
+  corrected.corrections.put(("oak", "1"), correction)
+  expect broken_from(corrected, "cora", db => db.beds.remove("oak"))
+    == "a bed that has a history isn't deleted"
 }
 
 test "a crop's bed exists" {
