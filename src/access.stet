@@ -52,6 +52,8 @@ pub fn State.planting_ids(self, _member: Member, bed_id: Str, year: Int) -> List
     .filter(id => @plantings.get(id)?.year == year)
 }
 
+pub spec fn State.crop_at(self, id: Str) -> Planting? { @plantings.row(id) }
+
 pub fn State.planting(self, _member: Member, id: Str) -> Planting {
   @plantings.get(id) else fail calls.not_found("That crop has been removed.")
 }
@@ -77,6 +79,10 @@ pub fn State.tends(self, member: Member, bed_id: Str, year: Int) -> Bool {
   @holder(bed_id, year) == member.id and year >= member.this_year
 }
 
+spec fn State.is_own_open_plot(self, member: Member, crop: Planting) -> Bool {
+  @assignments.row((crop.bed_id, crop.year)) == member.id and crop.year >= member.this_year
+}
+
 // Returns why the member may change nothing in this bed in this year.
 pub fn State.bed_refusal(self, member: Member, bed_id: Str, year: Int) -> Refusal? {
   if member.is_coordinator or @tends(member, bed_id, year) { return none }
@@ -89,6 +95,11 @@ pub fn State.may_add_to(self, member: Member, bed_id: Str, year: Int) -> Bool {
 }
 
 pub fn State.removal_refusal(self, member: Member, crop: Planting) -> Refusal? {
+  claim if member.is_coordinator { result is none }
+  claim if @is_own_open_plot(member, crop) {
+    if not crop.status.was_planted or crop.recorder_id == member.id { result is none }
+  }
+
   if @bed_refusal(member, crop.bed_id, crop.year) is some(refusal) { return refusal }
   is_anothers = crop.status.was_planted and crop.recorder_id != member.id
   if is_anothers and not member.is_coordinator { :recorded_by_another } else { none }
@@ -128,6 +139,26 @@ pub fn State.addition_refusal(self, member: Member, crop: Planting) -> Refusal? 
 
 // A crop that moves to another stage is judged as if it were removed and then added afresh.
 pub fn State.status_refusal(self, member: Member, crop: Planting, status: Status) -> Refusal? {
+  // The coordinator can always put the record straight.
+  claim if member.is_coordinator and status != :planned and crop.year <= member.this_year {
+    result is none
+  }
+
+  // A gardener can always report on what's in the ground, and drop a plan, even one that's blocked.
+  claim if @is_own_open_plot(member, crop) {
+    if (crop.status.was_planted and status.was_planted)
+        or (crop.status == :planned and status == :skipped) {
+      result is none
+    }
+  }
+
+  // They can plant this year's plan, unless it's blocked.
+  claim if @is_own_open_plot(member, crop)
+      and crop.status == :planned
+      and crop.year == member.this_year {
+    if @is_rested_for(crop.bed_id, crop.family, crop.year) { result is none }
+  }
+
   if crop.status.is_same_stage(status) { return @bed_refusal(member, crop.bed_id, crop.year) }
   if @removal_refusal(member, crop) is some(refusal) { return refusal }
   @addition_refusal(member, Planting { ..crop, status })

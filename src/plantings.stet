@@ -29,6 +29,13 @@ export mutation add(
     succeeds == should_add(old db, caller, slot, crop, entry.status, accepted)
   }
 
+  claim if succeeds {
+    db.crop_at(result) is some(new)
+      and (new.bed_id, new.year) == (slot.bed_id, slot.year)
+      and unicode.name_key(new.crop) == unicode.name_key(crop)
+      and (new.status, new.note) == (entry.status, entry.note)
+  }
+
   member = db.author(tx)
   _ = saved_bed(db, slot.bed_id)
   (listed, family) = crops.find(db, crop)
@@ -90,6 +97,13 @@ export mutation change(
   accepted: List<Text>,
   typed: Edit<Entry>,
 ) -> Entry {
+  claim if succeeds {
+    (old db).crop_at(id) is some(was)
+      and db.crop_at(id) is some(new)
+      and (new.bed_id, new.year, new.crop) == (was.bed_id, was.year, was.crop)
+      and (new.status, new.note) == (result.status, result.note)
+  }
+
   member = db.author(tx)
   saved = db.planting(member, id)
   entry = typed.over(Entry(saved))
@@ -108,6 +122,8 @@ export mutation change(
 }
 
 export mutation remove(edit db: State, edit tx: Tx, seen: Seen<SavedEntry>) {
+  claim if succeeds { db.crop_at(seen.value.id) is none }
+
   (member, id) = (db.author(tx), seen.value.id)
   saved = db.planting(member, id)
   refuse(db, member, db.removal_refusal(member, saved))
