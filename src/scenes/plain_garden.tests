@@ -1,0 +1,157 @@
+// A plain model of the garden, written from NOTES.md. Keep it from calling the server's code.
+import ../../share/families { Family }
+import ../../share/status { Status }
+import ../../share/years { Slot }
+
+pub table Person | label: Str {
+  admin          | "Coordinator"
+  ann            | "Ann"
+  bo             | "Bo"
+}
+
+pub table Plant | label: Str | family: Family {
+  tomatoes      | "Tomatoes" | :nightshades
+  potatoes      | "Potatoes" | :nightshades
+  peas          | "Peas"     | :legumes
+}
+
+pub data PlainCrop {
+  id: Text,
+  slot: Slot,
+  plant: Plant,
+  status: Status,
+  grower: Person?,
+  recorder: Person,
+}
+
+pub data PlainGarden {
+  this_year: Int = 2027,
+  nightshade_rest: Int = 3,
+  holders: Map<Slot, Person> = Map(),
+  crops: List<PlainCrop> = [],
+  corrected: List<Slot> = [],
+}
+
+fn has_grown(status: Status) -> Bool { status != :planned and status != :skipped }
+
+fn PlainGarden.rest(self, family: Family) -> Int {
+  if family == :nightshades { @nightshade_rest } else { 2 }
+}
+
+pub fn PlainGarden.tends(self, person: Person, slot: Slot) -> Bool {
+  @holders.get(slot) == person and slot.year >= @this_year
+}
+
+pub fn PlainGarden.is_resting(self, slot: Slot, family: Family) -> Bool {
+  @crops.any(
+    crop => crop.slot.bed_id == slot.bed_id
+      and crop.plant.family == family
+      and crop.status != :skipped
+      and 1 <= slot.year - crop.slot.year <= @rest(family)
+  )
+}
+
+pub fn PlainGarden.opens_in(self, slot: Slot, family: Family) -> Int? {
+  var later = copy slot
+  while @is_resting(later, family) { later.year += 1 }
+  if later == slot { none } else { later.year }
+}
+
+pub fn PlainGarden.warnings(self, reader: Person, slot: Slot, family: Family) -> List<Text> {
+  spoiled = @crops.filter(
+    plan => plan.slot.bed_id == slot.bed_id
+      and plan.plant.family == family
+      and plan.status == :planned
+      and plan.slot.year >= @this_year
+      and 1 <= plan.slot.year - slot.year <= @rest(family)
+  )
+  spoiled.map(plan => {
+    who = if plan.grower == reader { "You" } else { plan.grower?.label else "Someone" }
+    "{who} planned {plan.plant.label} here for {plan.slot.year}."
+  })
+}
+
+pub fn PlainGarden.is_blocked(self, crop: PlainCrop) -> Bool {
+  crop.status == :planned
+    and crop.slot.year >= @this_year
+    and @is_resting(crop.slot, crop.plant.family)
+}
+
+pub fn PlainGarden.label_of(self, crop: PlainCrop) -> Text {
+  if crop.status == :planned and crop.slot.year < @this_year { return "Not recorded" }
+  if @is_blocked(crop) { "Blocked" } else { crop.status.label }
+}
+
+pub fn PlainGarden.may_add(
+  self,
+  person: Person,
+  slot: Slot,
+  family: Family,
+  status: Status,
+) -> Bool {
+  is_open = @tends(person, slot) and not @is_resting(slot, family)
+  match status {
+    :skipped => person == :admin or @tends(person, slot)
+    :planned => is_open
+    else => (person == :admin or is_open) and slot.year <= @this_year
+  }
+}
+
+pub fn PlainGarden.may_remove(self, person: Person, crop: PlainCrop) -> Bool {
+  person == :admin
+    or (@tends(person, crop.slot) and (crop.recorder == person or not has_grown(crop.status)))
+}
+
+fn PlainCrop.stays_at_its_stage(self, status: Status) -> Bool {
+  @status == status or (has_grown(@status) and has_grown(status))
+}
+
+pub fn PlainGarden.may_mark(self, person: Person, crop: PlainCrop, status: Status) -> Bool {
+  if crop.stays_at_its_stage(status) { return person == :admin or @tends(person, crop.slot) }
+  @may_remove(person, crop) and @may_add(person, crop.slot, crop.plant.family, status)
+}
+
+pub fn PlainGarden.add(
+  edit self,
+  person: Person,
+  id: Str,
+  slot: Slot,
+  plant: Plant,
+  status: Status,
+) {
+  crop = PlainCrop { id, slot, plant, status, grower: @holders.get(slot), recorder: person }
+  @crops.push(crop)
+  @list_if_corrected(person, crop)
+}
+
+pub fn PlainGarden.mark(edit self, person: Person, at: Int, status: Status) {
+  if @crops[at].status == status { return }
+  var crop = copy @crops[at]
+  if not crop.stays_at_its_stage(status) {
+    (crop.grower, crop.recorder) = (copy @holders.get(crop.slot), person)
+  }
+
+  crop.status = status
+  @list_if_corrected(person, crop)
+  @crops[at] = crop
+}
+
+pub fn PlainGarden.remove(edit self, person: Person, at: Int) {
+  crop = @crops.remove(at)
+  @list_if_corrected(person, crop)
+}
+
+fn PlainGarden.list_if_corrected(edit self, person: Person, crop: PlainCrop) {
+  broke_rest = has_grown(crop.status) and @is_resting(crop.slot, crop.plant.family)
+  if broke_rest or not @tends(person, crop.slot) { @corrected.push(crop.slot) }
+}
+
+pub fn PlainGarden.assign(edit self, slot: Slot, person: Person) {
+  previous = copy @holders.get(slot)
+  @holders[slot] = person
+  if slot.year >= @this_year or previous == person { return }
+  @corrected.push(slot)
+  for edit crop in @crops {
+    if crop.slot == slot and crop.grower == previous { crop.grower = person }
+  }
+}

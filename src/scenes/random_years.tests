@@ -1,0 +1,200 @@
+// Three people garden at random for some years. What they're shown, what the server accepts and
+// what it remembers all have to match the plain model.
+import calls { Edit }
+import random
+import server/scenarios { TestClient, day, kill, start, wait }
+import ../../share/status { Status }
+import ../../share/years { Slot }
+import ../account { signed_in }
+import ../assignments
+import ../choices
+import ../crop_log
+import ../crops
+import ../garden
+import ../history
+import ../main { play }
+import ../my_beds
+import ../people
+import ../plantings { Entry }
+import ../plots { Plot }
+import ./plain_garden { Person, PlainGarden, Plant }
+import ./small_garden { SmallGarden, removing }
+
+// `clients` and `user_ids` are in the order of Person.
+data Gardening {
+  dice: random.Rng,
+  bed_ids: List<Text>,
+  user_ids: List<Text>,
+  clients: List<TestClient>,
+  model: PlainGarden = PlainGarden {},
+}
+
+test "the server agrees with a plain model of the garden" (seed: Int) with scenarios {
+  set_time_limit(5m)
+  play(() => {
+    var gardening = Gardening(seed)
+    for _year in 0..3 {
+      for _ in 0..40 { gardening.take_step() }
+      gardening.check_memory()
+      gardening.restart_next_year()
+    }
+
+    gardening.check_memory()
+  })
+}
+
+fn Gardening.new(seed: Int) -> Gardening {
+  small = SmallGarden()
+  admin_id = copy small.admin.send(Server.people.list())[0].id
+  var gardening = Gardening {
+    dice: random.new(seed),
+    bed_ids: [small.oak_id, small.elm_id],
+    user_ids: [admin_id, small.ann_id, small.bo_id],
+    clients: [small.admin, small.ann, small.bo],
+  }
+
+  for year in 2027..=2030 {
+    gardening.assign(small.oak(year))
+    gardening.assign(small.elm(year))
+  }
+
+  gardening
+}
+
+fn Gardening.pick<T: Copy>(edit self, options: [T]) -> T { copy options[@dice.below(options.size)] }
+
+// This is usually the plot's gardener, since most of what the others try is refused.
+fn Gardening.pick_person(edit self, slot: Slot) -> Person {
+  anyone = @pick(Person.all)
+  if @dice.below(2) == 0 { anyone } else { @model.holders.get(slot) else anyone }
+}
+
+fn Gardening.take_step(edit self) {
+  slot = Slot { bed_id: @pick(copy @bed_ids), year: @model.this_year + @pick([-1, 0, 0, 1, 1, 2]) }
+  status = @pick([Status.planned, :planned, :planned, :planted, :failed, :skipped])
+  match @dice.below(12) {
+    0 => @assign(slot)
+    1 => @set_rest()
+    2..=3 if not @model.crops.is_empty() => @try_removing()
+    4..=6 if not @model.crops.is_empty() => @try_marking(status)
+    else => @try_adding(slot, status)
+  }
+}
+
+fn Gardening.assign(edit self, slot: Slot) {
+  person = @pick(Person.all)
+  @clients[0].send(Server.assignments.assign(slot, @user_ids[Int(person)]))
+  @model.assign(slot, person)
+}
+
+fn Gardening.set_rest(edit self) {
+  @model.nightshade_rest = @dice.below(4)
+  @clients[0].send(Server.crops.set_rest(:nightshades, @model.nightshade_rest))
+}
+
+// Returns the plot from the person's map, once its shading has been checked.
+fn Gardening.look_at(self, person: Person, slot: Slot) -> Plot {
+  map = @clients[Int(person)].send(Server.garden.map(slot.year))
+  plot = map.plots.first_where(shown => shown.slot == slot) else panic("each bed is on the map")
+  for outlook in plot.outlooks {
+    expect outlook.resting?.open_from == @model.opens_in(slot, outlook.family)
+    expect outlook.warnings == @model.warnings(person, slot, outlook.family)
+  }
+
+  expect plot.is_tended == @model.tends(person, slot)
+  copy plot
+}
+
+// Half of the time, the person has missed the last warning.
+fn Gardening.accept_some(edit self, warnings: [Text]) -> List<Text> {
+  copy warnings[..max(0, warnings.size - @dice.below(2))]
+}
+
+table http_status(is_allowed: Bool, is_valid: Bool) -> Int {
+  false | _     => 403
+  true  | false => 400
+  true  | true  => 200
+}
+
+fn Gardening.try_adding(edit self, slot: Slot, status: Status) {
+  (person, plant) = (@pick_person(slot), @pick(Plant.all))
+  warnings = @model.warnings(person, slot, plant.family)
+  accepted = @accept_some(warnings)
+  is_allowed = @model.may_add(person, slot, plant.family, status)
+  is_new = not @model.crops.any(crop => crop.slot == slot and crop.plant == plant)
+  is_warned = status == :skipped or accepted == warnings
+
+  client = copy @clients[Int(person)]
+  is_offered = @look_at(person, slot).may_add
+    and client.send(Server.choices.for_plot(slot))
+      .any(choice => choice.crop == plant.label and choice.statuses.has(status))
+  expect is_offered == (is_allowed and status != :skipped)
+
+  reply = client.post_call(Server.plantings.add(slot, plant.label, accepted, Entry { status }))
+  expect reply.status() == http_status(is_allowed, is_new and is_warned)
+  if reply.status() == 200 { @model.add(person, reply.text_at(""), slot, plant, status) }
+}
+
+fn Gardening.try_marking(edit self, status: Status) {
+  at = @dice.below(@model.crops.size)
+  crop = copy @model.crops[at]
+  person = @pick_person(crop.slot)
+  warnings = @model.warnings(person, crop.slot, crop.plant.family)
+  accepted = @accept_some(warnings)
+  is_allowed = @model.may_mark(person, crop, status)
+  is_warned = crop.status != :skipped or status == :skipped or accepted == warnings
+  expect @look_at(person, crop.slot).crops
+      .any(shown => shown.id == crop.id and shown.allowed_statuses.has(status))
+    == is_allowed
+
+  typed = Edit.of(Entry { status: crop.status }, Entry { status })
+  reply = @clients[Int(person)].post_call(Server.plantings.change(crop.id, accepted, typed))
+  expect reply.status() == http_status(is_allowed, is_warned)
+  if reply.status() == 200 { @model.mark(person, at, status) }
+}
+
+fn Gardening.try_removing(edit self) {
+  at = @dice.below(@model.crops.size)
+  crop = copy @model.crops[at]
+  person = @pick_person(crop.slot)
+  is_allowed = @model.may_remove(person, crop)
+  expect @look_at(person, crop.slot).crops.any(shown => shown.id == crop.id and shown.may_remove)
+    == is_allowed
+
+  reply = @clients[Int(person)].post_call(removing(crop.id, crop.status))
+  expect reply.status() == http_status(is_allowed, is_valid: true)
+  if is_allowed { @model.remove(person, at) }
+}
+
+fn Gardening.restart_next_year(edit self) {
+  wait(day * 365)
+  kill()
+  start([])
+  @model.this_year += 1
+  @clients = Person.all.map(person => signed_in(person.name))
+}
+
+fn Gardening.check_memory(self) {
+  logged = @clients[0].send(Server.crop_log.list())
+  for bed_id in @bed_ids {
+    bed = @clients[0].send(Server.history.of_bed(bed_id))
+    corrected = @model.corrected.filter(slot => slot.bed_id == bed_id).reversed()
+    expect bed.corrections.map(listed => "{listed.year} {listed.author}")
+      == corrected.map(slot => "{slot.year} Coordinator")
+
+    expected = @model.crops
+      .filter(crop => crop.slot.bed_id == bed_id)
+      .map(
+        crop => "{crop.slot.year} {crop.plant.label} {crop.grower?.label else ""} {@model.label_of(crop)}"
+      )
+    expect logged
+        .filter(row => row.bed_id == bed_id)
+        .map(row => "{row.year} {row.crop} {row.gardener} {row.status}")
+      == expected
+  }
+
+  for person in Person.all {
+    expect @clients[Int(person)].send(Server.my_beds.blocked_plan_count())
+      == @model.crops.count(crop => @model.tends(person, crop.slot) and @model.is_blocked(crop))
+  }
+}
