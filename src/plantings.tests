@@ -3,6 +3,7 @@ import calls { ExportCall }
 import server/scenarios { TestClient, day, wait }
 import ./account { signed_in }
 import ./garden_settings { Settings }
+import ./history
 import ./main { play }
 import ./scenes/small_garden { SmallGarden, adding, marking, removing }
 
@@ -53,6 +54,8 @@ test "a new rest period applies at once" {
     // What's already in the ground can still be reported on.
     garden.admin.send(Server.crops.set_rest(:brassicas, 5))
     expect refusal(garden.ann, marking(cabbage, :planted, :thrived)) == ""
+    bed = garden.ann.send(Server.history.of_bed(garden.oak_id))
+    expect bed.corrections.map(listed => listed.year) == [2024]
   })
 }
 

@@ -142,6 +142,7 @@ pub fn PlainGarden.remove(edit self, person: Person, at: Int) {
 }
 
 fn PlainGarden.list_if_corrected(edit self, person: Person, crop: PlainCrop) {
+  if person != :admin { return }
   broke_rest = has_grown(crop.status) and @is_resting(crop.slot, crop.plant.family)
   if broke_rest or not @tends(person, crop.slot) { @corrected.push(crop.slot) }
 }
