@@ -1,5 +1,5 @@
 import server/access_test { Customer }
-import server/scenarios { anonymous }
+import server/scenarios { TestClient, anonymous }
 import server/two_worlds
 import ../share/years { Slot }
 import ./account { joined, signed_in }
@@ -8,7 +8,7 @@ import ./beds { bed_at }
 import ./landmarks
 import ./main { play }
 import ./people { invited }
-import ./scenes/small_garden { adding }
+import ./scenes/small_garden { SmallGarden, adding }
 
 // The gardeners share one garden, so what's tested here is each role. The test finds each export by
 // itself, so one that's added later is tried too.
@@ -30,12 +30,29 @@ test "only a coordinator can tell what a member's email address is" with scenari
       () => admin.post_call(Server.people.invite("Ann", "amy@example.com", :gardener)),
     )
 
-    // The test can't make up arguments for these by itself.
-    _ = bo.post_call(Server.assignments.carry_over(2028))
-    _ = bo.post_call(Server.beds.draw(bed_at("Oak", 0)))
-    _ = bo.post_call(Server.landmarks.add(:shed, bed_at("Oak", 0).area))
-    _ = bo.post_call(adding(Slot { bed_id: "oak", year: 2027 }, "Peas"))
+    try_other_writes(bo, Slot { bed_id: "oak", year: 2027 })
   })
+}
+
+test "nobody can tell what's in a bed until they've been let in" with scenarios {
+  set_time_limit(5m)
+  two_worlds.run(play, worlds => {
+    (garden, newcomer) = (SmallGarden(), joined("mal"))
+    _ = worlds.secretly(
+      owner: garden.ann,
+      outsiders: [newcomer, anonymous()],
+      () => garden.ann.post_call(adding(garden.oak(2027), "Peas", status: :planted)),
+    )
+    try_other_writes(newcomer, garden.oak(2027))
+  })
+}
+
+// two_worlds can't make up arguments for these by itself.
+fn try_other_writes(outsider: TestClient, slot: Slot) {
+  _ = outsider.post_call(Server.assignments.carry_over(2028))
+  _ = outsider.post_call(Server.beds.draw(bed_at("Oak", 0)))
+  _ = outsider.post_call(Server.landmarks.add(:shed, bed_at("Oak", 0).area))
+  _ = outsider.post_call(adding(slot, "Peas"))
 }
 
 const closed_to_newcomers = """
