@@ -32,13 +32,11 @@ pub fn map_agrees_with_server(
 
   outlook = plot.outlooks.first_where(shown => shown.family == family) else return false
   is_promised = outlook.resting is none and outlook.warnings.all(warning => accepted.has(warning))
-  prove db.beds.row(slot.bed_id) is not none
-  prove db.assignments.row((slot.bed_id, slot.year)) == member.id and slot.year >= member.this_year
-  prove outlook.has_true_rest(db, slot) and outlook.has_true_warnings(db, member, slot)
+
+  // These put what's shown in the terms of plantings.add's claim.
   prove (outlook.resting is none) == db.is_rested_for(slot.bed_id, family, slot.year)
   prove outlook.warnings.all(warning => accepted.has(warning))
     == db.is_warned(member, slot.bed_id, family, slot.year, accepted)
-  prove is_promised == plantings.should_add(db, member, slot, crop, entry.status, accepted)
   _ = plantings.add(edit db, edit tx, slot, crop, accepted, entry) catch _ {
     return not is_promised
   }

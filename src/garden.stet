@@ -28,7 +28,7 @@ export query map(user: User, now: Now, db: State, asked_year: Year?) -> GardenMa
   year: Year = asked_year else member.this_year
   var plots = db.beds.all().keys().map(bed_id => Plot(db, member, Slot { bed_id, year }))
   plots.retain(plot => saved_bed(db, plot.slot.bed_id).is_in_use(year) or not plot.crops.is_empty())
-  text_order.sort_by(edit plots, plot => plot.name)
+  sort_by_name(edit plots)
   GardenMap {
     name: db.garden.name,
     extent: db.garden.extent,
@@ -37,4 +37,10 @@ export query map(user: User, now: Now, db: State, asked_year: Year?) -> GardenMa
     plots,
     landmarks: landmarks.drawn(db),
   }
+}
+
+fn sort_by_name(edit shown: List<Plot>) {
+  claim is_permutation(shown, old shown)
+
+  text_order.sort_by(edit shown, plot => plot.name)
 }

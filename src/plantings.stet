@@ -69,7 +69,7 @@ export mutation add(
 }
 
 // The rules would all hold if everything were refused, so this says just which crops are accepted.
-pub spec fn should_add(
+spec fn should_add(
   db: State,
   member: Member,
   slot: Slot,

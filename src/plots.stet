@@ -61,7 +61,7 @@ pub spec fn Plot.is_shaded_truly(self, db: State, member: Member) -> Bool {
 
 // A bed is shown as resting just when it is, and "Opens in 2030" names the first year that it
 // isn't.
-pub spec fn Outlook.has_true_rest(self, db: State, slot: Slot) -> Bool {
+spec fn Outlook.has_true_rest(self, db: State, slot: Slot) -> Bool {
   resting = @resting else return db.is_rested_for(slot.bed_id, @family, slot.year)
   resting.open_from > slot.year
     and every year in Int(slot.year)..resting.open_from {
@@ -72,7 +72,7 @@ pub spec fn Outlook.has_true_rest(self, db: State, slot: Slot) -> Bool {
 }
 
 // The warnings that are shown are the very ones that the server asks for.
-pub spec fn Outlook.has_true_warnings(self, db: State, member: Member, slot: Slot) -> Bool {
+spec fn Outlook.has_true_warnings(self, db: State, member: Member, slot: Slot) -> Bool {
   every accepted: List<Text> {
     db.is_warned(member, slot.bed_id, @family, slot.year, accepted)
       == @warnings.all(warning => accepted.has(warning))
@@ -81,6 +81,11 @@ pub spec fn Outlook.has_true_warnings(self, db: State, member: Member, slot: Slo
 
 pub fn Plot.new(db: State, member: Member, slot: Slot) -> Plot {
   claim if succeeds { result.slot == slot and result.is_shaded_truly(db, member) }
+  claim if succeeds {
+    result.is_tended
+      == (db.assignments.row((slot.bed_id, slot.year)) == member.id
+        and slot.year >= member.this_year)
+  }
 
   Slot { bed_id, year } = slot
   (bed, holder_id, history) =
