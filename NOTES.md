@@ -4,10 +4,11 @@
 The brief leaves these open. Each has the answer that the app gives today.
 
 - **Is a season a year?** Yes. Crops of one family may share a bed within a year, and rest is counted in whole years. After tomatoes in 2026, a rest of 3 years opens the bed to nightshades in 2030.
-- **When is a year finished?** At midnight on 31 December, in the garden's time zone.
+- **When is a year finished?** At midnight on 31 December, in the garden's time zone. So a coordinator who moves the zone west in a year's first hours reopens the old year until midnight there.
 - **What if something really grew in a bed that was resting?** Its gardener can't record it, or the limit would mean nothing. The coordinator can, so the history stays true, and the rest starts again from that crop.
 - **Does a plan count as a crop?** Yes, until it's removed or marked as never planted. That includes a plan that nobody recorded before its year finished, since wrongly resting a bed does less harm than wrongly planting it.
 - **Who wins when this year's choice spoils a later plan?** This year's gardener, once they've been warned. The later plan is kept and flagged, and can't be planted while they clash.
+- **What if the coordinator listed a crop under the wrong family?** They can remove it and list it again, but the beds that had it keep the old family, and rest from that one, until the coordinator corrects each.
 
 ## Rules that must always hold
 Who may see and do what:
@@ -23,6 +24,7 @@ The soil:
 - A bed's rest counts from the last crop of that family, whoever grew it.
 - Nobody's choice of crop spoils a later plan without their being warned of that very plan.
 - A gardener can't erase a crop that someone else recorded as planted.
+- A crop is put down to whoever had the bed when it was planned or planted, and nobody records or corrects one in another's name.
 - Nothing is recorded as grown in a year that hasn't begun.
 - A bed that has crops or corrections on record is never deleted.
 - No two beds share any ground.
@@ -30,12 +32,13 @@ The soil:
 ## Other rules
 - A crop that failed still rests the bed. So does a blocked plan, until its gardener drops it.
 - A new rest period applies at once. It can block plans, which are then flagged, but a crop that's already planted can still be reported on.
+- A crop's warning is given when it's added or brought back, and not again when it's planted. A plan whose year is finished needs none.
 - A blocked plan is flagged in the app. No mail is sent about it.
 - Beds are assigned, and so planned, up to four years ahead. A bed has one gardener in a year.
 - A bed's crops and plans stay with it when it's reassigned, and its new gardener may change the plans.
 - Correcting who had a bed in a finished year also credits them with its crops. Only a finished year can name someone whose account is disabled.
 - Gardeners pick crops from a list, which fixes each one's family. Only the coordinator adds to it. A crop that's taken off the list stays in the beds that had it.
-- A bed lists each crop once a year.
+- A bed lists each crop once a year, whatever capitals it has been listed with.
 - The mint family, the rose family and other plants begin with no rest, so that perennials can stay.
 - The coordinator's changes to someone else's bed, and their records of crops that broke a rest, are listed as corrections too.
 - A bed keeps its history when it's moved, resized or renamed.

@@ -20,28 +20,53 @@ Open http://127.0.0.1:8081 and sign in with those, as the coordinator. Draw the 
     stet test --thorough --scripts
     stet accept    # after changing a saved type
 
-Start reading at src/records.stet for the data, src/rotation.stet for the rule of rest, src/access.stet for who may do what, and src/planting_rules.stet for what every change must keep. The page is in site/src/. The tests in src/scenes/ use it as several people, and `BusyGarden()` gives `stet eval src/main.stet` a garden to take screenshots of.
+Start reading at src/records.stet for the data, src/rotation.stet for the rule of rest, src/access.stet for who may do what, src/saving.stet for the warnings, and src/planting_rules.stet for what every change must keep. The page is in site/src/. The tests in src/scenes/ use it as several people, and `BusyGarden()` gives `stet eval src/main.stet` a garden to take screenshots of.
 
 ## What's proved, and what's tested
-Proved for every mutation, and checked again as each is saved:
-- Only the coordinator changes the layout, the assignments, the rest periods or the list of crops.
+**Proved for every mutation,** and checked again as each is saved:
+- Only the coordinator changes the layout, the assignments, the rest periods, the list of crops or someone else's name.
 - A gardener changes crops only in a bed that's theirs for that year, and never in a finished year.
 - The coordinator makes plans only for their own beds.
 - No crop is planned or planted while its bed rests from its family, whoever grew the earlier one. The one exception is the coordinator's record of what really grew.
-- A gardener can't erase a crop that someone else recorded as planted.
+- A new crop is in a bed that exists, and has the family that it's listed under.
 - Nothing is recorded as planted in a year that hasn't begun.
-- A listed correction is never edited or removed.
+- A crop's recorder is whoever last entered it as planned, planted or never planted. A gardener can't erase a crop that someone else recorded as planted.
+- A crop's grower is whoever had the bed when that was entered. It otherwise changes only along with a finished year's gardener.
+- A correction is listed, under that bed and year, for each change to a finished year's crops or gardener, each change to the crops in someone else's bed, and each record that breaks a rest. The exception is deleting a bed with no crops or corrections, which drops its assignments.
+- A correction names the coordinator who made it, and when. It's never edited or removed.
+- No bed is drawn or moved onto another, a bed with crops or corrections isn't deleted, and the time zone is a real one.
 
-Those proofs take three things from code that's only tested: which year it is in the garden, which family a crop is in, and which rest the coordinator has set.
+Those proofs are about changes, and say nothing of rows that an earlier release saved.
 
-Proved of the functions that decide:
-- A bed is closed to a family just when that family was there too recently, and the crop that's blamed is the last one.
-- The list of plans that a crop would spoil misses none that it newly blocks, and has none that could still be planted. Showing that list, and refusing the crop until it's accepted, is only tested.
-- The rules of tenure and rest never stop a gardener adding this year's crop, or a later plan, to their own rested bed. That it's then saved is only tested.
+**Proved of the warnings:**
+- Saving a crop never blocks a plan for this year or later, unless the request has accepted a sentence that names that plan's crop and year. The server asks for one such sentence for each plan within the crop's rest, and for no others.
+- This is proved of the only two functions by which a mutation can add or replace a crop, and the check is inside them. It isn't one of `State.rules`, which can't see a request, so a third such function in src/saving.stet would need the same claim.
 
-Checked on every change, but not proved: beds don't overlap, and each change to a finished year is listed.
+**Proved of the map that the server sends:**
+- A bed is marked as resting from a family just when that family was there too recently. "Opens in 2030" is the first year that it isn't, for years up to 9999.
+- Its warnings are the very ones that the server asks for.
+- A gardener can plan a listed crop in their own bed, or plant it this year, just when the map doesn't mark it as resting and they accept the warnings shown. That's for a crop that the bed doesn't already have that year.
 
-Tested: that strangers see nothing and gardeners see no email addresses, that a bed with a history can't be deleted, all that the page shows, and what happens in races, lost replies, crashes and restarts. The largest garden tried has 200 beds and 6,000 crops.
+**Proved of what's accepted,** since refusing everything would keep the rules too:
+- Adding a crop succeeds just when the rules allow it. Adding, changing or removing one does what it reports.
+- The tests of permission always let the coordinator remove a crop, or record what grew in a year that has begun. In a gardener's own bed and an unfinished year, they always let them report on what's planted, drop a plan, undo their own record, and plant this year's plan unless it's blocked. That changing and removing refuse nothing more is only tested.
+
+**Where those proofs stop:**
+- The year is proved to be the one on the garden's clocks, but each zone's offset comes from Stet's database. The exact midnight is tested in nine zones, and that a year ends just once in all of them.
+- A family's rest is proved to be the one that the coordinator set, or else its usual one. The usual rests and the common crops are plain lists. That each listed crop can be found, and that the easily confused ones are in the right family, is only tested.
+- They trust sign-in for who is calling, src/roles.stet for each role's rank, and Stet's store.
+- They end at the server's reply. That the page draws the shading, and shows a warning before accepting it, is only tested.
+
+**Checked on every change, but not proved:** a bed has each crop once a year, and the list has each crop once.
+
+**Only tested:**
+- That strangers and newcomers see nothing, and gardeners see no email addresses, even through a refusal.
+- Which beds are on the map, whose name is in a warning, what a correction says, that none is listed needlessly, and that correcting a finished year's gardener credits them with its crops.
+- The choices that the dialogs offer, the flags on blocked plans, and all else that the page shows.
+- Who may be given a bed, retiring one, and letting people in.
+- Races, lost replies, crashes and restarts. The largest garden tried has 200 beds and 6,000 crops.
+
+src/scenes/random_years.tests has three people garden at random for three years, and compares the server with a plain model that shares none of its logic.
 
 ## Stet's parts
 The page uses the look, data_table, zoomable, icons, avatar, dialog, toasts, tabs, menus and combobox. It leaves these, which might have fitted:
