@@ -99,6 +99,13 @@ pub State is saved_state.Stored {
     )
     proved require kept_setup
 
+    // Otherwise a gardener could get round a rest by a crop's other family.
+    listed_once = added_crops.all_changes(
+      before.added_crops,
+      (crop, _, family) => family is none or after.times_listed(crop) == 1,
+    )
+    tx.guard_rule("the list has each crop once", listed_once)
+
     keep_rules_of_tenure(before, after, edit tx)
     keep_rules_of_soil(before, after, edit tx)
     keep_rules_of_credit(before, after, edit tx)
@@ -122,13 +129,6 @@ pub State is saved_state.Stored {
     )
     kept_beds = checks.keeps_rule("a crop's bed exists", in_real_beds)
     proved require kept_beds
-
-    // Otherwise a gardener could get round a rest by a crop's other family.
-    listed_once = after.added_crops.all_changes(
-      before.added_crops,
-      (crop, _, family) => family is none or after.times_listed(crop) == 1,
-    )
-    checks.guard_rule("the list has each crop once", listed_once)
 
     // Otherwise the garden's years would quietly follow UTC.
     time_zone = after.garden.time_zone
