@@ -156,13 +156,16 @@ test "a bed has a crop once a year, even if it's been listed again with another 
   })
 }
 
+fn moving_to(admin: TestClient, time_zone: Str) -> ExportCall<Settings> {
+  saved = admin.send(Server.garden_settings.current())
+  Server.garden_settings.change(Edit.of(saved, Settings { ..saved, time_zone }))
+}
+
 test "a year finishes at midnight in the garden, and then only the coordinator can correct it" {
   (time_zone, until_late) = each(("America/New_York", 19h + 30m), ("Pacific/Auckland", 1h + 30m))
   play(() => {
     garden = SmallGarden()
-    saved = garden.admin.send(Server.garden_settings.current())
-    moved = Edit.of(saved, Settings { ..saved, time_zone })
-    _ = garden.admin.send(Server.garden_settings.change(moved))
+    _ = garden.admin.send(moving_to(garden.admin, time_zone))
     peas = garden.ann.send(adding(garden.oak(2027), "Peas"))
     kale = garden.ann.send(adding(garden.oak(2027), "Kale"))
 
@@ -183,6 +186,23 @@ test "a year finishes at midnight in the garden, and then only the coordinator c
     expect refusal(bo, adding(garden.oak(2028), "Cabbage")).starts_with("Ann planned Kale")
     expect refusal(admin, marking(kale, :planned, :skipped)) == ""
     expect refusal(bo, adding(garden.oak(2028), "Cabbage")) == ""
+  })
+}
+
+test "a new time zone can't reopen a finished year" {
+  play(() => {
+    garden = SmallGarden()
+    tomatoes = garden.ann.send(adding(garden.oak(2027), "Tomatoes", status: :thrived))
+
+    // It's now 01:00 on 1 January in the garden, and four hours before midnight in New York.
+    wait(day * 305 + 16h)
+    (admin, ann) = (signed_in("admin"), signed_in("ann"))
+    told = refusal(admin, moving_to(admin, "America/New_York"))
+    expect refusal(ann, removing(tomatoes, :thrived)).starts_with("2027 is finished")
+    expect told == "That would reopen 2027. Change the time zone once 2028 has begun there."
+    expect refusal(admin, moving_to(admin, "Asia/Tokyo")) == ""
+    wait(4h)
+    expect refusal(admin, moving_to(admin, "America/New_York")) == ""
   })
 }
 
