@@ -18,6 +18,10 @@ fn keep_rules_of_tenure(before: State, after: State, edit tx: saved_state.Tx) {
     tx.keeps_rule("only the coordinator corrects a finished year", is_coordinator or in_open_years)
   proved require kept_finished_years
 
+  stays_finished = after.garden.year_at(tx.now) >= this_year
+  kept_finished = tx.keeps_rule("a finished year isn't reopened", stays_finished)
+  proved require kept_finished
+
   own_plans = commits_only(
     before,
     after,

@@ -40,9 +40,14 @@ fn broken_rule(user_id: Str, make_edit: fn(edit State)) -> Text {
   broken_from(sample_state(), user_id, make_edit)
 }
 
-fn broken_from(before: State, user_id: Str, make_edit: fn(edit State)) -> Text {
+fn broken_from(
+  before: State,
+  user_id: Str,
+  now: Moment = midyear,
+  make_edit: fn(edit State),
+) -> Text {
   role: Role = if user_id == "cora" { :coordinator } else { :gardener }
-  var after = copy before, tx = saved_state.fake_tx(user_id, midyear, role.rank())
+  var after = copy before, tx = saved_state.fake_tx(user_id, now, role.rank())
   make_edit(edit after)
   saved_state.run_rules(before, after, edit tx)
   "{(tx.broken_rule else return "").text()}"
@@ -84,6 +89,13 @@ test "only the coordinator sets the garden up" {
 test "the garden's time zone exists" {
   expect broken_rule("cora", db => { db.garden.time_zone = "Narnia" })
     == "the garden's time zone exists"
+}
+
+test "a finished year isn't reopened" {
+  (time_zone, rule) = each(("Asia/Tokyo", ""), ("America/Lima", "a finished year isn't reopened"))
+  now = time.parse("2028-01-01T01:00:00Z") else panic("that's a valid time")
+  expect broken_from(sample_state(), "cora", now: now, db => { db.garden.time_zone = time_zone })
+    == rule
 }
 
 test "no two beds share any ground" {
