@@ -4,7 +4,7 @@
 The brief leaves these open. Each has the answer that the app gives today.
 
 - **Is a season a year?** Yes. Crops of one family may share a bed within a year, and rest is counted in whole years. After tomatoes in 2026, a rest of 3 years opens the bed to nightshades in 2030.
-- **When is a year finished?** At midnight on 31 December, in the garden's time zone. So a coordinator who moves the zone west in a year's first hours reopens the old year until midnight there.
+- **When is a year finished?** At midnight on 31 December, in the garden's time zone. That can't be changed to a zone where it's still last year. Changing it to one where it's already next year finishes this one at once.
 - **What if something really grew in a bed that was resting?** Its gardener can't record it, or the limit would mean nothing. The coordinator can, so the history stays true, and the rest starts again from that crop.
 - **Does a plan count as a crop?** Yes, until it's removed or marked as never planted. That includes a plan that nobody recorded before its year finished, since wrongly resting a bed does less harm than wrongly planting it.
 - **Who wins when this year's choice spoils a later plan?** This year's gardener, once they've been warned. The later plan is kept and flagged, and can't be planted while they clash.
@@ -17,6 +17,7 @@ Who may see and do what:
 - Only the coordinator draws beds, assigns them, sets rest periods and lets people in.
 - A gardener plans and records only in a bed that's assigned to them for that year.
 - Only the coordinator can correct a finished year, and each correction is listed with the bed for good.
+- A finished year is never reopened.
 - The coordinator may record or remove a crop in any bed, but makes plans only for their own.
 
 The soil:

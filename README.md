@@ -25,7 +25,7 @@ Start reading at src/records.stet for the data, src/rotation.stet for the rule o
 ## What's proved, and what's tested
 **Proved for every mutation,** and checked again as each is saved:
 - Only the coordinator changes the layout, the assignments, the rest periods, the list of crops or someone else's name.
-- A gardener changes crops only in a bed that's theirs for that year, and never in a finished year.
+- A gardener changes crops only in a bed that's theirs for that year, and never in a finished year. No change reopens one.
 - The coordinator makes plans only for their own beds.
 - No crop is planned or planted while its bed rests from its family, whoever grew the earlier one. The one exception is the coordinator's record of what really grew.
 - A new crop is in a bed that exists, and has the family that it's listed under.
@@ -54,7 +54,7 @@ Those proofs are about changes, and say nothing of rows that an earlier release 
 **Where those proofs stop:**
 - The year is proved to be the one on the garden's clocks, but each zone's offset comes from Stet's database. The exact midnight is tested in nine zones, and that a year ends just once in all of them.
 - A family's rest is proved to be the one that the coordinator set, or else its usual one. The usual rests and the common crops are plain lists. That each listed crop can be found, and that the easily confused ones are in the right family, is only tested.
-- They trust sign-in for who is calling, src/roles.stet for each role's rank, and Stet's store.
+- They trust sign-in for who is calling, the server's clock for the time, src/roles.stet for each role's rank, and Stet's store.
 - They end at the server's reply. That the page draws the shading, and shows a warning before accepting it, is only tested.
 
 **Checked on every change, but not proved:** a bed has each crop once a year, and the list has each crop once.

@@ -1,7 +1,7 @@
 // The coordinator sets the garden's name, its size and its time zone.
 import calls { Edit }
 import tzdata
-import server/backend { Staff }
+import server/backend { Staff, Tx }
 import ../share/ground { Area, Extent }
 import ./records { Garden, Name }
 import ./state { State }
@@ -16,7 +16,7 @@ export query current(_: Staff, db: State) -> Settings { Settings(db.garden) }
 
 export query time_zones(_: Staff) -> List<Text> { tzdata.names() }
 
-export mutation change(_: Staff, edit db: State, typed: Edit<Settings>) -> Settings {
+export mutation change(_: Staff, edit db: State, edit tx: Tx, typed: Edit<Settings>) -> Settings {
   Settings { name, extent, time_zone } = typed.over(Settings(db.garden))
   if tzdata.load(time_zone) is none { fail calls.invalid("Choose a time zone from the list.") }
 
@@ -25,7 +25,12 @@ export mutation change(_: Staff, edit db: State, typed: Edit<Settings>) -> Setti
     check_fits(extent, landmark.sight.label, landmark.area)
   }
 
-  db.garden = Garden { name, extent, time_zone }
+  (changed, this_year) = (Garden { name, extent, time_zone }, db.garden.year_at(tx.now))
+  if changed.year_at(tx.now) < this_year {
+    fail calls.invalid("That would reopen {this_year - 1}. Change the time zone once {this_year} has begun there.")
+  }
+
+  db.garden = changed
   Settings(db.garden)
 }
 
