@@ -1,6 +1,7 @@
 import test_tabs { BrowserTab, css }
 import server/scenarios { TestClient, becomes_true }
 import ../../share/years { Slot }
+import ../crops
 import ../main { play }
 import ./small_garden { SmallGarden, adding }
 
@@ -83,6 +84,25 @@ test "a gardener is warned of each plan that they'd spoil, even one made while t
       15s,
       () => listed_crops(bo) == ["Potatoes Blocked {why}", "Peppers Blocked {why}"],
     )
+  })
+}
+
+test "a gardener is warned before planting a plan that a longer rest has made harmful" {
+  play(() => {
+    garden = SmallGarden()
+    _ = garden.ann.send(adding(garden.oak(2027), "Basil"))
+    _ = garden.bo.send(adding(garden.oak(2028), "Sage"))
+    garden.admin.send(Server.crops.set_rest(:mints, 1))
+    tab = open_plot(garden.ann, garden.oak(2027))
+    tab.click("Update Basil in Oak, 2027")
+    expect tab.count(css(".spoil-warning")) == 0
+    tab.type("Status", "Planted")
+    expect tab.texts(css(".spoil-warning p")) == ["Bo planned Sage here for 2028."]
+    tab.click("Save")
+    expect tab.has_text(css("dialog"), "confirm that you want to go ahead")
+    tab.click("Go ahead anyway")
+    tab.click("Save")
+    expect listed_crops(tab) == ["Basil Planted"]
   })
 }
 
