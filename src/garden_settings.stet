@@ -27,7 +27,9 @@ export mutation change(_: Staff, edit db: State, edit tx: Tx, typed: Edit<Settin
 
   (changed, this_year) = (Garden { name, extent, time_zone }, db.garden.year_at(tx.now))
   if changed.year_at(tx.now) < this_year {
-    fail calls.invalid("That would reopen {this_year - 1}. Change the time zone once {this_year} has begun there.")
+    fail calls.invalid(
+      "That would reopen {this_year - 1}. Change the time zone once {this_year} has begun there."
+    )
   }
 
   db.garden = changed
