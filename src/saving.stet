@@ -5,6 +5,7 @@ part of state
 // `accepted` has the warnings that the member has read and agreed to go ahead with.
 pub fn State.add_planting(edit self, member: Member, id: Str, crop: Planting, accepted: [Text]) {
   claim blocks_no_plan_unwarned(old self, self, member, accepted)
+  claim plants_nothing_unwarned(old self, self, member, accepted)
 
   @check_was_warned(member, crop, accepted)
   @plantings.insert(id, crop)
@@ -12,6 +13,7 @@ pub fn State.add_planting(edit self, member: Member, id: Str, crop: Planting, ac
 
 pub fn State.put_planting(edit self, member: Member, id: Str, crop: Planting, accepted: [Text]) {
   claim blocks_no_plan_unwarned(old self, self, member, accepted)
+  claim plants_nothing_unwarned(old self, self, member, accepted)
 
   // A crop that already rests the bed spoils nothing more.
   was_counted = @plantings.get(id) is some(saved)
@@ -71,6 +73,22 @@ spec fn blocks_no_plan_unwarned(
         and before.is_rested_for(plan.bed_id, plan.family, plan.year)
         and not after.is_rested_for(plan.bed_id, plan.family, plan.year) {
       accepted.has(wording.warning_of(before, member, plan))
+    }
+  }
+}
+
+// A plan that's only blocked by another plan can still be saved, until that one is planted.
+spec fn plants_nothing_unwarned(
+  before: State,
+  after: State,
+  member: Member,
+  accepted: [Text],
+) -> Bool {
+  every id: Text {
+    if after.plantings.row(id) is some(crop)
+        and crop.status.was_planted
+        and not (before.plantings.row(id) is some(was) and was.status.was_planted) {
+      before.is_warned(member, crop.bed_id, crop.family, crop.year, accepted)
     }
   }
 }
