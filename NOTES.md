@@ -33,7 +33,7 @@ The soil:
 ## Other rules
 - A crop that failed still rests the bed. So does a blocked plan, until its gardener drops it.
 - A new rest period applies at once. It can block plans, which are then flagged, but a crop that's already planted can still be reported on.
-- A crop's warning is given when it's added or brought back, and not again when it's planted. A plan whose year is finished needs none.
+- A crop's warning is given when it's added or brought back, and again when it's planted. A plan whose year is finished needs none.
 - A blocked plan is flagged in the app. No mail is sent about it.
 - Beds are assigned, and so planned, up to four years ahead. A bed has one gardener in a year.
 - A bed's crops and plans stay with it when it's reassigned, and its new gardener may change the plans.

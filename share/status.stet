@@ -12,3 +12,8 @@ pub table Status | label: Str      | was_planted: Bool {
 pub fn Status.is_same_stage(self, other: Status) -> Bool {
   self == other or (@was_planted and other.was_planted)
 }
+
+// Whether changing to `next` makes a plan of a dropped crop, or puts a crop in the ground.
+pub fn Status.is_advanced_by(self, next: Status) -> Bool {
+  (self == :skipped and next == :planned) or (not @was_planted and next.was_planted)
+}

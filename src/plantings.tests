@@ -90,14 +90,18 @@ test "bringing back a crop that was never planted needs the warning too" {
   })
 }
 
-test "a crop's warning is given once, and not again when it's planted" {
+test "a crop's warning is given when it's planned and planted, and not for news of how it did" {
   play(() => {
     garden = SmallGarden()
     _ = garden.bo.send(adding(garden.oak(2028), "Potatoes"))
     accepted: List<Text> = ["Bo planned Potatoes here for 2028."]
     planning =
       Server.plantings.add(garden.oak(2027), "Tomatoes", accepted, Entry { status: :planned })
-    expect refusal(garden.ann, marking(garden.ann.send(planning), :planned, :planted)) == ""
+    tomatoes = garden.ann.send(planning)
+    expect refusal(garden.ann, marking(tomatoes, :planned, :planted)).contains("would spoil")
+    planted = Edit.of(Entry { status: :planned }, Entry { status: :planted })
+    expect refusal(garden.ann, Server.plantings.change(tomatoes, accepted, planted)) == ""
+    expect refusal(garden.ann, marking(tomatoes, :planted, :thrived)) == ""
   })
 }
 

@@ -15,13 +15,13 @@ pub fn State.put_planting(edit self, member: Member, id: Str, crop: Planting, ac
   claim blocks_no_plan_unwarned(old self, self, member, accepted)
   claim plants_nothing_unwarned(old self, self, member, accepted)
 
-  // A crop that already rests the bed spoils nothing more.
-  was_counted = @plantings.get(id) is some(saved)
-    and saved.status != :skipped
+  // A plan is checked again as it's planted, since the rest may have changed after it was made.
+  spoils_no_more = @plantings.get(id) is some(saved)
+    and not saved.status.is_advanced_by(crop.status)
     and saved.bed_id == crop.bed_id
     and saved.year == crop.year
     and saved.family == crop.family
-  if not was_counted { @check_was_warned(member, crop, accepted) }
+  if not spoils_no_more { @check_was_warned(member, crop, accepted) }
   @plantings.put(id, crop)
 }
 

@@ -93,7 +93,7 @@ pub view EditCropDialog(plot: Plot, crop: Crop, on.close) {
         </select>
       </label>
       <label>"Note" <textarea value={edit @draft.note} placeholder={note_hint}></textarea></label>
-      if crop.entry.status == :skipped and @draft.status.value() is not some(:skipped) {
+      if @draft.status.value() is some(chosen) and crop.entry.status.is_advanced_by(chosen) {
         <SpoilWarning
           warnings={shading.outlook_for(plot, crop.family).warnings}
           accepted={edit @accepted}

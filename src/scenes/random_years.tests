@@ -135,6 +135,12 @@ fn Gardening.try_adding(edit self, slot: Slot, status: Status) {
   if reply.status() == 200 { @model.add(person, reply.text_at(""), slot, plant, status) }
 }
 
+table progress(status: Status) -> Int {
+  :skipped => 0
+  :planned => 1
+  else     => 2
+}
+
 fn Gardening.try_marking(edit self, status: Status) {
   at = @dice.below(@model.crops.size)
   crop = copy @model.crops[at]
@@ -142,7 +148,7 @@ fn Gardening.try_marking(edit self, status: Status) {
   warnings = @model.warnings(person, crop.slot, crop.plant.family)
   accepted = @accept_some(warnings)
   is_allowed = @model.may_mark(person, crop, status)
-  is_warned = crop.status != :skipped or status == :skipped or accepted == warnings
+  is_warned = progress(status) <= progress(crop.status) or accepted == warnings
   expect @look_at(person, crop.slot).crops
       .any(shown => shown.id == crop.id and shown.allowed_statuses.has(status))
     == is_allowed
