@@ -160,6 +160,25 @@ test "a bed has a crop once a year, even if it's been listed again with another 
   })
 }
 
+test "a crop that's listed again under its true family rests its beds from that one" {
+  play(() => {
+    garden = SmallGarden()
+    garden.admin.send(Server.crops.add("goji", :others))
+    _ = garden.ann.send(adding(garden.oak(2027), "goji", status: :thrived))
+    _ = garden.admin.send(adding(garden.elm(2026), "Potatoes", status: :thrived))
+    plan = garden.bo.send(adding(garden.elm(2027), "goji"))
+    garden.admin.send(Server.crops.remove("goji"))
+    garden.admin.send(Server.crops.add("Goji", :nightshades))
+    expect refusal(garden.bo, adding(garden.oak(2028), "Goji"))
+      == "Ann grew goji here in 2027, so this bed rests from nightshades through 2030."
+    expect refusal(garden.bo, marking(plan, :planned, :planted))
+      .starts_with("Someone grew Potatoes")
+    oak = garden.ann.send(Server.history.of_bed(garden.oak_id))
+    expect oak.corrections.map(listed => "{listed.year}: {listed.summary}")
+      == ["2027: Moved goji from other plants to nightshades."]
+  })
+}
+
 fn moving_to(admin: TestClient, time_zone: Str) -> ExportCall<Settings> {
   saved = admin.send(Server.garden_settings.current())
   Server.garden_settings.change(Edit.of(saved, Settings { ..saved, time_zone }))
