@@ -70,6 +70,14 @@ fn keep_rules_of_soil(before: State, after: State, edit tx: saved_state.Tx) {
     tx.keeps_rule("a crop's family is the one that it's listed under", in_true_families)
   proved require kept_families
 
+  beds_follow_list = after.added_crops.all_changes(
+    before.added_crops,
+    (crop, _, family) => after.misfiled_ids(crop, family else return true).is_empty(),
+  )
+  kept_listing =
+    tx.keeps_rule("a crop is listed under the family that it has in the beds", beds_follow_list)
+  proved require kept_listing
+
   // A warning names a plan by its crop and its year, so those have to tell it from the bed's
   // others.
   once_a_year = after.plantings.all_changes(before.plantings, (_, old_crop, new_crop) => {
@@ -210,6 +218,21 @@ fn is_holder(db: State, tx: saved_state.Tx, crop: Planting) -> Bool {
 
 pub fn State.is_listed(self, crop: Str, family: Family) -> Bool {
   common_crops(family).has(crop) or @added_crops.get(crop) == family
+}
+
+// Returns the ids of the plans and records that have this crop under some other family.
+fn State.misfiled_ids(self, crop: Str, family: Family) -> List<Text> {
+  claim every id: Text {
+    result.has(id) == (@plantings.row(id) is some(saved) and is_misfiled(saved, crop, family))
+  }
+
+  @plantings.all()
+    .keys()
+    .filter(id => @plantings.get(id) is some(saved) and is_misfiled(saved, crop, family))
+}
+
+fn is_misfiled(saved: Planting, crop: Str, family: Family) -> Bool {
+  saved.family != family and unicode.name_key(saved.crop) == unicode.name_key(crop)
 }
 
 fn State.times_in_plot(self, crop: Planting) -> Int {

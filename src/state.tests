@@ -292,6 +292,21 @@ test "a crop's family is the one that it's listed under" {
   expect broken_from(with_ramps, "bo", db => db.plantings.put(id, crop)) == broken
 }
 
+// Ann's crop of 2026 is one that has been taken off the list.
+fn with_old_ramps() -> State {
+  var sample = sample_state()
+  sample.plantings.put("old", Planting { ..crop_of("ann", 2026, :mints, :thrived), crop: "ramps" })
+  sample
+}
+
+test "a crop is listed under the family that it has in the beds" {
+  (family, rule) = each(
+    (Family.mints, ""),
+    (Family.alliums, "a crop is listed under the family that it has in the beds"),
+  )
+  expect broken_from(with_old_ramps(), "cora", db => db.added_crops.put("Ramps", family)) == rule
+}
+
 test "the list has each crop once" {
   rule = "the list has each crop once"
   expect broken_rule("cora", db => db.added_crops.put("TOMATOES", :others)) == rule
