@@ -8,7 +8,7 @@ The brief leaves these open. Each has the answer that the app gives today.
 - **What if something really grew in a bed that was resting?** Its gardener can't record it, or the limit would mean nothing. The coordinator can, so the history stays true, and the rest starts again from that crop.
 - **Does a plan count as a crop?** Yes, until it's removed or marked as never planted. That includes a plan that nobody recorded before its year finished, since wrongly resting a bed does less harm than wrongly planting it.
 - **Who wins when this year's choice spoils a later plan?** This year's gardener, once they've been warned. The later plan is kept and flagged, and can't be planted while they clash.
-- **What if the coordinator listed a crop under the wrong family?** They can remove it and list it again, but the beds that had it keep the old family, and rest from that one, until the coordinator corrects each.
+- **What if the coordinator listed a crop under the wrong family?** They remove it and list it again. Each plan and record of it then moves to the new family, and is listed as a correction. Like a new rest period, that can block plans, which are flagged, and the coordinator isn't warned first.
 
 ## Rules that must always hold
 Who may see and do what:
@@ -23,6 +23,7 @@ Who may see and do what:
 The soil:
 - Nobody plans a crop in a bed that's resting from its family, and no gardener plants one there.
 - A bed's rest counts from the last crop of that family, whoever grew it.
+- A listed crop has the same family in every bed.
 - Nobody's choice of crop spoils a later plan without their being warned of that very plan.
 - A gardener can't erase a crop that someone else recorded as planted.
 - A crop is put down to whoever had the bed when it was planned or planted, and nobody records or corrects one in another's name.

@@ -28,7 +28,7 @@ Start reading at src/records.stet for the data, src/rotation.stet for the rule o
 - A gardener changes crops only in a bed that's theirs for that year, and never in a finished year. No change reopens one.
 - The coordinator makes plans only for their own beds.
 - No crop is planned or planted while its bed rests from its family, whoever grew the earlier one. The one exception is the coordinator's record of what really grew.
-- A new crop is in a bed that exists, and has the family that it's listed under.
+- A new crop is in a bed that exists, and has the family that it's listed under. Listing a crop leaves no bed that has it under another family. Only the coordinator changes a saved crop's family, and only to the listed one.
 - Nothing is recorded as planted in a year that hasn't begun.
 - A crop's recorder is whoever last entered it as planned, planted or never planted. A gardener can't erase a crop that someone else recorded as planted.
 - A crop's grower is whoever had the bed when that was entered. It otherwise changes only along with a finished year's gardener.
@@ -42,6 +42,7 @@ Those proofs are about changes, and say nothing of rows that an earlier release 
 - Saving a crop never blocks a plan for this year or later, unless the request has accepted a sentence that names that plan's crop and year. The server asks for one such sentence for each plan within the crop's rest, and for no others.
 - Nor is a crop recorded as planted without those sentences, even if the plans were blocked already.
 - This is proved of the only two functions by which a mutation can add or replace a crop, and the check is inside them. It isn't one of `State.rules`, which can't see a request, so a third such function in src/saving.stet would need the same claims.
+- It doesn't cover the coordinator's lengthening a rest, or listing a crop under another family. Either can block a plan with no warning.
 
 **Proved of the map that the server sends:**
 - A bed is marked as resting from a family just when that family was there too recently. "Opens in 2030" is the first year that it isn't, for years up to 9999.

@@ -1,7 +1,7 @@
 // The crops of each family, and how long the soil rests from it.
 import calls
 import unicode
-import server/backend { Now, Staff, User }
+import server/backend { Now, Staff, Tx, User }
 import ../share/families { Family, Rest }
 import ./common_crops { common_crops }
 import ./records { Name }
@@ -34,12 +34,12 @@ export mutation set_rest(_: Staff, edit db: State, family: Family, rest: Rest) {
   db.rests.put(family.name, rest)
 }
 
-export mutation add(_: Staff, edit db: State, crop: Name, family: Family) {
+export mutation add(_: Staff, edit db: State, edit tx: Tx, crop: Name, family: Family) {
   if find(db, crop) is some((listed, its_family)) {
     fail calls.invalid("{listed} is already listed under {its_family.noun()}.", field: "crop")
   }
 
-  db.added_crops.put(unicode.trim(crop), family)
+  db.list_crop(edit tx, unicode.trim(crop), family)
 }
 
 // Beds that have had the crop keep it, with its family.

@@ -62,8 +62,11 @@ fn keep_rules_of_soil(before: State, after: State, edit tx: saved_state.Tx) {
 
   in_true_families = after.plantings.all_changes(before.plantings, (_, old_crop, new_crop) => {
     now = new_crop else return true
-    is_as_before = old_crop is some(was) and was.crop == now.crop and was.family == now.family
-    is_as_before or before.is_listed(now.crop, now.family)
+    if old_crop is some(was) and was.crop == now.crop {
+      was.family == now.family or (is_coordinator and after.has_added(now.crop, now.family))
+    } else {
+      before.is_listed(now.crop, now.family)
+    }
   })
 
   kept_families =
@@ -178,11 +181,17 @@ fn keep_rules_of_corrections(before: State, after: State, edit tx: saved_state.T
   proved require kept_corrections
 }
 
-inline fn has_new_correction(before: State, after: State, bed_id: Str, year: Int) -> Bool {
-  not after.corrections.all_changes(
-    before.corrections,
-    (key, _, correction) => key.0 != bed_id or correction?.year != year,
-  )
+fn has_new_correction(before: State, after: State, bed_id: Str, year: Int) -> Bool {
+  claim result == any key: (Text, Text) {
+    key.0 == bed_id
+      and before.corrections.row(key) is none
+      and after.corrections.row(key)?.year == year
+  }
+
+  after.corrections.all()
+    .under(bed_id)
+    .keys()
+    .any(key => not before.corrections.has(key) and after.corrections.get(key)?.year == year)
 }
 
 // Tests each crop that was added, edited or removed, both as it was and as it is.
@@ -204,7 +213,7 @@ inline fn commits_only(before: State, after: State, is_fine: fn(Planting) -> Boo
 }
 
 fn is_same_crop(a: Planting, b: Planting) -> Bool {
-  a.bed_id == b.bed_id and a.year == b.year and a.crop == b.crop and a.family == b.family
+  a.bed_id == b.bed_id and a.year == b.year and a.crop == b.crop
 }
 
 fn is_at_same_stage(was: Planting, now: Planting) -> Bool {
@@ -218,6 +227,19 @@ fn is_holder(db: State, tx: saved_state.Tx, crop: Planting) -> Bool {
 
 pub fn State.is_listed(self, crop: Str, family: Family) -> Bool {
   common_crops(family).has(crop) or @added_crops.get(crop) == family
+}
+
+fn State.has_added(self, crop: Str, family: Family) -> Bool {
+  claim result == any name: Text {
+    @added_crops.row(name) == family and unicode.name_key(name) == unicode.name_key(crop)
+  }
+
+  @added_crops.all()
+    .keys()
+    .any(
+      listed => unicode.name_key(listed) == unicode.name_key(crop)
+        and @added_crops.get(listed) == family
+    )
 }
 
 // Returns the ids of the plans and records that have this crop under some other family.

@@ -115,6 +115,48 @@ pub fn State.credit_crops(edit self, bed_id: Str, year: Int, from_id: Text?, to_
   }
 }
 
+// If beds have the crop under another family, it was listed wrongly before, so they're put right.
+// Like a new rest period, that can block plans, which are then flagged.
+pub fn State.list_crop(edit self, edit tx: saved_state.Tx, crop: Str, family: Family) {
+  @added_crops.put(crop, family)
+  ids = @misfiled_ids(crop, family)
+  for done, id in ids {
+    invariant only_refiles(old self, self, crop, family)
+    invariant lists_each_refiling(old self, self)
+    invariant every i in 0..done { @plantings.row(ids[i])?.family == family }
+
+    saved = @plantings.get(id) else panic("the crop has just been found")
+    @plantings.put(id, Planting { ..saved, family })
+    summary: Text = "Moved {saved.crop} from {saved.family.noun()} to {family.noun()}."
+    correction = Correction { year: saved.year, summary, author_id: tx.user_id, made_at: tx.now }
+    @add_correction(saved.bed_id, tx.new_id(), correction)
+  }
+}
+
+spec fn only_refiles(before: State, after: State, crop: Str, family: Family) -> Bool {
+  every id: Text {
+    identical(after.plantings.row(id), before.plantings.row(id))
+      or (before.plantings.row(id) is some(was)
+        and is_misfiled(was, crop, family)
+        and after.plantings.row(id) == Planting { ..was, family })
+  }
+}
+
+spec fn lists_each_refiling(before: State, after: State) -> Bool {
+  every id: Text {
+    if before.plantings.row(id) is some(was) and after.plantings.row(id)?.family != was.family {
+      any key: (Text, Text) {
+        key.0 == was.bed_id
+          and before.corrections.row(key) is none
+          and after.corrections.row(key)?.year == was.year
+      }
+    }
+  }
+    and every key: (Text, Text) {
+      before.corrections.row(key) is none or after.corrections.row(key) is not none
+    }
+}
+
 pub fn State.add_correction(edit self, bed_id: Str, id: Str, take correction: Correction) {
   @corrections.insert((bed_id, id), correction)
 }

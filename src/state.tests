@@ -307,6 +307,24 @@ test "a crop is listed under the family that it has in the beds" {
   expect broken_from(with_old_ramps(), "cora", db => db.added_crops.put("Ramps", family)) == rule
 }
 
+test "only the coordinator changes a saved crop's family, and only to the listed one" {
+  rule = "a crop's family is the one that it's listed under"
+  (user_id, family, broken) =
+    each(("cora", Family.alliums, ""), ("cora", Family.roses, rule), ("bo", Family.alliums, rule))
+  ramps = Planting { ..crop_of("bo", 2027, :mints, :planted), crop: "ramps" }
+  var misfiled = sample_state()
+  misfiled.added_crops.put("Ramps", :alliums)
+  misfiled.plantings.put("ramps", ramps)
+  moved = broken_from(misfiled, user_id, db => {
+    db.plantings.put("ramps", Planting { ..ramps, family })
+    if user_id == "cora" {
+      db.corrections.put(("oak", "2"), Correction { ..correction, year: 2027 })
+    }
+  })
+
+  expect moved == broken
+}
+
 test "the list has each crop once" {
   rule = "the list has each crop once"
   expect broken_rule("cora", db => db.added_crops.put("TOMATOES", :others)) == rule
