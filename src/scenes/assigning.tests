@@ -1,5 +1,6 @@
 import test_tabs { css }
-import server/scenarios
+import server/scenarios { day, wait }
+import ../account { signed_in }
 import ../assignments
 import ../crop_log
 import ../main { play }
@@ -62,5 +63,22 @@ test "a finished year can be given back to someone who has since left" with test
     for name in ["Ann", "Bo (has left)"] { tab.type("Oak in 2026", name) }
     tab.reload()
     expect tab.value("Oak in 2026") == garden.bo_id
+  })
+}
+
+test "a slip in a finished year's list doesn't lose who grew what" with test_tabs {
+  play(() => {
+    garden = SmallGarden()
+    _ = garden.ann.send(adding(garden.oak(2027), "Peas", status: :thrived))
+    garden.assign(garden.oak(2027), garden.bo_id)
+    _ = garden.bo.send(adding(garden.oak(2027), "Kale", status: :thrived))
+    wait(day * 365)
+
+    admin = signed_in("admin")
+    tab = admin.open_tab("/manage/assignments")
+    tab.type("Oak in 2027", "Ann")
+    tab.press("escape")
+    expect admin.send(Server.crop_log.list()).map(row => row.gardener) == ["Ann", "Bo"]
+    expect tab.value("Oak in 2027") == garden.bo_id
   })
 }
