@@ -1,8 +1,10 @@
 import test_tabs { css }
 import server/scenarios { day, wait }
+import ../../share/years { Year }
 import ../account { signed_in }
 import ../assignments
 import ../crop_log
+import ../garden
 import ../main { play }
 import ../people { invited }
 import ./small_garden { SmallGarden, adding }
@@ -81,4 +83,28 @@ test "a slip in a finished year's list doesn't lose who grew what" with test_tab
     expect admin.send(Server.crop_log.list()).map(row => row.gardener) == ["Ann", "Bo"]
     expect tab.value("Oak in 2027") == garden.bo_id
   })
+}
+
+test "a pick saves at once in an open year, and in a finished one only if it's confirmed"
+    with test_tabs {
+  set_time_limit(2m)
+  (year, (from, to)) = (each(2026, 2027, 2028), each((0, 1), (1, 2), (1, 0)))
+  play(() => {
+    garden = SmallGarden()
+    people: List<(Text, Text?)> = [("Nobody", none), ("Ann", garden.ann_id), ("Bo", garden.bo_id)]
+    garden.assign(garden.elm(year), people[from].1)
+    tab = garden.admin.open_tab("/manage/assignments")
+    tab.type("Elm in {year}", people[to].0)
+    if year < 2027 {
+      expect elms_gardener(garden, year) == people[from].0
+      tab.click("Correct it")
+    }
+
+    expect elms_gardener(garden, year) == people[to].0
+    expect tab.value("Elm in {year}") == (people[to].1 else "")
+  })
+}
+
+fn elms_gardener(small: SmallGarden, year: Year) -> Text {
+  copy small.ann.send(Server.garden.map(year)).plots[0].gardener else "Nobody"
 }
