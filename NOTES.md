@@ -38,7 +38,7 @@ The soil:
 - A blocked plan is flagged in the app. No mail is sent about it.
 - Beds are assigned, and so planned, up to four years ahead. A bed has one gardener in a year.
 - A bed's crops and plans stay with it when it's reassigned, and its new gardener may change the plans.
-- Correcting who had a bed in a finished year also credits them with its crops. Only a finished year can name someone whose account is disabled.
+- Correcting who had a bed in a finished year also credits them with its crops, so the page asks first. Only a finished year can name someone whose account is disabled.
 - Gardeners pick crops from a list, which fixes each one's family. Only the coordinator adds to it. A crop that's taken off the list stays in the beds that had it.
 - A bed lists each crop once a year, whatever capitals it has been listed with.
 - The mint family, the rose family and other plants begin with no rest, so that perennials can stay.

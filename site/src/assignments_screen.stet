@@ -1,6 +1,7 @@
 // The coordinator's table of who has each bed in each year.
 import icons { Icon }
 import extra/data_table { DataTable }
+import widgets/dialog
 import widgets/menus { Menu, MenuItem }
 import widgets/toasts
 import ../../share/years { Slot, Year }
@@ -75,12 +76,20 @@ view HolderSelect(bed: RosterRow, year: Year, holder: Gardener?, roster: Roster)
 
   live is_retired = bed.retired_from is some(first) and year >= first
 
+  action assign(gardener_id: Text?) {
+    overlap if running
+
+    picked = (roster.gardeners + @leavers).first_where(person => person.id == gardener_id)
+    if year < roster.this_year and not await confirm_correction(bed.name, year, picked) { return }
+    Server.assignments.assign(@slot, gardener_id)
+  }
+
   <select
     aria-label="{bed.name} in {year}"
     disabled={@is_retired}
     class.muted={@holder_id is none}
     value={@holder_id else ""}
-    on.change={Server.assignments.assign(@slot, if value.is_empty() { none } else { value })}
+    on.change={assign(if value.is_empty() { none } else { value })}
   >
     <option value="">
       if @is_retired { "Retired" } else { "Nobody" }
@@ -93,4 +102,13 @@ view HolderSelect(bed: RosterRow, year: Year, holder: Gardener?, roster: Roster)
       <option value={leaver.id} disabled>"{leaver.name} (has left)"</option>
     }
   </select>
+}
+
+fn confirm_correction(bed_name: Text, year: Year, gardener: Gardener?) -> Bool {
+  await dialog.confirm(
+    "Record that {gardener?.name else "nobody"} had {bed_name} in {year}?",
+    detail: "This changes who grew that year's crops too, which can't always be undone. It will be listed with the bed as a correction of yours.",
+    accept: "Correct it",
+    is_destructive: true,
+  )
 }

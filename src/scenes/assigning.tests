@@ -62,7 +62,11 @@ test "a finished year can be given back to someone who has since left" with test
     garden.assign(garden.oak(2026), garden.bo_id)
     garden.admin.send(Server.people.set_disabled(garden.bo_id, true))
     tab = garden.admin.open_tab("/manage/assignments")
-    for name in ["Ann", "Bo (has left)"] { tab.type("Oak in 2026", name) }
+    for name in ["Ann", "Bo (has left)"] {
+      tab.type("Oak in 2026", name)
+      tab.click("Correct it")
+    }
+
     tab.reload()
     expect tab.value("Oak in 2026") == garden.bo_id
   })
