@@ -120,3 +120,13 @@ test "the coordinator records a crop that broke a rest, but can't plan in someon
     expect tab.texts(css(".memory li")) == ["Legumes Opens in 2030 Ann grew Clover here in 2027."]
   })
 }
+
+test "typing potatoes picks potatoes, even where they'd spoil a plan" {
+  play(() => {
+    garden = SmallGarden()
+    _ = garden.bo.send(adding(garden.oak(2028), "Tomatoes"))
+    tab = open_plot(garden.ann, garden.oak(2027))
+    pick(tab, "potatoes")
+    expect tab.texts(css("dialog h2")) == ["Potatoes in Oak, 2027"]
+  })
+}
