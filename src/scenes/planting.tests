@@ -1,6 +1,7 @@
 import test_tabs { BrowserTab, css }
 import server/scenarios { TestClient, becomes_true }
 import ../../share/years { Slot }
+import ../choices
 import ../crops
 import ../main { play }
 import ./small_garden { SmallGarden, adding }
@@ -128,5 +129,36 @@ test "typing potatoes picks potatoes, even where they'd spoil a plan" {
     tab = open_plot(garden.ann, garden.oak(2027))
     pick(tab, "potatoes")
     expect tab.texts(css("dialog h2")) == ["Potatoes in Oak, 2027"]
+  })
+}
+
+test "a name that's part of another picks its own crop, or nothing if it can't be added" {
+  set_time_limit(3m)
+  year = each(2026, 2027)
+  play(() => {
+    garden = SmallGarden()
+    for crop in ["Beans", "Corn", "Pea"] { garden.admin.send(Server.crops.add(crop, :daisies)) }
+    grown: List<Text> = ["Potatoes", "Corn"]
+    for crop in grown {
+      _ = garden.admin.send(adding(garden.oak(year), crop, status: :thrived))
+    }
+
+    tab = open_plot(garden.ann, garden.oak(2027))
+    offered = garden.ann.send(Server.choices.for_plot(garden.oak(2027)))
+    for choice in offered {
+      typed = choice.crop.lower_ascii()
+      if offered.count(other => other.crop.lower_ascii().contains(typed)) == 1 { continue }
+      can_add = if year == 2026 {
+        not choice.statuses.is_empty()
+      } else {
+        not grown.has(choice.crop)
+      }
+
+      pick(tab, typed)
+      expect tab.texts(css("dialog .primary")).join("")
+        == if can_add { "Add {choice.crop}" } else { "" }
+      if can_add { tab.click("Back") }
+      tab.click("Cancel")
+    }
   })
 }
