@@ -36,10 +36,13 @@ pub view CropPicker(plot: Plot, offered: List<Choice>, on.pick: Text) {
   </div>
 }
 
-// The crops' own names come first, or typing "mint" and Enter would pick basil, from the mint
+// Returns only the closest kind of match, since Enter picks the first that the bed is open to.
+// Otherwise "potatoes" could pick sweet potatoes, and "mint" would pick basil, from the mint
 // family.
 fn find(offered: [Choice], search: Str) -> List<Choice> {
   by_crop = offered.filter(choice => text_search.contains(choice.crop, search))
+  by_whole_name = by_crop.filter(choice => text_search.contains(search, choice.crop))
+  if not by_whole_name.is_empty() { return by_whole_name }
   if not by_crop.is_empty() { return by_crop }
   offered.filter(choice => text_search.contains(choice.family.label, search))
 }
