@@ -130,3 +130,17 @@ test "a stranger who knows a bed's id can't read it or plant in it, even if it w
     }
   })
 }
+
+test "a coordinator's plan isn't saved as planted because they've lost the bed" with test_tabs {
+  play(() => {
+    garden = SmallGarden()
+    garden.assign(garden.oak(2027), garden.admin.send(Server.people.list())[0].id)
+    tab = open_plot(garden.admin, garden.oak(2027))
+    pick(tab, "Peas")
+    garden.assign(garden.oak(2027), garden.ann_id)
+    expect becomes_true(15s, () => tab.has_text(css("dialog"), "a correction of yours"))
+    tab.click("Add Peas")
+    expect garden.ann.send(Server.crop_log.list()).map(row => row.status) == []
+    expect tab.has_text(css("dialog"), "This bed isn't assigned to you for 2027.")
+  })
+}
