@@ -8,6 +8,7 @@ import ../crop_log
 import ../history
 import ../main { play }
 import ../people { invited }
+import ../roles { Role }
 import ./planting { listed_crops, open_plot, pick }
 import ./small_garden { SmallGarden, adding, marking }
 
@@ -142,5 +143,30 @@ test "a coordinator's plan isn't saved as planted because they've lost the bed" 
     tab.click("Add Peas")
     expect garden.ann.send(Server.crop_log.list()).map(row => row.status) == []
     expect tab.has_text(css("dialog"), "This bed isn't assigned to you for 2027.")
+  })
+}
+
+test "a status that's been chosen stays chosen, whatever then rules it out" with test_tabs {
+  set_time_limit(2m)
+  (role, is_new) = (each(Role.gardener, Role.coordinator), each(true, false))
+  is_reassigned = each(true, false)
+  play(() => {
+    garden = SmallGarden()
+    garden.admin.send(Server.people.set_role(garden.ann_id, role))
+    if not is_new {
+      _ = garden.ann.send(adding(garden.oak(2027), "Peas", status: :skipped))
+    }
+
+    tab = open_plot(garden.ann, garden.oak(2027))
+    if is_new { pick(tab, "Peas") } else { tab.click("Update Peas in Oak, 2027") }
+    tab.type("Status", "Planned")
+    if is_reassigned {
+      garden.assign(garden.oak(2027), garden.bo_id)
+    } else {
+      _ = garden.admin.send(adding(garden.oak(2026), "Clover", status: :thrived))
+    }
+
+    wait(15s)
+    expect tab.value("Status") == "planned"
   })
 }
