@@ -31,6 +31,9 @@ view NewCropForm(plot: Plot, choice: Choice, on.back, on.close) {
   live outlook = shading.outlook_for(plot, choice.family)
   var accepted: List<Text> = []
 
+  // If this followed the server, a status that's ruled out would be silently swapped for another.
+  var statuses = choice.statuses
+
   <form
     on.submit={
       _ = await Server.plantings.add(plot.slot, choice.crop, @accepted, form)
@@ -46,7 +49,7 @@ view NewCropForm(plot: Plot, choice: Choice, on.back, on.close) {
     <label>
       "Status"
       <select name="status" autofocus>
-        for status in choice.statuses { <option value={status.name}>{status.label}</option> }
+        for status in @statuses { <option value={status.name}>{status.label}</option> }
       </select>
     </label>
     <label>"Note" <textarea name="note" placeholder={note_hint}></textarea></label>
