@@ -105,3 +105,22 @@ test "a retired bed leaves the map after its last gardener, and can be brought b
     expect tab.texts(css(".bed strong")) == ["Elm", "Oak"]
   })
 }
+
+test "what's typed beside the drawing board outlasts a look at another bed" {
+  play(() => {
+    garden = SmallGarden()
+    tab = garden.admin.open_tab("/manage/layout")
+    tab.type("Garden name", "Alder Lane")
+    tab.click("Oak")
+    tab.type("Note for its gardeners", "Heavy clay.")
+    tab.click("Elm")
+    expect tab.value("Note for its gardeners") == ""
+    tab.click("Oak")
+    expect tab.value("Note for its gardeners") == "Heavy clay."
+    tab.click("Save bed")
+    expect drawn_beds(garden.admin).map(bed => bed.details.note) == ["Heavy clay.", ""]
+
+    drag(tab, (20.5, 2.5), (20.5, 2.5))
+    expect tab.value("Garden name") == "Alder Lane"
+  })
+}
