@@ -71,7 +71,7 @@ Those proofs are about changes, and say nothing of rows that an earlier release 
 src/scenes/random_years.tests has three people garden at random for three years, and compares the server with a plain model that shares none of its logic.
 
 ## Stet's parts
-The page uses the look, data_table, zoomable, icons, avatar, dialog, toasts, tabs, menus and combobox. It leaves these, which might have fitted:
+The page uses the look, data_table, zoomable, icons, avatar, dialog, toasts, tabs, menus, combobox and drafts. It leaves these, which might have fitted:
 - sortable puts rows in order, and beds are placed freely on a grid.
 - zoomable is on the map, but not on the drawing board, where a drag has to draw.
 - panes would let people resize the panel beside the map, which has to move below it on a phone instead.

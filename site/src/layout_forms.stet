@@ -1,5 +1,6 @@
 // The forms beside the drawing board.
 import calls
+import drafts
 import editing { Draft }
 import text_search
 import widgets/combobox { Combobox }
@@ -44,6 +45,7 @@ pub view GardenForm(settings: Settings) {
       </Combobox>
       <small>"Each year finishes at midnight on 31 December there."</small>
     </label>
+    <drafts.Autosave name="garden"/>
     <button>"Save garden"</button>
   </form>
 }
@@ -71,6 +73,7 @@ pub view BedForm(bed: DrawnBed) {
       <Field label="From the left" type="number" value={edit @draft.area.left}/>
       <Field label="From the top" type="number" value={edit @draft.area.top}/>
     </div>
+    <drafts.Autosave name="bed {bed.id}"/>
     <button>"Save bed"</button>
   </form>
   <BedActions bed={bed}/>
