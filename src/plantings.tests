@@ -248,3 +248,17 @@ test "whoever plants an inherited plan is its grower" {
     expect refusal(garden.bo, removing(peas, :planted)) == ""
   })
 }
+
+test "a correction that changes a status and a note lists both" {
+  play(() => {
+    garden = SmallGarden()
+    anns = Entry { status: :failed, note: "Clubroot." }
+    kale = garden.ann.send(Server.plantings.add(garden.oak(2027), "Kale", [], anns))
+    _ = garden.admin.send(Server.plantings.change(kale, [], Edit.of(anns, Entry {
+      status: :thrived,
+    })))
+
+    expect garden.ann.send(Server.history.of_bed(garden.oak_id)).corrections[0].summary
+      == "Changed Kale from “Failed” to “Grew well”. Changed the note on Kale."
+  })
+}
