@@ -262,3 +262,22 @@ test "a correction that changes a status and a note lists both" {
       == "Changed Kale from “Failed” to “Grew well”. Changed the note on Kale."
   })
 }
+
+test "a correction names each part of a crop that changed, and no other" (was: Entry, now: Entry) {
+  // A new field of Entry won't compile until it's listed here.
+  Entry { status, note } = was
+  kale = Planting {
+    bed_id: "oak",
+    year: 2026,
+    crop: "Kale",
+    family: :brassicas,
+    status,
+    note,
+    grower_id: none,
+    recorder_id: "ann",
+  }
+
+  summary = describe_change(kale, now)
+  expect summary.contains("from “{status.label}” to “{now.status.label}”") == (now.status != status)
+  expect summary.contains("the note") == (now.note != note)
+}
