@@ -133,8 +133,13 @@ export mutation remove(edit db: State, edit tx: Tx, seen: Seen<SavedEntry>) {
 }
 
 fn describe_change(saved: Planting, entry: Entry) -> Text {
-  if saved.status == entry.status { return "Changed the note on {saved.crop}." }
-  "Changed {saved.crop} from “{saved.status.label}” to “{entry.status.label}”."
+  var changes = List<Text>()
+  if saved.status != entry.status {
+    changes.push("Changed {saved.crop} from “{saved.status.label}” to “{entry.status.label}”.")
+  }
+
+  if saved.note != entry.note { changes.push("Changed the note on {saved.crop}.") }
+  changes.join(" ")
 }
 
 fn refuse(db: State, member: Member, refusal: Refusal?) {
