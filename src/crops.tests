@@ -1,3 +1,5 @@
+import server/saved_state
+import ./roles { Role }
 import ./state { empty_state }
 
 test "each common crop is found under its own family, however it's typed" {
@@ -40,4 +42,14 @@ test "an added crop is found under the family that it was given, and only by its
 test "only the families of perennials begin with no rest" {
   expect Family.all.filter(family => empty_state().rest_for(family) == 0)
     == [:mints, :roses, :others]
+}
+
+// The rule that the list has each crop once is only guarded, so a miss here would be a server
+// error.
+test "a crop of any name is found once it's listed, as it was typed and as it's listed" (
+  crop: Name,
+) {
+  var db = empty_state(), tx = saved_state.fake_tx("cora", Clock.now(), Role.coordinator.rank())
+  if find(db, crop) is none { db.list_crop(edit tx, unicode.trim(crop), :others) }
+  expect find(db, crop) is some((listed, _)) and find(db, listed) == find(db, crop)
 }

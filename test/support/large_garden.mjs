@@ -12,7 +12,7 @@ const bedCount = 200;
 const yearCount = 10;
 const rotation = [
   ["Tomatoes", "Peppers", "Basil"],
-  ["Peas", "Clover", "Lettuce"],
+  ["Peas", "Clover", "Goji"],
   ["Kale", "Cabbage", "Dill"],
   ["Garlic", "Leeks", "Chard"],
   ["Squash", "Melons", "Sweet corn"],
@@ -61,6 +61,7 @@ async function fillAndRead(call) {
   const now = { ...was, extent: { width: 80, depth: 40 } };
   await call("garden_settings/change", { typed: { was, now } });
   const thisYear = (await call("garden/map", { asked_year: null })).this_year;
+  await call("crops/add", { crop: "Goji", family: "daisies" });
   for (let number = 0; number < bedCount; number++) await addBed(call, number, thisYear);
 
   console.time("the map");
@@ -74,6 +75,15 @@ async function fillAndRead(call) {
   console.time("the history");
   assert.equal((await call("crop_log/list")).length, bedCount * yearCount * 3);
   console.timeEnd("the history");
+
+  console.time("listing a crop again");
+  await call("crops/remove", { crop: "Goji" });
+  await call("crops/add", { crop: "Goji", family: "nightshades" });
+  console.timeEnd("listing a crop again");
+
+  // Nightshades now take two years running.
+  const refiled = await call("garden/map", { asked_year: thisYear });
+  assert.equal(refiled.plots.filter((plot) => plot.outlooks.some(isResting)).length, (bedCount * 4) / 5);
 }
 
 const folder = mkdtempSync(join(tmpdir(), "large-garden-"));
