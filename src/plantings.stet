@@ -104,6 +104,12 @@ export mutation change(
       and (new.status, new.note) == (result.status, result.note)
   }
 
+  // put_planting's own claims would hold whatever list it was passed.
+  claim if (old db).author(old tx) returns caller {
+    state.blocks_no_plan_unwarned(old db, db, caller, accepted)
+      and state.plants_nothing_unwarned(old db, db, caller, accepted)
+  }
+
   member = db.author(tx)
   saved = db.planting(member, id)
   entry = typed.over(Entry(saved))

@@ -60,7 +60,7 @@ pub spec fn State.is_warned(
 }
 
 // This is the harm as a plan's gardener sees it: they could have planted it, and now they can't.
-spec fn blocks_no_plan_unwarned(
+pub spec fn blocks_no_plan_unwarned(
   before: State,
   after: State,
   member: Member,
@@ -78,7 +78,7 @@ spec fn blocks_no_plan_unwarned(
 }
 
 // A plan that's only blocked by another plan can still be saved, until that one is planted.
-spec fn plants_nothing_unwarned(
+pub spec fn plants_nothing_unwarned(
   before: State,
   after: State,
   member: Member,
