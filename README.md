@@ -32,7 +32,7 @@ Start reading at src/records.stet for the data, src/rotation.stet for the rule o
 - Nothing is recorded as planted in a year that hasn't begun.
 - A crop's recorder is whoever last entered it as planned, planted or never planted. A gardener can't erase a crop that someone else recorded as planted.
 - A crop's grower is whoever had the bed when that was entered. It otherwise changes only along with a finished year's gardener.
-- A correction is listed, under that bed and year, for each change to a finished year's crops or gardener, each change to the crops in someone else's bed, and each record that breaks a rest. The exception is deleting a bed with no crops or corrections, which drops its assignments.
+- At least one correction is listed, under that bed and year, for each change to a finished year's crops or gardener, each change to the crops in someone else's bed, and each record that breaks a rest. The exception is deleting a bed with no crops or corrections, which drops its assignments.
 - A correction names the coordinator who made it, and when. It's never edited or removed.
 - No bed is drawn or moved onto another, a bed with crops or corrections isn't deleted, and the time zone is a real one.
 
@@ -50,7 +50,7 @@ Those proofs are about changes, and say nothing of rows that an earlier release 
 - A gardener can plan a listed crop in their own bed, or plant it this year, just when the map doesn't mark it as resting and they accept the warnings shown. That's for a crop that the bed doesn't already have that year.
 
 **Proved of what's accepted,** since refusing everything would keep the rules too:
-- Adding a crop succeeds just when the rules allow it. Adding, changing or removing one does what it reports.
+- Adding a crop succeeds just when the rules allow it. Adding, changing or removing one does what it reports to that crop. That it leaves the others alone is only tested.
 - The tests of permission always let the coordinator remove a crop, or record what grew in a year that has begun. In a gardener's own bed and an unfinished year, they always let them report on what's planted, drop a plan, undo their own record, and plant this year's plan unless it's blocked. That changing and removing refuse nothing more is only tested.
 
 **Where those proofs stop:**
