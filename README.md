@@ -40,7 +40,7 @@ Those proofs are about changes, and say nothing of rows that an earlier release 
 
 **Proved of the warnings:**
 - Saving a crop never blocks a plan for this year or later, unless the request has accepted a sentence that names that plan's crop and year. The server asks for one such sentence for each plan within the crop's rest, and for no others.
-- Nor is a crop recorded as planted without those sentences, even if the plans were blocked already.
+- Nor is a crop first recorded as planted without those sentences, even if the plans were blocked already.
 - This is proved of the only two functions by which a mutation can add or replace a crop, and the check is inside them. It isn't one of `State.rules`, which can't see a request, so a third such function in src/saving.stet would need the same claims.
 - It doesn't cover the coordinator's lengthening a rest, or listing a crop under another family. Either can block a plan with no warning.
 

@@ -212,6 +212,7 @@ inline fn commits_only(before: State, after: State, is_fine: fn(Planting) -> Boo
   })
 }
 
+// This leaves out the family, which follows the list, and has a rule of its own.
 fn is_same_crop(a: Planting, b: Planting) -> Bool {
   a.bed_id == b.bed_id and a.year == b.year and a.crop == b.crop
 }
@@ -244,8 +245,12 @@ fn State.has_added(self, crop: Str, family: Family) -> Bool {
 
 // Returns the ids of the plans and records that have this crop under some other family.
 fn State.misfiled_ids(self, crop: Str, family: Family) -> List<Text> {
+  // The rule and list_crop both ask this.
   claim every id: Text {
-    result.has(id) == (@plantings.row(id) is some(saved) and is_misfiled(saved, crop, family))
+    result.has(id)
+      == (@plantings.row(id) is some(saved)
+        and saved.family != family
+        and unicode.name_key(saved.crop) == unicode.name_key(crop))
   }
 
   @plantings.all()

@@ -77,7 +77,7 @@ pub spec fn blocks_no_plan_unwarned(
   }
 }
 
-// A plan that's only blocked by another plan can still be saved, until that one is planted.
+// A plan that's only blocked by another plan still has a chance, until that one is planted.
 pub spec fn plants_nothing_unwarned(
   before: State,
   after: State,
