@@ -1,19 +1,7 @@
 # Notes
 
 ## Open questions
-The brief leaves these open. Each has the answer that the app gives today.
-
-- **Is a season a year?** Yes. Crops of one family may share a bed within a year, and rest is counted in whole years. After tomatoes in 2026, a rest of 3 years opens the bed to nightshades in 2030.
-- **When is a year finished?** At midnight on 31 December, in the garden's time zone. That can't be changed to a zone where it's still last year. Changing it to one where it's already next year finishes this one at once.
-- **What if something really grew in a bed that was resting?** Its gardener can't record it, or the limit would mean nothing. The coordinator can, so the history stays true, and the rest starts again from that crop. That includes the coordinator's own bed, where it's listed as a correction like any other.
-- **Does a plan count as a crop?** Yes, until it's removed or marked as never planted. That includes a plan that nobody recorded before its year finished, since wrongly resting a bed does less harm than wrongly planting it. It includes a blocked plan too, so one that its gardener leaves in place lengthens the next gardener's wait.
-- **Who wins when this year's choice spoils a later plan?** This year's gardener, once they've been warned. The later plan is kept and flagged, and can't be planted while they clash.
-- **What if the coordinator listed a crop under the wrong family?** They remove it and list it again. Each plan and record of it then moves to the new family, and is listed as a correction. Like a new rest period, that can block plans, which are flagged, and the coordinator isn't warned first.
-- **May a gardener erase a crop that really grew?** Yes, if they recorded it as planted and the year isn't finished, even after the coordinator has reported on it. Its rest goes too, and nothing is listed. The app could list such removals, or leave them to the coordinator.
-- **May someone who takes a bed over rewrite the last gardener's reports?** Yes. Until the year finishes they can change a crop's note and how it did, and nothing is listed. The app could keep that for its recorder and the coordinator.
-- **Does history belong to a bed, or to its ground?** To the bed. A bed that's moved takes its history along, and one that's drawn where it stood is open to every family. The app could refuse to move a bed that has had crops.
-- **Who grew the crops in a bed that changed hands during a year?** Each keeps its grower, but a correction can lose that. Naming the first gardener for the finished year puts all the crops down to them, and they can't be parted again. Marking a crop as never planted, and then as planted, puts it down to the bed's last gardener. The app could let the coordinator set each crop's grower.
-- **May two people have the same name?** Yes, and anyone can change theirs. So a gardener can look like another under Assignments, or call themselves "You", which makes a warning of their plan read as the reader's own. The app could require distinct names, or leave renaming to the coordinator.
+None.
 
 ## Rules that must always hold
 Who may see and do what:
@@ -37,17 +25,27 @@ The soil:
 - No two beds share any ground.
 
 ## Other rules
+- A season is a year. Crops of one family may share a bed within a year, and rest is counted in whole years. After tomatoes in 2026, a rest of 3 years opens the bed to nightshades in 2030.
+- A year finishes at midnight on 31 December, in the garden's time zone. That can't be changed to a zone where it's still last year. Changing it to one where it's already next year finishes this one at once.
 - A crop that failed still rests the bed.
+- Only the coordinator can record a crop that grew in a resting bed, even their own. The rest starts again from that crop.
+- A plan counts as a crop until it's removed or marked as never planted, even if it's blocked, or nobody recorded it before its year finished.
+- This year's gardener may spoil a later plan, once they've been warned. That plan is kept and flagged, and can't be planted while they clash.
+- A gardener may erase a crop that they recorded as grown until its year finishes, even after someone else has reported on it. Its rest goes too.
+- Whoever takes a bed over may change its crops' results and notes until the year finishes.
 - A new rest period applies at once. It can block plans, which are then flagged, but a crop that's already planted can still be reported on.
 - A crop's warning is given when it's added or brought back, and again when it's planted. A plan whose year is finished needs none.
 - A blocked plan is flagged in the app. No mail is sent about it.
 - Beds are assigned, and so planned, up to four years ahead. A bed has one gardener in a year.
 - A bed's crops and plans stay with it when it's reassigned, and its new gardener may change the plans.
 - Correcting who had a bed in a finished year also credits them with its crops, so the page asks first. Only a finished year can name someone whose account is disabled.
+- When a bed changes hands during a year, each crop keeps its grower. Naming the first gardener for the finished year puts all the crops down to them, and they can't be parted again. Marking a crop as never planted, and then as planted, puts it down to the bed's last gardener.
+- People may share a name, and anyone can change theirs.
 - Gardeners pick crops from a list, which fixes each one's family. Typing a crop's whole name offers that crop alone. Only the coordinator adds to the list. A crop that's taken off the list stays in the beds that had it.
+- A crop that's listed under the wrong family is removed and listed again. Each plan and record of it then moves to the new family, as a correction. That can block plans, which are flagged, and the coordinator isn't warned first.
 - A bed lists each crop once a year, whatever capitals it has been listed with.
 - The mint family, the rose family and other plants begin with no rest, so that perennials can stay.
 - The coordinator's changes to someone else's bed, and their records of crops that broke a rest, are listed as corrections too.
-- A bed keeps its history when it's moved, resized or renamed.
+- A bed keeps its history when it's moved, resized or renamed. One that's drawn where it stood is open to every family.
 - Unsaved typing beside the drawing board stays on that device until it's saved or discarded.
 - A retired bed leaves the map after its last year with a gardener or a crop, and can't be assigned. It keeps its ground and its history, and can be brought back.

@@ -7,7 +7,7 @@ A web app for a community garden, in which each bed's planting history passes fr
 - **Each bed** has a chart of its crops and rests, and **History** searches them all.
 - **The coordinator** draws and assigns the beds under Manage, sets rest periods under Families, and corrects finished years on the bed itself.
 
-NOTES.md has the rules, and the questions that the brief left open.
+NOTES.md has the rules.
 
 ## Starting it
 It's written in Stet. Its tests and `stet run --watch` need Node 22.15 or later.
