@@ -168,17 +168,66 @@ fn keep_rules_of_corrections(before: State, after: State, edit tx: saved_state.T
 
   are_signed = after.corrections.all_changes(before.corrections, (_, _, new_correction) => {
     correction = new_correction else return true
-    tx.role >= Role.coordinator.rank()
-      and correction.author_id == tx.user_id
-      and correction.made_at == tx.now
+    correction.author_id == tx.user_id and correction.made_at == tx.now
   })
 
-  kept_signed = tx.keeps_rule("a correction says which coordinator made it, and when", are_signed)
+  kept_signed = tx.keeps_rule("a correction says who made it, and when", are_signed)
   proved require kept_signed
+
+  in_own_plots = after.corrections.all_changes(before.corrections, (key, _, new_correction) => {
+    year = new_correction?.year else return true
+    tx.role >= Role.gardener.rank()
+      and before.assignments.get((key.0, year)) == tx.user_id
+      and year >= this_year
+  })
+
+  kept_own_plots = tx.keeps_rule(
+    "a gardener corrects only their own bed, in a year that isn't finished",
+    tx.role >= Role.coordinator.rank() or in_own_plots,
+  )
+  proved require kept_own_plots
 
   are_fixed = after.corrections.all_old_rows(before.corrections, _ => false)
   kept_corrections = tx.keeps_rule("a correction stays listed for good", are_fixed)
   proved require kept_corrections
+}
+
+// What the record of a grown crop said isn't lost, whoever changes it.
+fn keep_rules_of_traces(before: State, after: State, edit tx: saved_state.Tx) {
+  erasures_listed = after.plantings.all_changes(before.plantings, (_, old_crop, new_crop) => {
+    was = old_crop else return true
+    not was.status.was_planted
+      or (new_crop is some(now) and is_at_same_stage(was, now))
+      or (is_quoted(before, after, was, was.status.label)
+        and is_quoted(before, after, was, was.note))
+  })
+
+  kept_erasures =
+    tx.keeps_rule("erasing a grown crop lists its result and its note", erasures_listed)
+  proved require kept_erasures
+}
+
+// Whether a new correction to the crop's bed and year names it, and has these words in full.
+fn is_quoted(before: State, after: State, crop: Planting, words: Str) -> Bool {
+  claim result == any key: (Text, Text) {
+    key.0 == crop.bed_id
+      and before.corrections.row(key) is none
+      and after.corrections.row(key) is some(listed)
+      and listed.year == crop.year
+      and listed.summary.contains(crop.crop)
+      and listed.summary.contains(words)
+  }
+
+  after.corrections.all()
+    .under(crop.bed_id)
+    .keys()
+    .any(
+      key => not before.corrections.has(key)
+        and after.corrections.get(key) is some(listed)
+        and listed.year == crop.year
+        and listed.summary.contains(crop.crop)
+        and listed.summary.contains(words)
+    )
 }
 
 fn has_new_correction(before: State, after: State, bed_id: Str, year: Int) -> Bool {

@@ -110,6 +110,7 @@ pub State is saved_state.Stored {
     keep_rules_of_soil(before, after, edit tx)
     keep_rules_of_credit(before, after, edit tx)
     keep_rules_of_corrections(before, after, edit tx)
+    keep_rules_of_traces(before, after, edit tx)
   }
 
   // These are true of the rows themselves, so a new release also tests them as it starts.

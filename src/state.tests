@@ -140,7 +140,11 @@ test "only the coordinator corrects a finished year" {
   (user_id, rule) = each(("cora", ""), ("ann", "only the coordinator corrects a finished year"))
   is_adding = each(true, false)
   broken = broken_rule(user_id, db => {
-    db.corrections.put(("oak", "2"), correction)
+    db.corrections.put(("oak", "2"), Correction {
+      ..correction,
+      summary: "{common_crops(:nightshades)[0]} Grew well",
+    })
+
     if is_adding {
       db.plantings.put("new", crop_of(user_id, 2026, :alliums, :thrived))
     } else {
@@ -171,15 +175,22 @@ test "a correction counts only for the bed and the year that it names" {
   expect broken == rule
 }
 
-test "a correction says which coordinator made it, and when" {
+test "a correction says who made it, and when" {
   expect broken_rule("cora", db => db.corrections.put(("oak", "2"), correction)) == ""
-  (user_id, forged) = each(
-    ("cora", Correction { ..correction, author_id: "dev" }),
-    ("cora", Correction { ..correction, made_at: midyear - 1h }),
-    ("bo", Correction { ..correction, author_id: "bo" }),
+  forged = each(
+    Correction { ..correction, author_id: "dev" },
+    Correction { ..correction, made_at: midyear - 1h },
   )
-  expect broken_rule(user_id, db => db.corrections.put(("oak", "2"), forged))
-    == "a correction says which coordinator made it, and when"
+  expect broken_rule("cora", db => db.corrections.put(("oak", "2"), forged))
+    == "a correction says who made it, and when"
+}
+
+test "a gardener corrects only their own bed, in a year that isn't finished" {
+  rule = "a gardener corrects only their own bed, in a year that isn't finished"
+  (author_id, year, broken) =
+    each(("bo", 2027, ""), ("bo", 2026, rule), ("ann", 2027, rule), ("ann", 2026, rule))
+  listed = Correction { ..correction, year, author_id }
+  expect broken_rule(author_id, db => db.corrections.put(("oak", "2"), listed)) == broken
 }
 
 test "each change to someone else's bed is listed" {
@@ -199,6 +210,50 @@ test "each record that breaks a rest is listed, even in the coordinator's own be
   own_bed.assignments.put(("oak", 2027), "cora")
   crop = Planting { ..crop_of("cora", 2027, family, :planted), grower_id: "cora" }
   expect broken_from(own_bed, "cora", db => db.plantings.put("new", crop)) == rule
+}
+
+// The keeper has Oak for 2027, where the recorder's peas have failed.
+fn with_failed_peas(keeper_id: Str, recorder_id: Str) -> State {
+  var sample = sample_state()
+  sample.assignments.put(("oak", 2027), keeper_id)
+  peas = Planting {
+    ..crop_of(recorder_id, 2027, :legumes, :failed),
+    crop: "Peas",
+    note: "Mice!",
+    grower_id: keeper_id,
+  }
+
+  sample.plantings.put("current", peas)
+  sample
+}
+
+fn list_for_2027(edit db: State, author_id: Str, summary: Str) {
+  db.corrections.put(("oak", "2"), Correction { ..correction, year: 2027, author_id, summary })
+}
+
+test "erasing a grown crop lists its result and its note" {
+  rule = "erasing a grown crop lists its result and its note"
+  user_id = each("bo", "cora")
+  own_peas = with_failed_peas(user_id, user_id)
+  expect broken_from(own_peas, user_id, db => db.plantings.remove("current")) == rule
+
+  (summary, broken) = each(
+    ("Peas Failed Mice!", ""),
+    ("Failed Mice!", rule),
+    ("Peas Mice!", rule),
+    ("Peas Failed Mice", rule),
+  )
+  left: Status? = each(none, some(Status.planned), some(Status.skipped))
+  erased = broken_from(own_peas, user_id, db => {
+    list_for_2027(edit db, user_id, summary)
+    if left is some(status) {
+      _ = db.plantings.update("current", crop => { crop.status = status })
+    } else {
+      db.plantings.remove("current")
+    }
+  })
+
+  expect erased == broken
 }
 
 test "even the coordinator plans only their own beds" {

@@ -29,7 +29,7 @@ pub data PlainGarden {
   nightshade_rest: Int = 3,
   holders: Map<Slot, Person> = Map(),
   crops: List<PlainCrop> = [],
-  corrected: List<Slot> = [],
+  corrected: List<(Slot, Person)> = [],
 }
 
 fn has_grown(status: Status) -> Bool { status != :planned and status != :skipped }
@@ -121,37 +121,39 @@ pub fn PlainGarden.add(
 ) {
   crop = PlainCrop { id, slot, plant, status, grower: @holders.get(slot), recorder: person }
   @crops.push(crop)
-  @list_if_corrected(person, crop)
+  @list_if_corrected(person, crop, loses_record: false)
 }
 
 pub fn PlainGarden.mark(edit self, person: Person, at: Int, status: Status) {
   if @crops[at].status == status { return }
   var crop = copy @crops[at]
+  loses_record = has_grown(crop.status) and not has_grown(status)
   if not crop.stays_at_its_stage(status) {
     (crop.grower, crop.recorder) = (copy @holders.get(crop.slot), person)
   }
 
   crop.status = status
-  @list_if_corrected(person, crop)
+  @list_if_corrected(person, crop, loses_record)
   @crops[at] = crop
 }
 
 pub fn PlainGarden.remove(edit self, person: Person, at: Int) {
   crop = @crops.remove(at)
-  @list_if_corrected(person, crop)
+  @list_if_corrected(person, crop, loses_record: has_grown(crop.status))
 }
 
-fn PlainGarden.list_if_corrected(edit self, person: Person, crop: PlainCrop) {
-  if person != :admin { return }
+fn PlainGarden.list_if_corrected(edit self, person: Person, crop: PlainCrop, loses_record: Bool) {
   broke_rest = has_grown(crop.status) and @is_resting(crop.slot, crop.plant.family)
-  if broke_rest or not @tends(person, crop.slot) { @corrected.push(crop.slot) }
+  if loses_record or (person == :admin and (broke_rest or not @tends(person, crop.slot))) {
+    @corrected.push((crop.slot, person))
+  }
 }
 
 pub fn PlainGarden.assign(edit self, slot: Slot, person: Person) {
   previous = copy @holders.get(slot)
   @holders[slot] = person
   if slot.year >= @this_year or previous == person { return }
-  @corrected.push(slot)
+  @corrected.push((slot, :admin))
   for edit crop in @crops {
     if crop.slot == slot and crop.grower == previous { crop.grower = person }
   }

@@ -184,9 +184,9 @@ fn Gardening.check_memory(self) {
   logged = @clients[0].send(Server.crop_log.list())
   for bed_id in @bed_ids {
     bed = @clients[0].send(Server.history.of_bed(bed_id))
-    corrected = @model.corrected.filter(slot => slot.bed_id == bed_id).reversed()
+    corrected = @model.corrected.filter(((slot, _)) => slot.bed_id == bed_id).reversed()
     expect bed.corrections.map(listed => "{listed.year} {listed.author}")
-      == corrected.map(slot => "{slot.year} Coordinator")
+      == corrected.map(((slot, author)) => "{slot.year} {author.label}")
 
     expected = @model.crops
       .filter(crop => crop.slot.bed_id == bed_id)
