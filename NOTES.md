@@ -19,6 +19,7 @@ The soil:
 - A listed crop has the same family in every bed.
 - Nobody's choice of crop spoils a later plan without their being warned of that very plan.
 - A gardener can't erase a crop that someone else recorded as planted.
+- No record of a grown crop is erased, unless the bed lists for good what it said and who changed it.
 - A crop is put down to whoever had the bed when it was planned or planted, and nobody records or corrects one in another's name.
 - Nothing is recorded as grown in a year that hasn't begun.
 - A bed that has crops or corrections on record is never deleted.
@@ -32,6 +33,7 @@ The soil:
 - A plan counts as a crop until it's removed or marked as never planted, even if it's blocked, or nobody recorded it before its year finished.
 - This year's gardener may spoil a later plan, once they've been warned. That plan is kept and flagged, and can't be planted while they clash.
 - A gardener may erase a crop that they recorded as grown until its year finishes, even after someone else has reported on it. Its rest goes too.
+- Whoever removes a grown crop, or turns it to Planned or Never planted, is told first that it will be listed. The correction gives who, when, the crop, its result and its whole note.
 - Whoever takes a bed over may change its crops' results and notes until the year finishes.
 - A new rest period applies at once. It can block plans, which are then flagged, but a crop that's already planted can still be reported on.
 - A crop's warning is given when it's added or brought back, and again when it's planted. A plan whose year is finished needs none.

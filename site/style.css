@@ -16,6 +16,7 @@ h1 { font-size: 1.9rem }
 main.flow > section { border-top: 1px solid var(--border) }
 nav .badge { background: #ffd477; color: #402a00; font-weight: 600 }
 .blocked-plan { max-width: none }
+.corrections { overflow-wrap: anywhere }
 .refusal h1 { max-width: 30rem; margin-block: .5rem 1rem; font-size: 1.5rem }
 .account-link { display: flex; align-items: center; gap: .5rem; color: inherit; text-decoration: none }
 .account-forms { max-width: 52rem; align-items: start }

@@ -1,5 +1,5 @@
-// Whatever the coordinator does to a bed's record that its gardener couldn't is listed with the
-// bed.
+// A bed lists whatever the coordinator does to its record that its gardener couldn't, and anyone's
+// erasing of a grown crop.
 import server/backend { Tx }
 import ../share/years { Slot }
 import ./records { Correction, Planting }
@@ -11,12 +11,23 @@ pub fn add(edit db: State, edit tx: Tx, slot: Slot, summary: Text) {
   db.add_correction(slot.bed_id, tx.new_id(), correction)
 }
 
-pub fn add_if_needed(edit db: State, edit tx: Tx, member: Member, crop: Planting, summary: Text) {
-  if not member.is_coordinator { return }
+pub fn add_if_needed(
+  edit db: State,
+  edit tx: Tx,
+  member: Member,
+  crop: Planting,
+  summary: Text,
+  loses_record: Bool,
+) {
+  if loses_record or acts_as_coordinator(db, member, crop) {
+    add(edit db, edit tx, Slot { bed_id: crop.bed_id, year: crop.year }, summary)
+  }
+}
+
+fn acts_as_coordinator(db: State, member: Member, crop: Planting) -> Bool {
+  if not member.is_coordinator { return false }
   history = db.history(member, crop.bed_id)
   blocker = rotation.blocker(history, crop.family, crop.year, db.rest_for(crop.family))
   breaks_rest = crop.status.was_planted and blocker is not none
-  if breaks_rest or not db.tends(member, crop.bed_id, crop.year) {
-    add(edit db, edit tx, Slot { bed_id: crop.bed_id, year: crop.year }, summary)
-  }
+  breaks_rest or not db.tends(member, crop.bed_id, crop.year)
 }

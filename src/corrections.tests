@@ -3,7 +3,10 @@ import test_tabs { css }
 import server/scenarios
 import ./history
 import ./main { play }
+import ./people
 import ./plantings { Entry, SavedEntry }
+import ./roles { Role }
+import ./scenes/planting { open_plot }
 import ./scenes/small_garden { SmallGarden, adding, marking, removing }
 
 with scenarios
@@ -55,5 +58,33 @@ test "a gardener's own reports, and their changes to plans, aren't listed" {
     _ = garden.ann.send(Server.plantings.change(peas, [], noted))
     garden.ann.send(removing(garden.ann.send(adding(garden.oak(2027), "Kale")), :planned))
     expect listed(garden).is_empty()
+  })
+}
+
+const notice = "This will be listed with the bed as a correction of yours"
+
+test "the page says beforehand that erasing a grown crop is listed, even in a coordinator's own bed"
+    with test_tabs {
+  role = each(Role.gardener, Role.coordinator)
+  play(() => {
+    garden = SmallGarden()
+    garden.admin.send(Server.people.set_role(garden.ann_id, role))
+    _ = record_blight(garden)
+    tab = open_plot(garden.ann, garden.oak(2027))
+    tab.click("Update Tomatoes in Oak, 2027")
+    for (status, is_listed) in [("Planned", true), ("Never planted", true), ("Grew well", false)] {
+      tab.type("Status", status)
+      expect tab.screen().contains(notice) == is_listed
+    }
+
+    tab.click("Remove")
+    expect tab.screen().contains(notice)
+    tab.click("Remove it")
+
+    bo = garden.bo.open_tab("/beds/{garden.oak_id}")
+    bo.click("1 correction")
+    expect bo.texts(css(".corrections li"))[0].starts_with(
+      "2027: Removed Tomatoes, recorded as “Failed”. The note was “Blight!”. Ann, Mar 1, 2027"
+    )
   })
 }

@@ -40,7 +40,7 @@ test "gardeners can read the coordinator's corrections, which leave out their ow
 
     tab = garden.bo.open_tab("/beds/{garden.oak_id}")
     expect not tab.is_visible("Update Kale in Oak, 2026")
-    tab.click("5 corrections by the coordinator")
+    tab.click("5 corrections")
     expect tab.texts(css(".corrections li"))
         .map(line => Text(line.cut_text(" Coordinator, Mar 1, 2027").0))
       == [

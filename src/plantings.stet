@@ -64,6 +64,7 @@ export mutation add(
     member,
     added,
     "Added {listed} as “{entry.status.label}”.",
+    loses_record: false,
   )
   id
 }
@@ -123,7 +124,9 @@ export mutation change(
   }
 
   db.put_planting(member, id, changed, accepted)
-  corrections.add_if_needed(edit db, edit tx, member, changed, describe_change(saved, entry))
+  loses_record = saved.status.was_planted and not entry.status.was_planted
+  summary = describe_change(saved, entry)
+  corrections.add_if_needed(edit db, edit tx, member, changed, summary, loses_record)
   entry
 }
 
@@ -135,17 +138,48 @@ export mutation remove(edit db: State, edit tx: Tx, seen: Seen<SavedEntry>) {
   refuse(db, member, db.removal_refusal(member, saved))
   seen.check_unchanged(SavedEntry { id, entry: Entry(saved) })
   db.remove_planting(id)
-  corrections.add_if_needed(edit db, edit tx, member, saved, "Removed {saved.crop}.")
+  loses_record = saved.status.was_planted
+  corrections.add_if_needed(edit db, edit tx, member, saved, describe_removal(saved), loses_record)
+}
+
+fn describe_removal(saved: Planting) -> Text {
+  claim if saved.status.was_planted { tells_all_of(result, saved) }
+
+  if not saved.status.was_planted { return "Removed {saved.crop}." }
+  "Removed {saved.crop}, recorded as “{saved.status.label}”. {recall(saved.note)}"
 }
 
 fn describe_change(saved: Planting, entry: Entry) -> Text {
-  var changes = List<Text>()
-  if saved.status != entry.status {
-    changes.push("Changed {saved.crop} from “{saved.status.label}” to “{entry.status.label}”.")
+  claim if saved.status.was_planted and not entry.status.was_planted { tells_all_of(result, saved) }
+
+  of_status: Text = "Changed {saved.crop} from “{saved.status.label}” to “{entry.status.label}”."
+  if saved.note == entry.note {
+    if saved.status == entry.status { return "" }
+    is_erased = saved.status.was_planted and not entry.status.was_planted
+    return if is_erased { "{of_status} {recall(saved.note)}" } else { of_status }
   }
 
-  if saved.note != entry.note { changes.push("Changed the note on {saved.crop}.") }
-  changes.join(" ")
+  of_note: Text = if saved.status.was_planted {
+    "Changed the note on {saved.crop} from {quote(saved.note)} to {quote(entry.note)}."
+  } else {
+    "Changed the note on {saved.crop}."
+  }
+
+  if saved.status == entry.status { of_note } else { "{of_status} {of_note}" }
+}
+
+spec fn tells_all_of(summary: Str, crop: Planting) -> Bool {
+  summary.contains(crop.crop)
+    and summary.contains(crop.status.label)
+    and summary.contains(crop.note)
+}
+
+fn recall(note: Str) -> Text {
+  if note.is_empty() { "It had no note." } else { "The note was “{note}”." }
+}
+
+fn quote(note: Str) -> Text {
+  if note.is_empty() { "nothing" } else { "“{note}”" }
 }
 
 fn refuse(db: State, member: Member, refusal: Refusal?) {

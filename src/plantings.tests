@@ -259,7 +259,7 @@ test "a correction that changes a status and a note lists both" {
     })))
 
     expect garden.ann.send(Server.history.of_bed(garden.oak_id)).corrections[0].summary
-      == "Changed Kale from “Failed” to “Grew well”. Changed the note on Kale."
+      == "Changed Kale from “Failed” to “Grew well”. Changed the note on Kale from “Clubroot.” to nothing."
   })
 }
 

@@ -38,9 +38,7 @@ view BedScreen(id: Text) at "/beds/{id}" in Shell {
 
 view Corrections(corrections: List<ListedCorrection>) {
   <details>
-    <summary>
-      "{corrections.size.with_noun("correction", "corrections")} by the coordinator"
-    </summary>
+    <summary>{corrections.size.with_noun("correction", "corrections")}</summary>
     <ul class="list corrections">
       for i, correction in corrections key i {
         <li>

@@ -54,7 +54,7 @@ view NewCropForm(plot: Plot, choice: Choice, on.back, on.close) {
     </label>
     <label>"Note" <textarea name="note" placeholder={note_hint}></textarea></label>
     <SpoilWarning warnings={@outlook.warnings} accepted={edit @accepted}/>
-    <Standing plot={plot}/>
+    <Standing plot={plot} loses_record={false}/>
     <footer>
       <button type="button" on.click={on.back()}>"Back"</button>
       <button class="primary">"Add {choice.crop}"</button>
@@ -66,6 +66,7 @@ pub view EditCropDialog(plot: Plot, crop: Crop, on.close) {
   var draft = Draft.of(crop.entry)
   var accepted: List<Text> = []
   live decision = calls.deciding_on(SavedEntry { id: crop.id, entry: crop.entry })
+  live loses_record = crop.entry.status.was_planted and @draft.status.value()?.was_planted == false
 
   <dialog.Dialog class="crop-dialog" aria-label="Crop record" on.close={on.close()}>
     <form
@@ -102,7 +103,7 @@ pub view EditCropDialog(plot: Plot, crop: Crop, on.close) {
           accepted={edit @accepted}
         />
       }
-      <Standing plot={plot}/>
+      <Standing plot={plot} loses_record={@loses_record}/>
       <footer>
         if crop.may_remove {
           <button
@@ -129,7 +130,7 @@ fn confirm_removal(crop: Crop) -> Bool {
   if not crop.entry.status.was_planted { return true }
   await dialog.confirm(
     "Remove {crop.name} from this bed's history?",
-    detail: "The bed will no longer rest after it.",
+    detail: "The bed will no longer rest after it. This will be listed with the bed as a correction of yours, with the crop's result and note.",
     accept: "Remove it",
     is_destructive: true,
   )
@@ -154,10 +155,10 @@ view SpoilWarning(warnings: List<Text>, edit accepted: List<Text>) {
 }
 
 // The bed may be reassigned, or its year may finish, while a dialog is open.
-view Standing(plot: Plot) {
+view Standing(plot: Plot, loses_record: Bool) {
   if plot.refusal is some(reason) {
     <p class="alert danger">{reason}</p>
-  } else if not plot.is_tended {
+  } else if loses_record or not plot.is_tended {
     <small class="muted">"This will be listed with the bed as a correction of yours."</small>
   }
 }
