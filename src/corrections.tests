@@ -1,6 +1,7 @@
 import calls { Edit, Seen }
 import test_tabs { css }
 import server/scenarios
+import ./crop_log
 import ./history
 import ./main { play }
 import ./people
@@ -58,6 +59,21 @@ test "a gardener's own reports, and their changes to plans, aren't listed" {
     _ = garden.ann.send(Server.plantings.change(peas, [], noted))
     garden.ann.send(removing(garden.ann.send(adding(garden.oak(2027), "Kale")), :planned))
     expect listed(garden).is_empty()
+  })
+}
+
+test "a report on an inherited crop is listed once, with both results and both notes" {
+  play(() => {
+    garden = SmallGarden()
+    (id, recovered) = (record_blight(garden), Entry { status: :thrived, note: "Recovered" })
+    garden.assign(garden.oak(2027), garden.bo_id)
+    _ = garden.bo.send(Server.plantings.change(id, [], Edit.of(blighted, recovered)))
+    expect listed(garden) == [
+      "2027, Bo: Changed Tomatoes from “Failed” to “Grew well”. Changed the note on Tomatoes from “Blight!” to “Recovered”.",
+    ]
+    expect garden.bo.send(Server.crop_log.list()).map(row => row.gardener) == ["Ann"]
+    removal = Server.plantings.remove(Seen.of(SavedEntry { id, entry: recovered }))
+    expect garden.bo.send(removal) fails e and e.message.starts_with("Someone else recorded")
   })
 }
 
