@@ -205,6 +205,23 @@ fn keep_rules_of_traces(before: State, after: State, edit tx: saved_state.Tx) {
   kept_erasures =
     tx.keeps_rule("erasing a grown crop lists its result and its note", erasures_listed)
   proved require kept_erasures
+
+  rewrites_listed = after.plantings.all_changes(before.plantings, (_, old_crop, new_crop) => {
+    was = old_crop else return true
+    now = new_crop else return true
+    if not was.status.was_planted or was.recorder_id == tx.user_id or now == was { return true }
+    has_new_correction(before, after, was.bed_id, was.year)
+      and is_kept_or_quoted(before, after, was, was.status.label, now.status.label)
+      and is_kept_or_quoted(before, after, was, was.note, now.note)
+  })
+
+  kept_rewrites =
+    tx.keeps_rule("rewriting someone else's record lists it before and after", rewrites_listed)
+  proved require kept_rewrites
+}
+
+fn is_kept_or_quoted(before: State, after: State, crop: Planting, was: Str, now: Str) -> Bool {
+  was == now or (is_quoted(before, after, crop, was) and is_quoted(before, after, crop, now))
 }
 
 // Whether a new correction to the crop's bed and year names it, and has these words in full.

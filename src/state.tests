@@ -256,6 +256,20 @@ test "erasing a grown crop lists its result and its note" {
   expect erased == broken
 }
 
+test "rewriting someone else's record lists it before and after" {
+  rule = "rewriting someone else's record lists it before and after"
+  (user_id, is_own) = (each("bo", "cora"), each(true, false))
+  peas = with_failed_peas(user_id, if is_own { user_id } else { "ann" })
+  words = ["Peas", "Failed", "Grew well", "Mice!", "Resown"]
+  left_out = each(0..=5)
+  broken = broken_from(peas, user_id, db => {
+    list_for_2027(edit db, user_id, words.filter(word => words.get(left_out) != word).join(" "))
+    _ = db.plantings.update("current", crop => { (crop.status, crop.note) = (:thrived, "Resown") })
+  })
+
+  expect broken == if is_own or left_out == words.size { "" } else { rule }
+}
+
 test "even the coordinator plans only their own beds" {
   expect broken_by_crop("bo", 2027, :alliums, :planned) == ""
   expect broken_by_crop("cora", 2027, :alliums, :planned)
@@ -265,7 +279,12 @@ test "even the coordinator plans only their own beds" {
 test "a gardener can't erase a crop that someone else recorded" {
   rule = "a gardener can't erase a crop that someone else recorded"
   reported = crop_of("cora", 2027, :legumes, :failed)
-  expect broken_rule("bo", db => db.plantings.put("current", reported)) == ""
+  by_report = broken_rule("bo", db => {
+    db.plantings.put("current", reported)
+    list_for_2027(edit db, "bo", "{reported.crop} Planted Failed")
+  })
+
+  expect by_report == ""
   expect broken_rule("bo", db => db.plantings.remove("current")) == rule
   erased = each(
     crop_of("cora", 2027, :legumes, :skipped),

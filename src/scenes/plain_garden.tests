@@ -127,7 +127,7 @@ pub fn PlainGarden.add(
 pub fn PlainGarden.mark(edit self, person: Person, at: Int, status: Status) {
   if @crops[at].status == status { return }
   var crop = copy @crops[at]
-  loses_record = has_grown(crop.status) and not has_grown(status)
+  loses_record = has_grown(crop.status) and (not has_grown(status) or crop.recorder != person)
   if not crop.stays_at_its_stage(status) {
     (crop.grower, crop.recorder) = (copy @holders.get(crop.slot), person)
   }
