@@ -19,7 +19,7 @@ The soil:
 - A listed crop has the same family in every bed.
 - Nobody's choice of crop spoils a later plan without their being warned of that very plan.
 - A gardener can't erase a crop that someone else recorded as planted.
-- No record of a grown crop is erased, unless the bed lists for good what it said and who changed it.
+- No record of a grown crop is erased, or rewritten by someone other than its recorder, unless the bed lists for good what it said and who changed it.
 - A crop is put down to whoever had the bed when it was planned or planted, and nobody records or corrects one in another's name.
 - Nothing is recorded as grown in a year that hasn't begun.
 - A bed that has crops or corrections on record is never deleted.
@@ -35,6 +35,7 @@ The soil:
 - A gardener may erase a crop that they recorded as grown until its year finishes, even after someone else has reported on it. Its rest goes too.
 - Whoever removes a grown crop, or turns it to Planned or Never planted, is told first that it will be listed. The correction gives who, when, the crop, its result and its whole note.
 - Whoever takes a bed over may change its crops' results and notes until the year finishes.
+- When anyone but a grown crop's recorder changes its result or note, that's listed once, with whatever changed in full, before and after. A gardener's reports on crops that they recorded, and their changes to plans, aren't listed.
 - A new rest period applies at once. It can block plans, which are then flagged, but a crop that's already planted can still be reported on.
 - A crop's warning is given when it's added or brought back, and again when it's planted. A plan whose year is finished needs none.
 - A blocked plan is flagged in the app. No mail is sent about it.

@@ -1,5 +1,5 @@
-// A bed lists whatever the coordinator does to its record that its gardener couldn't, and anyone's
-// erasing of a grown crop.
+// A bed lists whatever the coordinator does to its record that its gardener couldn't. It also lists
+// each change that loses a record: erasing a grown crop, or rewriting one that another recorded.
 import server/backend { Tx }
 import ../share/years { Slot }
 import ./records { Correction, Planting }

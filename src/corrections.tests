@@ -1,6 +1,7 @@
 import calls { Edit, Seen }
 import test_tabs { css }
 import server/scenarios
+import ../share/status { Status }
 import ./crop_log
 import ./history
 import ./main { play }
@@ -102,5 +103,21 @@ test "the page says beforehand that erasing a grown crop is listed, even in a co
     expect bo.texts(css(".corrections li"))[0].starts_with(
       "2027: Removed Tomatoes, recorded as “Failed”. The note was “Blight!”. Ann, Mar 1, 2027"
     )
+  })
+}
+
+test "the page says beforehand that changing an inherited record is listed, but not an inherited plan"
+    with test_tabs {
+  (status, corrections) = each((Status.planted, 1), (Status.planned, 0))
+  play(() => {
+    garden = SmallGarden()
+    _ = garden.ann.send(adding(garden.oak(2027), "Peas", status))
+    garden.assign(garden.oak(2027), garden.bo_id)
+    tab = open_plot(garden.bo, garden.oak(2027))
+    tab.click("Update Peas in Oak, 2027")
+    tab.type("Note", "Sugar snaps.")
+    expect tab.screen().contains(notice) == (corrections == 1)
+    tab.click("Save")
+    expect listed(garden).size == corrections
   })
 }

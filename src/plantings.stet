@@ -124,7 +124,8 @@ export mutation change(
   }
 
   db.put_planting(member, id, changed, accepted)
-  loses_record = saved.status.was_planted and not entry.status.was_planted
+  loses_record =
+    saved.status.was_planted and (not entry.status.was_planted or saved.recorder_id != member.id)
   summary = describe_change(saved, entry)
   corrections.add_if_needed(edit db, edit tx, member, changed, summary, loses_record)
   entry
@@ -143,14 +144,24 @@ export mutation remove(edit db: State, edit tx: Tx, seen: Seen<SavedEntry>) {
 }
 
 fn describe_removal(saved: Planting) -> Text {
-  claim if saved.status.was_planted { tells_all_of(result, saved) }
+  claim if saved.status.was_planted { tells(result, saved.crop, saved.status.label, saved.note) }
 
   if not saved.status.was_planted { return "Removed {saved.crop}." }
   "Removed {saved.crop}, recorded as “{saved.status.label}”. {recall(saved.note)}"
 }
 
 fn describe_change(saved: Planting, entry: Entry) -> Text {
-  claim if saved.status.was_planted and not entry.status.was_planted { tells_all_of(result, saved) }
+  claim if saved.status.was_planted and not entry.status.was_planted {
+    tells(result, saved.crop, saved.status.label, saved.note)
+  }
+
+  claim if saved.status != entry.status {
+    tells(result, saved.crop, saved.status.label, entry.status.label)
+  }
+
+  claim if saved.status.was_planted and saved.note != entry.note {
+    tells(result, saved.crop, saved.note, entry.note)
+  }
 
   of_status: Text = "Changed {saved.crop} from “{saved.status.label}” to “{entry.status.label}”."
   if saved.note == entry.note {
@@ -168,10 +179,8 @@ fn describe_change(saved: Planting, entry: Entry) -> Text {
   if saved.status == entry.status { of_note } else { "{of_status} {of_note}" }
 }
 
-spec fn tells_all_of(summary: Str, crop: Planting) -> Bool {
-  summary.contains(crop.crop)
-    and summary.contains(crop.status.label)
-    and summary.contains(crop.note)
+spec fn tells(summary: Str, crop: Str, first: Str, second: Str) -> Bool {
+  summary.contains(crop) and summary.contains(first) and summary.contains(second)
 }
 
 fn recall(note: Str) -> Text {

@@ -39,6 +39,7 @@ pub data Crop {
   clash: Text?,
   allowed_statuses: List<Status>,
   may_remove: Bool,
+  is_recorded_by_me: Bool,
 }
 
 pub table Flag | label: Str {
@@ -138,6 +139,7 @@ fn Crop.new(db: State, member: Member, history: [Planting], id: Str) -> Crop {
     clash,
     allowed_statuses: Status.all.filter(status => db.status_refusal(member, saved, status) is none),
     may_remove: db.removal_refusal(member, saved) is none,
+    is_recorded_by_me: saved.recorder_id == member.id,
   }
 }
 
