@@ -22,6 +22,7 @@ pub data PlainCrop {
   status: Status,
   grower: Person?,
   recorder: Person,
+  spoiler_ids: List<Text> = [],  // of the grown crops whose recorders were warned of this plan
 }
 
 pub data PlainGarden {
@@ -42,13 +43,31 @@ pub fn PlainGarden.tends(self, person: Person, slot: Slot) -> Bool {
   @holders.get(slot) == person and slot.year >= @this_year
 }
 
+fn PlainGarden.is_soon_after(self, crop: PlainCrop, slot: Slot, family: Family) -> Bool {
+  crop.slot.bed_id == slot.bed_id
+    and crop.plant.family == family
+    and 1 <= slot.year - crop.slot.year <= @rest(family)
+}
+
+fn PlainGarden.counts(self, crop: PlainCrop) -> Bool {
+  if crop.status != :planned { return has_grown(crop.status) }
+  not @crops.any(other => crop.spoiler_ids.has(other.id) and @is_soon_after(other, crop.slot, crop.plant.family))
+}
+
 pub fn PlainGarden.is_resting(self, slot: Slot, family: Family) -> Bool {
-  @crops.any(
-    crop => crop.slot.bed_id == slot.bed_id
-      and crop.plant.family == family
-      and crop.status != :skipped
-      and 1 <= slot.year - crop.slot.year <= @rest(family)
-  )
+  @crops.any(crop => @is_soon_after(crop, slot, family) and @counts(crop))
+}
+
+// For a crop that has just been planned, planted or dropped.
+fn PlainGarden.note_what_it_spoils(edit self, crop: PlainCrop) {
+  for at in 0..@crops.size {
+    plan = copy @crops[at]
+    @crops[at].spoiler_ids.retain(id => id != crop.id and plan.id != crop.id)
+    was_warned_of = plan.status == :planned
+      and plan.slot.year >= @this_year
+      and @is_soon_after(crop, plan.slot, plan.plant.family)
+    if was_warned_of and has_grown(crop.status) { @crops[at].spoiler_ids.push(crop.id) }
+  }
 }
 
 pub fn PlainGarden.opens_in(self, slot: Slot, family: Family) -> Int? {
@@ -121,6 +140,7 @@ pub fn PlainGarden.add(
 ) {
   crop = PlainCrop { id, slot, plant, status, grower: @holders.get(slot), recorder: person }
   @crops.push(crop)
+  @note_what_it_spoils(crop)
   @list_if_corrected(person, crop, loses_record: false)
 }
 
@@ -128,13 +148,15 @@ pub fn PlainGarden.mark(edit self, person: Person, at: Int, status: Status) {
   if @crops[at].status == status { return }
   var crop = copy @crops[at]
   loses_record = has_grown(crop.status) and (not has_grown(status) or crop.recorder != person)
-  if not crop.stays_at_its_stage(status) {
+  is_new_stage = not crop.stays_at_its_stage(status)
+  if is_new_stage {
     (crop.grower, crop.recorder) = (copy @holders.get(crop.slot), person)
   }
 
   crop.status = status
   @list_if_corrected(person, crop, loses_record)
   @crops[at] = crop
+  if is_new_stage { @note_what_it_spoils(crop) }
 }
 
 pub fn PlainGarden.remove(edit self, person: Person, at: Int) {

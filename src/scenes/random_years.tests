@@ -26,6 +26,7 @@ data Gardening {
   bed_ids: List<Text>,
   user_ids: List<Text>,
   clients: List<TestClient>,
+  plants: List<Plant> = Plant.all,
   model: PlainGarden = PlainGarden {},
 }
 
@@ -40,6 +41,33 @@ test "the server agrees with a plain model of the garden" (seed: Int) with scena
     }
 
     gardening.check_memory()
+  })
+}
+
+// With one bed and one family, plans are often spoiled and freed.
+test "the server agrees with the model on which plans rest a crowded bed" (seed: Int)
+    with scenarios {
+  set_time_limit(5m)
+  play(() => {
+    var gardening = Gardening(seed)
+    gardening.bed_ids.truncate(1)
+    gardening.plants = [:tomatoes, :potatoes]
+    for _year in 0..3 {
+      for ahead in [3, 2, 1] {
+        slot = Slot { bed_id: gardening.bed_ids[0], year: gardening.model.this_year + ahead }
+        gardening.try_adding(slot, :planned)
+      }
+
+      for _ in 0..25 {
+        gardening.take_step()
+        gardening.check_rests()
+      }
+
+      gardening.check_memory()
+      gardening.restart_next_year()
+    }
+
+    gardening.check_rests()
   })
 }
 
@@ -117,7 +145,7 @@ table http_status(is_allowed: Bool, is_valid: Bool) -> Int {
 }
 
 fn Gardening.try_adding(edit self, slot: Slot, status: Status) {
-  (person, plant) = (@pick_person(slot), @pick(Plant.all))
+  (person, plant) = (@pick_person(slot), @pick(copy @plants))
   warnings = @model.warnings(person, slot, plant.family)
   accepted = @accept_some(warnings)
   is_allowed = @model.may_add(person, slot, plant.family, status)
@@ -178,6 +206,14 @@ fn Gardening.restart_next_year(edit self) {
   start([])
   @model.this_year += 1
   @clients = Person.all.map(person => signed_in(person.name))
+}
+
+fn Gardening.check_rests(self) {
+  for plot in @clients[0].send(Server.history.of_bed(@bed_ids[0])).plots {
+    for outlook in plot.outlooks {
+      expect outlook.resting?.open_from == @model.opens_in(plot.slot, outlook.family)
+    }
+  }
 }
 
 fn Gardening.check_memory(self) {
