@@ -16,6 +16,7 @@ Who may see and do what:
 The soil:
 - Nobody plans a crop in a bed that's resting from its family, and no gardener plants one there.
 - A bed's rest counts from the last crop of that family, whoever grew it.
+- A crop that really grew always rests its bed in full, even one that broke a rest.
 - A listed crop has the same family in every bed.
 - Nobody's choice of crop spoils a later plan without their being warned of that very plan.
 - A gardener can't erase a crop that someone else recorded as planted.
@@ -30,8 +31,10 @@ The soil:
 - A year finishes at midnight on 31 December, in the garden's time zone. That can't be changed to a zone where it's still last year. Changing it to one where it's already next year finishes this one at once.
 - A crop that failed still rests the bed.
 - Only the coordinator can record a crop that grew in a resting bed, even their own. The rest starts again from that crop.
-- A plan counts as a crop until it's removed or marked as never planted, even if it's blocked, or nobody recorded it before its year finished.
 - This year's gardener may spoil a later plan, once they've been warned. That plan is kept and flagged, and can't be planted while they clash.
+- Once someone who was warned of a plan records the crop that spoils it as grown, the plan rests nothing whenever that crop blocks it, even after its own year finishes. It's still kept and flagged.
+- Every other plan counts as a crop until it's removed or marked as never planted, even if nobody recorded it before its year finished. That includes one that's blocked only by a plan, a longer rest or a relisting, and one whose year had finished before the crop was recorded. It also includes one that has since been dropped and made again, or whose blocking crop was recorded by the first release.
+- A spoiled plan counts again if the crop is undone, and for as long as a shorter rest frees it. A later plan that this blocks is flagged, and needs no warning.
 - A gardener may erase a crop that they recorded as grown until its year finishes, even after someone else has reported on it. Its rest goes too.
 - Whoever removes a grown crop, or turns it to Planned or Never planted, is told first that it will be listed. The correction gives who, when, the crop, its result and its whole note.
 - Whoever takes a bed over may change its crops' results and notes until the year finishes.

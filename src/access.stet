@@ -134,7 +134,9 @@ pub fn State.addition_refusal(self, member: Member, crop: Planting) -> Refusal? 
     if member.is_coordinator { return none }
   }
 
-  :resting(try rotation.blocker(@crops_in(bed_id), family, year, @rest_for(family)))
+  history = @history(member, bed_id)
+  proof history_shows_rest(self, bed_id, history, family)
+  :resting(try rotation.blocker(history, family, year, @rest_for(family)))
 }
 
 // A crop that moves to another stage is judged as if it were removed and then added afresh.

@@ -60,6 +60,20 @@ fn keep_rules_of_soil(before: State, after: State, edit tx: saved_state.Tx) {
     tx.keeps_rule("a resting bed takes only the coordinator's record of what grew", in_rested_beds)
   proved require kept_rest
 
+  true_spoilers = after.plantings.all_changes(before.plantings, (_, old_crop, new_crop) => {
+    now = new_crop else return true
+    if old_crop is some(was) and is_at_same_stage(was, now) {
+      now.recorded_at == was.recorded_at and now.warned_of == was.warned_of
+    } else {
+      now.recorded_at == tx.now
+        and (not now.status.was_planted or before.names_its_warnings(now, this_year))
+    }
+  })
+
+  kept_spoilers =
+    tx.keeps_rule("a crop spoils just the plans that its recorder was warned of", true_spoilers)
+  proved require kept_spoilers
+
   in_true_families = after.plantings.all_changes(before.plantings, (_, old_crop, new_crop) => {
     now = new_crop else return true
     if old_crop is some(was) and was.crop == now.crop {
@@ -341,19 +355,100 @@ pub spec fn State.is_rested_for(self, bed_id: Str, family: Family, year: Int) ->
     if @plantings.row(id) is some(other)
         and other.bed_id == bed_id
         and other.family == family
-        and other.status != :skipped {
+        and other.status != :skipped
+        and not @is_spoiled(other) {
       not (other.year < year <= other.year + @rest_for(family))
     }
+  }
+}
+
+// Whether this is a plan that's blocked by a grown crop whose recorder was warned of it.
+spec fn State.is_spoiled(self, plan: Planting) -> Bool {
+  any id: Text {
+    @plantings.row(id) is some(crop) and spoils(crop, plan, @rest_for(plan.family))
+  }
+}
+
+fn spoils(crop: Planting, plan: Planting, rest: Rest) -> Bool {
+  crop.status.was_planted
+    and plan.status == :planned
+    and crop.bed_id == plan.bed_id
+    and crop.family == plan.family
+    and crop.year < plan.year <= crop.year + rest
+    and crop.warned_of.has(plan.plan_key())
+}
+
+// The bed rests in full after each crop that grew, and each plan that could still be planted.
+pub proof fn soil_loses_no_rest(db: State, id: Text, crop: Planting, year: Int) {
+  require db.crop_at(id) == crop and crop.year < year <= crop.year + db.rest_for(crop.family)
+  require crop.status.was_planted
+    or (crop.status == :planned and db.is_rested_for(crop.bed_id, crop.family, crop.year))
+  claim not db.is_rested_for(crop.bed_id, crop.family, year)
+}
+
+// The rule of rest gives the same answer from a bed's history as it does from the whole table.
+pub proof fn history_shows_rest(db: State, bed_id: Str, history: [Planting], family: Family) {
+  require db.is_history_of(bed_id, history)
+  claim every year: Int {
+    db.is_rested_for(bed_id, family, year)
+      == not rotation.is_closed(history, family, year, db.rest_for(family))
+  }
+
+  prove every crop in history {
+    rotation.counts(history, crop, db.rest_for(crop.family))
+      == (crop.status != :skipped and not db.is_spoiled(crop))
   }
 }
 
 fn State.has_rested_for(self, crop: Planting) -> Bool {
   claim result == @is_rested_for(crop.bed_id, crop.family, crop.year)
 
-  rest = @rest_for(crop.family)
-  @crops_in(crop.bed_id).all(
+  (history, rest) = (@crops_in(crop.bed_id), @rest_for(crop.family))
+  history.all(
     other => other.family != crop.family
       or other.status == :skipped
       or not (crop.year - rest <= other.year < crop.year)
+      or history.any(grown => spoils(grown, other, rest))
   )
+}
+
+// Whether a crop names just the plans that its recorder has to be warned of.
+fn State.names_its_warnings(self, crop: Planting, this_year: Int) -> Bool {
+  claim result == @names_plans_at_risk(crop.warned_of, crop, this_year)
+
+  history = @crops_in(crop.bed_id)
+  history.all(
+    plan => not @puts_at_risk(crop, plan, this_year) or crop.warned_of.has(plan.plan_key())
+  )
+    and crop.warned_of.all(
+      key => history.any(plan => @puts_at_risk(crop, plan, this_year) and plan.plan_key() == key)
+    )
+}
+
+pub spec fn State.names_plans_at_risk(
+  self,
+  keys: [PlanKey],
+  crop: Planting,
+  this_year: Int,
+) -> Bool {
+  every id: Text {
+    if @plantings.row(id) is some(plan) and @puts_at_risk(crop, plan, this_year) {
+      keys.has(plan.plan_key())
+    }
+  }
+    and every key in keys {
+      any id: Text {
+        @plantings.row(id) is some(plan)
+          and @puts_at_risk(crop, plan, this_year)
+          and plan.plan_key() == key
+      }
+    }
+}
+
+fn State.puts_at_risk(self, crop: Planting, plan: Planting, this_year: Int) -> Bool {
+  plan.status == :planned
+    and plan.year >= this_year
+    and plan.bed_id == crop.bed_id
+    and plan.family == crop.family
+    and crop.year < plan.year <= crop.year + @rest_for(crop.family)
 }

@@ -7,7 +7,8 @@ import ../share/years { Slot }
 import ./beds { saved_bed }
 import ./corrections
 import ./crops
-import ./records { Name, Note, Planting }
+import ./records { Name, Note, PlanKey, Planting }
+import ./rotation
 import ./state { Member, Refusal, State }
 import ./wording
 
@@ -40,7 +41,7 @@ export mutation add(
   _ = saved_bed(db, slot.bed_id)
   (listed, family) = crops.find(db, crop)
     else fail calls.invalid("That crop isn't listed. Ask the coordinator to add it.")
-  added = Planting {
+  var added = Planting {
     bed_id: slot.bed_id,
     year: slot.year,
     crop: listed,
@@ -49,8 +50,10 @@ export mutation add(
     note: entry.note,
     grower_id: db.holder(slot.bed_id, slot.year),
     recorder_id: member.id,
+    recorded_at: tx.now,
   }
 
+  added.warned_of = plans_spoiled_by(db, member, added)
   refuse(db, member, db.addition_refusal(member, added))
   if has_crop(db, member, slot, listed) {
     fail calls.invalid("This bed already has {listed} for {slot.year}.")
@@ -121,6 +124,8 @@ export mutation change(
   if not saved.status.is_same_stage(entry.status) {
     changed.grower_id = db.holder(saved.bed_id, saved.year)
     changed.recorder_id = member.id
+    changed.recorded_at = tx.now
+    changed.warned_of = plans_spoiled_by(db, member, changed)
   }
 
   db.put_planting(member, id, changed, accepted)
@@ -141,6 +146,16 @@ export mutation remove(edit db: State, edit tx: Tx, seen: Seen<SavedEntry>) {
   db.remove_planting(id)
   loses_record = saved.status.was_planted
   corrections.add_if_needed(edit db, edit tx, member, saved, describe_removal(saved), loses_record)
+}
+
+// The crop is only saved if the member has accepted a warning of each of these.
+fn plans_spoiled_by(db: State, member: Member, crop: Planting) -> List<PlanKey> {
+  claim if crop.status.was_planted { db.names_plans_at_risk(result, crop, member.this_year) }
+
+  if not crop.status.was_planted { return [] }
+  history = db.history(member, crop.bed_id)
+  spoiled = rotation.spoiled_plans(history, crop.family, crop.year, db.rest_for(crop.family))
+  spoiled.filter(plan => plan.year >= member.this_year).map(plan => plan.plan_key())
 }
 
 fn describe_removal(saved: Planting) -> Text {
@@ -167,16 +182,26 @@ fn describe_change(saved: Planting, entry: Entry) -> Text {
   if saved.note == entry.note {
     if saved.status == entry.status { return "" }
     is_erased = saved.status.was_planted and not entry.status.was_planted
-    return if is_erased { "{of_status} {recall(saved.note)}" } else { of_status }
+    return if is_erased { both(of_status, recall(saved.note)) } else { of_status }
   }
 
-  of_note: Text = if saved.status.was_planted {
-    "Changed the note on {saved.crop} from {quote(saved.note)} to {quote(entry.note)}."
-  } else {
-    "Changed the note on {saved.crop}."
+  of_note = describe_new_note(saved, entry.note)
+  if saved.status == entry.status { of_note } else { both(of_status, of_note) }
+}
+
+fn describe_new_note(saved: Planting, note: Str) -> Text {
+  claim if saved.status.was_planted { tells(result, saved.crop, saved.note, note) }
+
+  if not saved.status.was_planted { return "Changed the note on {saved.crop}." }
+  "Changed the note on {saved.crop} from {quote(saved.note)} to {quote(note)}."
+}
+
+fn both(first: Str, second: Str) -> Text {
+  claim every words: Text {
+    if first.contains(words) or second.contains(words) { result.contains(words) }
   }
 
-  if saved.status == entry.status { of_note } else { "{of_status} {of_note}" }
+  "{first} {second}"
 }
 
 spec fn tells(summary: Str, crop: Str, first: Str, second: Str) -> Bool {

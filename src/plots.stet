@@ -161,6 +161,7 @@ fn Outlook.new(
   claim result.has_true_rest(db, slot)
   claim result.has_true_warnings(db, member, slot)
 
+  proof state.history_shows_rest(db, slot.bed_id, history, family)
   (year, rest) = (slot.year, db.rest_for(family))
   resting = rotation.blocker(history, family, year, rest).map(crop => Resting {
     open_from: rotation.next_open_year(history, family, year, rest),

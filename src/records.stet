@@ -48,6 +48,15 @@ pub data Planting {
   note: Note = "",
   grower_id: Text?,
   recorder_id: Text,
+  recorded_at: Moment? = none,    // The first release didn't save this.
+  warned_of: List<PlanKey> = [],  // the plans that it spoiled when it was recorded as grown
+}
+
+// Names one of a bed's plans. One that's dropped and made again has a new key.
+pub data PlanKey { year: Year, crop: Name, recorded_at: Moment? }
+
+pub fn Planting.plan_key(self) -> PlanKey {
+  PlanKey { year: @year, crop: @crop, recorded_at: @recorded_at }
 }
 
 pub data Correction { year: Year, summary: Text, author_id: Text, made_at: Moment }

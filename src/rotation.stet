@@ -3,32 +3,40 @@ import ../share/families { Family, Rest }
 import ../share/years { Year }
 import ./records { Planting }
 
+// Whether the bed rests after a crop. A plan may yet grow, or may have grown, unless it's blocked
+// by a grown crop whose recorder was warned of it.
+pub fn counts(history: [Planting], crop: Planting, rest: Rest) -> Bool {
+  if crop.status != :planned { return crop.status.was_planted }
+  not history.any(
+    grown => grown.status.was_planted
+      and grown.family == crop.family
+      and 0 < crop.year - grown.year <= rest
+      and grown.warned_of.has(crop.plan_key())
+  )
+}
+
 // Returns the crop that keeps a family out of the bed in `year`, or none if the bed is open to it.
 pub fn blocker(history: [Planting], family: Family, year: Year, rest: Rest) -> Planting? {
   // The bed is closed just when the family was there too recently, whoever grew it.
-  claim (result is not none) == history.any(
-    crop => crop.family == family
-      and crop.status != :skipped
-      and crop.year < year <= crop.year + rest
-  )
+  claim (result is not none) == is_closed(history, family, year, rest)
 
   // The rest counts from the last crop of the family.
   claim if result is some(last) {
     history.has(last)
       and last.family == family
-      and last.status != :skipped
+      and counts(history, last, rest)
       and last.year < year
       and every crop in history {
-        if crop.family == family and crop.status != :skipped and crop.year < year {
+        if crop.family == family and counts(history, crop, rest) and crop.year < year {
           crop.year <= last.year
         }
       }
   }
 
-  earlier =
-    history.filter(crop => crop.family == family and crop.status != :skipped and crop.year < year)
-  latest = try earlier.max_by(crop => crop.year)
-  if year - latest.year <= rest { copy latest } else { none }
+  recent = history.filter(
+    crop => crop.family == family and 0 < year - crop.year <= rest and counts(history, crop, rest)
+  )
+  copy recent.max_by(crop => crop.year)
 }
 
 // Returns the first year, from `year` on, in which the bed is open to a family. A crop that's
@@ -48,7 +56,7 @@ pub fn next_open_year(history: [Planting], family: Family, year: Year, rest: Res
 
 pub spec fn is_closed(history: [Planting], family: Family, year: Int, rest: Rest) -> Bool {
   any crop in history {
-    crop.family == family and crop.status != :skipped and crop.year < year <= crop.year + rest
+    crop.family == family and counts(history, crop, rest) and crop.year < year <= crop.year + rest
   }
 }
 
@@ -73,6 +81,7 @@ pub proof fn no_plan_is_spoiled_silently(
   rest: Rest,
 ) {
   require every crop in after { crop == added or before.has(crop) }
+  require every crop in before { after.has(crop) or not crop.status.was_planted }
   require before.has(plan) and plan.status == :planned
   require blocker(before, plan.family, plan.year, rest) is none
   require blocker(after, plan.family, plan.year, rest) is not none
@@ -87,7 +96,7 @@ pub proof fn no_warning_is_false(
   plan: Planting,
   rest: Rest,
 ) {
-  require after.has(added) and added.status != :skipped
+  require after.has(added) and counts(after, added, rest)
   require spoiled_plans(before, added.family, added.year, rest).has(plan)
   claim blocker(after, plan.family, plan.year, rest) is not none
 }

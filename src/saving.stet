@@ -15,12 +15,19 @@ pub fn State.put_planting(edit self, member: Member, id: Str, crop: Planting, ac
   claim blocks_no_plan_unwarned(old self, self, member, accepted)
   claim plants_nothing_unwarned(old self, self, member, accepted)
 
+  // A crop spoils or frees only later plans, so it doesn't alter the rest in its own year.
+  claim if (old @plantings).row(id)?.year == crop.year {
+    @is_rested_for(crop.bed_id, crop.family, crop.year)
+      == (old self).is_rested_for(crop.bed_id, crop.family, crop.year)
+  }
+
   // A plan is checked again as it's planted, since the rest may have changed after it was made.
   spoils_no_more = @plantings.get(id) is some(saved)
     and not saved.status.is_advanced_by(crop.status)
     and saved.bed_id == crop.bed_id
     and saved.year == crop.year
     and saved.family == crop.family
+    and (saved.status != :planned or saved.plan_key() == crop.plan_key())
   if not spoils_no_more { @check_was_warned(member, crop, accepted) }
   @plantings.put(id, crop)
 }
@@ -60,6 +67,7 @@ pub spec fn State.is_warned(
 }
 
 // This is the harm as a plan's gardener sees it: they could have planted it, and now they can't.
+// It needs no warning only if all that blocks it is a spoiled plan that has come to count again.
 pub spec fn blocks_no_plan_unwarned(
   before: State,
   after: State,
@@ -73,6 +81,20 @@ pub spec fn blocks_no_plan_unwarned(
         and before.is_rested_for(plan.bed_id, plan.family, plan.year)
         and not after.is_rested_for(plan.bed_id, plan.family, plan.year) {
       accepted.has(wording.warning_of(before, member, plan))
+        or is_blocked_only_by_freed_plans(before, after, plan)
+    }
+  }
+}
+
+spec fn is_blocked_only_by_freed_plans(before: State, after: State, plan: Planting) -> Bool {
+  every id: Text {
+    if after.plantings.row(id) is some(other)
+        and other.bed_id == plan.bed_id
+        and other.family == plan.family
+        and other.status != :skipped
+        and not after.is_spoiled(other)
+        and other.year < plan.year <= other.year + after.rest_for(plan.family) {
+      before.plantings.row(id) == other and before.is_spoiled(other)
     }
   }
 }

@@ -13,7 +13,7 @@ import ../share/families { Family, Rest }
 import ../share/ground { Area }
 import ../share/status { Status }
 import ./common_crops { common_crops }
-import ./records { Bed, Correction, Garden, Landmark, Planting }
+import ./records { Bed, Correction, Garden, Landmark, PlanKey, Planting }
 import ./roles { Role }
 import ./rotation
 import ./wording

@@ -26,7 +26,16 @@ fn sample_state() -> State {
 
 fn crop_of(recorder_id: Str, year: Year, family: Family, status: Status) -> Planting {
   (crop, grower_id) = (copy common_crops(family)[0], gardener_in(year))
-  Planting { bed_id: "oak", year, crop, family, status, grower_id, recorder_id }
+  Planting {
+    bed_id: "oak",
+    year,
+    crop,
+    family,
+    status,
+    grower_id,
+    recorder_id,
+    recorded_at: midyear,
+  }
 }
 
 table gardener_in(year: Int) -> Text? {
@@ -300,6 +309,24 @@ test "a resting bed takes only the coordinator's record of what grew" {
   expect broken_by_crop("bo", 2027, :nightshades, :planted, id: "spoiled") == rule
   expect broken_by_crop("bo", 2030, :nightshades, :planned, id: "spoiled") == ""
   expect broken_by_crop("cora", 2027, :nightshades, :planted, id: "spoiled") == ""
+}
+
+test "a crop spoils just the plans that its recorder was warned of" {
+  rule = "a crop spoils just the plans that its recorder was warned of"
+  (near, far) = (crop_of("bo", 2030, :alliums, :planned), crop_of("bo", 2031, :alliums, :planned))
+  var planned = sample_state()
+  planned.plantings.put("near", near)
+  planned.plantings.put("far", far)
+  grown = Planting { ..crop_of("bo", 2027, :alliums, :planted), warned_of: [near.plan_key()] }
+  expect broken_from(planned, "bo", db => db.plantings.put("grown", grown)) == ""
+
+  if each(false, true) { planned.plantings.put("grown", grown) }
+  forged = each(
+    Planting { ..grown, warned_of: [] },
+    Planting { ..grown, warned_of: [near.plan_key(), far.plan_key()] },
+    Planting { ..grown, recorded_at: none },
+  )
+  expect broken_from(planned, "bo", db => db.plantings.put("grown", forged)) == rule
 }
 
 test "nothing has grown in a year that hasn't begun" {

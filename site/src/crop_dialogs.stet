@@ -66,7 +66,8 @@ pub view EditCropDialog(plot: Plot, crop: Crop, on.close) {
   var draft = Draft.of(crop.entry)
   var accepted: List<Text> = []
   live decision = calls.deciding_on(SavedEntry { id: crop.id, entry: crop.entry })
-  live loses_record = crop.entry.status.was_planted and (@draft.status.value()?.was_planted == false or not crop.is_recorded_by_me)
+  live loses_record = crop.entry.status.was_planted
+    and (@draft.status.value()?.was_planted == false or not crop.is_recorded_by_me)
 
   <dialog.Dialog class="crop-dialog" aria-label="Crop record" on.close={on.close()}>
     <form

@@ -51,7 +51,9 @@ fn PlainGarden.is_soon_after(self, crop: PlainCrop, slot: Slot, family: Family) 
 
 fn PlainGarden.counts(self, crop: PlainCrop) -> Bool {
   if crop.status != :planned { return has_grown(crop.status) }
-  not @crops.any(other => crop.spoiler_ids.has(other.id) and @is_soon_after(other, crop.slot, crop.plant.family))
+  not @crops.any(
+    other => crop.spoiler_ids.has(other.id) and @is_soon_after(other, crop.slot, crop.plant.family)
+  )
 }
 
 pub fn PlainGarden.is_resting(self, slot: Slot, family: Family) -> Bool {
