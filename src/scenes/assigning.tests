@@ -1,3 +1,4 @@
+import calls { Edit }
 import test_tabs { css }
 import server/scenarios { day, wait }
 import ../../share/years { Year }
@@ -5,6 +6,7 @@ import ../account { signed_in }
 import ../assignments
 import ../crop_log
 import ../garden
+import ../history
 import ../main { play }
 import ../people { invited }
 import ./small_garden { SmallGarden, adding }
@@ -111,4 +113,22 @@ test "a pick saves at once in an open year, and in a finished one only if it's c
 
 fn elms_gardener(small: SmallGarden, year: Year) -> Text {
   copy small.ann.send(Server.garden.map(year)).plots[0].gardener else "Nobody"
+}
+
+test "gardeners who share a name are shown with their addresses" with test_tabs {
+  play(() => {
+    (garden, (amy, amy_id)) = (SmallGarden(), invited("Amy"))
+    _ = amy.send(Server.account.rename(Edit.of("Amy", "ann")))
+    tab = garden.admin.open_tab("/manage/assignments")
+    expect tab.texts(css(`[aria-label="Oak in 2026"] option`)).sorted()
+      == ["Ann (ann@example.com)", "Bo", "Coordinator", "Nobody", "ann (amy@example.com)"]
+    tab.type("Oak in 2026", "ann (amy@example.com)")
+    expect tab.is_visible("Record that ann (amy@example.com) had Oak in 2026?")
+    tab.click("Correct it")
+    expect tab.value("Oak in 2026") == amy_id
+
+    // Gardeners read this, so it has no address.
+    expect garden.bo.send(Server.history.of_bed(garden.oak_id)).corrections[0].summary
+      == "Changed the gardener from nobody to ann."
+  })
 }
