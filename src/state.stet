@@ -87,6 +87,15 @@ pub State is saved_state.Stored {
     )
     proved require kept_names
 
+    // A warning uses these words for its reader, and for a grower who isn't known.
+    true_names = names.all_new_values(
+      before.names,
+      name => name,
+      name => unicode.name_key(name) != "you" and unicode.name_key(name) != "someone",
+    )
+    kept_wording = tx.keeps_rule("nobody takes the name You or Someone", true_names)
+    proved require kept_wording
+
     same_setup = garden == before.garden
       and beds.all_changes(before.beds, (_, _, _) => false)
       and landmarks.all_changes(before.landmarks, (_, _, _) => false)

@@ -84,6 +84,17 @@ test "only the coordinator can set someone else's name" {
     == "only the coordinator can set someone else's name"
 }
 
+test "nobody takes the name You or Someone, though they may have it already" {
+  name: UserName = each("You", " YOU ", "someOne")
+  expect broken_rule(each("ann", "cora"), db => db.names.put("ann", name))
+    == "nobody takes the name You or Someone"
+  var named = sample_state()
+  named.names.put("ann", name)
+  for next in [name, "Ann"] {
+    expect broken_from(named, "ann", db => db.names.put("ann", next)) == ""
+  }
+}
+
 test "only the coordinator sets the garden up" {
   (user_id, rule) = each(("cora", ""), ("bo", "only the coordinator sets the garden up"))
   tree = Landmark { sight: :tree, area: oak.area }

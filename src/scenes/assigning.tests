@@ -132,3 +132,41 @@ test "gardeners who share a name are shown with their addresses" with test_tabs 
       == "Changed the gardener from nobody to ann."
   })
 }
+
+// Each of these has had Oak for 2029, apart from a newcomer, who was never let in.
+type Standing = active | disabled | demoted | newcomer
+
+test "an address is shown just where two of the roster's names match" {
+  set_time_limit(2m)
+  (name, standing) = (each("Ann", " aNN ", "Anna"), each(Standing.all))
+  play(() => {
+    (garden, (cy, cy_id)) =
+      (SmallGarden(), invited("Cy", if standing == :newcomer { :waiting } else { :gardener }))
+    _ = cy.send(Server.account.rename(Edit.of("Cy", name)))
+    if standing != :newcomer { garden.assign(garden.oak(2029), cy_id) }
+    if standing == :disabled { garden.admin.send(Server.people.set_disabled(cy_id, true)) }
+    if standing == :demoted { garden.admin.send(Server.people.set_role(cy_id, :waiting)) }
+
+    roster = garden.admin.send(Server.assignments.roster(none))
+    holders = roster.rows.flat_map(row => row.holders.filter_map(holder => holder))
+    is_shared = name != "Anna" and standing != :newcomer
+    for person in roster.gardeners + roster.leavers + holders {
+      expect person.name.ends_with("(ann@example.com)")
+        == (is_shared and person.id == garden.ann_id)
+      expect person.name.ends_with("(cy@example.com)") == (is_shared and person.id == cy_id)
+      if person.id == garden.bo_id { expect person.name == "Bo" }
+    }
+  })
+}
+
+test "a withdrawn invitee who has a bed has no address, but their namesake's is shown" {
+  play(() => {
+    garden = SmallGarden()
+    garden.admin.send(Server.people.invite("Ann", "cy@example.com", :gardener))
+    invitee_id = copy garden.admin.send(Server.people.list())[3].id
+    garden.assign(garden.oak(2029), invitee_id)
+    garden.admin.send(Server.people.withdraw(invitee_id))
+    oak = copy garden.admin.send(Server.assignments.roster(none)).rows[0]
+    expect oak.holders.filter_map(holder => holder?.name) == ["Ann (ann@example.com)", "Bo", "Ann"]
+  })
+}
