@@ -1,5 +1,6 @@
 // Joining, signing in, and a user's own account.
 import calls { Edit }
+import unicode
 import server/backend { Password, Session, User }
 import ../share/joining { anyone_may_join }
 import ./account_mail
@@ -9,6 +10,22 @@ import ./state { database, State }
 pub type UserName = state.UserName
 
 pub fn name_of(db: State, user_id: Str) -> Text { db.names.get(user_id) else "" }
+
+pub fn set_name(edit db: State, user_id: Str, name: UserName) {
+  if db.names.get(user_id) != name { check_new_name(name) }
+  db.names.put(user_id, name)
+}
+
+// This isn't part of UserName, since people could once take these names, and may still have them.
+fn check_new_name(name: Str) {
+  key = unicode.name_key(name)
+  if key == "you" or key == "someone" {
+    fail calls.invalid(
+      "Choose another name. “You” and “Someone” would be confusing in a warning.",
+      field: "name",
+    )
+  }
+}
 
 pub data Me { name: UserName, is_let_in: Bool, is_coordinator: Bool }
 
@@ -23,7 +40,7 @@ export query me(user: User, db: State) -> Me {
 
 export mutation rename(user: User, edit db: State, name: Edit<UserName>) -> UserName {
   new_name = name.over(own_name(db, user))
-  db.names.put(user.id, new_name)
+  set_name(edit db, user.id, new_name)
   new_name
 }
 
@@ -45,6 +62,7 @@ export mutation join(
   safe to repeat
 
   if not anyone_may_join { fail calls.forbidden("You need an invitation to join.") }
+  check_new_name(name)
   account_mail.check_can_send()
   backend.sign_up_with_code(edit session, email, password, code, database, (draft, user) => {
     draft.state.names.insert(user.id, name)

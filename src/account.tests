@@ -98,3 +98,12 @@ test "nobody is renamed, joins or is invited as You or Someone" with scenarios {
     expect bo.send(Server.account.rename(Edit.of("Bo", "Youssef"))) == "Youssef"
   })
 }
+
+test "the account's form explains a refused name" with scenarios, test_tabs {
+  play(() => {
+    tab = invited("Bo").0.open_tab("/account")
+    tab.type("The name that other gardeners see", "you")
+    tab.click("Change name")
+    expect tab.screen().contains("Choose another name.")
+  })
+}

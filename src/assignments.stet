@@ -1,6 +1,7 @@
 // The coordinator gives each bed a gardener for each year.
 import calls
 import fields
+import unicode
 import extra/text_order
 import server/backend { Now, Staff, Tx }
 import server/members
@@ -11,6 +12,7 @@ import ./corrections
 import ./roles { Role }
 import ./state { database, State }
 
+// A name that two people share is followed by an email address, so this is only for coordinators.
 pub data Gardener { key id: Text, name: Text }
 
 // `holders` has an item for each of the Roster's years.
@@ -36,26 +38,45 @@ export query roster(_: Staff, now: Now, first_year: Year?) -> Roster {
   last_year = this_year + years_ahead
   first = min(first_year else (this_year - 1), last_year - years_shown + 1)
   shown = List.filled_by(years_shown, i => first + i).filter_map(year => Year.of(year))
+  accounts = database.members().list().items
+  names = roster_names(db, accounts, shown)
   rows = db.beds.all().map(row => RosterRow {
     id: row.key(),
     name: row.value().name,
     retired_from: row.value().retired_from,
-    holders: shown.map(year => db.holder(row.key(), year).map(id => gardener(db, id))),
+    holders: shown.map(year => db.holder(row.key(), year).map(id => gardener(names, id))),
   })
 
-  accounts = database.members().list().items
-  gardeners = by_name(db, accounts.filter(can_garden))
+  gardeners = by_name(names, accounts.filter(can_garden))
   Roster {
     years: shown,
     this_year,
     rows,
     gardeners,
-    leavers: by_name(db, accounts.filter(has_left)),
+    leavers: by_name(names, accounts.filter(has_left)),
   }
 }
 
-fn by_name(db: State, accounts: [members.Member]) -> List<Gardener> {
-  var people = accounts.map(member => gardener(db, member.id))
+// What the roster calls each person who has been let in, or has a bed in one of its years, by id.
+fn roster_names(db: State, accounts: [members.Member], shown: [Year]) -> Map<Text, Text> {
+  holder_ids =
+    db.beds.all().keys().flat_map(bed_id => shown.filter_map(year => db.holder(bed_id, year)))
+  let_in_ids =
+    accounts.filter(member => can_garden(member) or has_left(member)).map(member => member.id)
+  var names = Map.of(holder_ids + let_in_ids, id => (id, account.name_of(db, id)))
+  var uses = Map<Text, Int>()
+  for _, name in names { uses.get_or_insert(unicode.name_key(name), 0) += 1 }
+  for member in accounts {
+    if edit names.get(member.id) is some(name) and uses.get(unicode.name_key(name)) != 1 {
+      name.add(" ({member.name})")
+    }
+  }
+
+  names
+}
+
+fn by_name(names: Map<Text, Text>, accounts: [members.Member]) -> List<Gardener> {
+  var people = accounts.map(member => gardener(names, member.id))
   text_order.sort_by(edit people, person => person.name)
   people
 }
@@ -104,7 +125,9 @@ export mutation carry_over(_: Staff, edit db: State, edit tx: Tx, year: Year) ->
   carried
 }
 
-fn gardener(db: State, id: Str) -> Gardener { Gardener { id, name: account.name_of(db, id) } }
+fn gardener(names: Map<Text, Text>, id: Str) -> Gardener {
+  Gardener { id, name: names.get(id) else panic("the roster has a name for everyone on it") }
+}
 
 fn name_or_nobody(db: State, holder: Text?) -> Text {
   account.name_of(db, holder else return "nobody")
