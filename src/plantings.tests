@@ -148,6 +148,19 @@ test "each mistake is explained" {
   })
 }
 
+test "no crop is added more than four years ahead, so none puts off a bed's retirement for longer" {
+  play(() => {
+    garden = SmallGarden()
+    too_far = "Crops can only be added as far as 2031."
+    for (year, told) in [(9999, too_far), (2032, too_far), (2031, "")] {
+      expect refusal(garden.admin, adding(garden.oak(year), "Kale", status: :skipped)) == told
+    }
+
+    garden.admin.send(Server.beds.retire(garden.oak_id))
+    expect beds.drawn_beds(garden.admin)[0].retired_from == 2032
+  })
+}
+
 test "a bed has a crop once a year, even if it's been listed again with another spelling" {
   play(() => {
     garden = SmallGarden()

@@ -68,3 +68,11 @@ test "a bed tells its next gardener what the last one grew" {
     ]
   })
 }
+
+test "the map offers no year before 1900" {
+  play(() => {
+    tab = signed_in("admin").open_tab("/?year=1901")
+    tab.click("1900")
+    expect tab.texts(css("[role=tab]")).join(" ") == "1900 1901 1902 1903 1904 1905 1906"
+  })
+}
