@@ -108,6 +108,14 @@ fn keep_rules_of_soil(before: State, after: State, edit tx: saved_state.Tx) {
     commits_only(before, after, crop => not crop.status.was_planted or crop.year <= this_year)
   kept_calendar = tx.keeps_rule("nothing has grown in a year that hasn't begun", not_early)
   proved require kept_calendar
+
+  in_sight = after.plantings.all_new_values(
+    before.plantings,
+    crop => crop.year,
+    year => year <= this_year + years_ahead,
+  )
+  kept_horizon = tx.keeps_rule("no crop is added more than four years ahead", in_sight)
+  proved require kept_horizon
 }
 
 // The rules of tenure trust a crop's recorder, and every bed's history names its grower.

@@ -12,6 +12,7 @@ import server/store
 import ../share/families { Family, Rest }
 import ../share/ground { Area }
 import ../share/status { Status }
+import ../share/years { years_ahead }
 import ./common_crops { common_crops }
 import ./records { Bed, Correction, Garden, Landmark, PlanKey, Planting }
 import ./roles { Role }

@@ -345,6 +345,12 @@ test "nothing has grown in a year that hasn't begun" {
     == "nothing has grown in a year that hasn't begun"
 }
 
+test "no crop is added more than four years ahead" {
+  expect broken_by_crop("cora", 2031, :alliums, :skipped) == ""
+  expect broken_by_crop("cora", each(2032, 9999), :alliums, :skipped)
+    == "no crop is added more than four years ahead"
+}
+
 test "a crop's recorder is whoever brought it to its stage" {
   rule = "a crop's recorder is whoever brought it to its stage"
   (user_id, id, crop) = each(

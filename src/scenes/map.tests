@@ -76,3 +76,22 @@ test "the map offers no year before 1900" {
     expect tab.texts(css("[role=tab]")).join(" ") == "1900 1901 1902 1903 1904 1905 1906"
   })
 }
+
+test "whichever year is shown, the map and the assignments lead only to real ones" {
+  set_time_limit(2m)
+  play(() => {
+    tab = SmallGarden().admin.open_tab("/")
+    for year in [1900, 1901, 1902, 2027, 9999] {
+      tab.visit("/?year={year}")
+      var offered = tab.texts(css("[role=tab]"))
+      tab.visit("/manage/assignments?first_year={year}")
+      expect tab.is_visible("Earlier") == (year > 1900)
+      for link in ["Earlier", "Later"].filter(label => tab.is_visible(label)) {
+        address = tab.attribute(link, "href") else panic("it's a link")
+        offered.push(address.replace("/manage/assignments?first_year=", ""))
+      }
+
+      expect offered.all(text => text.to_int() is some(1900..=9999))
+    }
+  })
+}
