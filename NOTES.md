@@ -42,7 +42,8 @@ The soil:
 - A new rest period applies at once. It can block plans, which are then flagged, but a crop that's already planted can still be reported on.
 - A crop's warning is given when it's added or brought back, and again when it's planted. A plan whose year is finished needs none.
 - A blocked plan is flagged in the app. No mail is sent about it.
-- Beds are assigned, and so planned, up to four years ahead. A bed has one gardener in a year.
+- Beds are assigned, and crops of any status are added, up to four years ahead. A bed has one gardener in a year.
+- Neither the map nor Assignments offers a year before 1900.
 - A bed's crops and plans stay with it when it's reassigned, and its new gardener may change the plans.
 - Correcting who had a bed in a finished year also credits them with its crops, so the page asks first. Only a finished year can name someone whose account is disabled.
 - When a bed changes hands during a year, each crop keeps its grower. Naming the first gardener for the finished year puts all the crops down to them, and they can't be parted again. Marking a crop as never planted, and then as planted, puts it down to the bed's last gardener.

@@ -1,6 +1,8 @@
 // The garden's time is counted in calendar years.
 
-pub type Year = Int where 1900 <= it <= 9999, "That isn't a year."
+pub const earliest_year = 1900
+
+pub type Year = Int where earliest_year <= it <= 9999, "That isn't a year."
 
 // Beds are assigned and planned this far ahead.
 pub const years_ahead = 4

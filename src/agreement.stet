@@ -1,6 +1,6 @@
 // Proves that the map promises just what the server allows. Nothing calls this code.
 import server/backend { Tx }
-import ../share/years { Slot }
+import ../share/years { Slot, years_ahead }
 import ./crops
 import ./plantings { Entry }
 import ./plots { Plot }
@@ -21,6 +21,7 @@ pub fn map_agrees_with_server(
   claim result
 
   member = db.author(tx) catch _ { return true }
+  if slot.year > member.this_year + years_ahead { return true }  // No bed is assigned so far ahead.
   plot = Plot(db, member, slot) catch _ { return true }
   (listed, family) = crops.find(db, crop) else return true
   is_new = not plantings.has_crop(db, member, slot, listed)

@@ -3,7 +3,7 @@ import calls { Edit, Seen }
 import unicode
 import server/backend { Tx }
 import ../share/status { Status }
-import ../share/years { Slot }
+import ../share/years { Slot, years_ahead }
 import ./beds { saved_bed }
 import ./corrections
 import ./crops
@@ -55,6 +55,11 @@ export mutation add(
 
   added.warned_of = plans_spoiled_by(db, member, added)
   refuse(db, member, db.addition_refusal(member, added))
+  last_year = member.this_year + years_ahead
+  if slot.year > last_year {
+    fail calls.invalid("Crops can only be added as far as {last_year}.")
+  }
+
   if has_crop(db, member, slot, listed) {
     fail calls.invalid("This bed already has {listed} for {slot.year}.")
   }
@@ -82,7 +87,7 @@ spec fn should_add(
   accepted: [Text],
 ) -> Bool {
   Slot { bed_id, year } = slot
-  if db.beds.row(bed_id) is none { return false }
+  if db.beds.row(bed_id) is none or year > member.this_year + years_ahead { return false }
   (listed, family) = crops.find(db, crop) else return false
   is_theirs = db.assignments.row((bed_id, year)) == member.id and year >= member.this_year
   is_open = is_theirs and db.is_rested_for(bed_id, family, year)

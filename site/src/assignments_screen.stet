@@ -42,9 +42,12 @@ view AssignmentsScreen(first_year: Year? = none) at "/manage/assignments" in Man
   >
     view buttons() {
       first = @roster.years.first() else return
-      <a class="button ghost" href="/manage/assignments?first_year={first - 2}">
-        <Icon name={icons.chevron_left}/>"Earlier"
-      </a>
+      if first > years.earliest_year {
+        earlier = max(first - 2, years.earliest_year)
+        <a class="button ghost" href="/manage/assignments?first_year={earlier}">
+          <Icon name={icons.chevron_left}/>"Earlier"
+        </a>
+      }
       if not @roster.years.any(year => year == @roster.this_year + years.years_ahead) {
         <a class="button ghost" href="/manage/assignments?first_year={first + 2}">
           "Later"<Icon name={icons.chevron_right}/>

@@ -3,7 +3,7 @@ import avatar { Avatar }
 import icons { Icon }
 import widgets/tabs
 import ../../share/families { Family }
-import ../../share/years { Year, years_ahead }
+import ../../share/years { Year, earliest_year, years_ahead }
 import ../../src/account
 import ../../src/garden { GardenMap }
 import ../../src/plots { Plot }
@@ -66,8 +66,8 @@ fn describe_year(shown: GardenMap) -> Text {
 }
 
 view YearTabs(year: Int, this_year: Int, on.select: Int) {
-  // There's always a tab before the chosen one, so they lead back as far as anyone cares to go.
-  live first = min(year, this_year) - 2
+  // There are tabs before the chosen one, so they lead all the way back to the earliest year.
+  live first = max(min(year, this_year) - 2, earliest_year)
 
   <tabs.Tabs
     id="years"
