@@ -56,6 +56,31 @@ async function addBed(call, number, thisYear) {
   }
 }
 
+// In each bed, a crop with the longest note spoils a plan, and is then removed.
+async function spoilAndFree(call, bedIds, thisYear) {
+  const [{ id: gardener_id }] = await call("people/list");
+  const [planned, grown] = [{ status: "planned", note: "" }, { status: "failed", note: "🐌".repeat(300) }];
+  const accepted = [`You planned Lettuce here for ${thisYear + 1}.`];
+  const ids = [];
+  for (const bed_id of bedIds) {
+    const slot = { bed_id, year: thisYear + 1 };
+    await call("assignments/assign", { slot, gardener_id });
+    await call("plantings/add", { slot, crop: "Lettuce", accepted: [], entry: planned });
+    ids.push(await call("plantings/add", { slot: { bed_id, year: thisYear }, crop: "Lettuce", accepted, entry: grown }));
+  }
+
+  async function restingBeds() {
+    const { plots } = await call("garden/map", { asked_year: thisYear + 2 });
+    return plots.filter((plot) => plot.outlooks.some((it) => it.family === "daisies" && it.resting)).length;
+  }
+
+  assert.equal(await restingBeds(), 0);
+  for (const id of ids) await call("plantings/remove", { seen: { id, entry: grown } });
+  assert.equal(await restingBeds(), bedCount);
+  const { corrections } = await call("history/of_bed", { id: bedIds[0] });
+  assert.ok(corrections[0].summary.includes(grown.note));
+}
+
 async function fillAndRead(call) {
   const was = await call("garden_settings/current");
   const now = { ...was, extent: { width: 80, depth: 40 } };
@@ -84,6 +109,10 @@ async function fillAndRead(call) {
   // Nightshades now take two years running.
   const refiled = await call("garden/map", { asked_year: thisYear });
   assert.equal(refiled.plots.filter((plot) => plot.outlooks.some(isResting)).length, (bedCount * 4) / 5);
+
+  console.time("spoiling and freeing plans");
+  await spoilAndFree(call, plots.map((plot) => plot.slot.bed_id), thisYear);
+  console.timeEnd("spoiling and freeing plans");
 }
 
 const folder = mkdtempSync(join(tmpdir(), "large-garden-"));
