@@ -4,7 +4,7 @@ A web app for a community garden, in which each bed's planting history passes fr
 
 - **Garden** is the map for any year. Pick a plant family, and it shades each bed as open, resting, or about to spoil someone's plan.
 - **My beds** sets a gardener's years side by side, to plan crops and record what really grew. It flags any plan that has been blocked.
-- **Each bed** has a chart of its crops and rests, and **History** searches them all.
+- **Each bed** has a chart of its crops and rests, and a list of its corrections. **History** searches every bed's crops.
 - **The coordinator** draws and assigns the beds under Manage, sets rest periods under Families, and corrects finished years on the bed itself.
 
 NOTES.md has the rules.
@@ -24,30 +24,34 @@ Start reading at src/records.stet for the data, src/rotation.stet for the rule o
 
 ## What's proved, and what's tested
 **Proved for every mutation,** and checked again as each is saved:
-- Only the coordinator changes the layout, the assignments, the rest periods, the list of crops or someone else's name.
+- Only the coordinator changes the layout, the assignments, the rest periods, the list of crops or someone else's name. Nobody takes "You" or "Someone" as a new name.
 - A gardener changes crops only in a bed that's theirs for that year, and never in a finished year. No change reopens one.
 - The coordinator makes plans only for their own beds.
 - No crop is planned or planted while its bed rests from its family, whoever grew the earlier one. The one exception is the coordinator's record of what really grew.
+- A crop that's recorded as grown remembers just the plans that its recorder had to be warned of, and a later report doesn't change them. Those are the plans that it spoils.
 - A new crop is in a bed that exists, and has the family that it's listed under. Listing a crop leaves no bed that has it under another family. Only the coordinator changes a saved crop's family, and only to the listed one.
-- Nothing is recorded as planted in a year that hasn't begun.
+- Nothing is recorded as planted in a year that hasn't begun, and no crop is added more than four years ahead.
 - A crop's recorder is whoever last entered it as planned, planted or never planted. A gardener can't erase a crop that someone else recorded as planted.
 - A crop's grower is whoever had the bed when that was entered. It otherwise changes only along with a finished year's gardener.
 - At least one correction is listed, under that bed and year, for each change to a finished year's crops or gardener, each change to the crops in someone else's bed, and each record that breaks a rest. The exception is deleting a bed with no crops or corrections, which drops its assignments.
-- A correction names the coordinator who made it, and when. It's never edited or removed.
+- Whoever removes a grown crop, or turns it to planned or never planted, the bed lists the crop, its result and its whole note.
+- Any change to a grown crop by someone other than its recorder is listed, and a result or a note that changed is given in full, before and after.
+- A correction names who made it, and when. It's never edited or removed. A gardener's is for their own bed, in a year that isn't finished.
 - No bed is drawn or moved onto another, a bed with crops or corrections isn't deleted, and the time zone is a real one.
 
 Those proofs are about changes, and say nothing of rows that an earlier release saved.
 
 **Proved of the warnings:**
-- Saving a crop never blocks a plan for this year or later, unless the request has accepted a sentence that names that plan's crop and year. The server asks for one such sentence for each plan within the crop's rest, and for no others.
+- Saving a crop never blocks a plan for this year or later, unless the request has accepted a sentence that names that plan's crop and year. The server asks for one such sentence for each plan within the crop's rest, and for no others. The exception is a plan that's blocked only by a spoiled one that has come to count again.
 - Nor is a crop first recorded as planted without those sentences, even if the plans were blocked already.
 - This is proved of the only two functions by which a mutation can add or replace a crop, and the check is inside them. It isn't one of `State.rules`, which can't see a request, so a third such function in src/saving.stet would need the same claims.
-- It doesn't cover the coordinator's lengthening a rest, or listing a crop under another family. Either can block a plan with no warning.
+- It doesn't cover removing a crop, or the coordinator's changing a rest or listing a crop under another family. Each can block a plan with no warning.
 
 **Proved of the map that the server sends:**
-- A bed is marked as resting from a family just when that family was there too recently. "Opens in 2030" is the first year that it isn't, for years up to 9999.
+- A bed is marked as resting from a family just when that family was there too recently, grown or planned. That leaves out a plan while a grown crop that spoiled it still blocks it. "Opens in 2030" is the first year that the bed isn't resting, for years up to 9999.
+- A crop that grew rests its bed in full, even if it broke a rest. So does any plan that isn't blocked.
 - Its warnings are the very ones that the server asks for.
-- A gardener can plan a listed crop in their own bed, or plant it this year, just when the map doesn't mark it as resting and they accept the warnings shown. That's for a crop that the bed doesn't already have that year.
+- A gardener can plan a listed crop in their own bed, or plant it this year, just when the map doesn't mark it as resting and they accept the warnings shown. That's for a crop that the bed doesn't already have that year, up to four years ahead.
 
 **Proved of what's accepted,** since refusing everything would keep the rules too:
 - Adding a crop succeeds just when the rules allow it. Adding, changing or removing one does what it reports to that crop. That it leaves the others alone is only tested.
@@ -63,8 +67,8 @@ Those proofs are about changes, and say nothing of rows that an earlier release 
 
 **Only tested:**
 - That strangers and newcomers see nothing, and gardeners see no email addresses, even through a refusal.
-- Which beds are on the map, whose name is in a warning, what a correction says, that none is listed needlessly, and that correcting a finished year's gardener credits them with its crops.
-- The choices that the dialogs offer, the flags on blocked plans, and all else that the page shows.
+- Which beds are on the map, whose name is in a warning, the rest of a correction's wording, that none is listed needlessly or twice, and that correcting a finished year's gardener credits them with its crops.
+- The choices that the dialogs offer, their notice that a change will be listed, the flags on blocked plans, namesakes' addresses, and all else that the page shows.
 - Who may be given a bed, retiring one, and letting people in.
 - Races, lost replies, crashes and restarts. The largest garden tried has 200 beds and 6,000 crops.
 
@@ -85,5 +89,6 @@ For a hosting service, run `stet release --verify --target x86_64-linux-gnu` and
 - HOST=0.0.0.0 serves other machines, and PORT is 8080 by default. HOSTS lists the names that people call it by, separated by commas, such as notes.example.com or a router's nas.lan or nas.fritz.box. The server refuses any other, apart from an address or a local name such as localhost.
 - STET_BEHIND_PROXY=https says that a proxy in front of it handles TLS. With no proxy, as on a local network, set it to `none`. Passwords and cookies then travel unencrypted.
 - DATA is the folder that it saves in, which has to be on a disk that lasts. After the first start, set DATA_THERE=1, so that it won't start empty if that disk is missing. Back it up with `out/backup --from FOLDER --to NEW_FOLDER`, and never with cp.
+- Back the data up before an upgrade. This release opens the first one's data, but the first can't read the crops that this one saves.
 - ADMIN_EMAIL and ADMIN_PASSWORD add a coordinator. Use an address that's yours, since its mail can reset the password. If no coordinator can sign in, a new address adds another.
 - SMTP is the mail relay's HOST:PORT, and SMTP_LOGIN is user:password@HOST if it needs a login. MAIL_FROM is the sender's address, and SITE_URL is where a mail's links lead.
