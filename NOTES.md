@@ -1,26 +1,30 @@
 # Notes
 
 ## Open questions
-None.
+- Should shortening a stay ever warn? It can free a spoiled plan, which then counts again and may block a later one. For now that's flagged with no warning, as when a crop is undone.
+- May a gardener give a perennial a last year that's several years off? For now it stays one year, two, or until cleared.
 
 ## Rules that must always hold
 Who may see and do what:
 - A visitor, or a newcomer whom the coordinator hasn't let in, sees nothing of the garden.
 - A gardener sees every bed, plan and record, and other people's names, but not their email addresses.
-- Only the coordinator draws beds, assigns them, sets rest periods and lets people in.
-- A gardener plans and records only in a bed that's assigned to them for that year.
+- Only the coordinator draws beds, assigns them, sets rest periods and kinds, and lets people in.
+- A gardener plans and records only in a bed that's assigned to them for that year, though a stay may run into someone else's.
+- Nothing that a gardener does changes what stood in a finished year, or how it did.
 - Only the coordinator can correct a finished year, and each correction is listed with the bed for good.
 - A finished year is never reopened.
 - The coordinator may record or remove a crop in any bed, but makes plans only for their own.
 
 The soil:
 - Nobody plans a crop in a bed that's resting from its family, and no gardener plants one there.
-- A bed's rest counts from the last crop of that family, whoever grew it.
+- A bed's rest counts from the last year that a crop of that family stood in it, whoever grew it.
 - A crop that really grew always rests its bed in full, even one that broke a rest.
 - A listed crop has the same family in every bed.
-- Nobody's choice of crop spoils a later plan without their being warned of that very plan.
+- Nobody's choice of a crop or a stay spoils a later plan without their being warned of that very plan.
 - A gardener can't erase a crop that someone else recorded as planted.
 - No record of a grown crop is erased, or rewritten by someone other than its recorder, unless the bed lists for good what it said and who changed it.
+- Whatever drops a later year's report lists it in full.
+- No stay runs into a retired year.
 - A crop is put down to whoever had the bed when it was planned or planted, and nobody records or corrects one in another's name.
 - Nothing is recorded as grown in a year that hasn't begun.
 - A bed that has crops or corrections on record is never deleted.
@@ -32,11 +36,11 @@ The soil:
 - A crop that failed still rests the bed.
 - Only the coordinator can record a crop that grew in a resting bed, even their own. The rest starts again from that crop.
 - This year's gardener may spoil a later plan, once they've been warned. That plan is kept and flagged, and can't be planted while they clash.
-- Once someone who was warned of a plan records the crop that spoils it as grown, the plan rests nothing whenever that crop blocks it, even after its own year finishes. It's still kept and flagged.
+- Once someone who was warned of a plan records the crop that spoils it as grown, or lengthens that grown crop's stay, the plan rests nothing whenever that crop blocks it, even after its own year finishes. It's still kept and flagged.
 - Every other plan counts as a crop until it's removed or marked as never planted, even if nobody recorded it before its year finished. That includes one that's blocked only by a plan, a longer rest or a relisting, and one whose year had finished before the crop was recorded. It also includes one that has since been dropped and made again, or whose blocking crop was recorded by the first release.
-- A spoiled plan counts again if the crop is undone, and for as long as a shorter rest frees it. A later plan that this blocks is flagged, and needs no warning.
-- A gardener may erase a crop that they recorded as grown until its year finishes, even after someone else has reported on it. Its rest goes too.
-- Whoever removes a grown crop, or turns it to Planned or Never planted, is told first that it will be listed. The correction gives who, when, the crop, its result and its whole note.
+- A spoiled plan counts again if the crop is undone, and for as long as a shorter rest or a shorter stay frees it. A later plan that this blocks is flagged, and needs no warning.
+- A gardener may erase a crop that they recorded as grown until its first year finishes, even after someone else has reported on it. Its rest goes too.
+- Whoever removes a grown crop, or turns it to Planned or Never planted, is told first that it will be listed. The correction gives who, when, the crop, its result and its whole note, and any stay and later reports.
 - Whoever takes a bed over may change its crops' results and notes until the year finishes.
 - When anyone but a grown crop's recorder changes its result or note, that's listed once, with whatever changed in full, before and after. A gardener's reports on crops that they recorded, and their changes to plans, aren't listed.
 - A new rest period applies at once. It can block plans, which are then flagged, but a crop that's already planted can still be reported on.
@@ -52,8 +56,24 @@ The soil:
 - Gardeners pick crops from a list, which fixes each one's family. Typing a crop's whole name offers that crop alone. Only the coordinator adds to the list. A crop that's taken off the list stays in the beds that had it.
 - A crop that's listed under the wrong family is removed and listed again. Each plan and record of it then moves to the new family, as a correction. That can block plans, which are flagged, and the coordinator isn't warned first.
 - A bed lists each crop once a year, whatever capitals it has been listed with.
-- The mint family, the rose family and other plants begin with no rest, so that perennials can stay.
+- The mint family, the rose family and other plants begin with no rest.
 - The coordinator's changes to someone else's bed, and their records of crops that broke a rest, are listed as corrections too.
 - A bed keeps its history when it's moved, resized or renamed. One that's drawn where it stood is open to every family.
 - Unsaved typing beside the drawing board stays on that device until it's saved or discarded.
-- A retired bed leaves the map after its last year with a gardener or a crop, and can't be assigned. It keeps its ground and its history, and can be brought back.
+- A retired bed leaves the map after its last year with a gardener or a standing crop, and can't be assigned. It can't be retired while a plan or a grown crop stays until cleared. It keeps its ground and its history, and can be brought back.
+
+Kinds and stays:
+- Each listed crop is annual, overwintering or perennial. Changing that leaves saved stays alone, even when a plan is then planted.
+- At first, Garlic, Leeks, Onions, Shallots, Kale, Broccoli, Brussels sprouts, Cabbage, Fava beans, Clover, Rye, Parsnips, Chard and Spinach overwinter. Asparagus, Rhubarb, the rose family and the mint family except Basil are perennial, which includes crops that the coordinator adds to those two families. All others are annual. A kind that's been set outlasts taking the crop off the list.
+- A planned or grown crop stands from its first year through its last, which by default are the same. An overwintering crop may stay one more year. A perennial may too, or until cleared, which the page picks for a new one. A new crop's stay has to suit its kind, whoever adds it.
+- Before a stay is saved, the page says who else has the bed in the years that it would add.
+- Each later year shows the crop marked "since 2027", with the flag of its first year. History has a row for each year so far. A blocked plan is counted and announced once, to its first year's gardener.
+- A crop rests the bed as if it grew in every year that it stands, so a family with no rest is never closed. Where a crop that stays until cleared keeps a bed closed, the map says "Until cleared".
+- Whether a crop is blocked, the four-year limit and "each crop once a year" go by its first year alone.
+- Warnings cover the whole stay and the rest after it. Lengthening a stay warns of all those plans, even ones that are blocked already.
+- A plan's gardener may change its stay, as its kind allows. This year's gardener may clear any standing crop, which makes this year its last, or give it a later end that its kind allows. They may also mark a grown crop that ended last year as still in the ground, if its kind allows, and a perennial then stays through this year or until cleared.
+- The coordinator may give a grown crop any stay, whatever its kind. They may clear someone else's standing plan, but not otherwise change its stay.
+- A change of stay is listed once, before and after, if someone else recorded the crop as grown, or if only the coordinator could have made it. What this year's gardener may do is listed under this year, and the rest under the crop's first.
+- Each later year of a grown crop has its own result and note, at first Planted and none. Once that year begins, its gardener or the coordinator may report on it. The first to change it is that year's recorder, and anyone else's rewriting is listed. The crop keeps its grower.
+- An unrecorded plan keeps its stay, and can be cleared, but its later years take no reports.
+- A crop that's marked as never planted stands in no year. It keeps its stay in case it's brought back, and meanwhile that can only be shortened.
