@@ -1,5 +1,6 @@
 // The crops that every garden starts with. The coordinator can add others.
 import ../share/families { Family }
+import ../share/kinds { Kind }
 
 pub fn common_crops(family: Family) -> List<Text> {
   names(family).split_text(", ").map(name => Text(name))
@@ -19,3 +20,18 @@ table names(family: Family) -> Str {
   :roses       => "Blackberries, Raspberries, Strawberries"
   :others      => "Asparagus, Buckwheat, Nasturtiums, Okra, Phacelia, Rhubarb, Sweet potatoes"
 }
+
+// A crop's kind until the coordinator sets it.
+pub fn usual_kind(crop: Str, family: Family) -> Kind {
+  if overwintering.has(crop) { return :overwintering }
+  is_perennial = crop == "Asparagus"
+    or crop == "Rhubarb"
+    or family == :roses
+    or (family == :mints and crop != "Basil")
+  if is_perennial { :perennial } else { :annual }
+}
+
+const overwintering: List<Text> = [
+  "Garlic", "Leeks", "Onions", "Shallots", "Kale", "Broccoli", "Brussels sprouts", "Cabbage",
+  "Fava beans", "Clover", "Rye", "Parsnips", "Chard", "Spinach",
+]

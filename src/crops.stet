@@ -1,26 +1,26 @@
-// The crops of each family, and how long the soil rests from it.
+// The crops of each family, their kinds, and how long the soil rests from it.
 import calls
 import unicode
 import server/backend { Now, Staff, Tx, User }
 import ../share/families { Family, Rest }
+import ../share/kinds { Kind }
 import ./common_crops { common_crops }
 import ./records { Name }
 import ./state { State }
 
-pub data FamilyGuide {
-  key family: Family,
-  rest: Rest,
-  common_crops: List<Text>,
-  added_crops: List<Text>,
-}
+pub data FamilyGuide { key family: Family, rest: Rest, crops: List<ListedCrop> }
+pub data ListedCrop { key name: Text, kind: Kind, is_added: Bool }
 
 export query guide(user: User, now: Now, db: State) -> List<FamilyGuide> {
   _ = db.viewer(user, now)
   Family.all.map(family => FamilyGuide {
     family,
     rest: db.rest_for(family),
-    common_crops: common_crops(family),
-    added_crops: added_crops(db, family),
+    crops: in_family(db, family).map(name => ListedCrop {
+      name,
+      kind: db.kind_of(name, family),
+      is_added: db.added_crops.has(name),
+    }),
   })
 }
 
@@ -32,6 +32,16 @@ export mutation set_rest(_: Staff, edit db: State, family: Family, rest: Rest) {
   }
 
   db.rests.put(family.name, rest)
+}
+
+// The stays that have been saved are left alone.
+export mutation set_kind(_: Staff, edit db: State, crop: Name, kind: Kind) {
+  claim if succeeds {
+    every family: Family { db.kind_of(crop, family) == kind }
+  }
+
+  if find(db, crop) is none { fail calls.not_found("That crop isn't listed any more.") }
+  db.kinds.put(unicode.name_key(crop), kind)
 }
 
 export mutation add(_: Staff, edit db: State, edit tx: Tx, crop: Name, family: Family) {

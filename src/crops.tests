@@ -44,6 +44,23 @@ test "only the families of perennials begin with no rest" {
     == [:mints, :roses, :others]
 }
 
+fn first_of_kind(db: State, kind: Kind) -> Text {
+  Family.all
+    .flat_map(family => in_family(db, family).filter(crop => db.kind_of(crop, family) == kind))
+    .sorted()
+    .join(", ")
+}
+
+test "each crop begins with the kind that the owner gave, and an added one follows its family" {
+  var db = empty_state()
+  db.added_crops.put("Quince", :roses)
+  db.added_crops.put("Ramps", :alliums)
+  expect first_of_kind(db, :overwintering)
+    == "Broccoli, Brussels sprouts, Cabbage, Chard, Clover, Fava beans, Garlic, Kale, Leeks, Onions, Parsnips, Rye, Shallots, Spinach"
+  expect first_of_kind(db, :perennial)
+    == "Asparagus, Blackberries, Lavender, Mint, Oregano, Quince, Raspberries, Rhubarb, Rosemary, Sage, Strawberries, Thyme"
+}
+
 // The rule that the list has each crop once is only guarded, so a miss here would be a server
 // error.
 test "a crop of any name is found once it's listed, as it was typed and as it's listed" (

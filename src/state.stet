@@ -11,9 +11,10 @@ import server/saved_state
 import server/store
 import ../share/families { Family, Rest }
 import ../share/ground { Area }
+import ../share/kinds { Kind }
 import ../share/status { Status }
 import ../share/years { years_ahead }
-import ./common_crops { common_crops }
+import ./common_crops { common_crops, usual_kind }
 import ./records { Bed, Correction, Garden, Landmark, PlanKey, Planting }
 import ./roles { Role }
 import ./rotation
@@ -39,6 +40,7 @@ pub type State {
   pub assignments: store.Table<(Text, Int), Text> = store.Table(),
   pub rests: store.Table<Text, Rest> = store.Table(),          // by the family's name
   pub added_crops: store.Table<Text, Family> = store.Table(),  // by the crop's name
+  pub kinds: store.Table<Text, Kind> = store.Table(),          // by the name_key of the crop's name
 
   // These say who grew what, with their notes, so other modules can only read them as a `Member`.
   plantings: store.Table<Text, Planting, store.InMemory, PlantingIndexes> = store.Table(),
@@ -77,6 +79,7 @@ pub State is saved_state.Stored {
       assignments,
       rests,
       added_crops,
+      kinds,
       plantings: _,
       corrections: _,
     } = after
@@ -103,6 +106,7 @@ pub State is saved_state.Stored {
       and assignments.all_changes(before.assignments, (_, _, _) => false)
       and rests.all_changes(before.rests, (_, _, _) => false)
       and added_crops.all_changes(before.added_crops, (_, _, _) => false)
+      and kinds.all_changes(before.kinds, (_, _, _) => false)
     kept_setup = tx.keeps_rule(
       "only the coordinator sets the garden up",
       same_setup or tx.role >= Role.coordinator.rank(),
@@ -164,6 +168,10 @@ pub fn State.rest_for(self, family: Family) -> Rest {
   claim if @rests.row(family.name) is none { result == family.usual_rest }
 
   @rests.get(family.name) else family.usual_rest
+}
+
+pub fn State.kind_of(self, crop: Str, family: Family) -> Kind {
+  @kinds.get(unicode.name_key(crop)) else usual_kind(crop, family)
 }
 
 fn State.times_listed(self, crop: Str) -> Int {

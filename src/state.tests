@@ -103,6 +103,7 @@ test "only the coordinator sets the garden up" {
   expect broken_rule(user_id, db => db.landmarks.put("1", tree)) == rule
   expect broken_rule(user_id, db => db.rests.put("legumes", 0)) == rule
   expect broken_rule(user_id, db => db.added_crops.put("Lentils", :legumes)) == rule
+  expect broken_rule(user_id, db => db.kinds.put("tomatoes", :perennial)) == rule
   expect broken_rule(user_id, db => { db.garden.time_zone = "Asia/Tokyo" }) == rule
 }
 

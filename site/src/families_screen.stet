@@ -1,9 +1,11 @@
-// A guide to the plant families, in which the coordinator sets each one's rest.
+// A guide to the plant families, in which the coordinator sets each one's rest and its crops'
+// kinds.
 import icons { Icon }
 import ../../share/families { Family, Rest }
+import ../../share/kinds { Kind }
 import ../../share/years { longest_rest }
 import ../../src/account
-import ../../src/crops { FamilyGuide }
+import ../../src/crops { FamilyGuide, ListedCrop }
 import ./family_dot { FamilyDot }
 import ./layout { Field, Shell }
 
@@ -16,7 +18,7 @@ view FamiliesScreen() at "/families" in Shell {
     <hgroup>
       <h1>"Plant families"</h1>
       <p>
-        "Relatives share their pests and diseases. After a crop, its bed goes this many whole years without that family."
+        "Relatives share their pests and diseases. After a crop, its bed goes this many whole years without that family. An overwintering crop may stay one more year, and a perennial until it's cleared."
       </p>
     </hgroup>
   </header>
@@ -25,7 +27,10 @@ view FamiliesScreen() at "/families" in Shell {
       <FamilyCard entry={entry} may_change={@me.is_coordinator}/>
     }
   </div>
-  if @me.is_coordinator { <NewCropForm/> }
+  if @me.is_coordinator {
+    <KindPicker crops={@guide.flat_map(entry => entry.crops).sorted_by(crop => crop.name)}/>
+    <NewCropForm/>
+  }
 }
 
 view FamilyCard(entry: FamilyGuide, may_change: Bool) {
@@ -38,25 +43,34 @@ view FamilyCard(entry: FamilyGuide, may_change: Bool) {
         <span class="badge">{rest_label(entry.rest)}</span>
       }
     </header>
-    <p class="muted">{entry.common_crops.join(", ")}</p>
-    if not entry.added_crops.is_empty() {
-      <p class="row">
-        for crop in entry.added_crops {
-          if may_change {
-            <button
-              class="small"
-              aria-label="Remove {crop}"
-              on.click={await Server.crops.remove(crop)}
-            >
-              {crop}<Icon name={icons.x}/>
-            </button>
-          } else {
-            <span class="badge">{crop}</span>
-          }
-        }
-      </p>
+    for kind in Kind.all {
+      crops = entry.crops.filter(crop => crop.kind == kind)
+      if not crops.is_empty() {
+        <CropsOfKind kind={kind} crops={crops} may_change={may_change}/>
+      }
     }
   </article>
+}
+
+view CropsOfKind(kind: Kind, crops: List<ListedCrop>, may_change: Bool) {
+  live common = crops.filter(crop => not crop.is_added).map(crop => crop.name)
+
+  <p class="row">
+    <span><strong>"{kind.label} "</strong><span class="muted">{@common.join(", ")}</span></span>
+    for crop in crops if crop.is_added {
+      if may_change {
+        <button
+          class="small"
+          aria-label="Remove {crop.name}"
+          on.click={await Server.crops.remove(crop.name)}
+        >
+          {crop.name}<Icon name={icons.x}/>
+        </button>
+      } else {
+        <span class="badge">{crop.name}</span>
+      }
+    }
+  </p>
 }
 
 view RestSelect(family: Family, saved: Rest) {
@@ -69,6 +83,37 @@ view RestSelect(family: Family, saved: Rest) {
   >
     for length in 0..=longest_rest { <option value="{length}">{rest_label(length)}</option> }
   </select>
+}
+
+view KindPicker(crops: List<ListedCrop>) {
+  var picked = ""
+
+  <section>
+    <h2>"Does a crop live longer, or less long, in this garden?"</h2>
+    <div class="row">
+      <label>
+        "Listed crop"
+        <select value={edit @picked}>
+          <option value="">"Choose one"</option>
+          for crop in crops { <option value={crop.name}>{crop.name}</option> }
+        </select>
+      </label>
+      if crops.first_where(crop => crop.name == @picked) is some(crop) {
+        <KindSelect crop={crop} key={crop.name}/>
+      }
+    </div>
+  </section>
+}
+
+view KindSelect(crop: ListedCrop) {
+  live kind = Server.crops.set_kind.pending_for(crop.name)?.kind else crop.kind
+
+  <label>
+    "Its kind"
+    <select value={@kind} on.change={Server.crops.set_kind(crop.name, value)}>
+      for choice in Kind.all { <option value={choice.name}>{choice.label}</option> }
+    </select>
+  </label>
 }
 
 view NewCropForm() {
