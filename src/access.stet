@@ -73,6 +73,7 @@ pub type Refusal =
   | not_begun(year: Int)
   | recorded_by_another
   | resting(after: Planting)
+  | outlives(crop: Text, kind: Kind)
 
 // Whether the member is the gardener of this bed, in a year that's still open.
 pub fn State.tends(self, member: Member, bed_id: Str, year: Int) -> Bool {
@@ -137,6 +138,12 @@ pub fn State.addition_refusal(self, member: Member, crop: Planting) -> Refusal? 
   history = @history(member, bed_id)
   proof history_shows_rest(self, bed_id, history, family)
   :resting(try rotation.blocker(history, family, year, @rest_for(family)))
+}
+
+// This is for a stay that's being chosen. One that's been saved outlasts a change of kind.
+pub fn State.kind_refusal(self, crop: Planting) -> Refusal? {
+  kind = @kind_of(crop.crop, crop.family)
+  if stays.suits(crop.stay, kind) { none } else { :outlives(crop.crop, kind) }
 }
 
 // A crop that moves to another stage is judged as if it were removed and then added afresh.

@@ -1,5 +1,6 @@
 // Proves that the map promises just what the server allows. Nothing calls this code.
 import server/backend { Tx }
+import ../share/stays { one_year }
 import ../share/years { Slot, years_ahead }
 import ./crops
 import ./plantings { Entry }
@@ -8,8 +9,8 @@ import ./records { Name }
 import ./state { State }
 
 // A member looks at a plot of their own, and then plans a listed crop that it doesn't have yet, or
-// a gardener plants one this year. That works just when the plot isn't shown as resting, and they
-// accept each warning that it shows.
+// a gardener plants one this year, for one year. That works just when the plot isn't shown as
+// resting, and they accept each warning that it shows.
 pub fn map_agrees_with_server(
   edit db: State,
   edit tx: Tx,
@@ -37,8 +38,8 @@ pub fn map_agrees_with_server(
   // These put what's shown in the terms of plantings.add's claim.
   prove (outlook.resting is none) == db.is_rested_for(slot.bed_id, family, slot.year)
   prove outlook.warnings.all(warning => accepted.has(warning))
-    == db.is_warned(member, slot.bed_id, family, slot.year, accepted)
-  _ = plantings.add(edit db, edit tx, slot, crop, accepted, entry) catch _ {
+    == db.is_warned(member, slot.bed_id, family, slot.year, one_year, accepted)
+  _ = plantings.add(edit db, edit tx, slot, crop, accepted, entry, stay: one_year) catch _ {
     return not is_promised
   }
 

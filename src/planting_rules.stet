@@ -365,8 +365,21 @@ pub spec fn State.is_rested_for(self, bed_id: Str, family: Family, year: Int) ->
         and other.family == family
         and other.status != :skipped
         and not @is_spoiled(other) {
-      not (other.year < year <= other.year + @rest_for(family))
+      not is_in_rest(other.year, other.stay, @rest_for(family), year)
     }
+  }
+}
+
+pub fn is_in_rest(first: Year, stay: Stay, rest: Rest, year: Int) -> Bool {
+  // A crop rests the bed as if it grew in every year that it stands.
+  claim result == any stood: Int {
+    first <= stood and stay.lasts_into(first, stood) and stood < year <= stood + rest
+  }
+
+  if rest == 0 or year <= first { return false }
+  match stay {
+    :more_years(more) => year <= first + more + rest
+    :until_cleared => true
   }
 }
 
@@ -382,13 +395,15 @@ fn spoils(crop: Planting, plan: Planting, rest: Rest) -> Bool {
     and plan.status == :planned
     and crop.bed_id == plan.bed_id
     and crop.family == plan.family
-    and crop.year < plan.year <= crop.year + rest
+    and is_in_rest(crop.year, crop.stay, rest, plan.year)
     and crop.warned_of.has(plan.plan_key())
 }
 
-// The bed rests in full after each crop that grew, and each plan that could still be planted.
-pub proof fn soil_loses_no_rest(db: State, id: Text, crop: Planting, year: Int) {
-  require db.crop_at(id) == crop and crop.year < year <= crop.year + db.rest_for(crop.family)
+// The bed rests in full after each year of a crop that grew, or of a plan that could still be
+// planted.
+pub proof fn soil_loses_no_rest(db: State, id: Text, crop: Planting, stood: Int, year: Int) {
+  require db.crop_at(id) == crop and crop.stands_in(stood)
+  require stood < year <= stood + db.rest_for(crop.family)
   require crop.status.was_planted
     or (crop.status == :planned and db.is_rested_for(crop.bed_id, crop.family, crop.year))
   claim not db.is_rested_for(crop.bed_id, crop.family, year)
@@ -415,7 +430,7 @@ fn State.has_rested_for(self, crop: Planting) -> Bool {
   history.all(
     other => other.family != crop.family
       or other.status == :skipped
-      or not (crop.year - rest <= other.year < crop.year)
+      or not is_in_rest(other.year, other.stay, rest, crop.year)
       or history.any(grown => spoils(grown, other, rest))
   )
 }
@@ -458,5 +473,5 @@ fn State.puts_at_risk(self, crop: Planting, plan: Planting, this_year: Int) -> B
     and plan.year >= this_year
     and plan.bed_id == crop.bed_id
     and plan.family == crop.family
-    and crop.year < plan.year <= crop.year + @rest_for(crop.family)
+    and is_in_rest(crop.year, crop.stay, @rest_for(crop.family), plan.year)
 }

@@ -3,6 +3,7 @@ import calls { Edit, Seen }
 import unicode
 import server/backend { Tx }
 import ../share/status { Status }
+import ../share/stays { Stay, one_year }
 import ../share/years { Slot, years_ahead }
 import ./beds { saved_bed }
 import ./corrections
@@ -25,16 +26,17 @@ export mutation add(
   crop: Name,
   accepted: List<Text>,
   entry: Entry,
+  stay: Stay = :more_years(0),
 ) -> Text {
   claim if (old db).author(old tx) returns caller {
-    succeeds == should_add(old db, caller, slot, crop, entry.status, accepted)
+    succeeds == should_add(old db, caller, slot, crop, entry.status, stay, accepted)
   }
 
   claim if succeeds {
     db.crop_at(result) is some(new)
       and (new.bed_id, new.year) == (slot.bed_id, slot.year)
       and unicode.name_key(new.crop) == unicode.name_key(crop)
-      and (new.status, new.note) == (entry.status, entry.note)
+      and (new.status, new.note, new.stay) == (entry.status, entry.note, stay)
   }
 
   member = db.author(tx)
@@ -51,10 +53,12 @@ export mutation add(
     grower_id: db.holder(slot.bed_id, slot.year),
     recorder_id: member.id,
     recorded_at: tx.now,
+    stay,
   }
 
   added.warned_of = plans_spoiled_by(db, member, added)
   refuse(db, member, db.addition_refusal(member, added))
+  refuse(db, member, db.kind_refusal(added))
   last_year = member.this_year + years_ahead
   if slot.year > last_year {
     fail calls.invalid("Crops can only be added as far as {last_year}.")
@@ -71,7 +75,7 @@ export mutation add(
     edit tx,
     member,
     added,
-    "Added {listed} as “{entry.status.label}”.",
+    with_stay("Added {listed} as “{entry.status.label}”.", added),
     loses_record: false,
   )
   id
@@ -84,14 +88,16 @@ spec fn should_add(
   slot: Slot,
   crop: Str,
   status: Status,
+  stay: Stay,
   accepted: [Text],
 ) -> Bool {
   Slot { bed_id, year } = slot
   if db.beds.row(bed_id) is none or year > member.this_year + years_ahead { return false }
   (listed, family) = crops.find(db, crop) else return false
+  if not stays.suits(stay, db.kind_of(listed, family)) { return false }
   is_theirs = db.assignments.row((bed_id, year)) == member.id and year >= member.this_year
   is_open = is_theirs and db.is_rested_for(bed_id, family, year)
-  is_warned = db.is_warned(member, bed_id, family, year, accepted)
+  is_warned = db.is_warned(member, bed_id, family, year, stay, accepted)
   not has_crop(db, member, slot, listed) and match status {
     :skipped => is_theirs or member.is_coordinator
     :planned => is_open and is_warned
@@ -109,7 +115,7 @@ export mutation change(
   claim if succeeds {
     (old db).crop_at(id) is some(was)
       and db.crop_at(id) is some(new)
-      and (new.bed_id, new.year, new.crop) == (was.bed_id, was.year, was.crop)
+      and (new.bed_id, new.year, new.crop, new.stay) == (was.bed_id, was.year, was.crop, was.stay)
       and (new.status, new.note) == (result.status, result.note)
   }
 
@@ -136,7 +142,8 @@ export mutation change(
   db.put_planting(member, id, changed, accepted)
   loses_record =
     saved.status.was_planted and (not entry.status.was_planted or saved.recorder_id != member.id)
-  summary = describe_change(saved, entry)
+  var summary = describe_change(saved, entry)
+  if not saved.status.is_same_stage(entry.status) { summary = with_stay(summary, saved) }
   corrections.add_if_needed(edit db, edit tx, member, changed, summary, loses_record)
   entry
 }
@@ -150,7 +157,8 @@ export mutation remove(edit db: State, edit tx: Tx, seen: Seen<SavedEntry>) {
   seen.check_unchanged(SavedEntry { id, entry: Entry(saved) })
   db.remove_planting(id)
   loses_record = saved.status.was_planted
-  corrections.add_if_needed(edit db, edit tx, member, saved, describe_removal(saved), loses_record)
+  summary = with_stay(describe_removal(saved), saved)
+  corrections.add_if_needed(edit db, edit tx, member, saved, summary, loses_record)
 }
 
 // The crop is only saved if the member has accepted a warning of each of these.
@@ -159,7 +167,8 @@ fn plans_spoiled_by(db: State, member: Member, crop: Planting) -> List<PlanKey> 
 
   if not crop.status.was_planted { return [] }
   history = db.history(member, crop.bed_id)
-  spoiled = rotation.spoiled_plans(history, crop.family, crop.year, db.rest_for(crop.family))
+  spoiled =
+    rotation.spoiled_plans(history, crop.family, crop.year, crop.stay, db.rest_for(crop.family))
   spoiled.filter(plan => plan.year >= member.this_year).map(plan => plan.plan_key())
 }
 
@@ -199,6 +208,16 @@ fn describe_new_note(saved: Planting, note: Str) -> Text {
 
   if not saved.status.was_planted { return "Changed the note on {saved.crop}." }
   "Changed the note on {saved.crop} from {quote(saved.note)} to {quote(note)}."
+}
+
+// Adding or erasing a crop changes its later years too.
+fn with_stay(summary: Str, crop: Planting) -> Text {
+  claim every words: Text {
+    if summary.contains(words) { result.contains(words) }
+  }
+
+  if crop.stay == one_year { return summary }
+  both(summary, "Its stay was “{crop.stay.label(crop.year)}”.")
 }
 
 fn both(first: Str, second: Str) -> Text {

@@ -10,7 +10,7 @@ import ./scenes/small_garden { SmallGarden, adding, marking, removing }
 with scenarios
 
 // Returns what the person is told, or "" if the call works.
-fn refusal<T: Owned>(person: TestClient, call: ExportCall<T>) -> Text {
+pub fn refusal<T: Owned>(person: TestClient, call: ExportCall<T>) -> Text {
   _ = person.send(call) catch error { return error.message }
   ""
 }

@@ -2,6 +2,7 @@
 import ../share/families { Family }
 import ../share/ground { Area }
 import ../share/status { Status }
+import ../share/stays { one_year }
 import ../share/years { Slot, Year }
 import ./account
 import ./beds { saved_bed }
@@ -47,9 +48,11 @@ pub table Flag | label: Str {
   unrecorded   | "Not recorded"
 }
 
-// Whether a plot is open to a family, and which later plans that family would spoil.
+// Whether a plot is open to a family, and which later plans a year of that family would spoil.
 pub data Outlook { key family: Family, resting: Resting?, warnings: List<Text> }
-pub data Resting { open_from: Int, cause: Text }
+
+// `open_from` is none if a crop has to be cleared first.
+pub data Resting { open_from: Int?, cause: Text }
 
 pub spec fn Plot.is_shaded_truly(self, db: State, member: Member) -> Bool {
   every family: Family {
@@ -61,21 +64,22 @@ pub spec fn Plot.is_shaded_truly(self, db: State, member: Member) -> Bool {
 }
 
 // A bed is shown as resting just when it is, and "Opens in 2030" names the first year that it
-// isn't.
+// isn't. "Until cleared" means that it's resting in every year to come.
 spec fn Outlook.has_true_rest(self, db: State, slot: Slot) -> Bool {
   resting = @resting else return db.is_rested_for(slot.bed_id, @family, slot.year)
-  resting.open_from > slot.year
-    and every year in Int(slot.year)..resting.open_from {
-      not db.is_rested_for(slot.bed_id, @family, year)
-    }
-    and (Year.of(resting.open_from) is none
-      or db.is_rested_for(slot.bed_id, @family, resting.open_from))
+  open_from = resting.open_from else return every year: Int {
+    year < slot.year or not db.is_rested_for(slot.bed_id, @family, year)
+  }
+
+  open_from > slot.year
+    and every year in Int(slot.year)..open_from { not db.is_rested_for(slot.bed_id, @family, year) }
+    and (Year.of(open_from) is none or db.is_rested_for(slot.bed_id, @family, open_from))
 }
 
 // The warnings that are shown are the very ones that the server asks for.
 spec fn Outlook.has_true_warnings(self, db: State, member: Member, slot: Slot) -> Bool {
   every accepted: List<Text> {
-    db.is_warned(member, slot.bed_id, @family, slot.year, accepted)
+    db.is_warned(member, slot.bed_id, @family, slot.year, one_year, accepted)
       == @warnings.all(warning => accepted.has(warning))
   }
 }
@@ -168,5 +172,9 @@ fn Outlook.new(
     cause: "{wording.story(db, member, crop)}.",
   })
 
-  Outlook { family, resting, warnings: wording.warnings(db, member, history, family, year) }
+  Outlook {
+    family,
+    resting,
+    warnings: wording.warnings(db, member, history, family, year, one_year),
+  }
 }

@@ -5,6 +5,7 @@ import ../share/families { Family }
 import ../share/ground { Area, Extent }
 import ../share/sights { Sight }
 import ../share/status { Status }
+import ../share/stays { Stay }
 import ../share/years { Year }
 
 pub type Name = Text
@@ -36,9 +37,9 @@ pub fn Bed.is_in_use(self, year: Int) -> Bool { year < (@retired_from else retur
 
 pub data Landmark { sight: Sight, area: Area }
 
-// A crop in a bed in one year, whether it's a plan or a record. Its grower is whoever had the bed
-// when it was planned or planted, if anyone did. Its recorder is whoever entered that, which may
-// have been the coordinator.
+// A crop in a bed, whether it's a plan or a record. Its year, status and note are those of its
+// first year. Its grower is whoever had the bed when it was planned or planted, if anyone did. Its
+// recorder is whoever entered that, which may have been the coordinator.
 pub data Planting {
   bed_id: Text,
   year: Year,
@@ -50,6 +51,20 @@ pub data Planting {
   recorder_id: Text,
   recorded_at: Moment? = none,    // The first release didn't save this.
   warned_of: List<PlanKey> = [],  // the plans that it spoiled when it was recorded as grown
+  stay: Stay = :more_years(0),
+}
+
+// This is none until the crop is cleared.
+pub fn Planting.last_year(self) -> Int? { @stay.last_year(@year) }
+
+pub fn Planting.stands_in(self, year: Int) -> Bool {
+  // The rules and the refusals both ask this.
+  claim result
+    == (@status != :skipped
+      and year >= @year
+      and (@stay is not :more_years(_) or (@stay is :more_years(more) and year - @year <= more)))
+
+  @status != :skipped and @year <= year and @stay.lasts_into(@year, year)
 }
 
 // Names one of a bed's plans. One that's dropped and made again has a new key.

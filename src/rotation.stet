@@ -1,7 +1,15 @@
 // The rule of rest. `history` is all that one bed has had or is to have, in any order.
 import ../share/families { Family, Rest }
+import ../share/stays { Stay }
 import ../share/years { Year }
 import ./records { Planting }
+import ./state { is_in_rest }
+
+// Whether a crop that goes in in `first` keeps its family out in `year`. It does from its second
+// year until the rest after its last is over, unless the family has no rest.
+pub fn keeps_out(first: Year, stay: Stay, rest: Rest, year: Year) -> Bool {
+  rest > 0 and first < year and stay.lasts_into(first, year - rest)
+}
 
 // Whether the bed rests after a crop. A plan may yet grow, or may have grown, unless it's blocked
 // by a grown crop whose recorder was warned of it.
@@ -10,7 +18,7 @@ pub fn counts(history: [Planting], crop: Planting, rest: Rest) -> Bool {
   not history.any(
     grown => grown.status.was_planted
       and grown.family == crop.family
-      and 0 < crop.year - grown.year <= rest
+      and keeps_out(grown.year, grown.stay, rest, crop.year)
       and grown.warned_of.has(crop.plan_key())
   )
 }
@@ -20,7 +28,7 @@ pub fn blocker(history: [Planting], family: Family, year: Year, rest: Rest) -> P
   // The bed is closed just when the family was there too recently, whoever grew it.
   claim (result is not none) == is_closed(history, family, year, rest)
 
-  // The rest counts from the last crop of the family.
+  // The rest counts from the crop of the family that stands last.
   claim if result is some(last) {
     history.has(last)
       and last.family == family
@@ -28,27 +36,38 @@ pub fn blocker(history: [Planting], family: Family, year: Year, rest: Rest) -> P
       and last.year < year
       and every crop in history {
         if crop.family == family and counts(history, crop, rest) and crop.year < year {
-          crop.year <= last.year
+          ending(crop) <= ending(last)
         }
       }
   }
 
   recent = history.filter(
-    crop => crop.family == family and 0 < year - crop.year <= rest and counts(history, crop, rest)
+    crop => crop.family == family
+      and keeps_out(crop.year, crop.stay, rest, year)
+      and counts(history, crop, rest)
   )
-  copy recent.max_by(crop => crop.year)
+  copy recent.max_by(ending)
 }
 
+// A crop that stays until cleared ends after any other.
+fn ending(crop: Planting) -> Int { crop.last_year() else Int.max_value() }
+
 // Returns the first year, from `year` on, in which the bed is open to a family. A crop that's
-// planted or planned during a rest starts it again.
-pub fn next_open_year(history: [Planting], family: Family, year: Year, rest: Rest) -> Int {
-  claim result >= year
-  claim every earlier in Int(year)..result { is_closed(history, family, earlier, rest) }
-  claim if Year.of(result) is not none { not is_closed(history, family, result, rest) }
+// planted or planned during a rest starts it again. It's none if a crop has to be cleared first.
+pub fn next_open_year(history: [Planting], family: Family, year: Year, rest: Rest) -> Int? {
+  claim if result is some(open) {
+    open >= year
+      and every earlier in Int(year)..open { is_closed(history, family, earlier, rest) }
+      and (Year.of(open) is none or not is_closed(history, family, open, rest))
+  }
+
+  claim if result is none {
+    every later: Int { later < year or is_closed(history, family, later, rest) }
+  }
 
   var next: Int = year
-  while Year.of(next) is some(tried) and blocker(history, family, tried, rest) is not none {
-    next += 1
+  while Year.of(next) is some(tried) and blocker(history, family, tried, rest) is some(crop) {
+    next = (try crop.last_year()) + rest + 1
   }
 
   next
@@ -56,19 +75,24 @@ pub fn next_open_year(history: [Planting], family: Family, year: Year, rest: Res
 
 pub spec fn is_closed(history: [Planting], family: Family, year: Int, rest: Rest) -> Bool {
   any crop in history {
-    crop.family == family and counts(history, crop, rest) and crop.year < year <= crop.year + rest
+    crop.family == family
+      and counts(history, crop, rest)
+      and is_in_rest(crop.year, crop.stay, rest, year)
   }
 }
 
-// Returns the later plans that couldn't be planted if the bed had this family in `year`.
+// Returns the later plans that couldn't be planted if the bed had this family from `year`.
 pub fn spoiled_plans(
   history: [Planting],
   family: Family,
   year: Year,
+  stay: Stay,
   rest: Rest,
 ) -> List<Planting> {
   history.filter(
-    plan => plan.family == family and plan.status == :planned and 0 < plan.year - year <= rest
+    plan => plan.family == family
+      and plan.status == :planned
+      and keeps_out(year, stay, rest, plan.year)
   )
 }
 
@@ -85,7 +109,7 @@ pub proof fn no_plan_is_spoiled_silently(
   require before.has(plan) and plan.status == :planned
   require blocker(before, plan.family, plan.year, rest) is none
   require blocker(after, plan.family, plan.year, rest) is not none
-  claim spoiled_plans(before, added.family, added.year, rest).has(plan)
+  claim spoiled_plans(before, added.family, added.year, added.stay, rest).has(plan)
 }
 
 // Each plan in the warning really can't be planted once the crop is there.
@@ -97,6 +121,6 @@ pub proof fn no_warning_is_false(
   rest: Rest,
 ) {
   require after.has(added) and counts(after, added, rest)
-  require spoiled_plans(before, added.family, added.year, rest).has(plan)
+  require spoiled_plans(before, added.family, added.year, added.stay, rest).has(plan)
   claim blocker(after, plan.family, plan.year, rest) is not none
 }

@@ -1,4 +1,5 @@
 import ../share/status { Status }
+import ../share/stays { one_year }
 
 fn tomatoes(year: Year, status: Status = :thrived) -> Planting {
   Planting {
@@ -43,8 +44,9 @@ test "a plan counts and so does a failed crop, but one that was never planted do
 test "a crop spoils only its family's plans, and only within the rest" {
   var history = List.filled_by(6, i => tomatoes(2026 + i, status: :planned))
   history.push(tomatoes(2028, status: :skipped))
-  expect spoiled_plans(history, :nightshades, 2027, 2).map(plan => Int(plan.year)) == [2028, 2029]
-  expect spoiled_plans(history, :legumes, 2027, 2).is_empty()
+  expect spoiled_plans(history, :nightshades, 2027, one_year, 2).map(plan => Int(plan.year))
+    == [2028, 2029]
+  expect spoiled_plans(history, :legumes, 2027, one_year, 2).is_empty()
 }
 
 test "a crop that breaks a rest puts off the year when the bed opens" {
@@ -52,4 +54,24 @@ test "a crop that breaks a rest puts off the year when the bed opens" {
   expect next_open_year([tomatoes(2025), tomatoes(2027)], :nightshades, 2027, 3) == 2031
   expect next_open_year([tomatoes(2025), tomatoes(2029)], :nightshades, 2027, 3) == 2029
   expect next_open_year([tomatoes(9998)], :nightshades, 9999, 1) == 10_000
+}
+
+fn staying(year: Year, stay: Stay) -> Planting { Planting { ..tomatoes(year), stay } }
+
+test "a crop rests the bed as if it grew in every year that it stands" (more: u8, rest: Rest) {
+  yearly = List.filled_by(more % 12 + 1, i => tomatoes(2022 + i))
+  expect closed_years([staying(2022, :more_years(more % 12))], rest) == closed_years(yearly, rest)
+}
+
+test "the rest counts from the crop that stands last, and not the one that went in last" {
+  history = [staying(2024, :more_years(3)), tomatoes(2026)]
+  expect blocker(history, :nightshades, 2027, 2)?.year == 2024
+  expect next_open_year(history, :nightshades, 2025, 2) == 2030
+}
+
+test "a crop that stays until cleared keeps the bed closed, unless its family has no rest" {
+  history = [tomatoes(2025), staying(2027, :until_cleared)]
+  expect next_open_year(history, :nightshades, each(2026, 2028, 9999), 2) is none
+  expect next_open_year(history, :nightshades, 2026, 1) == 2027
+  expect closed_years(history, 0).is_empty()
 }

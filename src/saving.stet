@@ -27,6 +27,7 @@ pub fn State.put_planting(edit self, member: Member, id: Str, crop: Planting, ac
     and saved.bed_id == crop.bed_id
     and saved.year == crop.year
     and saved.family == crop.family
+    and not crop.stay.is_longer_than(saved.stay)
     and (saved.status != :planned or saved.plan_key() == crop.plan_key())
   if not spoils_no_more { @check_was_warned(member, crop, accepted) }
   @plantings.put(id, crop)
@@ -36,10 +37,11 @@ pub fn State.put_planting(edit self, member: Member, id: Str, crop: Planting, ac
 fn State.check_was_warned(self, member: Member, crop: Planting, accepted: [Text]) {
   claim succeeds
     == (crop.status == :skipped
-      or @is_warned(member, crop.bed_id, crop.family, crop.year, accepted))
+      or @is_warned(member, crop.bed_id, crop.family, crop.year, crop.stay, accepted))
 
   if crop.status == :skipped { return }
-  for warning in wording.warnings(self, member, @crops_in(crop.bed_id), crop.family, crop.year) {
+  history = @crops_in(crop.bed_id)
+  for warning in wording.warnings(self, member, history, crop.family, crop.year, crop.stay) {
     if not accepted.has(warning) {
       fail calls.invalid(
         "{warning} This would spoil that plan, so confirm that you want to go ahead."
@@ -48,19 +50,20 @@ fn State.check_was_warned(self, member: Member, crop: Planting, accepted: [Text]
   }
 }
 
-// Whether `accepted` names each plan that the family would spoil, if the bed had it in `year`.
+// Whether `accepted` names each plan that the family would spoil, if the bed had it from `year`.
 pub spec fn State.is_warned(
   self,
   member: Member,
   bed_id: Str,
   family: Family,
-  year: Int,
+  year: Year,
+  stay: Stay,
   accepted: [Text],
 ) -> Bool {
   every id: Text {
     if @plantings.row(id) is some(plan)
         and plan.bed_id == bed_id
-        and wording.is_at_risk(self, member, family, year, plan) {
+        and wording.is_at_risk(self, member, family, year, stay, plan) {
       accepted.has(wording.warning_of(self, member, plan))
     }
   }
@@ -93,13 +96,14 @@ spec fn is_blocked_only_by_freed_plans(before: State, after: State, plan: Planti
         and other.family == plan.family
         and other.status != :skipped
         and not after.is_spoiled(other)
-        and other.year < plan.year <= other.year + after.rest_for(plan.family) {
+        and is_in_rest(other.year, other.stay, after.rest_for(plan.family), plan.year) {
       before.plantings.row(id) == other and before.is_spoiled(other)
     }
   }
 }
 
 // A plan that's only blocked by another plan still has a chance, until that one is planted.
+// Keeping a grown crop for longer is like planting it.
 pub spec fn plants_nothing_unwarned(
   before: State,
   after: State,
@@ -109,8 +113,10 @@ pub spec fn plants_nothing_unwarned(
   every id: Text {
     if after.plantings.row(id) is some(crop)
         and crop.status.was_planted
-        and not (before.plantings.row(id) is some(was) and was.status.was_planted) {
-      before.is_warned(member, crop.bed_id, crop.family, crop.year, accepted)
+        and not (before.plantings.row(id) is some(was)
+          and was.status.was_planted
+          and not crop.stay.is_longer_than(was.stay)) {
+      before.is_warned(member, crop.bed_id, crop.family, crop.year, crop.stay, accepted)
     }
   }
 }

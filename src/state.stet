@@ -1,6 +1,6 @@
 // What the server saves, and the rules that it follows. Rows are held in memory, and each change is
 // synced to a log on disk before the reply is sent.
-part access, planting_rules, saving
+part access, planting_rules, saving, stay_rules
 
 import calls
 import tzdata
@@ -13,7 +13,8 @@ import ../share/families { Family, Rest }
 import ../share/ground { Area }
 import ../share/kinds { Kind }
 import ../share/status { Status }
-import ../share/years { years_ahead }
+import ../share/stays { Stay }
+import ../share/years { Year, years_ahead }
 import ./common_crops { common_crops, usual_kind }
 import ./records { Bed, Correction, Garden, Landmark, PlanKey, Planting }
 import ./roles { Role }
@@ -125,6 +126,7 @@ pub State is saved_state.Stored {
     keep_rules_of_credit(before, after, edit tx)
     keep_rules_of_corrections(before, after, edit tx)
     keep_rules_of_traces(before, after, edit tx)
+    keep_rules_of_stays(before, after, edit tx)
   }
 
   // These are true of the rows themselves, so a new release also tests them as it starts.

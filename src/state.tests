@@ -341,6 +341,19 @@ test "a crop spoils just the plans that its recorder was warned of" {
   expect broken_from(planned, "bo", db => db.plantings.put("grown", forged)) == rule
 }
 
+test "a crop stays no longer than its kind allows" {
+  rule = "a crop stays no longer than its kind allows"
+  (kind, longest) = each((Kind.annual, 0), (Kind.overwintering, 1), (Kind.perennial, 2))
+  var listed = sample_state()
+  listed.kinds.put("garlic", kind)
+  in_order: List<Stay> = [:more_years(0), :more_years(1), :until_cleared, :more_years(2)]
+  for i, stay in in_order {
+    garlic = Planting { ..crop_of("bo", 2027, :alliums, :planted), stay }
+    expect broken_from(listed, "bo", db => db.plantings.put("new", garlic))
+      == if i <= longest { "" } else { rule }
+  }
+}
+
 test "nothing has grown in a year that hasn't begun" {
   expect broken_by_crop(each("bo", "cora"), 2030, :alliums, :planted)
     == "nothing has grown in a year that hasn't begun"

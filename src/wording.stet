@@ -1,10 +1,12 @@
 // Puts the soil's history and the refusals into sentences, for the member who'll read them.
 import ../share/families { Family }
+import ../share/kinds { Kind }
+import ../share/stays { Stay, one_year }
 import ../share/years { Year }
 import ./account
 import ./records { Planting }
 import ./rotation
-import ./state { Member, Refusal, State }
+import ./state { Member, Refusal, State, is_in_rest }
 
 pub fn refusal(db: State, reader: Member, reason: Refusal) -> Text {
   match reason {
@@ -15,49 +17,65 @@ pub fn refusal(db: State, reader: Member, reason: Refusal) -> Text {
     :recorded_by_another =>
       "Someone else recorded that this was planted, so only the coordinator can undo that."
     :resting(crop) => resting(db, reader, crop)
+    :outlives(crop, kind) => "{crop} can't stay that long. {lifespan(kind)}"
   }
+}
+
+table lifespan(kind: Kind) -> Str {
+  :annual        => "An annual ends with its first year."
+  :overwintering => "An overwintering crop may stay one more year."
+  :perennial     => "A perennial may stay one more year, or until cleared."
 }
 
 // Explains the rest that follows a crop.
 pub fn resting(db: State, reader: Member, crop: Planting) -> Text {
-  last_year = crop.year + db.rest_for(crop.family)
-  "{story(db, reader, crop)}, so this bed rests from {crop.family.noun()} through {last_year}."
+  rest = db.rest_for(crop.family)
+  end: Text = match crop.last_year() {
+    some(last) => "through {last + rest}"
+    none => "until then, and for {rest.with_noun("year", "years")} after"
+  }
+
+  "{story(db, reader, crop)}, so this bed rests from {crop.family.noun()} {end}."
 }
 
-// Names each plan that the family would spoil if the bed had it in `year`. A plan whose own year is
-// finished is past spoiling.
+// Names each plan that the family would spoil if the bed had it from `year`. A plan whose own year
+// is finished is past spoiling.
 pub fn warnings(
   db: State,
   reader: Member,
   history: [Planting],
   family: Family,
   year: Year,
+  stay: Stay,
 ) -> List<Text> {
   claim every plan in history {
-    if is_at_risk(db, reader, family, year, plan) { result.has(warning_of(db, reader, plan)) }
+    if is_at_risk(db, reader, family, year, stay, plan) { result.has(warning_of(db, reader, plan)) }
   }
 
   claim every warning in result {
     any plan in history {
-      is_at_risk(db, reader, family, year, plan) and warning == warning_of(db, reader, plan)
+      is_at_risk(db, reader, family, year, stay, plan) and warning == warning_of(db, reader, plan)
     }
   }
 
-  spoiled = rotation.spoiled_plans(history, family, year, db.rest_for(family))
-  spoiled.filter(plan => plan.year >= reader.this_year).map(plan => "{story(db, reader, plan)}.")
+  spoiled = rotation.spoiled_plans(history, family, year, stay, db.rest_for(family))
+  spoiled
+    .filter(plan => plan.year >= reader.this_year)
+    .map(plan => "{beginning(db, reader, plan)}.")
 }
 
 pub spec fn is_at_risk(
   db: State,
   reader: Member,
   family: Family,
-  year: Int,
+  year: Year,
+  stay: Stay,
   plan: Planting,
 ) -> Bool {
   plan.status == :planned
     and plan.year >= reader.this_year
     and plan.family == family
-    and year < plan.year <= year + db.rest_for(family)
+    and is_in_rest(year, stay, db.rest_for(family), plan.year)
 }
 
 // A warning is of one plan, so it has to name its gardener, its crop and its year.
@@ -65,8 +83,14 @@ pub spec fn warning_of(db: State, reader: Member, plan: Planting) -> Text {
   "{grower_name(db, reader, plan)} planned {plan.crop} here for {plan.year}."
 }
 
-// Gives a clause such as "Ann grew Tomatoes here in 2026".
+// Gives a clause such as "Ann grew Garlic here in 2026, to stay through 2027".
 pub fn story(db: State, reader: Member, crop: Planting) -> Text {
+  began = beginning(db, reader, crop)
+  if crop.stay == one_year { return began }
+  "{began}, to stay {crop.stay.label(crop.year).lower_ascii()}"
+}
+
+fn beginning(db: State, reader: Member, crop: Planting) -> Text {
   who = grower_name(db, reader, crop)
   if crop.status.was_planted {
     "{who} grew {crop.crop} here in {crop.year}"

@@ -3,6 +3,7 @@ import icons { Icon }
 import ../../src/plots { Crop, Plot }
 import ./crop_dialogs { AddCropDialog, EditCropDialog }
 import ./family_dot { FamilyDot }
+import ./shading
 
 // One bed's years, side by side.
 pub view PlotCards(plots: List<Plot>) {
@@ -89,11 +90,14 @@ pub view SoilMemory(plot: Plot) {
     <p class="muted">"This bed is open to every family in {plot.slot.year}."</p>
   }
   <ul class="crop-list memory">
-    for (family, resting) in @closed.sorted_by(it => it.1.open_from) key family {
+    for (family, resting) in @closed.sorted_by(
+      it => (it.1.open_from is none, it.1.open_from else 0)
+    )
+        key family {
       <li>
         <div class="row">
           <strong><FamilyDot family={family}/>{family.label}</strong>
-          <span class="muted">"Opens in {resting.open_from}"</span>
+          <span class="muted">{shading.opening(resting)}</span>
         </div>
         <p class="muted">{resting.cause}</p>
       </li>

@@ -1,6 +1,6 @@
 // How the map shades a bed for a family.
 import ../../share/families { Family }
-import ../../src/plots { Outlook, Plot }
+import ../../src/plots { Outlook, Plot, Resting }
 
 pub table Shade | label: Str {
   open          | "Open"
@@ -19,9 +19,9 @@ pub fn shade_of(outlook: Outlook) -> Shade {
 }
 
 pub fn caption(outlook: Outlook) -> Text {
-  if outlook.resting is some(resting) {
-    "Opens in {resting.open_from}"
-  } else {
-    shade_of(outlook).label
-  }
+  if outlook.resting is some(resting) { opening(resting) } else { shade_of(outlook).label }
+}
+
+pub fn opening(resting: Resting) -> Text {
+  "Opens in {resting.open_from else return "Until cleared"}"
 }

@@ -1,0 +1,45 @@
+// The set-up for the scenes about stays.
+import calls { ExportCall }
+import server/scenarios { day, wait }
+import ../../share/families { Family }
+import ../../share/status { Status }
+import ../../share/stays { Stay }
+import ../../share/years { Slot, Year }
+import ../account { signed_in }
+import ../garden
+import ../history
+import ../plantings { Entry }
+import ../records { Name }
+import ./small_garden { SmallGarden }
+
+pub const two_years: Stay = :more_years(1)
+
+// Ann has Oak in 2027, and Bo has it in every later year.
+pub fn long_garden() -> SmallGarden {
+  small = SmallGarden()
+  for year in 2029..=2031 { small.assign(small.oak(year), small.bo_id) }
+  small
+}
+
+pub fn years_later(small: SmallGarden, years: Int) -> SmallGarden {
+  wait(day * 365 * years)
+  SmallGarden { ..small, admin: signed_in("admin"), ann: signed_in("ann"), bo: signed_in("bo") }
+}
+
+pub fn keeping(slot: Slot, crop: Name, stay: Stay, status: Status = :planted) -> ExportCall<Text> {
+  Server.plantings.add(slot, crop, [], Entry { status }, stay: stay)
+}
+
+// What the map for `year` says of Oak and a family.
+pub fn opening(small: SmallGarden, family: Family, year: Year) -> Text {
+  oak = copy small.bo.send(Server.garden.map(year)).plots[1]
+  resting =
+    oak.outlooks.first_where(outlook => outlook.family == family)?.resting else return "Open"
+  "Opens in {resting.open_from else return "Until cleared"}"
+}
+
+// Oak's corrections, with the newest first.
+pub fn listed(small: SmallGarden) -> List<Text> {
+  oak = small.bo.send(Server.history.of_bed(small.oak_id))
+  oak.corrections.map(it => "{it.year}, {it.author}: {it.summary}")
+}
