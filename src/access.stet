@@ -45,11 +45,8 @@ pub spec fn State.is_history_of(self, bed_id: Str, history: [Planting]) -> Bool 
     }
 }
 
-pub fn State.planting_ids(self, _member: Member, bed_id: Str, year: Int) -> List<Text> {
-  @plantings
-    .all_with_key(it => it.bed, bed_id)
-    .keys()
-    .filter(id => @plantings.get(id)?.year == year)
+pub fn State.planting_ids(self, _member: Member, bed_id: Str) -> List<Text> {
+  @plantings.all_with_key(it => it.bed, bed_id).keys()
 }
 
 pub spec fn State.crop_at(self, id: Str) -> Planting? { @plantings.row(id) }

@@ -1,8 +1,8 @@
-// Every crop of every bed, for searching.
+// Every crop of every bed, for searching. A crop has a row for each year that it has stood so far.
 import fields
 import server/backend { Now, User }
 import ./account
-import ./plots
+import ./plots { Flag }
 import ./records { Planting }
 import ./rotation
 import ./state { Member, State }
@@ -26,27 +26,33 @@ export query list(user: User, now: Now, db: State) -> List<LoggedCrop> {
   var logged = List<LoggedCrop>()
   for bed in db.beds.all() {
     history = db.history(member, bed.key())
-    logged.append(history.map(crop => LoggedCrop {
-      bed_id: bed.key(),
-      bed: bed.value().name,
-      year: "{crop.year}",
-      crop: crop.crop,
-      family: crop.family.label,
-      gardener: crop.grower_id.map(id => account.name_of(db, id)) else "",
-      status: status_label(db, member, history, crop),
-      note: crop.note,
-    }))
+    for crop in history {
+      flag = flag_of(db, member, history, crop)
+      for year in Int(crop.year)..=max(crop.year, member.this_year) {
+        if year > crop.year and not crop.stands_in(year) { break }
+        entry = plots.entry_in(crop, year)
+        logged.push(LoggedCrop {
+          bed_id: bed.key(),
+          bed: bed.value().name,
+          year: "{year}",
+          crop: if year == crop.year { crop.crop } else { "{crop.crop} since {crop.year}" },
+          family: crop.family.label,
+          gardener: crop.grower_id.map(id => account.name_of(db, id)) else "",
+          status: flag?.label else entry.status.label,
+          note: entry.note,
+        })
+      }
+    }
   }
 
   logged
 }
 
-fn status_label(db: State, member: Member, history: [Planting], crop: Planting) -> Text {
+fn flag_of(db: State, member: Member, history: [Planting], crop: Planting) -> Flag? {
   blocker = rotation.blocker(history, crop.family, crop.year, db.rest_for(crop.family))
-  flag = plots.flag_for(
+  plots.flag_for(
     crop.status,
     has_clash: blocker is not none,
     is_finished: crop.year < member.this_year,
   )
-  flag?.label else crop.status.label
 }

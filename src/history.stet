@@ -23,7 +23,11 @@ const years_back = 4
 export query of_bed(user: User, now: Now, db: State, id: Text) -> BedHistory {
   member = db.viewer(user, now)
   (bed, this_year) = (saved_bed(db, id), member.this_year)
-  first_crop_year = db.history(member, id).map(crop => Int(crop.year)).min() else this_year
+  (crops, horizon) = (db.history(member, id), this_year + years_ahead)
+  first_crop_year = crops.map(crop => Int(crop.year)).min() else this_year
+
+  // A plan for the furthest year may stay one more.
+  runs_over = crops.any(crop => crop.year == horizon and crop.stands_in(horizon + 1))
   BedHistory {
     name: bed.name,
     note: bed.note,
@@ -33,7 +37,7 @@ export query of_bed(user: User, now: Now, db: State, id: Text) -> BedHistory {
       member,
       id,
       min(first_crop_year, this_year - years_back),
-      this_year + years_ahead,
+      if runs_over { horizon + 1 } else { horizon },
     ),
     corrections: db.corrections_to(member, id).map(correction => ListedCorrection {
       year: correction.year,

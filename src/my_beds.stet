@@ -31,7 +31,7 @@ export query list(user: User, now: Now, db: State) -> OwnBeds {
 export query blocked_plan_count(user: User, now: Now, db: State) -> Int {
   member = db.viewer(user, now)
   crops = tended_slots(db, member).flat_map(slot => Plot(db, member, slot).crops)
-  crops.count(crop => crop.flag is some(:blocked))
+  crops.count(crop => crop.since is none and crop.flag is some(:blocked))
 }
 
 fn tended_slots(db: State, member: Member) -> List<Slot> {

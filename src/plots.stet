@@ -2,7 +2,7 @@
 import ../share/families { Family }
 import ../share/ground { Area }
 import ../share/status { Status }
-import ../share/stays { one_year }
+import ../share/stays { Stay, one_year }
 import ../share/years { Slot, Year }
 import ./account
 import ./beds { saved_bed }
@@ -22,6 +22,7 @@ pub data Plot {
   gardener: Text?,
   is_mine: Bool,
   is_tended: Bool,
+  is_finished: Bool,
   may_add: Bool,
   refusal: Text?,
   crops: List<Crop>,
@@ -29,11 +30,13 @@ pub data Plot {
 }
 
 // `grower` is only given if it isn't the plot's gardener. `clash` explains a rest that the crop is
-// in.
+// in. `since` is the crop's first year, if this is a later one.
 pub data Crop {
   key id: Text,
   name: Text,
   family: Family,
+  since: Year?,
+  stay: Stay,
   entry: Entry,
   grower: Text?,
   flag: Flag?,
@@ -103,10 +106,11 @@ pub fn Plot.new(db: State, member: Member, slot: Slot) -> Plot {
     gardener: holder_id.map(id => account.name_of(db, id)),
     is_mine: holder_id == member.id,
     is_tended: db.tends(member, bed_id, year),
+    is_finished: year < member.this_year,
     may_add: db.may_add_to(member, bed_id, year),
     refusal: db.bed_refusal(member, bed_id, year)
       .map(reason => wording.refusal(db, member, reason)),
-    crops: db.planting_ids(member, bed_id, year).map(id => Crop(db, member, history, id)),
+    crops: db.planting_ids(member, bed_id).filter_map(id => crop_in(db, member, history, id, year)),
     outlooks: Family.all.map(family => Outlook(db, member, slot, history, family)),
   }
 }
@@ -115,21 +119,27 @@ pub fn over_years(db: State, member: Member, bed_id: Str, first: Year, last: Yea
   List.filled_by(last - first + 1, i => Plot(db, member, Slot { bed_id, year: first + i }))
 }
 
-fn Crop.new(db: State, member: Member, history: [Planting], id: Str) -> Crop {
+// A crop is shown in its first year, and in each later one that it stands in.
+fn crop_in(db: State, member: Member, history: [Planting], id: Str, year: Year) -> Crop? {
   saved = db.planting(member, id)
+  is_first = saved.year == year
+  if not is_first and not saved.stands_in(year) { return none }
+
   blocker = rotation.blocker(history, saved.family, saved.year, db.rest_for(saved.family))
-  clash = if saved.status == :skipped {
+  clash = if saved.status == :skipped or (saved.status.was_planted and not is_first) {
     none
   } else {
     blocker.map(crop => wording.resting(db, member, crop))
   }
 
-  is_holders = saved.grower_id == db.holder(saved.bed_id, saved.year)
+  is_holders = saved.grower_id == db.holder(saved.bed_id, year)
   Crop {
     id,
     name: saved.crop,
     family: saved.family,
-    entry: Entry(saved),
+    since: if is_first { none } else { saved.year },
+    stay: saved.stay,
+    entry: entry_in(saved, year),
     grower: if is_holders {
       none
     } else {
@@ -141,10 +151,17 @@ fn Crop.new(db: State, member: Member, history: [Planting], id: Str) -> Crop {
       is_finished: saved.year < member.this_year,
     ),
     clash,
-    allowed_statuses: Status.all.filter(status => db.status_refusal(member, saved, status) is none),
-    may_remove: db.removal_refusal(member, saved) is none,
+    allowed_statuses: Status.all.filter(
+      status => is_first and db.status_refusal(member, saved, status) is none
+    ),
+    may_remove: is_first and db.removal_refusal(member, saved) is none,
     is_recorded_by_me: saved.recorder_id == member.id,
   }
+}
+
+pub fn entry_in(crop: Planting, year: Int) -> Entry {
+  if year == crop.year { return Entry(crop) }
+  Entry { status: if crop.status.was_planted { :planted } else { crop.status } }
 }
 
 pub table flag_for(status: Status, has_clash: Bool, is_finished: Bool) -> Flag? {

@@ -5,7 +5,7 @@ import ./layout { Shell }
 import ./plot_views { PlotCards }
 import ./rest_chart { RestChart }
 
-const years_in_chart = 9
+const finished_years_in_chart = 4
 
 view BedScreen(id: Text) at "/beds/{id}" in Shell {
   live bed = await Server.history.of_bed(id)
@@ -24,7 +24,9 @@ view BedScreen(id: Text) at "/beds/{id}" in Shell {
     </hgroup>
     <a class="button" href="/?bed={id}">"Show on the map"</a>
   </header>
-  <RestChart plots={@bed.plots[max(0, @bed.plots.size - years_in_chart)..]}/>
+  <RestChart
+    plots={@bed.plots.filter(plot => plot.slot.year >= @bed.this_year - finished_years_in_chart)}
+  />
   <section>
     <h2>"This year and ahead"</h2>
     <PlotCards plots={@ahead}/>

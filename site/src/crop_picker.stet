@@ -10,7 +10,7 @@ import ./shading
 pub view CropPicker(plot: Plot, offered: List<Choice>, on.pick: Text) {
   var search = ""
   live matches = find(offered, @search.trim())
-    .filter(choice => not plot.crops.any(crop => crop.name == choice.crop))
+    .filter(choice => not plot.crops.any(crop => crop.since is none and crop.name == choice.crop))
     .sorted_by(choice => Int(shading.shade_of(shading.outlook_for(plot, choice.family))))
 
   <div class="crop-picker">

@@ -4,6 +4,7 @@ import extra/zoomable { Zoomable }
 import ../../share/families { Family }
 import ../../src/garden { GardenMap }
 import ../../src/plots { Plot }
+import ./crop_name { CropName }
 import ./family_dot { FamilyDot }
 import ./ground_view { Ground, Patch }
 import ./shading { Shade }
@@ -69,7 +70,7 @@ view BedTile(plot: Plot, family: Family?, ...button) {
         for crop in plot.crops if crop.entry.status != :skipped {
           <span class.planned={crop.entry.status == :planned} style.--family={crop.family.color}>
             if crop.flag is some(:blocked) { <Icon name={icons.triangle_alert}/> }
-            {crop.name}
+            <CropName crop={crop}/>
           </span>
         }
       </span>

@@ -7,6 +7,7 @@ import ../../share/years { Year, earliest_year, years_ahead }
 import ../../src/account
 import ../../src/garden { GardenMap }
 import ../../src/plots { Plot }
+import ./crop_name { marked_name }
 import ./garden_map { FamilyPicker, MapView }
 import ./layout { Shell }
 import ./plot_views { CropList, SoilMemory }
@@ -100,7 +101,7 @@ view OwnBeds(garden: GardenMap, family: Family?, on.select: Text) {
 
 fn summary(plot: Plot, family: Family?) -> Text {
   if family is some(chosen) { return shading.caption(shading.outlook_for(plot, chosen)) }
-  names = plot.crops.filter(crop => crop.entry.status != :skipped).map(crop => crop.name)
+  names = plot.crops.filter(crop => crop.entry.status != :skipped).map(marked_name)
   if names.is_empty() { "No crops" } else { names.join(", ") }
 }
 

@@ -10,7 +10,7 @@ view MyBedsScreen() at "/my-beds" in Shell {
   live tended = @own.beds.flat_map(bed => bed.plots.filter(plot => plot.is_tended))
   live unrecorded = @tended
     .filter(plot => plot.slot.year == @own.this_year)
-    .sum(plot => plot.crops.count(crop => crop.entry.status == :planned))
+    .sum(plot => plot.crops.count(crop => crop.since is none and crop.entry.status == :planned))
 
   <title>"My beds"</title>
   <header>
@@ -26,7 +26,9 @@ view MyBedsScreen() at "/my-beds" in Shell {
     </hgroup>
   </header>
   for plot in @tended {
-    for crop in plot.crops if crop.flag is some(:blocked) { <BlockedPlan plot={plot} crop={crop}/> }
+    for crop in plot.crops if crop.since is none and crop.flag is some(:blocked) {
+      <BlockedPlan plot={plot} crop={crop}/>
+    }
   }
   if @own.beds.is_empty() {
     <div class="empty">

@@ -2,6 +2,7 @@
 import icons { Icon }
 import ../../src/plots { Crop, Plot }
 import ./crop_dialogs { AddCropDialog, EditCropDialog }
+import ./crop_name { CropName, marked_name }
 import ./family_dot { FamilyDot }
 import ./shading
 
@@ -50,14 +51,19 @@ pub view CropList(plot: Plot) {
 }
 
 view CropRow(plot: Plot, crop: Crop, on.update) {
+  live first_year = crop.since else plot.slot.year
+  live goes_on = not plot.is_finished
+    and crop.entry.status != :skipped
+    and crop.stay.lasts_into(@first_year, plot.slot.year + 1)
+
   <li>
     <div class="row">
-      <strong><FamilyDot family={crop.family}/>{crop.name}</strong>
+      <strong><FamilyDot family={crop.family}/><CropName crop={crop}/></strong>
       <StatusBadge crop={crop}/>
-      if plot.refusal is none {
+      if not crop.allowed_statuses.is_empty() {
         <button
           class="ghost icon small"
-          aria-label="Update {crop.name} in {plot.name}, {plot.slot.year}"
+          aria-label="Update {marked_name(crop)} in {plot.name}, {plot.slot.year}"
           on.click={on.update()}
         >
           <Icon name={icons.pencil}/>
@@ -65,6 +71,9 @@ view CropRow(plot: Plot, crop: Crop, on.update) {
       }
     </div>
     if not crop.entry.note.is_blank() { <p class="muted">{crop.entry.note}</p> }
+    if @goes_on {
+      <p class="muted">"Stays {crop.stay.label(@first_year).lower_ascii()}."</p>
+    }
     if crop.grower is some(grower) { <p class="muted">"From when {grower} had the bed."</p> }
     if crop.clash is some(clash) { <p class="warning">{clash}</p> }
   </li>

@@ -3,6 +3,7 @@ import fields
 import extra/data_table
 import ../../share/families { Family }
 import ../../src/plots { Crop, Plot }
+import ./crop_name { marked_name }
 import ./family_dot { FamilyDot }
 import ./shading
 
@@ -43,7 +44,7 @@ pub view RestChart(plots: List<Plot>) {
 
 view Mark(plot: Plot, family: Family) {
   live crops = counted_crops(plot, family)
-  live names = @crops.map(crop => crop.name).join(", ")
+  live names = @crops.map(marked_name).join(", ")
 
   if not @crops.is_empty() {
     <span

@@ -6,6 +6,7 @@ import ../../share/status { Status }
 import ../../share/stays { Stay }
 import ../../share/years { Slot, Year }
 import ../account { signed_in }
+import ../crop_log
 import ../garden
 import ../history
 import ../plantings { Entry }
@@ -36,6 +37,20 @@ pub fn opening(small: SmallGarden, family: Family, year: Year) -> Text {
   resting =
     oak.outlooks.first_where(outlook => outlook.family == family)?.resting else return "Open"
   "Opens in {resting.open_from else return "Until cleared"}"
+}
+
+// The years, of 2025 to 2033, in which the map shows a crop in Oak.
+pub fn years_shown(small: SmallGarden, crop: Str) -> List<Int> {
+  List
+    .filled_by(9, i => 2025 + i)
+    .filter(
+      year => small.bo.send(Server.garden.map(year)).plots[1].crops.any(shown => shown.name == crop)
+    )
+}
+
+pub fn logged(small: SmallGarden) -> List<Text> {
+  rows = small.bo.send(Server.crop_log.list())
+  rows.map(row => Text("{row.year} {row.crop}, {row.gardener}: {row.status} {row.note}".trim()))
 }
 
 // Oak's corrections, with the newest first.

@@ -2,9 +2,14 @@
 import test_tabs { css }
 import server/scenarios
 import ../crops
+import ../history
 import ../main { play }
+import ../my_beds
 import ../plantings { Entry, refusal }
-import ./long_garden { keeping, listed, long_garden, opening, two_years }
+import ./long_garden {
+  keeping, listed, long_garden, logged, opening, two_years, years_later, years_shown,
+}
+import ./planting { listed_crops, open_plot, pick }
 import ./small_garden { adding, removing }
 
 with scenarios
@@ -66,6 +71,7 @@ test "a new crop's stay has to suit its kind, and a change of kind leaves it alo
     _ = small.ann.send(keeping(small.oak(2027), "Chilies", two_years))
     small.admin.send(Server.crops.set_kind("Chilies", :annual))
     expect opening(small, :nightshades, 2028) == "Opens in 2032"
+    expect years_shown(small, "Chilies") == [2027, 2028]
   })
 }
 
@@ -73,6 +79,7 @@ test "the four-year limit goes by a crop's first year" {
   play(() => {
     small = long_garden()
     expect refusal(small.bo, keeping(small.oak(2031), "Garlic", two_years, status: :planned)) == ""
+    expect small.bo.send(Server.history.of_bed(small.oak_id)).plots.last()?.crops.size == 1
   })
 }
 
@@ -85,5 +92,94 @@ test "a correction that adds or erases a crop gives its stay" {
       "2024, Coordinator: Removed Rhubarb, recorded as “Planted”. It had no note. Its stay was “Until cleared”.",
       "2024, Coordinator: Added Rhubarb as “Planted”. Its stay was “Until cleared”.",
     ]
+  })
+}
+
+test "each screen shows a crop in its later years, unflagged and marked with its first"
+    with test_tabs {
+  play(() => {
+    small = long_garden()
+    _ = small.ann.send(keeping(small.oak(2027), "Garlic", two_years))
+    _ = small.ann.send(keeping(small.oak(2027), "Leeks", two_years))
+    tab = small.bo.open_tab("/?year=2028")
+    expect tab.texts(css(".bed.mine")) == ["Oak You Garlic since 2027 Leeks since 2027"]
+    expect tab.texts(css(".own-bed")) == ["Oak Garlic since 2027, Leeks since 2027"]
+    tab.click("2029")
+    expect tab.texts(css(".bed.mine")) == ["Oak You"]
+
+    both_years: List<Text> = [
+      "Garlic Planted Stays through 2028.",
+      "Leeks Planted Stays through 2028.",
+      "Garlic since 2027 Planted From when Ann had the bed.",
+      "Leeks since 2027 Planted From when Ann had the bed.",
+    ]
+    tab.visit("/my-beds")
+    expect listed_crops(tab) == both_years
+    tab.visit("/beds/{small.oak_id}")
+    expect listed_crops(tab) == both_years
+    expect tab.texts(css("tbody tr"))
+      == ["Alliums Garlic, Leeks Garlic since 2027, Leeks since 2027 rest rest rest"]
+    expect logged(small) == ["2027 Garlic, Ann: Planted", "2027 Leeks, Ann: Planted"]
+  })
+}
+
+test "with no rest, more of a standing crop can be planted beside it" with test_tabs {
+  play(() => {
+    var small = long_garden()
+    _ = small.ann.send(keeping(small.oak(2027), "Strawberries", :until_cleared))
+    small = years_later(small, 1)
+    tab = small.bo.open_tab("/?family=roses&bed={small.oak_id}")
+    expect tab.texts(css(".bed.mine.shade-open")) == ["Oak You Open"]
+    for crop in ["Raspberries", "Strawberries"] {
+      pick(tab, crop)
+      tab.type("Status", "Planted")
+      tab.click("Add {crop}")
+    }
+
+    tab.visit("/")
+    expect tab.texts(css(".bed .crops > span"))
+      == ["Strawberries since 2027", "Raspberries", "Strawberries"]
+    tab.visit("/history")
+    expect tab.texts(css("tbody tr")).sorted() == [
+      "Raspberries 2028 Oak Rose family Bo Planted",
+      "Strawberries 2027 Oak Rose family Ann Planted",
+      "Strawberries 2028 Oak Rose family Bo Planted",
+      "Strawberries since 2027 2028 Oak Rose family Ann Planted",
+    ]
+  })
+}
+
+test "an unrecorded plan keeps its stay, and isn't the next gardener's to record" with test_tabs {
+  play(() => {
+    var small = long_garden()
+    _ = small.ann.send(keeping(small.oak(2027), "Garlic", two_years, status: :planned))
+    small = years_later(small, 1)
+    expect logged(small)
+      == ["2027 Garlic, Ann: Not recorded", "2028 Garlic since 2027, Ann: Not recorded"]
+    expect opening(small, :alliums, 2028) == "Opens in 2032"
+    tab = small.bo.open_tab("/my-beds")
+    expect listed_crops(tab)
+      == ["Garlic Not recorded", "Garlic since 2027 Not recorded From when Ann had the bed."]
+    expect tab.count(css("[aria-label^=Update]")) == 0
+    expect tab.is_visible("Plan your years side by side, and record what really grew.")
+  })
+}
+
+test "a blocked plan is announced once, however long its stay" with test_tabs {
+  play(() => {
+    small = long_garden()
+    _ = small.ann.send(adding(small.oak(2027), "Basil"))
+    _ = small.bo.send(keeping(small.oak(2028), "Sage", :until_cleared, status: :planned))
+    small.admin.send(Server.crops.set_rest(:mints, 1))
+    tab = small.bo.open_tab("/my-beds")
+    expect tab.texts(css("nav .badge")) == ["1"] and tab.count(css(".blocked-plan")) == 1
+  })
+}
+
+test "a crop that was never planted stands in no later year" {
+  play(() => {
+    small = long_garden()
+    _ = small.ann.send(keeping(small.oak(2027), "Garlic", two_years, status: :skipped))
+    expect years_shown(small, "Garlic") == [2027] and opening(small, :alliums, 2028) == "Open"
   })
 }
