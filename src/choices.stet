@@ -1,35 +1,62 @@
-// What a member may add to a plot.
+// What a member may add to a plot, and what they're told of each stay before they choose it.
 import server/backend { Now, User }
 import ../share/families { Family }
 import ../share/status { Status }
+import ../share/stays { Stay, one_year }
 import ../share/years { Slot }
 import ./crops
 import ./records { Planting }
 import ./state { Member, State }
+import ./wording
 
 // `statuses` has those that the crop may be added with, so it's empty if it can't be added.
-pub data Choice { crop: Text, family: Family, statuses: List<Status> }
+pub data Choice { crop: Text, family: Family, statuses: List<Status>, stays: List<StayChoice> }
+
+// `handovers` says who else has the bed in the years that the stay would add.
+pub data StayChoice { stay: Stay, warnings: List<Text>, handovers: List<Text> }
+
+// `crop` has the stay that's on offer, and `kept` is the part of it that's in the ground or
+// planned.
+pub fn StayChoice.new(db: State, member: Member, crop: Planting, kept: Stay) -> StayChoice {
+  claim result.stay == crop.stay
+
+  // The warnings that are shown are the very ones that the server asks for.
+  claim every accepted: List<Text> {
+    db.is_warned(member, crop.bed_id, crop.family, crop.year, crop.stay, accepted)
+      == result.warnings.all(warning => accepted.has(warning))
+  }
+
+  history = db.history(member, crop.bed_id)
+  StayChoice {
+    stay: crop.stay,
+    warnings: wording.warnings(db, member, history, crop.family, crop.year, crop.stay),
+    handovers: wording.handovers(db, member, crop, kept),
+  }
+}
+
+const usual_stays: List<Stay> = [one_year, :more_years(1), :until_cleared]
 
 export query for_plot(user: User, now: Now, db: State, slot: Slot) -> List<Choice> {
   member = db.viewer(user, now)
   Family.all.flat_map(family => {
-    statuses =
-      Status.all.filter(status => status != :skipped and may_add(db, member, slot, family, status))
-    crops.in_family(db, family).map(crop => Choice { crop, family, statuses })
+    trial = Planting {
+      bed_id: slot.bed_id,
+      year: slot.year,
+      crop: "Any crop",
+      family,
+      status: :planned,
+      grower_id: none,
+      recorder_id: member.id,
+    }
+
+    statuses = Status.all.filter(
+      status => status != :skipped
+        and db.addition_refusal(member, Planting { ..copy trial, status }) is none
+    )
+    offered = usual_stays.map(stay => StayChoice(db, member, Planting { ..copy trial, stay }, one_year))
+    crops.in_family(db, family).map(crop => {
+      kind = db.kind_of(crop, family)
+      Choice { crop, family, statuses, stays: offered.filter(it => stays.suits(it.stay, kind)) }
+    })
   })
-}
-
-fn may_add(db: State, member: Member, slot: Slot, family: Family, status: Status) -> Bool {
-  Slot { bed_id, year } = slot
-  trial = Planting {
-    bed_id,
-    year,
-    crop: "Any crop",
-    family,
-    status,
-    grower_id: none,
-    recorder_id: member.id,
-  }
-
-  db.addition_refusal(member, trial) is none
 }

@@ -6,6 +6,7 @@ import ../share/stays { Stay, one_year }
 import ../share/years { Slot, Year }
 import ./account
 import ./beds { saved_bed }
+import ./choices { StayChoice }
 import ./plantings { Entry }
 import ./records { Planting }
 import ./rotation
@@ -30,7 +31,8 @@ pub data Plot {
 }
 
 // `grower` is only given if it isn't the plot's gardener. `clash` explains a rest that the crop is
-// in. `since` is the crop's first year, if this is a later one.
+// in. `since` is the crop's first year, if this is a later one. `if_planted` is what to say before
+// it's planted or brought back.
 pub data Crop {
   key id: Text,
   name: Text,
@@ -41,6 +43,7 @@ pub data Crop {
   grower: Text?,
   flag: Flag?,
   clash: Text?,
+  if_planted: StayChoice?,
   allowed_statuses: List<Status>,
   may_remove: Bool,
   is_recorded_by_me: Bool,
@@ -151,6 +154,11 @@ fn crop_in(db: State, member: Member, history: [Planting], id: Str, year: Year) 
       is_finished: saved.year < member.this_year,
     ),
     clash,
+    if_planted: if is_first and not saved.status.was_planted {
+      StayChoice(db, member, saved, one_year)
+    } else {
+      none
+    },
     allowed_statuses: Status.all.filter(
       status => is_first and db.status_refusal(member, saved, status) is none
     ),

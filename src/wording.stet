@@ -83,6 +83,22 @@ pub spec fn warning_of(db: State, reader: Member, plan: Planting) -> Text {
   "{grower_name(db, reader, plan)} planned {plan.crop} here for {plan.year}."
 }
 
+// Names each other gardener who has the bed in a year that the crop's stay adds to `kept`.
+pub fn handovers(db: State, reader: Member, crop: Planting, kept: Stay) -> List<Text> {
+  var years_by_holder = Map<Text, List<Text>>()
+  for row in db.assignments.all().under(crop.bed_id) {
+    year = row.key().1
+    is_added = crop.stay.lasts_into(crop.year, year) and not kept.lasts_into(crop.year, year)
+    if is_added and row.value() != reader.id {
+      years_by_holder.get_or_insert(row.value(), []).push("{year}")
+    }
+  }
+
+  years_by_holder.map(
+    (id, years) => "This bed is assigned to {account.name_of(db, id)} for {years.join(", ")}."
+  )
+}
+
 // Gives a clause such as "Ann grew Garlic here in 2026, to stay through 2027".
 pub fn story(db: State, reader: Member, crop: Planting) -> Text {
   began = beginning(db, reader, crop)

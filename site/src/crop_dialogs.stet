@@ -3,7 +3,9 @@ import calls
 import editing { Draft }
 import widgets/dialog
 import ../../share/status { Status }
-import ../../src/choices { Choice }
+import ../../share/stays { Stay, one_year }
+import ../../share/years { Year }
+import ../../src/choices { Choice, StayChoice }
 import ../../src/plantings { Entry, SavedEntry }
 import ../../src/plots { Crop, Plot }
 import ./crop_picker { CropPicker }
@@ -33,10 +35,12 @@ view NewCropForm(plot: Plot, choice: Choice, on.back, on.close) {
 
   // If this followed the server, a status that's ruled out would be silently swapped for another.
   var statuses = choice.statuses
+  var stays = choice.stays.map(offered => offered.stay)
+  var stay: Stay = if @stays.has(:until_cleared) { :until_cleared } else { one_year }
 
   <form
     on.submit={
-      _ = await Server.plantings.add(plot.slot, choice.crop, @accepted, form)
+      _ = await Server.plantings.add(plot.slot, choice.crop, @accepted, form, stay: @stay)
       on.close()
     }
   >
@@ -52,8 +56,13 @@ view NewCropForm(plot: Plot, choice: Choice, on.back, on.close) {
         for status in @statuses { <option value={status.name}>{status.label}</option> }
       </select>
     </label>
+    if @stays.size > 1 {
+      <StayField first={plot.slot.year} stays={@stays} stay={edit @stay}/>
+    }
     <label>"Note" <textarea name="note" placeholder={note_hint}></textarea></label>
-    <SpoilWarning warnings={@outlook.warnings} accepted={edit @accepted}/>
+    if choice.stays.first_where(offered => offered.stay == @stay) is some(chosen) {
+      <Consequences choice={chosen} accepted={edit @accepted}/>
+    }
     <Standing plot={plot} loses_record={false}/>
     <footer>
       <button type="button" on.click={on.back()}>"Back"</button>
@@ -98,11 +107,10 @@ pub view EditCropDialog(plot: Plot, crop: Crop, on.close) {
         </select>
       </label>
       <label>"Note" <textarea value={edit @draft.note} placeholder={note_hint}></textarea></label>
-      if @draft.status.value() is some(chosen) and crop.entry.status.is_advanced_by(chosen) {
-        <SpoilWarning
-          warnings={shading.outlook_for(plot, crop.family).warnings}
-          accepted={edit @accepted}
-        />
+      if @draft.status.value() is some(chosen)
+          and crop.entry.status.is_advanced_by(chosen)
+          and crop.if_planted is some(choice) {
+        <Consequences choice={choice} accepted={edit @accepted}/>
       }
       <Standing plot={plot} loses_record={@loses_record}/>
       <footer>
@@ -135,6 +143,27 @@ fn confirm_removal(crop: Crop) -> Bool {
     accept: "Remove it",
     is_destructive: true,
   )
+}
+
+view StayField(first: Year, stays: List<Stay>, edit stay: Stay) {
+  <label>
+    "Stay"
+    <select
+      value={@stay.label(first)}
+      on.change={@stay = stays.first_where(offered => offered.label(first) == value) else return}
+    >
+      for i, offered in stays key i {
+        <option value={offered.label(first)}>{offered.label(first)}</option>
+      }
+    </select>
+  </label>
+}
+
+view Consequences(choice: StayChoice, edit accepted: List<Text>) {
+  if not choice.handovers.is_empty() {
+    <p class="alert handover">"{choice.handovers.join(" ")} The crop will still be there."</p>
+  }
+  <SpoilWarning warnings={choice.warnings} accepted={edit @accepted}/>
 }
 
 // The box is ticked for these very plans, so it clears itself if someone makes another.

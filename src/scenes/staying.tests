@@ -183,3 +183,56 @@ test "a crop that was never planted stands in no later year" {
     expect years_shown(small, "Garlic") == [2027] and opening(small, :alliums, 2028) == "Open"
   })
 }
+
+test "the page offers the stays that suit a crop, and says first whose years they run into"
+    with test_tabs {
+  play(() => {
+    small = long_garden()
+    small.assign(small.oak(2029), small.ann_id)
+    tab = open_plot(small.ann, small.oak(2027))
+    pick(tab, "Tomatoes")
+    expect not tab.is_visible("Stay")
+    tab.click("Add Tomatoes")
+
+    pick(tab, "Garlic")
+    expect tab.texts(css("dialog option"))
+      == ["Planned", "Planted", "Grew well", "Grew poorly", "Failed", "2027 only", "Through 2028"]
+    expect tab.value("Stay") == "2027 only" and tab.count(css(".handover")) == 0
+    tab.type("Stay", "Through 2028")
+    expect tab.texts(css(".handover"))
+      == ["This bed is assigned to Bo for 2028. The crop will still be there."]
+    tab.click("Add Garlic")
+
+    pick(tab, "Strawberries")
+    expect tab.has_text(css(".handover"), "This bed is assigned to Bo for 2028, 2030, 2031.")
+    tab.click("Add Strawberries")
+    expect listed_crops(tab) == [
+      "Tomatoes Planned",
+      "Garlic Planned Stays through 2028.",
+      "Strawberries Planned Stays until cleared.",
+    ]
+  })
+}
+
+test "the page warns of the chosen stay, and again as the plan is planted" with test_tabs {
+  play(() => {
+    small = long_garden()
+    _ = small.bo.send(adding(small.oak(2031), "Onions"))
+    tab = open_plot(small.ann, small.oak(2027))
+    pick(tab, "Garlic")
+    expect tab.count(css(".spoil-warning")) == 0
+    tab.type("Stay", "Through 2028")
+    expect tab.texts(css(".spoil-warning p")) == ["Bo planned Onions here for 2031."]
+    tab.click("Go ahead anyway")
+    tab.click("Add Garlic")
+
+    // The saved stay outlasts its kind.
+    small.admin.send(Server.crops.set_kind("Garlic", :annual))
+    tab.click("Update Garlic in Oak, 2027")
+    tab.type("Status", "Planted")
+    expect tab.texts(css(".spoil-warning p")) == ["Bo planned Onions here for 2031."]
+    tab.click("Go ahead anyway")
+    tab.click("Save")
+    expect listed_crops(tab) == ["Garlic Planted Stays through 2028."]
+  })
+}
