@@ -66,7 +66,18 @@ export mutation retire(_: Staff, edit db: State, edit tx: Tx, id: Text) {
     first_free_year = max(first_free_year, year + 1)
   }
 
-  for crop in db.history(member, id) { first_free_year = max(first_free_year, crop.year + 1) }
+  for crop in db.history(member, id) {
+    last_year = if crop.status == :skipped {
+      Int(crop.year)
+    } else {
+      crop.last_year() else fail calls.invalid(
+        "This bed has {crop.crop} until cleared, so it can't be retired yet."
+      )
+    }
+
+    first_free_year = max(first_free_year, last_year + 1)
+  }
+
   db.beds.put(id, Bed { ..bed, retired_from: bed.retired_from else first_free_year })
 }
 

@@ -1,9 +1,12 @@
 import server/scenarios { TestClient }
 import ./account { signed_in }
+import ./choices
 import ./garden_settings { Settings }
 import ./main { play }
 import ./people { invited }
-import ./scenes/small_garden { SmallGarden, adding }
+import ./plantings { refusal }
+import ./scenes/long_garden { keeping, two_years }
+import ./scenes/small_garden { SmallGarden, adding, marking }
 
 with scenarios
 
@@ -72,5 +75,26 @@ test "a bed isn't retired until after its last crop, even if it has no gardener 
     garden.assign(garden.oak(2028), none)
     garden.admin.send(Server.beds.retire(garden.oak_id))
     expect drawn_beds(garden.admin)[0].retired_from == 2029
+  })
+}
+
+test "a bed retires after its crops' last year, and no stay then runs into its retirement" {
+  play(() => {
+    garden = SmallGarden()
+    _ = garden.bo.send(keeping(garden.elm(2027), "Garlic", two_years))
+    mint = garden.bo.send(keeping(garden.elm(2027), "Mint", :until_cleared, status: :planned))
+    expect refusal(garden.admin, Server.beds.retire(garden.elm_id))
+      == "This bed has Mint until cleared, so it can't be retired yet."
+    _ = garden.bo.send(marking(mint, :planned, :skipped))
+    garden.admin.send(Server.beds.retire(garden.elm_id))
+    expect drawn_beds(garden.admin)[1].retired_from == 2029
+
+    expect refusal(garden.bo, marking(mint, :skipped, :planted))
+      == "This bed is retired from 2029 on, so Mint can't stay that long."
+    expect refusal(garden.bo, keeping(garden.elm(2027), "Sage", :until_cleared))
+      .starts_with("This bed is retired")
+    offered = garden.bo.send(Server.choices.for_plot(garden.elm(2027)))
+    expect offered.first_where(choice => choice.crop == "Sage")?.stays.size == 2
+    expect refusal(garden.bo, keeping(garden.elm(2027), "Sage", two_years)) == ""
   })
 }

@@ -53,7 +53,8 @@ export query for_plot(user: User, now: Now, db: State, slot: Slot) -> List<Choic
       status => status != :skipped
         and db.addition_refusal(member, Planting { ..copy trial, status }) is none
     )
-    offered = usual_stays.map(stay => StayChoice(db, member, Planting { ..copy trial, stay }, one_year))
+    fitting = usual_stays.filter(stay => db.retirement_in(slot.bed_id, slot.year, stay) is none)
+    offered = fitting.map(stay => StayChoice(db, member, Planting { ..copy trial, stay }, one_year))
     crops.in_family(db, family).map(crop => {
       kind = db.kind_of(crop, family)
       Choice { crop, family, statuses, stays: offered.filter(it => stays.suits(it.stay, kind)) }

@@ -95,6 +95,7 @@ spec fn should_add(
   if db.beds.row(bed_id) is none or year > member.this_year + years_ahead { return false }
   (listed, family) = crops.find(db, crop) else return false
   if not stays.suits(stay, db.kind_of(listed, family)) { return false }
+  if status != :skipped and db.retirement_in(bed_id, year, stay) is not none { return false }
   is_theirs = db.assignments.row((bed_id, year)) == member.id and year >= member.this_year
   is_open = is_theirs and db.is_rested_for(bed_id, family, year)
   is_warned = db.is_warned(member, bed_id, family, year, stay, accepted)

@@ -1,5 +1,5 @@
 // The only ways for a mutation to write a crop or a correction, since those tables are private.
-// Saving a crop checks its warnings, so no mutation can leave that out.
+// Saving a crop checks its warnings and its bed's retirement, so no mutation can leave those out.
 part of state
 
 // `accepted` has the warnings that the member has read and agreed to go ahead with.
@@ -7,6 +7,7 @@ pub fn State.add_planting(edit self, member: Member, id: Str, crop: Planting, ac
   claim blocks_no_plan_unwarned(old self, self, member, accepted)
   claim plants_nothing_unwarned(old self, self, member, accepted)
 
+  @check_ends_in_time(crop)
   @check_was_warned(member, crop, accepted)
   @plantings.insert(id, crop)
 }
@@ -29,8 +30,25 @@ pub fn State.put_planting(edit self, member: Member, id: Str, crop: Planting, ac
     and saved.family == crop.family
     and not crop.stay.is_longer_than(saved.stay)
     and (saved.status != :planned or saved.plan_key() == crop.plan_key())
-  if not spoils_no_more { @check_was_warned(member, crop, accepted) }
+  if not spoils_no_more {
+    @check_ends_in_time(crop)
+    @check_was_warned(member, crop, accepted)
+  }
+
   @plantings.put(id, crop)
+}
+
+fn State.check_ends_in_time(self, crop: Planting) {
+  if crop.status == :skipped { return }
+  if @retirement_in(crop.bed_id, crop.year, crop.stay) is some(year) {
+    fail calls.invalid("This bed is retired from {year} on, so {crop.crop} can't stay that long.")
+  }
+}
+
+// Returns the year from which the bed is retired, if a stay's later years would reach it.
+pub fn State.retirement_in(self, bed_id: Str, first: Year, stay: Stay) -> Int? {
+  year = try @beds.get(bed_id)?.retired_from
+  if stay != one_year and stay.lasts_into(first, year) { year } else { none }
 }
 
 // A plan may have been made since the member's screen was drawn, so each one is checked.

@@ -13,7 +13,7 @@ import ../share/families { Family, Rest }
 import ../share/ground { Area }
 import ../share/kinds { Kind }
 import ../share/status { Status }
-import ../share/stays { Stay }
+import ../share/stays { Stay, one_year }
 import ../share/years { Year, years_ahead }
 import ./common_crops { common_crops, usual_kind }
 import ./records { Bed, Correction, Garden, Landmark, PlanKey, Planting }

@@ -354,6 +354,17 @@ test "a crop stays no longer than its kind allows" {
   }
 }
 
+test "no stay runs into a retired year" {
+  (year, rule) = each((2029, ""), (2028, "no stay runs into a retired year"))
+  garlic = Planting { ..crop_of("bo", 2027, :alliums, :planted), stay: :more_years(1) }
+  retired = Bed { ..oak, retired_from: year }
+  var retiring = sample_state(), planted = sample_state()
+  retiring.beds.put("oak", retired)
+  expect broken_from(retiring, "bo", db => db.plantings.put("new", garlic)) == rule
+  planted.plantings.put("new", garlic)
+  expect broken_from(planted, "cora", db => db.beds.put("oak", retired)) == rule
+}
+
 test "nothing has grown in a year that hasn't begun" {
   expect broken_by_crop(each("bo", "cora"), 2030, :alliums, :planted)
     == "nothing has grown in a year that hasn't begun"
