@@ -71,6 +71,7 @@ pub type Refusal =
   | recorded_by_another
   | resting(after: Planting)
   | outlives(crop: Text, kind: Kind)
+  | never_planted
 
 // Whether the member is the gardener of this bed, in a year that's still open.
 pub fn State.tends(self, member: Member, bed_id: Str, year: Int) -> Bool {
@@ -168,4 +169,58 @@ pub fn State.status_refusal(self, member: Member, crop: Planting, status: Status
   if crop.status.is_same_stage(status) { return @bed_refusal(member, crop.bed_id, crop.year) }
   if @removal_refusal(member, crop) is some(refusal) { return refusal }
   @addition_refusal(member, Planting { ..crop, status })
+}
+
+// ## Changing stays
+
+pub fn State.stay_refusal(self, member: Member, crop: Planting, stay: Stay) -> Refusal? {
+  claim if member.is_coordinator and crop.status.was_planted { result is none }
+
+  // This year's gardener can always clear what stands, or keep it for as long as its kind allows.
+  // They can keep last year's grown crop too.
+  spec year = member.this_year
+  claim if @assignments.row((crop.bed_id, year)) == member.id {
+    spec is_allowed =
+      stay.lasts_into(crop.year, year) and stays.suits(stay, @kind_of(crop.crop, crop.family))
+    if (crop.stands_in(year) and (is_allowed or stay.last_year(crop.year) == year))
+        or (crop.status.was_planted and crop.stands_in(year - 1) and is_allowed) {
+      result is none
+    }
+  }
+
+  // A plan's gardener can give it any stay that its kind allows.
+  claim if @is_own_open_plot(member, crop) and crop.status == :planned {
+    if stays.suits(stay, @kind_of(crop.crop, crop.family)) { result is none }
+  }
+
+  if crop.status == :skipped and stay.is_longer_than(crop.stay) { return :never_planted }
+  if member.is_coordinator and (crop.status != :planned or clears(member, crop, stay)) {
+    return none
+  }
+
+  @gardeners_stay_refusal(member, crop, stay)
+}
+
+// This leaves out what only a coordinator may do.
+pub fn State.gardeners_stay_refusal(self, member: Member, crop: Planting, stay: Stay) -> Refusal? {
+  this_year = member.this_year
+  year = max(Int(crop.year), this_year)
+  if not @tends(member, crop.bed_id, year) { return :not_your_bed(year) }
+  if crop.year < this_year {
+    is_there = crop.stands_in(if crop.status.was_planted { this_year - 1 } else { this_year })
+    if not (is_there and stay.lasts_into(crop.year, this_year)) { return :finished(this_year - 1) }
+  }
+
+  if clears(member, crop, stay) { return none }
+
+  // A perennial could be kept until cleared, and then cleared at once.
+  if stay.last_year(crop.year) == this_year and @kind_of(crop.crop, crop.family) == :perennial {
+    return none
+  }
+
+  @kind_refusal(Planting { ..crop, stay })
+}
+
+fn clears(member: Member, crop: Planting, stay: Stay) -> Bool {
+  crop.stands_in(member.this_year) and stay.last_year(crop.year) == member.this_year
 }

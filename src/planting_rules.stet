@@ -63,10 +63,15 @@ fn keep_rules_of_soil(before: State, after: State, edit tx: saved_state.Tx) {
   true_spoilers = after.plantings.all_changes(before.plantings, (_, old_crop, new_crop) => {
     now = new_crop else return true
     if old_crop is some(was) and is_at_same_stage(was, now) {
-      now.recorded_at == was.recorded_at and now.warned_of == was.warned_of
+      now.recorded_at == was.recorded_at
+        and if now.status.was_planted and now.stay.is_longer_than(was.stay) {
+          before.names_its_warnings(now, was.warned_of, this_year)
+        } else {
+          now.warned_of == was.warned_of
+        }
     } else {
       now.recorded_at == tx.now
-        and (not now.status.was_planted or before.names_its_warnings(now, this_year))
+        and (not now.status.was_planted or before.names_its_warnings(now, [], this_year))
     }
   })
 
@@ -220,8 +225,8 @@ fn keep_rules_of_traces(before: State, after: State, edit tx: saved_state.Tx) {
     was = old_crop else return true
     not was.status.was_planted
       or (new_crop is some(now) and is_at_same_stage(was, now))
-      or (is_quoted(before, after, was, was.status.label)
-        and is_quoted(before, after, was, was.note))
+      or (is_quoted(before, after, was, was.year, was.status.label)
+        and is_quoted(before, after, was, was.year, was.note))
   })
 
   kept_erasures =
@@ -232,6 +237,7 @@ fn keep_rules_of_traces(before: State, after: State, edit tx: saved_state.Tx) {
     was = old_crop else return true
     now = new_crop else return true
     if not was.status.was_planted or was.recorder_id == tx.user_id or now == was { return true }
+    if is_only_a_new_stay(was, now) { return true }
     has_new_correction(before, after, was.bed_id, was.year)
       and is_kept_or_quoted(before, after, was, was.status.label, now.status.label)
       and is_kept_or_quoted(before, after, was, was.note, now.note)
@@ -243,16 +249,18 @@ fn keep_rules_of_traces(before: State, after: State, edit tx: saved_state.Tx) {
 }
 
 fn is_kept_or_quoted(before: State, after: State, crop: Planting, was: Str, now: Str) -> Bool {
-  was == now or (is_quoted(before, after, crop, was) and is_quoted(before, after, crop, now))
+  was == now
+    or (is_quoted(before, after, crop, crop.year, was)
+      and is_quoted(before, after, crop, crop.year, now))
 }
 
-// Whether a new correction to the crop's bed and year names it, and has these words in full.
-fn is_quoted(before: State, after: State, crop: Planting, words: Str) -> Bool {
+// Whether a new correction to the crop's bed in `year` names it, and has these words in full.
+fn is_quoted(before: State, after: State, crop: Planting, year: Int, words: Str) -> Bool {
   claim result == any key: (Text, Text) {
     key.0 == crop.bed_id
       and before.corrections.row(key) is none
       and after.corrections.row(key) is some(listed)
-      and listed.year == crop.year
+      and listed.year == year
       and listed.summary.contains(crop.crop)
       and listed.summary.contains(words)
   }
@@ -263,7 +271,7 @@ fn is_quoted(before: State, after: State, crop: Planting, words: Str) -> Bool {
     .any(
       key => not before.corrections.has(key)
         and after.corrections.get(key) is some(listed)
-        and listed.year == crop.year
+        and listed.year == year
         and listed.summary.contains(crop.crop)
         and listed.summary.contains(words)
     )
@@ -282,10 +290,15 @@ fn has_new_correction(before: State, after: State, bed_id: Str, year: Int) -> Bo
     .any(key => not before.corrections.has(key) and after.corrections.get(key)?.year == year)
 }
 
-// Tests each crop that was added, edited or removed, both as it was and as it is.
+// Tests each crop that was added, edited or removed, both as it was and as it is. A new stay leaves
+// the crop's first year alone, and has rules of its own.
 inline fn touches_only(before: State, after: State, is_fine: fn(Planting) -> Bool) -> Bool {
   after.plantings.all_changes(before.plantings, (_, old_crop, new_crop) => {
-    if old_crop is some(was) and not is_fine(was) { return false }
+    if old_crop is some(was) {
+      if new_crop is some(now) and is_only_a_new_stay(was, now) { return true }
+      if not is_fine(was) { return false }
+    }
+
     is_fine(new_crop else return true)
   })
 }
@@ -308,6 +321,10 @@ fn is_same_crop(a: Planting, b: Planting) -> Bool {
 fn is_at_same_stage(was: Planting, now: Planting) -> Bool {
   is_same_crop(was, now)
     and (was.status == now.status or (was.status.was_planted and now.status.was_planted))
+}
+
+fn is_only_a_new_stay(was: Planting, now: Planting) -> Bool {
+  was.stay != now.stay and now == Planting { ..was, stay: now.stay, warned_of: now.warned_of }
 }
 
 fn is_holder(db: State, tx: saved_state.Tx, crop: Planting) -> Bool {
@@ -435,22 +452,26 @@ fn State.has_rested_for(self, crop: Planting) -> Bool {
   )
 }
 
-// Whether a crop names just the plans that its recorder has to be warned of.
-fn State.names_its_warnings(self, crop: Planting, this_year: Int) -> Bool {
-  claim result == @names_plans_at_risk(crop.warned_of, crop, this_year)
+// Whether a crop names just the plans that its recorder has to be warned of, and any `earlier`
+// ones.
+fn State.names_its_warnings(self, crop: Planting, earlier: [PlanKey], this_year: Int) -> Bool {
+  claim result == @names_plans_at_risk(crop.warned_of, earlier, crop, this_year)
 
   history = @crops_in(crop.bed_id)
   history.all(
     plan => not @puts_at_risk(crop, plan, this_year) or crop.warned_of.has(plan.plan_key())
   )
+    and earlier.all(key => crop.warned_of.has(key))
     and crop.warned_of.all(
-      key => history.any(plan => @puts_at_risk(crop, plan, this_year) and plan.plan_key() == key)
+      key => earlier.has(key)
+        or history.any(plan => @puts_at_risk(crop, plan, this_year) and plan.plan_key() == key)
     )
 }
 
 pub spec fn State.names_plans_at_risk(
   self,
   keys: [PlanKey],
+  earlier: [PlanKey],
   crop: Planting,
   this_year: Int,
 ) -> Bool {
@@ -459,8 +480,9 @@ pub spec fn State.names_plans_at_risk(
       keys.has(plan.plan_key())
     }
   }
+    and every key in earlier { keys.has(key) }
     and every key in keys {
-      any id: Text {
+      earlier.has(key) or any id: Text {
         @plantings.row(id) is some(plan)
           and @puts_at_risk(crop, plan, this_year)
           and plan.plan_key() == key

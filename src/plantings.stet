@@ -56,7 +56,7 @@ export mutation add(
     stay,
   }
 
-  added.warned_of = plans_spoiled_by(db, member, added)
+  added.warned_of = plans_spoiled_by(db, member, added, [])
   refuse(db, member, db.addition_refusal(member, added))
   refuse(db, member, db.kind_refusal(added))
   last_year = member.this_year + years_ahead
@@ -137,7 +137,7 @@ export mutation change(
     changed.grower_id = db.holder(saved.bed_id, saved.year)
     changed.recorder_id = member.id
     changed.recorded_at = tx.now
-    changed.warned_of = plans_spoiled_by(db, member, changed)
+    changed.warned_of = plans_spoiled_by(db, member, changed, [])
   }
 
   db.put_planting(member, id, changed, accepted)
@@ -162,15 +162,24 @@ export mutation remove(edit db: State, edit tx: Tx, seen: Seen<SavedEntry>) {
   corrections.add_if_needed(edit db, edit tx, member, saved, summary, loses_record)
 }
 
-// The crop is only saved if the member has accepted a warning of each of these.
-fn plans_spoiled_by(db: State, member: Member, crop: Planting) -> List<PlanKey> {
-  claim if crop.status.was_planted { db.names_plans_at_risk(result, crop, member.this_year) }
+// The crop is only saved if the member has accepted a warning of each of these, apart from those
+// that it had spoiled `earlier`.
+pub fn plans_spoiled_by(
+  db: State,
+  member: Member,
+  crop: Planting,
+  earlier: [PlanKey],
+) -> List<PlanKey> {
+  claim if crop.status.was_planted {
+    db.names_plans_at_risk(result, earlier, crop, member.this_year)
+  }
 
   if not crop.status.was_planted { return [] }
   history = db.history(member, crop.bed_id)
   spoiled =
     rotation.spoiled_plans(history, crop.family, crop.year, crop.stay, db.rest_for(crop.family))
-  spoiled.filter(plan => plan.year >= member.this_year).map(plan => plan.plan_key())
+  keys = spoiled.filter(plan => plan.year >= member.this_year).map(plan => plan.plan_key())
+  keys + earlier.filter(key => not keys.has(key))
 }
 
 fn describe_removal(saved: Planting) -> Text {
@@ -229,7 +238,7 @@ fn both(first: Str, second: Str) -> Text {
   "{first} {second}"
 }
 
-spec fn tells(summary: Str, crop: Str, first: Str, second: Str) -> Bool {
+pub spec fn tells(summary: Str, crop: Str, first: Str, second: Str) -> Bool {
   summary.contains(crop) and summary.contains(first) and summary.contains(second)
 }
 
@@ -241,7 +250,7 @@ fn quote(note: Str) -> Text {
   if note.is_empty() { "nothing" } else { "“{note}”" }
 }
 
-fn refuse(db: State, member: Member, refusal: Refusal?) {
+pub fn refuse(db: State, member: Member, refusal: Refusal?) {
   if refusal is some(reason) { fail calls.forbidden(wording.refusal(db, member, reason)) }
 }
 

@@ -17,6 +17,7 @@ import ./people
 import ./plantings
 import ./reset
 import ./state { database }
+import ./stay_changes
 
 // To keep one user from filling the server, add `calls_per_tenant` (`stet doc OVERLOAD`).
 pub fn config() -> http.Config {
@@ -41,6 +42,7 @@ pub fn add(edit router: backend.Router) {
   people.add_routes(edit router)
   plantings.add_routes(edit router)
   reset.add_routes(edit router)
+  stay_changes.add_routes(edit router)
   backend.add_sign_out(edit router, database)
   router.background(() => account_mail.send_codes(database))
   router.background(() => account_mail.send_links(database))

@@ -349,8 +349,15 @@ test "a crop stays no longer than its kind allows" {
   in_order: List<Stay> = [:more_years(0), :more_years(1), :until_cleared, :more_years(2)]
   for i, stay in in_order {
     garlic = Planting { ..crop_of("bo", 2027, :alliums, :planted), stay }
-    expect broken_from(listed, "bo", db => db.plantings.put("new", garlic))
-      == if i <= longest { "" } else { rule }
+    for id in ["new", "saved"] {
+      if id == "saved" {
+        listed.plantings.put(id, Planting { ..copy garlic, stay: one_year })
+      }
+
+      expect broken_from(listed, "bo", db => db.plantings.put(id, garlic))
+        == if i <= longest { "" } else { rule }
+      listed.plantings.remove(id)
+    }
   }
 }
 
@@ -481,4 +488,67 @@ test "a bed lists each crop once a year" {
   expect broken_by_crop("bo", 2027, :legumes, each(:planned, :skipped))
     == "a bed lists each crop once a year"
   expect broken_by_crop("bo", 2030, :legumes, :planned) == ""
+}
+
+// Ann's garlic of 2025 has this stay, and the coordinator says that garlic is perennial.
+fn with_old_garlic(stay: Stay, status: Status = :thrived) -> State {
+  var sample = sample_state()
+  sample.kinds.put("garlic", :perennial)
+  sample.plantings.put("garlic", Planting { ..crop_of("ann", 2025, :alliums, status), stay })
+  sample
+}
+
+fn restay(edit db: State, stay: Stay) {
+  _ = db.plantings.update("garlic", crop => { crop.stay = stay })
+}
+
+test "only the coordinator changes what stood in a finished year" {
+  (was, now) = each((one_year, Stay.until_cleared), (Stay.until_cleared, one_year))
+  expect broken_from(with_old_garlic(was), "bo", db => restay(edit db, now))
+    == "only the coordinator changes what stood in a finished year"
+}
+
+test "a stay is changed by a plan's gardener, or else by this year's" {
+  rule = "a stay is changed by a plan's gardener, or else by this year's"
+  (user_id, was, now, broken) = each(
+    ("bo", Stay.until_cleared, Stay.more_years(2), ""),
+    ("ann", Stay.until_cleared, Stay.more_years(2), rule),
+    ("bo", Stay.more_years(1), Stay.until_cleared, rule),
+    ("cora", Stay.more_years(2), Stay.until_cleared, rule),
+  )
+  expect broken_from(with_old_garlic(was, status: :planned), user_id, db => restay(edit db, now))
+    == broken
+}
+
+test "changing someone else's stay, or a finished year's, lists it before and after" {
+  rule = "changing someone else's stay, or a finished year's, lists it before and after"
+  (user_id, year, stay) = each(("bo", 2027, Stay.more_years(2)), ("cora", 2025, one_year))
+  words: List<Text> = ["Garlic", "Until cleared", stay.label(2025)]
+  left_out = each(0..=3)
+  broken = broken_from(with_old_garlic(:until_cleared), user_id, db => {
+    restay(edit db, stay)
+    summary = words.filter(word => words.get(left_out) != word).join(" ")
+    db.corrections.put(("oak", "2"), Correction { ..correction, year, author_id: user_id, summary })
+  })
+
+  expect broken == if left_out == words.size { "" } else { rule }
+}
+
+test "a lengthened crop spoils the plans that were warned of, as well as those that it had" {
+  rule = "a crop spoils just the plans that its recorder was warned of"
+  (near, far) = (crop_of("bo", 2030, :alliums, :planned), crop_of("bo", 2031, :alliums, :planned))
+  grown = Planting { ..crop_of("bo", 2027, :alliums, :planted), warned_of: [near.plan_key()] }
+  var planted = sample_state()
+  planted.plantings.put("far", far)
+  planted.plantings.put("grown", grown)
+  for plans in [[near, far], [near, near], [far, far]] {
+    kept = Planting {
+      ..copy grown,
+      stay: :more_years(1),
+      warned_of: plans.map(plan => plan.plan_key()),
+    }
+
+    expect broken_from(planted, "bo", db => db.plantings.put("grown", kept))
+      == if plans[0] != plans[1] { "" } else { rule }
+  }
 }

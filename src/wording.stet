@@ -18,6 +18,7 @@ pub fn refusal(db: State, reader: Member, reason: Refusal) -> Text {
       "Someone else recorded that this was planted, so only the coordinator can undo that."
     :resting(crop) => resting(db, reader, crop)
     :outlives(crop, kind) => "{crop} can't stay that long. {lifespan(kind)}"
+    :never_planted => "This was never planted, so it can't stay any longer."
   }
 }
 

@@ -1,5 +1,5 @@
 // The set-up for the scenes about stays.
-import calls { ExportCall }
+import calls { ExportCall, Seen }
 import server/scenarios { day, wait }
 import ../../share/families { Family }
 import ../../share/status { Status }
@@ -11,6 +11,7 @@ import ../garden
 import ../history
 import ../plantings { Entry }
 import ../records { Name }
+import ../stay_changes { SavedStay }
 import ./small_garden { SmallGarden }
 
 pub const two_years: Stay = :more_years(1)
@@ -29,6 +30,10 @@ pub fn years_later(small: SmallGarden, years: Int) -> SmallGarden {
 
 pub fn keeping(slot: Slot, crop: Name, stay: Stay, status: Status = :planted) -> ExportCall<Text> {
   Server.plantings.add(slot, crop, [], Entry { status }, stay: stay)
+}
+
+pub fn restaying(id: Str, was: Stay, now: Stay, accepted: [Text] = []) -> ExportCall<()> {
+  Server.stay_changes.change(Seen.of(SavedStay { id, stay: was }), now, accepted)
 }
 
 // What the map for `year` says of Oak and a family.

@@ -1,0 +1,137 @@
+import server/scenarios
+import ../share/stays { one_year }
+import ./crops
+import ./main { play }
+import ./plantings { refusal }
+import ./scenes/long_garden {
+  keeping, listed, logged, long_garden, opening, restaying, two_years, years_later, years_shown,
+}
+import ./scenes/small_garden { adding, marking, removing }
+
+with scenarios
+
+const finished = "2027 is finished, so only the coordinator can correct it."
+
+test "once its first year is finished, only the coordinator can erase a crop or end it there" {
+  play(() => {
+    var small = long_garden()
+    id = small.ann.send(keeping(small.oak(2027), "Garlic", two_years))
+    expect refusal(small.bo, restaying(id, two_years, one_year))
+      == "This bed isn't assigned to you for 2027."
+    small = years_later(small, 1)
+    for person in [small.ann, small.bo] {
+      expect refusal(person, removing(id, :planted)) == finished
+      expect refusal(person, marking(id, :planted, :failed)) == finished
+    }
+
+    expect refusal(small.bo, restaying(id, two_years, one_year)) == finished
+    expect refusal(small.bo, restaying(id, two_years, :more_years(2)))
+      .contains("can't stay that long")
+    expect refusal(small.ann, restaying(id, two_years, one_year))
+      == "This bed isn't assigned to you for 2028."
+    small.admin.send(restaying(id, two_years, one_year))
+    expect listed(small) == [
+      "2027, Coordinator: Changed the stay of Garlic (2027) from “Through 2028” to “2027 only”.",
+    ]
+  })
+}
+
+test "lengthening a stay warns and spoils as planting does, and clearing frees the plan" {
+  play(() => {
+    small = long_garden()
+    _ = small.bo.send(adding(small.oak(2031), "Onions"))
+    id = small.ann.send(adding(small.oak(2027), "Garlic", status: :planted))
+    warning: Text = "Bo planned Onions here for 2031."
+    expect refusal(small.ann, restaying(id, one_year, two_years)).starts_with(warning)
+    small.ann.send(restaying(id, one_year, two_years, accepted: [warning]))
+    expect logged(small) == ["2031 Onions, Bo: Blocked", "2027 Garlic, Ann: Planted"]
+    expect opening(small, :alliums, 2028) == "Opens in 2032"
+
+    small.ann.send(restaying(id, two_years, one_year))
+    expect logged(small) == ["2031 Onions, Bo: Planned", "2027 Garlic, Ann: Planted"]
+    expect opening(small, :alliums, 2028) == "Opens in 2031" and listed(small).is_empty()
+  })
+}
+
+test "lengthening a plan warns, but the plan that it blocks still rests the bed" {
+  play(() => {
+    small = long_garden()
+    _ = small.bo.send(adding(small.oak(2031), "Onions"))
+    id = small.ann.send(adding(small.oak(2027), "Garlic"))
+    warning: Text = "Bo planned Onions here for 2031."
+    expect refusal(small.admin, restaying(id, one_year, two_years, accepted: [warning]))
+      == "This bed isn't assigned to you for 2027."
+    expect refusal(small.ann, restaying(id, one_year, two_years)).starts_with(warning)
+    small.ann.send(restaying(id, one_year, two_years, accepted: [warning]))
+    expect opening(small, :alliums, 2028) == "Opens in 2035"
+  })
+}
+
+test "a later gardener clears a perennial, and may find next year that it's still there" {
+  play(() => {
+    var small = long_garden()
+    small.admin.send(Server.crops.set_rest(:roses, 2))
+    id = small.ann.send(keeping(small.oak(2027), "Strawberries", :until_cleared))
+    small = years_later(small, 3)
+    small.bo.send(restaying(id, :until_cleared, :more_years(3)))
+    expect listed(small) == [
+      "2030, Bo: Changed the stay of Strawberries (2027) from “Until cleared” to “Through 2030”.",
+    ]
+    expect years_shown(small, "Strawberries") == [2027, 2028, 2029, 2030]
+    expect opening(small, :roses, 2031) == "Opens in 2033"
+
+    small = years_later(small, 1)
+    small.bo.send(restaying(id, :more_years(3), :more_years(4)))
+    expect opening(small, :roses, 2031) == "Opens in 2034"
+  })
+}
+
+test "a gardener can keep last year's grown crop, but only the coordinator an older one" {
+  play(() => {
+    small = long_garden()
+    small.assign(small.oak(2026), small.bo_id)
+    garlic = small.admin.send(adding(small.oak(2026), "Garlic", status: :planted))
+    asparagus = small.admin.send(adding(small.oak(2025), "Asparagus", status: :thrived))
+    earlier = listed(small)
+    expect years_shown(small, "Garlic") == [2026] and years_shown(small, "Asparagus") == [2025]
+    expect opening(small, :alliums, 2027) == "Opens in 2030"
+
+    small.ann.send(restaying(garlic, one_year, two_years))
+    expect logged(small)[..2] == ["2026 Garlic, Bo: Planted", "2027 Garlic since 2026, Bo: Planted"]
+    expect opening(small, :alliums, 2027) == "Opens in 2031"
+    expect refusal(small.ann, restaying(asparagus, one_year, :until_cleared))
+      == "2026 is finished, so only the coordinator can correct it."
+    small.admin.send(restaying(asparagus, one_year, :until_cleared))
+    expect years_shown(small, "Asparagus")[..3] == [2025, 2026, 2027]
+    expect listed(small)
+      == [
+        "2025, Coordinator: Changed the stay of Asparagus (2025) from “2025 only” to “Until cleared”.",
+        "2027, Ann: Changed the stay of Garlic (2026) from “2026 only” to “Through 2027”.",
+      ] + earlier
+  })
+}
+
+test "only the coordinator can keep a crop for longer than its kind allows" {
+  (crop, stay) = each(("Tomatoes", two_years), ("Garlic", Stay.until_cleared))
+  play(() => {
+    small = long_garden()
+    id = small.ann.send(adding(small.oak(2027), crop, status: :planted))
+    expect refusal(small.ann, restaying(id, one_year, stay)).contains("can't stay that long")
+    small.admin.send(restaying(id, one_year, stay))
+    expect refusal(small.ann, restaying(id, one_year, one_year))
+      .contains("changed since you saw it")
+    expect refusal(small.ann, restaying(id, stay, one_year)) == ""
+  })
+}
+
+test "an unrecorded plan can be cleared, but not kept once it has ended" {
+  play(() => {
+    var small = long_garden()
+    mint = small.ann.send(keeping(small.oak(2027), "Mint", :until_cleared, status: :planned))
+    kale = small.ann.send(adding(small.oak(2027), "Kale"))
+    small = years_later(small, 1)
+    expect refusal(small.bo, restaying(kale, one_year, two_years)) == finished
+    small.bo.send(restaying(mint, :until_cleared, two_years))
+    expect years_shown(small, "Mint") == [2027, 2028] and listed(small).is_empty()
+  })
+}
