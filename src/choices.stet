@@ -3,10 +3,11 @@ import server/backend { Now, User }
 import ../share/families { Family }
 import ../share/status { Status }
 import ../share/stays { Stay, one_year }
-import ../share/years { Slot }
+import ../share/years { Slot, years_ahead }
 import ./crops
 import ./records { Planting }
 import ./state { Member, State }
+import ./stay_changes
 import ./wording
 
 // `statuses` has those that the crop may be added with, so it's empty if it can't be added.
@@ -34,6 +35,8 @@ pub fn StayChoice.new(db: State, member: Member, crop: Planting, kept: Stay) -> 
   }
 }
 
+pub data StayChange { choice: StayChoice, is_listed: Bool }
+
 const usual_stays: List<Stay> = [one_year, :more_years(1), :until_cleared]
 
 export query for_plot(user: User, now: Now, db: State, slot: Slot) -> List<Choice> {
@@ -60,4 +63,29 @@ export query for_plot(user: User, now: Now, db: State, slot: Slot) -> List<Choic
       Choice { crop, family, statuses, stays: offered.filter(it => stays.suits(it.stay, kind)) }
     })
   })
+}
+
+// The other stays that the member may give a saved crop, from the shortest.
+export query for_crop(user: User, now: Now, db: State, id: Text) -> List<StayChange> {
+  member = db.viewer(user, now)
+  crop = db.planting(member, id)
+  ends = max(2, member.this_year + years_ahead + 2 - crop.year)
+  tried = List.filled_by(ends, more => Stay.more_years(more)) + [Stay.until_cleared]
+  tried.filter(stay => may_change_to(db, member, crop, stay)).map(stay => StayChange {
+    choice: StayChoice(db, member, Planting { ..copy crop, stay }, crop.stay),
+    is_listed: stay_changes.year_of_correction(db, member, crop, stay) is not none,
+  })
+}
+
+// Whether for_crop would offer anything. If any stay is allowed, then one of these is.
+pub fn may_change_stay(db: State, member: Member, crop: Planting) -> Bool {
+  ending_now = Stay.more_years(max(0, member.this_year - crop.year))
+  may_change_to(db, member, crop, ending_now)
+    or usual_stays.any(stay => may_change_to(db, member, crop, stay))
+}
+
+fn may_change_to(db: State, member: Member, crop: Planting, stay: Stay) -> Bool {
+  stay != crop.stay
+    and db.stay_refusal(member, crop, stay) is none
+    and db.retirement_in(crop.bed_id, crop.year, stay) is none
 }

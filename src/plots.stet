@@ -46,8 +46,12 @@ pub data Crop {
   if_planted: StayChoice?,
   allowed_statuses: List<Status>,
   may_remove: Bool,
+  stay_action: StayAction?,
   is_recorded_by_me: Bool,
 }
+
+// A gardener may resume a crop that ended last year, by saying that it's still in the ground.
+pub type StayAction = change | resume
 
 pub table Flag | label: Str {
   blocked      | "Blocked"
@@ -163,8 +167,15 @@ fn crop_in(db: State, member: Member, history: [Planting], id: Str, year: Year) 
       status => is_first and db.status_refusal(member, saved, status) is none
     ),
     may_remove: is_first and db.removal_refusal(member, saved) is none,
+    stay_action: stay_action(db, member, saved, year),
     is_recorded_by_me: saved.recorder_id == member.id,
   }
+}
+
+fn stay_action(db: State, member: Member, crop: Planting, year: Year) -> StayAction? {
+  if not choices.may_change_stay(db, member, crop) { return none }
+  has_just_ended = year + 1 == member.this_year and crop.last_year() == year
+  if has_just_ended and not member.is_coordinator { :resume } else { :change }
 }
 
 pub fn entry_in(crop: Planting, year: Int) -> Entry {

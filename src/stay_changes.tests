@@ -1,3 +1,4 @@
+import test_tabs { css }
 import server/scenarios
 import ../share/stays { one_year }
 import ./crops
@@ -6,6 +7,7 @@ import ./plantings { refusal }
 import ./scenes/long_garden {
   keeping, listed, logged, long_garden, opening, restaying, two_years, years_later, years_shown,
 }
+import ./scenes/planting { listed_crops, open_plot }
 import ./scenes/small_garden { adding, marking, removing }
 
 with scenarios
@@ -133,5 +135,76 @@ test "an unrecorded plan can be cleared, but not kept once it has ended" {
     expect refusal(small.bo, restaying(kale, one_year, two_years)) == finished
     small.bo.send(restaying(mint, :until_cleared, two_years))
     expect years_shown(small, "Mint") == [2027, 2028] and listed(small).is_empty()
+  })
+}
+
+const notice = "This will be listed with the bed as a correction of yours."
+
+test "a gardener keeps a crop once they've been warned, and then clears it" with test_tabs {
+  play(() => {
+    small = long_garden()
+    _ = small.bo.send(adding(small.oak(2031), "Onions"))
+    for crop in ["Garlic", "Peas"] {
+      _ = small.ann.send(adding(small.oak(2027), crop, status: :planted))
+    }
+
+    tab = open_plot(small.ann, small.oak(2027))
+    expect not tab.is_visible("Change the stay of Peas in Oak, 2027")
+    tab.click("Change the stay of Garlic in Oak, 2027")
+    expect tab.texts(css("dialog option")) == ["2027 only", "Through 2028"]
+    tab.type("Stay", "Through 2028")
+    expect tab.has_text(css(".handover"), "This bed is assigned to Bo for 2028.")
+    expect tab.texts(css(".spoil-warning p")) == ["Bo planned Onions here for 2031."]
+    tab.click("Save")
+    expect tab.has_text(css("dialog"), "confirm that you want to go ahead")
+    tab.click("Go ahead anyway")
+    tab.click("Save")
+    expect listed_crops(tab) == ["Garlic Planted Stays through 2028.", "Peas Planted"]
+
+    // The crop goes from the year that the dialog was opened in.
+    tab.click("2028")
+    tab.click("Change the stay of Garlic since 2027 in Oak, 2028")
+    tab.type("Stay", "2027 only")
+    expect tab.count(css("dialog .alert")) == 0 and not tab.is_visible(notice)
+    tab.click("Save")
+    expect tab.is_visible("No crops for 2028.") and tab.count(css("dialog")) == 0
+  })
+}
+
+test "a gardener says that the last one's crop is still in the ground, and is told that it's listed"
+    with test_tabs {
+  (crop, stay) = each(("Garlic", "Through 2028"), ("Rhubarb", "Until cleared"))
+  play(() => {
+    var small = long_garden()
+    for grown in [crop, "Peas"] {
+      _ = small.ann.send(adding(small.oak(2027), grown, status: :planted))
+    }
+
+    small = years_later(small, 1)
+    onlooker = open_plot(small.ann, small.oak(2027))
+    expect listed_crops(onlooker) == ["{crop} Planted", "Peas Planted"]
+    tab = small.bo.open_tab("/my-beds")
+    expect listed_crops(tab) == ["{crop} Planted Still in the ground?", "Peas Planted"]
+    tab.click("Still in the ground? {crop} in Oak")
+    expect tab.value("Stay") == stay and tab.is_visible(notice)
+    tab.click("Save")
+    expect years_shown(small, crop)[..2] == [2027, 2028]
+    expect listed(small)
+      == ["2028, Bo: Changed the stay of {crop} (2027) from “2027 only” to “{stay}”."]
+    onlooker.reload()
+    expect listed_crops(onlooker) == ["{crop} Planted", "Peas Planted"]
+  })
+}
+
+test "the coordinator can end a grown crop in any year" with test_tabs {
+  play(() => {
+    small = long_garden()
+    _ = small.admin.send(adding(small.oak(2023), "Tomatoes", status: :thrived))
+    tab = open_plot(small.admin, small.oak(2023))
+    tab.click("Change the stay of Tomatoes in Oak, 2023")
+    tab.type("Stay", "Through 2026")
+    expect tab.is_visible(notice)
+    tab.click("Save")
+    expect years_shown(small, "Tomatoes") == [2025, 2026]
   })
 }

@@ -1,13 +1,14 @@
-// The dialogs that add a crop to a plot, and that record what became of one.
+// The dialogs that add a crop to a plot, record what became of one, and change its stay.
 import calls
 import editing { Draft }
 import widgets/dialog
 import ../../share/status { Status }
 import ../../share/stays { Stay, one_year }
 import ../../share/years { Year }
-import ../../src/choices { Choice, StayChoice }
+import ../../src/choices { Choice, StayChange, StayChoice }
 import ../../src/plantings { Entry, SavedEntry }
 import ../../src/plots { Crop, Plot }
+import ../../src/stay_changes { SavedStay }
 import ./crop_picker { CropPicker }
 import ./family_dot { FamilyDot }
 import ./shading
@@ -132,6 +133,60 @@ pub view EditCropDialog(plot: Plot, crop: Crop, on.close) {
   </dialog.Dialog>
 }
 
+pub view StayDialog(plot: Plot, crop: Crop, on.close) {
+  live offered = Server.choices.for_crop(crop.id)
+
+  <dialog.Dialog class="crop-dialog" aria-label="Crop stay" on.close={on.close()}>
+    if @offered is some(offered) {
+      <StayForm plot={plot} crop={crop} offered={offered} on.close={on.close()}/>
+    }
+  </dialog.Dialog>
+}
+
+view StayForm(plot: Plot, crop: Crop, offered: List<StayChange>, on.close) {
+  live first = crop.since else plot.slot.year
+  live decision = calls.deciding_on(SavedStay { id: crop.id, stay: crop.stay })
+  var accepted: List<Text> = []
+
+  // If these followed the server, a stay that's ruled out would be silently swapped for another.
+  var stays = with_saved(offered, crop.stay)
+  var stay: Stay = if crop.stay_action is some(:resume) {
+    @stays[@stays.size - 1]
+  } else {
+    crop.stay
+  }
+
+  <form
+    on.submit={
+      await Server.stay_changes.change(@decision.seen, @stay, @accepted)
+      on.close()
+    }
+  >
+    <h2><FamilyDot family={crop.family}/>"{crop.name} in {plot.name}, from {@first}"</h2>
+    <StayField first={@first} stays={@stays} stay={edit @stay}/>
+    if crop.stay is :until_cleared {
+      <small class="muted">"To clear it, choose its last year."</small>
+    }
+    if offered.first_where(change => change.choice.stay == @stay) is some(chosen) {
+      if @stay.is_longer_than(crop.stay) {
+        <Consequences choice={chosen.choice} accepted={edit @accepted}/>
+      }
+      if chosen.is_listed { <small class="muted">{listing_notice}</small> }
+    }
+    <footer>
+      <button type="button" on.click={on.close()}>"Cancel"</button>
+      <button class="primary">"Save"</button>
+    </footer>
+  </form>
+}
+
+fn with_saved(offered: [StayChange], saved: Stay) -> List<Stay> {
+  var stays = offered.map(change => change.choice.stay)
+  stays.insert(stays.count(other => saved.is_longer_than(other)), saved)
+  stays
+}
+
+const listing_notice = "This will be listed with the bed as a correction of yours."
 const note_hint = "The variety, or anything that the next gardener should know"
 
 // A plan is easily made again, so only a record is worth a question.
@@ -189,6 +244,6 @@ view Standing(plot: Plot, loses_record: Bool) {
   if plot.refusal is some(reason) {
     <p class="alert danger">{reason}</p>
   } else if loses_record or not plot.is_tended {
-    <small class="muted">"This will be listed with the bed as a correction of yours."</small>
+    <small class="muted">{listing_notice}</small>
   }
 }

@@ -1,7 +1,7 @@
 // The parts of a plot that several screens show.
 import icons { Icon }
 import ../../src/plots { Crop, Plot }
-import ./crop_dialogs { AddCropDialog, EditCropDialog }
+import ./crop_dialogs { AddCropDialog, EditCropDialog, StayDialog }
 import ./crop_name { CropName, marked_name }
 import ./family_dot { FamilyDot }
 import ./shading
@@ -26,11 +26,17 @@ pub view PlotCards(plots: List<Plot>) {
 pub view CropList(plot: Plot) {
   var is_adding = false
   var edited_id: Text? = none
+  var restayed_id: Text? = none
 
   if plot.crops.is_empty() { <p class="muted">"No crops for {plot.slot.year}."</p> }
   <ul class="crop-list" tabindex="-1">
     for crop in plot.crops {
-      <CropRow plot={plot} crop={crop} on.update={@edited_id = crop.id}/>
+      <CropRow
+        plot={plot}
+        crop={crop}
+        on.update={@edited_id = crop.id}
+        on.restay={@restayed_id = crop.id}
+      />
     }
   </ul>
   if plot.may_add {
@@ -48,9 +54,12 @@ pub view CropList(plot: Plot) {
   if plot.crops.first_where(crop => crop.id == @edited_id) is some(edited) {
     <EditCropDialog plot={plot} crop={edited} on.close={@edited_id = none}/>
   }
+  if plot.crops.first_where(crop => crop.id == @restayed_id) is some(restayed) {
+    <StayDialog plot={plot} crop={restayed} key={restayed.id} on.close={@restayed_id = none}/>
+  }
 }
 
-view CropRow(plot: Plot, crop: Crop, on.update) {
+view CropRow(plot: Plot, crop: Crop, on.update, on.restay) {
   live first_year = crop.since else plot.slot.year
   live goes_on = not plot.is_finished
     and crop.entry.status != :skipped
@@ -60,6 +69,15 @@ view CropRow(plot: Plot, crop: Crop, on.update) {
     <div class="row">
       <strong><FamilyDot family={crop.family}/><CropName crop={crop}/></strong>
       <StatusBadge crop={crop}/>
+      if crop.stay_action is some(:change) {
+        <button
+          class="ghost icon small"
+          aria-label="Change the stay of {marked_name(crop)} in {plot.name}, {plot.slot.year}"
+          on.click={on.restay()}
+        >
+          <Icon name={icons.calendar_range}/>
+        </button>
+      }
       if not crop.allowed_statuses.is_empty() {
         <button
           class="ghost icon small"
@@ -76,6 +94,17 @@ view CropRow(plot: Plot, crop: Crop, on.update) {
     }
     if crop.grower is some(grower) { <p class="muted">"From when {grower} had the bed."</p> }
     if crop.clash is some(clash) { <p class="warning">{clash}</p> }
+    if crop.stay_action is some(:resume) {
+      <p>
+        <button
+          class="link"
+          aria-label="Still in the ground? {marked_name(crop)} in {plot.name}"
+          on.click={on.restay()}
+        >
+          "Still in the ground?"
+        </button>
+      </p>
+    }
   </li>
 }
 
