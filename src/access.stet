@@ -55,6 +55,13 @@ pub fn State.planting(self, _member: Member, id: Str) -> Planting {
   @plantings.get(id) else fail calls.not_found("That crop has been removed.")
 }
 
+pub spec fn State.report_at(self, id: Str, year: Int) -> Report? { @reports.row((id, year)) }
+
+// This is none until someone reports on that later year of the crop.
+pub fn State.report(self, _member: Member, id: Str, year: Int) -> Report? {
+  @reports.get((id, year))
+}
+
 // The newest comes first.
 pub fn State.corrections_to(self, _member: Member, bed_id: Str) -> List<Correction> {
   @corrections.all().under(bed_id).reversed().values()
@@ -72,6 +79,8 @@ pub type Refusal =
   | resting(after: Planting)
   | outlives(crop: Text, kind: Kind)
   | never_planted
+  | takes_no_report(year: Int)
+  | not_a_result
 
 // Whether the member is the gardener of this bed, in a year that's still open.
 pub fn State.tends(self, member: Member, bed_id: Str, year: Int) -> Bool {
@@ -169,6 +178,33 @@ pub fn State.status_refusal(self, member: Member, crop: Planting, status: Status
   if crop.status.is_same_stage(status) { return @bed_refusal(member, crop.bed_id, crop.year) }
   if @removal_refusal(member, crop) is some(refusal) { return refusal }
   @addition_refusal(member, Planting { ..crop, status })
+}
+
+// `year` is one of the crop's later years.
+pub fn State.report_refusal(
+  self,
+  member: Member,
+  crop: Planting,
+  year: Int,
+  status: Status,
+) -> Refusal? {
+  // This year's gardener can always report on a grown crop that's still standing.
+  claim if year == member.this_year and @assignments.row((crop.bed_id, year)) == member.id {
+    if crop.status.was_planted
+        and crop.year < year
+        and crop.stands_in(year)
+        and status.was_planted {
+      result is none
+    }
+  }
+
+  if not (crop.status.was_planted and crop.year < year and crop.stands_in(year)) {
+    return :takes_no_report(year)
+  }
+
+  if @bed_refusal(member, crop.bed_id, year) is some(refusal) { return refusal }
+  if year > member.this_year { return :not_begun(year) }
+  if status.was_planted { none } else { :not_a_result }
 }
 
 // ## Changing stays

@@ -4,6 +4,7 @@ import server/backend { Now, User }
 import ./account
 import ./plots { Flag }
 import ./records { Planting }
+import ./reports
 import ./rotation
 import ./state { Member, State }
 
@@ -26,18 +27,19 @@ export query list(user: User, now: Now, db: State) -> List<LoggedCrop> {
   var logged = List<LoggedCrop>()
   for bed in db.beds.all() {
     history = db.history(member, bed.key())
-    for crop in history {
+    for id in db.planting_ids(member, bed.key()) {
+      crop = db.planting(member, id)
       flag = flag_of(db, member, history, crop)
       for year in Int(crop.year)..=max(crop.year, member.this_year) {
         if year > crop.year and not crop.stands_in(year) { break }
-        entry = plots.entry_in(crop, year)
+        entry = reports.entry_in(db, member, id, crop, year)
         logged.push(LoggedCrop {
           bed_id: bed.key(),
           bed: bed.value().name,
           year: "{year}",
           crop: if year == crop.year { crop.crop } else { "{crop.crop} since {crop.year}" },
           family: crop.family.label,
-          gardener: crop.grower_id.map(id => account.name_of(db, id)) else "",
+          gardener: crop.grower_id.map(grower_id => account.name_of(db, grower_id)) else "",
           status: flag?.label else entry.status.label,
           note: entry.note,
         })

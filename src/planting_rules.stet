@@ -239,8 +239,8 @@ fn keep_rules_of_traces(before: State, after: State, edit tx: saved_state.Tx) {
     if not was.status.was_planted or was.recorder_id == tx.user_id or now == was { return true }
     if is_only_a_new_stay(was, now) { return true }
     has_new_correction(before, after, was.bed_id, was.year)
-      and is_kept_or_quoted(before, after, was, was.status.label, now.status.label)
-      and is_kept_or_quoted(before, after, was, was.note, now.note)
+      and is_kept_or_quoted(before, after, was, was.year, was.status.label, now.status.label)
+      and is_kept_or_quoted(before, after, was, was.year, was.note, now.note)
   })
 
   kept_rewrites =
@@ -248,10 +248,16 @@ fn keep_rules_of_traces(before: State, after: State, edit tx: saved_state.Tx) {
   proved require kept_rewrites
 }
 
-fn is_kept_or_quoted(before: State, after: State, crop: Planting, was: Str, now: Str) -> Bool {
+fn is_kept_or_quoted(
+  before: State,
+  after: State,
+  crop: Planting,
+  year: Int,
+  was: Str,
+  now: Str,
+) -> Bool {
   was == now
-    or (is_quoted(before, after, crop, crop.year, was)
-      and is_quoted(before, after, crop, crop.year, now))
+    or (is_quoted(before, after, crop, year, was) and is_quoted(before, after, crop, year, now))
 }
 
 // Whether a new correction to the crop's bed in `year` names it, and has these words in full.
@@ -328,7 +334,11 @@ fn is_only_a_new_stay(was: Planting, now: Planting) -> Bool {
 }
 
 fn is_holder(db: State, tx: saved_state.Tx, crop: Planting) -> Bool {
-  tx.role >= Role.gardener.rank() and db.assignments.get((crop.bed_id, crop.year)) == tx.user_id
+  holds(db, tx, crop.bed_id, crop.year)
+}
+
+fn holds(db: State, tx: saved_state.Tx, bed_id: Str, year: Int) -> Bool {
+  tx.role >= Role.gardener.rank() and db.assignments.get((bed_id, year)) == tx.user_id
 }
 
 pub fn State.is_listed(self, crop: Str, family: Family) -> Bool {

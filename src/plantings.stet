@@ -11,7 +11,7 @@ import ./crops
 import ./records { Name, Note, PlanKey, Planting }
 import ./rotation
 import ./state { Member, Refusal, State }
-import ./wording
+import ./wording { both, recall }
 
 pub data Entry { status: Status, note: Note = "" }
 pub data SavedEntry { id: Text, entry: Entry }
@@ -145,6 +145,10 @@ export mutation change(
     saved.status.was_planted and (not entry.status.was_planted or saved.recorder_id != member.id)
   var summary = describe_change(saved, entry)
   if not saved.status.is_same_stage(entry.status) { summary = with_stay(summary, saved) }
+  if saved.status.was_planted and not entry.status.was_planted {
+    summary = db.drop_reports(member, id, saved.year, summary)
+  }
+
   corrections.add_if_needed(edit db, edit tx, member, changed, summary, loses_record)
   entry
 }
@@ -158,7 +162,8 @@ export mutation remove(edit db: State, edit tx: Tx, seen: Seen<SavedEntry>) {
   seen.check_unchanged(SavedEntry { id, entry: Entry(saved) })
   db.remove_planting(id)
   loses_record = saved.status.was_planted
-  summary = with_stay(describe_removal(saved), saved)
+  var summary = with_stay(describe_removal(saved), saved)
+  if loses_record { summary = db.drop_reports(member, id, saved.year, summary) }
   corrections.add_if_needed(edit db, edit tx, member, saved, summary, loses_record)
 }
 
@@ -189,7 +194,7 @@ fn describe_removal(saved: Planting) -> Text {
   "Removed {saved.crop}, recorded as “{saved.status.label}”. {recall(saved.note)}"
 }
 
-fn describe_change(saved: Planting, entry: Entry) -> Text {
+pub fn describe_change(saved: Planting, entry: Entry) -> Text {
   claim if saved.status.was_planted and not entry.status.was_planted {
     tells(result, saved.crop, saved.status.label, saved.note)
   }
@@ -230,20 +235,8 @@ fn with_stay(summary: Str, crop: Planting) -> Text {
   both(summary, "Its stay was “{crop.stay.label(crop.year)}”.")
 }
 
-fn both(first: Str, second: Str) -> Text {
-  claim every words: Text {
-    if first.contains(words) or second.contains(words) { result.contains(words) }
-  }
-
-  "{first} {second}"
-}
-
 pub spec fn tells(summary: Str, crop: Str, first: Str, second: Str) -> Bool {
   summary.contains(crop) and summary.contains(first) and summary.contains(second)
-}
-
-fn recall(note: Str) -> Text {
-  if note.is_empty() { "It had no note." } else { "The note was “{note}”." }
 }
 
 fn quote(note: Str) -> Text {

@@ -9,6 +9,7 @@ import ./beds { saved_bed }
 import ./choices { StayChoice }
 import ./plantings { Entry }
 import ./records { Planting }
+import ./reports
 import ./rotation
 import ./state { Member, State }
 import ./wording
@@ -146,7 +147,7 @@ fn crop_in(db: State, member: Member, history: [Planting], id: Str, year: Year) 
     family: saved.family,
     since: if is_first { none } else { saved.year },
     stay: saved.stay,
-    entry: entry_in(saved, year),
+    entry: reports.entry_in(db, member, id, saved, year),
     grower: if is_holders {
       none
     } else {
@@ -176,11 +177,6 @@ fn stay_action(db: State, member: Member, crop: Planting, year: Year) -> StayAct
   if not choices.may_change_stay(db, member, crop) { return none }
   has_just_ended = year + 1 == member.this_year and crop.last_year() == year
   if has_just_ended and not member.is_coordinator { :resume } else { :change }
-}
-
-pub fn entry_in(crop: Planting, year: Int) -> Entry {
-  if year == crop.year { return Entry(crop) }
-  Entry { status: if crop.status.was_planted { :planted } else { crop.status } }
 }
 
 pub table flag_for(status: Status, has_clash: Bool, is_finished: Bool) -> Flag? {

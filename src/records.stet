@@ -74,4 +74,8 @@ pub fn Planting.plan_key(self) -> PlanKey {
   PlanKey { year: @year, crop: @crop, recorded_at: @recorded_at }
 }
 
+// How a grown crop did in one of its later years. Its recorder is whoever first reported on that
+// year.
+pub data Report { status: Status, note: Note, recorder_id: Text }
+
 pub data Correction { year: Year, summary: Text, author_id: Text, made_at: Moment }

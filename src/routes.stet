@@ -15,6 +15,7 @@ import ./landmarks
 import ./my_beds
 import ./people
 import ./plantings
+import ./reports
 import ./reset
 import ./state { database }
 import ./stay_changes
@@ -41,6 +42,7 @@ pub fn add(edit router: backend.Router) {
   my_beds.add_routes(edit router)
   people.add_routes(edit router)
   plantings.add_routes(edit router)
+  reports.add_routes(edit router)
   reset.add_routes(edit router)
   stay_changes.add_routes(edit router)
   backend.add_sign_out(edit router, database)

@@ -1,5 +1,6 @@
-// The only ways for a mutation to write a crop or a correction, since those tables are private.
-// Saving a crop checks its warnings and its bed's retirement, so no mutation can leave those out.
+// The only ways for a mutation to write a crop, a report or a correction, since those tables are
+// private. Saving a crop checks its warnings and its bed's retirement, so no mutation can leave
+// those out.
 part of state
 
 // `accepted` has the warnings that the member has read and agreed to go ahead with.
@@ -140,6 +141,55 @@ pub spec fn plants_nothing_unwarned(
 }
 
 pub fn State.remove_planting(edit self, id: Str) { @plantings.remove(id) }
+
+pub fn State.put_report(edit self, id: Str, year: Int, take report: Report) {
+  @reports.put((id, year), report)
+}
+
+// Drops a crop's reports for the years after `last`. Returns `summary` with each of them added in
+// full, for the caller to list.
+pub fn State.drop_reports(edit self, member: Member, id: Str, last: Int, summary: Str) -> Text {
+  claim every words: Text {
+    if summary.contains(words) { result.contains(words) }
+  }
+
+  claim drops_into(old self, self, id, last, member.this_year, result)
+
+  var told: Text = summary
+  for year in (last + 1)..(member.this_year + 1) {
+    invariant every words: Text {
+      if summary.contains(words) { told.contains(words) }
+    }
+
+    invariant drops_into(old self, self, id, last, year - 1, told)
+
+    report = @reports.get((id, year)) else continue
+    told = wording.both(told, wording.dropped_report(year, report))
+    @reports.remove((id, year))
+  }
+
+  told
+}
+
+spec fn drops_into(
+  before: State,
+  after: State,
+  id: Str,
+  last: Int,
+  through: Int,
+  told: Str,
+) -> Bool {
+  every key: (Text, Int) {
+    if key.0 == id and last < key.1 <= through {
+      after.reports.row(key) is none
+        and if before.reports.row(key) is some(was) {
+          told.contains(was.status.label) and told.contains(was.note)
+        }
+    } else {
+      identical(after.reports.row(key), before.reports.row(key))
+    }
+  }
+}
 
 // In a finished year, a new gardener means that the record was wrong, and not that the bed changed
 // hands. So the crops that were put down to the old one were really theirs.

@@ -1,6 +1,6 @@
 // What the server saves, and the rules that it follows. Rows are held in memory, and each change is
 // synced to a log on disk before the reply is sent.
-part access, planting_rules, saving, stay_rules
+part access, planting_rules, report_rules, saving, stay_rules
 
 import calls
 import tzdata
@@ -16,7 +16,7 @@ import ../share/status { Status }
 import ../share/stays { Stay, one_year }
 import ../share/years { Year, years_ahead }
 import ./common_crops { common_crops, usual_kind }
-import ./records { Bed, Correction, Garden, Landmark, PlanKey, Planting }
+import ./records { Bed, Correction, Garden, Landmark, PlanKey, Planting, Report }
 import ./roles { Role }
 import ./rotation
 import ./wording
@@ -45,6 +45,7 @@ pub type State {
 
   // These say who grew what, with their notes, so other modules can only read them as a `Member`.
   plantings: store.Table<Text, Planting, store.InMemory, PlantingIndexes> = store.Table(),
+  reports: store.Table<(Text, Int), Report> = store.Table(),  // by the crop's id and the year
   // by the bed's id, then its own
   corrections: store.Table<(Text, Text), Correction> = store.Table(),
 }
@@ -82,6 +83,7 @@ pub State is saved_state.Stored {
       added_crops,
       kinds,
       plantings: _,
+      reports: _,
       corrections: _,
     } = after
 
@@ -127,6 +129,7 @@ pub State is saved_state.Stored {
     keep_rules_of_corrections(before, after, edit tx)
     keep_rules_of_traces(before, after, edit tx)
     keep_rules_of_stays(before, after, edit tx)
+    keep_rules_of_reports(before, after, edit tx)
   }
 
   // These are true of the rows themselves, so a new release also tests them as it starts.

@@ -552,3 +552,63 @@ test "a lengthened crop spoils the plans that were warned of, as well as those t
       == if plans[0] != plans[1] { "" } else { rule }
   }
 }
+
+fn report_by(recorder_id: Str) -> Report { Report { status: :failed, note: "Rust.", recorder_id } }
+
+// Makes the edit to a garden whose old garlic has Ann's report for 2027, and lists `summary`.
+fn broken_with_report(user_id: Str, year: Year, summary: Str, make_edit: fn(edit State)) -> Text {
+  var reported = with_old_garlic(:until_cleared)
+  reported.reports.put(("garlic", 2027), report_by("ann"))
+  broken_from(reported, user_id, db => {
+    make_edit(edit db)
+    db.corrections.put(("oak", "2"), Correction { ..correction, year, author_id: user_id, summary })
+  })
+}
+
+test "a new report is by its year's gardener, of a grown crop, in a year that's under way" {
+  of_plots = "a gardener reports only on their own bed, in a year that isn't finished"
+  of_years = "a report is of a grown crop's later year that has begun"
+  (user_id, id, year, report, rule) = each(
+    ("bo", "garlic", 2027, report_by("bo"), ""),
+    ("ann", "garlic", 2027, report_by("ann"), of_plots),
+    ("ann", "garlic", 2026, report_by("ann"), of_plots),
+    ("bo", "garlic", 2030, report_by("bo"), of_years),
+    ("bo", "old", 2027, report_by("bo"), of_years),
+    ("bo", "current", 2027, report_by("bo"), of_years),
+    ("bo", "garlic", 2027, Report { ..report_by("bo"), status: :skipped }, of_years),
+    ("bo", "garlic", 2027, report_by("ann"), "the first to report on a year is its recorder"),
+    ("cora", "garlic", 2026, report_by("cora"), rule_of_rewrites),
+  )
+  expect broken_from(
+    with_old_garlic(:until_cleared),
+    user_id,
+    db => db.reports.put((id, year), report),
+  ) == rule
+}
+
+const rule_of_rewrites =
+  "a report is listed if it rewrites someone else's, or isn't a gardener's to make"
+
+test "rewriting someone else's report lists it before and after" {
+  words = ["Garlic", "Failed", "Grew well", "Rust.", "Fine"]
+  left_out = each(0..=5)
+  summary = words.filter(word => words.get(left_out) != word).join(" ")
+  rewritten = Report { status: :thrived, note: "Fine", recorder_id: "ann" }
+  expect broken_with_report("bo", 2027, summary, db => db.reports.put(("garlic", 2027), rewritten))
+    == if left_out == words.size { "" } else { rule_of_rewrites }
+}
+
+test "a report goes just when its year does, and is listed in full" {
+  rule = "a report goes only with its year, and is listed in full"
+  (is_ended, is_dropped, told, broken) = each(
+    (true, true, "Failed Rust.", ""),
+    (true, true, "Failed", rule),
+    (true, true, "Rust.", rule),
+    (false, true, "Failed Rust.", rule),
+    (true, false, "Failed Rust.", "a report is of a grown crop's later year that has begun"),
+  )
+  expect broken == broken_with_report("cora", 2025, "Garlic Until cleared 2025 only {told}", db => {
+    if is_ended { restay(edit db, one_year) }
+    if is_dropped { db.reports.remove(("garlic", 2027)) }
+  })
+}

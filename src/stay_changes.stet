@@ -44,12 +44,14 @@ export mutation change(
   listed_in = year_of_correction(db, member, saved, stay)
   db.put_planting(member, id, changed, accepted)
   if listed_in is some(year) {
-    corrections.add(edit db, edit tx, Slot { bed_id: saved.bed_id, year }, describe(saved, stay))
+    var summary = describe(saved, stay)
+    if changed.last_year() is some(last) { summary = db.drop_reports(member, id, last, summary) }
+    corrections.add(edit db, edit tx, Slot { bed_id: saved.bed_id, year }, summary)
   }
 }
 
 // Returns the year that the change is listed under, if it's listed. Only the coordinator can change
-// which finished years a crop stood in.
+// which finished years a crop stood in, or drop a report by it.
 pub fn year_of_correction(db: State, member: Member, crop: Planting, stay: Stay) -> Int? {
   if db.gardeners_stay_refusal(member, crop, stay) is not none { return crop.year }
   is_anothers = crop.status.was_planted and crop.recorder_id != member.id

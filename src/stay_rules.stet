@@ -92,8 +92,7 @@ fn moves_history(crop: Planting, stay: Stay, this_year: Int) -> Bool {
 
 // Whether the caller has the bed this year, or in the crop's first year if that's still to come.
 fn is_keeper(db: State, tx: saved_state.Tx, crop: Planting, this_year: Int) -> Bool {
-  tx.role >= Role.gardener.rank()
-    and db.assignments.get((crop.bed_id, max(Int(crop.year), this_year))) == tx.user_id
+  holds(db, tx, crop.bed_id, max(Int(crop.year), this_year))
     and not (crop.status == :planned and is_gone_by(crop, this_year))
 }
 

@@ -4,7 +4,7 @@ import ../share/kinds { Kind }
 import ../share/stays { Stay, one_year }
 import ../share/years { Year }
 import ./account
-import ./records { Planting }
+import ./records { Planting, Report }
 import ./rotation
 import ./state { Member, Refusal, State, is_in_rest }
 
@@ -18,6 +18,9 @@ pub fn refusal(db: State, reader: Member, reason: Refusal) -> Text {
       "Someone else recorded that this was planted, so only the coordinator can undo that."
     :resting(crop) => resting(db, reader, crop)
     :outlives(crop, kind) => "{crop} can't stay that long. {lifespan(kind)}"
+    :takes_no_report(year) =>
+      "This isn't a grown crop that has stayed into {year}, so it takes no report."
+    :not_a_result => "This crop is in the ground, so say how it did."
     :never_planted => "This was never planted, so it can't stay any longer."
   }
 }
@@ -122,4 +125,22 @@ fn grower_name(db: State, reader: Member, crop: Planting) -> Text {
     some(id) => account.name_of(db, id)
     none => "Someone"
   }
+}
+
+pub fn dropped_report(year: Int, report: Report) -> Text {
+  claim result.contains(report.status.label) and result.contains(report.note)
+
+  both("Dropped its report for {year}, “{report.status.label}”.", recall(report.note))
+}
+
+pub fn recall(note: Str) -> Text {
+  if note.is_empty() { "It had no note." } else { "The note was “{note}”." }
+}
+
+pub fn both(first: Str, second: Str) -> Text {
+  claim every words: Text {
+    if first.contains(words) or second.contains(words) { result.contains(words) }
+  }
+
+  "{first} {second}"
 }

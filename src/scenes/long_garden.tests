@@ -1,5 +1,5 @@
 // The set-up for the scenes about stays.
-import calls { ExportCall, Seen }
+import calls { Edit, ExportCall, Seen }
 import server/scenarios { day, wait }
 import ../../share/families { Family }
 import ../../share/status { Status }
@@ -11,6 +11,7 @@ import ../garden
 import ../history
 import ../plantings { Entry }
 import ../records { Name }
+import ../reports
 import ../stay_changes { SavedStay }
 import ./small_garden { SmallGarden }
 
@@ -34,6 +35,15 @@ pub fn keeping(slot: Slot, crop: Name, stay: Stay, status: Status = :planted) ->
 
 pub fn restaying(id: Str, was: Stay, now: Stay, accepted: [Text] = []) -> ExportCall<()> {
   Server.stay_changes.change(Seen.of(SavedStay { id, stay: was }), now, accepted)
+}
+
+pub fn reporting(
+  id: Str,
+  year: Year,
+  now: Entry,
+  was: Entry = Entry { status: :planted },
+) -> ExportCall<Entry> {
+  Server.reports.change(id, year, Edit.of(was, now))
 }
 
 // What the map for `year` says of Oak and a family.
