@@ -48,7 +48,7 @@ pub data Crop {
   allowed_statuses: List<Status>,
   may_remove: Bool,
   stay_action: StayAction?,
-  is_recorded_by_me: Bool,
+  is_recorded_by_another: Bool,
 }
 
 // A gardener may resume a crop that ended last year, by saying that it's still in the ground.
@@ -140,6 +140,12 @@ fn crop_in(db: State, member: Member, history: [Planting], id: Str, year: Year) 
     blocker.map(crop => wording.resting(db, member, crop))
   }
 
+  recorder_id: Text? = if is_first {
+    saved.recorder_id
+  } else {
+    db.report(member, id, year)?.recorder_id
+  }
+
   is_holders = saved.grower_id == db.holder(saved.bed_id, year)
   Crop {
     id,
@@ -164,12 +170,14 @@ fn crop_in(db: State, member: Member, history: [Planting], id: Str, year: Year) 
     } else {
       none
     },
-    allowed_statuses: Status.all.filter(
-      status => is_first and db.status_refusal(member, saved, status) is none
-    ),
+    allowed_statuses: Status.all.filter(status => if is_first {
+      db.status_refusal(member, saved, status) is none
+    } else {
+      db.report_refusal(member, saved, year, status) is none
+    }),
     may_remove: is_first and db.removal_refusal(member, saved) is none,
     stay_action: stay_action(db, member, saved, year),
-    is_recorded_by_me: saved.recorder_id == member.id,
+    is_recorded_by_another: recorder_id is some(recorder) and recorder != member.id,
   }
 }
 

@@ -1,3 +1,4 @@
+import test_tabs { css }
 import server/scenarios
 import ../share/stays { one_year }
 import ./main { play }
@@ -5,6 +6,7 @@ import ./plantings { refusal }
 import ./scenes/long_garden {
   keeping, listed, logged, long_garden, reporting, restaying, two_years, years_later,
 }
+import ./scenes/planting { listed_crops, open_plot }
 import ./scenes/small_garden { SmallGarden, marking, removing }
 
 with scenarios
@@ -102,5 +104,36 @@ test "an unrecorded plan's later years take no reports" {
       expect refusal(person, reporting(id, 2028, harvest, was: Entry { status: :planned }))
         == "This isn't a grown crop that has stayed into 2028, so it takes no report."
     }
+  })
+}
+
+const notice = "This will be listed with the bed as a correction of yours."
+
+test "the page takes a report once its year begins, and says when it will be listed"
+    with test_tabs {
+  play(() => {
+    var small = long_garden()
+    _ = small.ann.send(keeping(small.oak(2027), "Garlic", two_years))
+    update = "Update Garlic since 2027 in Oak, 2028"
+    early = open_plot(small.bo, small.oak(2028))
+    expect not early.is_visible(update)
+    early.close()
+
+    small = years_later(small, 1)
+    tab = small.bo.open_tab("/my-beds")
+    tab.click(update)
+    expect tab.texts(css("dialog option")) == ["Planted", "Grew well", "Grew poorly", "Failed"]
+    tab.type("Status", "Grew well")
+    tab.type("Note", "40 heads")
+    expect not tab.is_visible(notice) and not tab.is_visible("Remove")
+    tab.click("Save")
+    expect listed_crops(tab)
+      == ["Garlic Planted", "Garlic since 2027 Grew well 40 heads From when Ann had the bed."]
+    expect listed(small).is_empty()
+
+    small.assign(small.oak(2028), small.ann_id)
+    successor = open_plot(small.ann, small.oak(2028))
+    successor.click(update)
+    expect successor.is_visible(notice)
   })
 }

@@ -8,7 +8,9 @@ import ../../share/years { Year }
 import ../../src/choices { Choice, StayChange, StayChoice }
 import ../../src/plantings { Entry, SavedEntry }
 import ../../src/plots { Crop, Plot }
+import ../../src/reports
 import ../../src/stay_changes { SavedStay }
+import ./crop_name { marked_name }
 import ./crop_picker { CropPicker }
 import ./family_dot { FamilyDot }
 import ./shading
@@ -77,18 +79,25 @@ pub view EditCropDialog(plot: Plot, crop: Crop, on.close) {
   var accepted: List<Text> = []
   live decision = calls.deciding_on(SavedEntry { id: crop.id, entry: crop.entry })
   live loses_record = crop.entry.status.was_planted
-    and (@draft.status.value()?.was_planted == false or not crop.is_recorded_by_me)
+    and (@draft.status.value()?.was_planted == false or crop.is_recorded_by_another)
 
   <dialog.Dialog class="crop-dialog" aria-label="Crop record" on.close={on.close()}>
     <form
       edits={edit @draft}
       key={crop.id}
       on.submit={
-        await Server.plantings.change(crop.id, @accepted, form)
+        if crop.since is none {
+          await Server.plantings.change(crop.id, @accepted, form)
+        } else {
+          await Server.reports.change(crop.id, plot.slot.year, form)
+        }
+
         on.close()
       }
     >
-      <h2><FamilyDot family={crop.family}/>"{crop.name} in {plot.name}, {plot.slot.year}"</h2>
+      <h2>
+        <FamilyDot family={crop.family}/>"{marked_name(crop)} in {plot.name}, {plot.slot.year}"
+      </h2>
       if crop.clash is some(clash) {
         <p class="alert warning">
           {clash}
@@ -100,7 +109,7 @@ pub view EditCropDialog(plot: Plot, crop: Crop, on.close) {
       <label>
         "Status"
         <select value={edit @draft.status} autofocus>
-          for status in Status.all {
+          for status in Status.all if crop.since is none or status.was_planted {
             <option value={status.name} disabled={not crop.allowed_statuses.has(status)}>
               {status.label}
             </option>
@@ -192,9 +201,15 @@ const note_hint = "The variety, or anything that the next gardener should know"
 // A plan is easily made again, so only a record is worth a question.
 fn confirm_removal(crop: Crop) -> Bool {
   if not crop.entry.status.was_planted { return true }
+  of_stay = if crop.stay == one_year {
+    ""
+  } else {
+    " Its later years go too, and their reports are listed."
+  }
+
   await dialog.confirm(
     "Remove {crop.name} from this bed's history?",
-    detail: "The bed will no longer rest after it. This will be listed with the bed as a correction of yours, with the crop's result and note.",
+    detail: "The bed will no longer rest after it. This will be listed with the bed as a correction of yours, with the crop's result and note.{of_stay}",
     accept: "Remove it",
     is_destructive: true,
   )

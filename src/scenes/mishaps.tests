@@ -2,13 +2,16 @@
 import tasks
 import test_tabs { css }
 import server/scenarios { anonymous, becomes_true, kill, start, wait }
+import ../../share/stays { one_year }
 import ../account { joined }
 import ../beds { bed_at, drawn_beds }
 import ../crop_log
 import ../history
 import ../main { play }
 import ../people { invited }
+import ../plantings { Entry }
 import ../roles { Role }
+import ./long_garden { keeping, listed, logged, long_garden, reporting, restaying, two_years }
 import ./planting { listed_crops, open_plot, pick }
 import ./small_garden { SmallGarden, adding, marking }
 
@@ -28,6 +31,42 @@ test "of two clashing plans that are sent at once, just one is saved" {
     })
 
     expect garden.ann.send(Server.crop_log.list()).size == 1
+  })
+}
+
+test "of a longer stay and a plan in its way that are sent at once, just one is saved" {
+  set_time_limit(3m)
+  play(() => {
+    small = long_garden()
+    id = small.ann.send(adding(small.oak(2027), "Garlic", status: :planted))
+    simulate(only: [], () => {
+      replies = tasks.map_index(2, i => if i == 0 {
+        small.ann.post_call(restaying(id, one_year, two_years))
+      } else {
+        small.bo.post_call(adding(small.oak(2031), "Onions"))
+      })
+
+      expect replies.count(reply => reply.status() == 200) == 1
+    })
+  })
+}
+
+test "a report that races the end of its year's stay is either refused or listed" {
+  set_time_limit(3m)
+  play(() => {
+    small = long_garden()
+    id = small.admin.send(keeping(small.oak(2026), "Garlic", two_years))
+    simulate(only: [], () => {
+      replies = tasks.map_index(2, i => if i == 0 {
+        small.ann.post_call(reporting(id, 2027, Entry { status: :thrived, note: "40 heads" }))
+      } else {
+        small.admin.post_call(restaying(id, two_years, one_year))
+      })
+
+      expect listed(small)[0].contains("40 heads") == (replies[0].status() == 200)
+    })
+
+    expect logged(small) == ["2026 Garlic, : Planted"]
   })
 }
 
