@@ -1,5 +1,6 @@
 // A plain model of the garden, written from NOTES.md. Keep it from calling the server's code.
 import ../../share/families { Family }
+import ../../share/kinds { Kind }
 import ../../share/status { Status }
 import ../../share/years { Slot }
 
@@ -15,6 +16,11 @@ pub table Plant | label: Str | family: Family {
   peas          | "Peas"     | :legumes
 }
 
+// The last year of a crop that stays until cleared. No scene gets near it.
+pub const far_off = 2070
+
+pub data PlainReport { status: Status, recorder: Person }
+
 pub data PlainCrop {
   id: Text,
   slot: Slot,
@@ -22,12 +28,15 @@ pub data PlainCrop {
   status: Status,
   grower: Person?,
   recorder: Person,
+  last_year: Int,
+  reports: Map<Int, PlainReport> = Map(),
   spoiler_ids: List<Text> = [],  // of the grown crops whose recorders were warned of this plan
 }
 
 pub data PlainGarden {
   this_year: Int = 2027,
   nightshade_rest: Int = 3,
+  kinds: Map<Plant, Kind> = Map(),
   holders: Map<Slot, Person> = Map(),
   crops: List<PlainCrop> = [],
   corrected: List<(Slot, Person)> = [],
@@ -46,8 +55,14 @@ pub fn PlainGarden.tends(self, person: Person, slot: Slot) -> Bool {
 fn PlainGarden.is_soon_after(self, crop: PlainCrop, slot: Slot, family: Family) -> Bool {
   crop.slot.bed_id == slot.bed_id
     and crop.plant.family == family
-    and 1 <= slot.year - crop.slot.year <= @rest(family)
+    and crop.years().any(year => 1 <= slot.year - year <= @rest(family))
 }
+
+fn PlainCrop.years(self) -> List<Int> {
+  List.filled_by(@last_year - @slot.year + 1, i => @slot.year + i)
+}
+
+pub fn PlainCrop.stands_in(self, year: Int) -> Bool { @status != :skipped and @years().has(year) }
 
 fn PlainGarden.counts(self, crop: PlainCrop) -> Bool {
   if crop.status != :planned { return has_grown(crop.status) }
@@ -72,19 +87,21 @@ fn PlainGarden.note_what_it_spoils(edit self, crop: PlainCrop) {
   }
 }
 
+// This is none if the bed is open, or else stays closed until a crop is cleared.
 pub fn PlainGarden.opens_in(self, slot: Slot, family: Family) -> Int? {
   var later = copy slot
   while @is_resting(later, family) { later.year += 1 }
-  if later == slot { none } else { later.year }
+  if later == slot or later.year > far_off { none } else { later.year }
 }
 
-pub fn PlainGarden.warnings(self, reader: Person, slot: Slot, family: Family) -> List<Text> {
+pub fn PlainGarden.warnings(self, reader: Person, slot: Slot, last_year: Int, family: Family) -> List<Text> {
+  years = List.filled_by(last_year - slot.year + 1, i => slot.year + i)
   spoiled = @crops.filter(
     plan => plan.slot.bed_id == slot.bed_id
       and plan.plant.family == family
       and plan.status == :planned
       and plan.slot.year >= @this_year
-      and 1 <= plan.slot.year - slot.year <= @rest(family)
+      and years.any(year => 1 <= plan.slot.year - year <= @rest(family))
   )
   spoiled.map(plan => {
     who = if plan.grower == reader { "You" } else { plan.grower?.label else "Someone" }
@@ -98,7 +115,8 @@ pub fn PlainGarden.is_blocked(self, crop: PlainCrop) -> Bool {
     and @is_resting(crop.slot, crop.plant.family)
 }
 
-pub fn PlainGarden.label_of(self, crop: PlainCrop) -> Text {
+pub fn PlainGarden.label_of(self, crop: PlainCrop, year: Int) -> Text {
+  if has_grown(crop.status) and year > crop.slot.year { return crop.result_in(year).label }
   if crop.status == :planned and crop.slot.year < @this_year { return "Not recorded" }
   if @is_blocked(crop) { "Blocked" } else { crop.status.label }
 }
@@ -139,8 +157,9 @@ pub fn PlainGarden.add(
   slot: Slot,
   plant: Plant,
   status: Status,
+  last_year: Int,
 ) {
-  crop = PlainCrop { id, slot, plant, status, grower: @holders.get(slot), recorder: person }
+  crop = PlainCrop { id, slot, plant, status, grower: @holders.get(slot), recorder: person, last_year }
   @crops.push(crop)
   @note_what_it_spoils(crop)
   @list_if_corrected(person, crop, loses_record: false)
@@ -156,6 +175,7 @@ pub fn PlainGarden.mark(edit self, person: Person, at: Int, status: Status) {
   }
 
   crop.status = status
+  if not has_grown(status) { crop.reports.clear() }
   @list_if_corrected(person, crop, loses_record)
   @crops[at] = crop
   if is_new_stage { @note_what_it_spoils(crop) }
@@ -181,4 +201,69 @@ pub fn PlainGarden.assign(edit self, slot: Slot, person: Person) {
   for edit crop in @crops {
     if crop.slot == slot and crop.grower == previous { crop.grower = person }
   }
+}
+
+pub fn PlainGarden.kind_allows(self, plant: Plant, first_year: Int, last_year: Int) -> Bool {
+  kind = @kinds.get(plant) else Kind.annual
+  last_year == first_year
+    or (last_year == first_year + 1 and kind != :annual)
+    or (last_year == far_off and kind == :perennial)
+}
+
+fn PlainGarden.now_in(self, crop: PlainCrop) -> Slot { Slot { ..crop.slot, year: @this_year } }
+
+fn PlainGarden.may_restay_as_gardener(self, person: Person, crop: PlainCrop, last_year: Int) -> Bool {
+  kind_allows = @kind_allows(crop.plant, crop.slot.year, last_year)
+  if not has_grown(crop.status) and @tends(person, crop.slot) and kind_allows { return true }
+  if not @tends(person, @now_in(crop)) or last_year < @this_year { return false }
+  if crop.stands_in(@this_year) { return last_year == @this_year or kind_allows }
+  has_grown(crop.status)
+    and crop.last_year == @this_year - 1
+    and (kind_allows or (last_year == @this_year and @kinds.get(crop.plant) == Kind.perennial))
+}
+
+pub fn PlainGarden.may_restay(self, person: Person, crop: PlainCrop, last_year: Int) -> Bool {
+  if crop.status == :skipped and last_year > crop.last_year { return false }
+  is_clearing = crop.stands_in(@this_year) and last_year == @this_year
+  (person == :admin and (crop.status != :planned or is_clearing))
+    or @may_restay_as_gardener(person, crop, last_year)
+}
+
+pub fn PlainGarden.restay(edit self, person: Person, at: Int, last_year: Int) {
+  was = copy @crops[at]
+  if not @may_restay_as_gardener(person, was, last_year) {
+    @corrected.push((was.slot, person))
+  } else if has_grown(was.status) and was.recorder != person {
+    @corrected.push((@now_in(was), person))
+  }
+
+  @crops[at].last_year = last_year
+  @crops[at].reports.retain((year, _) => year <= last_year)
+  if last_year < was.last_year or not has_grown(was.status) { return }
+  kept = copy @crops[at]
+  for i in 0..@crops.size {
+    plan = copy @crops[i]
+    if plan.status == :planned and plan.slot.year >= @this_year and @is_soon_after(kept, plan.slot, plan.plant.family) {
+      @crops[i].spoiler_ids.push(kept.id)
+    }
+  }
+}
+
+pub fn PlainCrop.result_in(self, year: Int) -> Status {
+  if not has_grown(@status) { return @status }
+  @reports.get(year)?.status else Status.planted
+}
+
+pub fn PlainGarden.may_report(self, person: Person, crop: PlainCrop, year: Int) -> Bool {
+  has_grown(crop.status)
+    and crop.slot.year < year <= min(crop.last_year, @this_year)
+    and (person == :admin or @tends(person, Slot { ..crop.slot, year }))
+}
+
+pub fn PlainGarden.report(edit self, person: Person, at: Int, year: Int, status: Status) {
+  if @crops[at].result_in(year) == status { return }
+  slot = Slot { ..copy @crops[at].slot, year }
+  recorder = @crops[at].reports.get(year)?.recorder else person
+  @crops[at].reports[year] = PlainReport { status, recorder }
+  if recorder != person or not @tends(person, slot) { @corrected.push((slot, person)) }
 }

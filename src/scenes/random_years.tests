@@ -3,7 +3,9 @@
 import calls { Edit }
 import random
 import server/scenarios { TestClient, day, kill, start, wait }
+import ../../share/kinds { Kind }
 import ../../share/status { Status }
+import ../../share/stays { Stay }
 import ../../share/years { Slot }
 import ../account { signed_in }
 import ../assignments
@@ -17,7 +19,8 @@ import ../my_beds
 import ../people
 import ../plantings { Entry }
 import ../plots { Plot }
-import ./plain_garden { Person, PlainGarden, Plant }
+import ./long_garden { reporting, restaying }
+import ./plain_garden { Person, PlainCrop, PlainGarden, Plant, far_off }
 import ./small_garden { SmallGarden, removing }
 
 // `clients` and `user_ids` are in the order of Person.
@@ -27,6 +30,7 @@ data Gardening {
   user_ids: List<Text>,
   clients: List<TestClient>,
   plants: List<Plant> = Plant.all,
+  has_stays: Bool = false,
   model: PlainGarden = PlainGarden {},
 }
 
@@ -71,6 +75,29 @@ test "the server agrees with the model on which plans rest a crowded bed" (seed:
   })
 }
 
+test "the server agrees with the model on crops that stay for years" (seed: Int) with scenarios {
+  set_time_limit(5m)
+  play(() => {
+    var gardening = Gardening(seed)
+    gardening.bed_ids.truncate(1)
+    gardening.has_stays = true
+    gardening.set_kind(:potatoes, :perennial)
+    gardening.set_kind(:peas, :overwintering)
+    for _year in 0..3 {
+      for _ in 0..20 {
+        gardening.take_step()
+        gardening.take_step_of_stays()
+      }
+
+      gardening.check_rests()
+      gardening.check_memory()
+      gardening.restart_next_year()
+    }
+
+    gardening.check_memory()
+  })
+}
+
 fn Gardening.new(seed: Int) -> Gardening {
   small = SmallGarden()
   admin_id = copy small.admin.send(Server.people.list())[0].id
@@ -109,6 +136,30 @@ fn Gardening.take_step(edit self) {
   }
 }
 
+fn Gardening.take_step_of_stays(edit self) {
+  if @model.crops.is_empty() { return }
+  at = @dice.below(@model.crops.size)
+  match @dice.below(10) {
+    0 => @set_kind(@pick(Plant.all), @pick(Kind.all))
+    1..=3 => @try_reporting(at)
+    else => @try_restaying(at)
+  }
+}
+
+fn Gardening.set_kind(edit self, plant: Plant, kind: Kind) {
+  @clients[0].send(Server.crops.set_kind(plant.label, kind))
+  @model.kinds[plant] = kind
+}
+
+fn Gardening.pick_last_year(edit self, first: Int) -> Int {
+  if not @has_stays { return first }
+  @pick([first, first + 1, first + 1, max(first, @model.this_year), far_off, first + 2])
+}
+
+fn stay_of(first_year: Int, last_year: Int) -> Stay {
+  if last_year == far_off { :until_cleared } else { :more_years(last_year - first_year) }
+}
+
 fn Gardening.assign(edit self, slot: Slot) {
   person = @pick(Person.all)
   @clients[0].send(Server.assignments.assign(slot, @user_ids[Int(person)]))
@@ -125,10 +176,15 @@ fn Gardening.look_at(self, person: Person, slot: Slot) -> Plot {
   map = @clients[Int(person)].send(Server.garden.map(slot.year))
   plot = map.plots.first_where(shown => shown.slot == slot) else panic("each bed is on the map")
   for outlook in plot.outlooks {
+    expect (outlook.resting is not none) == @model.is_resting(slot, outlook.family)
     expect outlook.resting?.open_from == @model.opens_in(slot, outlook.family)
-    expect outlook.warnings == @model.warnings(person, slot, outlook.family)
+    expect outlook.warnings == @model.warnings(person, slot, slot.year, outlook.family)
   }
 
+  standing = @model.crops.filter(
+    crop => crop.slot.bed_id == slot.bed_id and (crop.slot == slot or crop.stands_in(slot.year))
+  )
+  expect plot.crops.map(crop => crop.id) == standing.map(crop => crop.id)
   expect plot.is_tended == @model.tends(person, slot)
   copy plot
 }
@@ -146,21 +202,31 @@ table http_status(is_allowed: Bool, is_valid: Bool) -> Int {
 
 fn Gardening.try_adding(edit self, slot: Slot, status: Status) {
   (person, plant) = (@pick_person(slot), @pick(copy @plants))
-  warnings = @model.warnings(person, slot, plant.family)
+  last_year = @pick_last_year(slot.year)
+  stay = stay_of(slot.year, last_year)
+  warnings = @model.warnings(person, slot, last_year, plant.family)
   accepted = @accept_some(warnings)
   is_allowed = @model.may_add(person, slot, plant.family, status)
+    and @model.kind_allows(plant, slot.year, last_year)
   is_new = not @model.crops.any(crop => crop.slot == slot and crop.plant == plant)
   is_warned = status == :skipped or accepted == warnings
 
   client = copy @clients[Int(person)]
   is_offered = @look_at(person, slot).may_add
-    and client.send(Server.choices.for_plot(slot))
-      .any(choice => choice.crop == plant.label and choice.statuses.has(status))
+    and client.send(Server.choices.for_plot(slot)).any(
+      choice => choice.crop == plant.label
+        and choice.statuses.has(status)
+        and choice.stays.any(it => it.stay == stay and it.warnings == warnings)
+    )
   expect is_offered == (is_allowed and status != :skipped)
 
-  reply = client.post_call(Server.plantings.add(slot, plant.label, accepted, Entry { status }))
+  reply = client.post_call(
+    Server.plantings.add(slot, plant.label, accepted, Entry { status }, stay: stay)
+  )
   expect reply.status() == http_status(is_allowed, is_new and is_warned)
-  if reply.status() == 200 { @model.add(person, reply.text_at(""), slot, plant, status) }
+  if reply.status() == 200 {
+    @model.add(person, reply.text_at(""), slot, plant, status, last_year)
+  }
 }
 
 table progress(status: Status) -> Int {
@@ -173,7 +239,7 @@ fn Gardening.try_marking(edit self, status: Status) {
   at = @dice.below(@model.crops.size)
   crop = copy @model.crops[at]
   person = @pick_person(crop.slot)
-  warnings = @model.warnings(person, crop.slot, crop.plant.family)
+  warnings = @model.warnings(person, crop.slot, crop.last_year, crop.plant.family)
   accepted = @accept_some(warnings)
   is_allowed = @model.may_mark(person, crop, status)
   is_warned = progress(status) <= progress(crop.status) or accepted == warnings
@@ -200,6 +266,48 @@ fn Gardening.try_removing(edit self) {
   if is_allowed { @model.remove(person, at) }
 }
 
+fn Gardening.try_restaying(edit self, at: Int) {
+  crop = copy @model.crops[at]
+  person = @pick_person(Slot { ..copy crop.slot, year: max(Int(crop.slot.year), @model.this_year) })
+  last_year = @pick_last_year(crop.slot.year)
+  if last_year == crop.last_year { return }
+  (was, stay) = (stay_of(crop.slot.year, crop.last_year), stay_of(crop.slot.year, last_year))
+  warnings = @model.warnings(person, crop.slot, last_year, crop.plant.family)
+  accepted = @accept_some(warnings)
+  is_allowed = @model.may_restay(person, crop, last_year)
+
+  client = copy @clients[Int(person)]
+  offered = client.send(Server.choices.for_crop(crop.id))
+  offer = offered.first_where(it => it.choice.stay == stay and it.choice.warnings == warnings)
+  expect (offer is not none) == is_allowed
+  expect @look_at(person, crop.slot).crops
+      .any(shown => shown.id == crop.id and shown.stay_action is none)
+    == offered.is_empty()
+
+  reply = client.post_call(restaying(crop.id, was, stay, accepted))
+  expect reply.status()
+    == http_status(is_allowed, last_year < crop.last_year or accepted == warnings)
+  if reply.status() != 200 { return }
+  listed_before = @model.corrected.size
+  @model.restay(person, at, last_year)
+  expect offer?.is_listed == (@model.corrected.size > listed_before)
+}
+
+fn Gardening.try_reporting(edit self, at: Int) {
+  crop = copy @model.crops[at]
+  slot = Slot { ..copy crop.slot, year: max(crop.slot.year + 1, @model.this_year - @dice.below(2)) }
+  (person, status) = (@pick_person(slot), @pick([Status.planted, :thrived, :failed]))
+  is_allowed = @model.may_report(person, crop, slot.year)
+  expect @look_at(person, slot).crops
+      .any(shown => shown.id == crop.id and shown.allowed_statuses.has(status))
+    == is_allowed
+
+  was = Entry { status: crop.result_in(slot.year) }
+  reply = @clients[Int(person)].post_call(reporting(crop.id, slot.year, Entry { status }, was))
+  expect reply.status() == http_status(is_allowed, is_valid: true)
+  if is_allowed { @model.report(person, at, slot.year, status) }
+}
+
 fn Gardening.restart_next_year(edit self) {
   wait(day * 365)
   kill()
@@ -216,6 +324,18 @@ fn Gardening.check_rests(self) {
   }
 }
 
+fn Gardening.rows_of(self, crop: PlainCrop) -> List<Text> {
+  (first, grower) = (crop.slot.year, crop.grower?.label else "")
+  var rows: List<Text> = ["{first} {crop.plant.label} {grower} {@model.label_of(crop, first)}"]
+  for year in (first + 1)..=@model.this_year {
+    if crop.stands_in(year) {
+      rows.push("{year} {crop.plant.label} since {first} {grower} {@model.label_of(crop, year)}")
+    }
+  }
+
+  rows
+}
+
 fn Gardening.check_memory(self) {
   logged = @clients[0].send(Server.crop_log.list())
   for bed_id in @bed_ids {
@@ -224,11 +344,8 @@ fn Gardening.check_memory(self) {
     expect bed.corrections.map(listed => "{listed.year} {listed.author}")
       == corrected.map(((slot, author)) => "{slot.year} {author.label}")
 
-    expected = @model.crops
-      .filter(crop => crop.slot.bed_id == bed_id)
-      .map(
-        crop => "{crop.slot.year} {crop.plant.label} {crop.grower?.label else ""} {@model.label_of(crop)}"
-      )
+    expected =
+      @model.crops.filter(crop => crop.slot.bed_id == bed_id).flat_map(crop => @rows_of(crop))
     expect logged
         .filter(row => row.bed_id == bed_id)
         .map(row => "{row.year} {row.crop} {row.gardener} {row.status}")
