@@ -25,7 +25,7 @@ view GardenScreen(
   <header>
     <hgroup>
       <h1>{@shown.name}</h1>
-      <p>"{describe_year(@shown)} Pick a family to shade the beds that are open to it."</p>
+      <p>"{describe_year(@shown)} {describe_shading(@family)}"</p>
     </hgroup>
     <YearTabs year={@shown.year} this_year={@shown.this_year} on.select={@year = Year.of(value)}/>
   </header>
@@ -64,6 +64,11 @@ fn describe_year(shown: GardenMap) -> Text {
   } else {
     "{shown.year} is being planned."
   }
+}
+
+fn describe_shading(family: Family?) -> Text {
+  chosen = family else return "Pick a family to shade the beds that are open to it."
+  "The shading shows which beds are open to {chosen.noun()}."
 }
 
 view YearTabs(year: Int, this_year: Int, on.select: Int) {

@@ -43,7 +43,11 @@ test "a family's shading tells open beds from resting ones, and from those with 
 
     tab = garden.ann.open_tab("/")
     expect tab.is_visible("Legumes, open in 3 beds")
+    expect tab.is_visible("2027 is under way. Pick a family to shade the beds that are open to it.")
     tab.click("Nightshades, open in 2 beds")
+    expect tab.is_visible(
+      "2027 is under way. The shading shows which beds are open to nightshades."
+    )
     expect tab.texts(css(".bed.shade-open")) == ["Ash Unassigned Open"]
     expect tab.texts(css(".bed.shade-resting")) == ["Elm Bo Opens in 2028"]
     expect tab.texts(css(".bed.shade-spoils")) == ["Oak You Would spoil a plan"]
