@@ -89,7 +89,7 @@ view KindPicker(crops: List<ListedCrop>) {
   var picked = ""
 
   <section>
-    <h2>"Does a crop live longer, or less long, in this garden?"</h2>
+    <h2>"Change a crop's kind"</h2>
     <div class="row">
       <label>
         "Listed crop"

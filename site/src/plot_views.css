@@ -2,7 +2,7 @@
 .crop-list:empty { display: none }
 li { margin: 0 }
 li .row { --gap: .25rem }
-li strong { margin-inline-end: auto; font-weight: 550 }
+li strong { display: flex; align-items: baseline; margin-inline-end: auto; font-weight: 550 }
 li p { margin: 0; padding-inline-start: 1.05rem; font-size: .85rem; line-height: 1.35; overflow-wrap: anywhere }
 .memory-heading { padding-top: 1rem; border-top: 1px solid var(--border) }
 
