@@ -47,6 +47,7 @@ The soil:
 - A crop's warning is given when it's added or brought back, and again when it's planted. A plan whose year is finished needs none.
 - A blocked plan is flagged in the app. No mail is sent about it.
 - Beds are assigned, and crops of any status are added, up to four years ahead. A bed has one gardener in a year.
+- On a small screen the map keeps its labels large enough to read, and scrolls sideways.
 - Neither the map nor Assignments offers a year before 1900.
 - A bed's crops and plans stay with it when it's reassigned, and its new gardener may change the plans.
 - Correcting who had a bed in a finished year also credits them with its crops, so the page asks first. Only a finished year can name someone whose account is disabled.

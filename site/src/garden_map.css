@@ -1,11 +1,10 @@
 .map { container-type: inline-size; border-radius: var(--radius); background: var(--grass) }
 
 /* The margin keeps the zoom buttons from covering a bed. */
-div.drawing { width: 100cqw; margin-bottom: 2.75rem }
+.scroller { width: 100cqw; margin-bottom: 2.75rem }
 
 .heading { display: flex; flex-wrap: wrap; justify-content: space-between; column-gap: .5em }
 .heading > span { overflow: hidden; font-size: .9em; opacity: .85; text-overflow: ellipsis; white-space: nowrap }
-@container ground (width < 30rem) { .heading > span { display: none } }
 .verdict { margin-block: auto; font-weight: 600; text-align: center }
 
 /* Each crop is a row in its bed. A plan is only marked out, and a planted crop is filled in. */
@@ -27,9 +26,17 @@ div.drawing { width: 100cqw; margin-bottom: 2.75rem }
   text-align: center;
 }
 .crops.crowded > span { flex-basis: auto; padding-inline: .2em; font-size: .78em }
-@container ground (width < 30rem) { .crops > span { flex-basis: auto; padding-inline: .2em; font-size: .78em } }
 .crops > .planned { border: .12em dashed var(--family); background: none; color: inherit }
 .crops :global(svg) { flex: none; width: 1em; height: 1em; color: #ffcf5c }
+
+/* On a small screen the squares stay large enough to read, and the map scrolls sideways. */
+@media (width < 60rem) {
+  .scroller { overflow-x: auto }
+  .scroller.zoomed { touch-action: none }
+  div.drawing { min-width: calc(var(--columns) * 29px) }
+  .drawing :global(.patch) { font-size: 13px }
+  .crops > span, .crops.crowded > span { flex-basis: auto; padding-inline: .2em; font-size: 12px }
+}
 
 .bed.mine, .swatch.mine { border-color: #2f7fe0 }
 .bed.shade-open, .swatch.shade-open { background: #a5d977; color: #17300a }

@@ -1,6 +1,6 @@
 // The map of the beds, which shows their crops or else which are open to a family.
 import icons { Icon }
-import extra/zoomable { Zoomable }
+import extra/zoomable { Zoom, Zoomable }
 import ../../share/families { Family }
 import ../../src/garden { GardenMap }
 import ../../src/plots { Plot }
@@ -11,26 +11,30 @@ import ./shading { Shade }
 import ./sight_label { SightLabel }
 
 pub view MapView(garden: GardenMap, family: Family?, edit selected_id: Text?) {
-  <Zoomable class="map" label="Map of the garden" most={4.0}>
-    <Ground class="drawing" extent={garden.extent}>
-      for landmark in garden.landmarks {
-        <Patch area={landmark.area}>
-          <div class="landmark sight-{landmark.sight.name}">
-            <SightLabel sight={landmark.sight}/>
-          </div>
-        </Patch>
-      }
-      for plot in garden.plots {
-        <Patch area={plot.area}>
-          <BedTile
-            plot={plot}
-            family={family}
-            aria-pressed={@selected_id == plot.slot.bed_id}
-            on.click={@selected_id = plot.slot.bed_id}
-          />
-        </Patch>
-      }
-    </Ground>
+  var zoom = Zoom()
+
+  <Zoomable class="map" label="Map of the garden" most={4.0} zoom={edit @zoom}>
+    <div class="scroller" class.zoomed={@zoom.scale > 1.0}>
+      <Ground class="drawing" extent={garden.extent}>
+        for landmark in garden.landmarks {
+          <Patch area={landmark.area}>
+            <div class="landmark sight-{landmark.sight.name}">
+              <SightLabel sight={landmark.sight}/>
+            </div>
+          </Patch>
+        }
+        for plot in garden.plots {
+          <Patch area={plot.area}>
+            <BedTile
+              plot={plot}
+              family={family}
+              aria-pressed={@selected_id == plot.slot.bed_id}
+              on.click={@selected_id = plot.slot.bed_id}
+            />
+          </Patch>
+        }
+      </Ground>
+    </div>
   </Zoomable>
   <ul class="legend row muted" aria-label="Legend">
     <li><span class="swatch mine"></span>"Your beds"</li>

@@ -12,6 +12,7 @@ import ../garden_settings { Settings }
 import ../landmarks
 import ../people { invited }
 import ../plantings { Entry }
+import ./long_garden { keeping, two_years }
 import ./small_garden { adding }
 
 pub data BusyGarden { admin: TestClient, marisol: TestClient, first_bed_id: Text }
@@ -78,6 +79,9 @@ pub fn BusyGarden.new() -> BusyGarden {
 
     bed_ids.push(bed_id)
   }
+
+  _ = admin.send(keeping(Slot { bed_id: bed_ids[0], year: 2024 }, "Rhubarb", :until_cleared))
+  _ = admin.send(keeping(Slot { bed_id: bed_ids[9], year: 2026 }, "Sage", two_years))
 
   // Tom spoils one of Marisol's plans.
   _ = gardeners[3].0.send(
