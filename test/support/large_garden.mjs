@@ -81,6 +81,31 @@ async function spoilAndFree(call, bedIds, thisYear) {
   assert.ok(corrections[0].summary.includes(grown.note));
 }
 
+// Each bed gets rhubarb that has stood since 1900. One has the longest report in every year, until
+// the coordinator ends it in its first.
+async function keepAndEnd(call, bedIds, thisYear) {
+  const [planted, grown] = [{ status: "planted", note: "" }, { status: "thrived", note: "🐌".repeat(300) }];
+  const stay = "until_cleared";
+  const ids = [];
+  for (const bed_id of bedIds) {
+    ids.push(await call("plantings/add", { slot: { bed_id, year: 1900 }, crop: "Rhubarb", accepted: [], entry: planted, stay }));
+  }
+
+  const id = ids[0];
+  for (let year = 1901; year <= thisYear; year++) await call("reports/change", { id, year, typed: { was: planted, now: grown } });
+
+  const isRhubarb = (name) => name.startsWith("Rhubarb");
+  const { plots } = await call("garden/map", { asked_year: thisYear });
+  assert.ok(plots.every((plot) => plot.crops.some((crop) => isRhubarb(crop.name) && crop.since === 1900)));
+  const logged = (await call("crop_log/list")).filter((row) => isRhubarb(row.crop));
+  assert.equal(logged.length, bedCount * (thisYear - 1899));
+  assert.equal((await call("choices/for_crop", { id })).length, thisYear + 5 - 1899);
+
+  await call("stay_changes/change", { seen: { id, stay }, stay: { more_years: 0 }, accepted: [] });
+  const { corrections } = await call("history/of_bed", { id: bedIds[0] });
+  assert.equal(corrections[0].summary.split(grown.note).length - 1, thisYear - 1900);
+}
+
 async function fillAndRead(call) {
   const was = await call("garden_settings/current");
   const now = { ...was, extent: { width: 80, depth: 40 } };
@@ -113,6 +138,10 @@ async function fillAndRead(call) {
   console.time("spoiling and freeing plans");
   await spoilAndFree(call, plots.map((plot) => plot.slot.bed_id), thisYear);
   console.timeEnd("spoiling and freeing plans");
+
+  console.time("the longest stays");
+  await keepAndEnd(call, plots.map((plot) => plot.slot.bed_id), thisYear);
+  console.timeEnd("the longest stays");
 }
 
 const folder = mkdtempSync(join(tmpdir(), "large-garden-"));
