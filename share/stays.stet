@@ -20,11 +20,6 @@ pub fn Stay.lasts_into(self, first: Year, year: Int) -> Bool {
 }
 
 pub fn Stay.is_longer_than(self, other: Stay) -> Bool {
-  // The rules and the warnings both ask this.
-  claim result == any year: Int {
-    @lasts_into(earliest_year, year) and not other.lasts_into(earliest_year, year)
-  }
-
   :more_years(others) = other else return false
   :more_years(more) = self else return true
   more > others

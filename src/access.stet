@@ -175,6 +175,15 @@ pub fn State.status_refusal(self, member: Member, crop: Planting, status: Status
     if @is_rested_for(crop.bed_id, crop.family, crop.year) { result is none }
   }
 
+  // Nobody makes a plan in another's bed, or records a year that hasn't begun.
+  claim if result is none {
+    (member.is_coordinator or @is_own_open_plot(member, crop))
+      and if not crop.status.is_same_stage(status) {
+        (status != :planned or @is_own_open_plot(member, crop))
+          and (not status.was_planted or crop.year <= member.this_year)
+      }
+  }
+
   if crop.status.is_same_stage(status) { return @bed_refusal(member, crop.bed_id, crop.year) }
   if @removal_refusal(member, crop) is some(refusal) { return refusal }
   @addition_refusal(member, Planting { ..crop, status })
@@ -219,7 +228,7 @@ pub fn State.stay_refusal(self, member: Member, crop: Planting, stay: Stay) -> R
     spec is_allowed =
       stay.lasts_into(crop.year, year) and stays.suits(stay, @kind_of(crop.crop, crop.family))
     if (crop.stands_in(year) and (is_allowed or stay.last_year(crop.year) == year))
-        or (crop.status.was_planted and crop.stands_in(year - 1) and is_allowed) {
+        or (crop.status.was_planted and crop.last_year() == year - 1 and is_allowed) {
       result is none
     }
   }

@@ -66,7 +66,10 @@ export mutation retire(_: Staff, edit db: State, edit tx: Tx, id: Text) {
     first_free_year = max(first_free_year, year + 1)
   }
 
-  for crop in db.history(member, id) {
+  history = db.history(member, id)
+  for done, crop in history {
+    invariant every i in 0..done { state.is_gone_by(history[i], first_free_year) }
+
     last_year = if crop.status == :skipped {
       Int(crop.year)
     } else {

@@ -397,16 +397,23 @@ pub spec fn State.is_rested_for(self, bed_id: Str, family: Family, year: Int) ->
   }
 }
 
-pub fn is_in_rest(first: Year, stay: Stay, rest: Rest, year: Int) -> Bool {
-  // A crop rests the bed as if it grew in every year that it stands.
-  claim result == any stood: Int {
-    first <= stood and stay.lasts_into(first, stood) and stood < year <= stood + rest
-  }
-
+pub spec fn is_in_rest(first: Year, stay: Stay, rest: Rest, year: Int) -> Bool {
   if rest == 0 or year <= first { return false }
   match stay {
     :more_years(more) => year <= first + more + rest
     :until_cleared => true
+  }
+}
+
+// A crop rests the bed as if it grew in every year that it stands, and in no other.
+pub proof fn rest_follows_each_year(first: Year, stay: Stay, rest: Rest, year: Year) {
+  claim is_in_rest(first, stay, rest, year) == any stood: Int {
+    first <= stood and stay.lasts_into(first, stood) and stood < year <= stood + rest
+  }
+
+  spec latest = min(stay.last_year(first) else year, year - 1)
+  prove if is_in_rest(first, stay, rest, year) {
+    first <= latest and stay.lasts_into(first, latest) and latest < year <= latest + rest
   }
 }
 
@@ -422,7 +429,7 @@ fn spoils(crop: Planting, plan: Planting, rest: Rest) -> Bool {
     and plan.status == :planned
     and crop.bed_id == plan.bed_id
     and crop.family == plan.family
-    and is_in_rest(crop.year, crop.stay, rest, plan.year)
+    and rotation.keeps_out(crop.year, crop.stay, rest, plan.year)
     and crop.warned_of.has(plan.plan_key())
 }
 
@@ -457,7 +464,7 @@ fn State.has_rested_for(self, crop: Planting) -> Bool {
   history.all(
     other => other.family != crop.family
       or other.status == :skipped
-      or not is_in_rest(other.year, other.stay, rest, crop.year)
+      or not rotation.keeps_out(other.year, other.stay, rest, crop.year)
       or history.any(grown => spoils(grown, other, rest))
   )
 }
@@ -505,5 +512,5 @@ fn State.puts_at_risk(self, crop: Planting, plan: Planting, this_year: Int) -> B
     and plan.year >= this_year
     and plan.bed_id == crop.bed_id
     and plan.family == crop.family
-    and is_in_rest(crop.year, crop.stay, @rest_for(crop.family), plan.year)
+    and rotation.keeps_out(crop.year, crop.stay, @rest_for(crop.family), plan.year)
 }

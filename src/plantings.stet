@@ -144,9 +144,8 @@ export mutation change(
   loses_record =
     saved.status.was_planted and (not entry.status.was_planted or saved.recorder_id != member.id)
   var summary = describe_change(saved, entry)
-  if not saved.status.is_same_stage(entry.status) { summary = with_stay(summary, saved) }
-  if saved.status.was_planted and not entry.status.was_planted {
-    summary = db.drop_reports(member, id, saved.year, summary)
+  if not saved.status.is_same_stage(entry.status) {
+    summary = undo_later_years(edit db, member, id, saved, summary)
   }
 
   corrections.add_if_needed(edit db, edit tx, member, changed, summary, loses_record)
@@ -162,9 +161,31 @@ export mutation remove(edit db: State, edit tx: Tx, seen: Seen<SavedEntry>) {
   seen.check_unchanged(SavedEntry { id, entry: Entry(saved) })
   db.remove_planting(id)
   loses_record = saved.status.was_planted
-  var summary = with_stay(describe_removal(saved), saved)
-  if loses_record { summary = db.drop_reports(member, id, saved.year, summary) }
+  summary = undo_later_years(edit db, member, id, saved, describe_removal(saved))
   corrections.add_if_needed(edit db, edit tx, member, saved, summary, loses_record)
+}
+
+// For a crop that's removed or moves to another stage. Returns `summary`, with what its later years
+// said.
+fn undo_later_years(
+  edit db: State,
+  member: Member,
+  id: Str,
+  saved: Planting,
+  summary: Str,
+) -> Text {
+  claim every words: Text {
+    if summary.contains(words) { result.contains(words) }
+  }
+
+  claim if saved.status.was_planted {
+    state.drops_into(old db, db, id, saved.year, member.this_year, result)
+  } else {
+    identical(db, old db)
+  }
+
+  told = with_stay(summary, saved)
+  if saved.status.was_planted { db.drop_reports(member, id, saved.year, told) } else { told }
 }
 
 // The crop is only saved if the member has accepted a warning of each of these, apart from those

@@ -76,6 +76,6 @@ pub fn Planting.plan_key(self) -> PlanKey {
 
 // How a grown crop did in one of its later years. Its recorder is whoever first reported on that
 // year.
-pub data Report { status: Status, note: Note, recorder_id: Text }
+pub data Report { status: Status, note: Note, recorder_id: Text } where status.was_planted
 
 pub data Correction { year: Year, summary: Text, author_id: Text, made_at: Moment }

@@ -18,10 +18,7 @@ fn keep_rules_of_reports(before: State, after: State, edit tx: saved_state.Tx) {
   proved require kept_own_plots
 
   of_grown_years = after.reports.all_changes(before.reports, (key, _, new_report) => {
-    report = new_report else return true
-    report.status.was_planted
-      and key.1 <= this_year
-      and grows_on_in(after.plantings.get(key.0), key.1)
+    new_report is none or (key.1 <= this_year and grows_on_in(after.plantings.get(key.0), key.1))
   })
 
   none_stranded = after.plantings.all_changes(

@@ -8,6 +8,9 @@ import ./state { is_in_rest }
 // Whether a crop that goes in in `first` keeps its family out in `year`. It does from its second
 // year until the rest after its last is over, unless the family has no rest.
 pub fn keeps_out(first: Year, stay: Stay, rest: Rest, year: Year) -> Bool {
+  // The rules and the refusals both ask this.
+  claim result == is_in_rest(first, stay, rest, year)
+
   rest > 0 and first < year and stay.lasts_into(first, year - rest)
 }
 

@@ -171,7 +171,7 @@ pub fn State.drop_reports(edit self, member: Member, id: Str, last: Int, summary
   told
 }
 
-spec fn drops_into(
+pub spec fn drops_into(
   before: State,
   after: State,
   id: Str,

@@ -575,7 +575,6 @@ test "a new report is by its year's gardener, of a grown crop, in a year that's 
     ("bo", "garlic", 2030, report_by("bo"), of_years),
     ("bo", "old", 2027, report_by("bo"), of_years),
     ("bo", "current", 2027, report_by("bo"), of_years),
-    ("bo", "garlic", 2027, Report { ..report_by("bo"), status: :skipped }, of_years),
     ("bo", "garlic", 2027, report_by("ann"), "the first to report on a year is its recorder"),
     ("cora", "garlic", 2026, report_by("cora"), rule_of_rewrites),
   )

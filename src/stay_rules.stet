@@ -87,7 +87,18 @@ fn moves_history(crop: Planting, stay: Stay, this_year: Int) -> Bool {
   }
 
   (was, now) = (crop.last_year() else this_year, stay.last_year(crop.year) else this_year)
-  crop.status != :skipped and was != now and min(was, now) + 1 < this_year
+  first_changed = min(was, now) + 1
+  prove if crop.status != :skipped and was != now and first_changed < this_year {
+    crop.stands_in(first_changed) != Planting { ..crop, stay }.stands_in(first_changed)
+  }
+
+  crop.status != :skipped and was != now and first_changed < this_year
+}
+
+// The rules and the warnings both ask whether a stay is longer.
+pub proof fn a_longer_stay_adds_a_year(crop: Planting, stay: Stay, year: Year) {
+  require Planting { ..crop, stay }.stands_in(year) and not crop.stands_in(year)
+  claim stay.is_longer_than(crop.stay) and not crop.stay.is_longer_than(stay)
 }
 
 // Whether the caller has the bed this year, or in the crop's first year if that's still to come.
@@ -105,7 +116,7 @@ fn quotes_stays(before: State, after: State, crop: Planting, year: Int, stay: St
     and is_quoted(before, after, crop, year, stay.label(crop.year))
 }
 
-fn is_gone_by(crop: Planting, year: Int) -> Bool {
+pub fn is_gone_by(crop: Planting, year: Int) -> Bool {
   crop.status == :skipped or (crop.stay is :more_years(more) and crop.year + more < year)
 }
 

@@ -43,6 +43,7 @@ view NewCropForm(plot: Plot, choice: Choice, on.back, on.close) {
 
   <form
     on.submit={
+      // allow(unchecked-edit): this adds a crop, and its stay starts from the usual one.
       _ = await Server.plantings.add(plot.slot, choice.crop, @accepted, form, stay: @stay)
       on.close()
     }

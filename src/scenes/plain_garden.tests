@@ -94,7 +94,13 @@ pub fn PlainGarden.opens_in(self, slot: Slot, family: Family) -> Int? {
   if later == slot or later.year > far_off { none } else { later.year }
 }
 
-pub fn PlainGarden.warnings(self, reader: Person, slot: Slot, last_year: Int, family: Family) -> List<Text> {
+pub fn PlainGarden.warnings(
+  self,
+  reader: Person,
+  slot: Slot,
+  last_year: Int,
+  family: Family,
+) -> List<Text> {
   years = List.filled_by(last_year - slot.year + 1, i => slot.year + i)
   spoiled = @crops.filter(
     plan => plan.slot.bed_id == slot.bed_id
@@ -159,7 +165,16 @@ pub fn PlainGarden.add(
   status: Status,
   last_year: Int,
 ) {
-  crop = PlainCrop { id, slot, plant, status, grower: @holders.get(slot), recorder: person, last_year }
+  crop = PlainCrop {
+    id,
+    slot,
+    plant,
+    status,
+    grower: @holders.get(slot),
+    recorder: person,
+    last_year,
+  }
+
   @crops.push(crop)
   @note_what_it_spoils(crop)
   @list_if_corrected(person, crop, loses_record: false)
@@ -212,7 +227,12 @@ pub fn PlainGarden.kind_allows(self, plant: Plant, first_year: Int, last_year: I
 
 fn PlainGarden.now_in(self, crop: PlainCrop) -> Slot { Slot { ..crop.slot, year: @this_year } }
 
-fn PlainGarden.may_restay_as_gardener(self, person: Person, crop: PlainCrop, last_year: Int) -> Bool {
+fn PlainGarden.may_restay_as_gardener(
+  self,
+  person: Person,
+  crop: PlainCrop,
+  last_year: Int,
+) -> Bool {
   kind_allows = @kind_allows(crop.plant, crop.slot.year, last_year)
   if not has_grown(crop.status) and @tends(person, crop.slot) and kind_allows { return true }
   if not @tends(person, @now_in(crop)) or last_year < @this_year { return false }
@@ -243,7 +263,9 @@ pub fn PlainGarden.restay(edit self, person: Person, at: Int, last_year: Int) {
   kept = copy @crops[at]
   for i in 0..@crops.size {
     plan = copy @crops[i]
-    if plan.status == :planned and plan.slot.year >= @this_year and @is_soon_after(kept, plan.slot, plan.plant.family) {
+    if plan.status == :planned
+        and plan.slot.year >= @this_year
+        and @is_soon_after(kept, plan.slot, plan.plant.family) {
       @crops[i].spoiler_ids.push(kept.id)
     }
   }
