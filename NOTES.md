@@ -73,8 +73,9 @@ Kinds and stays:
 - Whether a crop is blocked, the four-year limit and "each crop once a year" go by its first year alone.
 - Warnings cover the whole stay and the rest after it. Lengthening a stay warns of all those plans, even ones that are blocked already.
 - A plan's gardener may change its stay, as its kind allows. This year's gardener may clear any standing crop, which makes this year its last, or give it a later end that its kind allows. They may also mark a grown crop that ended last year as still in the ground, if its kind allows, and a perennial then stays through this year or until cleared.
-- The coordinator may give a grown crop any stay, whatever its kind. They may clear someone else's standing plan, but not otherwise change its stay.
+- The coordinator may give a grown crop any stay, whatever its kind, though the page offers no last year over five years ahead. They may clear someone else's standing plan, but not otherwise change its stay.
 - A change of stay is listed once, before and after, if someone else recorded the crop as grown, or if only the coordinator could have made it. What this year's gardener may do is listed under this year, and the rest under the crop's first.
 - Each later year of a grown crop has its own result and note, at first Planted and none. Once that year begins, its gardener or the coordinator may report on it. The first to change it is that year's recorder, and anyone else's rewriting is listed. The crop keeps its grower.
+- A report that's dropped is listed with the change that drops it, under the crop's first year. It doesn't come back if the stay does.
 - An unrecorded plan keeps its stay, and can be cleared, but its later years take no reports.
 - A crop that's marked as never planted stands in no year. It keeps its stay in case it's brought back, and meanwhile that can only be shortened.
