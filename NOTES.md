@@ -1,14 +1,14 @@
 # Notes
 
 ## Open questions
-- Should shortening a stay ever warn? It can free a spoiled plan, which then counts again and may block a later one. For now that's flagged with no warning, as when a crop is undone.
-- May a gardener give a perennial a last year that's several years off? For now it stays one year, two, or until cleared.
+- Should the second part of a split bed go on resting? The ticket gives it "nothing planted", and doesn't mention rests. For now it does, since it's the same soil, and a crop that grew always rests its bed in full. A bed that's drawn by hand on that ground is still open to every family.
+- Should a crop that's recorded in the first part after a split, for an earlier year, rest the second too? For now it doesn't, since that could block a plan there with no warning. The coordinator can record it in both.
 
 ## Rules that must always hold
 Who may see and do what:
 - A visitor, or a newcomer whom the coordinator hasn't let in, sees nothing of the garden.
 - A gardener sees every bed, plan and record, and other people's names, but not their email addresses.
-- Only the coordinator draws beds, assigns them, sets rest periods and kinds, and lets people in.
+- Only the coordinator draws and splits beds, assigns them, sets rest periods and kinds, and lets people in.
 - A gardener plans and records only in a bed that's assigned to them for that year, though a stay may run into someone else's.
 - Nothing that a gardener does changes what stood in a finished year, or how it did.
 - Only the coordinator can correct a finished year, and each correction is listed with the bed for good.
@@ -29,6 +29,8 @@ The soil:
 - Nothing is recorded as grown in a year that hasn't begun.
 - A bed that has crops or corrections on record is never deleted.
 - No two beds share any ground.
+- The two parts of a split bed together cover exactly the ground that it did, and a refused split changes nothing.
+- Splitting a bed doesn't end the rest after a crop that grew in it, for either part.
 
 ## Other rules
 - A season is a year. Crops of one family may share a bed within a year, and rest is counted in whole years. After tomatoes in 2026, a rest of 3 years opens the bed to nightshades in 2030.
@@ -38,7 +40,7 @@ The soil:
 - This year's gardener may spoil a later plan, once they've been warned. That plan is kept and flagged, and can't be planted while they clash.
 - Once someone who was warned of a plan records the crop that spoils it as grown, or lengthens that grown crop's stay, the plan rests nothing whenever that crop blocks it, even after its own year finishes. It's still kept and flagged.
 - Every other plan counts as a crop until it's removed or marked as never planted, even if nobody recorded it before its year finished. That includes one that's blocked only by a plan, a longer rest or a relisting, and one whose year had finished before the crop was recorded. It also includes one that has since been dropped and made again, or whose blocking crop was recorded by the first release.
-- A spoiled plan counts again if the crop is undone, and for as long as a shorter rest or a shorter stay frees it. A later plan that this blocks is flagged, and needs no warning.
+- A spoiled plan counts again if the crop is undone, and for as long as a shorter rest or a shorter stay frees it. A later plan that this blocks is flagged, and needs no warning, so shortening a stay never warns.
 - A gardener may erase a crop that they recorded as grown until its first year finishes, even after someone else has reported on it. Its rest goes too.
 - Whoever removes a grown crop, or turns it to Planned or Never planted, is told first that it will be listed. The correction gives who, when, the crop, its result and its whole note, and any stay and later reports.
 - Whoever takes a bed over may change its crops' results and notes until the year finishes.
@@ -63,10 +65,18 @@ The soil:
 - Unsaved typing beside the drawing board stays on that device until it's saved or discarded.
 - A retired bed leaves the map after its last year with a gardener or a standing crop, and can't be assigned. It can't be retired while a plan or a grown crop stays until cleared. It keeps its ground and its history, and can be brought back.
 
+Splitting a bed:
+- A bed is split into left and right, or top and bottom. The first part is the left or the top one. The form begins by dividing the longer side, or the width if they're equal, and gives the first part half, rounded up. Choosing the other cut halves that side.
+- The first part keeps the bed's name, note, gardeners, crops and corrections. The second is a bed of its own, with the same note, no gardener and nothing planted. It can be assigned at once, for this year too. A split isn't listed as a correction.
+- A split is refused if either part would have no squares, the name wouldn't do for a new bed, or the bed is retired, even from a year to come. It's also refused if the bed has been deleted, or isn't where it was or the size that it was when the form was opened. A new name or note doesn't stop it.
+- The second part inherits the rest after each crop that had grown in the bed, and each unrecorded plan of a finished year that was resting it. It inherits none from a plan for this year or later. A crop that's still standing counts there through the year of the split. Splitting again passes all of that on.
+- An inherited rest follows the family's rest period and the crop's listing. It goes for good if the crop is removed or undone, and shortens with its stay. Nothing else that's done in one part reaches the other.
+- An inherited rest doesn't stop a bed from being retired or deleted.
+
 Kinds and stays:
 - Each listed crop is annual, overwintering or perennial. Changing that leaves saved stays alone, even when a plan is then planted.
 - At first, Garlic, Leeks, Onions, Shallots, Kale, Broccoli, Brussels sprouts, Cabbage, Fava beans, Clover, Rye, Parsnips, Chard and Spinach overwinter. Asparagus, Rhubarb, the rose family and the mint family except Basil are perennial, which includes crops that the coordinator adds to those two families. All others are annual. A kind that's been set outlasts taking the crop off the list.
-- A planned or grown crop stands from its first year through its last, which by default are the same. An overwintering crop may stay one more year. A perennial may too, or until cleared, which the page picks for a new one. A new crop's stay has to suit its kind, whoever adds it.
+- A planned or grown crop stands from its first year through its last, which by default are the same. An overwintering crop may stay one more year. A perennial may too, or until cleared, which the page picks for a new one, but a gardener can't give it a last year further off. A new crop's stay has to suit its kind, whoever adds it.
 - Before a stay is saved, the page says who else has the bed in the years that it would add.
 - Each later year shows the crop marked "since 2027", with the flag of its first year. History has a row for each year so far. A blocked plan is counted and announced once, to its first year's gardener.
 - A crop rests the bed as if it grew in every year that it stands, so a family with no rest is never closed. Where a crop that stays until cleared keeps a bed closed, the map says "Until cleared".
