@@ -2,6 +2,7 @@
 import calls { Edit, Seen }
 import unicode
 import server/backend { Staff, Tx }
+import ../share/cuts { Cut }
 import ../share/ground { Area, Extent }
 import ./landmarks { DrawnLandmark }
 import ./records { Bed, Name, Note }
@@ -9,6 +10,7 @@ import ./state { State }
 
 pub data Details { name: Name, note: Note = "", area: Area }
 pub data DrawnBed { key id: Text, details: Details, retired_from: Int? }
+pub data SavedArea { id: Text, area: Area }
 pub data Drawing { extent: Extent, beds: List<DrawnBed>, landmarks: List<DrawnLandmark> }
 
 fn Details.new(bed: Bed) -> Details { Details { name: bed.name, note: bed.note, area: bed.area } }
@@ -44,6 +46,35 @@ export mutation place(_: Staff, edit db: State, id: Text, area: Area) {
   bed = saved_bed(db, id)
   check_ground(db, id, area)
   db.beds.put(id, Bed { ..bed, area })
+}
+
+// The bed becomes the first part, with `kept` squares. Returns the id of the second, called `name`.
+export mutation split(
+  _: Staff,
+  edit db: State,
+  edit tx: Tx,
+  seen: Seen<SavedArea>,
+  cut: Cut,
+  kept: Int,
+  name: Name,
+) -> Text {
+  (id, second_id) = (seen.value.id, tx.new_id())
+  bed = saved_bed(db, id)
+  seen.check_unchanged(
+    SavedArea { id, area: bed.area },
+    message: "{bed.name} has been moved or resized since you opened this form. Cancel, and start again.",
+  )
+  if bed.retired_from is some(year) {
+    fail calls.invalid("{bed.name} is retired from {year} on, so it can't be split.")
+  }
+
+  (first, second) = cut.parts(bed.area, kept)
+    else fail calls.invalid("Each part needs at least one square.", field: "kept")
+  check_name(db, second_id, name)
+  check_ground(db, id, bed.area)
+  db.beds.put(id, Bed { ..bed, area: first })
+  db.beds.insert(second_id, Bed { name, note: bed.note, area: second })
+  second_id
 }
 
 export mutation delete(_: Staff, edit db: State, seen: Seen<DrawnBed>) {
