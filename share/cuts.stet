@@ -1,9 +1,9 @@
 // The two ways to cut a bed in two. The first part is the left or the top one.
 import ./ground { Area }
 
-pub table Cut  | label: Str {
-  left_right   | "Left and right"
-  top_bottom   | "Top and bottom"
+pub table Cut | label: Str       | first_side: Str | second_side: Str {
+  left_right  | "Left and right" | "Left"          | "Right"
+  top_bottom  | "Top and bottom" | "Top"           | "Bottom"
 }
 
 // How many squares the cut shares out.

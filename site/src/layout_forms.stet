@@ -50,7 +50,7 @@ pub view GardenForm(settings: Settings) {
   </form>
 }
 
-pub view BedForm(bed: DrawnBed) {
+pub view BedForm(bed: DrawnBed, on.split) {
   var draft = Draft.of(bed.details)
 
   <form
@@ -76,14 +76,15 @@ pub view BedForm(bed: DrawnBed) {
     <drafts.Autosave name="bed {bed.id}"/>
     <button>"Save bed"</button>
   </form>
-  <BedActions bed={bed}/>
+  <BedActions bed={bed} on.split={on.split()}/>
 }
 
-view BedActions(bed: DrawnBed) {
+view BedActions(bed: DrawnBed, on.split) {
   live decision = calls.deciding_on(bed)
 
   if bed.retired_from is some(year) { <p class="alert">"This bed is retired from {year} on."</p> }
   <div class="row">
+    <button class="ghost" on.click={on.split()}>"Split bed"</button>
     if bed.retired_from is none {
       <button class="ghost" on.click={await Server.beds.retire(bed.id)}>"Retire bed"</button>
     } else {

@@ -11,6 +11,7 @@ import ./drawing_board { DrawingBoard, Piece }
 import ./layout { Manage }
 import ./layout_forms { BedForm, GardenForm, LandmarkPanel }
 import ./sight_label { SightLabel }
+import ./split_dialog { SplitDialog }
 
 view LayoutScreen() at "/manage/layout" in Manage {
   live drawing = await Server.beds.drawing()
@@ -31,6 +32,7 @@ view LayoutScreen() at "/manage/layout" in Manage {
 
   live pieces = @bed_pieces + @landmark_pieces
   var selected_id: Text? = none
+  var bed_to_split: DrawnBed? = none
 
   action draw_bed(area: Area) {
     queue if running
@@ -88,7 +90,7 @@ view LayoutScreen() at "/manage/layout" in Manage {
     </div>
     <aside class="card stack">
       if @drawing.beds.first_where(bed => bed.id == @selected_id) is some(selected) {
-        <BedForm bed={selected} key={selected.id}/>
+        <BedForm bed={selected} key={selected.id} on.split={@bed_to_split = selected}/>
       } else if @drawing.landmarks.first_where(it => it.id == @selected_id) is some(landmark) {
         <LandmarkPanel landmark={landmark}/>
       } else {
@@ -96,6 +98,9 @@ view LayoutScreen() at "/manage/layout" in Manage {
       }
     </aside>
   </div>
+  if @bed_to_split is some(bed) {
+    <SplitDialog bed={bed} key={bed.id} on.close={@bed_to_split = none}/>
+  }
 }
 
 fn unused_name(drawn: [DrawnBed]) -> Text {

@@ -13,14 +13,21 @@ pub const whole_oak = Area { left: 2, top: 1, width: 5, depth: 3 }
 // Ann has Oak in 2027 and 2028. There's no Elm until Oak is split.
 pub fn wide_garden() -> SmallGarden {
   (admin, (ann, ann_id), (bo, bo_id)) = (signed_in("admin"), invited("Ann"), invited("Bo"))
-  oak_id = admin.send(Server.beds.draw(Details { name: "Oak", note: "Heavy clay", area: whole_oak }))
+  oak_id =
+    admin.send(Server.beds.draw(Details { name: "Oak", note: "Heavy clay", area: whole_oak }))
   garden = SmallGarden { admin, ann, bo, ann_id, bo_id, oak_id, elm_id: "" }
   for year in [2027, 2028] { garden.assign(garden.oak(year), garden.ann_id) }
   garden
 }
 
 // The call that splits a bed as it now is.
-pub fn splitting(garden: SmallGarden, id: Str, cut: Cut, kept: Int, name: Name) -> ExportCall<Text> {
+pub fn splitting(
+  garden: SmallGarden,
+  id: Str,
+  cut: Cut,
+  kept: Int,
+  name: Name,
+) -> ExportCall<Text> {
   bed = drawn_beds(garden.admin).first_where(drawn => drawn.id == id) else panic("it's drawn")
   Server.beds.split(Seen.of(SavedArea { id, area: bed.details.area }), cut, kept, name)
 }

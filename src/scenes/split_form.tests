@@ -1,0 +1,151 @@
+// The form that splits a bed.
+import calls { Seen }
+import test_tabs { BrowserTab, css }
+import server/scenarios { becomes_true, kill, start, wait }
+import ../../share/ground { Area }
+import ../beds { drawn_beds }
+import ../main { play }
+import ../people { invited }
+import ./small_garden { SmallGarden }
+import ./wide_garden { ground_plan, whole_oak, wide_garden }
+
+with scenarios, test_tabs
+
+const kept_field = "Squares that the first part keeps"
+const name_field = "Name of the second part"
+
+fn open_form(small: SmallGarden) -> BrowserTab {
+  tab = small.admin.open_tab("/manage/layout")
+  tab.click("Oak")
+  tab.click("Split bed")
+  tab
+}
+
+fn parts(tab: BrowserTab) -> List<Text> { tab.texts(css(".parts li")) }
+
+test "the form shows both parts' sizes, and then saves them" {
+  play(() => {
+    small = wide_garden()
+    tab = open_form(small)
+    expect tab.value("Split into") == "left_right" and tab.value(kept_field) == "3"
+    expect parts(tab) == ["Oak Left 3 × 3", "The new bed Right 2 × 3"]
+    tab.type(name_field, "Elm")
+    expect parts(tab) == ["Oak Left 3 × 3", "Elm Right 2 × 3"]
+    tab.click("Save")
+    expect ground_plan(small) == ["Oak 3x3 at 2,1", "Elm 2x3 at 5,1"]
+    expect tab.count(css("dialog")) == 0 and tab.value("Width") == "3"
+    expect tab.texts(css(".bed")) == ["Oak 3 × 3", "Elm 2 × 3"]
+
+    tab.click("Elm")
+    tab.click("Split bed")
+    expect parts(tab) == ["Elm Top 2 × 2", "The new bed Bottom 2 × 1"]
+  })
+}
+
+test "the form begins by halving the longer side, or the width if they're equal" {
+  (width, depth, first_part) =
+    each((4, 4, "Oak Left 2 × 4"), (3, 7, "Oak Top 3 × 4"), (2, 1, "Oak Left 1 × 1"))
+  play(() => {
+    small = wide_garden()
+    small.admin.send(Server.beds.place(small.oak_id, Area { ..whole_oak, width, depth }))
+    expect parts(open_form(small))[0] == first_part
+  })
+}
+
+test "choosing the other cut halves that side, and the sizes follow what's typed" {
+  play(() => {
+    small = wide_garden()
+    tab = open_form(small)
+    tab.type(name_field, "Elm")
+    tab.type("Split into", "Top and bottom")
+    expect parts(tab) == ["Oak Top 5 × 2", "Elm Bottom 5 × 1"]
+    tab.type(kept_field, "1")
+    expect parts(tab) == ["Oak Top 5 × 1", "Elm Bottom 5 × 2"]
+    tab.click("Save")
+    expect ground_plan(small) == ["Oak 5x1 at 2,1", "Elm 5x2 at 2,2"]
+
+    tab.click("Split bed")
+    tab.type(name_field, "Ash")
+    tab.type("Split into", "Top and bottom")
+    expect tab.is_visible("Oak is 5 × 1, and each part needs some of it.")
+    tab.click("Save")
+    expect tab.has_text(css("dialog"), "Each part needs at least one square.")
+    tab.click("Cancel")
+    expect ground_plan(small) == ["Oak 5x1 at 2,1", "Elm 5x2 at 2,2"]
+  })
+}
+
+test "the form gives the reason for a refusal, and can then be put right" {
+  play(() => {
+    small = wide_garden()
+    tab = open_form(small)
+    for (kept, name, reason) in [
+      ("0", "Elm", "Each part needs at least one square."),
+      ("3", " ", "Enter a name of up to 40 characters."),
+      ("5", "Elm", "Each part needs at least one square."),
+      ("3", "oak", "Another bed is already called Oak."),
+    ] {
+      tab.type(kept_field, kept)
+      tab.type(name_field, name)
+      tab.click("Save")
+      expect tab.texts(css(".field-error, .form-error")) == [reason]
+      expect ground_plan(small) == ["Oak 5x3 at 2,1"]
+    }
+
+    tab.type(name_field, "Elm")
+    tab.click("Save")
+    expect ground_plan(small) == ["Oak 3x3 at 2,1", "Elm 2x3 at 5,1"]
+  })
+}
+
+test "a form that was opened before the bed was widened is refused, until it's opened again" {
+  play(() => {
+    (small, (deputy, _)) = (wide_garden(), invited("Dev", :coordinator))
+    tab = open_form(small)
+    tab.type(name_field, "Elm")
+    deputy.send(Server.beds.place(small.oak_id, Area { ..whole_oak, width: 6 }))
+    expect becomes_true(15s, () => tab.texts(css(".bed")) == ["Oak 6 × 3"])
+    for _ in 0..2 {
+      tab.click("Save")
+      expect tab.has_text(
+        css("dialog"),
+        "Oak has been moved or resized since you opened this form.",
+      )
+      expect ground_plan(small) == ["Oak 6x3 at 2,1"]
+    }
+
+    tab.click("Cancel")
+    tab.click("Split bed")
+    tab.type(name_field, "Elm")
+    tab.click("Save")
+    expect ground_plan(small) == ["Oak 3x3 at 2,1", "Elm 3x3 at 5,1"]
+  })
+}
+
+test "the form stays to say that its bed has been deleted" {
+  play(() => {
+    small = wide_garden()
+    tab = open_form(small)
+    tab.type(name_field, "Elm")
+    small.admin.send(Server.beds.delete(Seen.of(drawn_beds(small.admin)[0])))
+    expect becomes_true(15s, () => tab.count(css(".bed")) == 0)
+    tab.click("Save")
+    expect tab.has_text(css("dialog"), "That bed isn't in the garden any more.")
+    expect ground_plan(small).is_empty()
+  })
+}
+
+test "a bed is split once whatever the network does, and stays split after a restart" {
+  play(() => {
+    small = wide_garden()
+    tab = open_form(small)
+    tab.type(name_field, "Elm")
+    tab.set_network(each(:lost_request(1), :lost_reply(1)))
+    tab.click("Save")
+    wait(45s)
+    expect tab.count(css("dialog")) == 0
+    kill()
+    start([])
+    expect ground_plan(small) == ["Oak 3x3 at 2,1", "Elm 2x3 at 5,1"]
+  })
+}
