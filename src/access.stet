@@ -142,9 +142,7 @@ pub fn State.addition_refusal(self, member: Member, crop: Planting) -> Refusal? 
     if member.is_coordinator { return none }
   }
 
-  history = @history(member, bed_id)
-  proof history_shows_rest(self, bed_id, history, family)
-  :resting(try rotation.blocker(history, family, year, @rest_for(family)))
+  :resting(try rotation.blocker(@soil(member, bed_id), family, year, @rest_for(family)))
 }
 
 // This is for a stay that's being chosen. One that's been saved outlasts a change of kind.

@@ -58,7 +58,7 @@ export mutation split(
   kept: Int,
   name: Name,
 ) -> Text {
-  (id, second_id) = (seen.value.id, tx.new_id())
+  (member, id, second_id) = (db.author(tx), seen.value.id, tx.new_id())
   bed = saved_bed(db, id)
   seen.check_unchanged(
     SavedArea { id, area: bed.area },
@@ -74,6 +74,7 @@ export mutation split(
   check_ground(db, id, bed.area)
   db.beds.put(id, Bed { ..bed, area: first })
   db.beds.insert(second_id, Bed { name, note: bed.note, area: second })
+  db.pass_on_rests(member, id, second_id)
   second_id
 }
 
@@ -85,6 +86,7 @@ export mutation delete(_: Staff, edit db: State, seen: Seen<DrawnBed>) {
   }
 
   for key in db.assignments.all().under(id).keys() { db.assignments.remove(key) }
+  db.drop_inherited(id)
   db.beds.remove(id)
 }
 

@@ -31,9 +31,8 @@ fn acts_as_coordinator(db: State, member: Member, crop: Planting) -> Bool {
         or (crop.status.was_planted and not db.is_rested_for(crop.bed_id, crop.family, crop.year))))
 
   if not member.is_coordinator { return false }
-  history = db.history(member, crop.bed_id)
-  proof state.history_shows_rest(db, crop.bed_id, history, crop.family)
-  blocker = rotation.blocker(history, crop.family, crop.year, db.rest_for(crop.family))
+  soil = db.soil(member, crop.bed_id)
+  blocker = rotation.blocker(soil, crop.family, crop.year, db.rest_for(crop.family))
   breaks_rest = crop.status.was_planted and blocker is not none
   breaks_rest or not db.tends(member, crop.bed_id, crop.year)
 }

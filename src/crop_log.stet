@@ -26,10 +26,10 @@ export query list(user: User, now: Now, db: State) -> List<LoggedCrop> {
   member = db.viewer(user, now)
   var logged = List<LoggedCrop>()
   for bed in db.beds.all() {
-    history = db.history(member, bed.key())
+    soil = db.soil(member, bed.key())
     for id in db.planting_ids(member, bed.key()) {
       crop = db.planting(member, id)
-      flag = flag_of(db, member, history, crop)
+      flag = flag_of(db, member, soil, crop)
       for year in Int(crop.year)..=max(crop.year, member.this_year) {
         if year > crop.year and not crop.stands_in(year) { break }
         entry = reports.entry_in(db, member, id, crop, year)
@@ -50,8 +50,8 @@ export query list(user: User, now: Now, db: State) -> List<LoggedCrop> {
   logged
 }
 
-fn flag_of(db: State, member: Member, history: [Planting], crop: Planting) -> Flag? {
-  blocker = rotation.blocker(history, crop.family, crop.year, db.rest_for(crop.family))
+fn flag_of(db: State, member: Member, soil: [Planting], crop: Planting) -> Flag? {
+  blocker = rotation.blocker(soil, crop.family, crop.year, db.rest_for(crop.family))
   plots.flag_for(
     crop.status,
     has_clash: blocker is not none,

@@ -60,6 +60,21 @@ fn keep_rules_of_soil(before: State, after: State, edit tx: saved_state.Tx) {
     tx.keeps_rule("a resting bed takes only the coordinator's record of what grew", in_rested_beds)
   proved require kept_rest
 
+  // Otherwise a bed could lose a rest, or have a plan blocked with no warning.
+  follows_record = after.inherited.all_changes(before.inherited, (key, old_stay, new_stay) => {
+    (bed_id, id) = key
+    if not before.beds.has(bed_id) or not after.beds.has(bed_id) { return true }
+    was = old_stay else return false
+    crop = after.plantings.get(id) else return new_stay is none
+    stay = new_stay
+      else return not crop.status.was_planted and before.plantings.get(id)?.status != crop.status
+    stay == crop.stay and was.is_longer_than(stay)
+  })
+
+  kept_inherited =
+    tx.keeps_rule("an inherited rest only shrinks, along with its crop's record", follows_record)
+  proved require kept_inherited
+
   true_spoilers = after.plantings.all_changes(before.plantings, (_, old_crop, new_crop) => {
     now = new_crop else return true
     if old_crop is some(was) and is_at_same_stage(was, now) {
@@ -394,6 +409,16 @@ pub spec fn State.is_rested_for(self, bed_id: Str, family: Family, year: Int) ->
         and not @is_spoiled(other) {
       not is_in_rest(other.year, other.stay, @rest_for(family), year)
     }
+  } and not @inherits_rest(bed_id, family, year)
+}
+
+spec fn State.inherits_rest(self, bed_id: Str, family: Family, year: Int) -> Bool {
+  any id: Text {
+    @inherited.row((bed_id, id)) is some(stay)
+      and @plantings.row(id) is some(crop)
+      and crop.family == family
+      and crop.status != :skipped
+      and is_in_rest(crop.year, stay, @rest_for(family), year)
   }
 }
 
@@ -467,6 +492,11 @@ fn State.has_rested_for(self, crop: Planting) -> Bool {
       or not rotation.keeps_out(other.year, other.stay, rest, crop.year)
       or history.any(grown => spoils(grown, other, rest))
   )
+    and @inherited_by(crop.bed_id).all(
+      other => other.family != crop.family
+        or other.status == :skipped
+        or not rotation.keeps_out(other.year, other.stay, rest, crop.year)
+    )
 }
 
 // Whether a crop names just the plans that its recorder has to be warned of, and any `earlier`

@@ -106,6 +106,7 @@ pub fn Plot.new(db: State, member: Member, slot: Slot) -> Plot {
   Slot { bed_id, year } = slot
   (bed, holder_id, history) =
     (saved_bed(db, bed_id), db.holder(bed_id, year), db.history(member, bed_id))
+  soil = db.soil(member, bed_id)
   Plot {
     slot,
     name: bed.name,
@@ -118,8 +119,8 @@ pub fn Plot.new(db: State, member: Member, slot: Slot) -> Plot {
     may_add: db.may_add_to(member, bed_id, year),
     refusal: db.bed_refusal(member, bed_id, year)
       .map(reason => wording.refusal(db, member, reason)),
-    crops: db.planting_ids(member, bed_id).filter_map(id => crop_in(db, member, history, id, year)),
-    outlooks: Family.all.map(family => Outlook(db, member, slot, history, family)),
+    crops: db.planting_ids(member, bed_id).filter_map(id => crop_in(db, member, soil, id, year)),
+    outlooks: Family.all.map(family => Outlook(db, member, slot, history, soil, family)),
   }
 }
 
@@ -128,12 +129,12 @@ pub fn over_years(db: State, member: Member, bed_id: Str, first: Year, last: Yea
 }
 
 // A crop is shown in its first year, and in each later one that it stands in.
-fn crop_in(db: State, member: Member, history: [Planting], id: Str, year: Year) -> Crop? {
+fn crop_in(db: State, member: Member, soil: [Planting], id: Str, year: Year) -> Crop? {
   saved = db.planting(member, id)
   is_first = saved.year == year
   if not is_first and not saved.stands_in(year) { return none }
 
-  blocker = rotation.blocker(history, saved.family, saved.year, db.rest_for(saved.family))
+  blocker = rotation.blocker(soil, saved.family, saved.year, db.rest_for(saved.family))
   clash = if saved.status == :skipped or (saved.status.was_planted and not is_first) {
     none
   } else {
@@ -198,6 +199,7 @@ fn Outlook.new(
   member: Member,
   slot: Slot,
   history: [Planting],
+  soil: [Planting],
   family: Family,
 ) -> Outlook {
   proved require db.is_history_of(slot.bed_id, history)
@@ -205,10 +207,9 @@ fn Outlook.new(
   claim result.has_true_rest(db, slot)
   claim result.has_true_warnings(db, member, slot)
 
-  proof state.history_shows_rest(db, slot.bed_id, history, family)
   (year, rest) = (slot.year, db.rest_for(family))
-  resting = rotation.blocker(history, family, year, rest).map(crop => Resting {
-    open_from: rotation.next_open_year(history, family, year, rest),
+  resting = rotation.blocker(soil, family, year, rest).map(crop => Resting {
+    open_from: rotation.next_open_year(soil, family, year, rest),
     cause: "{wording.story(db, member, crop)}.",
   })
 

@@ -36,6 +36,10 @@ pub fn State.put_planting(edit self, member: Member, id: Str, crop: Planting, ac
     @check_was_warned(member, crop, accepted)
   }
 
+  still_stood = @plantings.get(id) is some(was)
+    and (was.year, was.family) == (crop.year, crop.family)
+    and (crop.status.was_planted or crop.status == was.status)
+  @trim_inherited(id, if still_stood { crop.stay } else { none })
   @plantings.put(id, crop)
 }
 
@@ -140,7 +144,10 @@ pub spec fn plants_nothing_unwarned(
   }
 }
 
-pub fn State.remove_planting(edit self, id: Str) { @plantings.remove(id) }
+pub fn State.remove_planting(edit self, id: Str) {
+  @trim_inherited(id, none)
+  @plantings.remove(id)
+}
 
 pub fn State.put_report(edit self, id: Str, year: Int, take report: Report) {
   @reports.put((id, year), report)

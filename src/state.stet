@@ -1,6 +1,6 @@
 // What the server saves, and the rules that it follows. Rows are held in memory, and each change is
 // synced to a log on disk before the reply is sent.
-part access, planting_rules, report_rules, saving, stay_rules
+part access, inheriting, planting_rules, report_rules, saving, stay_rules
 
 import calls
 import tzdata
@@ -48,6 +48,9 @@ pub type State {
   reports: store.Table<(Text, Int), Report> = store.Table(),  // by the crop's id and the year
   // by the bed's id, then its own
   corrections: store.Table<(Text, Text), Correction> = store.Table(),
+  // How long a crop stood on a bed's ground before that was split off, by the bed's id and the
+  // crop's.
+  inherited: store.Table<(Text, Text), Stay, store.InMemory, InheritedIndexes> = store.Table(),
 }
 
 pub State is store.Tables
@@ -85,6 +88,7 @@ pub State is saved_state.Stored {
       plantings: _,
       reports: _,
       corrections: _,
+      inherited: _,
     } = after
 
     only_own_name = names.all_changes(before.names, (member_id, _, _) => member_id == tx.user_id)

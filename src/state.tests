@@ -107,6 +107,41 @@ test "only the coordinator sets the garden up" {
   expect broken_rule(user_id, db => { db.garden.time_zone = "Asia/Tokyo" }) == rule
 }
 
+// Elm was split off Oak, and has inherited two years of its old nightshades.
+fn split_state() -> State {
+  var split = sample_state()
+  split.beds.put("elm", Bed { name: "Elm", area: Area { ..oak.area, left: 4 } })
+  split.assignments.put(("elm", 2030), "bo")
+  split.inherited.put(("elm", "old"), :more_years(1))
+  split
+}
+
+test "an inherited rest only shrinks, along with its crop's record" {
+  (user_id, split) = (each("bo", "cora"), split_state())
+  rule = "an inherited rest only shrinks, along with its crop's record"
+  expect broken_from(split, user_id, db => db.inherited.remove(("elm", "old"))) == rule
+  expect broken_from(split, user_id, db => db.inherited.put(("elm", "old"), :until_cleared)) == rule
+  expect broken_from(split, user_id, db => db.inherited.put(("elm", "current"), one_year)) == rule
+  expect broken_from(split, user_id, db => db.inherited.put(("elm", "old"), one_year)) == ""
+
+  var longer = copy split
+  longer.plantings.put("old", Planting {
+    ..crop_of("ann", 2026, :nightshades, :thrived),
+    stay: :more_years(1),
+  })
+
+  expect broken_from(longer, user_id, db => db.inherited.put(("elm", "old"), one_year)) == rule
+}
+
+test "a bed takes no plan during a rest that it inherited" {
+  plan = Planting { ..crop_of("bo", 2030, :nightshades, :planned), bed_id: "elm" }
+  var split = split_state()
+  expect broken_from(split, "bo", db => db.plantings.put("new", plan))
+    == "a resting bed takes only the coordinator's record of what grew"
+  split.inherited.put(("elm", "old"), one_year)
+  expect broken_from(split, "bo", db => db.plantings.put("new", plan)) == ""
+}
+
 test "the garden's time zone exists" {
   expect broken_rule("cora", db => { db.garden.time_zone = "Narnia" })
     == "the garden's time zone exists"

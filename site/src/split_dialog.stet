@@ -51,7 +51,9 @@ pub view SplitDialog(bed: DrawnBed, on.close) {
           </p>
         }
       </div>
-      <small class="muted">"The first part keeps the gardeners and the crops."</small>
+      <small class="muted">
+        "The first part keeps the gardeners and the crops. Both rest after what has grown here."
+      </small>
       <footer>
         <button type="button" on.click={on.close()}>"Cancel"</button>
         <button class="primary">"Save"</button>
