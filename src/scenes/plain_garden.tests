@@ -31,6 +31,7 @@ pub data PlainCrop {
   last_year: Int,
   reports: Map<Int, PlainReport> = Map(),
   spoiler_ids: List<Text> = [],  // of the grown crops whose recorders were warned of this plan
+  split_off: Map<Text, Int> = Map(),  // its last year on the ground of each bed that was split off
 }
 
 pub data PlainGarden {
@@ -73,6 +74,23 @@ fn PlainGarden.counts(self, crop: PlainCrop) -> Bool {
 
 pub fn PlainGarden.is_resting(self, slot: Slot, family: Family) -> Bool {
   @crops.any(crop => @is_soon_after(crop, slot, family) and @counts(crop))
+    or @crops.any(crop => {
+      last_year = crop.split_off.get(slot.bed_id) else return false
+      there = Slot { bed_id: slot.bed_id, year: crop.slot.year }
+      @is_soon_after(PlainCrop { ..copy crop, slot: there, last_year }, slot, family)
+    })
+}
+
+pub fn PlainGarden.split(edit self, bed_id: Str, second_id: Str) {
+  for at in 0..@crops.size {
+    crop = copy @crops[at]
+    may_have_grown = has_grown(crop.status) or (crop.slot.year < @this_year and @counts(crop))
+    if crop.slot.bed_id == bed_id and may_have_grown {
+      @crops[at].split_off[second_id] = min(crop.last_year, @this_year)
+    } else if crop.split_off.get(bed_id) is some(last_year) {
+      @crops[at].split_off[second_id] = last_year
+    }
+  }
 }
 
 // For a crop that has just been planned, planted or dropped.
@@ -190,7 +208,11 @@ pub fn PlainGarden.mark(edit self, person: Person, at: Int, status: Status) {
   }
 
   crop.status = status
-  if not has_grown(status) { crop.reports.clear() }
+  if not has_grown(status) {
+    crop.reports.clear()
+    crop.split_off.clear()
+  }
+
   @list_if_corrected(person, crop, loses_record)
   @crops[at] = crop
   if is_new_stage { @note_what_it_spoils(crop) }
@@ -258,6 +280,7 @@ pub fn PlainGarden.restay(edit self, person: Person, at: Int, last_year: Int) {
   }
 
   @crops[at].last_year = last_year
+  for bed_id, year in was.split_off { @crops[at].split_off[bed_id] = min(year, last_year) }
   @crops[at].reports.retain((year, _) => year <= last_year)
   if last_year < was.last_year or not has_grown(was.status) { return }
   kept = copy @crops[at]

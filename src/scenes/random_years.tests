@@ -1,6 +1,6 @@
 // Three people garden at random for some years. What they're shown, what the server accepts and
 // what it remembers all have to match the plain model.
-import calls { Edit }
+import calls { Edit, Seen }
 import random
 import server/scenarios { TestClient, day, kill, start, wait }
 import ../../share/kinds { Kind }
@@ -9,6 +9,7 @@ import ../../share/stays { Stay }
 import ../../share/years { Slot }
 import ../account { signed_in }
 import ../assignments
+import ../beds { SavedArea, drawn_beds }
 import ../choices
 import ../crop_log
 import ../crops
@@ -98,6 +99,30 @@ test "the server agrees with the model on crops that stay for years" (seed: Int)
   })
 }
 
+test "the server agrees with the model on beds that are split as the years go by" (seed: Int)
+    with scenarios {
+  set_time_limit(5m)
+  play(() => {
+    var gardening = Gardening(seed)
+    gardening.bed_ids.truncate(1)
+    gardening.has_stays = true
+    gardening.set_kind(:potatoes, :perennial)
+    for _year in 0..3 {
+      for step in 0..20 {
+        if step == 12 { gardening.split() }
+        gardening.take_step()
+        gardening.take_step_of_stays()
+        gardening.check_rests()
+      }
+
+      gardening.check_memory()
+      gardening.restart_next_year()
+    }
+
+    gardening.check_rests()
+  })
+}
+
 fn Gardening.new(seed: Int) -> Gardening {
   small = SmallGarden()
   admin_id = copy small.admin.send(Server.people.list())[0].id
@@ -164,6 +189,18 @@ fn Gardening.assign(edit self, slot: Slot) {
   person = @pick(Person.all)
   @clients[0].send(Server.assignments.assign(slot, @user_ids[Int(person)]))
   @model.assign(slot, person)
+}
+
+// Halves one of the beds, and finds gardeners for the new part.
+fn Gardening.split(edit self) {
+  wide = drawn_beds(@clients[0]).filter(bed => @bed_ids.has(bed.id) and bed.details.area.width > 1)
+  bed = @pick(wide)
+  seen = Seen.of(SavedArea { id: bed.id, area: bed.details.area })
+  kept = bed.details.area.width / 2
+  id = @clients[0].send(Server.beds.split(seen, :left_right, kept, "Part {@bed_ids.size}"))
+  @model.split(bed.id, id)
+  @bed_ids.push(id)
+  for ahead in 0..3 { @assign(Slot { bed_id: id, year: @model.this_year + ahead }) }
 }
 
 fn Gardening.set_rest(edit self) {
@@ -317,7 +354,7 @@ fn Gardening.restart_next_year(edit self) {
 }
 
 fn Gardening.check_rests(self) {
-  for plot in @clients[0].send(Server.history.of_bed(@bed_ids[0])).plots {
+  for plot in @bed_ids.flat_map(id => @clients[0].send(Server.history.of_bed(id)).plots) {
     for outlook in plot.outlooks {
       expect outlook.resting?.open_from == @model.opens_in(plot.slot, outlook.family)
     }

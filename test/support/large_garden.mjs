@@ -106,6 +106,26 @@ async function keepAndEnd(call, bedIds, thisYear) {
   assert.equal(corrections[0].summary.split(grown.note).length - 1, thisYear - 1900);
 }
 
+// Each bed loses its right-hand column, which has to go on resting as the bed does.
+async function splitAll(call, thisYear) {
+  const [before, logged] = [await call("garden/map", { asked_year: thisYear }), await call("crop_log/list")];
+  for (const { slot, area, name } of before.plots) {
+    await call("beds/split", { seen: { id: slot.bed_id, area }, cut: "left_right", kept: 2, name: `${name} east` });
+  }
+
+  const { plots } = await call("garden/map", { asked_year: thisYear });
+  const closedFamilies = (plot) => plot.outlooks.filter((it) => it.resting).map((it) => it.family);
+  assert.equal(plots.length, bedCount * 2);
+  for (const whole of before.plots) {
+    const [first, second] = [whole.name, `${whole.name} east`].map((name) => plots.find((plot) => plot.name === name));
+    assert.deepEqual(first, { ...whole, area: { ...whole.area, width: 2 } });
+    assert.deepEqual(second.area, { ...whole.area, left: whole.area.left + 2, width: 1 });
+    assert.deepEqual([second.crops, closedFamilies(second)], [[], closedFamilies(whole)]);
+  }
+
+  assert.deepEqual(await call("crop_log/list"), logged);
+}
+
 async function fillAndRead(call) {
   const was = await call("garden_settings/current");
   const now = { ...was, extent: { width: 80, depth: 40 } };
@@ -142,6 +162,10 @@ async function fillAndRead(call) {
   console.time("the longest stays");
   await keepAndEnd(call, plots.map((plot) => plot.slot.bed_id), thisYear);
   console.timeEnd("the longest stays");
+
+  console.time("splitting every bed");
+  await splitAll(call, thisYear);
+  console.timeEnd("splitting every bed");
 }
 
 const folder = mkdtempSync(join(tmpdir(), "large-garden-"));
