@@ -9,11 +9,14 @@ pub InheritedIndexes is store.Indexes<(Text, Text), Stay> {
   fn add_keys(edit self, key: (Text, Text), _stay: Stay) { @crop.add(key.1) }
 }
 
-// All that a bed rests after, both its own and inherited. Spoiled plans have been left out.
+// All that a bed rests after, both its own and inherited.
 pub fn State.soil(self, _member: Member, bed_id: Str) -> List<Planting> {
-  history = @crops_in(bed_id)
+  (history, inherited) = (@crops_in(bed_id), @inherited_by(bed_id))
+  if inherited.is_empty() { return history }
+
+  // Only the bed's own plans can be spoiled, so those are settled before the two lists are joined.
   own = history.filter(crop => rotation.counts(history, crop, @rest_for(crop.family)))
-  (own + @inherited_by(bed_id)).map(crop => Planting { ..crop, warned_of: [] })
+  (own + inherited).map(crop => Planting { ..crop, warned_of: [] })
 }
 
 fn State.inherited_by(self, bed_id: Str) -> List<Planting> {
