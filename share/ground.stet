@@ -14,6 +14,16 @@ spec fn Area.covers(self, column: Int, row: Int) -> Bool {
   @left <= column < @left + @width and @top <= row < @top + @depth
 }
 
+// Whether each of the area's squares is in just one of the parts, and no other square is in either.
+pub spec fn Area.is_divided_into(self, first: Area, second: Area) -> Bool {
+  every column: Int {
+    every row: Int {
+      @covers(column, row) == (first.covers(column, row) or second.covers(column, row))
+        and not (first.covers(column, row) and second.covers(column, row))
+    }
+  }
+}
+
 // Areas that only touch along an edge don't overlap.
 pub fn Area.overlaps(self, other: Area) -> Bool {
   claim if not result {

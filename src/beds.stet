@@ -58,6 +58,40 @@ export mutation split(
   kept: Int,
   name: Name,
 ) -> Text {
+  claim if fails { identical(db, old db) }
+  claim if (old db).author(old tx) returns _ {
+    succeeds == should_split(old db, seen.value, cut, kept, name)
+  }
+
+  claim if succeeds {
+    (old db).beds.row(seen.value.id) is some(whole)
+      and db.beds.row(seen.value.id) is some(left_or_top)
+      and db.beds.row(result) is some(other)
+      and whole.area.is_divided_into(left_or_top.area, other.area)
+      and left_or_top == Bed {
+        ..whole,
+        area: match cut {
+          :left_right => Area { ..whole.area, width: kept }
+          :top_bottom => Area { ..whole.area, depth: kept }
+        },
+      }
+      and other == Bed { name, note: whole.note, area: other.area }
+  }
+
+  claim if succeeds {
+    every bed_id: Text {
+      bed_id == seen.value.id
+        or bed_id == result
+        or db.beds.row(bed_id) == (old db).beds.row(bed_id)
+    }
+  }
+
+  claim identical(db.assignments, old db.assignments) and db.has_same_records(old db)
+  claim if succeeds {
+    (old db).author(old tx) returns caller
+      and state.loses_no_rest(old db, db, seen.value.id, result, caller.this_year)
+  }
+
   (member, id, second_id) = (db.author(tx), seen.value.id, tx.new_id())
   bed = saved_bed(db, id)
   seen.check_unchanged(
@@ -76,6 +110,22 @@ export mutation split(
   db.beds.insert(second_id, Bed { name, note: bed.note, area: second })
   db.pass_on_rests(member, id, second_id)
   second_id
+}
+
+spec fn should_split(db: State, seen: SavedArea, cut: Cut, kept: Int, name: Str) -> Bool {
+  bed = db.beds.row(seen.id) else return false
+  side = if cut == :left_right { bed.area.width } else { bed.area.depth }
+  is_new_name = every id: Text {
+    if db.beds.row(id) is some(other) { unicode.name_key(other.name) != unicode.name_key(name) }
+  }
+
+  // No change can make the last two false.
+  bed.area == seen.area
+    and bed.retired_from is none
+    and 0 < kept < side
+    and is_new_name
+    and db.garden.extent.holds(bed.area)
+    and db.bed_in_the_way(seen.id, bed.area) is none
 }
 
 export mutation delete(_: Staff, edit db: State, seen: Seen<DrawnBed>) {
@@ -126,7 +176,14 @@ pub fn saved_bed(db: State, id: Str) -> Bed {
 }
 
 fn check_name(db: State, id: Str, name: Str) {
+  claim succeeds == every other_id: Text {
+    if other_id != id and db.beds.row(other_id) is some(other) {
+      unicode.name_key(other.name) != unicode.name_key(name)
+    }
+  }
+
   for row in db.beds.all() {
+    prove db.beds.row(row.key()) == row.value()
     if row.key() != id and unicode.name_key(row.value().name) == unicode.name_key(name) {
       fail calls.invalid("Another bed is already called {row.value().name}.")
     }

@@ -473,7 +473,8 @@ pub proof fn history_shows_rest(db: State, bed_id: Str, history: [Planting], fam
   require db.is_history_of(bed_id, history)
   claim every year: Int {
     db.is_rested_for(bed_id, family, year)
-      == not rotation.is_closed(history, family, year, db.rest_for(family))
+      == not (rotation.is_closed(history, family, year, db.rest_for(family))
+        or db.inherits_rest(bed_id, family, year))
   }
 
   prove every crop in history {

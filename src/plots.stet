@@ -202,7 +202,7 @@ fn Outlook.new(
   soil: [Planting],
   family: Family,
 ) -> Outlook {
-  proved require db.is_history_of(slot.bed_id, history)
+  proved require db.is_history_of(slot.bed_id, history) and db.is_soil_of(slot.bed_id, soil)
   claim result.family == family
   claim result.has_true_rest(db, slot)
   claim result.has_true_warnings(db, member, slot)

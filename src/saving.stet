@@ -10,6 +10,7 @@ pub fn State.add_planting(edit self, member: Member, id: Str, crop: Planting, ac
 
   @check_ends_in_time(crop)
   @check_was_warned(member, crop, accepted)
+  if @inherited.count_by(it => it.crop, id) > 0 { panic("a crop's id is never used twice") }
   @plantings.insert(id, crop)
 }
 

@@ -30,7 +30,7 @@ pub data PlainCrop {
   recorder: Person,
   last_year: Int,
   reports: Map<Int, PlainReport> = Map(),
-  spoiler_ids: List<Text> = [],  // of the grown crops whose recorders were warned of this plan
+  spoiler_ids: List<Text> = [],       // of the grown crops whose recorders were warned of this plan
   split_off: Map<Text, Int> = Map(),  // its last year on the ground of each bed that was split off
 }
 
@@ -73,12 +73,11 @@ fn PlainGarden.counts(self, crop: PlainCrop) -> Bool {
 }
 
 pub fn PlainGarden.is_resting(self, slot: Slot, family: Family) -> Bool {
-  @crops.any(crop => @is_soon_after(crop, slot, family) and @counts(crop))
-    or @crops.any(crop => {
-      last_year = crop.split_off.get(slot.bed_id) else return false
-      there = Slot { bed_id: slot.bed_id, year: crop.slot.year }
-      @is_soon_after(PlainCrop { ..copy crop, slot: there, last_year }, slot, family)
-    })
+  @crops.any(crop => @is_soon_after(crop, slot, family) and @counts(crop)) or @crops.any(crop => {
+    last_year = crop.split_off.get(slot.bed_id) else return false
+    there = Slot { bed_id: slot.bed_id, year: crop.slot.year }
+    @is_soon_after(PlainCrop { ..copy crop, slot: there, last_year }, slot, family)
+  })
 }
 
 pub fn PlainGarden.split(edit self, bed_id: Str, second_id: Str) {
