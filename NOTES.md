@@ -2,7 +2,7 @@
 
 ## Open questions
 - Should the second part of a split bed go on resting? The ticket gives it "nothing planted", and doesn't mention rests. For now it does, since it's the same soil, and a crop that grew always rests its bed in full. A bed that's drawn by hand on that ground is still open to every family.
-- Should a crop that's recorded in the first part after a split, for an earlier year, rest the second too? For now it doesn't, since that could block a plan there with no warning. The coordinator can record it in both.
+- Should a crop that grew before a split, but is only recorded after it, rest the second part too? For now it doesn't, since that could block a plan there with no warning. The coordinator can record it in both.
 
 ## Rules that must always hold
 Who may see and do what:

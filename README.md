@@ -6,7 +6,8 @@ A web app for a community garden, in which each bed's planting history passes fr
 - **My beds** sets a gardener's years side by side, to plan crops and record what really grew. It flags any plan that has been blocked.
 - **A crop can stay** past December if it's overwintering or perennial. It's shown in each later year, which has a result and a note of its own. The calendar button beside it clears it or keeps it longer.
 - **Each bed** has a chart of its crops and rests, and a list of its corrections. **History** searches every bed's crops.
-- **The coordinator** draws and assigns the beds under Manage, sets rest periods and crops' kinds under Families, and corrects finished years on the bed itself.
+- **The coordinator** draws, splits and assigns the beds under Manage, sets rest periods and crops' kinds under Families, and corrects finished years on the bed itself.
+- **A split bed** leaves its gardeners and crops with the first part. The second inherits its rests, since it's the same soil.
 
 NOTES.md has the rules.
 
@@ -21,7 +22,7 @@ Open http://127.0.0.1:8081 and sign in with those, as the coordinator. Draw the 
     stet test --thorough --scripts
     stet accept    # after changing a saved type
 
-Start reading at src/records.stet for the data, src/rotation.stet for the rule of rest, src/access.stet for who may do what, src/saving.stet for the warnings, and src/planting_rules.stet, src/stay_rules.stet and src/report_rules.stet for what every change must keep. The page is in site/src/. The tests in src/scenes/ use it as several people, and `BusyGarden()` gives `stet eval src/main.stet` a garden to take screenshots of.
+Start reading at src/records.stet for the data, src/rotation.stet for the rule of rest, src/inheriting.stet for the rests that a split passes on, src/access.stet for who may do what, src/saving.stet for the warnings, and src/planting_rules.stet, src/stay_rules.stet and src/report_rules.stet for what every change must keep. The page is in site/src/. The tests in src/scenes/ use it as several people, and `BusyGarden()` gives `stet eval src/main.stet` a garden to take screenshots of.
 
 ## What's proved, and what's tested
 **Proved for every mutation,** and checked again as each is saved:
@@ -31,7 +32,8 @@ Start reading at src/records.stet for the data, src/rotation.stet for the rule o
 - A new or changed stay suits the crop's kind. The exceptions are clearing a crop, keeping a perennial through this year, and the coordinator's corrections to what isn't a plan.
 - No stay runs into a retired year, and no bed is retired from a year that a crop stands in.
 - The coordinator makes plans only for their own beds.
-- No crop is planned or planted for a first year in which its bed rests from its family, whoever grew the earlier one. The one exception is the coordinator's record of what really grew.
+- No crop is planned or planted for a first year in which its bed rests from its family, whoever grew the earlier one, and even if the rest is inherited. The one exception is the coordinator's record of what really grew.
+- Only a new bed inherits a crop. After that, the years that it inherited are only shortened to the crop's own stay, or dropped when the crop is removed or undone, or the bed is deleted.
 - A crop that's recorded as grown remembers just the plans that its recorder had to be warned of, and those of each lengthening. A later report doesn't change them. Those are the plans that it spoils.
 - A new crop is in a bed that exists, and has the family that it's listed under. Listing a crop leaves no bed that has it under another family. Only the coordinator changes a saved crop's family, and only to the listed one.
 - Nothing is recorded as planted in a year that hasn't begun, and no crop is added more than four years ahead.
@@ -47,6 +49,13 @@ Start reading at src/records.stet for the data, src/rotation.stet for the rule o
 
 Those proofs are about changes, and say nothing of rows that an earlier release saved.
 
+**Proved of a split:**
+- Each square of the bed is in just one of the two parts, and no other square is in either. The first is the left or top one, with the squares that were asked for.
+- The first part changes only in size. The second has the name that was given and the same note. No other bed changes, and nor does any assignment, crop, report or correction.
+- A coordinator's split succeeds just when the bed has the place and size that were sent, isn't retired, leaves each part a square, and no bed has that name. That's for a bed that's inside the garden and overlaps none. A refused split changes nothing.
+- The first part rests just as the bed did. The second rests whenever the bed did up to this year, after all that the bed had inherited, and in full after each year so far of a crop that grew.
+- That the second part inherits nothing more, that it rests in later years after an unrecorded plan, and that undoing a crop frees it, is only tested. So is that the form sends the bed as it was when it opened.
+
 **Proved of the warnings:**
 - Saving a crop or its stay never blocks a plan for this year or later, unless the request has accepted a sentence that names that plan's crop and year. The server asks for one such sentence for each plan within the crop's stay and the rest after it, and for no others. The exception is a plan that's blocked only by a spoiled one that has come to count again.
 - Nor is a crop first recorded as planted, or a grown one kept for longer, without those sentences, even if the plans were blocked already.
@@ -54,7 +63,7 @@ Those proofs are about changes, and say nothing of rows that an earlier release 
 - It doesn't cover removing a crop, or the coordinator's changing a rest or listing a crop under another family. Each can block a plan with no warning.
 
 **Proved of the map that the server sends:**
-- A bed is marked as resting from a family just when that family stood there too recently, grown or planned, counting every year of a stay. That leaves out a plan while a grown crop that spoiled it still blocks it. "Opens in 2030" is the first year that the bed isn't resting, for years up to 9999. "Until cleared" means that it's resting in every year to come.
+- A bed is marked as resting from a family just when that family stood there too recently, grown or planned, counting every year of a stay and those that the bed inherited. That leaves out a plan while a grown crop that spoiled it still blocks it. "Opens in 2030" is the first year that the bed isn't resting, for years up to 9999. "Until cleared" means that it's resting in every year to come.
 - A crop that grew rests its bed in full after each year that it stands, even if it broke a rest. So does any plan that isn't blocked.
 - Its warnings are the very ones that the server asks for, for a crop of one year. So are the warnings that come with each stay that the dialogs offer.
 - A gardener can plan a listed crop in their own bed, or plant it this year, just when the map doesn't mark it as resting and they accept the warnings shown. That's for a one-year crop that the bed doesn't already have that year, up to four years ahead.
@@ -76,7 +85,7 @@ Those proofs are about changes, and say nothing of rows that an earlier release 
 - Which beds are on the map, which years a crop is shown in, who is said to have the bed during a stay, whose name is in a warning, the rest of a correction's wording, that none is listed needlessly or twice, and that correcting a finished year's gardener credits them with its crops.
 - The choices that the dialogs offer, their notice that a change will be listed, the flags on blocked plans, namesakes' addresses, and all else that the page shows.
 - Who may be given a bed, the year that one retires in, and letting people in.
-- Races, lost replies, crashes and restarts. The largest garden tried has 200 beds and 6,000 crops, and a perennial in each bed since 1900.
+- Races, lost replies, crashes and restarts. The largest garden tried has 200 beds and 6,000 crops, and a perennial in each bed since 1900. Each bed is then split.
 
 src/scenes/random_years.tests has three people garden at random for three years, and compares the server with a plain model that shares none of its logic.
 
@@ -95,6 +104,6 @@ For a hosting service, run `stet release --verify --target x86_64-linux-gnu` and
 - HOST=0.0.0.0 serves other machines, and PORT is 8080 by default. HOSTS lists the names that people call it by, separated by commas, such as notes.example.com or a router's nas.lan or nas.fritz.box. The server refuses any other, apart from an address or a local name such as localhost.
 - STET_BEHIND_PROXY=https says that a proxy in front of it handles TLS. With no proxy, as on a local network, set it to `none`. Passwords and cookies then travel unencrypted.
 - DATA is the folder that it saves in, which has to be on a disk that lasts. After the first start, set DATA_THERE=1, so that it won't start empty if that disk is missing. Back it up with `out/backup --from FOLDER --to NEW_FOLDER`, and never with cp.
-- Back the data up before an upgrade. This release opens the data of earlier ones, where each crop stands for one year, but they can't read what this one saves.
+- Back the data up before an upgrade. This release opens the data of earlier ones, but they can't read what this one saves.
 - ADMIN_EMAIL and ADMIN_PASSWORD add a coordinator. Use an address that's yours, since its mail can reset the password. If no coordinator can sign in, a new address adds another.
 - SMTP is the mail relay's HOST:PORT, and SMTP_LOGIN is user:password@HOST if it needs a login. MAIL_FROM is the sender's address, and SITE_URL is where a mail's links lead.
