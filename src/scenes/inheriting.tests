@@ -11,7 +11,7 @@ import ../main { play }
 import ../my_beds
 import ../plantings { refusal }
 import ./long_garden { keeping, logged, restaying, two_years, years_later }
-import ./planting { open_plot }
+import ./planting { open_plot, pick }
 import ./small_garden { SmallGarden, adding, marking, removing }
 import ./wide_garden { splitting, wide_garden, with_elm }
 
@@ -24,6 +24,18 @@ fn resting_years(small: SmallGarden, bed_id: Str, family: Family) -> List<Int> {
     .filter(plot => plot.outlooks.any(it => it.family == family and it.resting is not none))
     .map(plot => Int(plot.slot.year))
     .filter(year => year >= bed.this_year)
+}
+
+// Splits Elm off Oak, and gives it to Bo for 2027 to 2031.
+fn with_bos_elm(whole: SmallGarden) -> SmallGarden {
+  small = with_elm(whole)
+  for year in 2028..=2031 { small.assign(small.elm(year), small.bo_id) }
+  small
+}
+
+fn expect_both_rest(small: SmallGarden, family: Family, years: [Int]) {
+  expect resting_years(small, small.oak_id, family) == years
+  expect resting_years(small, small.elm_id, family) == years
 }
 
 test "both parts rest after last year's crop, and the new gardener is told why" with test_tabs {
@@ -136,5 +148,90 @@ test "listing a crop again moves the rest that's inherited, which then flags a p
     expect resting_years(small, small.elm_id, :daisies).is_empty()
     expect logged(small) == ["2026 Goji, : Grew well", "2027 Potatoes, Bo: Blocked"]
     expect small.bo.send(Server.my_beds.blocked_plan_count()) == 1
+  })
+}
+
+test "a record that's put right after the split rests both parts" {
+  play(() => {
+    whole = wide_garden()
+    tomatoes = whole.admin.send(adding(whole.oak(2026), "Tomatoes", status: :thrived))
+    small = with_bos_elm(whole)
+    small.admin.send(removing(tomatoes, :thrived))
+    expect_both_rest(small, :nightshades, [])
+    _ = small.admin.send(adding(small.oak(2026), "Potatoes", status: :thrived))
+    expect_both_rest(small, :nightshades, [2027, 2028, 2029])
+    expect refusal(small.bo, adding(small.elm(2027), "Tomatoes", status: :planted))
+      == "Someone grew Potatoes here in 2026, so this bed rests from nightshades through 2029."
+    expect logged(small) == ["2026 Potatoes, : Grew well"]
+  })
+}
+
+test "whoever records a crop from before the split is warned of the other part's plan"
+    with test_tabs {
+  play(() => {
+    small = with_bos_elm(wide_garden())
+    _ = small.bo.send(adding(small.elm(2028), "Peppers"))
+    tab = open_plot(small.admin, small.oak(2026))
+    pick(tab, "Potatoes")
+    expect tab.texts(css(".spoil-warning p")) == ["Bo planned Peppers in Elm for 2028."]
+    tab.click("Add Potatoes")
+    expect logged(small) == ["2028 Peppers, Bo: Planned"]
+    tab.click("Go ahead anyway")
+    tab.click("Add Potatoes")
+    expect logged(small) == ["2026 Potatoes, : Planted", "2028 Peppers, Bo: Blocked"]
+    expect_both_rest(small, :nightshades, [2027, 2028, 2029])
+  })
+}
+
+test "a crop that had grown at the split rests both parts as its record now stands" {
+  play(() => {
+    whole = wide_garden()
+    tomatoes = whole.ann.send(adding(whole.oak(2027), "Tomatoes", status: :planted))
+    small = with_bos_elm(whole)
+    _ = small.ann.send(marking(tomatoes, :planted, :planned))
+    expect_both_rest(small, :nightshades, [2028, 2029, 2030])
+    _ = small.ann.send(marking(tomatoes, :planned, :skipped))
+    expect_both_rest(small, :nightshades, [])
+    _ = small.ann.send(marking(tomatoes, :skipped, :planted))
+    expect_both_rest(small, :nightshades, [2028, 2029, 2030])
+  })
+}
+
+test "a gardener who brings such a crop back is warned of the other part's plan" with test_tabs {
+  play(() => {
+    whole = wide_garden()
+    tomatoes = whole.ann.send(adding(whole.oak(2027), "Tomatoes", status: :planted))
+    small = with_bos_elm(whole)
+    _ = small.ann.send(marking(tomatoes, :planted, :skipped))
+    _ = small.bo.send(adding(small.elm(2030), "Peppers"))
+    expect refusal(small.ann, marking(tomatoes, :skipped, each(:planned, :planted)))
+      .starts_with("Bo planned Peppers in Elm for 2030. This would spoil that plan")
+    tab = open_plot(small.ann, small.oak(2027))
+    tab.click("Update Tomatoes in Oak, 2027")
+    tab.type("Status", "Planted")
+    expect tab.texts(css(".spoil-warning p")) == ["Bo planned Peppers in Elm for 2030."]
+    tab.click("Go ahead anyway")
+    tab.click("Save")
+    expect logged(small) == ["2027 Tomatoes, Ann: Planted", "2030 Peppers, Bo: Blocked"]
+    expect_both_rest(small, :nightshades, [2028, 2029, 2030])
+  })
+}
+
+test "a late record rests the parts that were split off after its year, and no others" {
+  play(() => {
+    small = years_later(with_bos_elm(wide_garden()), 1)
+    ash_id = small.admin.send(splitting(small, small.elm_id, :top_bottom, 1, "Ash"))
+    for (slot, crop) in [
+      (small.oak(2026), "Kale"),
+      (small.oak(2027), "Tomatoes"),
+      (small.elm(2027), "Garlic"),
+    ] {
+      _ = small.admin.send(adding(slot, crop, status: :thrived))
+    }
+
+    beds = [copy small.oak_id, copy small.elm_id, ash_id]
+    expect beds.map(id => resting_years(small, id, :brassicas).last()) == [2029, 2029, 2029]
+    expect beds.map(id => resting_years(small, id, :nightshades).last()) == [2030, none, none]
+    expect beds.map(id => resting_years(small, id, :alliums).last()) == [none, 2030, 2030]
   })
 }
