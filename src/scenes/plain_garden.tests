@@ -31,8 +31,10 @@ pub data PlainCrop {
   last_year: Int,
   reports: Map<Int, PlainReport> = Map(),
   spoiler_ids: List<Text> = [],       // of the grown crops whose recorders were warned of this plan
-  split_off: Map<Text, Int> = Map(),  // its last year on the ground of each bed that was split off
 }
+
+// `grown_ids` has the crops that were recorded as grown at the split.
+pub data PlainSplit { first_id: Text, second_id: Text, year: Int, grown_ids: List<Text> }
 
 pub data PlainGarden {
   this_year: Int = 2027,
@@ -40,6 +42,7 @@ pub data PlainGarden {
   kinds: Map<Plant, Kind> = Map(),
   holders: Map<Slot, Person> = Map(),
   crops: List<PlainCrop> = [],
+  splits: List<PlainSplit> = [],
   corrected: List<(Slot, Person)> = [],
 }
 
@@ -54,9 +57,18 @@ pub fn PlainGarden.tends(self, person: Person, slot: Slot) -> Bool {
 }
 
 fn PlainGarden.is_soon_after(self, crop: PlainCrop, slot: Slot, family: Family) -> Bool {
-  crop.slot.bed_id == slot.bed_id
-    and crop.plant.family == family
-    and crop.years().any(year => 1 <= slot.year - year <= @rest(family))
+  crop.plant.family == family
+    and @years_in(slot.bed_id, crop).any(year => 1 <= slot.year - year <= @rest(family))
+}
+
+// The years for which a crop counts in a bed, which may have been split off its own.
+fn PlainGarden.years_in(self, bed_id: Str, crop: PlainCrop) -> List<Int> {
+  if crop.slot.bed_id == bed_id { return crop.years() }
+  split = @splits.first_where(it => it.second_id == bed_id) else return []
+  is_passed_on = crop.slot.bed_id != split.first_id
+    or crop.slot.year < split.year
+    or split.grown_ids.has(crop.id)
+  @years_in(split.first_id, crop).filter(year => is_passed_on and year <= split.year)
 }
 
 fn PlainCrop.years(self) -> List<Int> {
@@ -73,23 +85,12 @@ fn PlainGarden.counts(self, crop: PlainCrop) -> Bool {
 }
 
 pub fn PlainGarden.is_resting(self, slot: Slot, family: Family) -> Bool {
-  @crops.any(crop => @is_soon_after(crop, slot, family) and @counts(crop)) or @crops.any(crop => {
-    last_year = crop.split_off.get(slot.bed_id) else return false
-    there = Slot { bed_id: slot.bed_id, year: crop.slot.year }
-    @is_soon_after(PlainCrop { ..copy crop, slot: there, last_year }, slot, family)
-  })
+  @crops.any(crop => @is_soon_after(crop, slot, family) and @counts(crop))
 }
 
-pub fn PlainGarden.split(edit self, bed_id: Str, second_id: Str) {
-  for at in 0..@crops.size {
-    crop = copy @crops[at]
-    may_have_grown = has_grown(crop.status) or (crop.slot.year < @this_year and @counts(crop))
-    if crop.slot.bed_id == bed_id and may_have_grown {
-      @crops[at].split_off[second_id] = min(crop.last_year, @this_year)
-    } else if crop.split_off.get(bed_id) is some(last_year) {
-      @crops[at].split_off[second_id] = last_year
-    }
-  }
+pub fn PlainGarden.split(edit self, first_id: Str, second_id: Str) {
+  grown_ids = @crops.filter(crop => has_grown(crop.status)).map(crop => crop.id)
+  @splits.push(PlainSplit { first_id, second_id, year: @this_year, grown_ids })
 }
 
 // For a crop that has just been planned, planted or dropped.
@@ -111,25 +112,28 @@ pub fn PlainGarden.opens_in(self, slot: Slot, family: Family) -> Int? {
   if later == slot or later.year > far_off { none } else { later.year }
 }
 
-pub fn PlainGarden.warnings(
-  self,
-  reader: Person,
-  slot: Slot,
-  last_year: Int,
-  family: Family,
-) -> List<Text> {
-  years = List.filled_by(last_year - slot.year + 1, i => slot.year + i)
+// The crop's own bed comes first, and then the parts in the order that they were split off.
+pub fn PlainGarden.warnings(self, reader: Person, crop: PlainCrop) -> List<Text> {
   spoiled = @crops.filter(
-    plan => plan.slot.bed_id == slot.bed_id
-      and plan.plant.family == family
-      and plan.status == :planned
+    plan => plan.status == :planned
       and plan.slot.year >= @this_year
-      and years.any(year => 1 <= plan.slot.year - year <= @rest(family))
+      and @is_soon_after(crop, plan.slot, plan.plant.family)
   )
-  spoiled.map(plan => {
+  spoiled.sorted_by(plan => @part_number(plan.slot.bed_id)).map(plan => {
     who = if plan.grower == reader { "You" } else { plan.grower?.label else "Someone" }
-    "{who} planned {plan.plant.label} here for {plan.slot.year}."
+    place: Text = if plan.slot.bed_id == crop.slot.bed_id { "here" } else { "in Part {@part_number(plan.slot.bed_id)}" }
+    "{who} planned {plan.plant.label} {place} for {plan.slot.year}."
   })
+}
+
+// The bed that the first split makes is called "Part 1".
+fn PlainGarden.part_number(self, bed_id: Str) -> Int {
+  (@splits.find_where(split => split.second_id == bed_id) else return 0) + 1
+}
+
+// A crop that nobody has added yet.
+pub fn trial(slot: Slot, plant: Plant, last_year: Int) -> PlainCrop {
+  PlainCrop { id: "", slot, plant, status: :planned, grower: none, recorder: :admin, last_year }
 }
 
 pub fn PlainGarden.is_blocked(self, crop: PlainCrop) -> Bool {
@@ -207,11 +211,7 @@ pub fn PlainGarden.mark(edit self, person: Person, at: Int, status: Status) {
   }
 
   crop.status = status
-  if not has_grown(status) {
-    crop.reports.clear()
-    crop.split_off.clear()
-  }
-
+  if not has_grown(status) { crop.reports.clear() }
   @list_if_corrected(person, crop, loses_record)
   @crops[at] = crop
   if is_new_stage { @note_what_it_spoils(crop) }
@@ -279,7 +279,6 @@ pub fn PlainGarden.restay(edit self, person: Person, at: Int, last_year: Int) {
   }
 
   @crops[at].last_year = last_year
-  for bed_id, year in was.split_off { @crops[at].split_off[bed_id] = min(year, last_year) }
   @crops[at].reports.retain((year, _) => year <= last_year)
   if last_year < was.last_year or not has_grown(was.status) { return }
   kept = copy @crops[at]

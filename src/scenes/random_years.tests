@@ -21,7 +21,7 @@ import ../people
 import ../plantings { Entry }
 import ../plots { Plot }
 import ./long_garden { reporting, restaying }
-import ./plain_garden { Person, PlainCrop, PlainGarden, Plant, far_off }
+import ./plain_garden { Person, PlainCrop, PlainGarden, Plant, far_off, trial }
 import ./small_garden { SmallGarden, removing }
 
 // `clients` and `user_ids` are in the order of Person.
@@ -123,6 +123,30 @@ test "the server agrees with the model on beds that are split as the years go by
   })
 }
 
+// With one family, and plans in each new part, a change to an older crop often spoils or frees one.
+test "the server agrees with the model when records are put right after a split" (seed: Int)
+    with scenarios {
+  set_time_limit(5m)
+  play(() => {
+    var gardening = Gardening(seed)
+    gardening.bed_ids.truncate(1)
+    gardening.plants = [:tomatoes, :potatoes]
+    gardening.has_stays = true
+    gardening.set_kind(:potatoes, :overwintering)
+    for _year in 0..2 {
+      for _ in 0..3 { gardening.try_adding(gardening.pick_slot([0]), :planted) }
+      gardening.split()
+      for _ in 0..30 {
+        gardening.take_step_after_split()
+        gardening.check_rests()
+      }
+
+      gardening.check_memory()
+      gardening.restart_next_year()
+    }
+  })
+}
+
 fn Gardening.new(seed: Int) -> Gardening {
   small = SmallGarden()
   admin_id = copy small.admin.send(Server.people.list())[0].id
@@ -149,8 +173,12 @@ fn Gardening.pick_person(edit self, slot: Slot) -> Person {
   if @dice.below(2) == 0 { anyone } else { @model.holders.get(slot) else anyone }
 }
 
+fn Gardening.pick_slot(edit self, years_ahead: [Int]) -> Slot {
+  Slot { bed_id: @pick(copy @bed_ids), year: @model.this_year + @pick(years_ahead) }
+}
+
 fn Gardening.take_step(edit self) {
-  slot = Slot { bed_id: @pick(copy @bed_ids), year: @model.this_year + @pick([-1, 0, 0, 1, 1, 2]) }
+  slot = @pick_slot([-1, 0, 0, 1, 1, 2])
   status = @pick([Status.planned, :planned, :planned, :planted, :failed, :skipped])
   match @dice.below(12) {
     0 => @assign(slot)
@@ -168,6 +196,18 @@ fn Gardening.take_step_of_stays(edit self) {
     0 => @set_kind(@pick(Plant.all), @pick(Kind.all))
     1..=3 => @try_reporting(at)
     else => @try_restaying(at)
+  }
+}
+
+fn Gardening.take_step_after_split(edit self) {
+  match @dice.below(12) {
+    0 => @set_rest()
+    1..=2 if not @model.crops.is_empty() => @try_removing()
+    3..=5 if not @model.crops.is_empty() =>
+      @try_marking(@pick([Status.planned, :planted, :skipped]))
+    6 if not @model.crops.is_empty() => @try_restaying(@dice.below(@model.crops.size))
+    7..=8 => @try_adding(@pick_slot([-3, -2, -1, 0]), :thrived)
+    else => @try_adding(@pick_slot([0, 1, 2]), :planned)
   }
 }
 
@@ -215,7 +255,9 @@ fn Gardening.look_at(self, person: Person, slot: Slot) -> Plot {
   for outlook in plot.outlooks {
     expect (outlook.resting is not none) == @model.is_resting(slot, outlook.family)
     expect outlook.resting?.open_from == @model.opens_in(slot, outlook.family)
-    expect outlook.warnings == @model.warnings(person, slot, slot.year, outlook.family)
+    plant = Plant.all.first_where(it => it.family == outlook.family)
+    expect outlook.warnings
+      == (plant.map(it => @model.warnings(person, trial(slot, it, slot.year))) else [])
   }
 
   standing = @model.crops.filter(
@@ -241,7 +283,7 @@ fn Gardening.try_adding(edit self, slot: Slot, status: Status) {
   (person, plant) = (@pick_person(slot), @pick(copy @plants))
   last_year = @pick_last_year(slot.year)
   stay = stay_of(slot.year, last_year)
-  warnings = @model.warnings(person, slot, last_year, plant.family)
+  warnings = @model.warnings(person, trial(slot, plant, last_year))
   accepted = @accept_some(warnings)
   is_allowed = @model.may_add(person, slot, plant.family, status)
     and @model.kind_allows(plant, slot.year, last_year)
@@ -276,7 +318,7 @@ fn Gardening.try_marking(edit self, status: Status) {
   at = @dice.below(@model.crops.size)
   crop = copy @model.crops[at]
   person = @pick_person(crop.slot)
-  warnings = @model.warnings(person, crop.slot, crop.last_year, crop.plant.family)
+  warnings = @model.warnings(person, crop)
   accepted = @accept_some(warnings)
   is_allowed = @model.may_mark(person, crop, status)
   is_warned = progress(status) <= progress(crop.status) or accepted == warnings
@@ -309,7 +351,7 @@ fn Gardening.try_restaying(edit self, at: Int) {
   last_year = @pick_last_year(crop.slot.year)
   if last_year == crop.last_year { return }
   (was, stay) = (stay_of(crop.slot.year, crop.last_year), stay_of(crop.slot.year, last_year))
-  warnings = @model.warnings(person, crop.slot, last_year, crop.plant.family)
+  warnings = @model.warnings(person, PlainCrop { ..copy crop, last_year })
   accepted = @accept_some(warnings)
   is_allowed = @model.may_restay(person, crop, last_year)
 
