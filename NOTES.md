@@ -1,8 +1,7 @@
 # Notes
 
 ## Open questions
-- Should the second part of a split bed go on resting? The ticket gives it "nothing planted", and doesn't mention rests. For now it does, since it's the same soil, and a crop that grew always rests its bed in full. A bed that's drawn by hand on that ground is still open to every family.
-- Should a crop that grew before a split, but is only recorded after it, rest the second part too? For now it doesn't, since that could block a plan there with no warning. The coordinator can record it in both.
+- Should a crop of the split's own year that's removed, and then added again, rest the second part? The ticket keeps one that's "undone and put back", which is taken to mean a change of status. For now the one that's added is a new crop, and rests only the first part. The coordinator can record it in both.
 
 ## Rules that must always hold
 Who may see and do what:
@@ -20,7 +19,7 @@ The soil:
 - A bed's rest counts from the last year that a crop of that family stood in it, whoever grew it.
 - A crop that really grew always rests its bed in full, even one that broke a rest.
 - A listed crop has the same family in every bed.
-- Nobody's choice of a crop or a stay spoils a later plan without their being warned of that very plan.
+- Nobody's choice of a crop or a stay spoils a later plan, in any bed, without their being warned of that very plan.
 - A gardener can't erase a crop that someone else recorded as planted.
 - No record of a grown crop is erased, or rewritten by someone other than its recorder, unless the bed lists for good what it said and who changed it.
 - Whatever drops a later year's report lists it in full.
@@ -31,6 +30,7 @@ The soil:
 - No two beds share any ground.
 - The two parts of a split bed together cover exactly the ground that it did, and a refused split changes nothing.
 - Splitting a bed doesn't end the rest after a crop that grew in it, for either part.
+- A crop from before the year of a split rests both parts, however late it's recorded or corrected.
 
 ## Other rules
 - A season is a year. Crops of one family may share a bed within a year, and rest is counted in whole years. After tomatoes in 2026, a rest of 3 years opens the bed to nightshades in 2030.
@@ -69,8 +69,10 @@ Splitting a bed:
 - A bed is split into left and right, or top and bottom. The first part is the left or the top one. The form begins by dividing the longer side, or the width if they're equal, and gives the first part half, rounded up. Choosing the other cut halves that side.
 - The first part keeps the bed's name, note, gardeners, crops and corrections. The second is a bed of its own, with the same note, no gardener and nothing planted. It can be assigned at once, for this year too. A split isn't listed as a correction.
 - A split is refused if either part would have no squares, the name wouldn't do for a new bed, or the bed is retired, even from a year to come. It's also refused if the bed has been deleted, or isn't where it was or the size that it was when the form was opened. A new name or note doesn't stop it.
-- The second part inherits the rest after each crop that had grown in the bed, and each unrecorded plan of a finished year that was resting it. It inherits none from a plan for this year or later. A crop that's still standing counts there through the year of the split. Splitting again passes all of that on.
-- An inherited rest follows the family's rest period and the crop's listing. It goes for good if the crop is removed or undone, and shortens with its stay. Nothing else that's done in one part reaches the other.
+- Two kinds of the first part's crops rest the second whenever they rest the first, as their records now stand. One is any that began in a year before the split's, whenever it's recorded, which includes an unrecorded plan. The other is any that was recorded as grown at the split, even if it's since been Planned or Never planted.
+- Each counts in the second part only through the year of the split, and passes on through further splits, even if a part in between is deleted. The second part's crops never rest the first.
+- Whoever records, brings back or lengthens such a crop is warned of the plans that it would spoil in any part, as in "Bo planned Peppers in Elm for 2028". It then spoils them as it would in its own bed.
+- A bed that was split by an earlier release keeps the crops that it inherited then, with stays no longer than they had. It gains no others, since the bed that it came from wasn't saved.
 - An inherited rest doesn't stop a bed from being retired or deleted.
 
 Kinds and stays:

@@ -19,11 +19,6 @@ pub fn Stay.lasts_into(self, first: Year, year: Int) -> Bool {
   year <= (@last_year(first) else return true)
 }
 
-// The part of the stay that's no later than `year`. It always has its first year.
-pub fn Stay.up_to(self, first: Year, year: Int) -> Stay {
-  if @lasts_into(first, year) { :more_years(max(0, year - first)) } else { self }
-}
-
 pub fn Stay.is_longer_than(self, other: Stay) -> Bool {
   :more_years(others) = other else return false
   :more_years(more) = self else return true

@@ -38,7 +38,7 @@ pub fn map_agrees_with_server(
   // These put what's shown in the terms of plantings.add's claim.
   prove (outlook.resting is none) == db.is_rested_for(slot.bed_id, family, slot.year)
   prove outlook.warnings.all(warning => accepted.has(warning))
-    == db.is_warned(member, slot.bed_id, family, slot.year, one_year, accepted)
+    == db.is_warned(member, slot, none, family, one_year, accepted)
   _ = plantings.add(edit db, edit tx, slot, crop, accepted, entry, stay: one_year) catch _ {
     return not is_promised
   }

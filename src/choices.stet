@@ -17,20 +17,26 @@ pub data Choice { crop: Text, family: Family, statuses: List<Status>, stays: Lis
 pub data StayChoice { stay: Stay, warnings: List<Text>, handovers: List<Text> }
 
 // `crop` has the stay that's on offer, and `kept` is the part of it that's in the ground or
-// planned.
-pub fn StayChoice.new(db: State, member: Member, crop: Planting, kept: Stay) -> StayChoice {
+// planned. `id` is none for a crop that's still to be added.
+pub fn StayChoice.new(
+  db: State,
+  member: Member,
+  id: Text?,
+  crop: Planting,
+  kept: Stay,
+) -> StayChoice {
   claim result.stay == crop.stay
 
   // The warnings that are shown are the very ones that the server asks for.
   claim every accepted: List<Text> {
-    db.is_warned(member, crop.bed_id, crop.family, crop.year, crop.stay, accepted)
+    db.is_warned(member, crop.slot(), id, crop.family, crop.stay, accepted)
       == result.warnings.all(warning => accepted.has(warning))
   }
 
-  history = db.history(member, crop.bed_id)
+  plans = db.plans_in_reach(member, crop.slot(), id)
   StayChoice {
     stay: crop.stay,
-    warnings: wording.warnings(db, member, history, crop.family, crop.year, crop.stay),
+    warnings: wording.warnings(db, member, plans, crop.slot(), crop.family, crop.stay),
     handovers: wording.handovers(db, member, crop, kept),
   }
 }
@@ -57,7 +63,8 @@ export query for_plot(user: User, now: Now, db: State, slot: Slot) -> List<Choic
         and db.addition_refusal(member, Planting { ..copy trial, status }) is none
     )
     fitting = usual_stays.filter(stay => db.retirement_in(slot.bed_id, slot.year, stay) is none)
-    offered = fitting.map(stay => StayChoice(db, member, Planting { ..copy trial, stay }, one_year))
+    offered =
+      fitting.map(stay => StayChoice(db, member, none, Planting { ..copy trial, stay }, one_year))
     crops.in_family(db, family).map(crop => {
       kind = db.kind_of(crop, family)
       Choice { crop, family, statuses, stays: offered.filter(it => stays.suits(it.stay, kind)) }
@@ -72,7 +79,7 @@ export query for_crop(user: User, now: Now, db: State, id: Text) -> List<StayCha
   ends = max(2, member.this_year + years_ahead + 2 - crop.year)
   tried = List.filled_by(ends, more => Stay.more_years(more)) + [Stay.until_cleared]
   tried.filter(stay => may_change_to(db, member, crop, stay)).map(stay => StayChange {
-    choice: StayChoice(db, member, Planting { ..copy crop, stay }, crop.stay),
+    choice: StayChoice(db, member, id, Planting { ..copy crop, stay }, crop.stay),
     is_listed: stay_changes.year_of_correction(db, member, crop, stay) is not none,
   })
 }

@@ -1,6 +1,5 @@
-// The second part of a split bed is the same soil, so it rests after what had stood there. The
-// crops themselves stay with the first part. Only a split adds to what a bed has inherited, so no
-// choice that's made in one part can block a plan in the other.
+// The parts of a bed were one soil until it was split, so the second rests after what stood there
+// by then. The crops stay with the first part, and are read from there as their records now stand.
 part of state
 
 pub data InheritedIndexes { crop: store.Index<Text> }
@@ -9,54 +8,65 @@ pub InheritedIndexes is store.Indexes<(Text, Text), Stay> {
   fn add_keys(edit self, key: (Text, Text), _stay: Stay) { @crop.add(key.1) }
 }
 
+pub data SplitIndexes { source: store.Index<Text> }
+
+pub SplitIndexes is store.Indexes<(Text, Text), Year> {
+  fn add_keys(edit self, key: (Text, Text), _year: Year) { @source.add(key.1) }
+}
+
+// ## What a bed rests after
+
+// The longest stay that counts on a bed's ground for a crop that goes in at `slot`, or none if the
+// crop doesn't count there at all. `id` is none for a crop that's still to be added.
+fn State.reach(self, bed_id: Str, slot: Slot, id: Text?) -> Stay? {
+  if slot.bed_id == bed_id { return :until_cleared }
+  if @splits.get((bed_id, slot.bed_id)) is some(year) and slot.year < year {
+    return :more_years(year - slot.year)
+  }
+
+  @inherited.get((bed_id, try id))
+}
+
+// A crop as it stood on a bed's ground, whether that's its own bed or was split off it.
+fn State.crop_on(self, bed_id: Str, id: Str) -> Planting? {
+  crop = try @plantings.get(id)
+  longest = try @reach(bed_id, crop.slot(), id)
+  Planting {
+    ..crop,
+    bed_id,
+    stay: if crop.stay.is_longer_than(longest) { longest } else { crop.stay },
+  }
+}
+
+fn State.crops_on(self, bed_id: Str) -> List<Planting> {
+  claim @are_crops_on(bed_id, result)
+
+  source_ids = @splits.all().under(bed_id).keys().map(key => key.1)
+  ids = source_ids.flat_map(source_id => @plantings.all_with_key(it => it.bed, source_id).keys())
+    + @inherited.all().under(bed_id).keys().map(key => key.1)
+  @crops_in(bed_id) + ids.filter_map(id => @crop_on(bed_id, id))
+}
+
+spec fn State.are_crops_on(self, bed_id: Str, crops: [Planting]) -> Bool {
+  every id: Text {
+    if @crop_on(bed_id, id) is some(crop) { crops.has(crop) }
+  }
+    and every crop in crops {
+      any id: Text { @crop_on(bed_id, id) == crop }
+    }
+}
+
 // All that a bed rests after, both its own and inherited.
 pub fn State.soil(self, _member: Member, bed_id: Str) -> List<Planting> {
   claim @is_soil_of(bed_id, result)
 
-  (history, inherited) = (@crops_in(bed_id), @inherited_by(bed_id))
-  prove every family: Family {
-    every year: Int {
-      @is_rested_for(bed_id, family, year)
-        == not (rotation.is_closed(history, family, year, @rest_for(family))
-          or @inherits_rest(bed_id, family, year))
-    }
-  } by {
-    history_shows_rest(self, bed_id, history, family)
+  soil = @crops_on(bed_id)
+  prove every crop in soil {
+    rotation.counts(soil, crop, @rest_for(crop.family))
+      == (crop.status != :skipped and not @is_spoiled(crop))
   }
 
-  if inherited.is_empty() { return history }
-
-  // Only the bed's own plans can be spoiled, so those are settled before the two lists are joined.
-  own = history.filter(crop => rotation.counts(history, crop, @rest_for(crop.family)))
-  settled(own + inherited)
-}
-
-// The crops, with none of them spoiling another.
-fn settled(crops: [Planting]) -> List<Planting> {
-  claim every family: Family {
-    every year: Int {
-      every rest: Rest {
-        rotation.is_closed(result, family, year, rest) == rests_after_any(crops, family, year, rest)
-      }
-    }
-  }
-
-  plain = crops.map(crop => Planting { ..crop, warned_of: [] })
-  prove every crop in plain {
-    every rest: Rest {
-      rotation.counts(plain, crop, rest) == (crop.status != :skipped)
-    }
-  }
-
-  plain
-}
-
-spec fn rests_after_any(crops: [Planting], family: Family, year: Int, rest: Rest) -> Bool {
-  any crop in crops {
-    crop.family == family
-      and crop.status != :skipped
-      and is_in_rest(crop.year, crop.stay, rest, year)
-  }
+  soil
 }
 
 // Whether the rule of rest gives the same answers from `soil` as it does from the tables.
@@ -69,22 +79,50 @@ pub spec fn State.is_soil_of(self, bed_id: Str, soil: [Planting]) -> Bool {
   }
 }
 
-fn State.inherited_by(self, bed_id: Str) -> List<Planting> {
-  claim every family: Family {
-    every year: Int {
-      @inherits_rest(bed_id, family, year)
-        == rests_after_any(result, family, year, @rest_for(family))
-    }
+// ## The plans that a crop can spoil
+
+// Whether a crop that goes in at `slot` is near enough to spoil the plan, given its family and a
+// long enough stay.
+fn State.reaches(self, slot: Slot, id: Text?, plan: Planting) -> Bool {
+  plan.bed_id == slot.bed_id
+    or (@reach(plan.bed_id, slot, id) is some(longest)
+      and rotation.keeps_out(slot.year, longest, @rest_for(plan.family), plan.year))
+}
+
+pub fn State.plans_in_reach(self, _member: Member, slot: Slot, id: Text?) -> List<Planting> {
+  claim @are_plans_in_reach(slot, id, result)
+
+  @plans_reached(slot, id)
+}
+
+// The bed's own plans come first, and then those of each part in the order that it was split off.
+fn State.plans_reached(self, slot: Slot, id: Text?) -> List<Planting> {
+  claim @are_plans_in_reach(slot, id, result)
+
+  var keys = @splits.all_with_key(it => it.source, slot.bed_id).keys()
+  keys.retain(key => @splits.get(key) is some(year) and slot.year < year)
+  if id is some(crop_id) {
+    keys += @inherited.all_with_key(it => it.crop, crop_id).keys()
   }
 
-  keys = @inherited.all().under(bed_id).keys()
-  prove every key in keys { key == (bed_id, key.1) }
-  keys.filter_map(key => @as_inherited(bed_id, key.1))
+  crops = @crops_in(slot.bed_id) + keys.sorted().flat_map(key => @crops_in(key.0))
+  crops.filter(plan => plan.status == :planned and @reaches(slot, id, plan))
 }
 
-fn State.as_inherited(self, bed_id: Str, id: Str) -> Planting? {
-  Planting { ..try @plantings.get(id), stay: try @inherited.get((bed_id, id)) }
+pub spec fn State.are_plans_in_reach(self, slot: Slot, id: Text?, plans: [Planting]) -> Bool {
+  every plan_id: Text {
+    if @plantings.row(plan_id) is some(plan)
+        and plan.status == :planned
+        and @reaches(slot, id, plan) {
+      plans.has(plan)
+    }
+  }
+    and every plan in plans {
+      @reaches(slot, id, plan) and any plan_id: Text { @plantings.row(plan_id) == plan }
+    }
 }
+
+// ## Splitting
 
 // This is the harm: the soil forgets. Each part has to rest whenever the bed did up to this year,
 // and in full after each year so far of a crop that grew.
@@ -121,6 +159,12 @@ pub spec fn loses_no_rest(
     }
 }
 
+spec fn State.inherits_rest(self, bed_id: Str, family: Family, year: Int) -> Bool {
+  any id: Text {
+    @plantings.row(id)?.bed_id != bed_id and @rests_after(bed_id, id, family, year)
+  }
+}
+
 pub spec fn State.has_same_records(self, other: State) -> Bool {
   identical(@plantings, other.plantings)
     and identical(@reports, other.reports)
@@ -131,105 +175,36 @@ pub fn State.pass_on_rests(edit self, member: Member, from_id: Str, to_id: Str) 
   proved require from_id != to_id
   claim loses_no_rest(old self, self, from_id, to_id, member.this_year)
   claim every key: (Text, Text) {
-    key.0 == to_id or @inherited.row(key) == (old @inherited).row(key)
+    key.0 == to_id
+      or (@inherited.row(key) == (old @inherited).row(key)
+        and @splits.row(key) == (old @splits).row(key))
   }
 
-  passed = @stays_so_far(member, from_id)
-  for done, (id, stay) in passed {
-    invariant every i in 0..done { @inherited.row((to_id, passed[i].0)) == passed[i].1 }
-    invariant every key: (Text, Text) {
-      key.0 == to_id or @inherited.row(key) == (old @inherited).row(key)
-    }
-
-    @inherited.insert((to_id, id), stay)
+  if not @crops_on(to_id).is_empty() { panic("a bed's id is never used twice") }
+  for key in @splits.all().under(from_id).keys() {
+    @splits.insert((to_id, key.1), @splits.get(key) else panic("it has just been found"))
   }
 
-  prove every family: Family {
-    every year: Int {
-      @inherits_rest(from_id, family, year) == (old self).inherits_rest(from_id, family, year)
-    }
-  }
-}
-
-// How long each crop that a bed rests after has stood there, by the crop's id.
-fn State.stays_so_far(self, member: Member, bed_id: Str) -> List<(Text, Stay)> {
-  claim every id: Text {
-    if @inherited.row((bed_id, id)) is some(stay) { result.has((id, stay)) }
+  for key in @inherited.all().under(from_id).keys() {
+    @inherited.insert((to_id, key.1), @inherited.get(key) else panic("it has just been found"))
   }
 
-  claim every id: Text {
-    if @plantings.row(id) is some(crop) and crop.bed_id == bed_id and crop.status != :skipped {
-      if crop.status.was_planted or (crop.year < member.this_year and not @is_spoiled(crop)) {
-        result.has((id, crop.stay.up_to(crop.year, member.this_year)))
-      }
-    }
-  }
-
-  history = @history(member, bed_id)
-  prove every crop in history {
-    rotation.counts(history, crop, @rest_for(crop.family))
-      == (crop.status != :skipped and not @is_spoiled(crop))
-  }
-
-  keys = @inherited.all().under(bed_id).keys()
-  earlier = keys.filter_map(key => (key.1, try @inherited.get(key)))
-  own = @planting_ids(member, bed_id).filter_map(id => (id, try @stay_so_far(member, history, id)))
-  prove every id: Text {
-    if @inherited.row((bed_id, id)) is some(stay) {
-      keys.has((bed_id, id)) and earlier.has((id, stay))
-    }
-  }
-
-  prove every id: Text {
-    if @plantings.row(id)?.bed_id == bed_id and @stay_so_far(member, history, id) is some(stay) {
-      own.has((id, stay))
-    }
-  }
-
-  earlier + own
-}
-
-fn State.stay_so_far(self, member: Member, history: [Planting], id: Str) -> Stay? {
-  crop = try @plantings.get(id)
-  has_stood = crop.status.was_planted or crop.year < member.this_year
-  if not (has_stood and rotation.counts(history, crop, @rest_for(crop.family))) { return none }
-  crop.stay.up_to(crop.year, member.this_year)
-}
-
-// This follows a change to a crop. What's taken back from its record is taken back from each bed
-// that inherited it.
-fn State.trim_inherited(edit self, id: Str, stay: Stay?) {
-  claim every key: (Text, Text) {
-    @inherited.row(key)
-      == if key.1 == id {
-        shorter((old @inherited).row(key), stay)
-      } else {
-        (old @inherited).row(key)
-      }
-  }
-
-  keys = @inherited.all_with_key(it => it.crop, id).keys()
-  for done, key in keys {
-    invariant every other: (Text, Text) {
-      @inherited.row(other)
-        == if keys[..done].has(other) {
-          shorter((old @inherited).row(other), stay)
-        } else {
-          (old @inherited).row(other)
-        }
-    }
-
-    match shorter(@inherited.get(key), stay) {
-      some(kept) => @inherited.put(key, kept)
-      none => @inherited.remove(key)
+  @splits.insert((to_id, from_id), member.this_year)
+  for id in @planting_ids(member, from_id) {
+    if @plantings.get(id) is some(crop)
+        and crop.year == member.this_year
+        and crop.status.was_planted {
+      @inherited.insert((to_id, id), one_year)
     }
   }
 }
 
-fn shorter(first: Stay?, second: Stay?) -> Stay? {
-  if (try first).is_longer_than(try second) { second } else { first }
+fn State.forget_inherited(edit self, id: Str) {
+  for key in @inherited.all_with_key(it => it.crop, id).keys() { @inherited.remove(key) }
 }
 
+// The beds that were split off this one have rows of their own, so they lose nothing.
 pub fn State.drop_inherited(edit self, bed_id: Str) {
+  for key in @splits.all().under(bed_id).keys() { @splits.remove(key) }
   for key in @inherited.all().under(bed_id).keys() { @inherited.remove(key) }
 }

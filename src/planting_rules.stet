@@ -61,32 +61,33 @@ fn keep_rules_of_soil(before: State, after: State, edit tx: saved_state.Tx) {
   proved require kept_rest
 
   // Otherwise a bed could lose a rest, or have a plan blocked with no warning.
-  follows_record = after.inherited.all_changes(before.inherited, (key, old_stay, new_stay) => {
+  same_sources = after.splits.all_changes(
+    before.splits,
+    (key, _, _) => not before.beds.has(key.0) or not after.beds.has(key.0),
+  )
+  same_crops = after.inherited.all_changes(before.inherited, (key, _, new_stay) => {
     (bed_id, id) = key
-    if not before.beds.has(bed_id) or not after.beds.has(bed_id) { return true }
-    was = old_stay else return false
-    crop = after.plantings.get(id) else return new_stay is none
-    stay = new_stay
-      else return not crop.status.was_planted and before.plantings.get(id)?.status != crop.status
-    stay == crop.stay and was.is_longer_than(stay)
+    not before.beds.has(bed_id)
+      or not after.beds.has(bed_id)
+      or (new_stay is none and not after.plantings.has(id))
   })
 
   kept_inherited =
-    tx.keeps_rule("an inherited rest only shrinks, along with its crop's record", follows_record)
+    tx.keeps_rule("which crops a bed inherits is settled as it's made", same_sources and same_crops)
   proved require kept_inherited
 
-  true_spoilers = after.plantings.all_changes(before.plantings, (_, old_crop, new_crop) => {
+  true_spoilers = after.plantings.all_changes(before.plantings, (id, old_crop, new_crop) => {
     now = new_crop else return true
     if old_crop is some(was) and is_at_same_stage(was, now) {
       now.recorded_at == was.recorded_at
         and if now.status.was_planted and now.stay.is_longer_than(was.stay) {
-          before.names_its_warnings(now, was.warned_of, this_year)
+          before.names_its_warnings(id, now, was.warned_of, this_year)
         } else {
           now.warned_of == was.warned_of
         }
     } else {
       now.recorded_at == tx.now
-        and (not now.status.was_planted or before.names_its_warnings(now, [], this_year))
+        and (not now.status.was_planted or before.names_its_warnings(id, now, [], this_year))
     }
   })
 
@@ -401,25 +402,15 @@ fn State.times_in_plot(self, crop: Planting) -> Int {
 // The rule of rest, as the claims state it. It's about the whole table, so they also show that the
 // index misses none of a bed's crops.
 pub spec fn State.is_rested_for(self, bed_id: Str, family: Family, year: Int) -> Bool {
-  every id: Text {
-    if @plantings.row(id) is some(other)
-        and other.bed_id == bed_id
-        and other.family == family
-        and other.status != :skipped
-        and not @is_spoiled(other) {
-      not is_in_rest(other.year, other.stay, @rest_for(family), year)
-    }
-  } and not @inherits_rest(bed_id, family, year)
+  every id: Text { not @rests_after(bed_id, id, family, year) }
 }
 
-spec fn State.inherits_rest(self, bed_id: Str, family: Family, year: Int) -> Bool {
-  any id: Text {
-    @inherited.row((bed_id, id)) is some(stay)
-      and @plantings.row(id) is some(crop)
-      and crop.family == family
-      and crop.status != :skipped
-      and is_in_rest(crop.year, stay, @rest_for(family), year)
-  }
+spec fn State.rests_after(self, bed_id: Str, id: Str, family: Family, year: Int) -> Bool {
+  @crop_on(bed_id, id) is some(crop)
+    and crop.family == family
+    and crop.status != :skipped
+    and not @is_spoiled(crop)
+    and is_in_rest(crop.year, crop.stay, @rest_for(family), year)
 }
 
 pub spec fn is_in_rest(first: Year, stay: Stay, rest: Rest, year: Int) -> Bool {
@@ -445,14 +436,13 @@ pub proof fn rest_follows_each_year(first: Year, stay: Stay, rest: Rest, year: Y
 // Whether this is a plan that's blocked by a grown crop whose recorder was warned of it.
 spec fn State.is_spoiled(self, plan: Planting) -> Bool {
   any id: Text {
-    @plantings.row(id) is some(crop) and spoils(crop, plan, @rest_for(plan.family))
+    @crop_on(plan.bed_id, id) is some(crop) and spoils(crop, plan, @rest_for(plan.family))
   }
 }
 
 fn spoils(crop: Planting, plan: Planting, rest: Rest) -> Bool {
   crop.status.was_planted
     and plan.status == :planned
-    and crop.bed_id == plan.bed_id
     and crop.family == plan.family
     and rotation.keeps_out(crop.year, crop.stay, rest, plan.year)
     and crop.warned_of.has(plan.plan_key())
@@ -468,51 +458,37 @@ pub proof fn soil_loses_no_rest(db: State, id: Text, crop: Planting, stood: Int,
   claim not db.is_rested_for(crop.bed_id, crop.family, year)
 }
 
-// The rule of rest gives the same answer from a bed's history as it does from the whole table.
-pub proof fn history_shows_rest(db: State, bed_id: Str, history: [Planting], family: Family) {
-  require db.is_history_of(bed_id, history)
-  claim every year: Int {
-    db.is_rested_for(bed_id, family, year)
-      == not (rotation.is_closed(history, family, year, db.rest_for(family))
-        or db.inherits_rest(bed_id, family, year))
-  }
-
-  prove every crop in history {
-    rotation.counts(history, crop, db.rest_for(crop.family))
-      == (crop.status != :skipped and not db.is_spoiled(crop))
-  }
-}
-
 fn State.has_rested_for(self, crop: Planting) -> Bool {
   claim result == @is_rested_for(crop.bed_id, crop.family, crop.year)
 
-  (history, rest) = (@crops_in(crop.bed_id), @rest_for(crop.family))
-  history.all(
+  (soil, rest) = (@crops_on(crop.bed_id), @rest_for(crop.family))
+  soil.all(
     other => other.family != crop.family
       or other.status == :skipped
       or not rotation.keeps_out(other.year, other.stay, rest, crop.year)
-      or history.any(grown => spoils(grown, other, rest))
+      or soil.any(grown => spoils(grown, other, rest))
   )
-    and @inherited_by(crop.bed_id).all(
-      other => other.family != crop.family
-        or other.status == :skipped
-        or not rotation.keeps_out(other.year, other.stay, rest, crop.year)
-    )
 }
 
 // Whether a crop names just the plans that its recorder has to be warned of, and any `earlier`
 // ones.
-fn State.names_its_warnings(self, crop: Planting, earlier: [PlanKey], this_year: Int) -> Bool {
-  claim result == @names_plans_at_risk(crop.warned_of, earlier, crop, this_year)
+fn State.names_its_warnings(
+  self,
+  id: Str,
+  crop: Planting,
+  earlier: [PlanKey],
+  this_year: Int,
+) -> Bool {
+  claim result == @names_plans_at_risk(crop.warned_of, earlier, id, crop, this_year)
 
-  history = @crops_in(crop.bed_id)
-  history.all(
-    plan => not @puts_at_risk(crop, plan, this_year) or crop.warned_of.has(plan.plan_key())
+  plans = @plans_reached(crop.slot(), id)
+  plans.all(
+    plan => not @puts_at_risk(id, crop, plan, this_year) or crop.warned_of.has(plan.plan_key())
   )
     and earlier.all(key => crop.warned_of.has(key))
     and crop.warned_of.all(
       key => earlier.has(key)
-        or history.any(plan => @puts_at_risk(crop, plan, this_year) and plan.plan_key() == key)
+        or plans.any(plan => @puts_at_risk(id, crop, plan, this_year) and plan.plan_key() == key)
     )
 }
 
@@ -520,28 +496,29 @@ pub spec fn State.names_plans_at_risk(
   self,
   keys: [PlanKey],
   earlier: [PlanKey],
+  id: Str,
   crop: Planting,
   this_year: Int,
 ) -> Bool {
-  every id: Text {
-    if @plantings.row(id) is some(plan) and @puts_at_risk(crop, plan, this_year) {
+  every plan_id: Text {
+    if @plantings.row(plan_id) is some(plan) and @puts_at_risk(id, crop, plan, this_year) {
       keys.has(plan.plan_key())
     }
   }
     and every key in earlier { keys.has(key) }
     and every key in keys {
-      earlier.has(key) or any id: Text {
-        @plantings.row(id) is some(plan)
-          and @puts_at_risk(crop, plan, this_year)
+      earlier.has(key) or any plan_id: Text {
+        @plantings.row(plan_id) is some(plan)
+          and @puts_at_risk(id, crop, plan, this_year)
           and plan.plan_key() == key
       }
     }
 }
 
-fn State.puts_at_risk(self, crop: Planting, plan: Planting, this_year: Int) -> Bool {
+fn State.puts_at_risk(self, id: Str, crop: Planting, plan: Planting, this_year: Int) -> Bool {
   plan.status == :planned
     and plan.year >= this_year
-    and plan.bed_id == crop.bed_id
+    and @reaches(crop.slot(), id, plan)
     and plan.family == crop.family
     and rotation.keeps_out(crop.year, crop.stay, @rest_for(crop.family), plan.year)
 }

@@ -56,7 +56,8 @@ export mutation add(
     stay,
   }
 
-  added.warned_of = plans_spoiled_by(db, member, added, [])
+  id = tx.new_id()
+  added.warned_of = plans_spoiled_by(db, member, id, added, [])
   refuse(db, member, db.addition_refusal(member, added))
   refuse(db, member, db.kind_refusal(added))
   last_year = member.this_year + years_ahead
@@ -68,7 +69,6 @@ export mutation add(
     fail calls.invalid("This bed already has {listed} for {slot.year}.")
   }
 
-  id = tx.new_id()
   db.add_planting(member, id, added, accepted)
   corrections.add_if_needed(
     edit db,
@@ -98,7 +98,7 @@ spec fn should_add(
   if status != :skipped and db.retirement_in(bed_id, year, stay) is not none { return false }
   is_theirs = db.assignments.row((bed_id, year)) == member.id and year >= member.this_year
   is_open = is_theirs and db.is_rested_for(bed_id, family, year)
-  is_warned = db.is_warned(member, bed_id, family, year, stay, accepted)
+  is_warned = db.is_warned(member, slot, none, family, stay, accepted)
   not has_crop(db, member, slot, listed) and match status {
     :skipped => is_theirs or member.is_coordinator
     :planned => is_open and is_warned
@@ -121,8 +121,8 @@ export mutation change(
   }
 
   // put_planting's own claims would hold whatever list it was passed.
-  claim if (old db).author(old tx) returns caller {
-    state.blocks_no_plan_unwarned(old db, db, caller, accepted)
+  claim if (old db).author(old tx) returns caller and (old db).crop_at(id) is some(was) {
+    state.blocks_no_plan_unwarned(old db, db, caller, was.bed_id, accepted)
       and state.plants_nothing_unwarned(old db, db, caller, accepted)
   }
 
@@ -137,7 +137,7 @@ export mutation change(
     changed.grower_id = db.holder(saved.bed_id, saved.year)
     changed.recorder_id = member.id
     changed.recorded_at = tx.now
-    changed.warned_of = plans_spoiled_by(db, member, changed, [])
+    changed.warned_of = plans_spoiled_by(db, member, id, changed, [])
   }
 
   db.put_planting(member, id, changed, accepted)
@@ -193,17 +193,18 @@ fn undo_later_years(
 pub fn plans_spoiled_by(
   db: State,
   member: Member,
+  id: Str,
   crop: Planting,
   earlier: [PlanKey],
 ) -> List<PlanKey> {
   claim if crop.status.was_planted {
-    db.names_plans_at_risk(result, earlier, crop, member.this_year)
+    db.names_plans_at_risk(result, earlier, id, crop, member.this_year)
   }
 
   if not crop.status.was_planted { return [] }
-  history = db.history(member, crop.bed_id)
+  plans = db.plans_in_reach(member, crop.slot(), id)
   spoiled =
-    rotation.spoiled_plans(history, crop.family, crop.year, crop.stay, db.rest_for(crop.family))
+    rotation.spoiled_plans(plans, crop.family, crop.year, crop.stay, db.rest_for(crop.family))
   keys = spoiled.filter(plan => plan.year >= member.this_year).map(plan => plan.plan_key())
   keys + earlier.filter(key => not keys.has(key))
 }

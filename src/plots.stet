@@ -90,7 +90,7 @@ spec fn Outlook.has_true_rest(self, db: State, slot: Slot) -> Bool {
 // The warnings that are shown are the very ones that the server asks for.
 spec fn Outlook.has_true_warnings(self, db: State, member: Member, slot: Slot) -> Bool {
   every accepted: List<Text> {
-    db.is_warned(member, slot.bed_id, @family, slot.year, one_year, accepted)
+    db.is_warned(member, slot, none, @family, one_year, accepted)
       == @warnings.all(warning => accepted.has(warning))
   }
 }
@@ -104,9 +104,8 @@ pub fn Plot.new(db: State, member: Member, slot: Slot) -> Plot {
   }
 
   Slot { bed_id, year } = slot
-  (bed, holder_id, history) =
-    (saved_bed(db, bed_id), db.holder(bed_id, year), db.history(member, bed_id))
-  soil = db.soil(member, bed_id)
+  (bed, holder_id) = (saved_bed(db, bed_id), db.holder(bed_id, year))
+  (plans, soil) = (db.plans_in_reach(member, slot, none), db.soil(member, bed_id))
   Plot {
     slot,
     name: bed.name,
@@ -120,7 +119,7 @@ pub fn Plot.new(db: State, member: Member, slot: Slot) -> Plot {
     refusal: db.bed_refusal(member, bed_id, year)
       .map(reason => wording.refusal(db, member, reason)),
     crops: db.planting_ids(member, bed_id).filter_map(id => crop_in(db, member, soil, id, year)),
-    outlooks: Family.all.map(family => Outlook(db, member, slot, history, soil, family)),
+    outlooks: Family.all.map(family => Outlook(db, member, slot, plans, soil, family)),
   }
 }
 
@@ -167,7 +166,7 @@ fn crop_in(db: State, member: Member, soil: [Planting], id: Str, year: Year) -> 
     ),
     clash,
     if_planted: if is_first and not saved.status.was_planted {
-      StayChoice(db, member, saved, one_year)
+      StayChoice(db, member, id, saved, one_year)
     } else {
       none
     },
@@ -198,11 +197,11 @@ fn Outlook.new(
   db: State,
   member: Member,
   slot: Slot,
-  history: [Planting],
+  plans: [Planting],
   soil: [Planting],
   family: Family,
 ) -> Outlook {
-  proved require db.is_history_of(slot.bed_id, history) and db.is_soil_of(slot.bed_id, soil)
+  proved require db.are_plans_in_reach(slot, none, plans) and db.is_soil_of(slot.bed_id, soil)
   claim result.family == family
   claim result.has_true_rest(db, slot)
   claim result.has_true_warnings(db, member, slot)
@@ -213,9 +212,5 @@ fn Outlook.new(
     cause: "{wording.story(db, member, crop)}.",
   })
 
-  Outlook {
-    family,
-    resting,
-    warnings: wording.warnings(db, member, history, family, year, one_year),
-  }
+  Outlook { family, resting, warnings: wording.warnings(db, member, plans, slot, family, one_year) }
 }

@@ -6,7 +6,7 @@ import ../share/ground { Area, Extent }
 import ../share/sights { Sight }
 import ../share/status { Status }
 import ../share/stays { Stay }
-import ../share/years { Year }
+import ../share/years { Slot, Year }
 
 pub type Name = Text
   where not it.is_blank() and it.char_count() <= 40, "Enter a name of up to 40 characters."
@@ -53,6 +53,8 @@ pub data Planting {
   warned_of: List<PlanKey> = [],  // the plans that it spoiled when it was recorded as grown
   stay: Stay = :more_years(0),
 }
+
+pub fn Planting.slot(self) -> Slot { Slot { bed_id: @bed_id, year: @year } }
 
 // This is none until the crop is cleared.
 pub fn Planting.last_year(self) -> Int? { @stay.last_year(@year) }

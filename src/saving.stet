@@ -5,17 +5,17 @@ part of state
 
 // `accepted` has the warnings that the member has read and agreed to go ahead with.
 pub fn State.add_planting(edit self, member: Member, id: Str, crop: Planting, accepted: [Text]) {
-  claim blocks_no_plan_unwarned(old self, self, member, accepted)
+  claim blocks_no_plan_unwarned(old self, self, member, crop.bed_id, accepted)
   claim plants_nothing_unwarned(old self, self, member, accepted)
 
-  @check_ends_in_time(crop)
-  @check_was_warned(member, crop, accepted)
   if @inherited.count_by(it => it.crop, id) > 0 { panic("a crop's id is never used twice") }
+  @check_ends_in_time(crop)
+  @check_was_warned(member, none, crop, accepted)
   @plantings.insert(id, crop)
 }
 
 pub fn State.put_planting(edit self, member: Member, id: Str, crop: Planting, accepted: [Text]) {
-  claim blocks_no_plan_unwarned(old self, self, member, accepted)
+  claim blocks_no_plan_unwarned(old self, self, member, crop.bed_id, accepted)
   claim plants_nothing_unwarned(old self, self, member, accepted)
 
   // A crop spoils or frees only later plans, so it doesn't alter the rest in its own year.
@@ -34,13 +34,9 @@ pub fn State.put_planting(edit self, member: Member, id: Str, crop: Planting, ac
     and (saved.status != :planned or saved.plan_key() == crop.plan_key())
   if not spoils_no_more {
     @check_ends_in_time(crop)
-    @check_was_warned(member, crop, accepted)
+    @check_was_warned(member, id, crop, accepted)
   }
 
-  still_stood = @plantings.get(id) is some(was)
-    and (was.year, was.family) == (crop.year, crop.family)
-    and (crop.status.was_planted or crop.status == was.status)
-  @trim_inherited(id, if still_stood { crop.stay } else { none })
   @plantings.put(id, crop)
 }
 
@@ -58,14 +54,14 @@ pub fn State.retirement_in(self, bed_id: Str, first: Year, stay: Stay) -> Int? {
 }
 
 // A plan may have been made since the member's screen was drawn, so each one is checked.
-fn State.check_was_warned(self, member: Member, crop: Planting, accepted: [Text]) {
+fn State.check_was_warned(self, member: Member, id: Text?, crop: Planting, accepted: [Text]) {
   claim succeeds
     == (crop.status == :skipped
-      or @is_warned(member, crop.bed_id, crop.family, crop.year, crop.stay, accepted))
+      or @is_warned(member, crop.slot(), id, crop.family, crop.stay, accepted))
 
   if crop.status == :skipped { return }
-  history = @crops_in(crop.bed_id)
-  for warning in wording.warnings(self, member, history, crop.family, crop.year, crop.stay) {
+  plans = @plans_in_reach(member, crop.slot(), id)
+  for warning in wording.warnings(self, member, plans, crop.slot(), crop.family, crop.stay) {
     if not accepted.has(warning) {
       fail calls.invalid(
         "{warning} This would spoil that plan, so confirm that you want to go ahead."
@@ -74,31 +70,34 @@ fn State.check_was_warned(self, member: Member, crop: Planting, accepted: [Text]
   }
 }
 
-// Whether `accepted` names each plan that the family would spoil, if the bed had it from `year`.
+// Whether `accepted` names each plan, in any bed, that a crop of the family would spoil from
+// `slot`. `id` is none for a crop that's still to be added.
 pub spec fn State.is_warned(
   self,
   member: Member,
-  bed_id: Str,
+  slot: Slot,
+  id: Text?,
   family: Family,
-  year: Year,
   stay: Stay,
   accepted: [Text],
 ) -> Bool {
-  every id: Text {
-    if @plantings.row(id) is some(plan)
-        and plan.bed_id == bed_id
-        and wording.is_at_risk(self, member, family, year, stay, plan) {
-      accepted.has(wording.warning_of(self, member, plan))
+  every plan_id: Text {
+    if @plantings.row(plan_id) is some(plan)
+        and @reaches(slot, id, plan)
+        and wording.is_at_risk(self, member, family, slot.year, stay, plan) {
+      accepted.has(wording.warning_of(self, member, slot.bed_id, plan))
     }
   }
 }
 
 // This is the harm as a plan's gardener sees it: they could have planted it, and now they can't.
 // It needs no warning only if all that blocks it is a spoiled plan that has come to count again.
+// The plan may be in any bed. `bed_id` is the one that the warning was read in.
 pub spec fn blocks_no_plan_unwarned(
   before: State,
   after: State,
   member: Member,
+  bed_id: Str,
   accepted: [Text],
 ) -> Bool {
   every id: Text {
@@ -107,7 +106,7 @@ pub spec fn blocks_no_plan_unwarned(
         and plan.year >= member.this_year
         and before.is_rested_for(plan.bed_id, plan.family, plan.year)
         and not after.is_rested_for(plan.bed_id, plan.family, plan.year) {
-      accepted.has(wording.warning_of(before, member, plan))
+      accepted.has(wording.warning_of(before, member, bed_id, plan))
         or is_blocked_only_by_freed_plans(before, after, plan)
     }
   }
@@ -115,13 +114,10 @@ pub spec fn blocks_no_plan_unwarned(
 
 spec fn is_blocked_only_by_freed_plans(before: State, after: State, plan: Planting) -> Bool {
   every id: Text {
-    if after.plantings.row(id) is some(other)
-        and other.bed_id == plan.bed_id
-        and other.family == plan.family
-        and other.status != :skipped
-        and not after.is_spoiled(other)
-        and is_in_rest(other.year, other.stay, after.rest_for(plan.family), plan.year) {
-      before.plantings.row(id) == other and before.is_spoiled(other)
+    if after.rests_after(plan.bed_id, id, plan.family, plan.year) {
+      before.plantings.row(id) == after.plantings.row(id)
+        and before.crop_on(plan.bed_id, id) is some(other)
+        and before.is_spoiled(other)
     }
   }
 }
@@ -140,13 +136,13 @@ pub spec fn plants_nothing_unwarned(
         and not (before.plantings.row(id) is some(was)
           and was.status.was_planted
           and not crop.stay.is_longer_than(was.stay)) {
-      before.is_warned(member, crop.bed_id, crop.family, crop.year, crop.stay, accepted)
+      before.is_warned(member, crop.slot(), id, crop.family, crop.stay, accepted)
     }
   }
 }
 
 pub fn State.remove_planting(edit self, id: Str) {
-  @trim_inherited(id, none)
+  @forget_inherited(id)
   @plantings.remove(id)
 }
 

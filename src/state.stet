@@ -14,7 +14,7 @@ import ../share/ground { Area }
 import ../share/kinds { Kind }
 import ../share/status { Status }
 import ../share/stays { Stay, one_year }
-import ../share/years { Year, years_ahead }
+import ../share/years { Slot, Year, years_ahead }
 import ./common_crops { common_crops, usual_kind }
 import ./records { Bed, Correction, Garden, Landmark, PlanKey, Planting, Report }
 import ./roles { Role }
@@ -48,8 +48,12 @@ pub type State {
   reports: store.Table<(Text, Int), Report> = store.Table(),  // by the crop's id and the year
   // by the bed's id, then its own
   corrections: store.Table<(Text, Text), Correction> = store.Table(),
-  // How long a crop stood on a bed's ground before that was split off, by the bed's id and the
-  // crop's.
+  // The year in which a bed's ground was split off another bed, by its id and the other's. A bed
+  // has a row for the one that it was split from, and for each that that one has a row for.
+  splits: store.Table<(Text, Text), Year, store.InMemory, SplitIndexes> = store.Table(),
+  // The crops of a split's own year that had grown by then, with the longest stay that counts, by
+  // the second part's id and the crop's. A bed that an earlier release split has no row in
+  // `splits`, and has one here for each crop that it rests after.
   inherited: store.Table<(Text, Text), Stay, store.InMemory, InheritedIndexes> = store.Table(),
 }
 
@@ -88,6 +92,7 @@ pub State is saved_state.Stored {
       plantings: _,
       reports: _,
       corrections: _,
+      splits: _,
       inherited: _,
     } = after
 

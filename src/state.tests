@@ -107,39 +107,65 @@ test "only the coordinator sets the garden up" {
   expect broken_rule(user_id, db => { db.garden.time_zone = "Asia/Tokyo" }) == rule
 }
 
-// Elm was split off Oak, and has inherited two years of its old nightshades.
+// Elm was split off Oak in 2027, after this year's legumes were recorded.
 fn split_state() -> State {
   var split = sample_state()
   split.beds.put("elm", Bed { name: "Elm", area: Area { ..oak.area, left: 4 } })
-  split.assignments.put(("elm", 2030), "bo")
-  split.inherited.put(("elm", "old"), :more_years(1))
+  for year in [2029, 2030] { split.assignments.put(("elm", year), "bo") }
+  split.splits.put(("elm", "oak"), 2027)
+  split.inherited.put(("elm", "current"), one_year)
   split
 }
 
-test "an inherited rest only shrinks, along with its crop's record" {
+test "which crops a bed inherits is settled as it's made" {
   (user_id, split) = (each("bo", "cora"), split_state())
-  rule = "an inherited rest only shrinks, along with its crop's record"
-  expect broken_from(split, user_id, db => db.inherited.remove(("elm", "old"))) == rule
-  expect broken_from(split, user_id, db => db.inherited.put(("elm", "old"), :until_cleared)) == rule
-  expect broken_from(split, user_id, db => db.inherited.put(("elm", "current"), one_year)) == rule
-  expect broken_from(split, user_id, db => db.inherited.put(("elm", "old"), one_year)) == ""
+  rule = "which crops a bed inherits is settled as it's made"
+  expect broken_from(split, user_id, db => db.splits.remove(("elm", "oak"))) == rule
+  expect broken_from(split, user_id, db => db.splits.put(("elm", "oak"), 2028)) == rule
+  expect broken_from(split, user_id, db => db.splits.put(("oak", "elm"), 2027)) == rule
+  expect broken_from(split, user_id, db => db.inherited.remove(("elm", "current"))) == rule
+  expect broken_from(split, user_id, db => db.inherited.put(("elm", "current"), :until_cleared))
+    == rule
+  expect broken_from(split, user_id, db => db.inherited.put(("elm", "spoiled"), one_year)) == rule
+}
 
-  var longer = copy split
-  longer.plantings.put("old", Planting {
-    ..crop_of("ann", 2026, :nightshades, :thrived),
-    stay: :more_years(1),
-  })
-
-  expect broken_from(longer, user_id, db => db.inherited.put(("elm", "old"), one_year)) == rule
+fn plan_for_elm(year: Year, family: Family) -> Planting {
+  Planting { ..crop_of("bo", year, family, :planned), bed_id: "elm", grower_id: "bo" }
 }
 
 test "a bed takes no plan during a rest that it inherited" {
-  plan = Planting { ..crop_of("bo", 2030, :nightshades, :planned), bed_id: "elm" }
+  (year, rule) =
+    each((2029, "a resting bed takes only the coordinator's record of what grew"), (2030, ""))
+  plan = plan_for_elm(year, each(:nightshades, :legumes))
+  expect broken_from(split_state(), "bo", db => db.plantings.put("new", plan)) == rule
+}
+
+test "a bed that an earlier release split rests after just the crops that it inherited then" {
   var split = split_state()
-  expect broken_from(split, "bo", db => db.plantings.put("new", plan))
-    == "a resting bed takes only the coordinator's record of what grew"
-  split.inherited.put(("elm", "old"), one_year)
-  expect broken_from(split, "bo", db => db.plantings.put("new", plan)) == ""
+  split.splits.remove(("elm", "oak"))
+  (family, rule) = each(
+    (Family.legumes, "a resting bed takes only the coordinator's record of what grew"),
+    (Family.nightshades, ""),
+  )
+  expect broken_from(split, "bo", db => db.plantings.put("new", plan_for_elm(2029, family))) == rule
+}
+
+test "a crop from before a split spoils the other part's plan only with a warning" {
+  (plan, is_warned) = (plan_for_elm(2029, :alliums), each(true, false))
+  var split = split_state()
+  split.plantings.put("plan", plan)
+  warned_of: List<PlanKey> = if is_warned { [plan.plan_key()] } else { [] }
+  broken = broken_from(split, "cora", db => {
+    db.plantings.put("new", Planting { ..crop_of("cora", 2026, :alliums, :thrived), warned_of })
+    db.corrections.put(("oak", "2"), correction)
+  })
+
+  expect broken
+    == if is_warned {
+      ""
+    } else {
+      "a crop spoils just the plans that its recorder was warned of"
+    }
 }
 
 test "the garden's time zone exists" {

@@ -25,8 +25,8 @@ export mutation change(
   }
 
   // put_planting's own claims would hold whatever list it was passed.
-  claim if (old db).author(old tx) returns caller {
-    state.blocks_no_plan_unwarned(old db, db, caller, accepted)
+  claim if (old db).author(old tx) returns caller and (old db).crop_at(seen.value.id) is some(was) {
+    state.blocks_no_plan_unwarned(old db, db, caller, was.bed_id, accepted)
       and state.plants_nothing_unwarned(old db, db, caller, accepted)
   }
 
@@ -38,7 +38,7 @@ export mutation change(
 
   var changed = Planting { ..saved, stay }
   if saved.status.was_planted and stay.is_longer_than(saved.stay) {
-    changed.warned_of = plans_spoiled_by(db, member, changed, saved.warned_of)
+    changed.warned_of = plans_spoiled_by(db, member, id, changed, saved.warned_of)
   }
 
   listed_in = year_of_correction(db, member, saved, stay)

@@ -2,7 +2,7 @@
 import ../share/families { Family }
 import ../share/kinds { Kind }
 import ../share/stays { Stay, one_year }
-import ../share/years { Year }
+import ../share/years { Slot, Year }
 import ./account
 import ./records { Planting, Report }
 import ./rotation
@@ -42,30 +42,33 @@ pub fn resting(db: State, reader: Member, crop: Planting) -> Text {
   "{story(db, reader, crop)}, so this bed rests from {crop.family.noun()} {end}."
 }
 
-// Names each plan that the family would spoil if the bed had it from `year`. A plan whose own year
+// Names each of the plans that a crop of the family would spoil from `slot`. A plan whose own year
 // is finished is past spoiling.
 pub fn warnings(
   db: State,
   reader: Member,
-  history: [Planting],
+  plans: [Planting],
+  slot: Slot,
   family: Family,
-  year: Year,
   stay: Stay,
 ) -> List<Text> {
-  claim every plan in history {
-    if is_at_risk(db, reader, family, year, stay, plan) { result.has(warning_of(db, reader, plan)) }
-  }
-
-  claim every warning in result {
-    any plan in history {
-      is_at_risk(db, reader, family, year, stay, plan) and warning == warning_of(db, reader, plan)
+  claim every plan in plans {
+    if is_at_risk(db, reader, family, slot.year, stay, plan) {
+      result.has(warning_of(db, reader, slot.bed_id, plan))
     }
   }
 
-  spoiled = rotation.spoiled_plans(history, family, year, stay, db.rest_for(family))
+  claim every warning in result {
+    any plan in plans {
+      is_at_risk(db, reader, family, slot.year, stay, plan)
+        and warning == warning_of(db, reader, slot.bed_id, plan)
+    }
+  }
+
+  spoiled = rotation.spoiled_plans(plans, family, slot.year, stay, db.rest_for(family))
   spoiled
     .filter(plan => plan.year >= reader.this_year)
-    .map(plan => "{beginning(db, reader, plan)}.")
+    .map(plan => "{beginning(db, reader, plan, place_of(db, plan, slot.bed_id))}.")
 }
 
 pub spec fn is_at_risk(
@@ -82,9 +85,19 @@ pub spec fn is_at_risk(
     and is_in_rest(year, stay, db.rest_for(family), plan.year)
 }
 
-// A warning is of one plan, so it has to name its gardener, its crop and its year.
-pub spec fn warning_of(db: State, reader: Member, plan: Planting) -> Text {
-  "{grower_name(db, reader, plan)} planned {plan.crop} here for {plan.year}."
+// A warning is of one plan, so it has to name its gardener, its crop and its year. It names the
+// plan's bed too, unless that's the one that it's read in.
+pub spec fn warning_of(db: State, reader: Member, bed_id: Str, plan: Planting) -> Text {
+  place: Text = if plan.bed_id == bed_id { "here" } else { "in {bed_name(db, plan)}" }
+  "{grower_name(db, reader, plan)} planned {plan.crop} {place} for {plan.year}."
+}
+
+fn place_of(db: State, plan: Planting, bed_id: Str) -> Text {
+  if plan.bed_id == bed_id { "here" } else { "in {bed_name(db, plan)}" }
+}
+
+fn bed_name(db: State, crop: Planting) -> Text {
+  db.beds.get(crop.bed_id)?.name else panic("a crop's bed exists")
 }
 
 // Names each other gardener who has the bed in a year that the crop's stay adds to `kept`.
@@ -105,17 +118,17 @@ pub fn handovers(db: State, reader: Member, crop: Planting, kept: Stay) -> List<
 
 // Gives a clause such as "Ann grew Garlic here in 2026, to stay through 2027".
 pub fn story(db: State, reader: Member, crop: Planting) -> Text {
-  began = beginning(db, reader, crop)
+  began = beginning(db, reader, crop, "here")
   if crop.stay == one_year { return began }
   "{began}, to stay {crop.stay.label(crop.year).lower_ascii()}"
 }
 
-fn beginning(db: State, reader: Member, crop: Planting) -> Text {
+fn beginning(db: State, reader: Member, crop: Planting, place: Str) -> Text {
   who = grower_name(db, reader, crop)
   if crop.status.was_planted {
-    "{who} grew {crop.crop} here in {crop.year}"
+    "{who} grew {crop.crop} {place} in {crop.year}"
   } else {
-    "{who} planned {crop.crop} here for {crop.year}"
+    "{who} planned {crop.crop} {place} for {crop.year}"
   }
 }
 

@@ -98,24 +98,32 @@ test "a standing crop counts in the second part through the year of the split, e
 
     small.admin.send(Server.beds.delete(Seen.of(drawn_beds(small.admin)[1])))
     expect resting_years(small, ash_id, :mints) == [2028, 2029]
+    _ = small.admin.send(adding(small.oak(2026), "Kale", status: :thrived))
+    expect resting_years(small, ash_id, :brassicas) == [2028, 2029]
   })
 }
 
-test "nothing that's planted or kept longer in the first part blocks a plan in the second" {
+test "a crop that's kept longer counts in the second part through the split's year, with a warning" {
   play(() => {
     whole = wide_garden()
     garlic = whole.admin.send(keeping(whole.oak(2026), "Garlic", one_year))
-    small = with_elm(whole)
-    small.assign(small.elm(2030), small.bo_id)
+    small = with_bos_elm(whole)
     for crop in ["Onions", "Potatoes"] { _ = small.bo.send(adding(small.elm(2030), crop)) }
-    small.ann.send(restaying(garlic, one_year, two_years))
     _ = small.ann.send(adding(small.oak(2027), "Tomatoes", status: :planted))
-    expect resting_years(small, small.oak_id, :alliums) == [2027, 2028, 2029, 2030]
     expect small.bo.send(Server.my_beds.blocked_plan_count()) == 0
+
+    warning: Text = "Bo planned Onions in Elm for 2030."
+    expect refusal(small.ann, restaying(garlic, one_year, two_years)).starts_with(warning)
+    small.ann.send(restaying(garlic, one_year, two_years, [warning]))
+    expect small.bo.send(Server.my_beds.blocked_plan_count()) == 1
+    expect_both_rest(small, :alliums, [2027, 2028, 2029, 2030])
+
+    small.admin.send(restaying(garlic, two_years, :until_cleared, [warning]))
+    expect resting_years(small, small.elm_id, :alliums) == [2027, 2028, 2029, 2030]
   })
 }
 
-test "an inherited rest shortens and goes with its crop's record, and doesn't come back" {
+test "an inherited rest shortens, lengthens and goes with its crop's record" {
   play(() => {
     whole = wide_garden()
     garlic = whole.admin.send(keeping(whole.oak(2026), "Garlic", two_years))
@@ -123,14 +131,15 @@ test "an inherited rest shortens and goes with its crop's record, and doesn't co
     small = with_elm(whole)
     _ = small.ann.send(marking(kale, :planted, :thrived))
     expect resting_years(small, small.elm_id, :brassicas) == [2028, 2029, 2030]
-    _ = small.ann.send(marking(kale, :thrived, :planned))
-    _ = small.ann.send(marking(kale, :planned, :planted))
+    small.ann.send(removing(kale, :thrived))
+    _ = small.ann.send(adding(small.oak(2027), "Kale", status: :planted))
     expect resting_years(small, small.elm_id, :brassicas).is_empty()
 
     expect resting_years(small, small.elm_id, :alliums) == [2027, 2028, 2029, 2030]
     small.admin.send(restaying(garlic, two_years, one_year))
-    small.admin.send(restaying(garlic, one_year, two_years))
     expect resting_years(small, small.elm_id, :alliums) == [2027, 2028, 2029]
+    small.admin.send(restaying(garlic, one_year, two_years))
+    expect resting_years(small, small.elm_id, :alliums) == [2027, 2028, 2029, 2030]
     small.admin.send(removing(garlic, :planted))
     expect resting_years(small, small.elm_id, :alliums).is_empty()
   })

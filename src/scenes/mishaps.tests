@@ -14,6 +14,7 @@ import ../roles { Role }
 import ./long_garden { keeping, listed, logged, long_garden, reporting, restaying, two_years }
 import ./planting { listed_crops, open_plot, pick }
 import ./small_garden { SmallGarden, adding, marking }
+import ./wide_garden { wide_garden, with_elm }
 
 with scenarios
 
@@ -31,6 +32,23 @@ test "of two clashing plans that are sent at once, just one is saved" {
     })
 
     expect garden.ann.send(Server.crop_log.list()).size == 1
+  })
+}
+
+test "of a late record and a plan in the other part that are sent at once, just one is saved" {
+  set_time_limit(3m)
+  play(() => {
+    small = with_elm(wide_garden())
+    simulate(only: [], () => {
+      calls = [
+        (small.admin, adding(small.oak(2026), "Potatoes", status: :thrived)),
+        (small.bo, adding(small.elm(2027), "Peppers")),
+      ]
+      replies = tasks.map_index(2, i => calls[i].0.post_call(calls[i].1))
+      expect replies.count(reply => reply.status() == 200) == 1
+    })
+
+    expect logged(small).size == 1
   })
 }
 

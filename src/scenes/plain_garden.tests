@@ -30,7 +30,7 @@ pub data PlainCrop {
   recorder: Person,
   last_year: Int,
   reports: Map<Int, PlainReport> = Map(),
-  spoiler_ids: List<Text> = [],       // of the grown crops whose recorders were warned of this plan
+  spoiler_ids: List<Text> = [],  // of the grown crops whose recorders were warned of this plan
 }
 
 // `grown_ids` has the crops that were recorded as grown at the split.
@@ -121,7 +121,12 @@ pub fn PlainGarden.warnings(self, reader: Person, crop: PlainCrop) -> List<Text>
   )
   spoiled.sorted_by(plan => @part_number(plan.slot.bed_id)).map(plan => {
     who = if plan.grower == reader { "You" } else { plan.grower?.label else "Someone" }
-    place: Text = if plan.slot.bed_id == crop.slot.bed_id { "here" } else { "in Part {@part_number(plan.slot.bed_id)}" }
+    place: Text = if plan.slot.bed_id == crop.slot.bed_id {
+      "here"
+    } else {
+      "in Part {@part_number(plan.slot.bed_id)}"
+    }
+
     "{who} planned {plan.plant.label} {place} for {plan.slot.year}."
   })
 }
