@@ -8,10 +8,14 @@ import ./state { State }
 
 pub data ListedCorrection { year: Int, summary: Text, author: Text, made_at: Moment }
 
+// The bed that another was split off.
+pub data Origin { bed_id: Text, name: Text, year: Int }
+
 // The plots are oldest first, and the corrections newest first.
 pub data BedHistory {
   name: Text,
   note: Text,
+  origin: Origin?,
   this_year: Int,
   plots: List<Plot>,
   corrections: List<ListedCorrection>,
@@ -31,6 +35,7 @@ export query of_bed(user: User, now: Now, db: State, id: Text) -> BedHistory {
   BedHistory {
     name: bed.name,
     note: bed.note,
+    origin: db.split_from(id).map(((bed_id, year)) => Origin { bed_id, name: saved_bed(db, bed_id).name, year }),
     this_year,
     plots: plots.over_years(
       db,

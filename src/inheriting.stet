@@ -124,6 +124,13 @@ pub spec fn State.are_plans_in_reach(self, slot: Slot, id: Text?, plans: [Planti
 
 // ## Splitting
 
+// Returns the id of the bed that this one was split off, and the year. If that has been deleted,
+// it's the last bed before it that the ground was part of. Ids sort by age.
+pub fn State.split_from(self, bed_id: Str) -> (Text, Year)? {
+  key = try @splits.all().under(bed_id).keys().last_where(key => @beds.has(key.1))
+  (key.1, try @splits.get(key))
+}
+
 // This is the harm: the soil forgets. Each part has to rest whenever the bed did up to this year,
 // and in full after each year so far of a crop that grew.
 pub spec fn loses_no_rest(

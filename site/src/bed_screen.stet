@@ -21,6 +21,9 @@ view BedScreen(id: Text) at "/beds/{id}" in Shell {
     <hgroup>
       <h1>{@bed.name}</h1>
       if not @bed.note.is_blank() { <p>{@bed.note}</p> }
+      if @bed.origin is some(origin) {
+        <p>"Split from " <a href="/beds/{origin.bed_id}">{origin.name}</a> " in {origin.year}"</p>
+      }
     </hgroup>
     <a class="button" href="/?bed={id}">"Show on the map"</a>
   </header>

@@ -244,3 +244,23 @@ test "a late record rests the parts that were split off after its year, and no o
     expect beds.map(id => resting_years(small, id, :alliums).last()) == [none, 2030, 2030]
   })
 }
+
+test "the second part's page links to the bed that it was split from" with test_tabs {
+  play(() => {
+    small = years_later(with_elm(wide_garden()), 1)
+    ash_id = small.admin.send(splitting(small, small.elm_id, :top_bottom, 1, "Ash"))
+    (tab, heading) = (small.bo.open_tab("/beds/{ash_id}"), css("main hgroup > *"))
+    expect tab.texts(heading) == ["Ash", "Heavy clay", "Split from Elm in 2028"]
+    tab.click("Elm")
+    expect tab.texts(heading) == ["Elm", "Heavy clay", "Split from Oak in 2027"]
+    tab.click("Oak")
+    expect tab.texts(heading) == ["Oak", "Heavy clay"]
+
+    small.admin.send(Server.beds.delete(Seen.of(drawn_beds(small.admin)[1])))
+    tab.visit("/beds/{ash_id}")
+    expect tab.texts(heading) == ["Ash", "Heavy clay", "Split from Oak in 2027"]
+    small.admin.send(Server.beds.delete(Seen.of(drawn_beds(small.admin)[0])))
+    tab.reload()
+    expect tab.texts(heading) == ["Ash", "Heavy clay"]
+  })
+}
