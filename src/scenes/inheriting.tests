@@ -18,7 +18,7 @@ import ./wide_garden { splitting, wide_garden, with_elm }
 with scenarios
 
 // The years, from this one to four ahead, in which a bed rests from a family.
-fn resting_years(small: SmallGarden, bed_id: Str, family: Family) -> List<Int> {
+pub fn resting_years(small: SmallGarden, bed_id: Str, family: Family) -> List<Int> {
   bed = small.bo.send(Server.history.of_bed(bed_id))
   bed.plots
     .filter(plot => plot.outlooks.any(it => it.family == family and it.resting is not none))

@@ -6,7 +6,8 @@ import ../../share/ground { Area }
 import ../beds { drawn_beds }
 import ../main { play }
 import ../people { invited }
-import ./small_garden { SmallGarden }
+import ./inheriting { resting_years }
+import ./small_garden { SmallGarden, adding, marking }
 import ./wide_garden { ground_plan, whole_oak, wide_garden }
 
 with scenarios, test_tabs
@@ -147,5 +148,26 @@ test "a bed is split once whatever the network does, and stays split after a res
     kill()
     start([])
     expect ground_plan(small) == ["Oak 3x3 at 2,1", "Elm 2x3 at 5,1"]
+  })
+}
+
+fn notices(tab: BrowserTab) -> List<Text> { tab.texts(css("dialog .alert")) }
+
+test "the form says that this year's plan will rest only the first part, and so it does" {
+  play(() => {
+    small = wide_garden()
+    tomatoes = small.ann.send(adding(small.oak(2027), "Tomatoes"))
+    tab = open_form(small)
+    expect notices(tab) == [
+      "Still planned for 2027: Tomatoes. They'll rest only Oak, unless they're recorded as grown before the split.",
+    ]
+    tab.type(name_field, "Elm")
+    tab.click("Save")
+    _ = small.ann.send(marking(tomatoes, :planned, :thrived))
+    expect resting_years(small, small.oak_id, :nightshades) == [2028, 2029, 2030]
+    expect resting_years(small, drawn_beds(small.admin)[1].id, :nightshades).is_empty()
+
+    tab.click("Split bed")
+    expect not tab.texts(css("dialog"))[0].lower_ascii().contains("plan")
   })
 }
