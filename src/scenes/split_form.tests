@@ -3,10 +3,13 @@ import calls { Seen }
 import test_tabs { BrowserTab, css }
 import server/scenarios { becomes_true, kill, start, wait }
 import ../../share/ground { Area }
+import ../../share/status { Status }
+import ../../share/years { Year }
 import ../beds { drawn_beds }
 import ../main { play }
 import ../people { invited }
 import ./inheriting { resting_years }
+import ./long_garden { keeping, two_years, years_later }
 import ./small_garden { SmallGarden, adding, marking }
 import ./wide_garden { ground_plan, whole_oak, wide_garden }
 
@@ -169,5 +172,23 @@ test "the form says that this year's plan will rest only the first part, and so 
 
     tab.click("Split bed")
     expect not tab.texts(css("dialog"))[0].lower_ascii().contains("plan")
+  })
+}
+
+test "a crop that may be in the ground either rests both parts once it's recorded, or is named" {
+  set_time_limit(3m)
+  year: Year = each(2027, 2028)
+  status = each(Status.planned, Status.failed)
+  play(() => {
+    first = wide_garden()
+    kale = first.ann.send(keeping(first.oak(year), "Kale", two_years, status: :planned))
+    small = years_later(first, 1)
+    _ = small.admin.send(marking(kale, :planned, status))
+    tab = open_form(small)
+    is_named = tab.has_text(css("dialog"), "Kale")
+    tab.type(name_field, "Elm")
+    tab.click("Save")
+    _ = small.admin.send(marking(kale, status, :thrived))
+    expect is_named == resting_years(small, drawn_beds(small.admin)[1].id, :brassicas).is_empty()
   })
 }
