@@ -7,7 +7,7 @@ A web app for a community garden, in which each bed's planting history passes fr
 - **A crop can stay** past December if it's overwintering or perennial. It's shown in each later year, which has a result and a note of its own. The calendar button beside it clears it or keeps it longer.
 - **Each bed** has a chart of its crops and rests, and a list of its corrections. **History** searches every bed's crops.
 - **The coordinator** draws, splits and assigns the beds under Manage, sets rest periods and crops' kinds under Families, and corrects finished years on the bed itself.
-- **A split bed** leaves its gardeners and crops with the first part. The second is the same soil, so it rests after the crops of earlier years, whenever they're recorded, and after this year's that had been recorded as grown.
+- **A split bed** leaves its gardeners and crops with the first part. The second is the same soil, so it rests after the crops of earlier years, whenever they're recorded, and after this year's that had been recorded as grown. The app can't know whether a plan is in the ground, so this year's plans rest only the first part unless they're recorded before the split. The form names them.
 
 NOTES.md has the rules.
 

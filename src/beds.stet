@@ -1,7 +1,7 @@
 // The coordinator draws the beds.
 import calls { Edit, Seen }
 import unicode
-import server/backend { Staff, Tx }
+import server/backend { Now, Staff, Tx, User }
 import ../share/cuts { Cut }
 import ../share/ground { Area, Extent }
 import ./landmarks { DrawnLandmark }
@@ -46,6 +46,15 @@ export mutation place(_: Staff, edit db: State, id: Text, area: Area) {
   bed = saved_bed(db, id)
   check_ground(db, id, area)
   db.beds.put(id, Bed { ..bed, area })
+}
+
+pub data Unrecorded { year: Int, crops: List<Text> }
+
+// This year's plans may be in the ground, but a split passes on no rest for them.
+export query unrecorded(staff: Staff, now: Now, db: State, id: Text) -> Unrecorded {
+  member = db.viewer(User.of_staff(staff), now)
+  plans = db.history(member, id).filter(crop => crop.year == member.this_year and crop.status == :planned)
+  Unrecorded { year: member.this_year, crops: plans.map(plan => Text(plan.crop)) }
 }
 
 // The bed becomes the first part, with `kept` squares. Returns the id of the second, called `name`.

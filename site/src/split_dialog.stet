@@ -9,6 +9,7 @@ import ./layout { Field }
 // `bed` is as it was when the dialog opened, so the server can refuse if it has moved since.
 pub view SplitDialog(bed: DrawnBed, on.close) {
   live area = bed.details.area
+  live unrecorded = Server.beds.unrecorded(bed.id)
   var cut: Cut = if @area.width >= @area.depth { :left_right } else { :top_bottom }
   var kept: Int? = half(@cut, @area)
   var name = ""
@@ -52,11 +53,16 @@ pub view SplitDialog(bed: DrawnBed, on.close) {
         }
       </div>
       <small class="muted">
-        "The first part keeps the gardeners and the crops. Both rest after what has grown here."
+        "The first part keeps the gardeners and the crops. Both rest after the crops of earlier years, and after this year's that are already recorded as grown."
       </small>
+      if @unrecorded is some(plans) and not plans.crops.is_empty() {
+        <p class="alert warning">
+          "Still planned for {plans.year}: {plans.crops.join(", ")}. They'll rest only {bed.details.name}, unless they're recorded as grown before the split."
+        </p>
+      }
       <footer>
         <button type="button" on.click={on.close()}>"Cancel"</button>
-        <button class="primary">"Save"</button>
+        <button class="primary" disabled={@unrecorded is none}>"Save"</button>
       </footer>
     </form>
   </dialog.Dialog>

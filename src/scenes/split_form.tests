@@ -192,3 +192,17 @@ test "a crop that may be in the ground either rests both parts once it's recorde
     expect is_named == resting_years(small, drawn_beds(small.admin)[1].id, :brassicas).is_empty()
   })
 }
+
+test "the form lists just this year's plans, and follows them while it's open" {
+  play(() => {
+    small = wide_garden()
+    peas = small.ann.send(adding(small.oak(2027), "Peas"))
+    _ = small.ann.send(adding(small.oak(2027), "Dill", status: :skipped))
+    _ = small.ann.send(adding(small.oak(2028), "Leeks"))
+    tab = open_form(small)
+    _ = small.ann.send(adding(small.oak(2027), "Kale"))
+    expect becomes_true(15s, () => tab.has_text(css("dialog"), "for 2027: Peas, Kale. They'll"))
+    _ = small.ann.send(marking(peas, :planned, :planted))
+    expect becomes_true(15s, () => tab.has_text(css("dialog"), "for 2027: Kale. They'll"))
+  })
+}
