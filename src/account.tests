@@ -82,7 +82,7 @@ test "nobody joins without the code that was mailed to their address" with scena
 }
 
 test "nobody is renamed, joins or is invited as You or Someone" with scenarios {
-  name: UserName = each(" YOU ", "someone")
+  name: UserName = each(" YOU ", "someone", "You\u{200b}")
   play(() => {
     (admin, (bo, _)) = (signed_in("admin"), invited("Bo"))
     replies = [

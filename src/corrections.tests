@@ -2,6 +2,7 @@ import calls { Edit, Seen }
 import test_tabs { css }
 import server/scenarios
 import ../share/status { Status }
+import ./account
 import ./crop_log
 import ./history
 import ./main { play }
@@ -75,6 +76,26 @@ test "a report on an inherited crop is listed once, with both results and both n
     expect garden.bo.send(Server.crop_log.list()).map(row => row.gardener) == ["Ann"]
     removal = Server.plantings.remove(Seen.of(SavedEntry { id, entry: recovered }))
     expect garden.bo.send(removal) fails e and e.message.starts_with("Someone else recorded")
+  })
+}
+
+fn authors(garden: SmallGarden) -> List<Text> {
+  garden.bo.send(Server.history.of_bed(garden.oak_id)).corrections.map(it => it.author)
+}
+
+test "a correction gives its author's name and role as they were, and any new name" {
+  play(() => {
+    garden = SmallGarden()
+    garden.ann.send(
+      removing(garden.ann.send(adding(garden.oak(2027), "Tomatoes", status: :failed)), :failed)
+    )
+    _ = garden.ann.send(Server.account.rename(Edit.of("Ann", "Coordinator")))
+    expect authors(garden) == ["Ann, gardener (now called Coordinator)"]
+    _ = garden.ann.send(Server.account.rename(Edit.of("Coordinator", "Ann")))
+    expect authors(garden) == ["Ann, gardener"]
+    garden.admin.send(Server.people.set_role(garden.ann_id, :coordinator))
+    _ = garden.ann.send(adding(garden.oak(2026), "Peas", status: :thrived))
+    expect authors(garden) == ["Ann, coordinator", "Ann, gardener"]
   })
 }
 

@@ -133,6 +133,16 @@ test "gardeners who share a name are shown with their addresses" with test_tabs 
   })
 }
 
+test "a name with a zero-width space in it is still a namesake" {
+  play(() => {
+    garden = SmallGarden()
+    _ = garden.bo.send(Server.account.rename(Edit.of("Bo", "A\u{200b}nn")))
+    oak = copy garden.admin.send(Server.assignments.roster(none)).rows[0]
+    expect oak.holders.filter_map(holder => holder?.name)
+      == ["Ann (ann@example.com)", "A\u{200b}nn (bo@example.com)"]
+  })
+}
+
 // Each of these has had Oak for 2029, apart from a newcomer, who was never let in.
 type Standing = active | disabled | demoted | newcomer
 
