@@ -99,6 +99,26 @@ test "nobody is renamed, joins or is invited as You or Someone" with scenarios {
   })
 }
 
+// Each character that a browser draws as nothing at all.
+pub fn invisible_characters() -> List<Char> {
+  ranges = ["Default_Ignorable_Code_Point", "Cc"].flat_map(
+    name => unicode.property_ranges(name) else panic("Unicode has that property")
+  )
+  ranges.chunks(2)
+    .list()
+    .flat_map(range => List.filled_by(range[1] - range[0] + 1, i => range[0] + i))
+    .filter_map(code => Char.of(u32(code)))
+    .filter(c => not c.is_space())
+}
+
+test "no invisible character, wherever it's put, lets anyone be You or Someone" {
+  (name, hidden) = (each(" You ", "someone"), invisible_characters())
+  expect hidden.has('\u{200b}') and hidden.has('\u{e0fff}')
+  for c in hidden {
+    for at in 0..=name.size { expect check_new_name("{name[..at]}{c}{name[at..]}") fails _ }
+  }
+}
+
 test "the account's form explains a refused name" with scenarios, test_tabs {
   play(() => {
     tab = invited("Bo").0.open_tab("/account")

@@ -2,7 +2,7 @@ import calls { Edit, Seen }
 import test_tabs { css }
 import server/scenarios
 import ../share/status { Status }
-import ./account
+import ./account { UserName }
 import ./crop_log
 import ./history
 import ./main { play }
@@ -96,6 +96,43 @@ test "a correction gives its author's name and role as they were, and any new na
     garden.admin.send(Server.people.set_role(garden.ann_id, :coordinator))
     _ = garden.ann.send(adding(garden.oak(2026), "Peas", status: :thrived))
     expect authors(garden) == ["Ann, coordinator", "Ann, gardener"]
+  })
+}
+
+type Event = corrects | renames(Alias) | changes_role
+
+table Alias | text: Str {
+  own       | "Ann"
+  neighbor  | "Bo"
+  office    | "Coordinator"
+  signed    | "Coordinator, coordinator"
+}
+
+test "whatever its author is later called or made, a correction says who they were" (
+  events: [Event; 8],
+) {
+  set_time_limit(3m)
+  play(() => {
+    garden = SmallGarden()
+    var name: UserName = "Ann", role = Role.gardener, signed = List<(Text, Role)>()
+    for event in [Event.corrects] + events[..] {
+      match event {
+        :corrects => {
+          peas = garden.ann.send(adding(garden.oak(2027), "Peas", status: :failed))
+          garden.ann.send(removing(peas, :failed))
+          signed.insert(0, (name, role))
+        }
+        :renames(alias) => name = garden.ann.send(Server.account.rename(Edit.of(name, alias.text)))
+        :changes_role => {
+          role = if role == :gardener { :coordinator } else { :gardener }
+          garden.admin.send(Server.people.set_role(garden.ann_id, role))
+        }
+      }
+
+      expect authors(garden) == signed.map(((was, held)) => {
+        if was == name { "{was}, {held.name}" } else { "{was}, {held.name} (now called {name})" }
+      })
+    }
   })
 }
 

@@ -2,7 +2,7 @@ import calls { Edit }
 import test_tabs { css }
 import server/scenarios { day, wait }
 import ../../share/years { Year }
-import ../account { signed_in }
+import ../account { UserName, invisible_characters, signed_in }
 import ../assignments
 import ../crop_log
 import ../garden
@@ -140,6 +140,27 @@ test "a name with a zero-width space in it is still a namesake" {
     oak = copy garden.admin.send(Server.assignments.roster(none)).rows[0]
     expect oak.holders.filter_map(holder => holder?.name)
       == ["Ann (ann@example.com)", "A\u{200b}nn (bo@example.com)"]
+  })
+}
+
+test "two people whose names look the same have their addresses shown" (pick: u16, gap: u8) {
+  hidden = invisible_characters()
+  (c, at) = (hidden[pick % hidden.size], gap % 8)
+  play(() => {
+    (garden, name) = (SmallGarden(), "Ann Lee")
+    _ = garden.ann.send(Server.account.rename(Edit.of("Ann", name)))
+    var was: UserName = "Bo"
+    for look_alike in [
+      "{name[..at]}{c}{name[at..]}",
+      "Ann {c} Lee",
+      "Ann\u{a0}Lee",
+      "Ann Lee\u{2800}",
+    ] {
+      was = garden.bo.send(Server.account.rename(Edit.of(was, look_alike)))
+      oak = copy garden.admin.send(Server.assignments.roster(none)).rows[0]
+      expect oak.holders.filter_map(holder => holder?.name)
+        == ["Ann Lee (ann@example.com)", "{look_alike} (bo@example.com)"]
+    }
   })
 }
 
