@@ -1,9 +1,9 @@
 // Joining, signing in, and a user's own account.
 import calls { Edit }
-import unicode
 import server/backend { Password, Session, User }
 import ../share/joining { anyone_may_join }
 import ./account_mail
+import ./likeness
 import ./roles { Role }
 import ./state { database, State }
 
@@ -18,7 +18,7 @@ pub fn set_name(edit db: State, user_id: Str, name: UserName) {
 
 // This isn't part of UserName, since people could once take these names, and may still have them.
 fn check_new_name(name: Str) {
-  key = unicode.name_key(name)
+  key = likeness.key(name)
   if key == "you" or key == "someone" {
     fail calls.invalid(
       "Choose another name. “You” and “Someone” would be confusing in a warning.",

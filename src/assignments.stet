@@ -1,7 +1,6 @@
 // The coordinator gives each bed a gardener for each year.
 import calls
 import fields
-import unicode
 import extra/text_order
 import server/backend { Now, Staff, Tx }
 import server/members
@@ -9,6 +8,7 @@ import ../share/years { Slot, Year, years_ahead }
 import ./account
 import ./beds { saved_bed }
 import ./corrections
+import ./likeness
 import ./roles { Role }
 import ./state { database, State }
 
@@ -65,9 +65,9 @@ fn roster_names(db: State, accounts: [members.Member], shown: [Year]) -> Map<Tex
     accounts.filter(member => can_garden(member) or has_left(member)).map(member => member.id)
   var names = Map.of(holder_ids + let_in_ids, id => (id, account.name_of(db, id)))
   var uses = Map<Text, Int>()
-  for _, name in names { uses.get_or_insert(unicode.name_key(name), 0) += 1 }
+  for _, name in names { uses.get_or_insert(likeness.key(name), 0) += 1 }
   for member in accounts {
-    if edit names.get(member.id) is some(name) and uses.get(unicode.name_key(name)) != 1 {
+    if edit names.get(member.id) is some(name) and uses.get(likeness.key(name)) != 1 {
       name.add(" ({member.name})")
     }
   }

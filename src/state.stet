@@ -16,6 +16,7 @@ import ../share/status { Status }
 import ../share/stays { Stay, one_year }
 import ../share/years { Slot, Year, years_ahead }
 import ./common_crops { common_crops, usual_kind }
+import ./likeness
 import ./records { Bed, Correction, Garden, Landmark, PlanKey, Planting, Report }
 import ./roles { Role }
 import ./rotation
@@ -107,7 +108,7 @@ pub State is saved_state.Stored {
     true_names = names.all_new_values(
       before.names,
       name => name,
-      name => unicode.name_key(name) != "you" and unicode.name_key(name) != "someone",
+      name => likeness.key(name) != "you" and likeness.key(name) != "someone",
     )
     kept_wording = tx.keeps_rule("nobody takes the name You or Someone", true_names)
     proved require kept_wording

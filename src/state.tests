@@ -85,7 +85,7 @@ test "only the coordinator can set someone else's name" {
 }
 
 test "nobody takes the name You or Someone, though they may have it already" {
-  name: UserName = each("You", " YOU ", "someOne")
+  name: UserName = each("You", " YOU ", "someOne", "Y\u{200b}ou")
   expect broken_rule(each("ann", "cora"), db => db.names.put("ann", name))
     == "nobody takes the name You or Someone"
   var named = sample_state()
