@@ -25,6 +25,7 @@ The soil:
 - Whatever drops a later year's report lists it in full.
 - No stay runs into a retired year.
 - A crop is put down to whoever had the bed when it was planned or planted, and nobody records or corrects one in another's name.
+- No change of name alters who a correction says made it, apart from one that an earlier release saved.
 - Nothing is recorded as grown in a year that hasn't begun.
 - A bed that has crops or corrections on record is never deleted.
 - No two beds share any ground.
@@ -43,6 +44,7 @@ The soil:
 - A spoiled plan counts again if the crop is undone, and for as long as a shorter rest or a shorter stay frees it. A later plan that this blocks is flagged, and needs no warning, so shortening a stay never warns.
 - A gardener may erase a crop that they recorded as grown until its first year finishes, even after someone else has reported on it. Its rest goes too.
 - Whoever removes a grown crop, or turns it to Planned or Never planted, is told first that it will be listed. The correction gives who, when, the crop, its result and its whole note, and any stay and later reports.
+- A correction gives its author's name and role as they were then, and any new name: "Ann, gardener (now called Coordinator)". One that an earlier release saved gives the present name alone.
 - Whoever takes a bed over may change its crops' results and notes until the year finishes.
 - When anyone but a grown crop's recorder changes its result or note, that's listed once, with whatever changed in full, before and after. A gardener's reports on crops that they recorded, and their changes to plans, aren't listed.
 - A new rest period applies at once. It can block plans, which are then flagged, but a crop that's already planted can still be reported on.

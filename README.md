@@ -5,7 +5,7 @@ A web app for a community garden, in which each bed's planting history passes fr
 - **Garden** is the map for any year. Pick a plant family, and it shades each bed as open, resting, or about to spoil someone's plan.
 - **My beds** sets a gardener's years side by side, to plan crops and record what really grew. It flags any plan that has been blocked.
 - **A crop can stay** past December if it's overwintering or perennial. It's shown in each later year, which has a result and a note of its own. The calendar button beside it clears it or keeps it longer.
-- **Each bed** has a chart of its crops and rests, and a list of its corrections. **History** searches every bed's crops.
+- **Each bed** has a chart of its crops and rests, and a list of its corrections. Each gives its author's name and role as they were then, so it doesn't tell namesakes apart. **History** searches every bed's crops.
 - **The coordinator** draws, splits and assigns the beds under Manage, sets rest periods and crops' kinds under Families, and corrects finished years on the bed itself.
 - **A split bed** leaves its gardeners and crops with the first part. The second is the same soil, so it rests after the crops of earlier years, whenever they're recorded, and after this year's that had been recorded as grown. The app can't know whether a plan is in the ground, so this year's plans rest only the first part unless they're recorded before the split. The form names them.
 
@@ -47,7 +47,7 @@ A crop's *stay* is the years that it stands in its bed. Its *grower* had the bed
 - A report is dropped just when the crop no longer counts as grown in that year. The bed then lists its result and its whole note.
 - Whoever removes a grown crop, or turns it to planned or never planted, the bed lists the crop, its result and its whole note.
 - Any other change to a grown crop by someone other than its recorder is listed, and a result or a note that changed is given in full, before and after.
-- A correction names who made it, and when. It's never edited or removed. A gardener's is for their own bed, in a year that isn't finished.
+- A correction saves who made it, with the name and role that they had, and when. It's never edited or removed. A gardener's is for their own bed, in a year that isn't finished.
 - No bed is drawn or moved onto another, a bed with crops or corrections isn't deleted, and the time zone is a real one.
 
 Those proofs are about changes, and say nothing of rows that an earlier release saved.

@@ -7,7 +7,6 @@ import server/members
 import ../share/years { Slot, Year, years_ahead }
 import ./account
 import ./beds { saved_bed }
-import ./corrections
 import ./likeness
 import ./roles { Role }
 import ./state { database, State }
@@ -100,7 +99,7 @@ export mutation assign(_: Staff, edit db: State, edit tx: Tx, slot: Slot, garden
 
   if is_finished and gardener_id != previous_id {
     (was, now) = (name_or_nobody(db, previous_id), name_or_nobody(db, gardener_id))
-    corrections.add(edit db, edit tx, slot, "Changed the gardener from {was} to {now}.")
+    db.add_correction(edit tx, slot, "Changed the gardener from {was} to {now}.")
     db.credit_crops(slot.bed_id, slot.year, previous_id, gardener_id)
   }
 }

@@ -53,7 +53,8 @@ pub data Unrecorded { year: Int, crops: List<Text> }
 // This year's plans may be in the ground, but a split passes on no rest for them.
 export query unrecorded(staff: Staff, now: Now, db: State, id: Text) -> Unrecorded {
   member = db.viewer(User.of_staff(staff), now)
-  plans = db.history(member, id).filter(crop => crop.year == member.this_year and crop.status == :planned)
+  plans =
+    db.history(member, id).filter(crop => crop.year == member.this_year and crop.status == :planned)
   Unrecorded { year: member.this_year, crops: plans.map(plan => Text(plan.crop)) }
 }
 

@@ -1,15 +1,9 @@
 // A bed lists whatever the coordinator does to its record that its gardener couldn't. It also lists
 // each change that loses a record: erasing a grown crop, or rewriting one that another recorded.
 import server/backend { Tx }
-import ../share/years { Slot }
-import ./records { Correction, Planting }
+import ./records { Planting }
 import ./rotation
 import ./state { Member, State }
-
-pub fn add(edit db: State, edit tx: Tx, slot: Slot, summary: Text) {
-  correction = Correction { year: slot.year, summary, author_id: tx.user_id, made_at: tx.now }
-  db.add_correction(slot.bed_id, tx.new_id(), correction)
-}
 
 pub fn add_if_needed(
   edit db: State,
@@ -20,7 +14,7 @@ pub fn add_if_needed(
   loses_record: Bool,
 ) {
   if loses_record or acts_as_coordinator(db, member, crop) {
-    add(edit db, edit tx, Slot { bed_id: crop.bed_id, year: crop.year }, summary)
+    db.add_correction(edit tx, crop.slot(), summary)
   }
 }
 

@@ -8,9 +8,11 @@ import ./history
 import ./main { play }
 import ./people
 import ./plantings { Entry, SavedEntry }
+import ./records { Correction }
 import ./roles { Role }
 import ./scenes/planting { open_plot }
 import ./scenes/small_garden { SmallGarden, adding, marking, removing }
+import ./wording
 
 with scenarios
 
@@ -32,7 +34,7 @@ test "removing a grown crop lifts its rest, and is listed with its result and it
     id = record_blight(garden)
     garden.ann.send(Server.plantings.remove(Seen.of(SavedEntry { id, entry: blighted })))
     expect listed(garden)
-      == ["2027, Ann: Removed Tomatoes, recorded as “Failed”. The note was “Blight!”."]
+      == ["2027, Ann, gardener: Removed Tomatoes, recorded as “Failed”. The note was “Blight!”."]
     expect garden.bo.post_call(adding(garden.oak(2028), "Potatoes")).status() == 200
   })
 }
@@ -47,7 +49,7 @@ test "turning a grown crop to never planted lists its note, whether or not that'
     undone = Edit.of(blighted, Entry { status: :skipped, note })
     _ = garden.ann.send(Server.plantings.change(record_blight(garden), [], undone))
     expect listed(garden)
-      == ["2027, Ann: Changed Tomatoes from “Failed” to “Never planted”. {of_note}"]
+      == ["2027, Ann, gardener: Changed Tomatoes from “Failed” to “Never planted”. {of_note}"]
   })
 }
 
@@ -71,7 +73,7 @@ test "a report on an inherited crop is listed once, with both results and both n
     garden.assign(garden.oak(2027), garden.bo_id)
     _ = garden.bo.send(Server.plantings.change(id, [], Edit.of(blighted, recovered)))
     expect listed(garden) == [
-      "2027, Bo: Changed Tomatoes from “Failed” to “Grew well”. Changed the note on Tomatoes from “Blight!” to “Recovered”.",
+      "2027, Bo, gardener: Changed Tomatoes from “Failed” to “Grew well”. Changed the note on Tomatoes from “Blight!” to “Recovered”.",
     ]
     expect garden.bo.send(Server.crop_log.list()).map(row => row.gardener) == ["Ann"]
     removal = Server.plantings.remove(Seen.of(SavedEntry { id, entry: recovered }))
@@ -93,10 +95,18 @@ test "a correction gives its author's name and role as they were, and any new na
     expect authors(garden) == ["Ann, gardener (now called Coordinator)"]
     _ = garden.ann.send(Server.account.rename(Edit.of("Coordinator", "Ann")))
     expect authors(garden) == ["Ann, gardener"]
+    _ = garden.ann.send(Server.account.rename(Edit.of("Ann", "Ann\u{200b}")))
+    expect authors(garden) == ["Ann, gardener"]
+    _ = garden.ann.send(Server.account.rename(Edit.of("Ann\u{200b}", "Ann")))
     garden.admin.send(Server.people.set_role(garden.ann_id, :coordinator))
     _ = garden.ann.send(adding(garden.oak(2026), "Peas", status: :thrived))
     expect authors(garden) == ["Ann, coordinator", "Ann, gardener"]
   })
+}
+
+test "an older correction gives its author's present name alone" {
+  older = Correction { year: 2026, summary: "", author_id: "ann", made_at: Clock.now() }
+  expect wording.byline(older, "Annie") == "Annie"
 }
 
 type Event = corrects | renames(Alias) | changes_role
@@ -159,7 +169,7 @@ test "the page says beforehand that erasing a grown crop is listed, even in a co
     bo = garden.bo.open_tab("/beds/{garden.oak_id}")
     bo.click("1 correction")
     expect bo.texts(css(".corrections li"))[0].starts_with(
-      "2027: Removed Tomatoes, recorded as “Failed”. The note was “Blight!”. Ann, Mar 1, 2027"
+      "2027: Removed Tomatoes, recorded as “Failed”. The note was “Blight!”. Ann, {role.name}, Mar 1, 2027"
     )
   })
 }

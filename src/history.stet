@@ -5,6 +5,7 @@ import ./account
 import ./beds { saved_bed }
 import ./plots { Plot }
 import ./state { State }
+import ./wording
 
 pub data ListedCorrection { year: Int, summary: Text, author: Text, made_at: Moment }
 
@@ -35,7 +36,8 @@ export query of_bed(user: User, now: Now, db: State, id: Text) -> BedHistory {
   BedHistory {
     name: bed.name,
     note: bed.note,
-    origin: db.split_from(id).map(((bed_id, year)) => Origin { bed_id, name: saved_bed(db, bed_id).name, year }),
+    origin: db.split_from(id)
+      .map(((bed_id, year)) => Origin { bed_id, name: saved_bed(db, bed_id).name, year }),
     this_year,
     plots: plots.over_years(
       db,
@@ -47,7 +49,7 @@ export query of_bed(user: User, now: Now, db: State, id: Text) -> BedHistory {
     corrections: db.corrections_to(member, id).map(correction => ListedCorrection {
       year: correction.year,
       summary: correction.summary,
-      author: account.name_of(db, correction.author_id),
+      author: wording.byline(correction, account.name_of(db, correction.author_id)),
       made_at: correction.made_at,
     }),
   }

@@ -42,7 +42,7 @@ test "gardeners can read the coordinator's corrections, which leave out their ow
     expect not tab.is_visible("Update Kale in Oak, 2026")
     tab.click("5 corrections")
     expect tab.texts(css(".corrections li"))
-        .map(line => Text(line.cut_text(" Coordinator, Mar 1, 2027").0))
+        .map(line => Text(line.cut_text(" Coordinator, coordinator, Mar 1, 2027").0))
       == [
         "2026: Changed Kale from “Grew well” to “Failed”.",
         "2027: Added Turnips as “Planted”.",

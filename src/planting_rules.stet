@@ -211,7 +211,11 @@ fn keep_rules_of_corrections(before: State, after: State, edit tx: saved_state.T
 
   are_signed = after.corrections.all_changes(before.corrections, (_, _, new_correction) => {
     correction = new_correction else return true
-    correction.author_id == tx.user_id and correction.made_at == tx.now
+    signature = correction.signature else return false
+    correction.author_id == tx.user_id
+      and correction.made_at == tx.now
+      and signature.name == (before.names.get(tx.user_id) else "")
+      and signature.role == roles.with_rank(tx.role)
   })
 
   kept_signed = tx.keeps_rule("a correction says who made it, and when", are_signed)

@@ -7,6 +7,7 @@ import ../share/sights { Sight }
 import ../share/status { Status }
 import ../share/stays { Stay }
 import ../share/years { Slot, Year }
+import ./roles { Role }
 
 pub type Name = Text
   where not it.is_blank() and it.char_count() <= 40, "Enter a name of up to 40 characters."
@@ -80,4 +81,13 @@ pub fn Planting.plan_key(self) -> PlanKey {
 // year.
 pub data Report { status: Status, note: Note, recorder_id: Text } where status.was_planted
 
-pub data Correction { year: Year, summary: Text, author_id: Text, made_at: Moment }
+pub data Correction {
+  year: Year,
+  summary: Text,
+  author_id: Text,
+  made_at: Moment,
+  signature: Signature? = none,  // Earlier releases didn't save this.
+}
+
+// Who a correction's author was when they made it.
+pub data Signature { name: Text, role: Role }

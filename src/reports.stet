@@ -2,7 +2,6 @@
 import calls { Edit }
 import server/backend { Tx }
 import ../share/years { Slot, Year }
-import ./corrections
 import ./plantings { Entry, describe_change, refuse }
 import ./records { Planting, Report }
 import ./state { Member, State }
@@ -49,7 +48,7 @@ export mutation change(
   if recorder_id != member.id or not db.tends(member, crop.bed_id, year) {
     changes = describe_change(Planting { ..crop, status: was.status, note: was.note }, entry)
     summary = wording.both(changes, "It has stood since {crop.year}.")
-    corrections.add(edit db, edit tx, Slot { bed_id: crop.bed_id, year }, summary)
+    db.add_correction(edit tx, Slot { bed_id: crop.bed_id, year }, summary)
   }
 
   entry

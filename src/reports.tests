@@ -51,7 +51,7 @@ test "the first to report is that year's recorder, so anyone else's rewriting is
     small.assign(small.oak(2028), small.ann_id)
     _ = small.ann.send(reporting(id, 2028, Entry { status: :failed, note: "Rust." }, was: harvest))
     expect listed(small) == [
-      "2028, Ann: Changed Garlic from “Grew well” to “Failed”. Changed the note on Garlic from “40 heads” to “Rust.”. It has stood since 2027.",
+      "2028, Ann, gardener: Changed Garlic from “Grew well” to “Failed”. Changed the note on Garlic from “40 heads” to “Rust.”. It has stood since 2027.",
     ]
   })
 }
@@ -91,7 +91,7 @@ test "a shorter stay drops just the reports after its last year" {
       == ["2024 Rhubarb, : Planted", "2025 Rhubarb since 2024, : Grew well Cut in 2025"]
     expect listed(small).size == 5
     expect listed(small)[0]
-      == "2024, Coordinator: Changed the stay of Rhubarb (2024) from “Until cleared” to “Through 2025”. Dropped its report for 2026, “Grew well”. The note was “Cut in 2026”. Dropped its report for 2027, “Grew well”. The note was “Cut in 2027”."
+      == "2024, Coordinator, coordinator: Changed the stay of Rhubarb (2024) from “Until cleared” to “Through 2025”. Dropped its report for 2026, “Grew well”. The note was “Cut in 2026”. Dropped its report for 2027, “Grew well”. The note was “Cut in 2027”."
   })
 }
 

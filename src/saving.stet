@@ -228,8 +228,7 @@ pub fn State.list_crop(edit self, edit tx: saved_state.Tx, crop: Str, family: Fa
     saved = @plantings.get(id) else panic("the crop has just been found")
     @plantings.put(id, Planting { ..saved, family })
     summary: Text = "Moved {saved.crop} from {saved.family.noun()} to {family.noun()}."
-    correction = Correction { year: saved.year, summary, author_id: tx.user_id, made_at: tx.now }
-    @add_correction(saved.bed_id, tx.new_id(), correction)
+    @add_correction(edit tx, saved.slot(), summary)
   }
 }
 
@@ -257,6 +256,15 @@ spec fn lists_each_refiling(before: State, after: State) -> Bool {
     }
 }
 
-pub fn State.add_correction(edit self, bed_id: Str, id: Str, take correction: Correction) {
-  @corrections.insert((bed_id, id), correction)
+pub fn State.add_correction(edit self, edit tx: saved_state.Tx, slot: Slot, summary: Text) {
+  signature = Signature { name: account.name_of(self, tx.user_id), role: roles.with_rank(tx.role) }
+  correction = Correction {
+    year: slot.year,
+    summary,
+    author_id: tx.user_id,
+    made_at: tx.now,
+    signature,
+  }
+
+  @corrections.insert((slot.bed_id, tx.new_id()), correction)
 }

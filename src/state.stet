@@ -15,9 +15,10 @@ import ../share/kinds { Kind }
 import ../share/status { Status }
 import ../share/stays { Stay, one_year }
 import ../share/years { Slot, Year, years_ahead }
+import ./account
 import ./common_crops { common_crops, usual_kind }
 import ./likeness
-import ./records { Bed, Correction, Garden, Landmark, PlanKey, Planting, Report }
+import ./records { Bed, Correction, Garden, Landmark, PlanKey, Planting, Report, Signature }
 import ./roles { Role }
 import ./rotation
 import ./wording

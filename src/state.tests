@@ -6,7 +6,17 @@ import ../share/years { Year }
 const oak = Bed { name: "Oak", area: Area { left: 0, top: 0, width: 4, depth: 2 } }
 
 const midyear = time.parse("2027-06-01T12:00:00Z") else panic("that's a valid time")
-const correction = Correction { year: 2026, summary: "", author_id: "cora", made_at: midyear }
+const correction = correction_by("cora")
+
+// Each person's name is their id.
+fn correction_by(author_id: Str) -> Correction {
+  signature = Signature { name: author_id, role: role_of(author_id) }
+  Correction { year: 2026, summary: "", author_id, made_at: midyear, signature }
+}
+
+fn role_of(user_id: Str) -> Role {
+  if user_id == "cora" { :coordinator } else { :gardener }
+}
 
 pub fn empty_state() -> State { State {} }
 
@@ -14,6 +24,7 @@ pub fn empty_state() -> State { State {} }
 // the coordinator, has recorded this year's legumes, and Bo has a plan for nightshades.
 fn sample_state() -> State {
   var sample = State {}
+  for id in ["ann", "bo", "cora"] { sample.names.put(id, id) }
   sample.beds.put("oak", oak)
   sample.assignments.put(("oak", 2026), "ann")
   for year in [2027, 2030] { sample.assignments.put(("oak", year), "bo") }
@@ -55,8 +66,7 @@ fn broken_from(
   now: Moment = midyear,
   make_edit: fn(edit State),
 ) -> Text {
-  role: Role = if user_id == "cora" { :coordinator } else { :gardener }
-  var after = copy before, tx = saved_state.fake_tx(user_id, now, role.rank())
+  var after = copy before, tx = saved_state.fake_tx(user_id, now, role_of(user_id).rank())
   make_edit(edit after)
   saved_state.run_rules(before, after, edit tx)
   "{(tx.broken_rule else return "").text()}"
@@ -262,6 +272,9 @@ test "a correction says who made it, and when" {
   forged = each(
     Correction { ..correction, author_id: "dev" },
     Correction { ..correction, made_at: midyear - 1h },
+    Correction { ..correction, signature: none },
+    Correction { ..correction, signature: Signature { name: "bo", role: :coordinator } },
+    Correction { ..correction, signature: Signature { name: "cora", role: :gardener } },
   )
   expect broken_rule("cora", db => db.corrections.put(("oak", "2"), forged))
     == "a correction says who made it, and when"
@@ -271,7 +284,7 @@ test "a gardener corrects only their own bed, in a year that isn't finished" {
   rule = "a gardener corrects only their own bed, in a year that isn't finished"
   (author_id, year, broken) =
     each(("bo", 2027, ""), ("bo", 2026, rule), ("ann", 2027, rule), ("ann", 2026, rule))
-  listed = Correction { ..correction, year, author_id }
+  listed = Correction { ..correction_by(author_id), year }
   expect broken_rule(author_id, db => db.corrections.put(("oak", "2"), listed)) == broken
 }
 
@@ -310,7 +323,7 @@ fn with_failed_peas(keeper_id: Str, recorder_id: Str) -> State {
 }
 
 fn list_for_2027(edit db: State, author_id: Str, summary: Str) {
-  db.corrections.put(("oak", "2"), Correction { ..correction, year: 2027, author_id, summary })
+  db.corrections.put(("oak", "2"), Correction { ..correction_by(author_id), year: 2027, summary })
 }
 
 test "erasing a grown crop lists its result and its note" {
@@ -589,7 +602,7 @@ test "changing someone else's stay, or a finished year's, lists it before and af
   broken = broken_from(with_old_garlic(:until_cleared), user_id, db => {
     restay(edit db, stay)
     summary = words.filter(word => words.get(left_out) != word).join(" ")
-    db.corrections.put(("oak", "2"), Correction { ..correction, year, author_id: user_id, summary })
+    db.corrections.put(("oak", "2"), Correction { ..correction_by(user_id), year, summary })
   })
 
   expect broken == if left_out == words.size { "" } else { rule }
@@ -622,7 +635,7 @@ fn broken_with_report(user_id: Str, year: Year, summary: Str, make_edit: fn(edit
   reported.reports.put(("garlic", 2027), report_by("ann"))
   broken_from(reported, user_id, db => {
     make_edit(edit db)
-    db.corrections.put(("oak", "2"), Correction { ..correction, year, author_id: user_id, summary })
+    db.corrections.put(("oak", "2"), Correction { ..correction_by(user_id), year, summary })
   })
 }
 

@@ -3,7 +3,6 @@ import calls { Seen }
 import server/backend { Tx }
 import ../share/stays { Stay }
 import ../share/years { Slot }
-import ./corrections
 import ./plantings { plans_spoiled_by, refuse, tells }
 import ./records { Planting }
 import ./state { Member, State }
@@ -46,7 +45,7 @@ export mutation change(
   if listed_in is some(year) {
     var summary = describe(saved, stay)
     if changed.last_year() is some(last) { summary = db.drop_reports(member, id, last, summary) }
-    corrections.add(edit db, edit tx, Slot { bed_id: saved.bed_id, year }, summary)
+    db.add_correction(edit tx, Slot { bed_id: saved.bed_id, year }, summary)
   }
 }
 

@@ -33,7 +33,7 @@ test "once its first year is finished, only the coordinator can erase a crop or 
       == "This bed isn't assigned to you for 2028."
     small.admin.send(restaying(id, two_years, one_year))
     expect listed(small) == [
-      "2027, Coordinator: Changed the stay of Garlic (2027) from “Through 2028” to “2027 only”.",
+      "2027, Coordinator, coordinator: Changed the stay of Garlic (2027) from “Through 2028” to “2027 only”.",
     ]
   })
 }
@@ -77,7 +77,7 @@ test "a later gardener clears a perennial, and may find next year that it's stil
     small = years_later(small, 3)
     small.bo.send(restaying(id, :until_cleared, :more_years(3)))
     expect listed(small) == [
-      "2030, Bo: Changed the stay of Strawberries (2027) from “Until cleared” to “Through 2030”.",
+      "2030, Bo, gardener: Changed the stay of Strawberries (2027) from “Until cleared” to “Through 2030”.",
     ]
     expect years_shown(small, "Strawberries") == [2027, 2028, 2029, 2030]
     expect opening(small, :roses, 2031) == "Opens in 2033"
@@ -107,8 +107,8 @@ test "a gardener can keep last year's grown crop, but only the coordinator an ol
     expect years_shown(small, "Asparagus")[..3] == [2025, 2026, 2027]
     expect listed(small)
       == [
-        "2025, Coordinator: Changed the stay of Asparagus (2025) from “2025 only” to “Until cleared”.",
-        "2027, Ann: Changed the stay of Garlic (2026) from “2026 only” to “Through 2027”.",
+        "2025, Coordinator, coordinator: Changed the stay of Asparagus (2025) from “2025 only” to “Until cleared”.",
+        "2027, Ann, gardener: Changed the stay of Garlic (2026) from “2026 only” to “Through 2027”.",
       ] + earlier
   })
 }
@@ -190,7 +190,7 @@ test "a gardener says that the last one's crop is still in the ground, and is to
     tab.click("Save")
     expect years_shown(small, crop)[..2] == [2027, 2028]
     expect listed(small)
-      == ["2028, Bo: Changed the stay of {crop} (2027) from “2027 only” to “{stay}”."]
+      == ["2028, Bo, gardener: Changed the stay of {crop} (2027) from “2027 only” to “{stay}”."]
     onlooker.reload()
     expect listed_crops(onlooker) == ["{crop} Planted", "Peas Planted"]
   })

@@ -4,7 +4,8 @@ import ../share/kinds { Kind }
 import ../share/stays { Stay, one_year }
 import ../share/years { Slot, Year }
 import ./account
-import ./records { Planting, Report }
+import ./likeness
+import ./records { Correction, Planting, Report, Signature }
 import ./rotation
 import ./state { Member, Refusal, State, is_in_rest }
 
@@ -137,6 +138,22 @@ fn grower_name(db: State, reader: Member, crop: Planting) -> Text {
     some(id) if id == reader.id => "You"
     some(id) => account.name_of(db, id)
     none => "Someone"
+  }
+}
+
+// Says who made a correction, whose author is now called `present_name`.
+pub fn byline(correction: Correction, present_name: Str) -> Text {
+  // No change of name alters who it says they were.
+  claim if correction.signature is some(signed) {
+    result.starts_with("{signed.name}, {signed.role.name}")
+  }
+
+  Signature { name, role } = correction.signature else return present_name
+  was: Text = "{name}, {role.name}"
+  if likeness.key(name) == likeness.key(present_name) {
+    was
+  } else {
+    "{was} (now called {present_name})"
   }
 }
 

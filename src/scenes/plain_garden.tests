@@ -4,10 +4,10 @@ import ../../share/kinds { Kind }
 import ../../share/status { Status }
 import ../../share/years { Slot }
 
-pub table Person | label: Str {
-  admin          | "Coordinator"
-  ann            | "Ann"
-  bo             | "Bo"
+pub table Person | label: Str    | role: Str {
+  admin          | "Coordinator" | "coordinator"
+  ann            | "Ann"         | "gardener"
+  bo             | "Bo"          | "gardener"
 }
 
 pub table Plant | label: Str | family: Family {

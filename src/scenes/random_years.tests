@@ -421,7 +421,7 @@ fn Gardening.check_memory(self) {
     bed = @clients[0].send(Server.history.of_bed(bed_id))
     corrected = @model.corrected.filter(((slot, _)) => slot.bed_id == bed_id).reversed()
     expect bed.corrections.map(listed => "{listed.year} {listed.author}")
-      == corrected.map(((slot, author)) => "{slot.year} {author.label}")
+      == corrected.map(((slot, author)) => "{slot.year} {author.label}, {author.role}")
 
     expected =
       @model.crops.filter(crop => crop.slot.bed_id == bed_id).flat_map(crop => @rows_of(crop))

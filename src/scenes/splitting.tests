@@ -69,7 +69,8 @@ test "crops and corrections stay with the first part" {
     expect logged(small) == ["2027 Basil, Ann: Planted"]
     _ = small.ann.send(marking(basil, :planted, :thrived))
     expect logged(small) == ["2027 Basil, Ann: Grew well"]
-    expect listed(small) == ["2026, Coordinator: Changed the gardener from nobody to Bo."]
+    expect listed(small)
+      == ["2026, Coordinator, coordinator: Changed the gardener from nobody to Bo."]
     expect small.bo.send(Server.history.of_bed(small.elm_id)).corrections.is_empty()
   })
 }

@@ -89,8 +89,8 @@ test "a correction that adds or erases a crop gives its stay" {
     id = small.admin.send(keeping(small.oak(2024), "Rhubarb", :until_cleared))
     small.admin.send(removing(id, :planted))
     expect listed(small) == [
-      "2024, Coordinator: Removed Rhubarb, recorded as “Planted”. It had no note. Its stay was “Until cleared”.",
-      "2024, Coordinator: Added Rhubarb as “Planted”. Its stay was “Until cleared”.",
+      "2024, Coordinator, coordinator: Removed Rhubarb, recorded as “Planted”. It had no note. Its stay was “Until cleared”.",
+      "2024, Coordinator, coordinator: Added Rhubarb as “Planted”. Its stay was “Until cleared”.",
     ]
   })
 }
