@@ -1,9 +1,11 @@
-import test_tabs { css }
+import test_tabs { BrowserTab, css }
 import server/scenarios
 import ../account { signed_in }
 import ../crops
 import ../main { play }
 import ../people { invited }
+import ./inheriting { resting_years }
+import ./small_garden { SmallGarden, adding }
 
 with scenarios, test_tabs
 
@@ -37,5 +39,32 @@ test "only the coordinator sets a crop's kind, and gardeners see it" {
     office.type("Its kind", "Overwintering")
     expect ann.open_tab("/families").texts(css("article:first-child p"))
       == ["Annual Eggplant, Peppers, Potatoes, Tomatillos, Tomatoes", "Overwintering Chilies"]
+  })
+}
+
+fn question(tab: BrowserTab) -> List<Text> { tab.texts(css("dialog h2")) }
+
+test "a crop that's typed back needs a family, and a question if that's a new one" {
+  play(() => {
+    small = SmallGarden()
+    small.admin.send(Server.crops.add("Cress", :brassicas))
+    _ = small.admin.send(adding(small.oak(2026), "Cress", status: :thrived))
+    tab = small.admin.open_tab("/families")
+    tab.click("Remove Cress")
+    tab.type("Crop", "Cress")
+    tab.click("Add crop")
+    expect not tab.is_visible("Remove Cress") and tab.value("Its family") == ""
+
+    tab.type("Its family", "Nightshades")
+    tab.click("Add crop")
+    expect question(tab) == ["Move Cress from brassicas to nightshades in 1 bed?"]
+    tab.click("Cancel")
+    expect not tab.is_visible("Remove Cress")
+    expect resting_years(small, small.oak_id, :brassicas) == [2027, 2028, 2029]
+
+    tab.type("Its family", "Brassicas")
+    tab.click("Add crop")
+    expect question(tab).is_empty() and tab.is_visible("Remove Cress")
+    expect tab.value("Crop") == "" and tab.value("Its family") == ""
   })
 }
