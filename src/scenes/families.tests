@@ -1,6 +1,9 @@
 import test_tabs { BrowserTab, css }
 import server/scenarios
+import ../../share/families { Family }
+import ../../share/status { Status }
 import ../account { signed_in }
+import ../crop_log
 import ../crops
 import ../main { play }
 import ../people { invited }
@@ -66,5 +69,48 @@ test "a crop that's typed back needs a family, and a question if that's a new on
     tab.click("Add crop")
     expect question(tab).is_empty() and tab.is_visible("Remove Cress")
     expect tab.value("Crop") == "" and tab.value("Its family") == ""
+  })
+}
+
+// One of a crop's plans or records, if there is one.
+data Sown { is_in_elm: Bool, is_last_years: Bool, status: Status }
+
+test "no plan or record changes family until the coordinator has agreed to just that" (
+  was: Family,
+  now: Family,
+  sown: [Sown?; 3],
+) {
+  set_time_limit(3m)
+  play(() => {
+    small = SmallGarden()
+    small.admin.send(Server.crops.add("Cress", was))
+    for it in sown.filter_map(it => it) {
+      (year, gardener) = (
+        if it.is_last_years { 2026 } else { 2027 },
+        if it.is_in_elm { small.bo } else { small.ann },
+      )
+      slot = if it.is_in_elm { small.elm(year) } else { small.oak(year) }
+      _ = (if it.status == :planned { gardener } else { small.admin }).post_call(
+        adding(slot, "Cress", it.status)
+      )
+    }
+
+    small.admin.send(Server.crops.remove("Cress"))
+    before = small.bo.send(Server.crop_log.list())
+    beds = Set.of(before.map(row => row.bed)).size
+    tab = small.admin.open_tab("/families")
+    tab.type("Crop", " CRESS")
+    tab.type("Its family", now.label)
+    tab.click("Add crop")
+    expect small.bo.send(Server.crop_log.list()) == before
+    if was != now and beds > 0 {
+      expect question(tab)
+        == ["Move CRESS from {was.noun()} to {now.noun()} in {beds.with_noun("bed", "beds")}?"]
+      tab.click("Move it")
+    }
+
+    expect tab.is_visible("Remove CRESS")
+    expect small.bo.send(Server.crop_log.list()).map(row => row.family)
+      == before.map(_ => Text(now.label))
   })
 }
