@@ -59,8 +59,8 @@ The soil:
 - People's names are compared ignoring capitals, invisible characters and the width of a gap between words.
 - People may share a name, and anyone can change theirs. Where two names under Assignments match, each has its email address, also in the question about a finished year. Someone whose invitation was withdrawn has no address to show.
 - "You" and "Someone" are refused as a new name. Anyone who already has one keeps it until they change it.
-- Gardeners pick crops from a list, which fixes each one's family. Typing a crop's whole name offers that crop alone. Only the coordinator adds to the list. A crop that's taken off the list stays in the beds that had it.
-- A crop that's listed under the wrong family is removed and listed again. Each plan and record of it then moves to the new family, as a correction. That can block plans, which are flagged, and the coordinator isn't warned first.
+- Gardeners pick crops from a list, which fixes each one's family. Typing a crop's whole name offers that crop alone. Only the coordinator adds to the list, and has to choose the family. A crop that's taken off the list stays in the beds that had it.
+- A crop that's listed under the wrong family is removed and listed again. Each plan and record of it then moves to the new family, as a correction. The page asks first, giving both families and the number of beds that have it, which leaves out a bed that only inherited it. The move can block plans, which are flagged, and the question doesn't name them.
 - A bed lists each crop once a year, whatever capitals it has been listed with.
 - The mint family, the rose family and other plants begin with no rest.
 - The coordinator's changes to someone else's bed, and their records of crops that broke a rest, are listed as corrections too.

@@ -6,7 +6,7 @@ import ../share/families { Family, Rest }
 import ../share/kinds { Kind }
 import ./common_crops { common_crops }
 import ./records { Name }
-import ./state { State }
+import ./state { Refiling, State }
 
 pub data FamilyGuide { key family: Family, rest: Rest, crops: List<ListedCrop> }
 pub data ListedCrop { key name: Text, kind: Kind, is_added: Bool }
@@ -44,12 +44,25 @@ export mutation set_kind(_: Staff, edit db: State, crop: Name, kind: Kind) {
   db.kinds.put(unicode.name_key(crop), kind)
 }
 
-export mutation add(_: Staff, edit db: State, edit tx: Tx, crop: Name, family: Family) {
+// What adding the crop would move. One that's listed already can't be added, so it moves nothing.
+export query refiling(_: Staff, db: State, crop: Name, family: Family) -> Refiling? {
+  if find(db, crop) is none { db.refiling(unicode.trim(crop), family) } else { none }
+}
+
+// `accepted` is the move that the coordinator has been asked about, and has agreed to.
+export mutation add(
+  _: Staff,
+  edit db: State,
+  edit tx: Tx,
+  crop: Name,
+  family: Family,
+  accepted: Refiling? = none,
+) {
   if find(db, crop) is some((listed, its_family)) {
     fail calls.invalid("{listed} is already listed under {its_family.noun()}.", field: "crop")
   }
 
-  db.list_crop(edit tx, unicode.trim(crop), family)
+  db.list_crop(edit tx, unicode.trim(crop), family, accepted)
 }
 
 // Beds that have had the crop keep it, with its family.

@@ -67,6 +67,6 @@ test "a crop of any name is found once it's listed, as it was typed and as it's 
   crop: Name,
 ) {
   var db = empty_state(), tx = saved_state.fake_tx("cora", Clock.now(), Role.coordinator.rank())
-  if find(db, crop) is none { db.list_crop(edit tx, unicode.trim(crop), :others) }
+  if find(db, crop) is none { db.list_crop(edit tx, unicode.trim(crop), :others, none) }
   expect find(db, crop) is some((listed, _)) and find(db, listed) == find(db, crop)
 }

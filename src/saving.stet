@@ -215,9 +215,46 @@ pub fn State.credit_crops(edit self, bed_id: Str, year: Int, from_id: Text?, to_
   }
 }
 
-// If beds have the crop under another family, it was listed wrongly before, so they're put right.
-// Like a new rest period, that can block plans, which are then flagged.
-pub fn State.list_crop(edit self, edit tx: saved_state.Tx, crop: Str, family: Family) {
+// The families that listing a crop would take plans or records from, and how many beds have those.
+pub data Refiling { from: List<Family>, bed_count: Int }
+
+// This is none if nothing would move.
+pub fn State.refiling(self, crop: Str, family: Family) -> Refiling? {
+  claim every id: Text {
+    if @plantings.row(id) is some(saved) and is_misfiled(saved, crop, family) {
+      result is some(move) and move.from.has(saved.family)
+    }
+  }
+
+  misfiled = @misfiled_ids(crop, family).filter_map(id => @plantings.get(id))
+  if misfiled.is_empty() { return none }
+  Refiling {
+    from: Family.all.filter(other => misfiled.any(saved => saved.family == other)),
+    bed_count: Set.of(misfiled.map(saved => saved.bed_id)).size,
+  }
+}
+
+// If beds have the crop under another family, they're put right, so long as that's the move that
+// was `accepted`. Like a new rest period, it can block plans, which are then flagged.
+pub fn State.list_crop(
+  edit self,
+  edit tx: saved_state.Tx,
+  crop: Str,
+  family: Family,
+  accepted: Refiling?,
+) {
+  claim every id: Text {
+    if (old @plantings).row(id) is some(was) and @plantings.row(id)?.family != was.family {
+      accepted is some(move) and move.from.has(was.family)
+    }
+  }
+
+  if @refiling(crop, family) is some(move) and accepted != move {
+    fail calls.invalid(
+      "That would move {crop} to {family.noun()} in {move.bed_count.with_noun("bed", "beds")}. Add it again, and confirm that."
+    )
+  }
+
   @added_crops.put(crop, family)
   ids = @misfiled_ids(crop, family)
   for done, id in ids {

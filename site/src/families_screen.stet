@@ -1,11 +1,14 @@
 // A guide to the plant families, in which the coordinator sets each one's rest and its crops'
 // kinds.
 import icons { Icon }
+import widgets/dialog
 import ../../share/families { Family, Rest }
 import ../../share/kinds { Kind }
 import ../../share/years { longest_rest }
 import ../../src/account
 import ../../src/crops { FamilyGuide, ListedCrop }
+import ../../src/records { Name }
+import ../../src/state { Refiling }
 import ./family_dot { FamilyDot }
 import ./layout { Field, Shell }
 
@@ -119,23 +122,36 @@ view KindSelect(crop: ListedCrop) {
 view NewCropForm() {
   <section>
     <h2>"Is a crop missing?"</h2>
-    <form
-      class="row"
-      on.submit={
-        await Server.crops.add(form)
-        form.reset()
-      }
-    >
+    <form class="row" on.submit={if await add_crop(form) { form.reset() }}>
       <Field label="Crop" name="crop" required autocomplete="off"/>
       <label>
         "Its family"
-        <select name="family">
+        <select name="family" required>
+          <option value="">"Choose one"</option>
           for family in Family.all { <option value={family.name}>{family.label}</option> }
         </select>
       </label>
       <button>"Add crop"</button>
     </form>
   </section>
+}
+
+// Returns false if the coordinator thinks better of it.
+fn add_crop(crop: Name, family: Family) -> Bool {
+  refiling = await Server.crops.refiling(crop, family)
+  if refiling is some(move) and not await confirm_move(crop.trim(), family, move) { return false }
+  await Server.crops.add(crop, family, accepted: refiling)
+  true
+}
+
+fn confirm_move(crop: Text, family: Family, move: Refiling) -> Bool {
+  from = move.from.map(other => other.noun()).join(" and ")
+  await dialog.confirm(
+    "Move {crop} from {from} to {family.noun()} in {move.bed_count.with_noun("bed", "beds")}?",
+    detail: "Its plans and records will rest the soil from {family.noun()} instead, which can block other plans. Each will be listed with its bed as a correction of yours.",
+    accept: "Move it",
+    is_destructive: true,
+  )
 }
 
 fn rest_label(rest: Int) -> Text {

@@ -7,6 +7,7 @@ import ../crop_log
 import ../crops
 import ../main { play }
 import ../people { invited }
+import ../plantings { refusal }
 import ./inheriting { resting_years }
 import ./small_garden { SmallGarden, adding }
 
@@ -69,6 +70,25 @@ test "a crop that's typed back needs a family, and a question if that's a new on
     tab.click("Add crop")
     expect question(tab).is_empty() and tab.is_visible("Remove Cress")
     expect tab.value("Crop") == "" and tab.value("Its family") == ""
+  })
+}
+
+test "a move is refused unless it's the one that was agreed to" {
+  play(() => {
+    small = SmallGarden()
+    small.admin.send(Server.crops.add("Cress", :brassicas))
+    _ = small.ann.send(adding(small.oak(2027), "Cress"))
+    small.admin.send(Server.crops.remove("Cress"))
+    stale = small.admin.send(Server.crops.refiling("Cress", :nightshades))
+
+    small.admin.send(Server.crops.add("Cress", :brassicas))
+    _ = small.bo.send(adding(small.elm(2027), "Cress"))
+    expect small.admin.send(Server.crops.refiling("Cress", :nightshades)) is none
+    small.admin.send(Server.crops.remove("Cress"))
+    for accepted in [none, stale] {
+      expect refusal(small.admin, Server.crops.add("Cress", :nightshades, accepted: accepted))
+        == "That would move Cress to nightshades in 2 beds. Add it again, and confirm that."
+    }
   })
 }
 

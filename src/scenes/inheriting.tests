@@ -153,7 +153,7 @@ test "listing a crop again moves the rest that's inherited, which then flags a p
     small = with_elm(whole)
     _ = small.bo.send(adding(small.elm(2027), "Potatoes"))
     small.admin.send(Server.crops.remove("Goji"))
-    small.admin.send(Server.crops.add("Goji", :nightshades))
+    small.relist("Goji", :nightshades)
     expect resting_years(small, small.elm_id, :daisies).is_empty()
     expect logged(small) == ["2026 Goji, : Grew well", "2027 Potatoes, Bo: Blocked"]
     expect small.bo.send(Server.my_beds.blocked_plan_count()) == 1

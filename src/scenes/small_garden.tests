@@ -1,11 +1,13 @@
 // The garden that most scenes start from. A scene begins on 1 March 2027.
 import calls { Edit, ExportCall, Seen }
 import server/scenarios { TestClient }
+import ../../share/families { Family }
 import ../../share/status { Status }
 import ../../share/years { Slot, Year }
 import ../account { signed_in }
 import ../assignments
 import ../beds { bed_at }
+import ../crops
 import ../people { invited }
 import ../plantings { Entry, SavedEntry }
 import ../records { Name }
@@ -37,6 +39,12 @@ pub fn SmallGarden.elm(self, year: Year) -> Slot { Slot { bed_id: @elm_id, year 
 
 pub fn SmallGarden.assign(self, slot: Slot, gardener_id: Text?) {
   @admin.send(Server.assignments.assign(slot, gardener_id))
+}
+
+// Lists a crop that beds may have had, and agrees to move it in those.
+pub fn SmallGarden.relist(self, crop: Name, family: Family) {
+  accepted = @admin.send(Server.crops.refiling(crop, family))
+  @admin.send(Server.crops.add(crop, family, accepted: accepted))
 }
 
 // The call that adds a crop, with no warning accepted.

@@ -136,7 +136,7 @@ test "a plan still counts when a relisting blocks it, even after a report on the
     _ = small.bo.send(adding(small.oak(2028), "Tomatoes"))
     goji = small.ann.send(adding(small.oak(2027), "Goji", status: :planted))
     small.admin.send(Server.crops.remove("Goji"))
-    small.admin.send(Server.crops.add("Goji", :nightshades))
+    small.relist("Goji", :nightshades)
     _ = small.ann.send(marking(goji, :planted, :thrived))
     expect opens_in(small.bo, 2028) == 2032
   })

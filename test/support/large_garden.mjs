@@ -148,7 +148,10 @@ async function fillAndRead(call) {
 
   console.time("listing a crop again");
   await call("crops/remove", { crop: "Goji" });
-  await call("crops/add", { crop: "Goji", family: "nightshades" });
+  const relisted = { crop: "Goji", family: "nightshades" };
+  const accepted = await call("crops/refiling", relisted);
+  assert.deepEqual(accepted, { from: ["daisies"], bed_count: bedCount });
+  await call("crops/add", { ...relisted, accepted });
   console.timeEnd("listing a crop again");
 
   // Nightshades now take two years running.
