@@ -1,11 +1,15 @@
 import server/scenarios { TestClient }
+import ../share/years { Year }
 import ./account { signed_in }
+import ./assignments
 import ./choices
+import ./garden
 import ./garden_settings { Settings }
+import ./history
 import ./main { play }
 import ./people { invited }
 import ./plantings { refusal }
-import ./scenes/long_garden { keeping, two_years }
+import ./scenes/long_garden { keeping, long_garden, two_years }
 import ./scenes/small_garden { SmallGarden, adding, marking }
 
 with scenarios
@@ -96,5 +100,25 @@ test "a bed retires after its crops' last year, and no stay then runs into its r
     offered = garden.bo.send(Server.choices.for_plot(garden.elm(2027)))
     expect offered.first_where(choice => choice.crop == "Sage")?.stays.size == 2
     expect refusal(garden.bo, keeping(garden.elm(2027), "Sage", two_years)) == ""
+  })
+}
+
+fn is_on_map(small: SmallGarden, year: Year) -> Bool {
+  small.bo.send(Server.garden.map(year)).plots.any(plot => plot.slot.bed_id == small.oak_id)
+}
+
+test "a crop that was never planted doesn't put off a bed's retirement, and stays on record" {
+  play(() => {
+    small = long_garden()
+    _ = small.bo.send(marking(small.bo.send(adding(small.oak(2031), "Peas")), :planned, :skipped))
+    for year in 2028..=2031 { small.assign(small.oak(year), none) }
+    small.admin.send(Server.beds.retire(small.oak_id))
+    expect drawn_beds(small.admin)[0].retired_from == 2028
+    expect not is_on_map(small, 2029)
+    expect refusal(small.admin, Server.assignments.assign(small.oak(2029), small.bo_id))
+      == "Oak is retired in 2029."
+    plots = small.bo.send(Server.history.of_bed(small.oak_id)).plots
+    expect plots.flat_map(plot => plot.crops.map(crop => "{plot.slot.year} {crop.name}"))
+      == ["2031 Peas"]
   })
 }
