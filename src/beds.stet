@@ -153,15 +153,28 @@ export mutation delete(_: Staff, edit db: State, seen: Seen<DrawnBed>) {
 // Takes a bed out of use after the last year that it has a gardener or a crop, so nobody loses a
 // plan.
 export mutation retire(_: Staff, edit db: State, edit tx: Tx, id: Text) {
+  // The rules stop a bed from retiring too early. This stops it from retiring too late.
+  claim if succeeds and (old db).author(old tx) returns caller {
+    db.beds.row(id)?.retired_from is some(first)
+      and if (old db).beds.row(id)?.retired_from is some(already) {
+        first == already
+      } else {
+        first == caller.this_year or is_needed_until(old db, id, first)
+      }
+  }
+
   (bed, member) = (saved_bed(db, id), db.author(tx))
   var first_free_year = member.this_year
   for (_, year) in db.assignments.all().under(id).keys() {
+    invariant first_free_year == member.this_year or is_needed_until(db, id, first_free_year)
+
     first_free_year = max(first_free_year, year + 1)
   }
 
   history = db.history(member, id)
   for done, crop in history {
     invariant every i in 0..done { state.is_gone_by(history[i], first_free_year) }
+    invariant first_free_year == member.this_year or is_needed_until(db, id, first_free_year)
 
     last_year = if crop.status == :skipped {
       Int(crop.year)
@@ -175,6 +188,20 @@ export mutation retire(_: Staff, edit db: State, edit tx: Tx, id: Text) {
   }
 
   db.beds.put(id, Bed { ..bed, retired_from: bed.retired_from else first_free_year })
+}
+
+// Whether a gardener's year in the bed, or a standing crop's last, is the one before `end`.
+spec fn is_needed_until(db: State, bed_id: Str, end: Int) -> Bool {
+  any key: (Text, Int) {
+    db.assignments.row(key) is not none and key.0 == bed_id and key.1 + 1 == end
+  }
+    or any id: Text {
+      db.crop_at(id) is some(crop)
+        and crop.bed_id == bed_id
+        and crop.last_year() is some(last)
+        and crop.stands_in(last)
+        and last + 1 == end
+    }
 }
 
 export mutation bring_back(_: Staff, edit db: State, id: Text) {

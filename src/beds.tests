@@ -1,8 +1,11 @@
 import server/scenarios { TestClient }
+import ../share/status { Status }
+import ../share/stays { one_year }
 import ../share/years { Year }
 import ./account { signed_in }
 import ./assignments
 import ./choices
+import ./crops
 import ./garden
 import ./garden_settings { Settings }
 import ./history
@@ -120,5 +123,41 @@ test "a crop that was never planted doesn't put off a bed's retirement, and stay
     plots = small.bo.send(Server.history.of_bed(small.oak_id)).plots
     expect plots.flat_map(plot => plot.crops.map(crop => "{plot.slot.year} {crop.name}"))
       == ["2031 Peas"]
+  })
+}
+
+// What one of Oak's years has as the bed is retired.
+data Season { has_gardener: Bool, status: Status?, overwinters: Bool }
+
+test "a retired bed is on the map just through its last year with a gardener or a standing crop" (
+  seasons: [Season; 5],
+) {
+  set_time_limit(3m)
+  play(() => {
+    small = SmallGarden()
+    small.admin.send(Server.crops.set_rest(:brassicas, 0))
+    var last_year = 2026
+    for i, season in seasons {
+      slot = small.oak(2027 + i)
+      small.assign(slot, small.bo_id)
+      if season.status is some(drawn) {
+        status: Status = if drawn.was_planted and i > 0 { :skipped } else { drawn }
+        stay = if season.overwinters { two_years } else { one_year }
+        _ = small.bo.send(keeping(slot, "Kale", stay, status: status))
+        if status != :skipped {
+          last_year = max(last_year, slot.year + if season.overwinters { 1 } else { 0 })
+        }
+      }
+
+      if season.has_gardener {
+        last_year = max(last_year, slot.year)
+      } else {
+        small.assign(slot, none)
+      }
+    }
+
+    small.admin.send(Server.beds.retire(small.oak_id))
+    expect drawn_beds(small.admin)[0].retired_from == last_year + 1
+    for year in 2027..=2033 { expect is_on_map(small, year) == (year <= last_year) }
   })
 }
