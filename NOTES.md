@@ -66,7 +66,7 @@ The soil:
 - The coordinator's changes to someone else's bed, and their records of crops that broke a rest, are listed as corrections too.
 - A bed keeps its history when it's moved, resized or renamed. One that's drawn where it stood is open to every family.
 - Unsaved typing beside the drawing board stays on that device until it's saved or discarded.
-- A retired bed leaves the map after its last year with a gardener or a standing crop, and can't be assigned. It can't be retired while a plan or a grown crop stays until cleared. It keeps its ground and its history, and can be brought back.
+- A retired bed leaves the map after its last year with a gardener or a standing crop, and can't be assigned. A crop that's marked as never planted doesn't put that off, or bring it back to the map. A bed that's retired already keeps its year. It can't be retired while a plan or a grown crop stays until cleared. It keeps its ground and its history, and can be brought back.
 
 Splitting a bed:
 - A bed is split into left and right, or top and bottom. The first part is the left or the top one. The form begins by dividing the longer side, or the width if they're equal, and gives the first part half, rounded up. Choosing the other cut halves that side.

@@ -150,8 +150,8 @@ export mutation delete(_: Staff, edit db: State, seen: Seen<DrawnBed>) {
   db.beds.remove(id)
 }
 
-// Takes a bed out of use after the last year that it has a gardener or a crop, so nobody loses a
-// plan.
+// Takes a bed out of use after the last year that it has a gardener or a standing crop, so nobody
+// loses a plan.
 export mutation retire(_: Staff, edit db: State, edit tx: Tx, id: Text) {
   // The rules stop a bed from retiring too early. This stops it from retiring too late.
   claim if succeeds and (old db).author(old tx) returns caller {
@@ -176,14 +176,9 @@ export mutation retire(_: Staff, edit db: State, edit tx: Tx, id: Text) {
     invariant every i in 0..done { state.is_gone_by(history[i], first_free_year) }
     invariant first_free_year == member.this_year or is_needed_until(db, id, first_free_year)
 
-    last_year = if crop.status == :skipped {
-      Int(crop.year)
-    } else {
-      crop.last_year() else fail calls.invalid(
-        "This bed has {crop.crop} until cleared, so it can't be retired yet."
-      )
-    }
-
+    if crop.status == :skipped { continue }
+    last_year = crop.last_year()
+      else fail calls.invalid("This bed has {crop.crop} until cleared, so it can't be retired yet.")
     first_free_year = max(first_free_year, last_year + 1)
   }
 
