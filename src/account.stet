@@ -18,6 +18,8 @@ pub fn set_name(edit db: State, user_id: Str, name: UserName) {
 
 // This isn't part of UserName, since people could once take these names, and may still have them.
 fn check_new_name(name: Str) {
+  claim succeeds == (likeness.key(name) != "you" and likeness.key(name) != "someone")
+
   key = likeness.key(name)
   if key == "you" or key == "someone" {
     fail calls.invalid(

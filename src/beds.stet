@@ -100,6 +100,7 @@ export mutation split(
   claim if succeeds {
     (old db).author(old tx) returns caller
       and state.loses_no_rest(old db, db, seen.value.id, result, caller.this_year)
+      and state.passes_on(old db, db, seen.value.id, result, caller.this_year)
   }
 
   (member, id, second_id) = (db.author(tx), seen.value.id, tx.new_id())
@@ -118,6 +119,7 @@ export mutation split(
   check_ground(db, id, bed.area)
   db.beds.put(id, Bed { ..bed, area: first })
   db.beds.insert(second_id, Bed { name, note: bed.note, area: second })
+  proof state.rests_alike(old db, db)
   db.pass_on_rests(member, id, second_id)
   second_id
 }

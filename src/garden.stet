@@ -27,7 +27,10 @@ export query map(user: User, now: Now, db: State, asked_year: Year?) -> GardenMa
   member = db.viewer(user, now)
   year: Year = asked_year else member.this_year
   var plots = db.beds.all().keys().map(bed_id => Plot(db, member, Slot { bed_id, year }))
-  plots.retain(plot => saved_bed(db, plot.slot.bed_id).is_in_use(year) or plot.crops.any(crop => crop.entry.status != :skipped))
+  plots.retain(
+    plot => saved_bed(db, plot.slot.bed_id).is_in_use(year)
+      or plot.crops.any(crop => crop.entry.status != :skipped)
+  )
   sort_by_name(edit plots)
   GardenMap {
     name: db.garden.name,

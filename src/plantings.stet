@@ -141,6 +141,7 @@ export mutation change(
   }
 
   db.put_planting(member, id, changed, accepted)
+  spec put = db
   loses_record =
     saved.status.was_planted and (not entry.status.was_planted or saved.recorder_id != member.id)
   var summary = describe_change(saved, entry)
@@ -148,7 +149,17 @@ export mutation change(
     summary = undo_later_years(edit db, member, id, saved, summary)
   }
 
+  prove every year: Int {
+    if saved.status.was_planted
+        and not entry.status.was_planted
+        and saved.year < year <= member.this_year {
+      db.report_at(id, year) is none
+    }
+  }
+
+  proof state.rests_alike(put, db)
   corrections.add_if_needed(edit db, edit tx, member, changed, summary, loses_record)
+  proof state.rests_alike(put, db)
   entry
 }
 

@@ -249,6 +249,12 @@ pub fn State.list_crop(
     }
   }
 
+  claim if succeeds {
+    every id: Text {
+      if @plantings.row(id) is some(saved) { not is_misfiled(saved, crop, family) }
+    }
+  }
+
   if @refiling(crop, family) is some(move) and accepted != move {
     fail calls.invalid(
       "That would move {crop} to {family.noun()} in {move.bed_count.with_noun("bed", "beds")}. Add it again, and confirm that."
