@@ -126,6 +126,22 @@ async function splitAll(call, thisYear) {
   assert.deepEqual(await call("crop_log/list"), logged);
 }
 
+// Each second part has a plan, which a late record in the first part spoils.
+async function recordLate(call, thisYear) {
+  const [{ id: gardener_id }] = await call("people/list");
+  const { plots } = await call("garden/map", { asked_year: thisYear });
+  const [planned, grown] = [{ status: "planned", note: "" }, { status: "thrived", note: "" }];
+  for (const first of plots.filter((plot) => !plot.name.endsWith("east"))) {
+    const second = plots.find((plot) => plot.name === `${first.name} east`);
+    await call("assignments/assign", { slot: second.slot, gardener_id });
+    await call("plantings/add", { slot: second.slot, crop: "Endive", accepted: [], entry: planned });
+    const accepted = [`You planned Endive in ${second.name} for ${thisYear}.`];
+    await call("plantings/add", { slot: { ...first.slot, year: thisYear - 1 }, crop: "Lettuce", accepted, entry: grown });
+  }
+
+  assert.equal(await call("my_beds/blocked_plan_count"), bedCount);
+}
+
 async function fillAndRead(call) {
   const was = await call("garden_settings/current");
   const now = { ...was, extent: { width: 80, depth: 40 } };
@@ -169,6 +185,10 @@ async function fillAndRead(call) {
   console.time("splitting every bed");
   await splitAll(call, thisYear);
   console.timeEnd("splitting every bed");
+
+  console.time("late records in every split bed");
+  await recordLate(call, thisYear);
+  console.timeEnd("late records in every split bed");
 }
 
 const folder = mkdtempSync(join(tmpdir(), "large-garden-"));
