@@ -56,7 +56,7 @@ The soil:
 - A bed's crops and plans stay with it when it's reassigned, and its new gardener may change the plans.
 - Correcting who had a bed in a finished year also credits them with its crops, so the page asks first. Only a finished year can name someone whose account is disabled.
 - When a bed changes hands during a year, each crop keeps its grower. Naming the first gardener for the finished year puts all the crops down to them, and they can't be parted again. Marking a crop as never planted, and then as planted, puts it down to the bed's last gardener.
-- People's names are compared ignoring capitals, invisible characters and the width of a gap between words.
+- People's names are compared ignoring capitals, invisible characters and the width of a gap between words. History and People leave the invisible ones out, so that their searches and filters ignore them too.
 - People may share a name, and anyone can change theirs. Where two names under Assignments match, each has its email address, also in the question about a finished year. Someone whose invitation was withdrawn has no address to show.
 - "You" and "Someone" are refused as a new name. Anyone who already has one keeps it until they change it.
 - Gardeners pick crops from a list, which fixes each one's family. Typing a crop's whole name offers that crop alone. Only the coordinator adds to the list, and has to choose the family. A crop that's taken off the list stays in the beds that had it.

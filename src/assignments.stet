@@ -76,7 +76,7 @@ fn roster_names(db: State, accounts: [members.Member], shown: [Year]) -> Map<Tex
 
 fn by_name(names: Map<Text, Text>, accounts: [members.Member]) -> List<Gardener> {
   var people = accounts.map(member => gardener(names, member.id))
-  text_order.sort_by(edit people, person => person.name)
+  text_order.sort_by(edit people, person => likeness.visible(person.name))
   people
 }
 

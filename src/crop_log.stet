@@ -2,6 +2,7 @@
 import fields
 import server/backend { Now, User }
 import ./account
+import ./likeness
 import ./plots { Flag }
 import ./records { Planting }
 import ./reports
@@ -30,6 +31,7 @@ export query list(user: User, now: Now, db: State) -> List<LoggedCrop> {
     for id in db.planting_ids(member, bed.key()) {
       crop = db.planting(member, id)
       flag = flag_of(db, member, soil, crop)
+      gardener = crop.grower_id.map(grower_id => likeness.visible(account.name_of(db, grower_id)))
       for year in Int(crop.year)..=max(crop.year, member.this_year) {
         if year > crop.year and not crop.stands_in(year) { break }
         entry = reports.entry_in(db, member, id, crop, year)
@@ -39,7 +41,7 @@ export query list(user: User, now: Now, db: State) -> List<LoggedCrop> {
           year: "{year}",
           crop: if year == crop.year { crop.crop } else { "{crop.crop} since {crop.year}" },
           family: crop.family.label,
-          gardener: crop.grower_id.map(grower_id => account.name_of(db, grower_id)) else "",
+          gardener: copy gardener else "",
           status: flag?.label else entry.status.label,
           note: entry.note,
         })

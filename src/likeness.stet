@@ -4,8 +4,12 @@ import unicode
 // Names that look alike have the same key. That ignores capitals, invisible characters and the
 // width of a gap.
 pub fn key(name: Str) -> Text {
-  visible = unicode.split_where(name, is_invisible).join("").replace(blank_braille, " ")
-  unicode.name_key(unicode.words(visible).join(" "))
+  unicode.name_key(unicode.words(visible(name)).join(" "))
+}
+
+// This is for a list or a table that sorts, searches or filters by name.
+pub fn visible(name: Str) -> Text {
+  unicode.split_where(name, is_invisible).join("").replace(blank_braille, " ")
 }
 
 // This is drawn as a space, though Unicode doesn't count it as one.

@@ -10,6 +10,7 @@ import server/password_reset
 import ./account
 import ./account { UserName }
 import ./account_mail
+import ./likeness
 import ./roles
 import ./roles { Role }
 import ./state { database, State }
@@ -45,7 +46,7 @@ pub Person is fields.Fields
 export query list(staff: Staff) -> List<Person> {
   database.members().list().items.map(member => Person {
     id: member.id,
-    name: account.name_of(database.state(), member.id),
+    name: likeness.visible(account.name_of(database.state(), member.id)),
     email: member.name,
     role: roles.with_rank(member.role),
     is_invited: member.invited,

@@ -143,6 +143,23 @@ test "a name with a zero-width space in it is still a namesake" {
   })
 }
 
+test "an invisible character doesn't hide someone from a search, or move them down a list"
+    with test_tabs {
+  play(() => {
+    garden = SmallGarden()
+    _ = garden.ann.send(adding(garden.oak(2027), "Peas"))
+    _ = garden.ann.send(Server.account.rename(Edit.of("Ann", "\u{200b}A\u{200b}nne")))
+    expect garden.admin.send(Server.assignments.roster(none)).gardeners[0].id == garden.ann_id
+    for address in ["/manage/people", "/history"] {
+      tab = garden.admin.open_tab(address)
+      tab.type(css("input[type=search]"), "anne")
+      wait(1s)
+      rows = tab.texts(css("tbody tr"))
+      expect rows.size == 1 and rows[0].contains("Anne")
+    }
+  })
+}
+
 test "two people whose names look the same have their addresses shown" (pick: u16, gap: u8) {
   hidden = invisible_characters()
   (c, at) = (hidden[pick % hidden.size], gap % 8)
