@@ -77,7 +77,7 @@ Splitting a bed:
 - A plan for the split's own year rests only the first part, even if it's recorded as grown later. The form names those plans and says so, and says nothing of plans if there are none.
 - Whoever records, brings back or lengthens such a crop is warned of the plans that it would spoil in any part, as in "Bo planned Peppers in Elm for 2028". It then spoils them as it would in its own bed.
 - The second part's page says "Split from Oak in 2027", with a link. If that bed has been deleted, it names the one that the ground was part of before, if any.
-- A bed that was split by an earlier release keeps the crops that it inherited then, with stays no longer than they had. It gains no others, and its page has no such line, since the bed that it came from wasn't saved.
+- A bed that was split by an earlier release keeps the crops that it inherited then, which follow their records too, with stays no longer than they had. It gains no others, and its page has no such line, since the bed that it came from wasn't saved.
 - An inherited rest doesn't stop a bed from being retired or deleted.
 
 Kinds and stays:

@@ -35,8 +35,8 @@ A crop's *stay* is the years that it stands in its bed. Its *grower* had the bed
 - No stay of over a year runs into a retired year, and no bed is retired from a year that a crop stands in. The coordinator can still record a one-year crop in a retired bed.
 - The coordinator makes plans only for their own beds.
 - No crop is planned or planted to start while its bed rests from its family, whoever grew the earlier one, and even if the rest is inherited. The one exception is the coordinator's record of what really grew.
-- A bed inherits rests only as it's made. One is cut short only if the crop's stay is shortened, the crop is removed or undone, or the bed is deleted. Like any rest, it follows the crop's family and that family's rest period.
-- A grown crop spoils just the plans that someone had to be warned of when it was recorded or kept for longer. Reporting on it doesn't change which.
+- Which beds a bed's ground came from, and which crops had grown when it was split off, are saved only as it's made. Nothing changes them, apart from deleting the bed or removing one of those crops.
+- A grown crop spoils just the plans, in any part of a split bed, that someone had to be warned of when it was recorded or kept for longer. Reporting on it doesn't change which.
 - A new crop is in a bed that exists, and has the family that it's listed under. Listing a crop leaves no bed that has it under another family. Only the coordinator changes a saved crop's family, and only to the listed one.
 - Nothing is recorded as planted in a year that hasn't begun, and no crop is added more than four years ahead.
 - A crop's recorder is whoever last entered it as planned, planted or never planted. A gardener can't erase a crop that someone else recorded as planted.
@@ -60,19 +60,25 @@ Those proofs are about changes, and say nothing of rows that an earlier release 
 - The first part rests just as the bed did.
 - The second part rests in full after each crop that was already recorded as grown, counting a standing crop only through this year.
 - It also keeps the rests that the bed had inherited. In this year and earlier ones, it rests whenever the bed did.
+- At any later time, a grown crop rests both parts in full if it began before the split's year, however late it was recorded. So does one that had grown at the split, whenever it's recorded as grown again. Each counts in the second part through the year of the split, and in any part that's split off that.
 
-That's all as of the split. A crop that's recorded in the first part afterward doesn't rest the second, even if it grew before the split. Removing or undoing a crop frees the second part for good. REVIEWS.md has examples.
+These are only tested: that such a crop, while it's a plan, rests the second part just when it rests the first; that the second part inherits nothing more, and its crops never rest the first; that removing a crop frees it; and that the form names this year's plans, and sends the bed as it was when it opened.
 
-These are only tested: that the second part goes on resting after a finished year's unrecorded plan, that it inherits nothing more, that undoing a crop frees it, and that the form sends the bed as it was when it opened.
+A bed that an earlier release split keeps the crops that it inherited then. A crop that's recorded in the first part afterward doesn't rest it, so record that in both.
 
 **Proved of the warnings:**
-- Saving a crop or its stay never blocks a plan for this year or later, unless the person has accepted a warning that names that plan's crop and year.
-- The server asks for a warning of each plan of that family within the crop's stay and the rest after it, and of no others.
+- Saving a crop or its stay never blocks a plan for this year or later, in any bed, unless the person has accepted a warning that names that plan's crop and year, and its bed if that's another.
+- The server asks for a warning of each plan of that family within the crop's stay and the rest after it, and of no others. In another part of a split bed, that goes by as much of the stay as counts there.
 - Recording a crop as planted, or keeping a grown one for longer, needs those warnings even if the plans were blocked already.
 
 That doesn't cover the coordinator's changing a rest, or listing a crop under another family. Nor does it cover removing, undoing or shortening a crop, after which a plan that it had spoiled counts again. Each of those can block a plan with no warning.
 
 These claims are on the two functions in src/saving.stet that save a crop, and not in `State.rules`. A third such function would need them too.
+
+**Proved of corrections, listing and retiring:**
+- Whatever its author is called now, the words for who made a correction begin with the name and role that were saved with it. That the bed's page gives those words, and any new name, is only tested. A correction from an earlier release has neither, so it follows its author's present name.
+- Listing a crop takes no plan or record from a family unless the call says that this was agreed to. That the page asks first, and counts the beds, is only tested.
+- A bed retires from this year, or from the one after a gardener's year or a standing crop's last. One that's retired already keeps its year. That it waits for its last gardener is only tested.
 
 **Proved of the map that the server sends:**
 - A bed is marked as resting from a family just when that family stood there too recently, grown or planned. That counts every year of a stay, and what the bed inherited. It leaves out a plan while a grown crop that spoiled it still blocks it.
@@ -105,8 +111,9 @@ It's only tested that a permitted change then goes through, unless it lacks a wa
 - Which beds are on the map, which years a crop is shown in, who is said to have the bed during a stay, whose name is in a warning, and the reason that the map gives for a rest.
 - A correction's wording, apart from the crop, results and notes that it quotes. That none is listed needlessly or twice, and that correcting a finished year's gardener credits them with its crops.
 - The choices that the dialogs offer, their notice that a change will be listed, the flags on blocked plans, namesakes' addresses, and all else that the page shows.
-- Who may be given a bed, the year that one retires in, and letting people in.
-- Races, lost replies, crashes and restarts. The largest garden tried has 200 beds and 6,000 crops, and a perennial in each bed since 1900. Each bed is then split.
+- Which names count as the same. Every invisible character is tried in "You" and "Someone". Letters of other alphabets that look alike aren't matched.
+- Who may be given a bed, and letting people in.
+- Races, lost replies, crashes and restarts. The largest garden tried has 200 beds and 6,000 crops, and a perennial in each bed since 1900. Each bed is then split, and given a late record that spoils a plan in its other part.
 
 src/scenes/random_years.tests has three people garden at random for three years, and compares the server with a plain model that shares none of its logic.
 

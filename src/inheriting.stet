@@ -27,7 +27,8 @@ fn State.reach(self, bed_id: Str, slot: Slot, id: Text?) -> Stay? {
   @inherited.get((bed_id, try id))
 }
 
-// A crop as it stood on a bed's ground, whether that's its own bed or was split off it.
+// A crop as it stood on a bed's ground, whether that's its own bed or was split off it. The rules
+// and the refusals both ask this, so both_parts_rest checks it.
 fn State.crop_on(self, bed_id: Str, id: Str) -> Planting? {
   crop = try @plantings.get(id)
   longest = try @reach(bed_id, crop.slot(), id)
@@ -118,12 +119,14 @@ fn State.reaches(self, slot: Slot, id: Text?, plan: Planting) -> Bool {
       and rotation.keeps_out(slot.year, longest, @rest_for(plan.family), plan.year))
 }
 
+// The plans of any family that such a crop is near enough to spoil, with its own bed's first.
 pub fn State.plans_in_reach(self, _member: Member, slot: Slot, id: Text?) -> List<Planting> {
   claim @are_plans_in_reach(slot, id, result)
 
   @plans_reached(slot, id)
 }
 
+// This is for the rules, which have no Member.
 fn State.plans_reached(self, slot: Slot, id: Text?) -> List<Planting> {
   claim @are_plans_in_reach(slot, id, result)
 

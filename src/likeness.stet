@@ -3,9 +3,7 @@ import unicode
 
 // Names that look alike have the same key. That ignores capitals, invisible characters and the
 // width of a gap.
-pub fn key(name: Str) -> Text {
-  unicode.name_key(unicode.words(visible(name)).join(" "))
-}
+pub fn key(name: Str) -> Text { unicode.name_key(unicode.words(visible(name)).join(" ")) }
 
 // This is for a list or a table that sorts, searches or filters by name.
 pub fn visible(name: Str) -> Text {

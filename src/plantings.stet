@@ -149,6 +149,7 @@ export mutation change(
     summary = undo_later_years(edit db, member, id, saved, summary)
   }
 
+  // These show the rules that no report is stranded, and that listing the change alters no rest.
   prove every year: Int {
     if saved.status.was_planted
         and not entry.status.was_planted
