@@ -148,7 +148,7 @@ test "each mistake is explained" {
   })
 }
 
-test "no crop is added more than four years ahead, so none puts off a bed's retirement for longer" {
+test "no crop is added more than four years ahead, and one that was never planted doesn't put off retirement" {
   play(() => {
     garden = SmallGarden()
     too_far = "Crops can only be added as far as 2031."
@@ -157,7 +157,7 @@ test "no crop is added more than four years ahead, so none puts off a bed's reti
     }
 
     garden.admin.send(Server.beds.retire(garden.oak_id))
-    expect beds.drawn_beds(garden.admin)[0].retired_from == 2032
+    expect beds.drawn_beds(garden.admin)[0].retired_from == 2029
   })
 }
 
