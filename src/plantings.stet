@@ -126,6 +126,10 @@ export mutation change(
       and state.plants_nothing_unwarned(old db, db, caller, accepted)
   }
 
+  claim if succeeds and (old db).author(old tx) returns caller {
+    state.strands_no_report(old db, db, caller.this_year)
+  }
+
   member = db.author(tx)
   saved = db.planting(member, id)
   entry = typed.over(Entry(saved))
@@ -149,18 +153,11 @@ export mutation change(
     summary = undo_later_years(edit db, member, id, saved, summary)
   }
 
-  // These show the rules that no report is stranded, and that listing the change alters no rest.
-  prove every year: Int {
-    if saved.status.was_planted
-        and not entry.status.was_planted
-        and saved.year < year <= member.this_year {
-      db.report_at(id, year) is none
-    }
-  }
-
+  // These show the rules that listing the change alters no rest, and that no report is stranded.
   proof state.rests_alike(put, db)
   corrections.add_if_needed(edit db, edit tx, member, changed, summary, loses_record)
   proof state.rests_alike(put, db)
+  proof state.restaging_strands_no_report(old db, db, id, saved, changed, member.this_year)
   entry
 }
 
