@@ -5,6 +5,7 @@ import ../share/years { Slot }
 import ./account { joined, signed_in }
 import ./assignments
 import ./beds { bed_at }
+import ./crops
 import ./landmarks
 import ./main { play }
 import ./people { invited }
@@ -30,7 +31,7 @@ test "only a coordinator can tell what a member's email address is" with scenari
       () => admin.post_call(Server.people.invite("Ann", "amy@example.com", :gardener)),
     )
 
-    try_other_writes(bo, Slot { bed_id: "oak", year: 2027 })
+    try_other_calls(bo, Slot { bed_id: "oak", year: 2027 })
   })
 }
 
@@ -43,14 +44,15 @@ test "nobody can tell what's in a bed until they've been let in" with scenarios 
       outsiders: [newcomer, anonymous()],
       () => garden.ann.post_call(adding(garden.oak(2027), "Peas", status: :planted)),
     )
-    try_other_writes(newcomer, garden.oak(2027))
+    try_other_calls(newcomer, garden.oak(2027))
   })
 }
 
 // two_worlds can't make up arguments for these by itself.
-fn try_other_writes(outsider: TestClient, slot: Slot) {
+fn try_other_calls(outsider: TestClient, slot: Slot) {
   _ = outsider.post_call(Server.assignments.carry_over(2028))
   _ = outsider.post_call(Server.beds.draw(bed_at("Oak", 0)))
+  _ = outsider.post_call(Server.crops.refiling("Peas", :nightshades))
   _ = outsider.post_call(Server.landmarks.add(:shed, bed_at("Oak", 0).area))
   _ = outsider.post_call(adding(slot, "Peas"))
 }
