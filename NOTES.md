@@ -74,8 +74,8 @@ Splitting a bed:
 - A split is refused if either part would have no squares, the name wouldn't do for a new bed, or the bed is retired, even from a year to come. It's also refused if the bed has been deleted, or isn't where it was or the size that it was when the form was opened. A new name or note doesn't stop it.
 - Two kinds of the first part's crops rest the second whenever they rest the first, as their records now stand. One is any that began in a year before the split's, whenever it's recorded, which includes an unrecorded plan. The other is any that was recorded as grown at the split, even if it's since been Planned or Never planted.
 - Each counts in the second part only through the year of the split, and passes on through further splits, even if a part in between is deleted. The second part's crops never rest the first.
-- A plan for the split's own year rests only the first part, even if it's recorded as grown later. The form names those plans and says so, and says nothing of plans if there are none.
 - Whoever records, brings back or lengthens such a crop is warned of the plans that it would spoil in any part, as in "Bo planned Peppers in Elm for 2028". It then spoils them as it would in its own bed.
+- A plan for the split's own year rests only the first part, even if it's recorded as grown later. The form names those plans and says so, and says nothing of plans if there are none.
 - The second part's page says "Split from Oak in 2027", with a link. If that bed has been deleted, it names the one that the ground was part of before, if any.
 - A bed that was split by an earlier release keeps the crops that it inherited then, which follow their records too, with stays no longer than they had. It gains no others, and its page has no such line, since the bed that it came from wasn't saved.
 - An inherited rest doesn't stop a bed from being retired or deleted.
