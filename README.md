@@ -117,6 +117,17 @@ It's only tested that a permitted change then goes through, unless it lacks a wa
 
 src/scenes/random_years.tests has three people garden at random for three years, and compares the server with a plain model that shares none of its logic.
 
+## Limits
+- A standing crop is taken to leave the second part of a split bed in the year of the split.
+- Deleting the second part loses its rests.
+- Removing a crop, or setting a longer rest, can block a plan with no warning. So can undoing a crop or shortening its stay, since a plan that it had spoiled then counts again.
+- Moving a bed can undo another coordinator's resize of a moment before.
+- The plans of someone who has left rest the bed until someone removes them.
+- A new time zone can finish the year, with no question.
+- A crop that's recorded this year before its bed is assigned has no grower.
+- By a direct call, the coordinator can keep a crop past 9999.
+- Some names that are wholly invisible are accepted, and letters of other alphabets that look alike aren't matched.
+
 ## Stet's parts
 The page uses the look, data_table, zoomable, icons, avatar, dialog, toasts, tabs, menus, combobox and drafts. It leaves these, which might have fitted:
 - sortable puts rows in order, and beds are placed freely on a grid.
