@@ -2,14 +2,15 @@ import server/access_test { Customer }
 import server/scenarios { TestClient, anonymous }
 import server/two_worlds
 import ../share/years { Slot }
-import ./account { joined, signed_in }
 import ./assignments
-import ./beds { bed_at }
+import ./beds
 import ./crops
 import ./landmarks
 import ./main { play }
-import ./people { invited }
-import ./scenes/small_garden { SmallGarden, adding }
+import ./people
+import ./scenes/helpers/accounts { invited, joined, signed_in }
+import ./scenes/helpers/requests { adding, bed_at }
+import ./scenes/small_garden { SmallGarden }
 
 // The gardeners share one garden, so what's tested here is each role. The test finds each export by
 // itself, so one that's added later is tried too.

@@ -2,7 +2,6 @@ import server/scenarios { TestClient }
 import ../share/status { Status }
 import ../share/stays { one_year }
 import ../share/years { Year }
-import ./account { signed_in }
 import ./assignments
 import ./choices
 import ./crops
@@ -10,16 +9,12 @@ import ./garden
 import ./garden_settings { Settings }
 import ./history
 import ./main { play }
-import ./people { invited }
-import ./plantings { refusal }
-import ./scenes/long_garden { keeping, long_garden, two_years }
-import ./scenes/small_garden { SmallGarden, adding, marking }
+import ./scenes/helpers/accounts { invited, signed_in }
+import ./scenes/helpers/requests { adding, bed_at, keeping, marking, refusal, two_years }
+import ./scenes/long_garden { long_garden }
+import ./scenes/small_garden { SmallGarden }
 
 with scenarios
-
-pub fn bed_at(name: Name, left: Int, top: Int = 0) -> Details {
-  Details { name, area: Area { left, top, width: 4, depth: 3 } }
-}
 
 pub fn drawn_beds(coordinator: TestClient) -> List<DrawnBed> {
   coordinator.send(Server.beds.drawing()).beds

@@ -10,8 +10,9 @@ import ./people
 import ./plantings { Entry, SavedEntry }
 import ./records { Correction }
 import ./roles { Role }
-import ./scenes/planting { open_plot }
-import ./scenes/small_garden { SmallGarden, adding, marking, removing }
+import ./scenes/helpers/pages { listing_notice, open_plot }
+import ./scenes/helpers/requests { adding, marking, removing }
+import ./scenes/small_garden { SmallGarden }
 import ./wording
 
 with scenarios
@@ -146,8 +147,6 @@ test "whatever its author is later called or made, a correction says who they we
   })
 }
 
-const notice = "This will be listed with the bed as a correction of yours"
-
 test "the page says beforehand that erasing a grown crop is listed, even in a coordinator's own bed"
     with test_tabs {
   role = each(Role.gardener, Role.coordinator)
@@ -159,11 +158,11 @@ test "the page says beforehand that erasing a grown crop is listed, even in a co
     tab.click("Update Tomatoes in Oak, 2027")
     for (status, is_listed) in [("Planned", true), ("Never planted", true), ("Grew well", false)] {
       tab.type("Status", status)
-      expect tab.screen().contains(notice) == is_listed
+      expect tab.screen().contains(listing_notice) == is_listed
     }
 
     tab.click("Remove")
-    expect tab.screen().contains(notice)
+    expect tab.screen().contains(listing_notice)
     tab.click("Remove it")
 
     bo = garden.bo.open_tab("/beds/{garden.oak_id}")
@@ -184,7 +183,7 @@ test "the page says beforehand that changing an inherited record is listed, but 
     tab = open_plot(garden.bo, garden.oak(2027))
     tab.click("Update Peas in Oak, 2027")
     tab.type("Note", "Sugar snaps.")
-    expect tab.screen().contains(notice) == (corrections == 1)
+    expect tab.screen().contains(listing_notice) == (corrections == 1)
     tab.click("Save")
     expect listed(garden).size == corrections
   })

@@ -1,10 +1,11 @@
 import test_tabs { css }
 import server/scenarios { day, wait }
-import ./account { signed_in }
 import ./crops
 import ./main { play }
-import ./scenes/small_garden { SmallGarden, adding }
 import ./people
+import ./scenes/helpers/accounts { signed_in }
+import ./scenes/helpers/requests { adding }
+import ./scenes/small_garden { SmallGarden }
 
 test "the history keeps who grew each crop, and finds plans that are blocked or unrecorded"
     with scenarios, test_tabs {

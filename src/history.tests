@@ -1,9 +1,10 @@
 import test_tabs { css }
 import server/scenarios
 import ./main { play }
-import ./scenes/planting { listed_crops, open_plot }
-import ./scenes/small_garden { SmallGarden, adding, removing }
 import ./people
+import ./scenes/helpers/pages { listed_crops, open_plot }
+import ./scenes/helpers/requests { adding, removing }
+import ./scenes/small_garden { SmallGarden }
 
 with scenarios, test_tabs
 

@@ -1,8 +1,9 @@
 import test_tabs { css }
 import server/scenarios { becomes_true }
-import ./main { play }
-import ./scenes/small_garden { SmallGarden, adding }
 import ./crops
+import ./main { play }
+import ./scenes/helpers/requests { adding }
+import ./scenes/small_garden { SmallGarden }
 
 with scenarios, test_tabs
 

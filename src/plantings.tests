@@ -1,19 +1,14 @@
 // These call the server directly, as anyone could.
 import calls { ExportCall }
 import server/scenarios { TestClient, day, wait }
-import ./account { signed_in }
 import ./garden_settings { Settings }
 import ./history
 import ./main { play }
-import ./scenes/small_garden { SmallGarden, adding, marking, removing }
+import ./scenes/helpers/accounts { signed_in }
+import ./scenes/helpers/requests { adding, marking, refusal, removing }
+import ./scenes/small_garden { SmallGarden }
 
 with scenarios
-
-// Returns what the person is told, or "" if the call works.
-pub fn refusal<T: Owned>(person: TestClient, call: ExportCall<T>) -> Text {
-  _ = person.send(call) catch error { return error.message }
-  ""
-}
 
 test "a gardener plants only in a bed that's theirs for that year" {
   play(() => {

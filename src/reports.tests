@@ -2,12 +2,12 @@ import test_tabs { css }
 import server/scenarios
 import ../share/stays { one_year }
 import ./main { play }
-import ./plantings { refusal }
-import ./scenes/long_garden {
-  keeping, listed, logged, long_garden, reporting, restaying, two_years, years_later,
+import ./scenes/helpers/pages { listed_crops, open_plot, shows_listing_notice }
+import ./scenes/helpers/requests {
+  keeping, marking, refusal, removing, reporting, restaying, two_years,
 }
-import ./scenes/planting { listed_crops, open_plot }
-import ./scenes/small_garden { SmallGarden, marking, removing }
+import ./scenes/long_garden { listed, logged, long_garden, years_later }
+import ./scenes/small_garden { SmallGarden }
 
 with scenarios
 
@@ -107,8 +107,6 @@ test "an unrecorded plan's later years take no reports" {
   })
 }
 
-const notice = "This will be listed with the bed as a correction of yours."
-
 test "the page takes a report once its year begins, and says when it will be listed"
     with test_tabs {
   play(() => {
@@ -125,7 +123,7 @@ test "the page takes a report once its year begins, and says when it will be lis
     expect tab.texts(css("dialog option")) == ["Planted", "Grew well", "Grew poorly", "Failed"]
     tab.type("Status", "Grew well")
     tab.type("Note", "40 heads")
-    expect not tab.is_visible(notice) and not tab.is_visible("Remove")
+    expect not shows_listing_notice(tab) and not tab.is_visible("Remove")
     tab.click("Save")
     expect listed_crops(tab)
       == ["Garlic Planted", "Garlic since 2027 Grew well 40 heads From when Ann had the bed."]
@@ -134,6 +132,6 @@ test "the page takes a report once its year begins, and says when it will be lis
     small.assign(small.oak(2028), small.ann_id)
     successor = open_plot(small.ann, small.oak(2028))
     successor.click(update)
-    expect successor.is_visible(notice)
+    expect shows_listing_notice(successor)
   })
 }

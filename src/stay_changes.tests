@@ -3,12 +3,11 @@ import server/scenarios
 import ../share/stays { one_year }
 import ./crops
 import ./main { play }
-import ./plantings { refusal }
-import ./scenes/long_garden {
-  keeping, listed, logged, long_garden, opening, restaying, two_years, years_later, years_shown,
+import ./scenes/helpers/pages { listed_crops, open_plot, shows_listing_notice }
+import ./scenes/helpers/requests {
+  adding, keeping, marking, refusal, removing, restaying, two_years,
 }
-import ./scenes/planting { listed_crops, open_plot }
-import ./scenes/small_garden { adding, marking, removing }
+import ./scenes/long_garden { listed, logged, long_garden, opening, years_later, years_shown }
 
 with scenarios
 
@@ -138,8 +137,6 @@ test "an unrecorded plan can be cleared, but not kept once it has ended" {
   })
 }
 
-const notice = "This will be listed with the bed as a correction of yours."
-
 test "a gardener keeps a crop once they've been warned, and then clears it" with test_tabs {
   play(() => {
     small = long_garden()
@@ -165,7 +162,7 @@ test "a gardener keeps a crop once they've been warned, and then clears it" with
     tab.click("2028")
     tab.click("Change the stay of Garlic since 2027 in Oak, 2028")
     tab.type("Stay", "2027 only")
-    expect tab.count(css("dialog .alert")) == 0 and not tab.is_visible(notice)
+    expect tab.count(css("dialog .alert")) == 0 and not shows_listing_notice(tab)
     tab.click("Save")
     expect tab.is_visible("No crops for 2028.") and tab.count(css("dialog")) == 0
   })
@@ -186,7 +183,7 @@ test "a gardener says that the last one's crop is still in the ground, and is to
     tab = small.bo.open_tab("/my-beds")
     expect listed_crops(tab) == ["{crop} Planted Still in the ground?", "Peas Planted"]
     tab.click("Still in the ground? {crop} in Oak")
-    expect tab.value("Stay") == stay and tab.is_visible(notice)
+    expect tab.value("Stay") == stay and shows_listing_notice(tab)
     tab.click("Save")
     expect years_shown(small, crop)[..2] == [2027, 2028]
     expect listed(small)
@@ -203,7 +200,7 @@ test "the coordinator can end a grown crop in any year" with test_tabs {
     tab = open_plot(small.admin, small.oak(2023))
     tab.click("Change the stay of Tomatoes in Oak, 2023")
     tab.type("Stay", "Through 2026")
-    expect tab.is_visible(notice)
+    expect shows_listing_notice(tab)
     tab.click("Save")
     expect years_shown(small, "Tomatoes") == [2025, 2026]
   })

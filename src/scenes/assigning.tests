@@ -2,14 +2,16 @@ import calls { Edit }
 import test_tabs { css }
 import server/scenarios { day, wait }
 import ../../share/years { Year }
-import ../account { UserName, invisible_characters, signed_in }
+import ../account { UserName }
 import ../assignments
 import ../crop_log
 import ../garden
 import ../history
 import ../main { play }
-import ../people { invited }
-import ./small_garden { SmallGarden, adding }
+import ../people
+import ./helpers/accounts { invisible_characters, invited, signed_in }
+import ./helpers/requests { adding }
+import ./small_garden { SmallGarden }
 
 with scenarios
 

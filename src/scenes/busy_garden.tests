@@ -5,15 +5,13 @@ import ../../share/ground { Area }
 import ../../share/sights { Sight }
 import ../../share/status { Status }
 import ../../share/years { Slot }
-import ../account { signed_in }
 import ../assignments
 import ../beds { Details }
 import ../garden_settings { Settings }
 import ../landmarks
-import ../people { invited }
 import ../plantings { Entry }
-import ./long_garden { keeping, two_years }
-import ./small_garden { adding }
+import ./helpers/accounts { invited, signed_in }
+import ./helpers/requests { adding, keeping, two_years }
 
 pub data BusyGarden { admin: TestClient, marisol: TestClient, first_bed_id: Text }
 

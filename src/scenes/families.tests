@@ -2,14 +2,13 @@ import test_tabs { BrowserTab, css }
 import server/scenarios
 import ../../share/families { Family }
 import ../../share/status { Status }
-import ../account { signed_in }
 import ../crop_log
 import ../crops
 import ../main { play }
-import ../people { invited }
-import ../plantings { refusal }
+import ./helpers/accounts { invited, signed_in }
+import ./helpers/requests { adding, refusal }
 import ./inheriting { resting_years }
-import ./small_garden { SmallGarden, adding }
+import ./small_garden { SmallGarden }
 
 with scenarios, test_tabs
 

@@ -9,10 +9,10 @@ import ../crops
 import ../history
 import ../main { play }
 import ../my_beds
-import ../plantings { refusal }
-import ./long_garden { keeping, logged, restaying, two_years, years_later }
-import ./planting { open_plot, pick }
-import ./small_garden { SmallGarden, adding, marking, removing }
+import ./helpers/pages { open_plot, pick }
+import ./helpers/requests { adding, keeping, marking, refusal, removing, restaying, two_years }
+import ./long_garden { logged, years_later }
+import ./small_garden { SmallGarden }
 import ./wide_garden { splitting, wide_garden, with_elm }
 
 with scenarios

@@ -1,11 +1,11 @@
 import test_tabs { BrowserTab, css }
 import server/scenarios
 import ../../share/ground { Area }
-import ../account { signed_in }
 import ../assignments
 import ../beds { Details, drawn_beds }
 import ../garden_settings
 import ../main { play }
+import ./helpers/accounts { signed_in }
 import ./small_garden { SmallGarden }
 
 with scenarios, test_tabs

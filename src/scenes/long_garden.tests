@@ -1,21 +1,12 @@
 // The set-up for the scenes about stays.
-import calls { Edit, ExportCall, Seen }
 import server/scenarios { day, wait }
 import ../../share/families { Family }
-import ../../share/status { Status }
-import ../../share/stays { Stay }
-import ../../share/years { Slot, Year }
-import ../account { signed_in }
+import ../../share/years { Year }
 import ../crop_log
 import ../garden
 import ../history
-import ../plantings { Entry }
-import ../records { Name }
-import ../reports
-import ../stay_changes { SavedStay }
+import ./helpers/accounts { signed_in }
 import ./small_garden { SmallGarden }
-
-pub const two_years: Stay = :more_years(1)
 
 // Ann has Oak in 2027, and Bo has it in every later year.
 pub fn long_garden() -> SmallGarden {
@@ -27,23 +18,6 @@ pub fn long_garden() -> SmallGarden {
 pub fn years_later(small: SmallGarden, years: Int) -> SmallGarden {
   wait(day * 365 * years)
   SmallGarden { ..small, admin: signed_in("admin"), ann: signed_in("ann"), bo: signed_in("bo") }
-}
-
-pub fn keeping(slot: Slot, crop: Name, stay: Stay, status: Status = :planted) -> ExportCall<Text> {
-  Server.plantings.add(slot, crop, [], Entry { status }, stay: stay)
-}
-
-pub fn restaying(id: Str, was: Stay, now: Stay, accepted: [Text] = []) -> ExportCall<()> {
-  Server.stay_changes.change(Seen.of(SavedStay { id, stay: was }), now, accepted)
-}
-
-pub fn reporting(
-  id: Str,
-  year: Year,
-  now: Entry,
-  was: Entry = Entry { status: :planted },
-) -> ExportCall<Entry> {
-  Server.reports.change(id, year, Edit.of(was, now))
 }
 
 // What the map for `year` says of Oak and a family.

@@ -1,9 +1,10 @@
 import test_tabs { css }
 import server/scenarios
-import ../account { signed_in }
-import ../beds { bed_at }
+import ../beds
 import ../main { play }
-import ./small_garden { SmallGarden, adding }
+import ./helpers/accounts { signed_in }
+import ./helpers/requests { adding, bed_at }
+import ./small_garden { SmallGarden }
 
 with scenarios, test_tabs
 

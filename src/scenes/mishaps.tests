@@ -3,17 +3,18 @@ import tasks
 import test_tabs { css }
 import server/scenarios { anonymous, becomes_true, kill, start, wait }
 import ../../share/stays { one_year }
-import ../account { joined }
-import ../beds { bed_at, drawn_beds }
+import ../beds { drawn_beds }
 import ../crop_log
 import ../history
 import ../main { play }
-import ../people { invited }
+import ../people
 import ../plantings { Entry }
 import ../roles { Role }
-import ./long_garden { keeping, listed, logged, long_garden, reporting, restaying, two_years }
-import ./planting { listed_crops, open_plot, pick }
-import ./small_garden { SmallGarden, adding, marking }
+import ./helpers/accounts { invited, joined }
+import ./helpers/pages { listed_crops, open_plot, pick }
+import ./helpers/requests { adding, bed_at, keeping, marking, reporting, restaying, two_years }
+import ./long_garden { listed, logged, long_garden }
+import ./small_garden { SmallGarden }
 import ./wide_garden { wide_garden, with_elm }
 
 with scenarios

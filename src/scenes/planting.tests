@@ -1,26 +1,13 @@
-import test_tabs { BrowserTab, css }
-import server/scenarios { TestClient, becomes_true }
-import ../../share/years { Slot }
+import test_tabs { css }
+import server/scenarios { becomes_true }
 import ../choices
 import ../crops
 import ../main { play }
-import ./small_garden { SmallGarden, adding }
+import ./helpers/pages { listed_crops, open_plot, pick }
+import ./helpers/requests { adding }
+import ./small_garden { SmallGarden }
 
 with scenarios, test_tabs
-
-pub fn open_plot(person: TestClient, slot: Slot) -> BrowserTab {
-  person.open_tab("/?year={slot.year}&bed={slot.bed_id}")
-}
-
-pub fn pick(tab: BrowserTab, crop: Str) {
-  tab.click(css("button", text: "Add a crop"))
-  tab.type("Find a crop", crop)
-  tab.press("enter")
-}
-
-pub fn listed_crops(tab: BrowserTab) -> List<Text> {
-  tab.texts(css(".crop-list:not(.memory) > li"))
-}
 
 test "a gardener plans a crop, records how it grew, and removes it" {
   play(() => {

@@ -7,7 +7,6 @@ import ../../share/kinds { Kind }
 import ../../share/status { Status }
 import ../../share/stays { Stay }
 import ../../share/years { Slot }
-import ../account { signed_in }
 import ../assignments
 import ../beds { SavedArea, drawn_beds }
 import ../choices
@@ -20,9 +19,10 @@ import ../my_beds
 import ../people
 import ../plantings { Entry }
 import ../plots { Plot }
-import ./long_garden { reporting, restaying }
+import ./helpers/accounts { signed_in }
+import ./helpers/requests { removing, reporting, restaying }
 import ./plain_garden { Person, PlainCrop, PlainGarden, Plant, far_off, trial }
-import ./small_garden { SmallGarden, removing }
+import ./small_garden { SmallGarden }
 
 // `clients` and `user_ids` are in the order of Person.
 data Gardening {

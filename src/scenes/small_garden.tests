@@ -1,16 +1,13 @@
 // The garden that most scenes start from. A scene begins on 1 March 2027.
-import calls { Edit, ExportCall, Seen }
 import server/scenarios { TestClient }
 import ../../share/families { Family }
-import ../../share/status { Status }
 import ../../share/years { Slot, Year }
-import ../account { signed_in }
 import ../assignments
-import ../beds { bed_at }
+import ../beds
 import ../crops
-import ../people { invited }
-import ../plantings { Entry, SavedEntry }
 import ../records { Name }
+import ./helpers/accounts { invited, signed_in }
+import ./helpers/requests { bed_at }
 
 // Ann has Oak in 2027, and Bo has it in 2028. Bo has Elm in 2027.
 pub data SmallGarden {
@@ -45,17 +42,4 @@ pub fn SmallGarden.assign(self, slot: Slot, gardener_id: Text?) {
 pub fn SmallGarden.relist(self, crop: Name, family: Family) {
   accepted = @admin.send(Server.crops.refiling(crop, family))
   @admin.send(Server.crops.add(crop, family, accepted: accepted))
-}
-
-// The call that adds a crop, with no warning accepted.
-pub fn adding(slot: Slot, crop: Name, status: Status = :planned) -> ExportCall<Text> {
-  Server.plantings.add(slot, crop, [], Entry { status })
-}
-
-pub fn marking(id: Str, was: Status, now: Status) -> ExportCall<Entry> {
-  Server.plantings.change(id, [], Edit.of(Entry { status: was }, Entry { status: now }))
-}
-
-pub fn removing(id: Str, status: Status) -> ExportCall<()> {
-  Server.plantings.remove(Seen.of(SavedEntry { id, entry: Entry { status } }))
 }

@@ -7,10 +7,11 @@ import ../../share/status { Status }
 import ../../share/years { Year }
 import ../beds { drawn_beds }
 import ../main { play }
-import ../people { invited }
+import ./helpers/accounts { invited }
+import ./helpers/requests { adding, keeping, marking, two_years }
 import ./inheriting { resting_years }
-import ./long_garden { keeping, two_years, years_later }
-import ./small_garden { SmallGarden, adding, marking }
+import ./long_garden { years_later }
+import ./small_garden { SmallGarden }
 import ./wide_garden { ground_plan, whole_oak, wide_garden }
 
 with scenarios, test_tabs

@@ -8,10 +8,10 @@ import ../beds { Details, drawn_beds }
 import ../garden
 import ../history
 import ../main { play }
-import ../people { invited }
-import ../plantings { refusal }
+import ./helpers/accounts { invited }
+import ./helpers/requests { adding, marking, refusal }
 import ./long_garden { listed, logged }
-import ./small_garden { SmallGarden, adding, marking }
+import ./small_garden { SmallGarden }
 import ./wide_garden { ground_plan, splitting, whole_oak, wide_garden, with_elm }
 
 with scenarios

@@ -4,13 +4,14 @@ import test_tabs { css }
 import server/scenarios { TestClient, day, wait }
 import ../../share/status { Status }
 import ../../share/years { Year }
-import ../account { signed_in }
 import ../crop_log
 import ../crops
 import ../garden
 import ../main { play }
 import ../plantings { Entry }
-import ./small_garden { SmallGarden, adding, marking, removing }
+import ./helpers/accounts { signed_in }
+import ./helpers/requests { adding, marking, removing }
+import ./small_garden { SmallGarden }
 
 with scenarios
 

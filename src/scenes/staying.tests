@@ -5,12 +5,10 @@ import ../crops
 import ../history
 import ../main { play }
 import ../my_beds
-import ../plantings { Entry, refusal }
-import ./long_garden {
-  keeping, listed, long_garden, logged, opening, two_years, years_later, years_shown,
-}
-import ./planting { listed_crops, open_plot, pick }
-import ./small_garden { adding, removing }
+import ../plantings { Entry }
+import ./helpers/pages { listed_crops, open_plot, pick }
+import ./helpers/requests { adding, keeping, refusal, removing, two_years }
+import ./long_garden { listed, logged, long_garden, opening, years_later, years_shown }
 
 with scenarios
 

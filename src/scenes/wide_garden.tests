@@ -2,10 +2,9 @@
 import calls { ExportCall, Seen }
 import ../../share/cuts { Cut }
 import ../../share/ground { Area }
-import ../account { signed_in }
 import ../beds { Details, SavedArea, drawn_beds }
-import ../people { invited }
 import ../records { Name }
+import ./helpers/accounts { invited, signed_in }
 import ./small_garden { SmallGarden }
 
 pub const whole_oak = Area { left: 2, top: 1, width: 5, depth: 3 }
