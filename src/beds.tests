@@ -1,4 +1,4 @@
-import server/scenarios { TestClient }
+import server/scenarios
 import ../share/status { Status }
 import ../share/stays { one_year }
 import ../share/years { Year }
@@ -10,15 +10,12 @@ import ./garden_settings { Settings }
 import ./history
 import ./main { play }
 import ./scenes/helpers/accounts { invited, signed_in }
+import ./scenes/helpers/readings { drawn_beds }
 import ./scenes/helpers/requests { adding, bed_at, keeping, marking, refusal, two_years }
 import ./scenes/long_garden { long_garden }
 import ./scenes/small_garden { SmallGarden }
 
 with scenarios
-
-pub fn drawn_beds(coordinator: TestClient) -> List<DrawnBed> {
-  coordinator.send(Server.beds.drawing()).beds
-}
 
 test "beds may touch, but can't overlap, leave the garden or share a name" {
   play(() => {
@@ -85,10 +82,10 @@ test "a bed retires after its crops' last year, and no stay then runs into its r
     garden = SmallGarden()
     _ = garden.bo.send(keeping(garden.elm(2027), "Garlic", two_years))
     mint = garden.bo.send(keeping(garden.elm(2027), "Mint", :until_cleared, status: :planned))
-    expect refusal(garden.admin, Server.beds.retire(garden.elm_id))
+    expect refusal(garden.admin, Server.beds.retire(garden.elm_id()))
       == "This bed has Mint until cleared, so it can't be retired yet."
     _ = garden.bo.send(marking(mint, :planned, :skipped))
-    garden.admin.send(Server.beds.retire(garden.elm_id))
+    garden.admin.send(Server.beds.retire(garden.elm_id()))
     expect drawn_beds(garden.admin)[1].retired_from == 2029
 
     expect refusal(garden.bo, marking(mint, :skipped, :planted))

@@ -11,6 +11,7 @@ import ./plantings { Entry, SavedEntry }
 import ./records { Correction }
 import ./roles { Role }
 import ./scenes/helpers/pages { listing_notice, open_plot }
+import ./scenes/helpers/readings { listed }
 import ./scenes/helpers/requests { adding, marking, removing }
 import ./scenes/small_garden { SmallGarden }
 import ./wording
@@ -21,12 +22,6 @@ const blighted = Entry { status: :failed, note: "Blight!" }
 
 fn record_blight(garden: SmallGarden) -> Text {
   garden.ann.send(Server.plantings.add(garden.oak(2027), "Tomatoes", [], blighted))
-}
-
-// Oak's corrections, as Bo reads them.
-fn listed(garden: SmallGarden) -> List<Text> {
-  oak = garden.bo.send(Server.history.of_bed(garden.oak_id))
-  oak.corrections.map(it => "{it.year}, {it.author}: {it.summary}")
 }
 
 test "removing a grown crop lifts its rest, and is listed with its result and its note" {

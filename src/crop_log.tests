@@ -1,11 +1,10 @@
 import test_tabs { css }
-import server/scenarios { day, wait }
+import server/scenarios { wait }
 import ./crops
 import ./main { play }
 import ./people
-import ./scenes/helpers/accounts { signed_in }
 import ./scenes/helpers/requests { adding }
-import ./scenes/small_garden { SmallGarden }
+import ./scenes/small_garden { SmallGarden, years_later }
 
 test "the history keeps who grew each crop, and finds plans that are blocked or unrecorded"
     with scenarios, test_tabs {
@@ -16,10 +15,10 @@ test "the history keeps who grew each crop, and finds plans that are blocked or 
     _ = garden.bo.send(adding(garden.elm(2027), "Peas"))
     garden.admin.send(Server.crops.set_rest(:mints, 1))
     garden.assign(garden.oak(2027), garden.bo_id)
-    garden.admin.send(Server.people.set_disabled(garden.ann_id, true))
-    wait(day * 365)
+    later = years_later(garden, 1)
+    later.admin.send(Server.people.set_disabled(garden.ann_id, true))
 
-    tab = signed_in("bo").open_tab("/history")
+    tab = later.bo.open_tab("/history")
     expect tab.texts(css("tbody tr")) == [
       "Sage 2028 Oak Mint family Bo Blocked",
       "Peas 2027 Elm Legumes Bo Not recorded",

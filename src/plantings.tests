@@ -5,8 +5,9 @@ import ./garden_settings { Settings }
 import ./history
 import ./main { play }
 import ./scenes/helpers/accounts { signed_in }
+import ./scenes/helpers/readings { drawn_beds }
 import ./scenes/helpers/requests { adding, marking, refusal, removing }
-import ./scenes/small_garden { SmallGarden }
+import ./scenes/small_garden { SmallGarden, years_later }
 
 with scenarios
 
@@ -70,8 +71,7 @@ test "a crop that spoils plans needs a warning of each, and they can't then be p
     garden.bo.send(removing(peppers, :planned))
     expect refusal(garden.ann, tomatoes) == ""
 
-    wait(day * 365)
-    expect refusal(signed_in("bo"), marking(potatoes, :planned, :planted))
+    expect refusal(years_later(garden, 1).bo, marking(potatoes, :planned, :planted))
       == "Ann grew Tomatoes here in 2027, so this bed rests from nightshades through 2030."
   })
 }
@@ -104,8 +104,8 @@ test "a plan whose year is finished needs no warning" {
   play(() => {
     garden = SmallGarden()
     _ = garden.ann.send(adding(garden.oak(2027), "Peas"))
-    wait(day * 365)
-    expect refusal(signed_in("admin"), adding(garden.oak(2026), "Clover", status: :thrived)) == ""
+    admin = years_later(garden, 1).admin
+    expect refusal(admin, adding(garden.oak(2026), "Clover", status: :thrived)) == ""
   })
 }
 
@@ -138,7 +138,7 @@ test "each mistake is explained" {
     expect refusal(garden.admin, adding(garden.oak(2026), "Kale"))
       == "2026 is finished, so record what really grew."
     expect refusal(garden.ann, removing(peas, :planned)).contains("changed since you saw it")
-    expect refusal(garden.admin, Server.beds.delete(Seen.of(beds.drawn_beds(garden.admin)[0])))
+    expect refusal(garden.admin, Server.beds.delete(Seen.of(drawn_beds(garden.admin)[0])))
       .starts_with("This bed has a history")
   })
 }
@@ -152,7 +152,7 @@ test "no crop is added more than four years ahead, and one that was never plante
     }
 
     garden.admin.send(Server.beds.retire(garden.oak_id))
-    expect beds.drawn_beds(garden.admin)[0].retired_from == 2029
+    expect drawn_beds(garden.admin)[0].retired_from == 2029
   })
 }
 

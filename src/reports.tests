@@ -3,11 +3,12 @@ import server/scenarios
 import ../share/stays { one_year }
 import ./main { play }
 import ./scenes/helpers/pages { listed_crops, open_plot, shows_listing_notice }
+import ./scenes/helpers/readings { listed, logged }
 import ./scenes/helpers/requests {
   keeping, marking, refusal, removing, reporting, restaying, two_years,
 }
-import ./scenes/long_garden { listed, logged, long_garden, years_later }
-import ./scenes/small_garden { SmallGarden }
+import ./scenes/long_garden { long_garden }
+import ./scenes/small_garden { SmallGarden, years_later }
 
 with scenarios
 

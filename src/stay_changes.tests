@@ -4,10 +4,12 @@ import ../share/stays { one_year }
 import ./crops
 import ./main { play }
 import ./scenes/helpers/pages { listed_crops, open_plot, shows_listing_notice }
+import ./scenes/helpers/readings { listed, logged, opening, years_shown }
 import ./scenes/helpers/requests {
   adding, keeping, marking, refusal, removing, restaying, two_years,
 }
-import ./scenes/long_garden { listed, logged, long_garden, opening, years_later, years_shown }
+import ./scenes/long_garden { long_garden }
+import ./scenes/small_garden { years_later }
 
 with scenarios
 
@@ -46,11 +48,11 @@ test "lengthening a stay warns and spoils as planting does, and clearing frees t
     expect refusal(small.ann, restaying(id, one_year, two_years)).starts_with(warning)
     small.ann.send(restaying(id, one_year, two_years, accepted: [warning]))
     expect logged(small) == ["2031 Onions, Bo: Blocked", "2027 Garlic, Ann: Planted"]
-    expect opening(small, :alliums, 2028) == "Opens in 2032"
+    expect opening(small, small.oak(2028), :alliums) == "Opens in 2032"
 
     small.ann.send(restaying(id, two_years, one_year))
     expect logged(small) == ["2031 Onions, Bo: Planned", "2027 Garlic, Ann: Planted"]
-    expect opening(small, :alliums, 2028) == "Opens in 2031" and listed(small).is_empty()
+    expect opening(small, small.oak(2028), :alliums) == "Opens in 2031" and listed(small).is_empty()
   })
 }
 
@@ -64,7 +66,7 @@ test "lengthening a plan warns, but the plan that it blocks still rests the bed"
       == "This bed isn't assigned to you for 2027."
     expect refusal(small.ann, restaying(id, one_year, two_years)).starts_with(warning)
     small.ann.send(restaying(id, one_year, two_years, accepted: [warning]))
-    expect opening(small, :alliums, 2028) == "Opens in 2035"
+    expect opening(small, small.oak(2028), :alliums) == "Opens in 2035"
   })
 }
 
@@ -79,11 +81,11 @@ test "a later gardener clears a perennial, and may find next year that it's stil
       "2030, Bo, gardener: Changed the stay of Strawberries (2027) from “Until cleared” to “Through 2030”.",
     ]
     expect years_shown(small, "Strawberries") == [2027, 2028, 2029, 2030]
-    expect opening(small, :roses, 2031) == "Opens in 2033"
+    expect opening(small, small.oak(2031), :roses) == "Opens in 2033"
 
     small = years_later(small, 1)
     small.bo.send(restaying(id, :more_years(3), :more_years(4)))
-    expect opening(small, :roses, 2031) == "Opens in 2034"
+    expect opening(small, small.oak(2031), :roses) == "Opens in 2034"
   })
 }
 
@@ -95,11 +97,11 @@ test "a gardener can keep last year's grown crop, but only the coordinator an ol
     asparagus = small.admin.send(adding(small.oak(2025), "Asparagus", status: :thrived))
     earlier = listed(small)
     expect years_shown(small, "Garlic") == [2026] and years_shown(small, "Asparagus") == [2025]
-    expect opening(small, :alliums, 2027) == "Opens in 2030"
+    expect opening(small, small.oak(2027), :alliums) == "Opens in 2030"
 
     small.ann.send(restaying(garlic, one_year, two_years))
     expect logged(small)[..2] == ["2026 Garlic, Bo: Planted", "2027 Garlic since 2026, Bo: Planted"]
-    expect opening(small, :alliums, 2027) == "Opens in 2031"
+    expect opening(small, small.oak(2027), :alliums) == "Opens in 2031"
     expect refusal(small.ann, restaying(asparagus, one_year, :until_cleared))
       == "2026 is finished, so only the coordinator can correct it."
     small.admin.send(restaying(asparagus, one_year, :until_cleared))

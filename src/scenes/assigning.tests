@@ -1,17 +1,17 @@
 import calls { Edit }
 import test_tabs { css }
-import server/scenarios { day, wait }
+import server/scenarios { wait }
 import ../../share/years { Year }
 import ../account { UserName }
 import ../assignments
 import ../crop_log
-import ../garden
 import ../history
 import ../main { play }
 import ../people
-import ./helpers/accounts { invisible_characters, invited, signed_in }
+import ./helpers/accounts { invisible_characters, invited }
+import ./helpers/readings { plot_on_map }
 import ./helpers/requests { adding }
-import ./small_garden { SmallGarden }
+import ./small_garden { SmallGarden, years_later }
 
 with scenarios
 
@@ -82,9 +82,8 @@ test "a slip in a finished year's list doesn't lose who grew what" with test_tab
     _ = garden.ann.send(adding(garden.oak(2027), "Peas", status: :thrived))
     garden.assign(garden.oak(2027), garden.bo_id)
     _ = garden.bo.send(adding(garden.oak(2027), "Kale", status: :thrived))
-    wait(day * 365)
 
-    admin = signed_in("admin")
+    admin = years_later(garden, 1).admin
     tab = admin.open_tab("/manage/assignments")
     tab.type("Oak in 2027", "Ann")
     tab.press("escape")
@@ -114,7 +113,7 @@ test "a pick saves at once in an open year, and in a finished one only if it's c
 }
 
 fn elms_gardener(small: SmallGarden, year: Year) -> Text {
-  copy small.ann.send(Server.garden.map(year)).plots[0].gardener else "Nobody"
+  plot_on_map(small, small.elm(year)).gardener else "Nobody"
 }
 
 test "gardeners who share a name are shown with their addresses" with test_tabs {

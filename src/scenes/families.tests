@@ -6,8 +6,8 @@ import ../crop_log
 import ../crops
 import ../main { play }
 import ./helpers/accounts { invited, signed_in }
+import ./helpers/readings { resting_years }
 import ./helpers/requests { adding, refusal }
-import ./inheriting { resting_years }
 import ./small_garden { SmallGarden }
 
 with scenarios, test_tabs

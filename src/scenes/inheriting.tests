@@ -4,27 +4,17 @@ import test_tabs { css }
 import server/scenarios { kill, start }
 import ../../share/families { Family }
 import ../../share/stays { one_year }
-import ../beds { drawn_beds }
+import ../beds
 import ../crops
-import ../history
 import ../main { play }
 import ../my_beds
 import ./helpers/pages { open_plot, pick }
+import ./helpers/readings { drawn_beds, logged, resting_years }
 import ./helpers/requests { adding, keeping, marking, refusal, removing, restaying, two_years }
-import ./long_garden { logged, years_later }
-import ./small_garden { SmallGarden }
+import ./small_garden { SmallGarden, years_later }
 import ./wide_garden { splitting, wide_garden, with_elm }
 
 with scenarios
-
-// The years, from this one to four ahead, in which a bed rests from a family.
-pub fn resting_years(small: SmallGarden, bed_id: Str, family: Family) -> List<Int> {
-  bed = small.bo.send(Server.history.of_bed(bed_id))
-  bed.plots
-    .filter(plot => plot.outlooks.any(it => it.family == family and it.resting is not none))
-    .map(plot => Int(plot.slot.year))
-    .filter(year => year >= bed.this_year)
-}
 
 // Splits Elm off Oak, and gives it to Bo for 2027 to 2031.
 fn with_bos_elm(whole: SmallGarden) -> SmallGarden {
@@ -35,7 +25,7 @@ fn with_bos_elm(whole: SmallGarden) -> SmallGarden {
 
 fn expect_both_rest(small: SmallGarden, family: Family, years: [Int]) {
   expect resting_years(small, small.oak_id, family) == years
-  expect resting_years(small, small.elm_id, family) == years
+  expect resting_years(small, small.elm_id(), family) == years
 }
 
 test "both parts rest after last year's crop, and the new gardener is told why" with test_tabs {
@@ -46,7 +36,7 @@ test "both parts rest after last year's crop, and the new gardener is told why" 
     small = with_elm(whole)
     kill()
     start([])
-    for id in [copy small.oak_id, copy small.elm_id] {
+    for id in [copy small.oak_id, small.elm_id()] {
       expect resting_years(small, id, :nightshades) == [2027, 2028, 2029]
     }
 
@@ -59,7 +49,7 @@ test "both parts rest after last year's crop, and the new gardener is told why" 
       == ["Nightshades Opens in 2030 Ann grew Tomatoes here in 2026."]
 
     small.admin.send(Server.crops.set_rest(:nightshades, 1))
-    expect resting_years(small, small.elm_id, :nightshades) == [2027]
+    expect resting_years(small, small.elm_id(), :nightshades) == [2027]
   })
 }
 
@@ -74,10 +64,10 @@ test "the second part inherits what grew or may have, but no plan that's still t
     _ = whole.ann.send(adding(whole.oak(2029), "Leeks"))
     _ = whole.admin.send(adding(whole.oak(2027), "Carrots", status: :skipped))
     small = with_elm(whole)
-    expect resting_years(small, small.elm_id, :nightshades) == [2029, 2030, 2031]
-    expect resting_years(small, small.elm_id, :legumes) == [2028, 2029]
+    expect resting_years(small, small.elm_id(), :nightshades) == [2029, 2030, 2031]
+    expect resting_years(small, small.elm_id(), :legumes) == [2028, 2029]
     for family in [Family.brassicas, :alliums, :umbellifers] {
-      expect resting_years(small, small.elm_id, family).is_empty()
+      expect resting_years(small, small.elm_id(), family).is_empty()
     }
 
     small.assign(small.elm(2028), small.bo_id)
@@ -92,9 +82,9 @@ test "a standing crop counts in the second part through the year of the split, e
     whole.admin.send(Server.crops.set_rest(:mints, 2))
     _ = whole.admin.send(keeping(whole.oak(2025), "Sage", :until_cleared))
     small = years_later(with_elm(whole), 1)
-    ash_id = small.admin.send(splitting(small, small.elm_id, :top_bottom, 1, "Ash"))
+    ash_id = small.admin.send(splitting(small, small.elm_id(), :top_bottom, 1, "Ash"))
     expect resting_years(small, small.oak_id, :mints) == [2028, 2029, 2030, 2031, 2032]
-    expect resting_years(small, small.elm_id, :mints) == [2028, 2029]
+    expect resting_years(small, small.elm_id(), :mints) == [2028, 2029]
 
     small.admin.send(Server.beds.delete(Seen.of(drawn_beds(small.admin)[1])))
     expect resting_years(small, ash_id, :mints) == [2028, 2029]
@@ -119,7 +109,7 @@ test "a crop that's kept longer counts in the second part through the split's ye
     expect_both_rest(small, :alliums, [2027, 2028, 2029, 2030])
 
     small.admin.send(restaying(garlic, two_years, :until_cleared, [warning]))
-    expect resting_years(small, small.elm_id, :alliums) == [2027, 2028, 2029, 2030]
+    expect resting_years(small, small.elm_id(), :alliums) == [2027, 2028, 2029, 2030]
   })
 }
 
@@ -130,18 +120,18 @@ test "an inherited rest shortens, lengthens and goes with its crop's record" {
     kale = whole.ann.send(adding(whole.oak(2027), "Kale", status: :planted))
     small = with_elm(whole)
     _ = small.ann.send(marking(kale, :planted, :thrived))
-    expect resting_years(small, small.elm_id, :brassicas) == [2028, 2029, 2030]
+    expect resting_years(small, small.elm_id(), :brassicas) == [2028, 2029, 2030]
     small.ann.send(removing(kale, :thrived))
     _ = small.ann.send(adding(small.oak(2027), "Kale", status: :planted))
-    expect resting_years(small, small.elm_id, :brassicas).is_empty()
+    expect resting_years(small, small.elm_id(), :brassicas).is_empty()
 
-    expect resting_years(small, small.elm_id, :alliums) == [2027, 2028, 2029, 2030]
+    expect resting_years(small, small.elm_id(), :alliums) == [2027, 2028, 2029, 2030]
     small.admin.send(restaying(garlic, two_years, one_year))
-    expect resting_years(small, small.elm_id, :alliums) == [2027, 2028, 2029]
+    expect resting_years(small, small.elm_id(), :alliums) == [2027, 2028, 2029]
     small.admin.send(restaying(garlic, one_year, two_years))
-    expect resting_years(small, small.elm_id, :alliums) == [2027, 2028, 2029, 2030]
+    expect resting_years(small, small.elm_id(), :alliums) == [2027, 2028, 2029, 2030]
     small.admin.send(removing(garlic, :planted))
-    expect resting_years(small, small.elm_id, :alliums).is_empty()
+    expect resting_years(small, small.elm_id(), :alliums).is_empty()
   })
 }
 
@@ -154,7 +144,7 @@ test "listing a crop again moves the rest that's inherited, which then flags a p
     _ = small.bo.send(adding(small.elm(2027), "Potatoes"))
     small.admin.send(Server.crops.remove("Goji"))
     small.relist("Goji", :nightshades)
-    expect resting_years(small, small.elm_id, :daisies).is_empty()
+    expect resting_years(small, small.elm_id(), :daisies).is_empty()
     expect logged(small) == ["2026 Goji, : Grew well", "2027 Potatoes, Bo: Blocked"]
     expect small.bo.send(Server.my_beds.blocked_plan_count()) == 1
   })
@@ -229,7 +219,7 @@ test "a gardener who brings such a crop back is warned of the other part's plan"
 test "a late record rests the parts that were split off after its year, and no others" {
   play(() => {
     small = years_later(with_bos_elm(wide_garden()), 1)
-    ash_id = small.admin.send(splitting(small, small.elm_id, :top_bottom, 1, "Ash"))
+    ash_id = small.admin.send(splitting(small, small.elm_id(), :top_bottom, 1, "Ash"))
     for (slot, crop) in [
       (small.oak(2026), "Kale"),
       (small.oak(2027), "Tomatoes"),
@@ -238,7 +228,7 @@ test "a late record rests the parts that were split off after its year, and no o
       _ = small.admin.send(adding(slot, crop, status: :thrived))
     }
 
-    beds = [copy small.oak_id, copy small.elm_id, ash_id]
+    beds = [copy small.oak_id, small.elm_id(), ash_id]
     expect beds.map(id => resting_years(small, id, :brassicas).last()) == [2029, 2029, 2029]
     expect beds.map(id => resting_years(small, id, :nightshades).last()) == [2030, none, none]
     expect beds.map(id => resting_years(small, id, :alliums).last()) == [none, 2030, 2030]
@@ -248,7 +238,7 @@ test "a late record rests the parts that were split off after its year, and no o
 test "the second part's page links to the bed that it was split from" with test_tabs {
   play(() => {
     small = years_later(with_elm(wide_garden()), 1)
-    ash_id = small.admin.send(splitting(small, small.elm_id, :top_bottom, 1, "Ash"))
+    ash_id = small.admin.send(splitting(small, small.elm_id(), :top_bottom, 1, "Ash"))
     (tab, heading) = (small.bo.open_tab("/beds/{ash_id}"), css("main hgroup > *"))
     expect tab.texts(heading) == ["Ash", "Heavy clay", "Split from Elm in 2028"]
     tab.click("Elm")

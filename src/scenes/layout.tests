@@ -2,10 +2,11 @@ import test_tabs { BrowserTab, css }
 import server/scenarios
 import ../../share/ground { Area }
 import ../assignments
-import ../beds { Details, drawn_beds }
+import ../beds { Details }
 import ../garden_settings
 import ../main { play }
 import ./helpers/accounts { signed_in }
+import ./helpers/readings { drawn_beds }
 import ./small_garden { SmallGarden }
 
 with scenarios, test_tabs

@@ -3,7 +3,7 @@ import tasks
 import test_tabs { css }
 import server/scenarios { anonymous, becomes_true, kill, start, wait }
 import ../../share/stays { one_year }
-import ../beds { drawn_beds }
+import ../beds
 import ../crop_log
 import ../history
 import ../main { play }
@@ -12,8 +12,9 @@ import ../plantings { Entry }
 import ../roles { Role }
 import ./helpers/accounts { invited, joined }
 import ./helpers/pages { listed_crops, open_plot, pick }
+import ./helpers/readings { drawn_beds, listed, logged }
 import ./helpers/requests { adding, bed_at, keeping, marking, reporting, restaying, two_years }
-import ./long_garden { listed, logged, long_garden }
+import ./long_garden { long_garden }
 import ./small_garden { SmallGarden }
 import ./wide_garden { wide_garden, with_elm }
 

@@ -2,13 +2,13 @@
 // what it remembers all have to match the plain model.
 import calls { Edit, Seen }
 import random
-import server/scenarios { TestClient, day, kill, start, wait }
+import server/scenarios { TestClient, kill, start }
 import ../../share/kinds { Kind }
 import ../../share/status { Status }
 import ../../share/stays { Stay }
 import ../../share/years { Slot }
 import ../assignments
-import ../beds { SavedArea, drawn_beds }
+import ../beds { SavedArea }
 import ../choices
 import ../crop_log
 import ../crops
@@ -20,9 +20,10 @@ import ../people
 import ../plantings { Entry }
 import ../plots { Plot }
 import ./helpers/accounts { signed_in }
+import ./helpers/readings { drawn_beds }
 import ./helpers/requests { removing, reporting, restaying }
 import ./plain_garden { Person, PlainCrop, PlainGarden, Plant, far_off, trial }
-import ./small_garden { SmallGarden }
+import ./small_garden { SmallGarden, wait_years }
 
 // `clients` and `user_ids` are in the order of Person.
 data Gardening {
@@ -152,7 +153,7 @@ fn Gardening.new(seed: Int) -> Gardening {
   admin_id = copy small.admin.send(Server.people.list())[0].id
   var gardening = Gardening {
     dice: random.new(seed),
-    bed_ids: [small.oak_id, small.elm_id],
+    bed_ids: [small.oak_id, small.elm_id()],
     user_ids: [admin_id, small.ann_id, small.bo_id],
     clients: [small.admin, small.ann, small.bo],
   }
@@ -388,7 +389,7 @@ fn Gardening.try_reporting(edit self, at: Int) {
 }
 
 fn Gardening.restart_next_year(edit self) {
-  wait(day * 365)
+  wait_years(1)
   kill()
   start([])
   @model.this_year += 1

@@ -5,14 +5,13 @@ import server/scenarios { becomes_true, kill, start, wait }
 import ../../share/ground { Area }
 import ../../share/status { Status }
 import ../../share/years { Year }
-import ../beds { drawn_beds }
+import ../beds
 import ../main { play }
 import ./helpers/accounts { invited }
+import ./helpers/readings { drawn_beds, ground_plan, resting_years }
 import ./helpers/requests { adding, keeping, marking, two_years }
-import ./inheriting { resting_years }
-import ./long_garden { years_later }
-import ./small_garden { SmallGarden }
-import ./wide_garden { ground_plan, whole_oak, wide_garden }
+import ./small_garden { SmallGarden, years_later }
+import ./wide_garden { whole_oak, wide_garden }
 
 with scenarios, test_tabs
 

@@ -4,15 +4,15 @@ import tasks
 import server/scenarios
 import ../../share/cuts { Cut }
 import ../../share/ground { Area }
-import ../beds { Details, drawn_beds }
+import ../beds { Details }
 import ../garden
 import ../history
 import ../main { play }
 import ./helpers/accounts { invited }
+import ./helpers/readings { drawn_beds, ground_plan, listed, logged }
 import ./helpers/requests { adding, marking, refusal }
-import ./long_garden { listed, logged }
 import ./small_garden { SmallGarden }
-import ./wide_garden { ground_plan, splitting, whole_oak, wide_garden, with_elm }
+import ./wide_garden { splitting, whole_oak, wide_garden, with_elm }
 
 with scenarios
 
@@ -71,7 +71,7 @@ test "crops and corrections stay with the first part" {
     expect logged(small) == ["2027 Basil, Ann: Grew well"]
     expect listed(small)
       == ["2026, Coordinator, coordinator: Changed the gardener from nobody to Bo."]
-    expect small.bo.send(Server.history.of_bed(small.elm_id)).corrections.is_empty()
+    expect small.bo.send(Server.history.of_bed(small.elm_id())).corrections.is_empty()
   })
 }
 

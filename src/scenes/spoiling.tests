@@ -1,17 +1,14 @@
 // Which plans rest their bed. Nightshades rest for three years.
 import calls { Edit }
 import test_tabs { css }
-import server/scenarios { TestClient, day, wait }
+import server/scenarios
 import ../../share/status { Status }
-import ../../share/years { Year }
-import ../crop_log
 import ../crops
-import ../garden
 import ../main { play }
 import ../plantings { Entry }
-import ./helpers/accounts { signed_in }
+import ./helpers/readings { logged, opening }
 import ./helpers/requests { adding, marking, removing }
-import ./small_garden { SmallGarden }
+import ./small_garden { SmallGarden, years_later }
 
 with scenarios
 
@@ -31,16 +28,6 @@ fn Clash.new(status: Status) -> Clash {
   Clash { small, tomatoes, potatoes }
 }
 
-// The year that Oak opens to nightshades, on the map for `year`.
-fn opens_in(reader: TestClient, year: Year) -> Int? {
-  oak = copy reader.send(Server.garden.map(year)).plots[1]
-  oak.outlooks.first_where(outlook => outlook.family == :nightshades)?.resting?.open_from
-}
-
-fn logged(reader: TestClient) -> List<Text> {
-  reader.send(Server.crop_log.list()).map(row => "{row.crop} {row.status}")
-}
-
 test "a plan rests nothing once the crop that spoils it is planted, even after its own year"
     with test_tabs {
   play(() => {
@@ -57,11 +44,15 @@ test "a plan rests nothing once the crop that spoils it is planted, even after i
     tab.close()
 
     peppers = small.ann.send(adding(small.oak(2031), "Peppers"))
-    expect logged(small.bo) == ["Tomatoes Blocked", "Potatoes Planted", "Peppers Planned"]
-    wait(day * 365 * 4)
-    ann = signed_in("ann")
-    _ = ann.send(marking(peppers, :planned, :planted))
-    expect logged(ann) == ["Tomatoes Not recorded", "Potatoes Planted", "Peppers Planted"]
+    expect logged(small)
+      == ["2030 Tomatoes, Bo: Blocked", "2027 Potatoes, Ann: Planted", "2031 Peppers, Ann: Planned"]
+    later = years_later(small, 4)
+    _ = later.ann.send(marking(peppers, :planned, :planted))
+    expect logged(later) == [
+      "2030 Tomatoes, Bo: Not recorded",
+      "2027 Potatoes, Ann: Planted",
+      "2031 Peppers, Ann: Planted",
+    ]
   })
 }
 
@@ -76,8 +67,8 @@ test "a spoiled plan counts again once it's freed, and blocks a later one with n
       else => small.admin.send(Server.crops.set_rest(:nightshades, 2))
     }
 
-    expect logged(small.bo).filter(row => not row.starts_with("Potatoes"))
-      == ["Tomatoes Planned", "Peppers Blocked"]
+    expect logged(small).filter(row => not row.starts_with("2027 Potatoes"))
+      == ["2030 Tomatoes, Bo: Planned", "2031 Peppers, Ann: Blocked"]
   })
 }
 
@@ -86,7 +77,7 @@ test "a spoiled plan counts again if the crop goes back to being a plan, but not
   play(() => {
     Clash { small, potatoes, .. } = Clash(:planted)
     _ = small.ann.send(marking(potatoes, :planted, status))
-    expect opens_in(small.bo, 2028) == year
+    expect opening(small, small.oak(2028), :nightshades) == "Opens in {year}"
   })
 }
 
@@ -94,39 +85,37 @@ test "a spoiled plan that's grown anyway rests the bed in full" {
   play(() => {
     Clash { small, tomatoes, .. } = Clash(:planted)
     _ = small.ann.send(adding(small.oak(2031), "Peppers"))
-    wait(day * 365 * 3)
-    (admin, warning) = (signed_in("admin"), "Ann planned Peppers here for 2031.")
-    expect admin.send(marking(tomatoes, :planned, :thrived)) fails e
+    (later, warning) = (years_later(small, 3), "Ann planned Peppers here for 2031.")
+    expect later.admin.send(marking(tomatoes, :planned, :thrived)) fails e
       and e.message.starts_with(warning)
     grown = Edit.of(Entry { status: :planned }, Entry { status: :thrived })
-    _ = admin.send(Server.plantings.change(tomatoes, [warning], grown))
-    expect opens_in(admin, 2031) == 2034
+    _ = later.admin.send(Server.plantings.change(tomatoes, [warning], grown))
+    expect opening(later, later.oak(2031), :nightshades) == "Opens in 2034"
   })
 }
 
 test "an unrecorded plan still counts when a longer rest blocks it" {
   play(() => {
-    small = SmallGarden()
+    var small = SmallGarden()
     _ = small.admin.send(adding(small.oak(2023), "Tomatoes", status: :thrived))
     _ = small.ann.send(adding(small.oak(2027), "Potatoes"))
-    wait(day * 365)
-    admin = signed_in("admin")
-    admin.send(Server.crops.set_rest(:nightshades, 4))
-    expect opens_in(admin, 2028) == 2032
+    small = years_later(small, 1)
+    small.admin.send(Server.crops.set_rest(:nightshades, 4))
+    expect opening(small, small.oak(2028), :nightshades) == "Opens in 2032"
   })
 }
 
 test "a plan still counts if its year had finished before the crop was recorded" {
   play(() => {
-    small = SmallGarden()
+    var small = SmallGarden()
     _ = small.ann.send(adding(small.oak(2027), "Potatoes"))
-    wait(day * 365)
-    (admin, needless) = (signed_in("admin"), "Ann planned Potatoes here for 2027.")
-    _ = admin.send(Server.plantings.add(small.oak(2026), "Tomatoes", [needless], Entry {
+    small = years_later(small, 1)
+    needless = "Ann planned Potatoes here for 2027."
+    _ = small.admin.send(Server.plantings.add(small.oak(2026), "Tomatoes", [needless], Entry {
       status: :thrived,
     }))
 
-    expect opens_in(admin, 2028) == 2031
+    expect opening(small, small.oak(2028), :nightshades) == "Opens in 2031"
   })
 }
 
@@ -139,7 +128,7 @@ test "a plan still counts when a relisting blocks it, even after a report on the
     small.admin.send(Server.crops.remove("Goji"))
     small.relist("Goji", :nightshades)
     _ = small.ann.send(marking(goji, :planted, :thrived))
-    expect opens_in(small.bo, 2028) == 2032
+    expect opening(small, small.oak(2028), :nightshades) == "Opens in 2032"
   })
 }
 
@@ -148,7 +137,7 @@ test "a plan that's dropped and made again isn't the one that was spoiled" {
   play(() => {
     Clash { small, tomatoes, .. } = Clash(:planted)
     for rest in [2, 3] { small.admin.send(Server.crops.set_rest(:nightshades, rest)) }
-    expect opens_in(small.bo, 2028) == 2031
+    expect opening(small, small.oak(2028), :nightshades) == "Opens in 2031"
 
     small.admin.send(Server.crops.set_rest(:nightshades, 2))
     if is_removed {
@@ -160,6 +149,6 @@ test "a plan that's dropped and made again isn't the one that was spoiled" {
     }
 
     small.admin.send(Server.crops.set_rest(:nightshades, 3))
-    expect opens_in(small.bo, 2028) == 2034
+    expect opening(small, small.oak(2028), :nightshades) == "Opens in 2034"
   })
 }

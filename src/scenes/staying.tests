@@ -4,11 +4,12 @@ import server/scenarios
 import ../crops
 import ../history
 import ../main { play }
-import ../my_beds
 import ../plantings { Entry }
 import ./helpers/pages { listed_crops, open_plot, pick }
+import ./helpers/readings { listed, logged, opening, years_shown }
 import ./helpers/requests { adding, keeping, refusal, removing, two_years }
-import ./long_garden { listed, logged, long_garden, opening, years_later, years_shown }
+import ./long_garden { long_garden }
+import ./small_garden { years_later }
 
 with scenarios
 
@@ -16,7 +17,7 @@ test "a bed's rest counts from the last year of a stay" {
   play(() => {
     small = long_garden()
     _ = small.ann.send(keeping(small.oak(2027), "Garlic", two_years))
-    expect opening(small, :alliums, 2028) == "Opens in 2032"
+    expect opening(small, small.oak(2028), :alliums) == "Opens in 2032"
     for year in [2028, 2031] {
       expect refusal(small.bo, adding(small.oak(year), "Onions"))
         == "Ann grew Garlic here in 2027, to stay through 2028, so this bed rests from alliums through 2031."
@@ -54,7 +55,7 @@ test "warnings cover the whole stay and the rest after it" {
     _ = small.ann.send(
       Server.plantings.add(small.oak(2027), "Garlic", [warning], planted, stay: two_years)
     )
-    expect opening(small, :alliums, 2028) == "Opens in 2032"
+    expect opening(small, small.oak(2028), :alliums) == "Opens in 2032"
   })
 }
 
@@ -68,7 +69,7 @@ test "a new crop's stay has to suit its kind, and a change of kind leaves it alo
     small.admin.send(Server.crops.set_kind("Chilies", :overwintering))
     _ = small.ann.send(keeping(small.oak(2027), "Chilies", two_years))
     small.admin.send(Server.crops.set_kind("Chilies", :annual))
-    expect opening(small, :nightshades, 2028) == "Opens in 2032"
+    expect opening(small, small.oak(2028), :nightshades) == "Opens in 2032"
     expect years_shown(small, "Chilies") == [2027, 2028]
   })
 }
@@ -154,7 +155,7 @@ test "an unrecorded plan keeps its stay, and isn't the next gardener's to record
     small = years_later(small, 1)
     expect logged(small)
       == ["2027 Garlic, Ann: Not recorded", "2028 Garlic since 2027, Ann: Not recorded"]
-    expect opening(small, :alliums, 2028) == "Opens in 2032"
+    expect opening(small, small.oak(2028), :alliums) == "Opens in 2032"
     tab = small.bo.open_tab("/my-beds")
     expect listed_crops(tab)
       == ["Garlic Not recorded", "Garlic since 2027 Not recorded From when Ann had the bed."]
@@ -178,7 +179,8 @@ test "a crop that was never planted stands in no later year" {
   play(() => {
     small = long_garden()
     _ = small.ann.send(keeping(small.oak(2027), "Garlic", two_years, status: :skipped))
-    expect years_shown(small, "Garlic") == [2027] and opening(small, :alliums, 2028) == "Open"
+    expect years_shown(small, "Garlic") == [2027]
+      and opening(small, small.oak(2028), :alliums) == "Open"
   })
 }
 

@@ -2,19 +2,16 @@
 import calls { ExportCall, Seen }
 import ../../share/cuts { Cut }
 import ../../share/ground { Area }
-import ../beds { Details, SavedArea, drawn_beds }
+import ../beds { Details, SavedArea }
 import ../records { Name }
-import ./helpers/accounts { invited, signed_in }
-import ./small_garden { SmallGarden }
+import ./helpers/readings { drawn_beds }
+import ./small_garden { SmallGarden, only_oak }
 
 pub const whole_oak = Area { left: 2, top: 1, width: 5, depth: 3 }
 
 // Ann has Oak in 2027 and 2028. There's no Elm until Oak is split.
 pub fn wide_garden() -> SmallGarden {
-  (admin, (ann, ann_id), (bo, bo_id)) = (signed_in("admin"), invited("Ann"), invited("Bo"))
-  oak_id =
-    admin.send(Server.beds.draw(Details { name: "Oak", note: "Heavy clay", area: whole_oak }))
-  garden = SmallGarden { admin, ann, bo, ann_id, bo_id, oak_id, elm_id: "" }
+  garden = only_oak(Details { name: "Oak", note: "Heavy clay", area: whole_oak })
   for year in [2027, 2028] { garden.assign(garden.oak(year), garden.ann_id) }
   garden
 }
@@ -34,15 +31,7 @@ pub fn splitting(
 // Splits Elm off the right of Oak, and gives it to Bo for 2027.
 pub fn with_elm(garden: SmallGarden) -> SmallGarden {
   elm_id = garden.admin.send(splitting(garden, garden.oak_id, :left_right, 3, "Elm"))
-  halved = SmallGarden { ..garden, elm_id }
+  halved = SmallGarden { ..garden, elm_id_if_any: elm_id }
   halved.assign(halved.elm(2027), garden.bo_id)
   halved
-}
-
-// Each bed's size, and how far it is from the left and from the top.
-pub fn ground_plan(garden: SmallGarden) -> List<Text> {
-  drawn_beds(garden.admin).map(bed => {
-    Area { left, top, width, depth } = bed.details.area
-    "{bed.details.name} {width}x{depth} at {left},{top}"
-  })
 }
