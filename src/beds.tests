@@ -153,3 +153,17 @@ test "a retired bed is on the map just through its last year with a gardener or 
     for year in 2027..=2033 { expect is_on_map(small, year) == (year <= last_year) }
   })
 }
+
+test "a retired bed keeps its year until it's brought back" {
+  play(() => {
+    small = SmallGarden()
+    small.admin.send(Server.beds.retire(small.oak_id))
+    expect drawn_beds(small.admin)[0].retired_from == 2029
+    small.assign(small.oak(2028), none)
+    small.admin.send(Server.beds.retire(small.oak_id))
+    expect drawn_beds(small.admin)[0].retired_from == 2029
+    small.admin.send(Server.beds.bring_back(small.oak_id))
+    small.admin.send(Server.beds.retire(small.oak_id))
+    expect drawn_beds(small.admin)[0].retired_from == 2028
+  })
+}

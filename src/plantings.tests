@@ -2,6 +2,7 @@
 import calls { ExportCall }
 import server/scenarios { TestClient, day, wait }
 import ./garden_settings { Settings }
+import ./crop_log
 import ./history
 import ./main { play }
 import ./scenes/helpers/accounts { signed_in }
@@ -234,6 +235,24 @@ test "a new time zone can't reopen a finished year" {
     expect refusal(admin, moving_to(admin, "Asia/Tokyo")) == ""
     wait(4h)
     expect refusal(admin, moving_to(admin, "America/New_York")) == ""
+  })
+}
+
+test "a new time zone can finish the year at once, and for good" {
+  play(() => {
+    garden = SmallGarden()
+    peas = garden.ann.send(adding(garden.oak(2027), "Peas"))
+
+    // It's now noon UTC on 31 December.
+    wait(day * 305 + 3h)
+    (admin, ann) = (signed_in("admin"), signed_in("ann"))
+    expect ann.send(Server.crop_log.list()).map(row => row.status) == ["Planned"]
+    _ = admin.send(moving_to(admin, "Pacific/Auckland"))
+    expect ann.send(Server.crop_log.list()).map(row => row.status) == ["Not recorded"]
+    expect refusal(ann, marking(peas, :planned, :planted))
+      == "2027 is finished, so only the coordinator can correct it."
+    expect refusal(admin, moving_to(admin, "UTC"))
+      == "That would reopen 2027. Change the time zone once 2028 has begun there."
   })
 }
 

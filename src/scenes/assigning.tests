@@ -1,16 +1,17 @@
 import calls { Edit }
 import test_tabs { css }
 import server/scenarios { wait }
-import ../../share/years { Year }
+import ../../share/years { Slot, Year }
 import ../account { UserName }
 import ../assignments
+import ../beds
 import ../crop_log
 import ../history
 import ../main { play }
 import ../people
 import ./helpers/accounts { invisible_characters, invited }
-import ./helpers/readings { plot_on_map }
-import ./helpers/requests { adding }
+import ./helpers/readings { logged, plot_on_map }
+import ./helpers/requests { adding, bed_at, refusal, removing }
 import ./small_garden { SmallGarden, years_later }
 
 with scenarios
@@ -217,5 +218,42 @@ test "a withdrawn invitee who has a bed has no address, but their namesake's is 
     garden.admin.send(Server.people.withdraw(invitee_id))
     oak = copy garden.admin.send(Server.assignments.roster(none)).rows[0]
     expect oak.holders.filter_map(holder => holder?.name) == ["Ann (ann@example.com)", "Bo", "Ann"]
+  })
+}
+
+test "a leaver's plan rests the bed until the coordinator removes it" {
+  play(() => {
+    small = SmallGarden()
+    tomatoes = small.bo.send(adding(small.oak(2028), "Tomatoes"))
+    small.admin.send(Server.people.set_disabled(small.bo_id, true))
+    small.assign(small.oak(2028), none)
+    small.assign(small.oak(2030), small.ann_id)
+    expect refusal(small.ann, adding(small.oak(2030), "Potatoes"))
+      == "Bo planned Tomatoes here for 2028, so this bed rests from nightshades through 2031."
+
+    small.admin.send(removing(tomatoes, :planned))
+    oak = small.ann.send(Server.history.of_bed(small.oak_id))
+    expect oak.corrections.map(it => "{it.year}: {it.summary}") == ["2028: Removed Tomatoes."]
+    expect refusal(small.ann, adding(small.oak(2030), "Potatoes")) == ""
+  })
+}
+
+test "a crop that's recorded this year before its bed is assigned has no grower" {
+  play(() => {
+    small = SmallGarden()
+    ash = Slot { bed_id: small.admin.send(Server.beds.draw(bed_at("Ash", 10))), year: 2027 }
+    _ = small.admin.send(adding(ash, "Peas", status: :planted))
+    small.assign(ash, small.ann_id)
+    expect logged(small) == ["2027 Peas, : Planted"]
+    expect plot_on_map(small, Slot { ..ash, year: 2028 }).outlooks
+        .filter_map(it => it.resting?.cause)
+      == ["Someone grew Peas here in 2027."]
+  })
+}
+
+test "a finished year's free beds aren't filled all at once" {
+  play(() => {
+    expect refusal(SmallGarden().admin, Server.assignments.carry_over(2026))
+      == "2026 is finished, so correct it one bed at a time."
   })
 }

@@ -1,15 +1,19 @@
 // The second part of a split bed goes on resting after what had stood in the bed.
-import calls { Seen }
+import calls { Edit, Seen }
 import test_tabs { css }
 import server/scenarios { kill, start }
 import ../../share/families { Family }
 import ../../share/stays { one_year }
-import ../beds
+import ../../share/years { Slot }
+import ../beds { Details }
 import ../crops
+import ../history
 import ../main { play }
 import ../my_beds
+import ../plantings { Entry }
+import ../records { Name }
 import ./helpers/pages { open_plot, pick }
-import ./helpers/readings { drawn_beds, logged, resting_years }
+import ./helpers/readings { drawn_beds, listed, logged, opening, resting_years }
 import ./helpers/requests { adding, keeping, marking, refusal, removing, restaying, two_years }
 import ./small_garden { SmallGarden, years_later }
 import ./wide_garden { splitting, wide_garden, with_elm }
@@ -252,5 +256,95 @@ test "the second part's page links to the bed that it was split from" with test_
     small.admin.send(Server.beds.delete(Seen.of(drawn_beds(small.admin)[0])))
     tab.reload()
     expect tab.texts(heading) == ["Ash", "Heavy clay"]
+  })
+}
+
+fn rename(small: SmallGarden, id: Str, name: Name) {
+  bed = drawn_beds(small.admin).first_where(drawn => drawn.id == id) else panic("it's drawn")
+  typed = Edit.of(bed.details, Details { ..bed.details, name })
+  _ = small.admin.send(Server.beds.change(id, typed))
+}
+
+test "warnings go by the order of the splits, and they and the pages follow new names"
+    with test_tabs {
+  play(() => {
+    small = with_bos_elm(wide_garden())
+    ash_id = small.admin.send(splitting(small, small.elm_id(), :top_bottom, 1, "Ash"))
+    for year in 2027..=2031 { small.assign(Slot { bed_id: ash_id, year }, small.bo_id) }
+    _ = small.bo.send(adding(Slot { bed_id: ash_id, year: 2028 }, "Peppers"))
+    _ = small.bo.send(adding(small.elm(2029), "Peppers"))
+    small.assign(small.oak(2029), small.ann_id)
+    _ = small.ann.send(adding(small.oak(2029), "Tomatoes"))
+    rename(small, small.oak_id, "Yew")
+    rename(small, small.elm_id(), "Fir")
+
+    (page, heading) = (small.bo.open_tab("/beds/{small.elm_id()}"), css("main hgroup > *"))
+    expect page.texts(heading) == ["Fir", "Heavy clay", "Split from Yew in 2027"]
+    page.visit("/beds/{ash_id}")
+    expect page.texts(heading) == ["Ash", "Heavy clay", "Split from Fir in 2027"]
+    tab = open_plot(small.admin, small.oak(2026))
+    pick(tab, "Potatoes")
+    expect tab.texts(css(".spoil-warning p")) == [
+      "Ann planned Tomatoes here for 2029.",
+      "Bo planned Peppers in Fir for 2029.",
+      "Bo planned Peppers in Ash for 2028.",
+    ]
+  })
+}
+
+test "removing a late record frees the other part's plan, which blocks a later one unwarned" {
+  play(() => {
+    small = with_bos_elm(wide_garden())
+    _ = small.bo.send(adding(small.elm(2028), "Peppers"))
+    accepted: List<Text> = ["Bo planned Peppers in Elm for 2028."]
+    grown = Entry { status: :thrived }
+    potatoes = small.admin.send(Server.plantings.add(small.oak(2026), "Potatoes", accepted, grown))
+    _ = small.bo.send(adding(small.elm(2030), "Tomatoes"))
+    expect logged(small)
+      == ["2026 Potatoes, : Grew well", "2028 Peppers, Bo: Blocked", "2030 Tomatoes, Bo: Planned"]
+
+    small.admin.send(removing(potatoes, :thrived))
+    expect logged(small) == ["2028 Peppers, Bo: Planned", "2030 Tomatoes, Bo: Blocked"]
+    expect opening(small, small.oak(2028), :nightshades) == "Open"
+  })
+}
+
+test "a bed that's drawn where a deleted part stood inherits nothing" {
+  play(() => {
+    whole = wide_garden()
+    _ = whole.admin.send(adding(whole.oak(2026), "Tomatoes", status: :thrived))
+    small = with_bos_elm(whole)
+    elm = copy drawn_beds(small.admin)[1]
+    small.admin.send(Server.beds.delete(Seen.of(elm)))
+    new_id = small.admin.send(Server.beds.draw(elm.details))
+    expect opening(small, Slot { bed_id: new_id, year: 2027 }, :nightshades) == "Open"
+    expect small.bo.send(Server.history.of_bed(new_id)).origin is none
+    expect opening(small, small.oak(2027), :nightshades) == "Opens in 2030"
+  })
+}
+
+test "refiling a crop changes both parts' rests, but is counted and listed only in the first"
+    with test_tabs {
+  play(() => {
+    whole = wide_garden()
+    whole.admin.send(Server.crops.add("Cress", :brassicas))
+    _ = whole.admin.send(adding(whole.oak(2026), "Cress", status: :thrived))
+    small = with_bos_elm(whole)
+    tab = small.admin.open_tab("/families")
+    tab.click("Remove Cress")
+    tab.type("Crop", "Cress")
+    tab.type("Its family", "Nightshades")
+    tab.click("Add crop")
+    expect tab.texts(css("dialog h2")) == ["Move Cress from brassicas to nightshades in 1 bed?"]
+    tab.click("Move it")
+
+    for slot in [small.oak(2027), small.elm(2027)] {
+      expect opening(small, slot, :brassicas) == "Open"
+      expect opening(small, slot, :nightshades) == "Opens in 2030"
+    }
+
+    expect listed(small)[0]
+      == "2026, Coordinator, coordinator: Moved Cress from brassicas to nightshades."
+    expect small.bo.send(Server.history.of_bed(small.elm_id())).corrections.is_empty()
   })
 }
