@@ -22,7 +22,7 @@ Open http://127.0.0.1:8081 and sign in with those, as the coordinator. Draw the 
     stet test --thorough --scripts
     stet accept    # after changing a saved type
 
-Start reading at src/records.stet for the data, src/rotation.stet for the rule of rest, src/inheriting.stet for the rests that a split passes on, src/access.stet for who may do what, src/saving.stet for the warnings, and src/planting_rules.stet, src/stay_rules.stet and src/report_rules.stet for what every change must keep. The page is in site/src/. The tests in src/scenes/ use it as several people, and `BusyGarden()` gives `stet eval src/main.stet` a garden to take screenshots of.
+Start reading at src/records.stet for the data, src/rest/ for the rule of rest, src/inheriting.stet for the rests that a split passes on, src/access.stet for who may do what, src/saving.stet for the warnings, and src/planting_rules.stet, src/stay_rules.stet and src/report_rules.stet for what every change must keep. The page is in site/src/. The tests in src/scenes/ use it as several people, and `BusyGarden()` gives `stet eval src/main.stet` a garden to take screenshots of.
 
 ## What's proved, and what's tested
 A crop's *stay* is the years that it stands in its bed. Its *grower* had the bed, and its *recorder* entered it. A *listed change* appears in the bed's corrections, and a *listed crop* is one that gardeners can pick.

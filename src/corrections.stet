@@ -2,7 +2,7 @@
 // each change that loses a record: erasing a grown crop, or rewriting one that another recorded.
 import server/backend { Tx }
 import ./records { Planting }
-import ./rotation
+import ./rest/rotation
 import ./state { Member, State }
 
 pub fn add_if_needed(

@@ -6,7 +6,7 @@ import ./likeness
 import ./plots { Flag }
 import ./records { Planting }
 import ./reports
-import ./rotation
+import ./rest/rotation
 import ./state { Member, State }
 
 // Each field is the text that the table shows, sorts and filters by.

@@ -1,5 +1,6 @@
 // The parts of a bed were one soil until it was split, so the second rests after what stood there
-// by then. The crops stay with the first part, and are read from there as their records now stand.
+// by then. The crops stay with the first part. A split only saves where the ground came from, and
+// rest/soil.stet reads them from there as their records now stand.
 part of state
 
 pub data InheritedIndexes { crop: store.Index<Text> }
@@ -13,178 +14,6 @@ pub data SplitIndexes { source: store.Index<Text> }
 pub SplitIndexes is store.Indexes<(Text, Text), Year> {
   fn add_keys(edit self, key: (Text, Text), _year: Year) { @source.add(key.1) }
 }
-
-// ## What a bed rests after
-
-// The longest stay that counts on a bed's ground for a crop that goes in at `slot`, or none if the
-// crop doesn't count there at all. `id` is none for a crop that's still to be added.
-fn State.reach(self, bed_id: Str, slot: Slot, id: Text?) -> Stay? {
-  if slot.bed_id == bed_id { return :until_cleared }
-  if @splits.get((bed_id, slot.bed_id)) is some(year) and slot.year < year {
-    return :more_years(year - slot.year)
-  }
-
-  @inherited.get((bed_id, try id))
-}
-
-// A crop as it stood on a bed's ground, whether that's its own bed or was split off it. The rules
-// and the refusals both ask this, so both_parts_rest checks it.
-fn State.crop_on(self, bed_id: Str, id: Str) -> Planting? {
-  crop = try @plantings.get(id)
-  longest = try @reach(bed_id, crop.slot(), id)
-  Planting {
-    ..crop,
-    bed_id,
-    stay: if crop.stay.is_longer_than(longest) { longest } else { crop.stay },
-  }
-}
-
-fn State.crops_on(self, bed_id: Str) -> List<Planting> {
-  claim @are_crops_on(bed_id, result)
-
-  source_ids = @splits.all().under(bed_id).keys().map(key => key.1)
-  named_ids = @inherited.all().under(bed_id).keys().map(key => key.1)
-  prove every id: Text {
-    if @splits.row((bed_id, id)) is not none { source_ids.has(id) }
-  }
-
-  prove every id: Text {
-    if @inherited.row((bed_id, id)) is not none { named_ids.has(id) }
-  }
-
-  ids = @crop_ids_in([bed_id]) + @crop_ids_in(source_ids) + named_ids
-  prove every id: Text {
-    if @crop_on(bed_id, id) is not none { ids.has(id) }
-  }
-
-  ids.filter_map(id => @crop_on(bed_id, id))
-}
-
-fn State.crop_ids_in(self, bed_ids: [Text]) -> List<Text> {
-  claim every id: Text {
-    if @plantings.row(id) is some(crop) and bed_ids.has(crop.bed_id) { result.has(id) }
-  }
-
-  var ids = List<Text>()
-  for done, bed_id in bed_ids {
-    invariant every id: Text {
-      if @plantings.row(id) is some(crop) and bed_ids[..done].has(crop.bed_id) { ids.has(id) }
-    }
-
-    ids += @plantings.all_with_key(it => it.bed, bed_id).keys()
-  }
-
-  ids
-}
-
-spec fn State.are_crops_on(self, bed_id: Str, crops: [Planting]) -> Bool {
-  every id: Text {
-    if @crop_on(bed_id, id) is some(crop) { crops.has(crop) }
-  }
-    and every crop in crops {
-      any id: Text { @crop_on(bed_id, id) == crop }
-    }
-}
-
-// All that a bed rests after, both its own and inherited.
-pub fn State.soil(self, _member: Member, bed_id: Str) -> List<Planting> {
-  claim @is_soil_of(bed_id, result)
-
-  soil = @crops_on(bed_id)
-  prove every crop in soil {
-    rotation.counts(soil, crop, @rest_for(crop.family))
-      == (crop.status != :skipped and not @is_spoiled(crop))
-  }
-
-  soil
-}
-
-// Whether the rule of rest gives the same answers from `soil` as it does from the tables.
-pub spec fn State.is_soil_of(self, bed_id: Str, soil: [Planting]) -> Bool {
-  every family: Family {
-    every year: Int {
-      @is_rested_for(bed_id, family, year)
-        == not rotation.is_closed(soil, family, year, @rest_for(family))
-    }
-  }
-}
-
-// ## The plans that a crop can spoil
-
-// Whether a crop that goes in at `slot` is near enough to spoil the plan, given its family and a
-// long enough stay.
-fn State.reaches(self, slot: Slot, id: Text?, plan: Planting) -> Bool {
-  plan.bed_id == slot.bed_id
-    or (@reach(plan.bed_id, slot, id) is some(longest)
-      and rotation.keeps_out(slot.year, longest, @rest_for(plan.family), plan.year))
-}
-
-// The plans of any family that such a crop is near enough to spoil, with its own bed's first.
-pub fn State.plans_in_reach(self, _member: Member, slot: Slot, id: Text?) -> List<Planting> {
-  claim @are_plans_in_reach(slot, id, result)
-
-  @plans_reached(slot, id)
-}
-
-// This is for the rules, which have no Member.
-fn State.plans_reached(self, slot: Slot, id: Text?) -> List<Planting> {
-  claim @are_plans_in_reach(slot, id, result)
-
-  ids = @crop_ids_in([slot.bed_id]) + @crop_ids_in(@parts_reached(slot, id))
-  prove every plan_id: Text {
-    if @plantings.row(plan_id) is some(plan) and @reaches(slot, id, plan) { ids.has(plan_id) }
-  }
-
-  ids
-    .filter_map(plan_id => @plantings.get(plan_id))
-    .filter(plan => plan.status == :planned and @reaches(slot, id, plan))
-}
-
-// The other beds that a crop counts in, in the order that they were split off.
-fn State.parts_reached(self, slot: Slot, id: Text?) -> List<Text> {
-  claim every bed_id: Text {
-    if bed_id != slot.bed_id and @reach(bed_id, slot, id) is not none { result.has(bed_id) }
-  }
-
-  later = @splits
-    .all_with_key(it => it.source, slot.bed_id)
-    .keys()
-    .filter(key => @splits.get(key) is some(year) and slot.year < year)
-  named = id.map(crop_id => @inherited.all_with_key(it => it.crop, crop_id).keys()) else []
-  prove every bed_id: Text {
-    if @splits.row((bed_id, slot.bed_id)) is some(year) and slot.year < year {
-      later.has((bed_id, slot.bed_id))
-    }
-  }
-
-  prove every bed_id: Text {
-    if id is some(crop_id) and @inherited.row((bed_id, crop_id)) is not none {
-      named.has((bed_id, crop_id))
-    }
-  }
-
-  bed_ids = later.map(key => key.0) + named.map(key => key.0)
-  prove every bed_id: Text {
-    if bed_id != slot.bed_id and @reach(bed_id, slot, id) is not none { bed_ids.has(bed_id) }
-  }
-
-  bed_ids.sorted()
-}
-
-pub spec fn State.are_plans_in_reach(self, slot: Slot, id: Text?, plans: [Planting]) -> Bool {
-  every plan_id: Text {
-    if @plantings.row(plan_id) is some(plan)
-        and plan.status == :planned
-        and @reaches(slot, id, plan) {
-      plans.has(plan)
-    }
-  }
-    and every plan in plans {
-      @reaches(slot, id, plan) and any plan_id: Text { @plantings.row(plan_id) == plan }
-    }
-}
-
-// ## Splitting
 
 // Returns the id of the bed that this one was split off, and the year. If that has been deleted,
 // it's the last bed before it that the ground was part of. Ids sort by age.
@@ -250,32 +79,6 @@ pub proof fn both_parts_rest(
 
   prove db.rests_after(crop.bed_id, id, crop.family, year)
     and db.rests_after(second_id, id, crop.family, year)
-}
-
-// A rest depends on nothing but these four tables.
-pub proof fn rests_alike(a: State, b: State) {
-  require a.has_same_soil(b)
-  claim every bed_id: Text {
-    every family: Family {
-      every year: Int {
-        a.is_rested_for(bed_id, family, year) == b.is_rested_for(bed_id, family, year)
-          and a.inherits_rest(bed_id, family, year) == b.inherits_rest(bed_id, family, year)
-      }
-    }
-  }
-
-  prove every bed_id: Text {
-    every id: Text { a.crop_on(bed_id, id) == b.crop_on(bed_id, id) }
-  }
-
-  prove every plan: Planting { a.is_spoiled(plan) == b.is_spoiled(plan) }
-}
-
-pub spec fn State.has_same_soil(self, other: State) -> Bool {
-  identical(@plantings, other.plantings)
-    and identical(@splits, other.splits)
-    and identical(@inherited, other.inherited)
-    and identical(@rests, other.rests)
 }
 
 // This is the harm: the soil forgets. Each part has to rest whenever the bed did up to this year,

@@ -9,7 +9,7 @@ import ./beds { saved_bed }
 import ./corrections
 import ./crops
 import ./records { Name, Note, PlanKey, Planting }
-import ./rotation
+import ./rest/rotation
 import ./state { Member, Refusal, State }
 import ./wording { both, recall }
 

@@ -10,7 +10,7 @@ import ./choices { StayChoice }
 import ./plantings { Entry }
 import ./records { Planting }
 import ./reports
-import ./rotation
+import ./rest/rotation
 import ./state { Member, State }
 import ./wording
 

@@ -1,6 +1,8 @@
 // What the server saves, and the rules that it follows. Rows are held in memory, and each change is
 // synced to a log on disk before the reply is sent.
-part access, inheriting, planting_rules, report_rules, saving, stay_rules
+part access, inheriting, saving
+part correction_rules, family_rules, planting_rules, report_rules, stay_rules
+part rest/rules, rest/soil, rest/specification, rest/spoiling
 
 import calls
 import tzdata
@@ -20,7 +22,7 @@ import ./common_crops { common_crops, usual_kind }
 import ./likeness
 import ./records { Bed, Correction, Garden, Landmark, PlanKey, Planting, Report, Signature }
 import ./roles { Role }
-import ./rotation
+import ./rest/rotation
 import ./wording
 
 // A form shows the message that follows each `where`.
@@ -135,7 +137,11 @@ pub State is saved_state.Stored {
     tx.guard_rule("the list has each crop once", listed_once)
 
     keep_rules_of_tenure(before, after, edit tx)
-    keep_rules_of_soil(before, after, edit tx)
+    keep_rule_of_rest(before, after, edit tx)
+    keep_rule_of_inheritance(before, after, edit tx)
+    keep_rule_of_spoiling(before, after, edit tx)
+    keep_rules_of_families(before, after, edit tx)
+    keep_rules_of_calendar(before, after, edit tx)
     keep_rules_of_credit(before, after, edit tx)
     keep_rules_of_corrections(before, after, edit tx)
     keep_rules_of_traces(before, after, edit tx)

@@ -6,7 +6,7 @@ import ../share/years { Slot, Year }
 import ./account
 import ./likeness
 import ./records { Correction, Planting, Report, Signature }
-import ./rotation
+import ./rest/rotation
 import ./state { Member, Refusal, State, is_in_rest }
 
 pub fn refusal(db: State, reader: Member, reason: Refusal) -> Text {

@@ -1,5 +1,5 @@
-import ../share/status { Status }
-import ../share/stays { one_year }
+import ../../share/status { Status }
+import ../../share/stays { one_year }
 
 fn tomatoes(year: Year, status: Status = :thrived) -> Planting {
   Planting {

@@ -1,9 +1,9 @@
-// The rule of rest. `history` is all that one bed has had or is to have, in any order.
-import ../share/families { Family, Rest }
-import ../share/stays { Stay }
-import ../share/years { Year }
-import ./records { Planting }
-import ./state { is_in_rest }
+// Works out the rule in specification.stet, from all that one bed rests after, in any order.
+import ../../share/families { Family, Rest }
+import ../../share/stays { Stay }
+import ../../share/years { Year }
+import ../records { Planting }
+import ../state { is_in_rest }
 
 // Whether a crop that goes in in `first` keeps its family out in `year`. It does from its second
 // year until the rest after its last is over, unless the family has no rest.
