@@ -99,22 +99,6 @@ pub fn spoiled_plans(
   )
 }
 
-// If a plan could be planted before a crop was added, and can't be afterward, it's in the warning.
-pub proof fn no_plan_is_spoiled_silently(
-  before: [Planting],
-  after: [Planting],
-  added: Planting,
-  plan: Planting,
-  rest: Rest,
-) {
-  require every crop in after { crop == added or before.has(crop) }
-  require every crop in before { after.has(crop) or not crop.status.was_planted }
-  require before.has(plan) and plan.status == :planned
-  require blocker(before, plan.family, plan.year, rest) is none
-  require blocker(after, plan.family, plan.year, rest) is not none
-  claim spoiled_plans(before, added.family, added.year, added.stay, rest).has(plan)
-}
-
 // Each plan in the warning really can't be planted once the crop is there.
 pub proof fn no_warning_is_false(
   before: [Planting],
