@@ -28,24 +28,30 @@ fn State.admit(self, id: Str, rank: Int, now: Moment) -> Member {
 }
 
 // ## Reading crops
-// Every member may read every bed's history, since it limits whoever has the bed next.
+// Every member may read every bed's history, since it limits whoever has the bed next. The rules
+// have no Member, so they call a private twin whose name begins with `look_up`.
 
-pub fn State.history(self, _member: Member, bed_id: Str) -> List<Planting> {
-  claim @is_history_of(bed_id, result)
+// This leaves out what a split bed has inherited, so a rest is worked out from `soil` instead.
+pub fn State.own_crops(self, _member: Member, bed_id: Str) -> List<Planting> {
+  claim @are_own_crops(bed_id, result)
 
-  @crops_in(bed_id)
+  @look_up_own_crops(bed_id)
 }
 
-pub spec fn State.is_history_of(self, bed_id: Str, history: [Planting]) -> Bool {
+fn State.look_up_own_crops(self, bed_id: Str) -> List<Planting> {
+  @plantings.all_with_key(it => it.bed, bed_id).values()
+}
+
+pub spec fn State.are_own_crops(self, bed_id: Str, crops: [Planting]) -> Bool {
   every id: Text {
-    if @plantings.row(id) is some(crop) and crop.bed_id == bed_id { history.has(crop) }
+    if @plantings.row(id) is some(crop) and crop.bed_id == bed_id { crops.has(crop) }
   }
-    and every crop in history {
+    and every crop in crops {
       crop.bed_id == bed_id and any id: Text { @plantings.row(id) == crop }
     }
 }
 
-pub fn State.planting_ids(self, _member: Member, bed_id: Str) -> List<Text> {
+pub fn State.own_crop_ids(self, _member: Member, bed_id: Str) -> List<Text> {
   @plantings.all_with_key(it => it.bed, bed_id).keys()
 }
 

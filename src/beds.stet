@@ -54,7 +54,7 @@ pub data Unrecorded { year: Int, crops: List<Text> }
 export query unrecorded(staff: Staff, now: Now, db: State, id: Text) -> Unrecorded {
   member = db.viewer(User.of_staff(staff), now)
   plans =
-    db.history(member, id).filter(crop => crop.year == member.this_year and crop.status == :planned)
+    db.own_crops(member, id).filter(crop => crop.year == member.this_year and crop.status == :planned)
   Unrecorded { year: member.this_year, crops: plans.map(plan => Text(plan.crop)) }
 }
 
@@ -148,7 +148,7 @@ export mutation delete(_: Staff, edit db: State, seen: Seen<DrawnBed>) {
   }
 
   for key in db.assignments.all().under(id).keys() { db.assignments.remove(key) }
-  db.drop_inherited(id)
+  db.remove_inheritance_of_bed(id)
   db.beds.remove(id)
 }
 
@@ -173,9 +173,9 @@ export mutation retire(_: Staff, edit db: State, edit tx: Tx, id: Text) {
     first_free_year = max(first_free_year, year + 1)
   }
 
-  history = db.history(member, id)
-  for done, crop in history {
-    invariant every i in 0..done { state.is_gone_by(history[i], first_free_year) }
+  crops = db.own_crops(member, id)
+  for done, crop in crops {
+    invariant every i in 0..done { state.is_gone_by(crops[i], first_free_year) }
     invariant first_free_year == member.this_year or is_needed_until(db, id, first_free_year)
 
     if crop.status == :skipped { continue }

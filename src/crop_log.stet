@@ -6,7 +6,7 @@ import ./likeness
 import ./plots { Flag }
 import ./records { Planting }
 import ./reports
-import ./rest/rotation
+import ./rest/rotation { Soil }
 import ./state { Member, State }
 
 // Each field is the text that the table shows, sorts and filters by.
@@ -28,7 +28,7 @@ export query list(user: User, now: Now, db: State) -> List<LoggedCrop> {
   var logged = List<LoggedCrop>()
   for bed in db.beds.all() {
     soil = db.soil(member, bed.key())
-    for id in db.planting_ids(member, bed.key()) {
+    for id in db.own_crop_ids(member, bed.key()) {
       crop = db.planting(member, id)
       flag = flag_of(db, member, soil, crop)
       gardener = crop.grower_id.map(grower_id => likeness.visible(account.name_of(db, grower_id)))
@@ -52,7 +52,7 @@ export query list(user: User, now: Now, db: State) -> List<LoggedCrop> {
   logged
 }
 
-fn flag_of(db: State, member: Member, soil: [Planting], crop: Planting) -> Flag? {
+fn flag_of(db: State, member: Member, soil: Soil, crop: Planting) -> Flag? {
   blocker = rotation.blocker(soil, crop.family, crop.year, db.rest_for(crop.family))
   plots.flag_for(
     crop.status,

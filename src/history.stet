@@ -28,7 +28,7 @@ const years_back = 4
 export query of_bed(user: User, now: Now, db: State, id: Text) -> BedHistory {
   member = db.viewer(user, now)
   (bed, this_year) = (saved_bed(db, id), member.this_year)
-  (crops, horizon) = (db.history(member, id), this_year + years_ahead)
+  (crops, horizon) = (db.own_crops(member, id), this_year + years_ahead)
   first_crop_year = crops.map(crop => Int(crop.year)).min() else this_year
 
   // A plan for the furthest year may stay one more.

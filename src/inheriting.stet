@@ -189,7 +189,7 @@ fn State.pass_on_crops(edit self, member: Member, from_id: Str, to_id: Str) {
 
   keys = @inherited.all().under(from_id).keys()
   prove every key in keys { key == (from_id, key.1) }
-  ids = keys.map(key => key.1) + @planting_ids(member, from_id)
+  ids = keys.map(key => key.1) + @own_crop_ids(member, from_id)
   prove every id: Text {
     if @stay_to_pass_on(from_id, id, member.this_year) is not none { ids.has(id) }
   }
@@ -218,12 +218,12 @@ fn State.stay_to_pass_on(self, bed_id: Str, id: Str, this_year: Int) -> Stay? {
   if has_grown { one_year } else { @inherited.get((bed_id, id)) }
 }
 
-fn State.forget_inherited(edit self, id: Str) {
+fn State.remove_crop_from_other_parts(edit self, id: Str) {
   for key in @inherited.all_with_key(it => it.crop, id).keys() { @inherited.remove(key) }
 }
 
 // The beds that were split off this one have rows of their own, so they lose nothing.
-pub fn State.drop_inherited(edit self, bed_id: Str) {
+pub fn State.remove_inheritance_of_bed(edit self, bed_id: Str) {
   for key in @splits.all().under(bed_id).keys() { @splits.remove(key) }
   for key in @inherited.all().under(bed_id).keys() { @inherited.remove(key) }
 }

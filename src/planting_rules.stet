@@ -154,6 +154,6 @@ fn holds(db: State, tx: saved_state.Tx, bed_id: Str, year: Int) -> Bool {
 
 fn State.times_in_plot(self, crop: Planting) -> Int {
   name = unicode.name_key(crop.crop)
-  @crops_in(crop.bed_id)
+  @look_up_own_crops(crop.bed_id)
     .count(other => other.year == crop.year and unicode.name_key(other.crop) == name)
 }

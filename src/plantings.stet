@@ -279,7 +279,7 @@ pub fn refuse(db: State, member: Member, refusal: Refusal?) {
 }
 
 pub fn has_crop(db: State, member: Member, slot: Slot, crop: Str) -> Bool {
-  db.history(member, slot.bed_id).any(
+  db.own_crops(member, slot.bed_id).any(
     other => other.year == slot.year and unicode.name_key(other.crop) == unicode.name_key(crop)
   )
 }

@@ -10,7 +10,7 @@ import ./choices { StayChoice }
 import ./plantings { Entry }
 import ./records { Planting }
 import ./reports
-import ./rest/rotation
+import ./rest/rotation { Soil }
 import ./state { Member, State }
 import ./wording
 
@@ -118,7 +118,7 @@ pub fn Plot.new(db: State, member: Member, slot: Slot) -> Plot {
     may_add: db.may_add_to(member, bed_id, year),
     refusal: db.bed_refusal(member, bed_id, year)
       .map(reason => wording.refusal(db, member, reason)),
-    crops: db.planting_ids(member, bed_id).filter_map(id => crop_in(db, member, soil, id, year)),
+    crops: db.own_crop_ids(member, bed_id).filter_map(id => crop_in(db, member, soil, id, year)),
     outlooks: Family.all.map(family => Outlook(db, member, slot, plans, soil, family)),
   }
 }
@@ -128,7 +128,7 @@ pub fn over_years(db: State, member: Member, bed_id: Str, first: Year, last: Yea
 }
 
 // A crop is shown in its first year, and in each later one that it stands in.
-fn crop_in(db: State, member: Member, soil: [Planting], id: Str, year: Year) -> Crop? {
+fn crop_in(db: State, member: Member, soil: Soil, id: Str, year: Year) -> Crop? {
   saved = db.planting(member, id)
   is_first = saved.year == year
   if not is_first and not saved.stands_in(year) { return none }
@@ -198,7 +198,7 @@ fn Outlook.new(
   member: Member,
   slot: Slot,
   plans: [Planting],
-  soil: [Planting],
+  soil: Soil,
   family: Family,
 ) -> Outlook {
   proved require db.are_plans_in_reach(slot, none, plans) and db.is_soil_of(slot.bed_id, soil)

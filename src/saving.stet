@@ -83,7 +83,7 @@ pub spec fn State.is_warned(
 ) -> Bool {
   every plan_id: Text {
     if @plantings.row(plan_id) is some(plan)
-        and @reaches(slot, id, plan)
+        and @could_spoil(slot, id, plan)
         and wording.is_at_risk(self, member, family, slot.year, stay, plan) {
       accepted.has(wording.warning_of(self, member, slot.bed_id, plan))
     }
@@ -116,7 +116,7 @@ spec fn is_blocked_only_by_freed_plans(before: State, after: State, plan: Planti
   every id: Text {
     if after.rests_after(plan.bed_id, id, plan.family, plan.year) {
       before.plantings.row(id) == after.plantings.row(id)
-        and before.crop_on(plan.bed_id, id) is some(other)
+        and before.crop_in_soil(plan.bed_id, id) is some(other)
         and before.is_spoiled(other)
     }
   }
@@ -142,7 +142,7 @@ pub spec fn plants_nothing_unwarned(
 }
 
 pub fn State.remove_planting(edit self, id: Str) {
-  @forget_inherited(id)
+  @remove_crop_from_other_parts(id)
   @plantings.remove(id)
 }
 

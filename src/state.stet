@@ -22,7 +22,7 @@ import ./common_crops { common_crops, usual_kind }
 import ./likeness
 import ./records { Bed, Correction, Garden, Landmark, PlanKey, Planting, Report, Signature }
 import ./roles { Role }
-import ./rest/rotation
+import ./rest/rotation { Soil }
 import ./wording
 
 // A form shows the message that follows each `where`.
@@ -208,10 +208,6 @@ pub fn State.has_history(self, bed_id: Str) -> Bool {
   }
 
   @plantings.count_by(it => it.bed, bed_id) > 0 or @corrections.count_under(bed_id) > 0
-}
-
-fn State.crops_in(self, bed_id: Str) -> List<Planting> {
-  @plantings.all_with_key(it => it.bed, bed_id).values()
 }
 
 // Returns a bed that has some of `area`, apart from the one that `id` names.

@@ -125,7 +125,7 @@ fn State.is_empty_from(self, bed_id: Str, year: Int) -> Bool {
     if @plantings.row(id) is some(crop) and crop.bed_id == bed_id { is_gone_by(crop, year) }
   }
 
-  @crops_in(bed_id).all(crop => is_gone_by(crop, year))
+  @look_up_own_crops(bed_id).all(crop => is_gone_by(crop, year))
 }
 
 fn State.lives_for(self, crop: Planting) -> Bool {

@@ -59,12 +59,12 @@ fn keep_rule_of_spoiling(before: State, after: State, edit tx: saved_state.Tx) {
 fn State.has_rested_for(self, crop: Planting) -> Bool {
   claim result == @is_rested_for(crop.bed_id, crop.family, crop.year)
 
-  (soil, rest) = (@crops_on(crop.bed_id), @rest_for(crop.family))
-  soil.all(
+  (soil, rest) = (@look_up_soil(crop.bed_id), @rest_for(crop.family))
+  soil.crops.all(
     other => other.family != crop.family
       or other.status == :skipped
       or not rotation.keeps_out(other.year, other.stay, rest, crop.year)
-      or soil.any(grown => spoils(grown, other, rest))
+      or soil.crops.any(grown => spoils(grown, other, rest))
   )
 }
 
@@ -79,7 +79,7 @@ fn State.names_its_warnings(
 ) -> Bool {
   claim result == @names_plans_at_risk(crop.warned_of, earlier, id, crop, this_year)
 
-  plans = @plans_reached(crop.slot(), id)
+  plans = @look_up_plans_in_reach(crop.slot(), id)
   plans.all(
     plan => not @puts_at_risk(id, crop, plan, this_year) or crop.warned_of.has(plan.plan_key())
   )
@@ -116,7 +116,7 @@ pub spec fn State.names_plans_at_risk(
 fn State.puts_at_risk(self, id: Str, crop: Planting, plan: Planting, this_year: Int) -> Bool {
   plan.status == :planned
     and plan.year >= this_year
-    and @reaches(crop.slot(), id, plan)
+    and @could_spoil(crop.slot(), id, plan)
     and plan.family == crop.family
     and rotation.keeps_out(crop.year, crop.stay, @rest_for(crop.family), plan.year)
 }

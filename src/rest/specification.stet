@@ -11,7 +11,7 @@ pub spec fn State.is_rested_for(self, bed_id: Str, family: Family, year: Int) ->
 }
 
 spec fn State.rests_after(self, bed_id: Str, id: Str, family: Family, year: Int) -> Bool {
-  @crop_on(bed_id, id) is some(crop)
+  @crop_in_soil(bed_id, id) is some(crop)
     and crop.family == family
     and crop.status != :skipped
     and not @is_spoiled(crop)
@@ -29,7 +29,7 @@ pub spec fn is_in_rest(first: Year, stay: Stay, rest: Rest, year: Int) -> Bool {
 // Whether this is a plan that's blocked by a grown crop whose recorder was warned of it.
 spec fn State.is_spoiled(self, plan: Planting) -> Bool {
   any id: Text {
-    @crop_on(plan.bed_id, id) is some(crop) and spoils(crop, plan, @rest_for(plan.family))
+    @crop_in_soil(plan.bed_id, id) is some(crop) and spoils(crop, plan, @rest_for(plan.family))
   }
 }
 
@@ -78,7 +78,7 @@ pub proof fn rests_alike(a: State, b: State) {
   }
 
   prove every bed_id: Text {
-    every id: Text { a.crop_on(bed_id, id) == b.crop_on(bed_id, id) }
+    every id: Text { a.crop_in_soil(bed_id, id) == b.crop_in_soil(bed_id, id) }
   }
 
   prove every plan: Planting { a.is_spoiled(plan) == b.is_spoiled(plan) }

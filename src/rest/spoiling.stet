@@ -3,9 +3,9 @@ part of state
 
 // Whether a crop that goes in at `slot` is near enough to spoil the plan, given its family and a
 // long enough stay.
-fn State.reaches(self, slot: Slot, id: Text?, plan: Planting) -> Bool {
+fn State.could_spoil(self, slot: Slot, id: Text?, plan: Planting) -> Bool {
   plan.bed_id == slot.bed_id
-    or (@reach(plan.bed_id, slot, id) is some(longest)
+    or (@longest_stay_in_soil(plan.bed_id, slot, id) is some(longest)
       and rotation.keeps_out(slot.year, longest, @rest_for(plan.family), plan.year))
 }
 
@@ -13,40 +13,39 @@ fn State.reaches(self, slot: Slot, id: Text?, plan: Planting) -> Bool {
 pub fn State.plans_in_reach(self, _member: Member, slot: Slot, id: Text?) -> List<Planting> {
   claim @are_plans_in_reach(slot, id, result)
 
-  @plans_reached(slot, id)
+  @look_up_plans_in_reach(slot, id)
 }
 
 pub spec fn State.are_plans_in_reach(self, slot: Slot, id: Text?, plans: [Planting]) -> Bool {
   every plan_id: Text {
     if @plantings.row(plan_id) is some(plan)
         and plan.status == :planned
-        and @reaches(slot, id, plan) {
+        and @could_spoil(slot, id, plan) {
       plans.has(plan)
     }
   }
     and every plan in plans {
-      @reaches(slot, id, plan) and any plan_id: Text { @plantings.row(plan_id) == plan }
+      @could_spoil(slot, id, plan) and any plan_id: Text { @plantings.row(plan_id) == plan }
     }
 }
 
-// This is for the rules, which have no Member.
-fn State.plans_reached(self, slot: Slot, id: Text?) -> List<Planting> {
+fn State.look_up_plans_in_reach(self, slot: Slot, id: Text?) -> List<Planting> {
   claim @are_plans_in_reach(slot, id, result)
 
-  ids = @crop_ids_in([slot.bed_id]) + @crop_ids_in(@parts_reached(slot, id))
+  ids = @crop_ids_of_beds([slot.bed_id]) + @crop_ids_of_beds(@parts_that_inherit(slot, id))
   prove every plan_id: Text {
-    if @plantings.row(plan_id) is some(plan) and @reaches(slot, id, plan) { ids.has(plan_id) }
+    if @plantings.row(plan_id) is some(plan) and @could_spoil(slot, id, plan) { ids.has(plan_id) }
   }
 
   ids
     .filter_map(plan_id => @plantings.get(plan_id))
-    .filter(plan => plan.status == :planned and @reaches(slot, id, plan))
+    .filter(plan => plan.status == :planned and @could_spoil(slot, id, plan))
 }
 
 // The other beds that a crop counts in, in the order that they were split off.
-fn State.parts_reached(self, slot: Slot, id: Text?) -> List<Text> {
+fn State.parts_that_inherit(self, slot: Slot, id: Text?) -> List<Text> {
   claim every bed_id: Text {
-    if bed_id != slot.bed_id and @reach(bed_id, slot, id) is not none { result.has(bed_id) }
+    if bed_id != slot.bed_id and @longest_stay_in_soil(bed_id, slot, id) is not none { result.has(bed_id) }
   }
 
   later = @splits
@@ -68,7 +67,7 @@ fn State.parts_reached(self, slot: Slot, id: Text?) -> List<Text> {
 
   bed_ids = later.map(key => key.0) + named.map(key => key.0)
   prove every bed_id: Text {
-    if bed_id != slot.bed_id and @reach(bed_id, slot, id) is not none { bed_ids.has(bed_id) }
+    if bed_id != slot.bed_id and @longest_stay_in_soil(bed_id, slot, id) is not none { bed_ids.has(bed_id) }
   }
 
   bed_ids.sorted()
