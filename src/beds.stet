@@ -48,13 +48,14 @@ export mutation place(_: Staff, edit db: State, id: Text, area: Area) {
   db.beds.put(id, Bed { ..bed, area })
 }
 
+// The plans that are still to be recorded this year.
 pub data Unrecorded { year: Int, crops: List<Text> }
 
 // This year's plans may be in the ground, but a split passes on no rest for them.
 export query unrecorded(staff: Staff, now: Now, db: State, id: Text) -> Unrecorded {
   member = db.viewer(User.of_staff(staff), now)
-  plans =
-    db.own_crops(member, id).filter(crop => crop.year == member.this_year and crop.status == :planned)
+  plans = db.own_crops(member, id)
+    .filter(crop => crop.year == member.this_year and crop.status == :planned)
   Unrecorded { year: member.this_year, crops: plans.map(plan => Text(plan.crop)) }
 }
 

@@ -6,7 +6,7 @@ import ./people
 import ./scenes/helpers/requests { adding }
 import ./scenes/small_garden { SmallGarden, years_later }
 
-test "the history keeps who grew each crop, and finds plans that are blocked or unrecorded"
+test "the history keeps who grew each crop, and finds plans that are blocked or overdue"
     with scenarios, test_tabs {
   play(() => {
     garden = SmallGarden()

@@ -1,4 +1,5 @@
 // A plot is one bed in one year, as a member is shown it.
+import json { Json }
 import ../share/families { Family }
 import ../share/ground { Area }
 import ../share/status { Status }
@@ -54,10 +55,14 @@ pub data Crop {
 // A gardener may resume a crop that ended last year, by saying that it's still in the ground.
 pub type StayAction = change | resume
 
+// A plan is overdue if its year finished before anyone recorded it.
 pub table Flag | label: Str {
   blocked      | "Blocked"
-  unrecorded   | "Not recorded"
+  overdue      | "Not recorded"
 }
+
+// A page that's still open from an earlier release knows it by this name.
+pub Flag is Json { overdue as "unrecorded" }
 
 // Whether a plot is open to a family, and which later plans a year of that family would spoil.
 pub data Outlook { key family: Family, resting: Resting?, warnings: List<Text> }
@@ -188,7 +193,7 @@ fn stay_action(db: State, member: Member, crop: Planting, year: Year) -> StayAct
 }
 
 pub table flag_for(status: Status, has_clash: Bool, is_finished: Bool) -> Flag? {
-  :planned | _    | true  => :unrecorded
+  :planned | _    | true  => :overdue
   :planned | true | false => :blocked
   _        | _    | _     => none
 }

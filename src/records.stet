@@ -50,8 +50,10 @@ pub data Planting {
   note: Note = "",
   grower_id: Text?,
   recorder_id: Text,
-  recorded_at: Moment? = none,    // The first release didn't save this.
-  warned_of: List<PlanKey> = [],  // the plans that it spoiled when it was recorded as grown
+  recorded_at: Moment? = none,  // The first release didn't save this.
+  // The plans that someone was warned of when it was recorded as grown, or when its stay was later
+  // lengthened. They may be in any part of a split bed.
+  warned_of: List<PlanKey> = [],
   stay: Stay = :more_years(0),
 }
 
@@ -70,7 +72,8 @@ pub fn Planting.stands_in(self, year: Int) -> Bool {
   @status != :skipped and @year <= year and @stay.lasts_into(@year, year)
 }
 
-// Names one of a bed's plans. One that's dropped and made again has a new key.
+// Names a plan that a crop spoiled, in its own bed or in another part of it. The key has no bed, so
+// only `recorded_at` tells two parts' plans apart. One that's dropped and made again has a new key.
 pub data PlanKey { year: Year, crop: Name, recorded_at: Moment? }
 
 pub fn Planting.plan_key(self) -> PlanKey {

@@ -96,7 +96,7 @@ test "a shorter stay drops just the reports after its last year" {
   })
 }
 
-test "an unrecorded plan's later years take no reports" {
+test "an overdue plan's later years take no reports" {
   play(() => {
     var small = long_garden()
     id = small.ann.send(keeping(small.oak(2027), "Garlic", two_years, status: :planned))

@@ -127,7 +127,7 @@ test "only the coordinator can keep a crop for longer than its kind allows" {
   })
 }
 
-test "an unrecorded plan can be cleared, but not kept once it has ended" {
+test "an overdue plan can be cleared, but not kept once it has ended" {
   play(() => {
     var small = long_garden()
     mint = small.ann.send(keeping(small.oak(2027), "Mint", :until_cleared, status: :planned))

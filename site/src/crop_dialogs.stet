@@ -21,7 +21,7 @@ pub view AddCropDialog(plot: Plot, on.close) {
 
   <dialog.Dialog class="stack crop-dialog" aria-label="New crop" on.close={on.close()}>
     if @offered?.first_where(choice => choice.crop == @picked) is some(choice) {
-      <NewCropForm plot={plot} choice={choice} on.back={@picked = none} on.close={on.close()}/>
+      <AddCropForm plot={plot} choice={choice} on.back={@picked = none} on.close={on.close()}/>
     } else {
       <h2>"A crop for {plot.name} in {plot.slot.year}"</h2>
       if @offered is some(offered) {
@@ -32,7 +32,7 @@ pub view AddCropDialog(plot: Plot, on.close) {
   </dialog.Dialog>
 }
 
-view NewCropForm(plot: Plot, choice: Choice, on.back, on.close) {
+view AddCropForm(plot: Plot, choice: Choice, on.back, on.close) {
   live outlook = shading.outlook_for(plot, choice.family)
   var accepted: List<Text> = []
 

@@ -32,7 +32,7 @@ view FamiliesScreen() at "/families" in Shell {
   </div>
   if @me.is_coordinator {
     <KindPicker crops={@guide.flat_map(entry => entry.crops).sorted_by(crop => crop.name)}/>
-    <NewCropForm/>
+    <ListCropForm/>
   }
 }
 
@@ -119,7 +119,7 @@ view KindSelect(crop: ListedCrop) {
   </label>
 }
 
-view NewCropForm() {
+view ListCropForm() {
   <section>
     <h2>"Is a crop missing?"</h2>
     <form class="row" on.submit={if await add_crop(form) { form.reset() }}>

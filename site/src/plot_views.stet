@@ -113,7 +113,7 @@ view StatusBadge(crop: Crop) {
     class="badge"
     class.success={crop.entry.status is :planted | :thrived}
     class.danger={crop.flag is some(:blocked)}
-    class.warning={crop.flag is some(:unrecorded)}
+    class.warning={crop.flag is some(:overdue)}
   >
     {crop.flag?.label else crop.entry.status.label}
   </span>

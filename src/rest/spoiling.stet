@@ -45,7 +45,9 @@ fn State.look_up_plans_in_reach(self, slot: Slot, id: Text?) -> List<Planting> {
 // The other beds that a crop counts in, in the order that they were split off.
 fn State.parts_that_inherit(self, slot: Slot, id: Text?) -> List<Text> {
   claim every bed_id: Text {
-    if bed_id != slot.bed_id and @longest_stay_in_soil(bed_id, slot, id) is not none { result.has(bed_id) }
+    if bed_id != slot.bed_id and @longest_stay_in_soil(bed_id, slot, id) is not none {
+      result.has(bed_id)
+    }
   }
 
   later = @splits
@@ -67,7 +69,9 @@ fn State.parts_that_inherit(self, slot: Slot, id: Text?) -> List<Text> {
 
   bed_ids = later.map(key => key.0) + named.map(key => key.0)
   prove every bed_id: Text {
-    if bed_id != slot.bed_id and @longest_stay_in_soil(bed_id, slot, id) is not none { bed_ids.has(bed_id) }
+    if bed_id != slot.bed_id and @longest_stay_in_soil(bed_id, slot, id) is not none {
+      bed_ids.has(bed_id)
+    }
   }
 
   bed_ids.sorted()

@@ -94,7 +94,7 @@ test "a spoiled plan that's grown anyway rests the bed in full" {
   })
 }
 
-test "an unrecorded plan still counts when a longer rest blocks it" {
+test "an overdue plan still counts when a longer rest blocks it" {
   play(() => {
     var small = SmallGarden()
     _ = small.admin.send(adding(small.oak(2023), "Tomatoes", status: :thrived))

@@ -148,7 +148,7 @@ test "with no rest, more of a standing crop can be planted beside it" with test_
   })
 }
 
-test "an unrecorded plan keeps its stay, and isn't the next gardener's to record" with test_tabs {
+test "an overdue plan keeps its stay, and isn't the next gardener's to record" with test_tabs {
   play(() => {
     var small = long_garden()
     _ = small.ann.send(keeping(small.oak(2027), "Garlic", two_years, status: :planned))
