@@ -44,12 +44,12 @@ export mutation set_kind(_: Staff, edit db: State, crop: Name, kind: Kind) {
   db.kinds.put(unicode.name_key(crop), kind)
 }
 
-// What adding the crop would move. One that's listed already can't be added, so it moves nothing.
+// What adding the crop would refile. One that's listed already can't be added, so that's nothing.
 export query refiling(_: Staff, db: State, crop: Name, family: Family) -> Refiling? {
   if find(db, crop) is none { db.refiling(unicode.trim(crop), family) } else { none }
 }
 
-// `accepted` is the move that the coordinator has been asked about, and has agreed to.
+// `accepted` is the refiling that the coordinator has been asked about, and has agreed to.
 export mutation add(
   _: Staff,
   edit db: State,

@@ -43,22 +43,3 @@ fn State.has_added(self, crop: Str, family: Family) -> Bool {
         and @added_crops.get(listed) == family
     )
 }
-
-// Returns the ids of the plans and records that have this crop under some other family.
-fn State.misfiled_ids(self, crop: Str, family: Family) -> List<Text> {
-  // The rule and list_crop both ask this.
-  claim every id: Text {
-    result.has(id)
-      == (@plantings.row(id) is some(saved)
-        and saved.family != family
-        and unicode.name_key(saved.crop) == unicode.name_key(crop))
-  }
-
-  @plantings.all()
-    .keys()
-    .filter(id => @plantings.get(id) is some(saved) and is_misfiled(saved, crop, family))
-}
-
-fn is_misfiled(saved: Planting, crop: Str, family: Family) -> Bool {
-  saved.family != family and unicode.name_key(saved.crop) == unicode.name_key(crop)
-}

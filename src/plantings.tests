@@ -169,7 +169,7 @@ test "a bed has a crop once a year, even if it's been listed again with another 
   })
 }
 
-test "a crop that's listed again under its true family rests its beds from that one" {
+test "a crop that's refiled under its true family rests its beds from that one" {
   play(() => {
     garden = SmallGarden()
     garden.admin.send(Server.crops.add("goji", :others))
@@ -177,7 +177,7 @@ test "a crop that's listed again under its true family rests its beds from that 
     _ = garden.admin.send(adding(garden.elm(2026), "Potatoes", status: :thrived))
     plan = garden.bo.send(adding(garden.elm(2027), "goji"))
     garden.admin.send(Server.crops.remove("goji"))
-    garden.relist("Goji", :nightshades)
+    garden.refile("Goji", :nightshades)
     expect refusal(garden.bo, adding(garden.oak(2028), "Goji"))
       == "Ann grew goji here in 2027, so this bed rests from nightshades through 2030."
     expect refusal(garden.bo, marking(plan, :planned, :planted))

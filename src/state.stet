@@ -1,6 +1,6 @@
 // What the server saves, and the rules that it follows. Rows are held in memory, and each change is
 // synced to a log on disk before the reply is sent.
-part access, inheriting, saving
+part access, inheriting, refiling, saving
 part correction_rules, family_rules, planting_rules, report_rules, stay_rules
 part rest/rules, rest/soil, rest/specification, rest/spoiling
 

@@ -138,16 +138,19 @@ view ListCropForm() {
 
 // Returns false if the coordinator thinks better of it.
 fn add_crop(crop: Name, family: Family) -> Bool {
-  refiling = await Server.crops.refiling(crop, family)
-  if refiling is some(move) and not await confirm_move(crop.trim(), family, move) { return false }
-  await Server.crops.add(crop, family, accepted: refiling)
+  needed = await Server.crops.refiling(crop, family)
+  if needed is some(refiling) and not await confirm_refiling(crop.trim(), family, refiling) {
+    return false
+  }
+
+  await Server.crops.add(crop, family, accepted: needed)
   true
 }
 
-fn confirm_move(crop: Text, family: Family, move: Refiling) -> Bool {
-  from = move.from.map(other => other.noun()).join(" and ")
+fn confirm_refiling(crop: Text, family: Family, refiling: Refiling) -> Bool {
+  from = refiling.from.map(other => other.noun()).join(" and ")
   await dialog.confirm(
-    "Move {crop} from {from} to {family.noun()} in {move.bed_count.with_noun("bed", "beds")}?",
+    "Move {crop} from {from} to {family.noun()} in {refiling.bed_count.with_noun("bed", "beds")}?",
     detail: "Its plans and records will rest the soil from {family.noun()} instead, which can block other plans. Each will be listed with its bed as a correction of yours.",
     accept: "Move it",
     is_destructive: true,

@@ -72,7 +72,7 @@ test "a crop that's typed back needs a family, and a question if that's a new on
   })
 }
 
-test "a move is refused unless it's the one that was agreed to" {
+test "a refiling is refused unless it's the one that was agreed to" {
   play(() => {
     small = SmallGarden()
     small.admin.send(Server.crops.add("Cress", :brassicas))

@@ -139,7 +139,7 @@ test "an inherited rest shortens, lengthens and goes with its crop's record" {
   })
 }
 
-test "listing a crop again moves the rest that's inherited, which then flags a plan" {
+test "refiling a crop changes the rest that's inherited, which then flags a plan" {
   play(() => {
     whole = wide_garden()
     whole.admin.send(Server.crops.add("Goji", :daisies))
@@ -147,7 +147,7 @@ test "listing a crop again moves the rest that's inherited, which then flags a p
     small = with_elm(whole)
     _ = small.bo.send(adding(small.elm(2027), "Potatoes"))
     small.admin.send(Server.crops.remove("Goji"))
-    small.relist("Goji", :nightshades)
+    small.refile("Goji", :nightshades)
     expect resting_years(small, small.elm_id(), :daisies).is_empty()
     expect logged(small) == ["2026 Goji, : Grew well", "2027 Potatoes, Bo: Blocked"]
     expect small.bo.send(Server.my_beds.blocked_plan_count()) == 1

@@ -44,8 +44,8 @@ pub fn SmallGarden.assign(self, slot: Slot, gardener_id: Text?) {
   @admin.send(Server.assignments.assign(slot, gardener_id))
 }
 
-// Lists a crop that beds may have had, and agrees to move it in those.
-pub fn SmallGarden.relist(self, crop: Name, family: Family) {
+// Lists a crop that beds may have had, and agrees to refile it in those.
+pub fn SmallGarden.refile(self, crop: Name, family: Family) {
   accepted = @admin.send(Server.crops.refiling(crop, family))
   @admin.send(Server.crops.add(crop, family, accepted: accepted))
 }

@@ -119,14 +119,14 @@ test "a plan still counts if its year had finished before the crop was recorded"
   })
 }
 
-test "a plan still counts when a relisting blocks it, even after a report on the crop" {
+test "a plan still counts when a refiling blocks it, even after a report on the crop" {
   play(() => {
     small = SmallGarden()
     small.admin.send(Server.crops.add("Goji", :others))
     _ = small.bo.send(adding(small.oak(2028), "Tomatoes"))
     goji = small.ann.send(adding(small.oak(2027), "Goji", status: :planted))
     small.admin.send(Server.crops.remove("Goji"))
-    small.relist("Goji", :nightshades)
+    small.refile("Goji", :nightshades)
     _ = small.ann.send(marking(goji, :planted, :thrived))
     expect opening(small, small.oak(2028), :nightshades) == "Opens in 2032"
   })

@@ -162,13 +162,13 @@ async function fillAndRead(call) {
   assert.equal((await call("crop_log/list")).length, bedCount * yearCount * 3);
   console.timeEnd("the history");
 
-  console.time("listing a crop again");
+  console.time("refiling a crop");
   await call("crops/remove", { crop: "Goji" });
-  const relisted = { crop: "Goji", family: "nightshades" };
-  const accepted = await call("crops/refiling", relisted);
+  const listing = { crop: "Goji", family: "nightshades" };
+  const accepted = await call("crops/refiling", listing);
   assert.deepEqual(accepted, { from: ["daisies"], bed_count: bedCount });
-  await call("crops/add", { ...relisted, accepted });
-  console.timeEnd("listing a crop again");
+  await call("crops/add", { ...listing, accepted });
+  console.timeEnd("refiling a crop");
 
   // Nightshades now take two years running.
   const refiled = await call("garden/map", { asked_year: thisYear });
