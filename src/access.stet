@@ -55,6 +55,12 @@ pub fn State.own_crop_ids(self, _member: Member, bed_id: Str) -> List<Text> {
   @plantings.all_with_key(it => it.bed, bed_id).keys()
 }
 
+pub fn State.has_crop(self, member: Member, slot: Slot, crop: Str) -> Bool {
+  @own_crops(member, slot.bed_id).any(
+    other => other.year == slot.year and unicode.name_key(other.crop) == unicode.name_key(crop)
+  )
+}
+
 pub spec fn State.crop_at(self, id: Str) -> Planting? { @plantings.row(id) }
 
 pub fn State.planting(self, _member: Member, id: Str) -> Planting {
@@ -87,6 +93,11 @@ pub type Refusal =
   | never_planted
   | takes_no_report(year: Int)
   | not_a_result
+
+// Fails with the reason, if there is one.
+pub fn State.refuse(self, member: Member, refusal: Refusal?) {
+  if refusal is some(reason) { fail calls.forbidden(wording.refusal(self, member, reason)) }
+}
 
 // Whether the member is the gardener of this bed, in a year that's still open.
 pub fn State.tends(self, member: Member, bed_id: Str, year: Int) -> Bool {

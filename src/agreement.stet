@@ -25,7 +25,7 @@ pub fn map_agrees_with_server(
   if slot.year > member.this_year + years_ahead { return true }  // No bed is assigned so far ahead.
   plot = Plot(db, member, slot) catch _ { return true }
   (listed, family) = crops.find(db, crop) else return true
-  is_new = not plantings.has_crop(db, member, slot, listed)
+  is_new = not db.has_crop(member, slot, listed)
   is_gardeners_record =
     entry.status.was_planted and slot.year == member.this_year and not member.is_coordinator
   if not (plot.is_tended and is_new and (entry.status == :planned or is_gardeners_record)) {

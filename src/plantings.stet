@@ -8,9 +8,8 @@ import ../share/years { Slot, years_ahead }
 import ./beds { saved_bed }
 import ./corrections
 import ./crops
-import ./records { Name, Note, PlanKey, Planting }
-import ./rest/rotation
-import ./state { Member, Refusal, State }
+import ./records { Name, Note, Planting }
+import ./state { Member, State }
 import ./wording { both, recall }
 
 pub data Entry { status: Status, note: Note = "" }
@@ -57,15 +56,15 @@ export mutation add(
   }
 
   id = tx.new_id()
-  added.warned_of = plans_spoiled_by(db, member, id, added, [])
-  refuse(db, member, db.addition_refusal(member, added))
-  refuse(db, member, db.kind_refusal(added))
+  added.warned_of = db.plans_spoiled_by(member, id, added, [])
+  db.refuse(member, db.addition_refusal(member, added))
+  db.refuse(member, db.kind_refusal(added))
   last_year = member.this_year + years_ahead
   if slot.year > last_year {
     fail calls.invalid("Crops can only be added as far as {last_year}.")
   }
 
-  if has_crop(db, member, slot, listed) {
+  if db.has_crop(member, slot, listed) {
     fail calls.invalid("This bed already has {listed} for {slot.year}.")
   }
 
@@ -99,7 +98,7 @@ spec fn should_add(
   is_theirs = db.assignments.row((bed_id, year)) == member.id and year >= member.this_year
   is_open = is_theirs and db.is_rested_for(bed_id, family, year)
   is_warned = db.is_warned(member, slot, none, family, stay, accepted)
-  not has_crop(db, member, slot, listed) and match status {
+  not db.has_crop(member, slot, listed) and match status {
     :skipped => is_theirs or member.is_coordinator
     :planned => is_open and is_warned
     else => (is_open or member.is_coordinator) and year <= member.this_year and is_warned
@@ -133,7 +132,7 @@ export mutation change(
   member = db.author(tx)
   saved = db.planting(member, id)
   entry = typed.over(Entry(saved))
-  refuse(db, member, db.status_refusal(member, saved, entry.status))
+  db.refuse(member, db.status_refusal(member, saved, entry.status))
   if entry == Entry(saved) { return entry }
 
   var changed = Planting { ..saved, status: entry.status, note: entry.note }
@@ -141,7 +140,7 @@ export mutation change(
     changed.grower_id = db.holder(saved.bed_id, saved.year)
     changed.recorder_id = member.id
     changed.recorded_at = tx.now
-    changed.warned_of = plans_spoiled_by(db, member, id, changed, [])
+    changed.warned_of = db.plans_spoiled_by(member, id, changed, [])
   }
 
   db.put_planting(member, id, changed, accepted)
@@ -166,7 +165,7 @@ export mutation remove(edit db: State, edit tx: Tx, seen: Seen<SavedEntry>) {
 
   (member, id) = (db.author(tx), seen.value.id)
   saved = db.planting(member, id)
-  refuse(db, member, db.removal_refusal(member, saved))
+  db.refuse(member, db.removal_refusal(member, saved))
   seen.check_unchanged(SavedEntry { id, entry: Entry(saved) })
   db.remove_planting(id)
   loses_record = saved.status.was_planted
@@ -195,27 +194,6 @@ fn undo_later_years(
 
   told = with_stay(summary, saved)
   if saved.status.was_planted { db.drop_reports(member, id, saved.year, told) } else { told }
-}
-
-// The crop is only saved if the member has accepted a warning of each of these, apart from those
-// that it had spoiled `earlier`.
-pub fn plans_spoiled_by(
-  db: State,
-  member: Member,
-  id: Str,
-  crop: Planting,
-  earlier: [PlanKey],
-) -> List<PlanKey> {
-  claim if crop.status.was_planted {
-    db.names_plans_at_risk(result, earlier, id, crop, member.this_year)
-  }
-
-  if not crop.status.was_planted { return [] }
-  plans = db.plans_in_reach(member, crop.slot(), id)
-  spoiled =
-    rotation.spoiled_plans(plans, crop.family, crop.year, crop.stay, db.rest_for(crop.family))
-  keys = spoiled.filter(plan => plan.year >= member.this_year).map(plan => plan.plan_key())
-  keys + earlier.filter(key => not keys.has(key))
 }
 
 fn describe_removal(saved: Planting) -> Text {
@@ -272,14 +250,4 @@ pub spec fn tells(summary: Str, crop: Str, first: Str, second: Str) -> Bool {
 
 fn quote(note: Str) -> Text {
   if note.is_empty() { "nothing" } else { "“{note}”" }
-}
-
-pub fn refuse(db: State, member: Member, refusal: Refusal?) {
-  if refusal is some(reason) { fail calls.forbidden(wording.refusal(db, member, reason)) }
-}
-
-pub fn has_crop(db: State, member: Member, slot: Slot, crop: Str) -> Bool {
-  db.own_crops(member, slot.bed_id).any(
-    other => other.year == slot.year and unicode.name_key(other.crop) == unicode.name_key(crop)
-  )
 }

@@ -2,7 +2,7 @@
 import calls { Edit }
 import server/backend { Tx }
 import ../share/years { Slot, Year }
-import ./plantings { Entry, describe_change, refuse }
+import ./plantings { Entry, describe_change }
 import ./records { Planting, Report }
 import ./state { Member, State }
 import ./wording
@@ -40,7 +40,7 @@ export mutation change(
   crop = db.planting(member, id)
   was = entry_in(db, member, id, crop, year)
   entry = typed.over(was)
-  refuse(db, member, db.report_refusal(member, crop, year, entry.status))
+  db.refuse(member, db.report_refusal(member, crop, year, entry.status))
   if entry == was { return entry }
 
   recorder_id = db.report(member, id, year)?.recorder_id else member.id

@@ -53,43 +53,6 @@ pub fn State.retirement_in(self, bed_id: Str, first: Year, stay: Stay) -> Int? {
   if stay != one_year and stay.lasts_into(first, year) { year } else { none }
 }
 
-// A plan may have been made since the member's screen was drawn, so each one is checked.
-fn State.check_was_warned(self, member: Member, id: Text?, crop: Planting, accepted: [Text]) {
-  claim succeeds
-    == (crop.status == :skipped
-      or @is_warned(member, crop.slot(), id, crop.family, crop.stay, accepted))
-
-  if crop.status == :skipped { return }
-  plans = @plans_in_reach(member, crop.slot(), id)
-  for warning in wording.warnings(self, member, plans, crop.slot(), crop.family, crop.stay) {
-    if not accepted.has(warning) {
-      fail calls.invalid(
-        "{warning} This would spoil that plan, so confirm that you want to go ahead."
-      )
-    }
-  }
-}
-
-// Whether `accepted` names each plan, in any bed, that a crop of the family would spoil from
-// `slot`. `id` is none for a crop that's still to be added.
-pub spec fn State.is_warned(
-  self,
-  member: Member,
-  slot: Slot,
-  id: Text?,
-  family: Family,
-  stay: Stay,
-  accepted: [Text],
-) -> Bool {
-  every plan_id: Text {
-    if @plantings.row(plan_id) is some(plan)
-        and @could_spoil(slot, id, plan)
-        and wording.is_at_risk(self, member, family, slot.year, stay, plan) {
-      accepted.has(wording.warning_of(self, member, slot.bed_id, plan))
-    }
-  }
-}
-
 // This is the harm as a plan's gardener sees it: they could have planted it, and now they can't.
 // It needs no warning only if all that blocks it is a spoiled plan that has come to count again.
 // The plan may be in any bed. `bed_id` is the one that the warning was read in.

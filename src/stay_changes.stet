@@ -3,7 +3,7 @@ import calls { Seen }
 import server/backend { Tx }
 import ../share/stays { Stay }
 import ../share/years { Slot }
-import ./plantings { plans_spoiled_by, refuse, tells }
+import ./plantings { tells }
 import ./records { Planting }
 import ./state { Member, State }
 
@@ -33,11 +33,11 @@ export mutation change(
   saved = db.planting(member, id)
   seen.check_unchanged(SavedStay { id, stay: saved.stay })
   if stay == saved.stay { return }
-  refuse(db, member, db.stay_refusal(member, saved, stay))
+  db.refuse(member, db.stay_refusal(member, saved, stay))
 
   var changed = Planting { ..saved, stay }
   if saved.status.was_planted and stay.is_longer_than(saved.stay) {
-    changed.warned_of = plans_spoiled_by(db, member, id, changed, saved.warned_of)
+    changed.warned_of = db.plans_spoiled_by(member, id, changed, saved.warned_of)
   }
 
   listed_in = year_of_correction(db, member, saved, stay)

@@ -90,7 +90,7 @@ fn State.names_its_warnings(
     )
 }
 
-pub spec fn State.names_plans_at_risk(
+spec fn State.names_plans_at_risk(
   self,
   keys: [PlanKey],
   earlier: [PlanKey],

@@ -1,7 +1,7 @@
 // The rule of rest, as the claims state it. Start here. The other files in this folder are proved
 // against it, so they're written apart from it:
 // - soil.stet finds the crops that a bed rests after, and rotation.stet works out a rest from them.
-// - spoiling.stet finds the plans that a crop would spoil.
+// - spoiling.stet finds the plans that a crop would spoil, and checks its warnings.
 // - rules.stet holds every change to the rule.
 part of state
 

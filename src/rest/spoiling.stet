@@ -1,4 +1,5 @@
-// The plans that a crop can spoil, in its own bed and in the parts that were split off it.
+// The plans that a crop can spoil, in its own bed and in the parts that were split off it, and
+// the warnings that those need.
 part of state
 
 // Whether a crop that goes in at `slot` is near enough to spoil the plan, given its family and a
@@ -75,4 +76,63 @@ fn State.parts_that_inherit(self, slot: Slot, id: Text?) -> List<Text> {
   }
 
   bed_ids.sorted()
+}
+
+// ## Warnings
+
+// A plan may have been made since the member's screen was drawn, so each one is checked.
+fn State.check_was_warned(self, member: Member, id: Text?, crop: Planting, accepted: [Text]) {
+  claim succeeds
+    == (crop.status == :skipped
+      or @is_warned(member, crop.slot(), id, crop.family, crop.stay, accepted))
+
+  if crop.status == :skipped { return }
+  plans = @plans_in_reach(member, crop.slot(), id)
+  for warning in wording.warnings(self, member, plans, crop.slot(), crop.family, crop.stay) {
+    if not accepted.has(warning) {
+      fail calls.invalid(
+        "{warning} This would spoil that plan, so confirm that you want to go ahead."
+      )
+    }
+  }
+}
+
+// Whether `accepted` names each plan, in any bed, that a crop of the family would spoil from
+// `slot`. `id` is none for a crop that's still to be added.
+pub spec fn State.is_warned(
+  self,
+  member: Member,
+  slot: Slot,
+  id: Text?,
+  family: Family,
+  stay: Stay,
+  accepted: [Text],
+) -> Bool {
+  every plan_id: Text {
+    if @plantings.row(plan_id) is some(plan)
+        and @could_spoil(slot, id, plan)
+        and wording.is_at_risk(self, member, family, slot.year, stay, plan) {
+      accepted.has(wording.warning_of(self, member, slot.bed_id, plan))
+    }
+  }
+}
+
+// Returns what a crop saves as `warned_of`. It's only saved if the member has accepted a warning of
+// each of these, apart from those that it had spoiled `earlier`.
+pub fn State.plans_spoiled_by(
+  self,
+  member: Member,
+  id: Str,
+  crop: Planting,
+  earlier: [PlanKey],
+) -> List<PlanKey> {
+  claim if crop.status.was_planted {
+    @names_plans_at_risk(result, earlier, id, crop, member.this_year)
+  }
+
+  if not crop.status.was_planted { return [] }
+  plans = @plans_in_reach(member, crop.slot(), id)
+  spoiled = rotation.spoiled_plans(plans, crop.family, crop.year, crop.stay, @rest_for(crop.family))
+  keys = spoiled.filter(plan => plan.year >= member.this_year).map(plan => plan.plan_key())
+  keys + earlier.filter(key => not keys.has(key))
 }
