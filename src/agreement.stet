@@ -3,7 +3,8 @@ import server/backend { Tx }
 import ../share/stays { one_year }
 import ../share/years { Slot, years_ahead }
 import ./crops
-import ./plantings { Entry }
+import ./entries { Entry }
+import ./plantings
 import ./plots { Plot }
 import ./records { Name }
 import ./state { State }

@@ -7,6 +7,7 @@ import server/members
 import ../share/years { Slot, Year, years_ahead }
 import ./account
 import ./beds { saved_bed }
+import ./correction_wording { describe_new_gardener }
 import ./likeness
 import ./roles { Role }
 import ./state { database, State }
@@ -98,8 +99,9 @@ export mutation assign(_: Staff, edit db: State, edit tx: Tx, slot: Slot, garden
   }
 
   if is_finished and gardener_id != previous_id {
-    (was, now) = (name_or_nobody(db, previous_id), name_or_nobody(db, gardener_id))
-    db.add_correction(edit tx, slot, "Changed the gardener from {was} to {now}.")
+    old_name = previous_id.map(id => account.name_of(db, id))
+    new_name = gardener_id.map(id => account.name_of(db, id))
+    db.add_correction(edit tx, slot, describe_new_gardener(old_name, new_name))
     db.credit_crops(slot.bed_id, slot.year, previous_id, gardener_id)
   }
 }
@@ -126,10 +128,6 @@ export mutation carry_over(_: Staff, edit db: State, edit tx: Tx, year: Year) ->
 
 fn gardener(names: Map<Text, Text>, id: Str) -> Gardener {
   Gardener { id, name: names.get(id) else panic("the roster has a name for everyone on it") }
-}
-
-fn name_or_nobody(db: State, holder: Text?) -> Text {
-  account.name_of(db, holder else return "nobody")
 }
 
 fn can_garden(member: members.Member) -> Bool {

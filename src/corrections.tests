@@ -4,17 +4,16 @@ import server/scenarios
 import ../share/status { Status }
 import ./account { UserName }
 import ./crop_log
+import ./entries { Entry }
 import ./history
 import ./main { play }
 import ./people
-import ./plantings { Entry, SavedEntry }
-import ./records { Correction }
+import ./plantings { SavedEntry }
 import ./roles { Role }
 import ./scenes/helpers/pages { listing_notice, open_plot }
 import ./scenes/helpers/readings { listed }
 import ./scenes/helpers/requests { adding, marking, removing }
 import ./scenes/small_garden { SmallGarden }
-import ./wording
 
 with scenarios
 
@@ -98,11 +97,6 @@ test "a correction gives its author's name and role as they were, and any new na
     _ = garden.ann.send(adding(garden.oak(2026), "Peas", status: :thrived))
     expect authors(garden) == ["Ann, coordinator", "Ann, gardener"]
   })
-}
-
-test "an older correction gives its author's present name alone" {
-  older = Correction { year: 2026, summary: "", author_id: "ann", made_at: Clock.now() }
-  expect wording.byline(older, "Annie") == "Annie"
 }
 
 type Event = corrects | renames(Alias) | changes_role

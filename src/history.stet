@@ -3,9 +3,9 @@ import server/backend { Now, User }
 import ../share/years { years_ahead }
 import ./account
 import ./beds { saved_bed }
+import ./correction_wording { byline }
 import ./plots { Plot }
 import ./state { State }
-import ./wording
 
 pub data ListedCorrection { year: Int, summary: Text, author: Text, made_at: Moment }
 
@@ -49,7 +49,7 @@ export query of_bed(user: User, now: Now, db: State, id: Text) -> BedHistory {
     corrections: db.corrections_to(member, id).map(correction => ListedCorrection {
       year: correction.year,
       summary: correction.summary,
-      author: wording.byline(correction, account.name_of(db, correction.author_id)),
+      author: byline(correction, account.name_of(db, correction.author_id)),
       made_at: correction.made_at,
     }),
   }

@@ -3,19 +3,17 @@ import calls { Edit, Seen }
 import unicode
 import server/backend { Tx }
 import ../share/status { Status }
-import ../share/stays { Stay, one_year }
+import ../share/stays { Stay }
 import ../share/years { Slot, years_ahead }
 import ./beds { saved_bed }
+import ./correction_wording { describe_addition, describe_change, describe_removal, with_stay }
 import ./corrections
 import ./crops
-import ./records { Name, Note, Planting }
+import ./entries { Entry }
+import ./records { Name, Planting }
 import ./state { Member, State }
-import ./wording { both, recall }
 
-pub data Entry { status: Status, note: Note = "" }
 pub data SavedEntry { id: Text, entry: Entry }
-
-pub fn Entry.new(crop: Planting) -> Entry { Entry { status: crop.status, note: crop.note } }
 
 // `accepted` has the warnings that the member has read and agreed to go ahead with.
 export mutation add(
@@ -74,7 +72,7 @@ export mutation add(
     edit tx,
     member,
     added,
-    with_stay("Added {listed} as “{entry.status.label}”.", added),
+    describe_addition(added),
     loses_record: false,
   )
   id
@@ -194,60 +192,4 @@ fn undo_later_years(
 
   told = with_stay(summary, saved)
   if saved.status.was_planted { db.drop_reports(member, id, saved.year, told) } else { told }
-}
-
-fn describe_removal(saved: Planting) -> Text {
-  claim if saved.status.was_planted { tells(result, saved.crop, saved.status.label, saved.note) }
-
-  if not saved.status.was_planted { return "Removed {saved.crop}." }
-  "Removed {saved.crop}, recorded as “{saved.status.label}”. {recall(saved.note)}"
-}
-
-pub fn describe_change(saved: Planting, entry: Entry) -> Text {
-  claim if saved.status.was_planted and not entry.status.was_planted {
-    tells(result, saved.crop, saved.status.label, saved.note)
-  }
-
-  claim if saved.status != entry.status {
-    tells(result, saved.crop, saved.status.label, entry.status.label)
-  }
-
-  claim if saved.status.was_planted and saved.note != entry.note {
-    tells(result, saved.crop, saved.note, entry.note)
-  }
-
-  of_status: Text = "Changed {saved.crop} from “{saved.status.label}” to “{entry.status.label}”."
-  if saved.note == entry.note {
-    if saved.status == entry.status { return "" }
-    is_erased = saved.status.was_planted and not entry.status.was_planted
-    return if is_erased { both(of_status, recall(saved.note)) } else { of_status }
-  }
-
-  of_note = describe_new_note(saved, entry.note)
-  if saved.status == entry.status { of_note } else { both(of_status, of_note) }
-}
-
-fn describe_new_note(saved: Planting, note: Str) -> Text {
-  claim if saved.status.was_planted { tells(result, saved.crop, saved.note, note) }
-
-  if not saved.status.was_planted { return "Changed the note on {saved.crop}." }
-  "Changed the note on {saved.crop} from {quote(saved.note)} to {quote(note)}."
-}
-
-// Adding or erasing a crop changes its later years too.
-fn with_stay(summary: Str, crop: Planting) -> Text {
-  claim every words: Text {
-    if summary.contains(words) { result.contains(words) }
-  }
-
-  if crop.stay == one_year { return summary }
-  both(summary, "Its stay was “{crop.stay.label(crop.year)}”.")
-}
-
-pub spec fn tells(summary: Str, crop: Str, first: Str, second: Str) -> Bool {
-  summary.contains(crop) and summary.contains(first) and summary.contains(second)
-}
-
-fn quote(note: Str) -> Text {
-  if note.is_empty() { "nothing" } else { "“{note}”" }
 }

@@ -8,7 +8,7 @@ import ../share/years { Slot, Year }
 import ./account
 import ./beds { saved_bed }
 import ./choices { StayChoice }
-import ./plantings { Entry }
+import ./entries { Entry }
 import ./records { Planting }
 import ./reports
 import ./rest/rotation { Soil }

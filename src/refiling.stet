@@ -57,7 +57,7 @@ pub fn State.list_crop(
 
     saved = @plantings.get(id) else panic("the crop has just been found")
     @plantings.put(id, Planting { ..saved, family })
-    summary: Text = "Moved {saved.crop} from {saved.family.noun()} to {family.noun()}."
+    summary = correction_wording.describe_refiling(saved, family)
     @add_correction(edit tx, saved.slot(), summary)
   }
 }

@@ -2,10 +2,10 @@
 import calls { Edit }
 import server/backend { Tx }
 import ../share/years { Slot, Year }
-import ./plantings { Entry, describe_change }
+import ./correction_wording { describe_report }
+import ./entries { Entry }
 import ./records { Planting, Report }
 import ./state { Member, State }
-import ./wording
 
 // What the crop that has this id says in one of the years that it's shown in.
 pub fn entry_in(db: State, member: Member, id: Str, crop: Planting, year: Int) -> Entry {
@@ -46,8 +46,7 @@ export mutation change(
   recorder_id = db.report(member, id, year)?.recorder_id else member.id
   db.put_report(id, year, Report { status: entry.status, note: entry.note, recorder_id })
   if recorder_id != member.id or not db.tends(member, crop.bed_id, year) {
-    changes = describe_change(Planting { ..crop, status: was.status, note: was.note }, entry)
-    summary = wording.both(changes, "It has stood since {crop.year}.")
+    summary = describe_report(crop, was, entry)
     db.add_correction(edit tx, Slot { bed_id: crop.bed_id, year }, summary)
   }
 

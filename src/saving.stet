@@ -131,7 +131,7 @@ pub fn State.drop_reports(edit self, member: Member, id: Str, last: Int, summary
     invariant drops_into(old self, self, id, last, year - 1, told)
 
     report = @reports.get((id, year)) else continue
-    told = wording.both(told, wording.dropped_report(year, report))
+    told = correction_wording.both(told, correction_wording.dropped_report(year, report))
     @reports.remove((id, year))
   }
 

@@ -3,7 +3,7 @@ import calls { Seen }
 import server/backend { Tx }
 import ../share/stays { Stay }
 import ../share/years { Slot }
-import ./plantings { tells }
+import ./correction_wording { describe_stay }
 import ./records { Planting }
 import ./state { Member, State }
 
@@ -43,7 +43,7 @@ export mutation change(
   listed_in = year_of_correction(db, member, saved, stay)
   db.put_planting(member, id, changed, accepted)
   if listed_in is some(year) {
-    var summary = describe(saved, stay)
+    var summary = describe_stay(saved, stay)
     if changed.last_year() is some(last) { summary = db.drop_reports(member, id, last, summary) }
     db.add_correction(edit tx, Slot { bed_id: saved.bed_id, year }, summary)
   }
@@ -55,11 +55,4 @@ pub fn year_of_correction(db: State, member: Member, crop: Planting, stay: Stay)
   if db.gardeners_stay_refusal(member, crop, stay) is not none { return crop.year }
   is_anothers = crop.status.was_planted and crop.recorder_id != member.id
   if is_anothers { max(Int(crop.year), member.this_year) } else { none }
-}
-
-fn describe(saved: Planting, stay: Stay) -> Text {
-  claim tells(result, saved.crop, saved.stay.label(saved.year), stay.label(saved.year))
-
-  (was, now) = (saved.stay.label(saved.year), stay.label(saved.year))
-  "Changed the stay of {saved.crop} ({saved.year}) from “{was}” to “{now}”."
 }

@@ -4,8 +4,7 @@ import ../share/kinds { Kind }
 import ../share/stays { Stay, one_year }
 import ../share/years { Slot, Year }
 import ./account
-import ./likeness
-import ./records { Correction, Planting, Report, Signature }
+import ./records { Planting }
 import ./rest/rotation
 import ./state { Member, Refusal, State, is_in_rest }
 
@@ -139,38 +138,4 @@ fn grower_name(db: State, reader: Member, crop: Planting) -> Text {
     some(id) => account.name_of(db, id)
     none => "Someone"
   }
-}
-
-// Says who made a correction, whose author is now called `present_name`.
-pub fn byline(correction: Correction, present_name: Str) -> Text {
-  // No change of name alters who it says they were.
-  claim if correction.signature is some(signed) {
-    result.starts_with("{signed.name}, {signed.role.name}")
-  }
-
-  Signature { name, role } = correction.signature else return present_name
-  was: Text = "{name}, {role.name}"
-  if likeness.key(name) == likeness.key(present_name) {
-    was
-  } else {
-    "{was} (now called {present_name})"
-  }
-}
-
-pub fn dropped_report(year: Int, report: Report) -> Text {
-  claim result.contains(report.status.label) and result.contains(report.note)
-
-  both("Dropped its report for {year}, “{report.status.label}”.", recall(report.note))
-}
-
-pub fn recall(note: Str) -> Text {
-  if note.is_empty() { "It had no note." } else { "The note was “{note}”." }
-}
-
-pub fn both(first: Str, second: Str) -> Text {
-  claim every words: Text {
-    if first.contains(words) or second.contains(words) { result.contains(words) }
-  }
-
-  "{first} {second}"
 }

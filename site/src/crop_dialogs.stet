@@ -6,7 +6,7 @@ import ../../share/status { Status }
 import ../../share/stays { Stay, one_year }
 import ../../share/years { Year }
 import ../../src/choices { Choice, StayChange, StayChoice }
-import ../../src/plantings { Entry, SavedEntry }
+import ../../src/plantings { SavedEntry }
 import ../../src/plots { Crop, Plot }
 import ../../src/reports
 import ../../src/stay_changes { SavedStay }

@@ -7,9 +7,10 @@ import ../../share/status { Status }
 import ../../share/years { Slot }
 import ../assignments
 import ../beds { Details }
+import ../entries { Entry }
 import ../garden_settings { Settings }
 import ../landmarks
-import ../plantings { Entry }
+import ../plantings
 import ./helpers/accounts { invited, signed_in }
 import ./helpers/requests { adding, keeping, two_years }
 

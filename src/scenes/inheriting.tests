@@ -7,10 +7,11 @@ import ../../share/stays { one_year }
 import ../../share/years { Slot }
 import ../beds { Details }
 import ../crops
+import ../entries { Entry }
 import ../history
 import ../main { play }
 import ../my_beds
-import ../plantings { Entry }
+import ../plantings
 import ../records { Name }
 import ./helpers/pages { open_plot, pick }
 import ./helpers/readings { drawn_beds, listed, logged, opening, resting_years }

@@ -5,10 +5,10 @@ import server/scenarios { anonymous, becomes_true, kill, start, wait }
 import ../../share/stays { one_year }
 import ../beds
 import ../crop_log
+import ../entries { Entry }
 import ../history
 import ../main { play }
 import ../people
-import ../plantings { Entry }
 import ../roles { Role }
 import ./helpers/accounts { invited, joined }
 import ./helpers/pages { listed_crops, open_plot, pick }

@@ -12,12 +12,13 @@ import ../beds { SavedArea }
 import ../choices
 import ../crop_log
 import ../crops
+import ../entries { Entry }
 import ../garden
 import ../history
 import ../main { play }
 import ../my_beds
 import ../people
-import ../plantings { Entry }
+import ../plantings
 import ../plots { Plot }
 import ./helpers/accounts { signed_in }
 import ./helpers/readings { drawn_beds }

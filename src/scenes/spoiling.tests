@@ -4,8 +4,9 @@ import test_tabs { css }
 import server/scenarios
 import ../../share/status { Status }
 import ../crops
+import ../entries { Entry }
 import ../main { play }
-import ../plantings { Entry }
+import ../plantings
 import ./helpers/readings { logged, opening }
 import ./helpers/requests { adding, marking, removing }
 import ./small_garden { SmallGarden, years_later }

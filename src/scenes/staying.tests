@@ -2,9 +2,10 @@
 import test_tabs { css }
 import server/scenarios
 import ../crops
+import ../entries { Entry }
 import ../history
 import ../main { play }
-import ../plantings { Entry }
+import ../plantings
 import ./helpers/pages { listed_crops, open_plot, pick }
 import ./helpers/readings { listed, logged, opening, years_shown }
 import ./helpers/requests { adding, keeping, refusal, removing, two_years }

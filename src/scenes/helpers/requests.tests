@@ -6,7 +6,8 @@ import ../../../share/status { Status }
 import ../../../share/stays { Stay }
 import ../../../share/years { Slot, Year }
 import ../../beds { Details }
-import ../../plantings { Entry, SavedEntry }
+import ../../entries { Entry }
+import ../../plantings { SavedEntry }
 import ../../records { Name }
 import ../../reports
 import ../../stay_changes { SavedStay }
