@@ -7,7 +7,7 @@ import server/members
 import ../share/years { Slot, Year, years_ahead }
 import ./account
 import ./beds { saved_bed }
-import ./correction_wording { describe_new_gardener }
+import ./corrections
 import ./likeness
 import ./roles { Role }
 import ./state { database, State }
@@ -99,11 +99,10 @@ export mutation assign(_: Staff, edit db: State, edit tx: Tx, slot: Slot, garden
   }
 
   if is_finished and gardener_id != previous_id {
-    old_name = previous_id.map(id => account.name_of(db, id))
-    new_name = gardener_id.map(id => account.name_of(db, id))
-    db.add_correction(edit tx, slot, describe_new_gardener(old_name, new_name))
     db.credit_crops(slot.bed_id, slot.year, previous_id, gardener_id)
   }
+
+  corrections.list_assignment(edit db, edit tx, slot, previous_id, gardener_id, is_finished)
 }
 
 // Gives each bed that's free in `year` to whoever had it the year before, and returns how many.

@@ -4,10 +4,10 @@ import ../share/families { Family }
 import ../share/status { Status }
 import ../share/stays { Stay, one_year }
 import ../share/years { Slot, years_ahead }
+import ./corrections
 import ./crops
 import ./records { Planting }
 import ./state { Member, State }
-import ./stay_changes
 import ./wording
 
 // `statuses` has those that the crop may be added with, so it's empty if it can't be added.
@@ -80,7 +80,7 @@ export query for_crop(user: User, now: Now, db: State, id: Text) -> List<StayCha
   tried = List.filled_by(ends, more => Stay.more_years(more)) + [Stay.until_cleared]
   tried.filter(stay => may_change_to(db, member, crop, stay)).map(stay => StayChange {
     choice: StayChoice(db, member, id, Planting { ..copy crop, stay }, crop.stay),
-    is_listed: stay_changes.year_of_correction(db, member, crop, stay) is not none,
+    is_listed: corrections.year_to_list_stay(db, member, crop, stay) is not none,
   })
 }
 

@@ -5,18 +5,59 @@ import ./entries { Entry }
 import ./likeness
 import ./records { Correction, Planting, Report, Signature }
 
+// A later year's report, which a change has dropped.
+pub data DroppedReport { year: Int, report: Report }
+
 pub fn describe_addition(added: Planting) -> Text {
   with_stay("Added {added.crop} as “{added.status.label}”.", added)
 }
 
-pub fn describe_removal(saved: Planting) -> Text {
-  claim if saved.status.was_planted { tells(result, saved.crop, saved.status.label, saved.note) }
-
-  if not saved.status.was_planted { return "Removed {saved.crop}." }
-  "Removed {saved.crop}, recorded as “{saved.status.label}”. {recall(saved.note)}"
+pub fn describe_change(saved: Planting, entry: Entry, dropped: [DroppedReport]) -> Text {
+  summary = describe_new_entry(saved, entry)
+  if saved.status.is_same_stage(entry.status) { return summary }
+  with_reports(with_stay(summary, saved), dropped)
 }
 
-pub fn describe_change(saved: Planting, entry: Entry) -> Text {
+pub fn describe_removal(saved: Planting, dropped: [DroppedReport]) -> Text {
+  with_reports(with_stay(describe_lost_entry(saved), saved), dropped)
+}
+
+pub fn describe_report(crop: Planting, was: Entry, now: Entry) -> Text {
+  changes = describe_new_entry(Planting { ..crop, status: was.status, note: was.note }, now)
+  both(changes, "It has stood since {crop.year}.")
+}
+
+pub fn describe_stay_change(saved: Planting, stay: Stay, dropped: [DroppedReport]) -> Text {
+  with_reports(describe_new_stay(saved, stay), dropped)
+}
+
+pub fn describe_refiling(saved: Planting, family: Family) -> Text {
+  "Moved {saved.crop} from {saved.family.noun()} to {family.noun()}."
+}
+
+pub fn describe_new_gardener(old_name: Text?, new_name: Text?) -> Text {
+  "Changed the gardener from {old_name else "nobody"} to {new_name else "nobody"}."
+}
+
+// Says who made a correction, whose author is now called `present_name`.
+pub fn byline(correction: Correction, present_name: Str) -> Text {
+  // No change of name alters who it says they were.
+  claim if correction.signature is some(signed) {
+    result.starts_with("{signed.name}, {signed.role.name}")
+  }
+
+  Signature { name, role } = correction.signature else return present_name
+  was: Text = "{name}, {role.name}"
+  if likeness.key(name) == likeness.key(present_name) {
+    was
+  } else {
+    "{was} (now called {present_name})"
+  }
+}
+
+// ## Parts of a summary
+
+fn describe_new_entry(saved: Planting, entry: Entry) -> Text {
   claim if saved.status.was_planted and not entry.status.was_planted {
     tells(result, saved.crop, saved.status.label, saved.note)
   }
@@ -47,46 +88,22 @@ fn describe_new_note(saved: Planting, note: Str) -> Text {
   "Changed the note on {saved.crop} from {quote(saved.note)} to {quote(note)}."
 }
 
-pub fn describe_report(crop: Planting, was: Entry, now: Entry) -> Text {
-  changes = describe_change(Planting { ..crop, status: was.status, note: was.note }, now)
-  both(changes, "It has stood since {crop.year}.")
+fn describe_lost_entry(saved: Planting) -> Text {
+  claim if saved.status.was_planted { tells(result, saved.crop, saved.status.label, saved.note) }
+
+  if not saved.status.was_planted { return "Removed {saved.crop}." }
+  "Removed {saved.crop}, recorded as “{saved.status.label}”. {recall(saved.note)}"
 }
 
-pub fn describe_stay(saved: Planting, stay: Stay) -> Text {
+fn describe_new_stay(saved: Planting, stay: Stay) -> Text {
   claim tells(result, saved.crop, saved.stay.label(saved.year), stay.label(saved.year))
 
   (was, now) = (saved.stay.label(saved.year), stay.label(saved.year))
   "Changed the stay of {saved.crop} ({saved.year}) from “{was}” to “{now}”."
 }
 
-pub fn describe_refiling(saved: Planting, family: Family) -> Text {
-  "Moved {saved.crop} from {saved.family.noun()} to {family.noun()}."
-}
-
-pub fn describe_new_gardener(old_name: Text?, new_name: Text?) -> Text {
-  "Changed the gardener from {old_name else "nobody"} to {new_name else "nobody"}."
-}
-
-// Says who made a correction, whose author is now called `present_name`.
-pub fn byline(correction: Correction, present_name: Str) -> Text {
-  // No change of name alters who it says they were.
-  claim if correction.signature is some(signed) {
-    result.starts_with("{signed.name}, {signed.role.name}")
-  }
-
-  Signature { name, role } = correction.signature else return present_name
-  was: Text = "{name}, {role.name}"
-  if likeness.key(name) == likeness.key(present_name) {
-    was
-  } else {
-    "{was} (now called {present_name})"
-  }
-}
-
-// ## Parts of a summary
-
 // Adding or erasing a crop changes its later years too.
-pub fn with_stay(summary: Str, crop: Planting) -> Text {
+fn with_stay(summary: Str, crop: Planting) -> Text {
   claim every words: Text {
     if summary.contains(words) { result.contains(words) }
   }
@@ -95,7 +112,32 @@ pub fn with_stay(summary: Str, crop: Planting) -> Text {
   both(summary, "Its stay was “{crop.stay.label(crop.year)}”.")
 }
 
-pub fn dropped_report(year: Int, report: Report) -> Text {
+fn with_reports(summary: Str, dropped: [DroppedReport]) -> Text {
+  claim every words: Text {
+    if summary.contains(words) { result.contains(words) }
+  }
+
+  claim every lost in dropped { quotes_report(result, lost.report) }
+
+  var told: Text = summary
+  for done, lost in dropped {
+    invariant every words: Text {
+      if summary.contains(words) { told.contains(words) }
+    }
+
+    invariant every i in 0..done { quotes_report(told, dropped[i].report) }
+
+    told = both(told, dropped_report(lost.year, lost.report))
+  }
+
+  told
+}
+
+spec fn quotes_report(summary: Str, report: Report) -> Bool {
+  summary.contains(report.status.label) and summary.contains(report.note)
+}
+
+fn dropped_report(year: Int, report: Report) -> Text {
   claim result.contains(report.status.label) and result.contains(report.note)
 
   both("Dropped its report for {year}, “{report.status.label}”.", recall(report.note))
@@ -109,7 +151,7 @@ fn quote(note: Str) -> Text {
   if note.is_empty() { "nothing" } else { "“{note}”" }
 }
 
-pub fn both(first: Str, second: Str) -> Text {
+fn both(first: Str, second: Str) -> Text {
   claim every words: Text {
     if first.contains(words) or second.contains(words) { result.contains(words) }
   }

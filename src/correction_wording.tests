@@ -22,7 +22,7 @@ fn check_names_what_changed(was: Entry, now: Entry) {
   }
 
   // A quoted note can have any words, so this looks only at how each sentence starts.
-  summary = describe_change(kale, now)
+  summary = describe_new_entry(kale, now)
   after_status = summary.strip_prefix("Changed Kale from “{status.label}” to “{now.status.label}”.")
   expect (after_status is not none) == (now.status != status)
   expect (after_status else summary).trim().starts_with("Changed the note on Kale")

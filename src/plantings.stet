@@ -6,7 +6,6 @@ import ../share/status { Status }
 import ../share/stays { Stay }
 import ../share/years { Slot, years_ahead }
 import ./beds { saved_bed }
-import ./correction_wording { describe_addition, describe_change, describe_removal, with_stay }
 import ./corrections
 import ./crops
 import ./entries { Entry }
@@ -67,14 +66,7 @@ export mutation add(
   }
 
   db.add_planting(member, id, added, accepted)
-  corrections.add_if_needed(
-    edit db,
-    edit tx,
-    member,
-    added,
-    describe_addition(added),
-    loses_record: false,
-  )
+  corrections.list_addition(edit db, edit tx, member, added)
   id
 }
 
@@ -133,29 +125,32 @@ export mutation change(
   db.refuse(member, db.status_refusal(member, saved, entry.status))
   if entry == Entry(saved) { return entry }
 
+  changed = with_entry(db, member, tx.now, id, saved, entry)
+  db.put_planting(member, id, changed, accepted)
+  is_undone = saved.status.was_planted and not entry.status.was_planted
+  dropped = if is_undone { db.drop_reports(member, id, saved.year) } else { [] }
+  corrections.list_change(edit db, edit tx, member, saved, changed, dropped)
+  entry
+}
+
+// A crop that moves to another stage is recorded afresh, by this member and at this time.
+fn with_entry(
+  db: State,
+  member: Member,
+  now: Moment,
+  id: Str,
+  saved: Planting,
+  entry: Entry,
+) -> Planting {
   var changed = Planting { ..saved, status: entry.status, note: entry.note }
   if not saved.status.is_same_stage(entry.status) {
     changed.grower_id = db.holder(saved.bed_id, saved.year)
     changed.recorder_id = member.id
-    changed.recorded_at = tx.now
+    changed.recorded_at = now
     changed.warned_of = db.plans_spoiled_by(member, id, changed, [])
   }
 
-  db.put_planting(member, id, changed, accepted)
-  spec put = db
-  loses_record =
-    saved.status.was_planted and (not entry.status.was_planted or saved.recorder_id != member.id)
-  var summary = describe_change(saved, entry)
-  if not saved.status.is_same_stage(entry.status) {
-    summary = undo_later_years(edit db, member, id, saved, summary)
-  }
-
-  // These show the rules that listing the change alters no rest, and that no report is stranded.
-  proof state.rests_alike(put, db)
-  corrections.add_if_needed(edit db, edit tx, member, changed, summary, loses_record)
-  proof state.rests_alike(put, db)
-  proof state.restaging_strands_no_report(old db, db, id, saved, changed, member.this_year)
-  entry
+  changed
 }
 
 export mutation remove(edit db: State, edit tx: Tx, seen: Seen<SavedEntry>) {
@@ -166,30 +161,6 @@ export mutation remove(edit db: State, edit tx: Tx, seen: Seen<SavedEntry>) {
   db.refuse(member, db.removal_refusal(member, saved))
   seen.check_unchanged(SavedEntry { id, entry: Entry(saved) })
   db.remove_planting(id)
-  loses_record = saved.status.was_planted
-  summary = undo_later_years(edit db, member, id, saved, describe_removal(saved))
-  corrections.add_if_needed(edit db, edit tx, member, saved, summary, loses_record)
-}
-
-// For a crop that's removed or moves to another stage. Returns `summary`, with what its later years
-// said.
-fn undo_later_years(
-  edit db: State,
-  member: Member,
-  id: Str,
-  saved: Planting,
-  summary: Str,
-) -> Text {
-  claim every words: Text {
-    if summary.contains(words) { result.contains(words) }
-  }
-
-  claim if saved.status.was_planted {
-    state.drops_into(old db, db, id, saved.year, member.this_year, result)
-  } else {
-    identical(db, old db)
-  }
-
-  told = with_stay(summary, saved)
-  if saved.status.was_planted { db.drop_reports(member, id, saved.year, told) } else { told }
+  dropped = if saved.status.was_planted { db.drop_reports(member, id, saved.year) } else { [] }
+  corrections.list_removal(edit db, edit tx, member, saved, dropped)
 }

@@ -57,8 +57,7 @@ pub fn State.list_crop(
 
     saved = @plantings.get(id) else panic("the crop has just been found")
     @plantings.put(id, Planting { ..saved, family })
-    summary = correction_wording.describe_refiling(saved, family)
-    @add_correction(edit tx, saved.slot(), summary)
+    corrections.list_refiling(edit self, edit tx, saved, family)
   }
 }
 

@@ -77,6 +77,12 @@ fn keep_rules_of_reports(before: State, after: State, edit tx: saved_state.Tx) {
   proved require kept_drops
 }
 
+// Whether the crop's bed has a new correction that gives a dropped report in full.
+pub spec fn lists_report(before: State, after: State, crop: Planting, report: Report) -> Bool {
+  is_quoted(before, after, crop, crop.year, report.status.label)
+    and is_quoted(before, after, crop, crop.year, report.note)
+}
+
 // Whether each crop that had grown on into a year still has, if that year has a report.
 pub spec fn strands_no_report(before: State, after: State, this_year: Int) -> Bool {
   every id: Text {
@@ -86,27 +92,6 @@ pub spec fn strands_no_report(before: State, after: State, this_year: Int) -> Bo
         or not grows_on_in(before.plantings.row(id), year)
     }
   }
-}
-
-// A new status strands no report, so long as undoing a crop drops its reports.
-pub proof fn restaging_strands_no_report(
-  before: State,
-  after: State,
-  id: Text,
-  was: Planting,
-  now: Planting,
-  this_year: Int,
-) {
-  require before.crop_at(id) == was and after.crop_at(id) == now
-  require now.year == was.year and now.stay == was.stay
-  require after.plantings.differs_only_at(before.plantings, id)
-  require every year: Int {
-    if was.status.was_planted and not now.status.was_planted and was.year < year <= this_year {
-      after.report_at(id, year) is none
-    }
-  }
-
-  claim strands_no_report(before, after, this_year)
 }
 
 fn grows_on_in(saved: Planting?, year: Int) -> Bool {

@@ -1,8 +1,8 @@
 // Each later year of a grown crop has its own result and note.
 import calls { Edit }
 import server/backend { Tx }
-import ../share/years { Slot, Year }
-import ./correction_wording { describe_report }
+import ../share/years { Year }
+import ./corrections { Reporting }
 import ./entries { Entry }
 import ./records { Planting, Report }
 import ./state { Member, State }
@@ -45,10 +45,7 @@ export mutation change(
 
   recorder_id = db.report(member, id, year)?.recorder_id else member.id
   db.put_report(id, year, Report { status: entry.status, note: entry.note, recorder_id })
-  if recorder_id != member.id or not db.tends(member, crop.bed_id, year) {
-    summary = describe_report(crop, was, entry)
-    db.add_correction(edit tx, Slot { bed_id: crop.bed_id, year }, summary)
-  }
-
+  reporting = Reporting { crop, year, was, now: entry, recorder_id }
+  corrections.list_report(edit db, edit tx, member, reporting)
   entry
 }

@@ -113,44 +113,37 @@ pub fn State.put_report(edit self, id: Str, year: Int, take report: Report) {
   @reports.put((id, year), report)
 }
 
-// Drops a crop's reports for the years after `last`. Returns `summary` with each of them added in
-// full, for the caller to list.
-pub fn State.drop_reports(edit self, member: Member, id: Str, last: Int, summary: Str) -> Text {
-  claim every words: Text {
-    if summary.contains(words) { result.contains(words) }
-  }
-
+// Drops a crop's reports for the years after `last`. Returns them in order, for the caller to list.
+pub fn State.drop_reports(edit self, member: Member, id: Str, last: Int) -> List<DroppedReport> {
   claim drops_into(old self, self, id, last, member.this_year, result)
+  claim @has_same_rests(old self)
 
-  var told: Text = summary
+  var dropped = List<DroppedReport>()
   for year in (last + 1)..(member.this_year + 1) {
-    invariant every words: Text {
-      if summary.contains(words) { told.contains(words) }
-    }
-
-    invariant drops_into(old self, self, id, last, year - 1, told)
+    invariant drops_into(old self, self, id, last, year - 1, dropped)
 
     report = @reports.get((id, year)) else continue
-    told = correction_wording.both(told, correction_wording.dropped_report(year, report))
+    dropped.push(DroppedReport { year, report })
     @reports.remove((id, year))
   }
 
-  told
+  proof rests_alike(old self, self)
+  dropped
 }
 
-pub spec fn drops_into(
+spec fn drops_into(
   before: State,
   after: State,
   id: Str,
   last: Int,
   through: Int,
-  told: Str,
+  dropped: [DroppedReport],
 ) -> Bool {
   every key: (Text, Int) {
     if key.0 == id and last < key.1 <= through {
       after.reports.row(key) is none
         and if before.reports.row(key) is some(was) {
-          told.contains(was.status.label) and told.contains(was.note)
+          dropped.has(DroppedReport { year: key.1, report: was })
         }
     } else {
       identical(after.reports.row(key), before.reports.row(key))
@@ -178,7 +171,10 @@ pub fn State.credit_crops(edit self, bed_id: Str, year: Int, from_id: Text?, to_
   }
 }
 
+// corrections.stet decides when to call this.
 pub fn State.add_correction(edit self, edit tx: saved_state.Tx, slot: Slot, summary: Text) {
+  claim @has_same_rests(old self)
+
   signature = Signature { name: account.name_of(self, tx.user_id), role: roles.with_rank(tx.role) }
   correction = Correction {
     year: slot.year,
@@ -189,4 +185,5 @@ pub fn State.add_correction(edit self, edit tx: saved_state.Tx, slot: Slot, summ
   }
 
   @corrections.insert((slot.bed_id, tx.new_id()), correction)
+  proof rests_alike(old self, self)
 }

@@ -19,7 +19,8 @@ import ../share/stays { Stay, one_year }
 import ../share/years { Slot, Year, years_ahead }
 import ./account
 import ./common_crops { common_crops, usual_kind }
-import ./correction_wording
+import ./correction_wording { DroppedReport }
+import ./corrections
 import ./likeness
 import ./records { Bed, Correction, Garden, Landmark, PlanKey, Planting, Report, Signature }
 import ./roles { Role }

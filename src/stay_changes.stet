@@ -2,10 +2,9 @@
 import calls { Seen }
 import server/backend { Tx }
 import ../share/stays { Stay }
-import ../share/years { Slot }
-import ./correction_wording { describe_stay }
+import ./corrections
 import ./records { Planting }
-import ./state { Member, State }
+import ./state { State }
 
 pub data SavedStay { id: Text, stay: Stay }
 
@@ -29,6 +28,10 @@ export mutation change(
       and state.plants_nothing_unwarned(old db, db, caller, accepted)
   }
 
+  claim if succeeds and (old db).author(old tx) returns caller {
+    state.strands_no_report(old db, db, caller.this_year)
+  }
+
   (member, id) = (db.author(tx), seen.value.id)
   saved = db.planting(member, id)
   seen.check_unchanged(SavedStay { id, stay: saved.stay })
@@ -40,19 +43,7 @@ export mutation change(
     changed.warned_of = db.plans_spoiled_by(member, id, changed, saved.warned_of)
   }
 
-  listed_in = year_of_correction(db, member, saved, stay)
   db.put_planting(member, id, changed, accepted)
-  if listed_in is some(year) {
-    var summary = describe_stay(saved, stay)
-    if changed.last_year() is some(last) { summary = db.drop_reports(member, id, last, summary) }
-    db.add_correction(edit tx, Slot { bed_id: saved.bed_id, year }, summary)
-  }
-}
-
-// Returns the year that the change is listed under, if it's listed. Only the coordinator can change
-// which finished years a crop stood in, or drop a report by it.
-pub fn year_of_correction(db: State, member: Member, crop: Planting, stay: Stay) -> Int? {
-  if db.gardeners_stay_refusal(member, crop, stay) is not none { return crop.year }
-  is_anothers = crop.status.was_planted and crop.recorder_id != member.id
-  if is_anothers { max(Int(crop.year), member.this_year) } else { none }
+  dropped = if changed.last_year() is some(last) { db.drop_reports(member, id, last) } else { [] }
+  corrections.list_stay_change(edit db, edit tx, member, saved, stay, dropped)
 }

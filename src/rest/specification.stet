@@ -90,3 +90,13 @@ pub spec fn State.has_same_soil(self, other: State) -> Bool {
     and identical(@inherited, other.inherited)
     and identical(@rests, other.rests)
 }
+
+pub spec fn State.has_same_rests(self, other: State) -> Bool {
+  every bed_id: Text {
+    every family: Family {
+      every year: Int {
+        @is_rested_for(bed_id, family, year) == other.is_rested_for(bed_id, family, year)
+      }
+    }
+  }
+}
