@@ -3,11 +3,9 @@ import fields
 import server/backend { Now, User }
 import ./account
 import ./likeness
-import ./plots { Flag }
-import ./records { Planting }
+import ./plots { flag_of }
 import ./reports
-import ./rest/rotation { Soil }
-import ./state { Member, State }
+import ./state { State }
 
 // Each field is the text that the table shows, sorts and filters by.
 pub data LoggedCrop {
@@ -50,13 +48,4 @@ export query list(user: User, now: Now, db: State) -> List<LoggedCrop> {
   }
 
   logged
-}
-
-fn flag_of(db: State, member: Member, soil: Soil, crop: Planting) -> Flag? {
-  blocker = rotation.blocker(soil, crop.family, crop.year, db.rest_for(crop.family))
-  plots.flag_for(
-    crop.status,
-    has_clash: blocker is not none,
-    is_finished: crop.year < member.this_year,
-  )
 }

@@ -135,67 +135,76 @@ pub fn over_years(db: State, member: Member, bed_id: Str, first: Year, last: Yea
 // A crop is shown in its first year, and in each later one that it stands in.
 fn crop_in(db: State, member: Member, soil: Soil, id: Str, year: Year) -> Crop? {
   saved = db.planting(member, id)
-  is_first = saved.year == year
-  if not is_first and not saved.stands_in(year) { return none }
+  if saved.year == year { return in_first_year(db, member, soil, id, saved) }
+  if saved.stands_in(year) { in_later_year(db, member, soil, id, saved, year) } else { none }
+}
 
-  blocker = rotation.blocker(soil, saved.family, saved.year, db.rest_for(saved.family))
-  clash = if saved.status == :skipped or (saved.status.was_planted and not is_first) {
-    none
-  } else {
-    blocker.map(crop => wording.resting(db, member, crop))
-  }
-
-  recorder_id: Text? = if is_first {
-    saved.recorder_id
-  } else {
-    db.report(member, id, year)?.recorder_id
-  }
-
-  is_holders = saved.grower_id == db.holder(saved.bed_id, year)
+// This is where a crop is planned, planted, undone or removed.
+fn in_first_year(db: State, member: Member, soil: Soil, id: Str, saved: Planting) -> Crop {
   Crop {
     id,
     name: saved.crop,
     family: saved.family,
-    since: if is_first { none } else { saved.year },
+    since: none,
+    stay: saved.stay,
+    entry: Entry(saved),
+    grower: other_grower(db, saved, saved.year),
+    flag: flag_of(db, member, soil, saved),
+    clash: if saved.status == :skipped { none } else { clash_of(db, member, soil, saved) },
+    if_planted: if saved.status.was_planted { none } else { StayChoice(db, member, id, saved, one_year) },
+    allowed_statuses: Status.all.filter(status => db.status_refusal(member, saved, status) is none),
+    may_remove: db.removal_refusal(member, saved) is none,
+    stay_action: stay_action(db, member, saved, saved.year),
+    is_recorded_by_another: saved.recorder_id != member.id,
+  }
+}
+
+// A later year only takes a report. A plan is still flagged there, but a grown crop that broke a
+// rest is only marked in the year that it did.
+fn in_later_year(db: State, member: Member, soil: Soil, id: Str, saved: Planting, year: Year) -> Crop {
+  Crop {
+    id,
+    name: saved.crop,
+    family: saved.family,
+    since: saved.year,
     stay: saved.stay,
     entry: reports.entry_in(db, member, id, saved, year),
-    grower: if is_holders {
-      none
-    } else {
-      saved.grower_id.map(grower_id => account.name_of(db, grower_id))
-    },
-    flag: flag_for(
-      saved.status,
-      has_clash: clash is not none,
-      is_finished: saved.year < member.this_year,
-    ),
-    clash,
-    if_planted: if is_first and not saved.status.was_planted {
-      StayChoice(db, member, id, saved, one_year)
-    } else {
-      none
-    },
-    allowed_statuses: Status.all.filter(status => if is_first {
-      db.status_refusal(member, saved, status) is none
-    } else {
-      db.report_refusal(member, saved, year, status) is none
-    }),
-    may_remove: is_first and db.removal_refusal(member, saved) is none,
+    grower: other_grower(db, saved, year),
+    flag: flag_of(db, member, soil, saved),
+    clash: if saved.status == :planned { clash_of(db, member, soil, saved) } else { none },
+    if_planted: none,
+    allowed_statuses: Status.all.filter(status => db.report_refusal(member, saved, year, status) is none),
+    may_remove: false,
     stay_action: stay_action(db, member, saved, year),
-    is_recorded_by_another: recorder_id is some(recorder) and recorder != member.id,
+    is_recorded_by_another: db.report(member, id, year) is some(report) and report.recorder_id != member.id,
   }
+}
+
+// The grower's name, unless they're the one who has the bed in `year`.
+fn other_grower(db: State, crop: Planting, year: Year) -> Text? {
+  if crop.grower_id == db.holder(crop.bed_id, year) { return none }
+  crop.grower_id.map(id => account.name_of(db, id))
+}
+
+// A crop has the same flag in each of its years, and on every screen.
+pub fn flag_of(db: State, member: Member, soil: Soil, crop: Planting) -> Flag? {
+  if crop.status != :planned { return none }
+  if crop.year < member.this_year { return :overdue }
+  if blocker_of(db, soil, crop) is none { none } else { :blocked }
+}
+
+fn clash_of(db: State, member: Member, soil: Soil, crop: Planting) -> Text? {
+  blocker_of(db, soil, crop).map(blocker => wording.resting(db, member, blocker))
+}
+
+fn blocker_of(db: State, soil: Soil, crop: Planting) -> Planting? {
+  rotation.blocker(soil, crop.family, crop.year, db.rest_for(crop.family))
 }
 
 fn stay_action(db: State, member: Member, crop: Planting, year: Year) -> StayAction? {
   if not choices.may_change_stay(db, member, crop) { return none }
   has_just_ended = year + 1 == member.this_year and crop.last_year() == year
   if has_just_ended and not member.is_coordinator { :resume } else { :change }
-}
-
-pub table flag_for(status: Status, has_clash: Bool, is_finished: Bool) -> Flag? {
-  :planned | _    | true  => :overdue
-  :planned | true | false => :blocked
-  _        | _    | _     => none
 }
 
 fn Outlook.new(
