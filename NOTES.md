@@ -39,7 +39,7 @@ Years and rests:
 
 Plans and warnings:
 - A plan is blocked while its bed is resting from its family in its first year. It's kept and flagged, and can't be planted. It's counted and announced once, to its first year's gardener, and no mail is sent. A crop that's already planted can still be reported on.
-- A warning is given when a crop is added, brought back, planted or lengthened. It names each plan of that family within the whole stay and the rest after it, even one that's blocked already, unless that plan's year is finished. Shortening a stay never warns.
+- A warning is given when a crop is added, brought back, planted or lengthened. It names each plan of that family within the whole stay and the rest after it, even one that's blocked already, unless that plan's year is finished.
 - A plan rests the bed like a crop until it's removed or marked as never planted. That holds even if it's blocked, or is overdue because nobody recorded it before its year finished.
 - The one exception is a plan that someone was warned of as they recorded a crop as grown, or lengthened a grown one. It rests nothing whenever that crop blocks it, even after its own year. It counts again if the crop is undone, and for as long as a shorter rest or stay frees it. The exception doesn't cover a plan that has since been dropped and made again, or a crop that the first release recorded.
 
