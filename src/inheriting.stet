@@ -218,11 +218,13 @@ fn State.stay_to_pass_on(self, bed_id: Str, id: Str, this_year: Int) -> Stay? {
   if has_grown { one_year } else { @inherited.get((bed_id, id)) }
 }
 
+// For a crop that's being removed from its own bed.
 fn State.remove_crop_from_other_parts(edit self, id: Str) {
   for key in @inherited.all_with_key(it => it.crop, id).keys() { @inherited.remove(key) }
 }
 
-// The beds that were split off this one have rows of their own, so they lose nothing.
+// For a bed that's being deleted. Those that were split off it have rows of their own, so they lose
+// nothing.
 pub fn State.remove_inheritance_of_bed(edit self, bed_id: Str) {
   for key in @splits.all().under(bed_id).keys() { @splits.remove(key) }
   for key in @inherited.all().under(bed_id).keys() { @inherited.remove(key) }

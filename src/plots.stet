@@ -151,7 +151,11 @@ fn in_first_year(db: State, member: Member, soil: Soil, id: Str, saved: Planting
     grower: other_grower(db, saved, saved.year),
     flag: flag_of(db, member, soil, saved),
     clash: if saved.status == :skipped { none } else { clash_of(db, member, soil, saved) },
-    if_planted: if saved.status.was_planted { none } else { StayChoice(db, member, id, saved, one_year) },
+    if_planted: if saved.status.was_planted {
+      none
+    } else {
+      StayChoice(db, member, id, saved, one_year)
+    },
     allowed_statuses: Status.all.filter(status => db.status_refusal(member, saved, status) is none),
     may_remove: db.removal_refusal(member, saved) is none,
     stay_action: stay_action(db, member, saved, saved.year),
@@ -161,7 +165,14 @@ fn in_first_year(db: State, member: Member, soil: Soil, id: Str, saved: Planting
 
 // A later year only takes a report. A plan is still flagged there, but a grown crop that broke a
 // rest is only marked in the year that it did.
-fn in_later_year(db: State, member: Member, soil: Soil, id: Str, saved: Planting, year: Year) -> Crop {
+fn in_later_year(
+  db: State,
+  member: Member,
+  soil: Soil,
+  id: Str,
+  saved: Planting,
+  year: Year,
+) -> Crop {
   Crop {
     id,
     name: saved.crop,
@@ -173,10 +184,13 @@ fn in_later_year(db: State, member: Member, soil: Soil, id: Str, saved: Planting
     flag: flag_of(db, member, soil, saved),
     clash: if saved.status == :planned { clash_of(db, member, soil, saved) } else { none },
     if_planted: none,
-    allowed_statuses: Status.all.filter(status => db.report_refusal(member, saved, year, status) is none),
+    allowed_statuses: Status.all.filter(
+      status => db.report_refusal(member, saved, year, status) is none
+    ),
     may_remove: false,
     stay_action: stay_action(db, member, saved, year),
-    is_recorded_by_another: db.report(member, id, year) is some(report) and report.recorder_id != member.id,
+    is_recorded_by_another: db.report(member, id, year) is some(report)
+      and report.recorder_id != member.id,
   }
 }
 

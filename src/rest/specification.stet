@@ -1,8 +1,9 @@
-// The rule of rest, as the claims state it. Start here. The other files in this folder are proved
-// against it, so they're written apart from it:
+// The rule of rest, as the claims state it. A bed rests from a family after each crop of it in the
+// bed's soil, unless that was never planted or is a spoiled plan. The other files in this folder
+// are proved against this one, so they're written apart from it:
 // - soil.stet finds the crops that a bed rests after, and rotation.stet works out a rest from them.
 // - spoiling.stet finds the plans that a crop would spoil, and checks its warnings.
-// - rules.stet holds every change to the rule.
+// - rules.stet has the store's rules, so that no change can get round a rest.
 part of state
 
 // This is about the whole table, so the claims also show that the indexes miss none of the soil.
@@ -67,7 +68,7 @@ pub proof fn soil_loses_no_rest(db: State, id: Text, crop: Planting, stood: Int,
 
 // A rest depends on nothing but these four tables.
 pub proof fn rests_alike(a: State, b: State) {
-  require a.has_same_soil(b)
+  require a.has_same_tables_of_rest(b)
   claim every bed_id: Text {
     every family: Family {
       every year: Int {
@@ -84,7 +85,7 @@ pub proof fn rests_alike(a: State, b: State) {
   prove every plan: Planting { a.is_spoiled(plan) == b.is_spoiled(plan) }
 }
 
-pub spec fn State.has_same_soil(self, other: State) -> Bool {
+pub spec fn State.has_same_tables_of_rest(self, other: State) -> Bool {
   identical(@plantings, other.plantings)
     and identical(@splits, other.splits)
     and identical(@inherited, other.inherited)
