@@ -119,6 +119,8 @@ export mutation change(
     state.strands_no_report(old db, db, caller.this_year)
   }
 
+  claim if succeeds { state.lists_each_dropped_report(old db, db) }
+
   member = db.author(tx)
   saved = db.planting(member, id)
   entry = typed.over(Entry(saved))

@@ -79,15 +79,31 @@ fn keep_rules_of_reports(before: State, after: State, edit tx: saved_state.Tx) {
 
 // Whether the crop's bed has a new correction that gives a dropped report in full.
 pub spec fn lists_report(before: State, after: State, crop: Planting, report: Report) -> Bool {
-  is_quoted(before, after, crop, crop.year, report.status.label)
-    and is_quoted(before, after, crop, crop.year, report.note)
+  any key: (Text, Text) {
+    key.0 == crop.bed_id
+      and before.corrections.row(key) is none
+      and after.corrections.row(key) is some(listed)
+      and listed.year == crop.year
+      and listed.summary.contains(crop.crop)
+      and listed.summary.contains(report.status.label)
+      and listed.summary.contains(report.note)
+  }
+}
+
+pub spec fn lists_each_dropped_report(before: State, after: State) -> Bool {
+  every key: (Text, Int) {
+    if before.reports.row(key) is some(was) and after.reports.row(key) is none {
+      before.plantings.row(key.0) is some(crop) and lists_report(before, after, crop, was)
+    }
+  }
 }
 
 // Whether each crop that had grown on into a year still has, if that year has a report.
 pub spec fn strands_no_report(before: State, after: State, this_year: Int) -> Bool {
   every id: Text {
-    every year in after.reported_years(id) {
-      year > this_year
+    every year: Int {
+      after.reports.row((id, year)) is none
+        or year > this_year
         or grows_on_in(after.plantings.row(id), year)
         or not grows_on_in(before.plantings.row(id), year)
     }

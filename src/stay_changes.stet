@@ -32,6 +32,8 @@ export mutation change(
     state.strands_no_report(old db, db, caller.this_year)
   }
 
+  claim if succeeds { state.lists_each_dropped_report(old db, db) }
+
   (member, id) = (db.author(tx), seen.value.id)
   saved = db.planting(member, id)
   seen.check_unchanged(SavedStay { id, stay: saved.stay })
@@ -44,6 +46,10 @@ export mutation change(
   }
 
   db.put_planting(member, id, changed, accepted)
+  spec put = db
   dropped = if changed.last_year() is some(last) { db.drop_reports(member, id, last) } else { [] }
   corrections.list_stay_change(edit db, edit tx, member, saved, stay, dropped)
+
+  // This shows that listing the change blocks no plan.
+  proof state.soils_alike(put, db)
 }

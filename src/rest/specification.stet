@@ -78,11 +78,17 @@ pub proof fn rests_alike(a: State, b: State) {
     }
   }
 
-  prove every bed_id: Text {
+  soils_alike(a, b)
+}
+
+// The same tables settle each bed's soil, and which of its plans are spoiled.
+pub proof fn soils_alike(a: State, b: State) {
+  require a.has_same_tables_of_rest(b)
+  claim every bed_id: Text {
     every id: Text { a.crop_in_soil(bed_id, id) == b.crop_in_soil(bed_id, id) }
   }
 
-  prove every plan: Planting { a.is_spoiled(plan) == b.is_spoiled(plan) }
+  claim every plan: Planting { a.is_spoiled(plan) == b.is_spoiled(plan) }
 }
 
 pub spec fn State.has_same_tables_of_rest(self, other: State) -> Bool {
